@@ -1,0 +1,43 @@
+# Notes
+
+## Open questions
+- **Can an analyst correct or remove a test that she has listed?** Not today. Either would let her
+  destroy its last piece without the client's word. She asks the client to give it up, and lists it
+  again.
+- **What if the client leaves?** A case's client never changes, since whoever could name a new one
+  could name a friend. If their account is disabled, nobody can give up that case's tests.
+- **What about accidents and typing mistakes?** A recorded cut or test can't be undone, and a step
+  that breaks the rules can't be recorded, even if it has already happened. So the app asks the
+  analyst to record each step before she does it.
+- **Does "safe" look ahead?** The brief's rule is about one step, and that is what the server
+  enforces. A safe step can still leave two tests competing for one piece. The page warns of that,
+  and leaves the choice to the analyst.
+
+## Rules that must always hold
+A piece *suits* a test if it hasn't been cut up, is at least as long as the test requires, and still
+has every kind of evidence that the test needs.
+
+1. No cut or test destroys the last piece that suits a pending test.
+2. Only a case's client can give up one of its tests. An admin can't.
+3. A listed test is never changed or removed. It is pending until it is run or given up, and both
+   are final.
+4. A test is only listed while a piece suits it, and only run on such a piece. That piece then loses
+   what the test destroys.
+5. The two pieces from a cut, plus the saw's waste, are exactly as long as their parent.
+6. Cut pieces inherit their parent's lost evidence, and lost evidence never comes back.
+7. Only the lab lists tests and records cuts, tests and findings. Nobody does that on a case whose
+   client they are.
+8. A case's client never changes, and nobody opens a case for themselves.
+9. A client sees their own cases, and nothing of anyone else's.
+10. A case's log says who did what and when, and is never rewritten.
+
+| Who | May see | May do |
+|-|-|-|
+| A visitor | The sign-in form | Create a client's account |
+| A client | All of their own cases | Give up a test, or answer that they want to keep it |
+| An analyst | Every case, and the list of people | Open cases, do the lab's work on them, ask a client to give up a test, and invite or disable clients |
+| An admin | The same | The same, and give out roles |
+
+## Other rules
+- Lengths are in millimeters, to a hundredth, and are measured from the broken end.
+- The fracture face is at the broken end, so of two cut pieces only the nearer can have it.
