@@ -1,0 +1,78 @@
+import test_tabs { css, open_tab }
+import server/scenarios { TestClient, anonymous, kill, start }
+import ./account { join_by_form, joined, signed_in }
+import ./main { play }
+import ./people { id_of, invited }
+
+with scenarios
+
+// Opens a case for a client who has an account, and returns its id.
+pub fn open_case(analyst: TestClient, client: Str) -> Text {
+  analyst.send(Server.cases.open(NewCase {
+    client_id: id_of(analyst, client),
+    title: "Pump shaft for {client}",
+  }))
+}
+
+test "the lab sees every case, newest first, and a client only their own" {
+  play(() => {
+    ((ann, _), cy, _) = (invited("ann", :analyst), joined("cy"), joined("di"))
+    _ = (open_case(ann, "cy"), open_case(ann, "di"))
+    expect ann.send(Server.cases.list()).map(it => it.client) == ["di", "cy"]
+    expect cy.send(Server.cases.list()).map(it => it.client) == ["cy"]
+    expect anonymous().send(Server.cases.list()) fails e and e.kind is :signed_out
+  })
+}
+
+test "a case can't be opened for the lab's own people, or for someone who has left" {
+  play(() => {
+    ((ann, _), (_, cy_id)) = (invited("ann", :analyst), invited("cy"))
+    ann.send(Server.people.set_disabled(cy_id, true))
+    for name in ["ann", "admin", "cy"] {
+      expect open_case(ann, name) fails e and e.message == "Choose one of the lab's clients."
+    }
+  })
+}
+
+test "a case is opened once, even if that's sent again after the server is killed" {
+  play(() => {
+    (admin, cy) = (signed_in("admin"), joined("cy"))
+    opening = Server.cases.open(NewCase { client_id: id_of(admin, "cy"), title: "Axle" })
+    same_call = admin.with_header("idempotency-key", "k1")
+    id = same_call.send(opening)
+    kill()
+    start([])
+    expect same_call.send(opening) == id
+    expect cy.send(Server.cases.list()).size == 1
+  })
+}
+
+test "the invitation of a case's client can't be deleted" {
+  play(() => {
+    admin = signed_in("admin")
+    admin.send(Server.people.invite("Cy", "cy@example.com", :client))
+    _ = open_case(admin, "cy")
+    expect admin.send(Server.people.withdraw(id_of(admin, "cy"))) fails e
+      and e.message.contains("client of a case")
+  })
+}
+
+// ## Through the page
+
+test "a newcomer has no cases until the lab opens one" with test_tabs {
+  play(() => {
+    client = open_tab("/")
+    join_by_form(client, "cy")
+    expect client.is_visible("No cases yet") and not client.is_visible("Open a case")
+
+    lab = signed_in("admin").open_tab("/")
+    lab.click("Open a case")
+    lab.type("Title", "Fan shaft")
+    lab.type("Client", "cy (cy@example.com)")
+    lab.click("Open the case")
+    expect test_tabs.becomes_true(15s, () => client.texts(css("td a")) == ["Fan shaft"])
+
+    open_tab("/").click("Sign out")
+    expect client.is_visible("Sign in") and not client.is_visible("Fan shaft")
+  })
+}
