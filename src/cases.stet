@@ -4,10 +4,11 @@ import fields
 import server/backend { Staff, Tx, User }
 import server/members
 import server/private_rows { Private }
+import ../share/texts { Remark, Title }
 import ./access
 import ./account
 import ./roles { Role }
-import ./state { database, Case, Remark, State, Title }
+import ./state { database, Case, State }
 
 pub data Summary { key id: Text, title: Text, client: Text, opened_at: Moment }
 pub Summary is fields.Fields

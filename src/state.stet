@@ -4,16 +4,12 @@ import server/members
 import server/private_rows { Private }
 import server/saved_state
 import server/store
+import ../share/texts { Remark, Title }
 import ./roles { Role }
 
 // A form shows the message that follows each `where`.
 pub type UserName = Text
   where not it.is_blank() and it.char_count() <= 100, "Enter a name of up to 100 characters."
-
-pub type Title = Text
-  where not it.is_blank() and it.char_count() <= 120, "Enter a title of up to 120 characters."
-
-pub type Remark = Text where it.char_count() <= 4_000, "Keep this to 4,000 characters."
 
 // The investigation of one broken shaft.
 pub data Case { title: Title, background: Remark, opened_at: Moment }

@@ -1,0 +1,174 @@
+// A shaft's pieces, the tests that are wanted of it, and which steps are safe. The server enforces
+// these answers, and the page uses the same code to show them before anything is recorded.
+import ./evidence { Evidence }
+import ./lengths { Length }
+import ./pieces { Cut, Piece, Split }
+import ./texts { Remark, Title }
+
+pub type Status = pending | done(piece: Size) | given_up
+
+pub data Test {
+  name: Title,
+  question: Remark = "",
+  length: Length,
+  needs: List<Evidence>,
+  destroys: List<Evidence> = [],
+  status: Status = :pending,
+}
+
+// Pieces and tests are known by their positions, since neither is ever removed.
+pub data Bench { pieces: List<Piece>, tests: List<Test> = [] }
+
+pub data Run { test: Size, piece: Size }
+pub type Step = cut(Cut) | run(Run)
+
+pub type Refusal =
+  | unknown  // There's no such piece or test.
+  | already_cut(piece: Size)
+  | too_short_to_cut(piece: Size)
+  | not_pending(test: Size)
+  | unsuitable(Run)
+  | no_piece_suits
+  | strands(tests: List<Size>)  // These would be left with no suitable piece.
+
+pub fn suits(piece: Piece, test: Test) -> Bool {
+  claim result
+    == (piece.split is none
+      and piece.length >= test.length
+      and every kind in test.needs { not piece.lost.has(kind) })
+
+  piece.is_on_bench()
+    and piece.length >= test.length
+    and not evidence.overlap(test.needs, piece.lost)
+}
+
+pub fn Bench.can_serve(self, test: Test) -> Bool {
+  claim result == (any piece in @pieces { suits(piece, test) })
+
+  @pieces.any(piece => suits(piece, test))
+}
+
+pub fn Bench.pieces_for(self, test: Test) -> List<Size> {
+  positions(@pieces, piece => suits(piece, test))
+}
+
+pub fn Bench.pending(self) -> List<Size> { positions(@tests, test => test.status is :pending) }
+
+pub fn Bench.on_bench(self) -> List<Size> { positions(@pieces, piece => piece.is_on_bench()) }
+
+pub fn positions<T>(items: [T], is_wanted: fn(T) -> Bool) -> List<Size> {
+  var found = List<Size>()
+  for position, item in items {
+    if is_wanted(item) { found.push(position) }
+  }
+
+  found
+}
+
+// This goes up with every change, so it tells whether a screen is out of date.
+pub fn Bench.revision(self) -> Int {
+  @pieces.size + @tests.size + @tests.count(test => test.status is not :pending)
+}
+
+// ## Steps
+
+// The bench as a step would leave it, whether or not that step is safe.
+pub fn Bench.after(self, step: Step) -> Bench fails Refusal {
+  match step {
+    :cut(cut) => @after_cut(cut)
+    :run(run) => @after_run(run)
+  }
+}
+
+fn Bench.after_cut(self, cut: Cut) -> Bench fails Refusal {
+  whole = @pieces.get(cut.piece) else fail Refusal.unknown
+  if not whole.is_on_bench() { fail Refusal.already_cut(cut.piece) }
+  (near, far) = cut.parts(whole) else fail Refusal.too_short_to_cut(cut.piece)
+
+  var next = copy self
+  next.pieces[cut.piece].split = Split {
+    near: @pieces.size,
+    waste: cut.saw.waste,
+    far: @pieces.size + 1,
+  }
+
+  next.pieces.push(near)
+  next.pieces.push(far)
+  next
+}
+
+fn Bench.after_run(self, run: Run) -> Bench fails Refusal {
+  test = @pending_test(run.test)
+  piece = @pieces.get(run.piece) else fail Refusal.unknown
+  if not piece.is_on_bench() { fail Refusal.already_cut(run.piece) }
+  if not suits(piece, test) { fail Refusal.unsuitable(run) }
+
+  var next = copy self
+  next.pieces[run.piece].lost = evidence.union(piece.lost, test.destroys)
+  next.tests[run.test].status = :done(run.piece)
+  next
+}
+
+// The bench after a step, which is refused unless every pending test still has a piece.
+pub fn Bench.after_safe(self, step: Step) -> Bench fails Refusal {
+  claim if succeeds { result.serves_everyone() }
+
+  next = @after(step)
+  if next.tests.any(test => next.strands(test)) {
+    fail Refusal.strands(positions(next.tests, test => next.strands(test)))
+  }
+
+  next
+}
+
+fn Bench.strands(self, test: Test) -> Bool { test.status is :pending and not @can_serve(test) }
+
+pub spec fn Bench.serves_everyone(self) -> Bool {
+  every test in @tests {
+    if test.status is :pending {
+      any piece in @pieces { suits(piece, test) }
+    }
+  }
+}
+
+// Why a step can't be recorded, or none if it's safe.
+pub fn Bench.refusal(self, step: Step) -> Refusal? {
+  _ = @after_safe(step) catch refusal { return refusal }
+  none
+}
+
+// The pieces on which a test is safe to run now.
+pub fn Bench.safe_pieces(self, test: Size) -> List<Size> {
+  @on_bench().filter(piece => @refusal(:run(Run { test, piece })) is none)
+}
+
+// A rule that refused every step would protect every test, so this says that a step which can be
+// done is refused only when it would strand one.
+pub proof fn refuses_only_harm(bench: Bench, step: Step) {
+  claim (bench.refusal(step) is none) == is_harmless(bench, step)
+}
+
+spec fn is_harmless(bench: Bench, step: Step) -> Bool {
+  next = bench.after(step) catch _ { return false }
+  next.serves_everyone()
+}
+
+// ## The list of tests
+
+// A test that no piece suits could never be run, so it isn't listed. Returns the test's position.
+pub fn Bench.list(edit self, take test: Test) -> Size fails Refusal {
+  if not @can_serve(test) { fail Refusal.no_piece_suits }
+  @tests.push(Test { ..test, status: :pending })
+  @tests.size - 1
+}
+
+pub fn Bench.give_up(edit self, test: Size) fails Refusal {
+  _ = @pending_test(test)
+  @tests[test].status = :given_up
+}
+
+pub fn Bench.pending_test(self, position: Size) -> read Test fails Refusal {
+  test = @tests.get(position) else fail Refusal.unknown
+  if test.status is not :pending { fail Refusal.not_pending(position) }
+  test
+}

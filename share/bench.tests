@@ -1,0 +1,111 @@
+import ./lengths { Mm }
+import ./pieces { Saw }
+
+pub fn wanted(name: Title, length: Length, needs: [Evidence], destroys: [Evidence] = []) -> Test {
+  Test { name, length, needs, destroys }
+}
+
+pub fn shaft(length: Length, tests: [Test]) -> Bench { Bench { pieces: [Piece { length }], tests } }
+
+pub fn cut(piece: Size, near_length: Length, destroys: [Evidence] = []) -> Step {
+  :cut(Cut { piece, near_length, saw: Saw { waste: 2, destroys } })
+}
+
+pub fn run(test: Size, piece: Size) -> Step { :run(Run { test, piece }) }
+
+// The brief's example: looking at the fracture means cleaning off what the other test needs.
+pub fn deposits_and_cleaning() -> Bench {
+  shaft(100, [wanted("Deposits", 10, [:deposits]), wanted("SEM", 20, [:fracture], [:deposits])])
+}
+
+test "cleaning has to wait for the test that needs the deposits" {
+  bench = deposits_and_cleaning()
+  expect bench.refusal(run(1, 0)) == :strands([0])
+  expect bench.safe_pieces(0) == [0] and bench.safe_pieces(1).is_empty()
+  expect bench.after_safe(run(0, 0)).safe_pieces(1) == [0]
+}
+
+test "or until a piece with deposits has been cut off, or that test is given up" {
+  var bench = deposits_and_cleaning()
+  expect bench.after_safe(cut(0, 20)).safe_pieces(1) == [1]
+  bench.give_up(0)
+  expect bench.safe_pieces(1) == [0]
+}
+
+test "a spare piece only counts if it's long enough, to the hundredth" {
+  bench = deposits_and_cleaning()
+  expect bench.after_safe(cut(0, 88)).safe_pieces(1) == [1]
+  expect bench.after_safe(cut(0, 88.01)).safe_pieces(1).is_empty()
+}
+
+test "a cut is refused if it leaves no piece long enough, or the saw spoils them both" {
+  bench = deposits_and_cleaning()
+  expect bench.refusal(cut(0, 19.99)) == :strands([1])
+  expect bench.refusal(cut(0, 50, [:deposits])) == :strands([0])
+  expect bench.refusal(cut(0, 5, [:deposits])) == :strands([0, 1])
+}
+
+test "a test may destroy what only it needs" {
+  bench = shaft(100, [wanted("Tensile", 100, [:strength], Evidence.all)])
+  expect bench.after_safe(run(0, 0)).pieces[0].lost == Evidence.all
+}
+
+test "a step that makes no sense is refused" {
+  bench = deposits_and_cleaning().after_safe(cut(0, 20)).after_safe(run(0, 2))
+  expect bench.refusal(each(cut(3, 1), run(2, 1), run(1, 3))) == :unknown
+  expect bench.refusal(cut(0, 30)) == :already_cut(0)
+    and bench.refusal(run(1, 0)) == :already_cut(0)
+  expect bench.refusal(cut(1, 18)) == :too_short_to_cut(1)
+  expect bench.refusal(run(0, 2)) == :not_pending(0)
+  expect bench.refusal(run(1, 2)) == :unsuitable(Run { test: 1, piece: 2 })
+}
+
+test "a test is listed only while a piece suits it, and given up only while it's pending" {
+  var bench = deposits_and_cleaning().after_safe(run(0, 0)).after_safe(run(1, 0))
+  expect bench.list(wanted("More deposits", 1, [:deposits])) fails Refusal.no_piece_suits
+  expect bench.list(wanted("Too long", 100.01, [:shape])) fails Refusal.no_piece_suits
+  expect bench.list(wanted("Runout", 100, [:shape])) == 2
+  expect bench.give_up(1) fails Refusal.not_pending(1)
+}
+
+// ## Generated histories
+
+type Small = Int where 1 <= it <= 24
+type Few = Int where 0 <= it <= 4
+
+type Attempt =
+  | list(length: Small, needs: Evidence, destroys: List<Evidence>)
+  | give_up(test: Few)
+  | cut(piece: Few, at: Small, destroys: Evidence?)
+  | run(test: Few, piece: Few)
+
+fn attempt(edit bench: Bench, tried: Attempt) {
+  match tried {
+    :list(length, needs, destroys) =>
+      _ = bench.list(wanted("A test", Length(length), [needs], destroys))
+    :give_up(test) => bench.give_up(test)
+    :cut(piece, at, destroys) => bench =
+      bench.after_safe(cut(piece, Length(at), if destroys is some(kind) { [kind] } else { [] }))
+    :run(test, piece) => bench = bench.after_safe(run(test, piece))
+  }
+}
+
+test "whatever is tried, the metal adds up and every pending test keeps a piece" (
+  attempts: List<Attempt>,
+) {
+  var bench = shaft(60, [])
+  for tried in attempts {
+    before = copy bench
+    attempt(edit bench, tried) catch _ {}
+    expect (bench == before) == (bench.revision() == before.revision())
+
+    var metal: Mm = 0
+    for piece in bench.pieces { metal += piece.split?.waste else piece.length }
+    expect metal == 60
+
+    for test in bench.tests.filter(it => it.status is :pending) {
+      whole = bench.pieces.filter(it => it.split is none and it.length >= test.length)
+      expect whole.any(piece => not piece.lost.has(test.needs[0]))
+    }
+  }
+}
