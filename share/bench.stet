@@ -1,5 +1,6 @@
 // A shaft's pieces, the tests that are wanted of it, and which steps are safe. The server enforces
 // these answers, and the page uses the same code to show them before anything is recorded.
+import ./bench_spec { has_one_more_test, is_given_up, is_outcome, is_possible }
 import ./evidence { Evidence }
 import ./lengths { Length }
 import ./pieces { Cut, Piece, Split }
@@ -74,6 +75,9 @@ pub fn Bench.revision(self) -> Int {
 
 // The bench as a step would leave it, whether or not that step is safe.
 pub fn Bench.after(self, step: Step) -> Bench fails Refusal {
+  claim succeeds == is_possible(self, step)
+  claim if succeeds { is_outcome(self, step, result) }
+
   match step {
     :cut(cut) => @after_cut(cut)
     :run(run) => @after_run(run)
@@ -111,7 +115,7 @@ fn Bench.after_run(self, run: Run) -> Bench fails Refusal {
 
 // The bench after a step, which is refused unless every pending test still has a piece.
 pub fn Bench.after_safe(self, step: Step) -> Bench fails Refusal {
-  claim if succeeds { result.serves_everyone() }
+  claim if succeeds { is_outcome(self, step, result) and result.serves_everyone() }
 
   next = @after(step)
   if next.tests.any(test => next.strands(test)) {
@@ -157,12 +161,18 @@ spec fn is_harmless(bench: Bench, step: Step) -> Bool {
 
 // A test that no piece suits could never be run, so it isn't listed. Returns the test's position.
 pub fn Bench.list(edit self, take test: Test) -> Size fails Refusal {
+  claim succeeds == (old self).can_serve(test)
+  claim if succeeds { has_one_more_test(old self, self) }
+
   if not @can_serve(test) { fail Refusal.no_piece_suits }
   @tests.push(Test { ..test, status: :pending })
   @tests.size - 1
 }
 
 pub fn Bench.give_up(edit self, test: Size) fails Refusal {
+  claim succeeds == ((old @tests).get(test)?.status == :pending)
+  claim if succeeds { is_given_up(old self, test, self) }
+
   _ = @pending_test(test)
   @tests[test].status = :given_up
 }

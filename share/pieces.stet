@@ -25,19 +25,7 @@ pub fn Piece.is_on_bench(self) -> Bool { @split is none }
 // Returns the near part and the far part, or none if the cut would leave nothing of the far one.
 pub fn Cut.parts(self, whole: Piece) -> (Piece, Piece)? {
   claim (result is not none) == (@near_length + @saw.waste < whole.length)
-  claim if result is some((near, far)) {
-    near.length == @near_length
-      and near.length + @saw.waste + far.length == whole.length
-      and near.start == whole.start
-      and far.start + far.length == whole.start + whole.length
-  }
-
-  claim if result is some((near, far)) {
-    every kind: Evidence {
-      near.lost.has(kind) == (whole.lost.has(kind) or @saw.destroys.has(kind))
-        and far.lost.has(kind) == (near.lost.has(kind) or kind == :fracture)
-    }
-  }
+  claim if result is some((near, far)) { are_parts(whole, self, near, far) }
 
   far_length = try Length.of(whole.length - @near_length - @saw.waste)
   lost = evidence.union(whole.lost, @saw.destroys)
@@ -52,8 +40,28 @@ pub fn Cut.parts(self, whole: Piece) -> (Piece, Piece)? {
   (near, far)
 }
 
+pub spec fn are_parts(whole: Piece, cut: Cut, near: Piece, far: Piece) -> Bool {
+  near.length == cut.near_length
+    and near.length + cut.saw.waste + far.length == whole.length
+    and near.start == whole.start
+    and far.start + far.length == whole.start + whole.length
+    and near.parent == cut.piece
+    and far.parent == cut.piece
+    and near.split is none
+    and far.split is none
+    and every kind: Evidence {
+      near.lost.has(kind) == (whole.lost.has(kind) or cut.saw.destroys.has(kind))
+        and far.lost.has(kind) == (near.lost.has(kind) or kind == :fracture)
+    }
+}
+
 // Pieces are lettered in the order that they were made: A to Z, and then AA, AB and so on.
 pub fn letter(piece: Size) -> Text {
-  last = "{Char(u8(piece % 26) + 'A')}"
-  if piece < 26 { last } else { letter(piece / 26 - 1) + last }
+  var letters = "", rest = piece + 1
+  while rest > 0 {
+    letters = "{Char(u8((rest - 1) % 26) + 'A')}{letters}"
+    rest = (rest - 1) / 26
+  }
+
+  letters
 }

@@ -1,6 +1,7 @@
 // Who may see and do what. Queries and mutations get their rows from these functions, and don't
 // test the user themselves.
-import server/backend { User }
+import calls
+import server/backend { Staff, Tx, User }
 import server/private_rows { Private }
 import ./roles { Role }
 import ./state { Case, State }
@@ -34,3 +35,32 @@ fn find_case(db: State, user: User, id: Str) -> Found? {
   stored = try db.cases.get(id)
   Found { id, client_id: stored.owner, case: try reveal_to(user, stored) }
 }
+
+// A stranger gets the same answer as for a case that doesn't exist.
+pub fn case_to_read(db: State, user: User, id: Str) -> Found {
+  find_case(db, user, id) else fail calls.not_found("There's no such case.")
+}
+
+// The part that someone plays in a case that they can see.
+pub type Side = lab | client
+
+pub fn side(user: User, found: Found) -> Side {
+  if found.client_id == user.id { :client } else { :lab }
+}
+
+pub fn case_for_lab(db: State, staff: Staff, tx: Tx, id: Str) -> Found {
+  found = case_to_read(db, User.of_staff(staff), id)
+  if found.client_id == tx.user_id {
+    fail calls.forbidden("You're this case's client, so another analyst has to do that.")
+  }
+
+  found
+}
+
+pub fn case_for_client(db: State, user: User, tx: Tx, id: Str) -> Found {
+  found = case_to_read(db, user, id)
+  if found.client_id != tx.user_id { fail calls.forbidden("Only the client can decide that.") }
+  found
+}
+
+pub fn Found.save(self, edit db: State) { db.cases.put(@id, Private(@client_id, @case)) }

@@ -5,6 +5,7 @@ import ./account { joined, signed_in }
 import ./cases { open_case }
 import ./main { play }
 import ./people { invited }
+import ./work { list_both_tests }
 
 // This fails if a user can see or change what's another's, or use what's only for staff. It finds
 // each export by itself.
@@ -45,11 +46,13 @@ fn set_up_users(name: Str) -> Customer {
   expect signed_out.post("/_calls/sign_out", "").status() == 204
   ((clerk, _), (leaver, leaver_id)) =
     (invited("clerk-{name}", :analyst), invited("left-{name}", :analyst))
-  _ = open_case(clerk, name)
+  list_both_tests(clerk, open_case(clerk, name))
   Customer {
     people: [user],
     staff: [copy admin, copy clerk],  // They may see every user's data.
-    staff_only: ["/_calls/people/*", "/_calls/cases/open", "/_calls/cases/clients"],
+    staff_only: [
+      "/_calls/people/*", "/_calls/cases/open", "/_calls/cases/clients", "/_calls/work/*",
+    ],
     refused: [(signed_out, "/_calls/account/my_name"), (clerk, only_for_admins)],
     leavers: [(leaver, admin.new_call(Server.people.set_disabled(leaver_id, true)))],
   }

@@ -1,14 +1,18 @@
-// Opening cases, and listing them.
+// Opening cases, and reading them.
 import calls
 import fields
 import server/backend { Staff, Tx, User }
 import server/members
 import server/private_rows { Private }
+import ../share/bench { Bench }
+import ../share/evidence { Evidence }
+import ../share/lengths { Length }
+import ../share/pieces { Piece, Saw }
 import ../share/texts { Remark, Title }
 import ./access
 import ./account
 import ./roles { Role }
-import ./state { database, Case, State }
+import ./state { database, Case, Details, State }
 
 pub data Summary { key id: Text, title: Text, client: Text, opened_at: Moment }
 pub Summary is fields.Fields
@@ -16,10 +20,32 @@ pub Summary is fields.Fields
 export query list(user: User, db: State) -> List<Summary> {
   access.visible_cases(db, user).map(found => Summary {
     id: found.id,
-    title: found.case.title,
+    title: found.case.details.title,
     client: account.name_of(db, found.client_id),
     opened_at: found.case.opened_at,
   })
+}
+
+// All that a case's screen shows.
+pub data CaseFile {
+  id: Text,
+  details: Details,
+  client: Text,
+  opened_at: Moment,
+  side: access.Side,
+  bench: Bench,
+}
+
+export query file(user: User, db: State, id: Text) -> CaseFile {
+  found = access.case_to_read(db, user, id)
+  CaseFile {
+    id,
+    details: found.case.details,
+    client: account.name_of(db, found.client_id),
+    opened_at: found.case.opened_at,
+    side: access.side(user, found),
+    bench: found.case.bench,
+  }
 }
 
 pub data Client { id: Text, name: Text, email: Text }
@@ -37,7 +63,16 @@ fn can_be_client(member: members.Member) -> Bool {
   member.role == Role.client.rank() and not member.disabled
 }
 
-pub data NewCase { client_id: Text, title: Title, background: Remark = "" }
+pub data NewCase {
+  client_id: Text,
+  title: Title,
+  background: Remark = "",
+  length: Length,
+  lost: List<Evidence> = [],  // before the shaft reached the lab
+}
+
+// Any cut frees the stress in a shaft, and its ends can no longer be measured against each other.
+const usual_saw = Saw { waste: 2, destroys: [:shape, :stress] }
 
 // Returns the case's id.
 export mutation open(_: Staff, edit db: State, edit tx: Tx, new: NewCase) -> Text {
@@ -47,7 +82,12 @@ export mutation open(_: Staff, edit db: State, edit tx: Tx, new: NewCase) -> Tex
   }
 
   id = tx.new_id()
-  case = Case { title: new.title, background: new.background, opened_at: tx.now }
+  case = Case {
+    details: Details { title: new.title, background: new.background, saw: usual_saw },
+    opened_at: tx.now,
+    bench: Bench { pieces: [Piece { length: new.length, lost: evidence.tidy(new.lost) }] },
+  }
+
   db.cases.insert(id, Private(new.client_id, case))
   id
 }

@@ -6,11 +6,12 @@ import ./people { id_of, invited }
 
 with scenarios
 
-// Opens a case for a client who has an account, and returns its id.
+// Opens a case about a 100 mm shaft for a client who has an account, and returns its id.
 pub fn open_case(analyst: TestClient, client: Str) -> Text {
   analyst.send(Server.cases.open(NewCase {
     client_id: id_of(analyst, client),
     title: "Pump shaft for {client}",
+    length: 100,
   }))
 }
 
@@ -37,7 +38,8 @@ test "a case can't be opened for the lab's own people, or for someone who has le
 test "a case is opened once, even if that's sent again after the server is killed" {
   play(() => {
     (admin, cy) = (signed_in("admin"), joined("cy"))
-    opening = Server.cases.open(NewCase { client_id: id_of(admin, "cy"), title: "Axle" })
+    opening =
+      Server.cases.open(NewCase { client_id: id_of(admin, "cy"), title: "Axle", length: 80 })
     same_call = admin.with_header("idempotency-key", "k1")
     id = same_call.send(opening)
     kill()
@@ -69,6 +71,7 @@ test "a newcomer has no cases until the lab opens one" with test_tabs {
     lab.click("Open a case")
     lab.type("Title", "Fan shaft")
     lab.type("Client", "cy (cy@example.com)")
+    lab.type("Length of the shaft (mm)", "420")
     lab.click("Open the case")
     expect test_tabs.becomes_true(15s, () => client.texts(css("td a")) == ["Fan shaft"])
 

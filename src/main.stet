@@ -17,8 +17,8 @@ import ./people
 import ./routes
 import ./state { database }
 
-// Only access.reveal_to can look inside a saved case. This doesn't cover a copy of what's in one.
-claim never uses private_rows.read_as except [access.reveal_to]
+// Only these can look inside a saved case. This doesn't cover a copy of what's in one.
+claim never uses private_rows.read_as except [access.reveal_to, state.State.rules]
 
 fn main() {
   system.private_file_modes()  // so that this machine's other users can't read what it saves

@@ -4,7 +4,10 @@ import server/members
 import server/private_rows { Private }
 import server/saved_state
 import server/store
+import ../share/bench { Bench }
+import ../share/pieces { Saw }
 import ../share/texts { Remark, Title }
+import ./bench_rules
 import ./roles { Role }
 
 // A form shows the message that follows each `where`.
@@ -12,7 +15,10 @@ pub type UserName = Text
   where not it.is_blank() and it.char_count() <= 100, "Enter a name of up to 100 characters."
 
 // The investigation of one broken shaft.
-pub data Case { title: Title, background: Remark, opened_at: Moment }
+pub data Case { details: Details, opened_at: Moment, bench: Bench }
+
+// What the lab can edit. `saw` is its usual one for this case, which each cut can override.
+pub data Details { title: Title, background: Remark = "", saw: Saw }
 
 pub data CaseIndexes { client: store.Index<Text> }
 
@@ -60,17 +66,60 @@ pub State is saved_state.Stored {
       only_own_name or tx.role >= Role.analyst.rank(),
     )
 
-    is_opened_by_lab = cases.all_changes(before.cases, (_, old_row, new_row) => {
-      match (old_row, new_row) {
-        (none, some(opened)) => is_lab(tx, opened.owner)
-        (some(was), some(now)) => was.owner == now.owner
-        else => true
-      }
+    same_client = cases.all_changes(before.cases, (_, was, now) => {
+      was is none or now is none or was?.owner == now?.owner
     })
 
-    kept_clients =
-      tx.keeps_rule("the lab opens a case for a client, who never changes", is_opened_by_lab)
-    proved require kept_clients
+    kept_client = tx.keeps_rule("a case's client never changes", same_client)
+    proved require kept_client
+
+    comes_and_goes_untouched = cases.all_changes(before.cases, (_, was, now) => match (was, now) {
+      (none, some(row)) | (some(row), none) =>
+        is_lab(tx, row.owner) and bench_rules.is_untouched(inside(row).bench)
+      else => true
+    })
+
+    kept_untouched = tx.keeps_rule(
+      "only the lab opens or deletes a case, and only one with no tests or cuts",
+      comes_and_goes_untouched,
+    )
+    proved require kept_untouched
+
+    last_pieces =
+      all_benches(before, after, (_, was, now) => bench_rules.keeps_last_pieces(was, now))
+    kept_last_pieces = tx.keeps_rule("a pending test keeps a suitable piece", last_pieces)
+    proved require kept_last_pieces
+
+    client_gives_up = all_benches(before, after, (client_id, was, now) => {
+      client_id == tx.user_id or bench_rules.gives_nothing_up(was, now)
+    })
+
+    kept_giving_up = tx.keeps_rule("only the client can give up a test", client_gives_up)
+    proved require kept_giving_up
+
+    lab_works = all_benches(before, after, (client_id, was, now) => {
+      is_lab(tx, client_id) or bench_rules.does_no_lab_work(was, now)
+    })
+
+    kept_lab_work = tx.keeps_rule("only the lab lists tests, runs them and cuts", lab_works)
+    proved require kept_lab_work
+
+    same_tests = all_benches(before, after, (_, was, now) => bench_rules.keeps_tests(was, now))
+    kept_tests = tx.keeps_rule("a listed test is never changed or removed", same_tests)
+    proved require kept_tests
+
+    proper_runs =
+      all_benches(before, after, (_, was, now) => bench_rules.runs_on_suitable_pieces(was, now))
+    kept_runs = tx.keeps_rule("a test uses a suitable piece, and marks its damage", proper_runs)
+    proved require kept_runs
+
+    losses = all_benches(before, after, (_, was, now) => bench_rules.keeps_losses(was, now))
+    kept_losses = tx.keeps_rule("lost evidence is inherited, and never comes back", losses)
+    proved require kept_losses
+
+    lengths = all_benches(before, after, (_, was, now) => bench_rules.keeps_lengths(was, now))
+    kept_lengths = tx.keeps_rule("cut pieces and the waste add up to their parent", lengths)
+    proved require kept_lengths
   }
 }
 
@@ -78,4 +127,19 @@ pub State is saved_state.Stored {
 // client.
 fn is_lab(tx: saved_state.Tx, client_id: Str) -> Bool {
   tx.role >= Role.analyst.rank() and tx.user_id != client_id
+}
+
+// Tests each bench that has changed, given its client's id and how it was before and after.
+fn all_benches(before: State, after: State, rule: fn(Str, Bench, Bench) -> Bool) -> Bool {
+  after.cases.all_changes(before.cases, (_, old_row, new_row) => {
+    (some(was), some(now)) = (old_row, new_row) else return true
+    inside(was).bench == inside(now).bench or rule(was.owner, inside(was).bench, inside(now).bench)
+  })
+}
+
+// The rules have to see every client's rows. main.stet claims that nothing else calls this.
+fn inside<T>(stored: Private<T>) -> read T {
+  from stored
+
+  stored.read(private_rows.read_as(stored.owner)) else panic("an owner can read their own row")
 }

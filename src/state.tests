@@ -1,24 +1,40 @@
 // These tests break each rule in `State.rules` on purpose. The mutations never do, so nothing else
 // would notice if a rule were weakened or removed.
 
+import ../share/bench { cut, deposits_and_cleaning, run, shaft, wanted }
+import ../share/pieces { Piece }
+
 data Person { id: Str, role: Role }
 
 const analyst = Person { id: "ann", role: :analyst }
 const client = Person { id: "cy", role: :client }
 
-fn a_case() -> Case {
-  Case { title: "Pump shaft", background: "", opened_at: Moment.epoch() }
+fn case_with(bench: Bench) -> Case {
+  Case {
+    details: Details { title: "Pump", saw: Saw { waste: 2 } },
+    opened_at: Moment.epoch(),
+    bench,
+  }
 }
 
-// Returns whether the rules let someone make this edit, starting from a State in which Cy has a
-// case.
-fn is_allowed(person: Person, make_edit: fn(edit State)) -> Bool {
+fn a_case() -> Case { case_with(shaft(100, [])) }
+
+// The name of the rule that an edit breaks, or "", starting from a State in which Cy has a case.
+fn broken_rule(person: Person, start: Bench, make_edit: fn(edit State)) -> Text {
   var before = State {}
-  before.cases.insert("1", Private(client.id, a_case()))
+  before.cases.insert("1", Private(client.id, case_with(start)))
   var after = copy before, tx = saved_state.fake_tx(person.id, Moment.epoch(), person.role.rank())
   make_edit(edit after)
   saved_state.run_rules(before, after, edit tx)
-  tx.broken_rule is none
+  if tx.broken_rule is some(rule) { "{rule.text()}" } else { "" }
+}
+
+fn is_allowed(person: Person, make_edit: fn(edit State)) -> Bool {
+  broken_rule(person, shaft(100, []), make_edit) == ""
+}
+
+fn bench_rule(person: Person, was: Bench, now: Bench) -> Text {
+  broken_rule(person, was, db => db.cases.put("1", Private(client.id, case_with(now))))
 }
 
 test "only staff can set someone else's name" {
@@ -35,4 +51,83 @@ test "only the lab opens a case, and never for the person who opens it" {
 
 test "a case's client never changes" {
   expect not is_allowed(each(analyst, client), db => db.cases.put("1", Private("di", a_case())))
+}
+
+test "a case with tests can't be slipped in or deleted" {
+  busy = deposits_and_cleaning()
+  expect not is_allowed(analyst, db => db.cases.put("2", Private("cy", case_with(busy))))
+  expect broken_rule(analyst, busy, db => db.cases.remove("1")).contains("no tests or cuts")
+  expect is_allowed(analyst, db => db.cases.remove("1"))
+  expect not is_allowed(client, db => db.cases.remove("1"))
+}
+
+test "no step takes a pending test's last piece, and none is listed without one" {
+  was = deposits_and_cleaning()
+  var impossible = copy was
+  impossible.tests.push(wanted("Too long", 101, [:shape]))
+  now = each(was.after(run(1, 0)), was.after(cut(0, 15)), impossible)
+  expect bench_rule(analyst, was, now) == "a pending test keeps a suitable piece"
+}
+
+test "only the client can give up a test" {
+  was = deposits_and_cleaning()
+  var now = copy was
+  now.give_up(0)
+  expect bench_rule(client, was, now) == ""
+  other = each(analyst, Person { id: "root", role: :admin }, Person { id: "di", role: :client })
+  expect bench_rule(other, was, now) == "only the client can give up a test"
+}
+
+test "the client does none of the lab's work, even after joining the staff" {
+  was = deposits_and_cleaning()
+  var longer = copy was
+  _ = longer.list(wanted("Runout", 100, [:shape]))
+  now = each(was.after(run(0, 0)), was.after(cut(0, 50)), longer)
+  expect bench_rule(analyst, was, now) == ""
+  expect bench_rule(Person { id: "cy", role: each(:client, :analyst) }, was, now)
+    .contains("the lab")
+}
+
+test "a test can't be removed, weakened or brought back" {
+  was = deposits_and_cleaning().after(run(0, 0))
+  var now = copy was
+  match each(0..6) {
+    0 => _ = now.tests.pop()
+    1 => now.tests[1].length = 1
+    2 => now.tests[1].needs = []
+    3 => now.tests[1].destroys = []
+    4 => now.tests[1].name = "Something else"
+    else => now.tests[0].status = :pending
+  }
+
+  expect bench_rule(analyst, was, now) == "a listed test is never changed or removed"
+}
+
+test "a test isn't done on an unsuitable piece, or without its damage" {
+  was = deposits_and_cleaning().after(cut(0, 50))
+  var now = copy was
+  now.pieces[2].lost.push(:deposits)
+  now.tests[1].status = :done(each(0, 1, 2, 9))
+  expect bench_rule(analyst, was, now) == "a test uses a suitable piece, and marks its damage"
+}
+
+test "lost evidence doesn't come back, on a piece or on its parts" {
+  was = Bench { pieces: [Piece { length: 100, lost: [:deposits] }] }
+  var now = was.after(cut(0, 50))
+  now.pieces[each(0, 1, 2)].lost = []
+  expect bench_rule(analyst, was, now) == "lost evidence is inherited, and never comes back"
+}
+
+test "no metal appears or vanishes" {
+  was = shaft(100, [])
+  var now = was.after(cut(0, 50))
+  match each(0..5) {
+    0 => now.pieces[1].length = 50.01
+    1 => now.pieces[2].length = 47.99
+    2 => now.pieces[0].split = none
+    3 => now.pieces.push(Piece { length: 5, parent: 0 })
+    else => now = shaft(101, [])
+  }
+
+  expect bench_rule(analyst, was, now) == "cut pieces and the waste add up to their parent"
 }

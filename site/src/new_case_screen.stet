@@ -21,6 +21,7 @@ view NewCaseScreen() at "/cases/new" in Shell {
     >
       <Field label="Title" name="title" placeholder="Cooling water pump P-204" required autofocus/>
       <ClientField clients={@clients}/>
+      <Field label="Length of the shaft (mm)" name="length" inputmode="decimal" required/>
       <LongField label="What happened" name="background" rows="3"/>
       <footer>
         <button type="button" on.click={router.push("/")}>"Cancel"</button>

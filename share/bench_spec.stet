@@ -1,0 +1,66 @@
+// Exactly what each change does to a bench. The claims in bench.stet are worded with these.
+import ./bench { suits, Bench, Run, Step, Test }
+import ./evidence { Evidence }
+import ./pieces { are_parts, Cut, Piece }
+
+pub spec fn is_possible(bench: Bench, step: Step) -> Bool {
+  match step {
+    :cut(cut) => bench.pieces.get(cut.piece) is some(whole)
+      and whole.split is none
+      and cut.near_length + cut.saw.waste < whole.length
+    :run(run) => bench.tests.get(run.test) is some(test)
+      and test.status is :pending
+      and bench.pieces.get(run.piece) is some(piece)
+      and suits(piece, test)
+  }
+}
+
+// All that a step changes, and all that it leaves alone.
+pub spec fn is_outcome(was: Bench, step: Step, now: Bench) -> Bool {
+  is_possible(was, step) and match step {
+    :cut(cut) => is_cut_outcome(was, cut, now)
+    :run(run) => is_run_outcome(was, run, now)
+  }
+}
+
+spec fn is_cut_outcome(was: Bench, cut: Cut, now: Bench) -> Bool {
+  (whole, count) = (was.pieces[cut.piece], was.pieces.size)
+  identical(now.tests, was.tests)
+    and now.pieces.size == count + 2
+    and are_parts(whole, cut, now.pieces[count], now.pieces[count + 1])
+    and now.pieces[cut.piece].split is some(split)
+    and split.near == count
+    and split.far == count + 1
+    and split.waste == cut.saw.waste
+    and identical(now.pieces[cut.piece], Piece { ..whole, split })
+    and every i in 0..count { i == cut.piece or identical(now.pieces[i], was.pieces[i]) }
+}
+
+spec fn is_run_outcome(was: Bench, run: Run, now: Bench) -> Bool {
+  (piece, test) = (was.pieces[run.piece], was.tests[run.test])
+  now.pieces.size == was.pieces.size
+    and now.tests.size == was.tests.size
+    and identical(now.tests[run.test], Test { ..test, status: :done(run.piece) })
+    and identical(now.pieces[run.piece], Piece { ..piece, lost: now.pieces[run.piece].lost })
+    and (every kind: Evidence {
+      now.pieces[run.piece].lost.has(kind) == (piece.lost.has(kind) or test.destroys.has(kind))
+    })
+    and (every i in 0..was.tests.size { i == run.test or identical(now.tests[i], was.tests[i]) })
+    and every i in 0..was.pieces.size { i == run.piece or identical(now.pieces[i], was.pieces[i]) }
+}
+
+pub spec fn has_one_more_test(was: Bench, now: Bench) -> Bool {
+  identical(now.pieces, was.pieces)
+    and now.tests.size == was.tests.size + 1
+    and now.tests[was.tests.size].status is :pending
+    and (any piece in now.pieces { suits(piece, now.tests[was.tests.size]) })
+    and every i in 0..was.tests.size { identical(now.tests[i], was.tests[i]) }
+}
+
+pub spec fn is_given_up(was: Bench, test: Size, now: Bench) -> Bool {
+  identical(now.pieces, was.pieces)
+    and now.tests.size == was.tests.size
+    and was.tests.get(test)?.status == :pending
+    and identical(now.tests[test], Test { ..was.tests[test], status: :given_up })
+    and every i in 0..was.tests.size { i == test or identical(now.tests[i], was.tests[i]) }
+}

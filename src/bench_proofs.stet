@@ -1,0 +1,35 @@
+// Lemmas which show that each change to a bench keeps the rules. `State.rules` is proved from
+// these.
+import ../share/bench { Bench, Step }
+import ../share/bench_spec
+import ./bench_rules
+
+pub proof fn step_keeps_rules(was: Bench, step: Step, now: Bench) {
+  require bench_spec.is_outcome(was, step, now) and now.serves_everyone()
+  claim bench_rules.keeps_last_pieces(was, now)
+  claim bench_rules.keeps_tests(was, now)
+  claim bench_rules.gives_nothing_up(was, now)
+  claim bench_rules.runs_on_suitable_pieces(was, now)
+  claim bench_rules.keeps_losses(was, now)
+  claim bench_rules.keeps_lengths(was, now)
+}
+
+pub proof fn giving_up_keeps_rules(was: Bench, test: Size, now: Bench) {
+  require bench_spec.is_given_up(was, test, now)
+  claim bench_rules.keeps_last_pieces(was, now)
+  claim bench_rules.keeps_tests(was, now)
+  claim bench_rules.does_no_lab_work(was, now)
+  claim bench_rules.runs_on_suitable_pieces(was, now)
+  claim bench_rules.keeps_losses(was, now)
+  claim bench_rules.keeps_lengths(was, now)
+}
+
+pub proof fn listing_keeps_rules(was: Bench, now: Bench) {
+  require bench_spec.has_one_more_test(was, now)
+  claim bench_rules.keeps_last_pieces(was, now)
+  claim bench_rules.keeps_tests(was, now)
+  claim bench_rules.gives_nothing_up(was, now)
+  claim bench_rules.runs_on_suitable_pieces(was, now)
+  claim bench_rules.keeps_losses(was, now)
+  claim bench_rules.keeps_lengths(was, now)
+}

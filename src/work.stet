@@ -1,0 +1,79 @@
+// The lab's work on a case: listing tests, cutting pieces and running tests.
+import calls { Seen }
+import server/backend { Staff, Tx }
+import ../share/bench { Run, Step, Test }
+import ../share/evidence { Evidence }
+import ../share/lengths { Length }
+import ../share/pieces { Cut, Saw }
+import ../share/texts { Remark, Title }
+import ../share/wording
+import ./access { Found }
+import ./bench_proofs
+import ./state { State }
+
+pub type Needs = List<Evidence> where not it.is_empty(), "Tick at least one kind of evidence."
+
+pub data NewTest {
+  name: Title,
+  question: Remark = "",
+  length: Length,
+  needs: Needs,
+  destroys: List<Evidence> = [],
+}
+
+export mutation list_test(staff: Staff, edit db: State, edit tx: Tx, id: Text, new: NewTest) {
+  var found = access.case_for_lab(db, staff, tx, id)
+  test = Test {
+    name: new.name,
+    question: new.question,
+    length: new.length,
+    needs: evidence.tidy(new.needs),
+    destroys: evidence.tidy(new.destroys),
+  }
+
+  spec was = found.case.bench
+  _ = found.case.bench.list(test) catch refusal { fail refused(found, refusal) }
+  proof bench_proofs.listing_keeps_rules(was, found.case.bench)
+  found.save(edit db)
+}
+
+// `seen` is the bench's revision on the analyst's screen. A step can't be undone, so she has to
+// have chosen it with everything in front of her.
+export mutation cut(
+  staff: Staff,
+  edit db: State,
+  edit tx: Tx,
+  id: Text,
+  seen: Seen<Int>,
+  cut: Cut,
+) {
+  saw = Saw { waste: cut.saw.waste, destroys: evidence.tidy(cut.saw.destroys) }
+  record(edit db, access.case_for_lab(db, staff, tx, id), seen, :cut(Cut { ..cut, saw }))
+}
+
+export mutation run(
+  staff: Staff,
+  edit db: State,
+  edit tx: Tx,
+  id: Text,
+  seen: Seen<Int>,
+  run: Run,
+) {
+  record(edit db, access.case_for_lab(db, staff, tx, id), seen, :run(run))
+}
+
+fn record(edit db: State, take found: Found, seen: Seen<Int>, step: Step) {
+  seen.check_unchanged(
+    found.case.bench.revision(),
+    message: "This case has changed since you saw it. Check the step, and then record it again.",
+  )
+
+  next = found.case.bench.after_safe(step) catch refusal { fail refused(found, refusal) }
+  proof bench_proofs.step_keeps_rules(found.case.bench, step, next)
+  found.case.bench = next
+  found.save(edit db)
+}
+
+pub fn refused(found: Found, refusal: bench.Refusal) -> calls.CallError {
+  calls.invalid(wording.explain(found.case.bench, refusal))
+}

@@ -1,0 +1,162 @@
+// The lab's work, by the calls that anyone could send without the page.
+import tasks
+import server/scenarios { TestClient, power_loss, start }
+import ../share/bench { Bench }
+import ./account { joined, signed_in }
+import ./cases { open_case }
+import ./decisions
+import ./main { play }
+import ./people { id_of, invited }
+
+with scenarios
+
+// Ann is an analyst, and Cy is the client of the case `id`, whose shaft is 100 mm long.
+pub data Lab { ann: TestClient, cy: TestClient, id: Text }
+
+pub fn empty_lab() -> Lab {
+  ((ann, _), cy) = (invited("ann", :analyst), joined("cy"))
+  Lab { ann, cy, id: open_case(ann, "cy") }
+}
+
+// The same, where running the second test would destroy what the first needs.
+pub fn busy_lab() -> Lab {
+  lab = empty_lab()
+  list_both_tests(lab.ann, lab.id)
+  lab
+}
+
+pub fn list_both_tests(analyst: TestClient, id: Str) {
+  deposits = NewTest { name: "Deposits", length: 10, needs: [:deposits] }
+  cleaning = NewTest { name: "SEM", length: 20, needs: [:fracture], destroys: [:deposits] }
+  for test in [deposits, cleaning] { analyst.send(Server.work.list_test(id, test)) }
+}
+
+pub fn Lab.bench(self) -> Bench { copy @ann.send(Server.cases.file(@id)).bench }
+
+pub fn Lab.seen(self) -> Seen<Int> { Seen.of(@bench().revision()) }
+
+pub fn Lab.cut(self, piece: Size, near_length: Length, destroys: [Evidence] = []) {
+  saw = Saw { waste: 2, destroys }
+  @ann.send(Server.work.cut(@id, @seen(), Cut { piece, near_length, saw }))
+}
+
+pub fn Lab.run(self, test: Size, piece: Size) {
+  @ann.send(Server.work.run(@id, @seen(), Run { test, piece }))
+}
+
+pub fn Lab.give_up(self, by: TestClient, test: Size) {
+  by.send(Server.decisions.give_up(@id, test))
+}
+
+test "a step that takes a test's last piece waits until the client gives that test up" {
+  play(() => {
+    lab = busy_lab()
+    reason = "That would leave no suitable piece for “Deposits”."
+    expect lab.run(1, 0) fails e and e.message == reason
+    expect lab.cut(0, 50, [:deposits]) fails e and e.message == reason
+    lab.give_up(lab.cy, 0)
+    lab.run(1, 0)
+    expect lab.bench().tests.map(it => it.status) == [:given_up, :done(0)]
+  })
+}
+
+test "nobody but the client can give up a test, and only while it's pending" {
+  play(() => {
+    lab = busy_lab()
+    for staff in [copy lab.ann, signed_in("admin")] {
+      expect lab.give_up(staff, 0) fails e and e.message == "Only the client can decide that."
+    }
+
+    expect lab.give_up(joined("di"), 0) fails e and e.kind is :not_found
+    lab.run(0, 0)
+    expect lab.give_up(lab.cy, 0) fails e and e.message == "“Deposits” has already been run."
+    expect lab.give_up(lab.cy, 2) fails e and e.message == "This case has no such piece or test."
+  })
+}
+
+test "a client can't do the lab's work, even once they're an analyst" {
+  play(() => {
+    (lab, admin) = (busy_lab(), signed_in("admin"))
+    as_cy = Lab { ..lab, ann: lab.cy }
+    expect as_cy.run(0, 0) fails e and e.kind is :forbidden
+    admin.send(Server.people.set_role(id_of(admin, "cy"), :analyst))
+    expect as_cy.cut(0, 50) fails e and e.message.contains("You're this case's client")
+    lab.give_up(lab.cy, 0)
+  })
+}
+
+test "a mistake is refused in plain words" {
+  play(() => {
+    lab = busy_lab()
+    expect lab.cut(0, 98) fails e and e.message.starts_with("Piece A is 100 mm long, so")
+    lab.cut(0, 85)
+    expect lab.cut(0, 30) fails e and e.message == "Piece A has already been cut up."
+    expect lab.run(1, 2) fails e and e.message == "Piece C is shorter than 20 mm."
+    lab.cut(1, 30)
+    expect lab.run(1, 4) fails e and e.message == "Piece E has no fracture face."
+    too_long = NewTest { name: "Runout", length: 54, needs: [:shape] }
+    expect lab.ann.send(Server.work.list_test(lab.id, too_long)) fails e
+      and e.message.starts_with("No piece is both long enough")
+  })
+}
+
+test "a step from a screen that's out of date isn't recorded" {
+  play(() => {
+    lab = busy_lab()
+    earlier = lab.seen()
+    lab.give_up(lab.cy, 1)
+    expect lab.ann.send(Server.work.run(lab.id, earlier, Run { test: 0, piece: 0 })) fails e
+      and e.code == "changed_elsewhere"
+  })
+}
+
+test "two analysts who each spoil one of the last two pieces can't both succeed" {
+  play(() => {
+    simulate(only: [], () => {
+      lab = busy_lab()
+      lab.cut(0, 50)
+      (analysts, seen) = ([copy lab.ann, signed_in("admin")], lab.seen())
+      wet_saw = Saw { waste: 2, destroys: [:deposits] }
+      replies = tasks.map_index(2, i => {
+        cut = Cut { piece: i + 1, near_length: 25, saw: wet_saw }
+        analysts[i].post_call(Server.work.cut(lab.id, seen, cut))
+      })
+
+      expect replies.count(reply => reply.status() < 300) == 1
+
+      // A fresh look doesn't help the loser, since theirs is now the last piece with deposits.
+      last = lab.bench().on_bench()[0]
+      expect lab.cut(last, 25, [:deposits]) fails e and e.message.contains("“Deposits”")
+    })
+  })
+}
+
+test "a test that's run as the client gives it up ends as one or the other" {
+  play(() => {
+    simulate(only: [], () => {
+      lab = busy_lab()
+      seen = lab.seen()
+      replies = tasks.map_index(2, i => if i == 0 {
+        lab.ann.post_call(Server.work.run(lab.id, seen, Run { test: 0, piece: 0 }))
+      } else {
+        lab.cy.post_call(Server.decisions.give_up(lab.id, 0))
+      })
+
+      expect replies.count(reply => reply.status() < 300) == 1
+      expect lab.bench().tests[0].status
+        == if replies[0].status() < 300 { :done(0) } else { :given_up }
+    })
+  })
+}
+
+test "the pieces and the tests outlast a power cut" {
+  play(() => {
+    lab = busy_lab()
+    lab.cut(0, 20.25)
+    lab.run(1, 1)
+    before = lab.bench()
+    power_loss()
+    start([])
+    expect lab.bench() == before and before.pieces.map(it => it.length) == [100, 20.25, 77.75]
+  })
+}
