@@ -3,8 +3,10 @@
 import calls
 import server/backend { Staff, Tx, User }
 import server/private_rows { Private }
+import ../share/events { Event }
+import ../share/texts { Remark }
 import ./roles { Role }
-import ./state { Case, State }
+import ./state { Case, Entry, State }
 
 fn is_staff(user: User) -> Bool { user.role >= Role.analyst.rank() }
 
@@ -63,4 +65,23 @@ pub fn case_for_client(db: State, user: User, tx: Tx, id: Str) -> Found {
   found
 }
 
-pub fn Found.save(self, edit db: State) { db.cases.put(@id, Private(@client_id, @case)) }
+// Oldest first.
+pub fn log_of(db: State, user: User, found: Found) -> List<Entry> {
+  db.log.all().under(found.id).values().filter_map(stored => reveal_to(user, stored))
+}
+
+// Saves a case, and the line of its log that says what was done.
+pub fn Found.save(self, edit db: State, tx: Tx, event: Event, note: Remark = "") {
+  db.cases.put(@id, Private(@client_id, @case))
+  @log(edit db, tx, event, note)
+}
+
+pub fn Found.insert(self, edit db: State, tx: Tx) {
+  db.cases.insert(@id, Private(@client_id, @case))
+  @log(edit db, tx, :opened, "")
+}
+
+fn Found.log(self, edit db: State, tx: Tx, event: Event, note: Remark) {
+  entry = Entry { at: tx.now, author_id: tx.user_id, event, note }
+  db.log.insert((@id, db.log.count_under(@id)), Private(@client_id, entry))
+}

@@ -3,8 +3,8 @@ import calls
 import fields
 import server/backend { Staff, Tx, User }
 import server/members
-import server/private_rows { Private }
 import ../share/bench { Bench }
+import ../share/events { Event }
 import ../share/evidence { Evidence }
 import ../share/lengths { Length }
 import ../share/pieces { Piece, Saw }
@@ -12,7 +12,7 @@ import ../share/texts { Remark, Title }
 import ./access
 import ./account
 import ./roles { Role }
-import ./state { database, Case, Details, State }
+import ./state { database, Case, Details, Entry, State }
 
 pub data Summary { key id: Text, title: Text, client: Text, opened_at: Moment }
 pub Summary is fields.Fields
@@ -34,7 +34,10 @@ pub data CaseFile {
   opened_at: Moment,
   side: access.Side,
   bench: Bench,
+  log: List<Line>,  // oldest first
 }
+
+pub data Line { key number: Int, at: Moment, author: Text, event: Event, note: Text }
 
 export query file(user: User, db: State, id: Text) -> CaseFile {
   found = access.case_to_read(db, user, id)
@@ -45,7 +48,18 @@ export query file(user: User, db: State, id: Text) -> CaseFile {
     opened_at: found.case.opened_at,
     side: access.side(user, found),
     bench: found.case.bench,
+    log: lines(db, access.log_of(db, user, found)),
   }
+}
+
+fn lines(db: State, entries: [Entry]) -> List<Line> {
+  var shown = List<Line>()
+  for number, entry in entries {
+    author = account.name_of(db, entry.author_id)
+    shown.push(Line { number, at: entry.at, author, event: entry.event, note: entry.note })
+  }
+
+  shown
 }
 
 pub data Client { id: Text, name: Text, email: Text }
@@ -88,6 +102,6 @@ export mutation open(_: Staff, edit db: State, edit tx: Tx, new: NewCase) -> Tex
     bench: Bench { pieces: [Piece { length: new.length, lost: evidence.tidy(new.lost) }] },
   }
 
-  db.cases.insert(id, Private(new.client_id, case))
+  access.Found { id, client_id: new.client_id, case }.insert(edit db, tx)
   id
 }

@@ -5,6 +5,7 @@ import server/private_rows { Private }
 import server/saved_state
 import server/store
 import ../share/bench { Bench }
+import ../share/events { Event }
 import ../share/pieces { Saw }
 import ../share/texts { Remark, Title }
 import ./bench_rules
@@ -20,6 +21,9 @@ pub data Case { details: Details, opened_at: Moment, bench: Bench }
 // What the lab can edit. `saw` is its usual one for this case, which each cut can override.
 pub data Details { title: Title, background: Remark = "", saw: Saw }
 
+// A line in a case's log. `note` is what its author wrote, such as a finding or a reason.
+pub data Entry { at: Moment, author_id: Text, event: Event, note: Remark }
+
 pub data CaseIndexes { client: store.Index<Text> }
 
 pub CaseIndexes is store.Indexes<Text, Private<Case>> {
@@ -32,6 +36,9 @@ pub type State {
 
   // By id. A case's owner is its client.
   pub cases: store.Table<Text, Private<Case>, store.InMemory, CaseIndexes> = store.Table(),
+
+  // By case and line number. An entry's owner is its case's client.
+  pub log: store.Table<(Text, Int), Private<Entry>> = store.Table(),
 }
 
 pub State is store.Tables
@@ -58,7 +65,7 @@ pub State is saved_state.Stored {
   // nothing is saved. state.tests breaks each rule on purpose.
   fn rules(before: State, after: State, edit tx: saved_state.Tx) {
     // A new table won't compile until it's listed here. Give it a rule, or write `name: _`.
-    State { names, cases } = after
+    State { names, cases, log } = after
 
     only_own_name = names.all_changes(before.names, (member_id, _, _) => member_id == tx.user_id)
     tx.guard_rule(
@@ -120,6 +127,28 @@ pub State is saved_state.Stored {
     lengths = all_benches(before, after, (_, was, now) => bench_rules.keeps_lengths(was, now))
     kept_lengths = tx.keeps_rule("cut pieces and the waste add up to their parent", lengths)
     proved require kept_lengths
+
+    is_logged = cases.all_changes(before.cases, (id, _, now) => {
+      now is none or log.count_under(id) > before.log.count_under(id)
+    })
+
+    kept_logging = tx.keeps_rule("each change to a case is logged", is_logged)
+    proved require kept_logging
+
+    log_is_fixed = log.all_changes(before.log, (key, was, now) => {
+      was is none or (now is none and not cases.has(key.0))
+    })
+
+    kept_log = tx.keeps_rule("a case's log is never rewritten", log_is_fixed)
+    proved require kept_log
+
+    are_genuine = log.all_changes(before.log, (key, _, now) => {
+      row = now else return true
+      cases.get(key.0)?.owner == row.owner and is_genuine(tx, row.owner, inside(row))
+    })
+
+    kept_authors = tx.keeps_rule("people only log their own part, in their own name", are_genuine)
+    proved require kept_authors
   }
 }
 
@@ -127,6 +156,12 @@ pub State is saved_state.Stored {
 // client.
 fn is_lab(tx: saved_state.Tx, client_id: Str) -> Bool {
   tx.role >= Role.analyst.rank() and tx.user_id != client_id
+}
+
+fn is_genuine(tx: saved_state.Tx, client_id: Str, entry: Entry) -> Bool {
+  entry.author_id == tx.user_id
+    and entry.at == tx.now
+    and if entry.event.is_clients() { tx.user_id == client_id } else { is_lab(tx, client_id) }
 }
 
 // Tests each bench that has changed, given its client's id and how it was before and after.

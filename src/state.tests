@@ -17,12 +17,24 @@ fn case_with(bench: Bench) -> Case {
   }
 }
 
+fn entry_by(person: Person, event: Event) -> Entry {
+  Entry { at: Moment.epoch(), author_id: person.id, event, note: "" }
+}
+
+// Saves a case for a client, with a line in its log that this person may write.
+fn save(edit db: State, person: Person, id: Str, client_id: Str, case: Case) {
+  event: Event = if person.id == client_id { :gave_up(0) } else { :opened }
+  db.cases.put(id, Private(client_id, case))
+  db.log.put((id, 1), Private(client_id, entry_by(person, event)))
+}
+
 fn a_case() -> Case { case_with(shaft(100, [])) }
 
 // The name of the rule that an edit breaks, or "", starting from a State in which Cy has a case.
 fn broken_rule(person: Person, start: Bench, make_edit: fn(edit State)) -> Text {
   var before = State {}
   before.cases.insert("1", Private(client.id, case_with(start)))
+  before.log.insert(("1", 0), Private(client.id, entry_by(analyst, :opened)))
   var after = copy before, tx = saved_state.fake_tx(person.id, Moment.epoch(), person.role.rank())
   make_edit(edit after)
   saved_state.run_rules(before, after, edit tx)
@@ -34,7 +46,7 @@ fn is_allowed(person: Person, make_edit: fn(edit State)) -> Bool {
 }
 
 fn bench_rule(person: Person, was: Bench, now: Bench) -> Text {
-  broken_rule(person, was, db => db.cases.put("1", Private(client.id, case_with(now))))
+  broken_rule(person, was, db => save(edit db, person, "1", client.id, case_with(now)))
 }
 
 test "only staff can set someone else's name" {
@@ -44,18 +56,19 @@ test "only staff can set someone else's name" {
 }
 
 test "only the lab opens a case, and never for the person who opens it" {
-  expect is_allowed(analyst, db => db.cases.put("2", Private("cy", a_case())))
-  expect not is_allowed(analyst, db => db.cases.put("2", Private("ann", a_case())))
-  expect not is_allowed(client, db => db.cases.put("2", Private(each("cy", "di"), a_case())))
+  expect is_allowed(analyst, db => save(edit db, analyst, "2", "cy", a_case()))
+  expect not is_allowed(analyst, db => save(edit db, analyst, "2", "ann", a_case()))
+  expect not is_allowed(client, db => save(edit db, client, "2", each("cy", "di"), a_case()))
 }
 
 test "a case's client never changes" {
-  expect not is_allowed(each(analyst, client), db => db.cases.put("1", Private("di", a_case())))
+  person = each(analyst, client)
+  expect not is_allowed(person, db => save(edit db, person, "1", "di", a_case()))
 }
 
 test "a case with tests can't be slipped in or deleted" {
   busy = deposits_and_cleaning()
-  expect not is_allowed(analyst, db => db.cases.put("2", Private("cy", case_with(busy))))
+  expect not is_allowed(analyst, db => save(edit db, analyst, "2", "cy", case_with(busy)))
   expect broken_rule(analyst, busy, db => db.cases.remove("1")).contains("no tests or cuts")
   expect is_allowed(analyst, db => db.cases.remove("1"))
   expect not is_allowed(client, db => db.cases.remove("1"))
@@ -130,4 +143,28 @@ test "no metal appears or vanishes" {
   }
 
   expect bench_rule(analyst, was, now) == "cut pieces and the waste add up to their parent"
+}
+
+test "a change to a case has to be logged, and the log stays as it was written" {
+  was = shaft(100, [])
+  unlogged = Private(client.id, case_with(was.after(cut(0, 50))))
+  expect broken_rule(analyst, was, db => db.cases.put("1", unlogged)).contains("is logged")
+
+  rewritten = Private(client.id, entry_by(analyst, :listed(0)))
+  expect broken_rule(analyst, was, db => db.log.put(("1", 0), rewritten)).contains("rewritten")
+  expect broken_rule(analyst, was, db => db.log.remove(("1", 0))).contains("rewritten")
+}
+
+fn may_log(person: Person, entry: Entry, owner: Str = client.id) -> Bool {
+  is_allowed(person, db => db.log.put(("1", 1), Private(owner, entry)))
+}
+
+test "nobody logs in another's name, at another time, or on the other side's behalf" {
+  finding = entry_by(analyst, :found(0))
+  expect may_log(analyst, finding) and may_log(client, entry_by(client, :gave_up(0)))
+  expect not may_log(analyst, Entry { ..finding, author_id: "bo" })
+  expect not may_log(analyst, Entry { ..finding, at: finding.at - 1s })
+  expect not may_log(analyst, finding, owner: "di")
+  expect not may_log(analyst, entry_by(analyst, :gave_up(0)))
+  expect not may_log(client, entry_by(client, :found(0)))
 }

@@ -1,11 +1,11 @@
-// The lab's work on a case: listing tests, cutting pieces and running tests.
+// The lab's work on a case: listing tests, cutting pieces, running tests and writing findings.
 import calls { Seen }
 import server/backend { Staff, Tx }
 import ../share/bench { Run, Step, Test }
 import ../share/evidence { Evidence }
 import ../share/lengths { Length }
 import ../share/pieces { Cut, Saw }
-import ../share/texts { Remark, Title }
+import ../share/texts { Remark, Statement, Title }
 import ../share/wording
 import ./access { Found }
 import ./bench_proofs
@@ -32,9 +32,9 @@ export mutation list_test(staff: Staff, edit db: State, edit tx: Tx, id: Text, n
   }
 
   spec was = found.case.bench
-  _ = found.case.bench.list(test) catch refusal { fail refused(found, refusal) }
+  position = found.case.bench.list(test) catch refusal { fail refused(found, refusal) }
   proof bench_proofs.listing_keeps_rules(was, found.case.bench)
-  found.save(edit db)
+  found.save(edit db, tx, :listed(position))
 }
 
 // `seen` is the bench's revision on the analyst's screen. A step can't be undone, so she has to
@@ -46,11 +46,15 @@ export mutation cut(
   id: Text,
   seen: Seen<Int>,
   cut: Cut,
+  note: Remark = "",
 ) {
-  saw = Saw { waste: cut.saw.waste, destroys: evidence.tidy(cut.saw.destroys) }
-  record(edit db, access.case_for_lab(db, staff, tx, id), seen, :cut(Cut { ..cut, saw }))
+  tidied = Cut { ..cut, saw: Saw { ..cut.saw, destroys: evidence.tidy(cut.saw.destroys) } }
+  var found = access.case_for_lab(db, staff, tx, id)
+  take_step(edit found, seen, :cut(tidied))
+  found.save(edit db, tx, :cut(tidied), note: note)
 }
 
+// The finding may be blank, since a test is best recorded before it's begun.
 export mutation run(
   staff: Staff,
   edit db: State,
@@ -58,11 +62,31 @@ export mutation run(
   id: Text,
   seen: Seen<Int>,
   run: Run,
+  finding: Remark = "",
 ) {
-  record(edit db, access.case_for_lab(db, staff, tx, id), seen, :run(run))
+  var found = access.case_for_lab(db, staff, tx, id)
+  take_step(edit found, seen, :run(run))
+  found.save(edit db, tx, :ran(run), note: finding)
 }
 
-fn record(edit db: State, take found: Found, seen: Seen<Int>, step: Step) {
+// A finding is never edited, so a correction is another finding.
+export mutation add_finding(
+  staff: Staff,
+  edit db: State,
+  edit tx: Tx,
+  id: Text,
+  test: Size,
+  finding: Statement,
+) {
+  found = access.case_for_lab(db, staff, tx, id)
+  if found.case.bench.tests.get(test)?.status is not some(:done(_)) {
+    fail calls.invalid("Only a test that has been run can have a finding.")
+  }
+
+  found.save(edit db, tx, :found(test), note: finding)
+}
+
+fn take_step(edit found: Found, seen: Seen<Int>, step: Step) {
   seen.check_unchanged(
     found.case.bench.revision(),
     message: "This case has changed since you saw it. Check the step, and then record it again.",
@@ -71,7 +95,6 @@ fn record(edit db: State, take found: Found, seen: Seen<Int>, step: Step) {
   next = found.case.bench.after_safe(step) catch refusal { fail refused(found, refusal) }
   proof bench_proofs.step_keeps_rules(found.case.bench, step, next)
   found.case.bench = next
-  found.save(edit db)
 }
 
 pub fn refused(found: Found, refusal: bench.Refusal) -> calls.CallError {

@@ -160,3 +160,20 @@ test "the pieces and the tests outlast a power cut" {
     expect lab.bench() == before and before.pieces.map(it => it.length) == [100, 20.25, 77.75]
   })
 }
+
+test "the log has each step, its author and its findings, and the client reads the same" {
+  play(() => {
+    lab = busy_lab()
+    expect lab.ann.send(Server.work.add_finding(lab.id, 0, "Too soon")) fails e
+      and e.message == "Only a test that has been run can have a finding."
+    lab.ann.send(Server.work.run(lab.id, lab.seen(), Run { test: 0, piece: 0 }, "Chlorides"))
+    lab.ann.send(Server.work.add_finding(lab.id, 0, "And sulfur"))
+    lab.cy.send(Server.decisions.give_up(lab.id, 1, "That's enough"))
+
+    log = lab.cy.send(Server.cases.file(lab.id)).log
+    expect log == lab.ann.send(Server.cases.file(lab.id)).log
+    expect log.map(line => "{line.author}: {line.note}")[3..]
+      == ["ann: Chlorides", "ann: And sulfur", "cy: That's enough"]
+    expect log.map(line => line.event)[..3] == [:opened, :listed(0), :listed(1)]
+  })
+}

@@ -1,0 +1,13 @@
+// What a line of a case's log can be about.
+import ./bench { Run }
+import ./pieces { Cut }
+
+pub type Event =
+  | opened
+  | listed(test: Size)
+  | cut(Cut)
+  | ran(Run)
+  | found(test: Size)  // A finding that was added after the test was recorded.
+  | gave_up(test: Size)
+
+pub fn Event.is_clients(self) -> Bool { self is :gave_up(_) }
