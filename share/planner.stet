@@ -1,0 +1,134 @@
+// Looks for an order of cuts and tests that gets every pending test done. A step can be safe and
+// still lead nowhere, as when it leaves two destructive tests to share one short piece.
+//
+// The search is depth first. Each move runs one test, perhaps on a specimen that's cut for it just
+// before. It doesn't try every place to cut, and stops after a fixed effort, so it can miss a plan.
+import ./bench { suits, Bench, Refusal, Run, Step }
+import ./evidence
+import ./lengths { Length, Mm }
+import ./pieces { Cut, Saw }
+
+// `left` is the tests that are still pending after the steps.
+pub data Plan { steps: List<Step>, left: List<Size> }
+
+pub fn Plan.is_complete(self) -> Bool { @left.is_empty() }
+
+// How many moves a search may try, which keeps a page responsive.
+const usual_effort = 1_500
+
+// Returns a complete plan, or else the one that got furthest.
+pub fn plan(bench: Bench, saw: Saw, effort: Int = usual_effort) -> Plan {
+  var search = Search { saw, effort, best: Plan { steps: [], left: bench.pending() } }
+  search.explore(bench, [])
+  search.best
+}
+
+// The tests of which the client would only have to give up one, for the rest to have a plan.
+pub fn sacrifices(bench: Bench, saw: Saw) -> List<Size> {
+  pending = bench.pending()
+  pending.filter(test => {
+    var without = copy bench
+    without.tests[test].status = :given_up
+    plan(without, saw, effort: 2 * usual_effort / pending.size).is_complete()
+  })
+}
+
+type Search { saw: Saw, effort: Int, best: Plan }
+
+// allow(may-not-terminate): Each call goes one test deeper, and uses up some of the effort.
+fn Search.explore(edit self, bench: Bench, steps: [Step]) {
+  pending = bench.pending()
+  if pending.size < @best.left.size { @best = Plan { steps, left: pending } }
+
+  for move in moves(bench, pending, @saw) {
+    if @best.is_complete() or @effort <= 0 { return }
+    @effort -= 1
+    move_steps = move.steps(bench, @saw)
+    next = after_all(bench, move_steps) catch _ { continue }
+    @explore(next, steps + move_steps)
+  }
+}
+
+pub fn after_all(bench: Bench, steps: [Step]) -> Bench fails Refusal {
+  var current = copy bench
+  for step in steps { current = current.after_safe(step) }
+  current
+}
+
+// Where a test's specimen comes from.
+type Source = whole | near_end(Length) | far_end(Length)
+
+data Move { test: Size, piece: Size, source: Source }
+
+fn Move.steps(self, bench: Bench, saw: Saw) -> List<Step> {
+  (near_length, specimen) = match @source {
+    :whole => return [:run(Run { test: @test, piece: @piece })]
+    :near_end(length) => (length, bench.pieces.size)
+    :far_end(length) =>
+      (Length(bench.pieces[@piece].length - length - saw.waste), bench.pieces.size + 1)
+  }
+
+  [:cut(Cut { piece: @piece, near_length, saw }), :run(Run { test: @test, piece: specimen })]
+}
+
+// The moves worth trying, with the most promising first.
+fn moves(bench: Bench, pending: [Size], saw: Saw) -> List<Move> {
+  var all = List<Move>()
+  for test in pending.sorted_by(it => victims(bench, pending, it).size) {
+    choices = bench.pieces_for(bench.tests[test]).sorted_by(piece => bench.pieces[piece].length)
+
+    // A test that spoils nothing for the others can't be a mistake, so there's no need to choose.
+    hurt = victims(bench, pending, test).map(it => copy bench.tests[it])
+    harmless =
+      choices.first_where(piece => not hurt.any(other => suits(bench.pieces[piece], other)))
+    if harmless is some(piece) { return [Move { test, piece, source: :whole }] }
+
+    lengths = specimen_lengths(bench, pending, test)
+    var own = choices.flat_map(piece => ways_to_use(bench, test, piece, lengths, saw))
+    own.sort_by(move => metal_used(bench, move, saw))
+    all.append(own)
+  }
+
+  all
+}
+
+// The other pending tests that need something which this one destroys.
+fn victims(bench: Bench, pending: [Size], test: Size) -> List<Size> {
+  pending.filter(other => {
+    other != test and evidence.overlap(bench.tests[other].needs, bench.tests[test].destroys)
+  })
+}
+
+// A specimen is as long as its test requires, or as a longer test that could use it afterward.
+fn specimen_lengths(bench: Bench, pending: [Size], position: Size) -> List<Length> {
+  test = bench.tests[position]
+  var lengths: List<Length> = [test.length]
+  for other in pending.map(it => copy bench.tests[it]) {
+    can_follow = other.length > test.length and not evidence.overlap(other.needs, test.destroys)
+    if can_follow and not lengths.has(other.length) { lengths.push(other.length) }
+  }
+
+  lengths
+}
+
+fn ways_to_use(bench: Bench, test: Size, piece: Size, lengths: [Length], saw: Saw) -> List<Move> {
+  whole = bench.pieces[piece]
+  needs = bench.tests[test].needs
+  var ways: List<Move> = [Move { test, piece, source: :whole }]
+  if evidence.overlap(needs, saw.destroys) { return ways }
+
+  for length in lengths.filter(it => it + saw.waste < whole.length) {
+    // The far end comes first, to spare the fracture face. Without one, the ends are alike.
+    if not needs.has(:fracture) { ways.push(Move { test, piece, source: :far_end(length) }) }
+    if not whole.lost.has(:fracture) { ways.push(Move { test, piece, source: :near_end(length) }) }
+  }
+
+  ways
+}
+
+fn metal_used(bench: Bench, move: Move, saw: Saw) -> Mm {
+  match move.source {
+    :whole => bench.pieces[move.piece].length
+    :near_end(length) | :far_end(length) => length + saw.waste
+  }
+}

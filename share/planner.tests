@@ -1,0 +1,96 @@
+import ./bench { Test, cut, deposits_and_cleaning, run, shaft, wanted }
+import ./evidence { Evidence }
+import ./texts
+
+const clean_saw = Saw { waste: 2 }
+
+fn destructive(name: texts.Title, length: Length) -> Test {
+  wanted(name, length, [:strength], Evidence.all)
+}
+
+test "it runs the harmless test first, and cuts nothing" {
+  expect plan(deposits_and_cleaning(), clean_saw)
+    == Plan { steps: [run(0, 0), run(1, 0)], left: [] }
+}
+
+test "with nothing pending, there's nothing to do" {
+  expect plan(shaft(10, []), clean_saw) == Plan { steps: [], left: [] }
+}
+
+test "it counts the saw's waste, to the hundredth" {
+  tests = [destructive("Tensile", 60), destructive("Impact", 55)]
+  expect plan(shaft(117, tests), clean_saw).steps == [cut(0, 55), run(0, 2), run(1, 1)]
+  expect plan(shaft(116.99, tests), clean_saw) == Plan { steps: [], left: [0, 1] }
+}
+
+test "what the saw would spoil is measured before any cut" {
+  tests = [destructive("Tensile", 40), destructive("Impact", 40), wanted("XRD", 5, [:stress])]
+  found = plan(shaft(100, tests), Saw { waste: 2, destroys: [:stress] })
+  expect found.is_complete() and found.steps[0] == run(2, 0)
+}
+
+test "a safe cut can still lead nowhere" {
+  bench = shaft(117, [destructive("Tensile", 60), destructive("Impact", 55)])
+  expect not plan(bench.after_safe(cut(0, 20)), clean_saw).is_complete()
+}
+
+test "it names each test whose loss would be enough" {
+  bench = shaft(100, [destructive("Long", 70), destructive("Middle", 40), destructive("Short", 30)])
+  expect sacrifices(bench, clean_saw) == [0]
+  expect sacrifices(shaft(102, bench.tests), clean_saw) == [0, 1]
+}
+
+test "forty tests that just fit are all planned, and a hopeless forty still ends" {
+  tests = List.filled_by(40, i => destructive("Specimen", Length(10 + i)))
+  expect plan(shaft(1_258, tests), clean_saw).is_complete()
+  expect not plan(shaft(1_257, tests), clean_saw).is_complete()
+}
+
+// ## Against a slow model
+
+type Short = Int where 1 <= it <= 4
+type Shaft = Int where 4 <= it <= 9
+type Kind = Int where 0 <= it <= 2
+
+data Sketch { length: Short, need: Kind, destroys: (Bool, Bool, Bool) }
+
+fn Sketch.test(self) -> Test {
+  flags = [@destroys.0, @destroys.1, @destroys.2]
+  destroys = Evidence.all[..3].filter(kind => flags[Int(kind)])
+  wanted("A test", Length(@length), [Evidence.all[@need]], destroys)
+}
+
+// Tries every safe step, with cuts at every whole millimeter.
+// allow(may-not-terminate): Each step uses up a test or one of the cuts.
+fn has_any_plan(bench: Bench, saw: Saw, cuts_left: Int) -> Bool {
+  if bench.pending().is_empty() { return true }
+  for piece in bench.on_bench() {
+    for test in bench.pending() {
+      next = bench.after_safe(run(test, piece)) catch _ { continue }
+      if has_any_plan(next, saw, cuts_left) { return true }
+    }
+
+    if cuts_left == 0 { continue }
+    for at in 1..9 {
+      next = bench.after_safe(:cut(Cut { piece, near_length: Length(at), saw })) catch _ {
+        continue
+      }
+
+      if has_any_plan(next, saw, cuts_left - 1) { return true }
+    }
+  }
+
+  false
+}
+
+test "on a small shaft, it finds a safe plan whenever there is one" (
+  length: Shaft,
+  sketches: (Sketch, Sketch, Sketch),
+  is_wet: Bool,
+) {
+  saw = Saw { waste: 1, destroys: if is_wet { [:deposits] } else { [] } }
+  bench = shaft(Length(length), [sketches.0.test(), sketches.1.test(), sketches.2.test()])
+  found = plan(bench, saw)
+  expect after_all(bench, found.steps).pending() == found.left
+  expect found.is_complete() == has_any_plan(bench, saw, 2)
+}
