@@ -1,9 +1,10 @@
 // What a line of a case's log can be about.
 import ./bench { Run }
+import ./evidence { Evidence }
 import ./pieces { Cut }
 
 pub type Event =
-  | opened
+  | opened(lost: List<Evidence>)  // What the shaft had lost when it arrived.
   | listed(test: Size)
   | cut(Cut)
   | ran(Run)

@@ -24,3 +24,75 @@
 .sign-in-again > .row { order: -1 }
 .sign-in-again::backdrop { background: var(--background) }
 fieldset[name=code] { display: contents }
+
+/* A case's screen */
+main.case { max-width: 78rem }
+.panes { display: grid; grid-template-columns: minmax(0, 1fr) 22rem; align-items: start; gap: 1.5rem }
+.capitalized { display: block }
+.capitalized::first-letter { text-transform: uppercase }
+
+/* Evidence */
+.kind { flex: none; width: 1rem; height: 1rem; color: light-dark(oklch(.52 .14 var(--hue)), oklch(.78 .12 var(--hue))) }
+.kind-fracture { --hue: 25 }
+.kind-deposits { --hue: 65 }
+.kind-surface { --hue: 125 }
+.kind-shape { --hue: 170 }
+.kind-stress { --hue: 225 }
+.kind-structure { --hue: 265 }
+.kind-strength { --hue: 305 }
+.kind-chemistry { --hue: 350 }
+.lost .kind { color: var(--muted-foreground); opacity: .25 }
+.lamps { display: flex; flex: none; gap: 3px }
+.lamps > span { display: flex }
+
+/* Drawings of the shaft */
+.bench {
+  margin-inline: 0;
+  padding: 1rem 1.25rem .75rem;
+  border: 1px solid var(--border);
+  border-radius: var(--radius);
+  background: var(--card);
+}
+.bench figcaption { display: flex; flex-wrap: wrap; justify-content: space-between; gap: 0 1rem; margin-top: .5rem; font-size: .8125rem; color: var(--muted-foreground) }
+.shaft { display: flex; align-items: start; gap: 6px; overflow-x: auto; padding: 4px }
+.piece { display: grid; flex-basis: 0; justify-items: center; gap: .3rem; min-width: 4.75rem; padding: 0 }
+.piece .lamps { flex-wrap: wrap; justify-content: center }
+.piece .length { font-size: .8125rem; font-variant-numeric: tabular-nums; white-space: nowrap }
+.piece .metal { display: grid; place-items: center; width: 100%; height: 3.5rem; font-size: 1.125rem }
+.piece:is(:hover, [aria-pressed=true]) .metal { --tint: .05 }
+.metal {
+  --tint: .012;
+  border-radius: 2px;
+  background: var(--marks, none), linear-gradient(
+    oklch(.66 var(--tint) 250), oklch(.95 var(--tint) 250) 28%, oklch(.82 var(--tint) 250) 58%,
+    oklch(.56 var(--tint) 250) 92%, oklch(.66 var(--tint) 250));
+  color: #17212b;
+}
+.metal.broken { clip-path: polygon(9px 0, 100% 0, 100% 100%, 5px 100%, 13px 84%, 2px 70%, 11px 55%, 0 38%, 12px 24%, 3px 12%) }
+.metal.spent { --marks: repeating-linear-gradient(135deg, #0003 0 2px, #fff5 2px 7px); opacity: .6 }
+
+/* The family tree */
+.family { padding: .5rem }
+.relative { display: flex; flex: 1; align-items: center; gap: .75rem; min-width: 0; padding-block: .4rem }
+.relative .size { font-variant-numeric: tabular-nums; white-space: nowrap }
+.relative .fate { flex: 1; overflow: hidden; font-size: .8125rem; color: var(--muted-foreground); text-overflow: ellipsis; white-space: nowrap }
+.track { position: relative; flex: none; width: 13rem; height: 1rem; border-radius: 2px; background: var(--muted) }
+.track .metal { position: absolute; inset-block: 0; min-width: 2px; --tint: .05 }
+.cut-up .metal { --tint: 0; opacity: .35 }
+.cut-up .lamps { opacity: .45 }
+.story h3 { font-size: .875rem }
+.story .sum { padding: .5rem .75rem; border-radius: var(--radius); background: var(--muted); font-size: .875rem }
+.holdings, .served { display: grid; gap: .4rem; margin: 0; padding: 0; list-style: none }
+.holdings li { display: flex; gap: .5rem }
+.holdings .kind { margin-top: .2rem }
+.holdings .lost .capitalized { color: var(--muted-foreground); text-decoration: line-through }
+.holdings small { color: var(--muted-foreground) }
+.served li { display: flex; align-items: center; justify-content: space-between; gap: .5rem }
+
+@media (max-width: 64rem) {
+  .panes { grid-template-columns: minmax(0, 1fr) }
+}
+@media (max-width: 44rem) {
+  .relative .fate, .relative .lamps { display: none }
+  .track { width: 6rem; margin-inline-start: auto }
+}

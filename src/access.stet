@@ -78,7 +78,7 @@ pub fn Found.save(self, edit db: State, tx: Tx, event: Event, note: Remark = "")
 
 pub fn Found.insert(self, edit db: State, tx: Tx) {
   db.cases.insert(@id, Private(@client_id, @case))
-  @log(edit db, tx, :opened, "")
+  @log(edit db, tx, :opened(@case.bench.pieces[0].lost), "")
 }
 
 fn Found.log(self, edit db: State, tx: Tx, event: Event, note: Remark) {

@@ -23,7 +23,7 @@ fn entry_by(person: Person, event: Event) -> Entry {
 
 // Saves a case for a client, with a line in its log that this person may write.
 fn save(edit db: State, person: Person, id: Str, client_id: Str, case: Case) {
-  event: Event = if person.id == client_id { :gave_up(0) } else { :opened }
+  event: Event = if person.id == client_id { :gave_up(0) } else { :opened([]) }
   db.cases.put(id, Private(client_id, case))
   db.log.put((id, 1), Private(client_id, entry_by(person, event)))
 }
@@ -34,7 +34,7 @@ fn a_case() -> Case { case_with(shaft(100, [])) }
 fn broken_rule(person: Person, start: Bench, make_edit: fn(edit State)) -> Text {
   var before = State {}
   before.cases.insert("1", Private(client.id, case_with(start)))
-  before.log.insert(("1", 0), Private(client.id, entry_by(analyst, :opened)))
+  before.log.insert(("1", 0), Private(client.id, entry_by(analyst, :opened([]))))
   var after = copy before, tx = saved_state.fake_tx(person.id, Moment.epoch(), person.role.rank())
   make_edit(edit after)
   saved_state.run_rules(before, after, edit tx)

@@ -174,6 +174,6 @@ test "the log has each step, its author and its findings, and the client reads t
     expect log == lab.ann.send(Server.cases.file(lab.id)).log
     expect log.map(line => "{line.author}: {line.note}")[3..]
       == ["ann: Chlorides", "ann: And sulfur", "cy: That's enough"]
-    expect log.map(line => line.event)[..3] == [:opened, :listed(0), :listed(1)]
+    expect log.map(line => line.event)[..3] == [:opened([]), :listed(0), :listed(1)]
   })
 }

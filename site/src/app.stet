@@ -4,6 +4,7 @@ import calls { CallError }
 import site
 import ./layout { Layout }
 import ./account_screen
+import ./case_screen
 import ./cases_screen
 import ./new_case_screen
 import ./people_screen

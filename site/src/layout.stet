@@ -2,6 +2,7 @@
 import avatar { Avatar }
 import icons { Icon }
 import router
+import widgets/tooltips
 import ../../src/account
 import ./sign_in { SignInAgain }
 
@@ -55,6 +56,7 @@ pub view Shell(children: view()) in Layout {
       </div>
     </header>
     children()
+    <tooltips.Tooltips/>
   </div>
 }
 

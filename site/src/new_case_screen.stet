@@ -15,8 +15,8 @@ view NewCaseScreen() at "/cases/new" in Shell {
     <form
       class="card"
       on.submit={
-        _ = await Server.cases.open(form)
-        router.push("/")
+        id = await Server.cases.open(form)
+        router.push("/cases/{id}")
       }
     >
       <Field label="Title" name="title" placeholder="Cooling water pump P-204" required autofocus/>

@@ -1,0 +1,36 @@
+// How kinds of evidence are drawn and chosen. Each has one icon and one color everywhere.
+import icons { Icon }
+import ../../share/evidence { Evidence }
+import ../../share/wording
+
+table icon_of(kind: Evidence) -> icons.Drawing {
+  :fracture  => icons.zap
+  :deposits  => icons.droplet
+  :surface   => icons.scan_line
+  :shape     => icons.ruler
+  :stress    => icons.shrink
+  :structure => icons.hexagon
+  :strength  => icons.anvil
+  :chemistry => icons.flask_conical
+}
+
+pub view KindIcon(kind: Evidence) { <Icon name={icon_of(kind)} class="kind kind-{kind.name}"/> }
+
+// Every kind in its own place, faded if it's lost, so that pieces can be compared at a glance.
+pub view EvidenceLamps(lost: [Evidence]) {
+  <span class="lamps" role="img" aria-label={describe_losses(lost)}>
+    for kind in Evidence.all {
+      <span class.lost={lost.has(kind)} data-tip={tip(kind, lost.has(kind))}>
+        <KindIcon kind={kind}/>
+      </span>
+    }
+  </span>
+}
+
+fn tip(kind: Evidence, is_lost: Bool) -> Text {
+  "{if is_lost { "No" } else { "Has" }} {kind.label}"
+}
+
+fn describe_losses(lost: [Evidence]) -> Text {
+  if lost.is_empty() { "Has all its evidence" } else { "Has lost {wording.kinds(lost)}" }
+}

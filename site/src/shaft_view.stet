@@ -1,0 +1,49 @@
+// Drawings of pieces, laid end to end as they were in the shaft.
+import ../../share/bench { Bench }
+import ../../share/evidence { Evidence }
+import ../../share/lengths { mm, Mm }
+import ../../share/pieces { letter, Piece }
+import ./evidence_views { EvidenceLamps }
+
+// What's on the bench now. A short piece is drawn wider than it is, so that it can be read.
+pub view ShaftView(bench: Bench, selected: Size?, on.select: Size) {
+  live in_order = bench.on_bench().sorted_by(position => bench.pieces[position].start)
+  live waste = bench.pieces.sum(piece => Mm(piece.split?.waste else 0))
+
+  <figure class="bench">
+    <div class="shaft">
+      for position in @in_order {
+        <button
+          class="plain piece"
+          style.flex-grow={F64(bench.pieces[position].length)}
+          aria-label="Piece {letter(position)}"
+          aria-pressed={selected == position}
+          on.click={on.select(position)}
+        >
+          <PieceDrawing position={position} piece={bench.pieces[position]}/>
+        </button>
+      }
+    </div>
+    <figcaption>
+      <span>"← Broken end"</span>
+      <span>
+        if @in_order.size == 1 {
+          "{mm(bench.pieces[0].length)}, uncut"
+        } else {
+          on_bench = @in_order.sum(position => Mm(bench.pieces[position].length))
+          "{mm(on_bench)} in {@in_order.size} pieces + {mm(@waste)} saw waste = {mm(bench.pieces[0].length)}"
+        }
+      </span>
+    </figcaption>
+  </figure>
+}
+
+pub view PieceDrawing(position: Size, piece: Piece) {
+  <span class="metal" class.broken={piece.start == 0} class.spent={is_spent(piece)}>
+    <b>{letter(position)}</b>
+  </span>
+  <span class="length">{mm(piece.length)}</span>
+  <EvidenceLamps lost={piece.lost}/>
+}
+
+pub fn is_spent(piece: Piece) -> Bool { Evidence.all.all(kind => piece.lost.has(kind)) }
