@@ -45,6 +45,11 @@ main.case { max-width: 78rem }
 .lamps { display: flex; flex: none; gap: 3px }
 .lamps > span { display: flex }
 
+.kind-chip { display: inline-flex; align-items: center; gap: .3rem; padding: .1rem .5rem; border-radius: 1rem; background: var(--muted); white-space: nowrap }
+.kind-chip .kind { width: .875rem; height: .875rem }
+.picker { display: grid; grid-template-columns: repeat(auto-fill, minmax(9.25rem, 1fr)); gap: .4rem .5rem }
+.picker label { display: flex; align-items: center; gap: .4rem; font-weight: 400; white-space: nowrap }
+
 /* Drawings of the shaft */
 .bench {
   margin-inline: 0;
@@ -70,6 +75,31 @@ main.case { max-width: 78rem }
 }
 .metal.broken { clip-path: polygon(9px 0, 100% 0, 100% 100%, 5px 100%, 13px 84%, 2px 70%, 11px 55%, 0 38%, 12px 24%, 3px 12%) }
 .metal.spent { --marks: repeating-linear-gradient(135deg, #0003 0 2px, #fff5 2px 7px); opacity: .6 }
+
+/* Tests */
+.tests { display: grid; gap: 1.75rem }
+.standing { --tone: var(--muted-foreground) }
+.is-safe { --tone: light-dark(#17743f, #6fd49a) }
+.is-held { --tone: light-dark(#9a5700, #f0b95e) }
+.standing > h2 { display: flex; align-items: center; gap: .5rem; margin-bottom: .6rem; font-size: 1rem }
+.standing > h2 svg { color: var(--tone) }
+.standing > ul { display: grid; gap: .6rem; margin: 0; padding: 0; list-style: none }
+.test { display: grid; gap: .6rem; padding: .9rem 1.1rem; overflow-wrap: anywhere }
+.test > header { display: flex; flex-wrap: wrap; align-items: start; gap: .5rem }
+.test hgroup { flex: 1 1 14rem }
+.test h3 { font-size: 1rem }
+.spec { display: grid; grid-template-columns: auto 1fr; align-items: baseline; gap: .35rem .75rem; margin: 0; font-size: .8125rem }
+.spec dt { color: var(--muted-foreground) }
+.spec dd { display: flex; flex-wrap: wrap; gap: .25rem; margin: 0 }
+.verdict { color: var(--tone); font-size: .875rem; font-weight: 500 }
+
+/* Dialogs */
+dialog.job { width: 44rem; max-width: calc(100vw - 1.5rem) }
+dialog.job > h2 { margin-bottom: 1rem; overflow-wrap: anywhere }
+.fields { display: grid; grid-template-columns: repeat(auto-fit, minmax(10rem, 1fr)); gap: 1rem }
+@media (min-width: 36rem) {
+  .fields.lead { grid-template-columns: 2fr 1fr }
+}
 
 /* The family tree */
 .family { padding: .5rem }

@@ -11,18 +11,20 @@ import ./access { Found }
 import ./bench_proofs
 import ./state { State }
 
-pub type Needs = List<Evidence> where not it.is_empty(), "Tick at least one kind of evidence."
-
 pub data NewTest {
   name: Title,
   question: Remark = "",
   length: Length,
-  needs: Needs,
+  needs: List<Evidence>,
   destroys: List<Evidence> = [],
 }
 
 export mutation list_test(staff: Staff, edit db: State, edit tx: Tx, id: Text, new: NewTest) {
   var found = access.case_for_lab(db, staff, tx, id)
+  if new.needs.is_empty() {
+    fail calls.invalid("Tick at least one kind of evidence.", field: "needs")
+  }
+
   test = Test {
     name: new.name,
     question: new.question,

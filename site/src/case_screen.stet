@@ -1,25 +1,69 @@
 // One case: its shaft as it is now, and below that, a tab for each way of looking at it.
+import icons { Icon }
 import locale
-import ../../src/cases
+import widgets/tabs
+import ../../src/cases { CaseFile }
+import ./dialogs { Job, JobDialog }
 import ./family_panel { FamilyPanel }
 import ./layout { Shell }
 import ./shaft_view { ShaftView }
+import ./tests_panel { TestsPanel }
 
-view CaseScreen(id: Text, edit piece: Size = 0) at "/cases/{id}" in Shell {
+table Section | label: Str {
+  tests       | "Tests"
+  family      | "Family tree"
+}
+
+view CaseScreen(
+  id: Text,
+  edit show: Section = :tests,
+  edit piece: Size = 0,
+) at "/cases/{id}" in Shell {
   live file = await Server.cases.file(id)
+  var job: Job? = none
 
   // The address can name any number.
   live selected = if @piece < @file.bench.pieces.size { @piece } else { 0 }
 
   <title>{@file.details.title}</title>
   <main class="flow case">
-    <header>
-      <hgroup>
-        <h1>{@file.details.title}</h1>
-        <p>"For {@file.client} · opened {locale.moment_date(@file.opened_at)}"</p>
-      </hgroup>
-    </header>
-    <ShaftView bench={@file.bench} selected={@selected} on.select={@piece = value}/>
-    <FamilyPanel file={@file} selected={@selected} on.select={@piece = value}/>
+    <Heading file={@file} on.start={@job = value}/>
+    <ShaftView
+      bench={@file.bench}
+      selected={if @show is :family { @selected } else { none }}
+      on.select={(@show, @piece) = (:family, value)}
+    />
+    <tabs.Tabs
+      id="sections"
+      aria-label="Sections"
+      items={Section.all}
+      selected={@show}
+      on.select={@show = value}
+    >
+      view label(section) { {section.label} }
+    </tabs.Tabs>
+    <tabs.Panel id="sections">
+      match @show {
+        :tests => <TestsPanel file={@file}/>
+        :family => <FamilyPanel file={@file} selected={@selected} on.select={@piece = value}/>
+      }
+    </tabs.Panel>
   </main>
+  if @job is some(job) {
+    <JobDialog file={@file} job={job} on.close={@job = none}/>
+  }
+}
+
+view Heading(file: CaseFile, on.start: Job) {
+  <header>
+    <hgroup>
+      <h1>{file.details.title}</h1>
+      <p>"For {file.client} · opened {locale.moment_date(file.opened_at)}"</p>
+    </hgroup>
+    if file.side is :lab {
+      <button class="primary" on.click={on.start(:list_test)}>
+        <Icon name={icons.plus}/>"List a test"
+      </button>
+    }
+  </header>
 }

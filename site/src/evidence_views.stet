@@ -1,4 +1,5 @@
 // How kinds of evidence are drawn and chosen. Each has one icon and one color everywhere.
+import editing { Draft }
 import icons { Icon }
 import ../../share/evidence { Evidence }
 import ../../share/wording
@@ -33,4 +34,42 @@ fn tip(kind: Evidence, is_lost: Bool) -> Text {
 
 fn describe_losses(lost: [Evidence]) -> Text {
   if lost.is_empty() { "Has all its evidence" } else { "Has lost {wording.kinds(lost)}" }
+}
+
+pub view EvidenceChips(kinds: [Evidence]) {
+  if kinds.is_empty() { <span class="muted">"nothing"</span> }
+  if kinds.size == Evidence.all.size {
+    <span class="kind-chip">
+      <Icon name={icons.flame} class="kind kind-fracture"/>"the whole piece"
+    </span>
+  } else {
+    for kind in kinds key kind {
+      <span class="kind-chip"><KindIcon kind={kind}/>{kind.label}</span>
+    }
+  }
+}
+
+pub view EvidencePicker(legend: Str, edit kinds: Draft<List<Evidence>>) {
+  <fieldset class="picker">
+    <legend>{legend}</legend>
+    for kind in Evidence.all {
+      <KindChoice kind={kind}>
+        <input
+          type="checkbox"
+          aria-label="{legend}: {kind.label}"
+          value={kind}
+          checked={edit @kinds}
+        />
+      </KindChoice>
+    }
+  </fieldset>
+}
+
+// Labels the checkbox that it's given.
+pub view KindChoice(kind: Evidence, children: view()) {
+  <label title={kind.hint}>
+    children()
+    <KindIcon kind={kind}/>
+    <span class="capitalized">{kind.label}</span>
+  </label>
 }

@@ -30,7 +30,7 @@ test "the shaft is drawn in its own order, and adds up" {
 test "the client sees each piece under its parent, with its bar in the right place" {
   play(() => {
     lab = lab_with_family()
-    tab = lab.cy.open_tab("/cases/{lab.id}")
+    tab = lab.cy.open_tab("/cases/{lab.id}?show=family")
     expect tab.texts(css(".relative b")) == ["A", "B", "D", "E", "C"]
     expect tab.texts(css("[aria-level='3'] .size")) == ["7.5 mm", "10.5 mm"]
     expect tab.texts(css(".cut-up .fate")) == ["cut, losing 2 mm", "SEM, cut, losing 2 mm"]
@@ -45,7 +45,7 @@ test "the client sees each piece under its parent, with its bar in the right pla
 test "a piece's story says where it lay, why each kind is lost, and who depends on it" {
   play(() => {
     lab = lab_with_family()
-    tab = lab.cy.open_tab("/cases/{lab.id}?piece=99")
+    tab = lab.cy.open_tab("/cases/{lab.id}?show=family&piece=99")
     expect tab.is_visible("100 mm = 20 mm (B) + 2 mm waste + 78 mm (C)")
 
     tab.click("Piece E")
@@ -65,7 +65,7 @@ test "a piece's story says where it lay, why each kind is lost, and who depends 
 test "a new cut appears in a tree that's already on the screen" {
   play(() => {
     lab = busy_lab()
-    tab = lab.cy.open_tab("/cases/{lab.id}")
+    tab = lab.cy.open_tab("/cases/{lab.id}?show=family")
     expect tab.is_visible("100 mm, uncut")
     lab.cut(0, 50)
     expect test_tabs.becomes_true(15s, () => tab.texts(css(".relative b")) == ["A", "B", "C"])

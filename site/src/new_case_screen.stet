@@ -2,7 +2,9 @@
 import router
 import text_search
 import widgets/combobox
+import ../../share/evidence { Evidence }
 import ../../src/cases { Client }
+import ./evidence_views { KindChoice }
 import ./layout { Field, LongField, Shell }
 
 view NewCaseScreen() at "/cases/new" in Shell {
@@ -23,6 +25,12 @@ view NewCaseScreen() at "/cases/new" in Shell {
       <ClientField clients={@clients}/>
       <Field label="Length of the shaft (mm)" name="length" inputmode="decimal" required/>
       <LongField label="What happened" name="background" rows="3"/>
+      <fieldset class="picker">
+        <legend>"Evidence that was lost before it arrived"</legend>
+        for kind in Evidence.all {
+          <KindChoice kind={kind}><input type="checkbox" name="lost" value={kind}/></KindChoice>
+        }
+      </fieldset>
       <footer>
         <button type="button" on.click={router.push("/")}>"Cancel"</button>
         <button class="primary">"Open the case"</button>

@@ -1,0 +1,27 @@
+// The dialogs that a case's screen can open, and the frame that they share.
+import widgets/dialog
+import ../../src/cases { CaseFile }
+import ./test_dialog { ListTestDialog }
+
+pub type Job = list_test
+
+pub view JobDialog(file: CaseFile, job: Job, on.close) {
+  match job {
+    :list_test => <ListTestDialog file={file} on.close={on.close()}/>
+  }
+}
+
+pub view Frame(title: Str, children: view(), on.close) {
+  <dialog.Dialog class="job" aria-label={title} on.close={on.close()}>
+    <h2>{title}</h2>
+    children()
+  </dialog.Dialog>
+}
+
+// A form's last row. The attributes go to the button that sends it.
+pub view Buttons(children: view(), on.cancel, ...button) {
+  <footer>
+    <button type="button" on.click={on.cancel()}>"Cancel"</button>
+    <button ...>children()</button>
+  </footer>
+}

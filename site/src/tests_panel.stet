@@ -1,0 +1,102 @@
+// A case's tests, grouped by whether they're safe to run next.
+import icons { Icon }
+import ../../share/bench { positions, Bench, Run }
+import ../../share/evidence
+import ../../share/lengths { mm }
+import ../../share/pieces { letter }
+import ../../share/wording
+import ../../src/cases { CaseFile }
+import ./evidence_views { EvidenceChips }
+
+table Standing | heading: Str       | icon: icons.Drawing {
+  safe         | "Safe to run next" | icons.circle_check
+  held         | "On hold"          | icons.hand
+  done         | "Done"             | icons.clipboard_check
+  given_up     | "Given up"         | icons.circle_slash
+}
+
+fn standing(bench: Bench, test: Size) -> Standing {
+  match bench.tests[test].status {
+    :pending => if bench.safe_pieces(test).is_empty() { :held } else { :safe }
+    :done(_) => :done
+    :given_up => :given_up
+  }
+}
+
+pub view TestsPanel(file: CaseFile) {
+  live all = positions(file.bench.tests, _ => true)
+  live standings = @all.map(test => standing(file.bench, test))
+
+  <div class="tests">
+    if @all.is_empty() {
+      <div class="empty">
+        <Icon name={icons.clipboard_list}/>
+        <h2>"No tests yet"</h2>
+        <p>
+          if file.side is :lab {
+            "List every wanted test before you clean or cut anything. Only listed tests are protected."
+          } else {
+            "The lab will list the tests that it plans here."
+          }
+        </p>
+      </div>
+    }
+    for group in Standing.all {
+      members = @all.filter(test => @standings[test] == group)
+      if members.is_empty() { continue }
+      <section class="standing is-{group.name}">
+        <h2><Icon name={group.icon}/>{group.heading}<span class="muted">"{members.size}"</span></h2>
+        <ul>
+          for test in members {
+            <TestCard file={file} position={test} standing={group}/>
+          }
+        </ul>
+      </section>
+    }
+  </div>
+}
+
+view TestCard(file: CaseFile, position: Size, standing: Standing) {
+  live test = file.bench.tests[position]
+
+  <li class="card test">
+    <header>
+      <hgroup>
+        <h3>{@test.name}</h3>
+        if not @test.question.is_blank() { <p>{@test.question}</p> }
+      </hgroup>
+    </header>
+    if @test.status is :pending {
+      <dl class="spec">
+        <dt>"Needs"</dt>
+        <dd>
+          <span class="kind-chip">{mm(@test.length)}</span>
+          <EvidenceChips kinds={@test.needs}/>
+        </dd>
+        <dt>"Destroys"</dt>
+        <dd><EvidenceChips kinds={@test.destroys}/></dd>
+      </dl>
+    }
+    <p class="verdict">{verdict(file, position, standing)}</p>
+  </li>
+}
+
+fn verdict(file: CaseFile, test: Size, group: Standing) -> Text {
+  bench = file.bench
+  match bench.tests[test].status {
+    :done(piece) => "Run on piece {letter(piece)}."
+    :given_up => "{file.client} gave this up."
+    :pending if group is :safe =>
+      "Safe on piece {wording.listed(bench.safe_pieces(test).map(letter), joiner: "or")}."
+    :pending =>
+      bench.pieces_for(bench.tests[test]).map(piece => harm(bench, Run { test, piece })).join(" ")
+  }
+}
+
+// What running a test on a piece that suits it would cost the others.
+pub fn harm(bench: Bench, run: Run) -> Text {
+  some(:strands(victims)) = bench.refusal(:run(run)) else return ""
+  needed = victims.flat_map(victim => copy bench.tests[victim].needs)
+  kinds = wording.kinds(evidence.common(needed, bench.tests[run.test].destroys))
+  "It would destroy the {kinds} of piece {letter(run.piece)}, the last piece for {wording.test_names(bench, victims)}."
+}
