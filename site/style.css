@@ -64,7 +64,7 @@ main.case { max-width: 78rem }
 .piece .lamps { flex-wrap: wrap; justify-content: center }
 .piece .length { font-size: .8125rem; font-variant-numeric: tabular-nums; white-space: nowrap }
 .piece .metal { display: grid; place-items: center; width: 100%; height: 3.5rem; font-size: 1.125rem }
-.piece:is(:hover, [aria-pressed=true]) .metal { --tint: .05 }
+button.piece:is(:hover, [aria-pressed=true]) .metal { --tint: .05 }
 .metal {
   --tint: .012;
   border-radius: 2px;
@@ -97,6 +97,15 @@ main.case { max-width: 78rem }
 dialog.job { width: 44rem; max-width: calc(100vw - 1.5rem) }
 dialog.job > h2 { margin-bottom: 1rem; overflow-wrap: anywhere }
 .fields { display: grid; grid-template-columns: repeat(auto-fit, minmax(10rem, 1fr)); gap: 1rem }
+.choices { display: grid; gap: .5rem }
+.choices label { display: flex; align-items: center; gap: .75rem; padding: .5rem .75rem; border: 1px solid var(--border); border-radius: var(--radius) }
+.choices label:has(:checked) { border-color: var(--primary) }
+.choices small { display: block }
+.preview { padding: .75rem; border-radius: var(--radius); background: var(--muted) }
+.preview .shaft { min-height: 6.5rem }
+.preview .shaft > p { margin: auto }
+.preview .metal { height: 2.5rem }
+.preview input { width: 100% }
 @media (min-width: 36rem) {
   .fields.lead { grid-template-columns: 2fr 1fr }
 }

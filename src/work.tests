@@ -3,7 +3,7 @@ import tasks
 import server/scenarios { TestClient, power_loss, start }
 import ../share/bench { Bench }
 import ./account { joined, signed_in }
-import ./cases { open_case }
+import ./cases { open_case, CaseFile }
 import ./decisions
 import ./main { play }
 import ./people { id_of, invited }
@@ -31,7 +31,11 @@ pub fn list_both_tests(analyst: TestClient, id: Str) {
   for test in [deposits, cleaning] { analyst.send(Server.work.list_test(id, test)) }
 }
 
-pub fn Lab.bench(self) -> Bench { copy @ann.send(Server.cases.file(@id)).bench }
+pub fn Lab.file(self) -> CaseFile { @ann.send(Server.cases.file(@id)) }
+
+pub fn Lab.bench(self) -> Bench { copy @file().bench }
+
+pub fn Lab.list(self, test: NewTest) { @ann.send(Server.work.list_test(@id, test)) }
 
 pub fn Lab.seen(self) -> Seen<Int> { Seen.of(@bench().revision()) }
 

@@ -2,7 +2,9 @@
 import icons { Icon }
 import locale
 import widgets/tabs
+import ../../share/pieces { Cut }
 import ../../src/cases { CaseFile }
+import ./cut_dialog
 import ./dialogs { Job, JobDialog }
 import ./family_panel { FamilyPanel }
 import ./layout { Shell }
@@ -27,7 +29,7 @@ view CaseScreen(
 
   <title>{@file.details.title}</title>
   <main class="flow case">
-    <Heading file={@file} on.start={@job = value}/>
+    <Heading file={@file} selected={@selected} on.start={@job = value}/>
     <ShaftView
       bench={@file.bench}
       selected={if @show is :family { @selected } else { none }}
@@ -44,7 +46,7 @@ view CaseScreen(
     </tabs.Tabs>
     <tabs.Panel id="sections">
       match @show {
-        :tests => <TestsPanel file={@file}/>
+        :tests => <TestsPanel file={@file} on.start={@job = value}/>
         :family => <FamilyPanel file={@file} selected={@selected} on.select={@piece = value}/>
       }
     </tabs.Panel>
@@ -54,16 +56,27 @@ view CaseScreen(
   }
 }
 
-view Heading(file: CaseFile, on.start: Job) {
+view Heading(file: CaseFile, selected: Size, on.start: Job) {
   <header>
     <hgroup>
       <h1>{file.details.title}</h1>
       <p>"For {file.client} · opened {locale.moment_date(file.opened_at)}"</p>
     </hgroup>
     if file.side is :lab {
+      <button on.click={on.start(:cut(first_cut(file, selected)))}>
+        <Icon name={icons.slice}/>
+        "Cut a piece"
+      </button>
       <button class="primary" on.click={on.start(:list_test)}>
         <Icon name={icons.plus}/>"List a test"
       </button>
     }
   </header>
+}
+
+// A cut starts from the piece that's selected, or else from the longest on the bench.
+fn first_cut(file: CaseFile, selected: Size) -> Cut {
+  bench = file.bench
+  piece = bench.on_bench().max_by(it => (it == selected, bench.pieces[it].length))
+  cut_dialog.halving(bench, piece else panic("a cut leaves two pieces"), file.details.saw)
 }

@@ -1,13 +1,19 @@
 // The dialogs that a case's screen can open, and the frame that they share.
 import widgets/dialog
+import ../../share/bench { Run }
+import ../../share/pieces { Cut }
 import ../../src/cases { CaseFile }
+import ./cut_dialog { CutDialog }
+import ./run_dialog { RunDialog }
 import ./test_dialog { ListTestDialog }
 
-pub type Job = list_test
+pub type Job = list_test | cut(Cut) | run(Run)
 
 pub view JobDialog(file: CaseFile, job: Job, on.close) {
   match job {
     :list_test => <ListTestDialog file={file} on.close={on.close()}/>
+    :cut(cut) => <CutDialog file={file} suggested={cut} on.close={on.close()}/>
+    :run(run) => <RunDialog file={file} suggested={run} on.close={on.close()}/>
   }
 }
 

@@ -2,6 +2,7 @@
 import avatar { Avatar }
 import icons { Icon }
 import router
+import widgets/toasts
 import widgets/tooltips
 import ../../src/account
 import ./sign_in { SignInAgain }
@@ -56,6 +57,7 @@ pub view Shell(children: view()) in Layout {
       </div>
     </header>
     children()
+    <toasts.ToastList/>
     <tooltips.Tooltips/>
   </div>
 }

@@ -20,7 +20,7 @@ pub view ListTestDialog(file: CaseFile, on.close) {
       key={file.id}
       on.submit={
         await Server.work.list_test(file.id, form)
-        on.close()
+        await on.close()
       }
     >
       <label>

@@ -6,6 +6,7 @@ import ../../share/lengths { mm }
 import ../../share/pieces { letter }
 import ../../share/wording
 import ../../src/cases { CaseFile }
+import ./dialogs { Job }
 import ./evidence_views { EvidenceChips }
 
 table Standing | heading: Str       | icon: icons.Drawing {
@@ -23,7 +24,7 @@ fn standing(bench: Bench, test: Size) -> Standing {
   }
 }
 
-pub view TestsPanel(file: CaseFile) {
+pub view TestsPanel(file: CaseFile, on.start: Job) {
   live all = positions(file.bench.tests, _ => true)
   live standings = @all.map(test => standing(file.bench, test))
 
@@ -48,7 +49,7 @@ pub view TestsPanel(file: CaseFile) {
         <h2><Icon name={group.icon}/>{group.heading}<span class="muted">"{members.size}"</span></h2>
         <ul>
           for test in members {
-            <TestCard file={file} position={test} standing={group}/>
+            <TestCard file={file} position={test} standing={group} on.start={on.start(value)}/>
           }
         </ul>
       </section>
@@ -56,7 +57,7 @@ pub view TestsPanel(file: CaseFile) {
   </div>
 }
 
-view TestCard(file: CaseFile, position: Size, standing: Standing) {
+view TestCard(file: CaseFile, position: Size, standing: Standing, on.start: Job) {
   live test = file.bench.tests[position]
 
   <li class="card test">
@@ -65,6 +66,15 @@ view TestCard(file: CaseFile, position: Size, standing: Standing) {
         <h3>{@test.name}</h3>
         if not @test.question.is_blank() { <p>{@test.question}</p> }
       </hgroup>
+      if file.side is :lab and smallest_safe_piece(file.bench, position) is some(piece) {
+        <button
+          class="small"
+          aria-label="Run {@test.name}"
+          on.click={on.start(:run(Run { test: position, piece }))}
+        >
+          "Run…"
+        </button>
+      }
     </header>
     if @test.status is :pending {
       <dl class="spec">
@@ -81,6 +91,10 @@ view TestCard(file: CaseFile, position: Size, standing: Standing) {
   </li>
 }
 
+fn smallest_safe_piece(bench: Bench, test: Size) -> Size? {
+  bench.safe_pieces(test).min_by(piece => bench.pieces[piece].length)
+}
+
 fn verdict(file: CaseFile, test: Size, group: Standing) -> Text {
   bench = file.bench
   match bench.tests[test].status {
@@ -94,7 +108,7 @@ fn verdict(file: CaseFile, test: Size, group: Standing) -> Text {
 }
 
 // What running a test on a piece that suits it would cost the others.
-pub fn harm(bench: Bench, run: Run) -> Text {
+fn harm(bench: Bench, run: Run) -> Text {
   some(:strands(victims)) = bench.refusal(:run(run)) else return ""
   needed = victims.flat_map(victim => copy bench.tests[victim].needs)
   kinds = wording.kinds(evidence.common(needed, bench.tests[run.test].destroys))

@@ -1,0 +1,99 @@
+// The form in which an analyst records a cut. It draws the two pieces as she types.
+import calls
+import editing { Draft }
+import widgets/toasts
+import ../../share/bench { positions, Bench }
+import ../../share/lengths { mm, Length }
+import ../../share/pieces { letter, Cut, Saw }
+import ../../src/cases { CaseFile }
+import ./dialogs { Buttons, Frame }
+import ./evidence_views { EvidencePicker }
+import ./layout { Field }
+import ./outlook { Outlook }
+import ./shaft_view { PieceDrawing }
+import ../../src/work
+
+// A cut at about the middle of a piece, for the form to start from.
+pub fn halving(bench: Bench, piece: Size, saw: Saw) -> Cut {
+  Cut { piece, near_length: Length(max(1, bench.pieces[piece].length.units / 200)), saw }
+}
+
+pub view CutDialog(file: CaseFile, suggested: Cut, on.close) {
+  var draft = Draft.of(suggested)
+  live decision = calls.deciding_on(file.bench.revision())
+  live cut = @draft.value()
+  live piece = @draft.piece.value() else suggested.piece
+
+  // If someone else cuts up the chosen piece, it stays chosen, and the outlook says what happened.
+  live choices = positions(file.bench.pieces, _ => true).filter(position => {
+    position == @piece or file.bench.pieces[position].is_on_bench()
+  })
+
+  live is_safe = @cut is some(cut) and file.bench.refusal(:cut(cut)) is none
+
+  <Frame title="Cut a piece" on.close={on.close()}>
+    <form
+      edits={edit @draft}
+      key={file.id}
+      on.submit={
+        await Server.work.cut(file.id, @decision.seen, form)
+        toasts.show("Recorded the cut through piece {letter(@piece)}.", kind: :success)
+        await on.close()
+      }
+    >
+      <div class="fields">
+        <label>
+          "Piece to cut"
+          <select value={edit @draft.piece}>
+            for position in @choices {
+              <option value="{position}">"{letter(position)}, {mm(file.bench.pieces[position].length)}"</option>
+            }
+          </select>
+        </label>
+        <Field
+          label="Near part (mm)"
+          inputmode="decimal"
+          value={edit @draft.near_length}
+          required
+          autofocus
+        />
+        <Field label="Saw's waste (mm)" inputmode="decimal" value={edit @draft.saw.waste} required/>
+      </div>
+      <div class="preview">
+        <Parts bench={file.bench} cut={@cut}/>
+        <input
+          type="range"
+          aria-label="Where to cut"
+          min="0"
+          max="{file.bench.pieces[@piece].length}"
+          step="0.5"
+          value={@draft.near_length.text()}
+          on.input={if length_in(value) is some(length) { @draft.near_length.set(length) }}
+        />
+      </div>
+      <EvidencePicker legend="The saw destroys" kinds={edit @draft.saw.destroys}/>
+      if @cut is some(cut) { <Outlook file={file} step={:cut(cut)}/> }
+      <Field label="Note, if any" name="note"/>
+      <p class="muted">"Record a cut before you make it. This can't be undone."</p>
+      <Buttons class="primary" disabled={@cut is some(_) and not @is_safe} on.cancel={on.close()}>
+        "Record the cut"
+      </Buttons>
+    </form>
+  </Frame>
+}
+
+fn length_in(text: Str) -> Length? { Length.of(try lengths.Mm.read(text)) }
+
+view Parts(bench: Bench, cut: Cut?) {
+  <div class="shaft">
+    if cut is some(planned) and planned.parts(bench.pieces[planned.piece]) is some((near, far)) {
+      for i, part in [near, far] key i {
+        <div class="piece" style.flex-grow={F64(part.length)}>
+          <PieceDrawing position={bench.pieces.size + i} piece={part}/>
+        </div>
+      }
+    } else {
+      <p class="muted">"The near part is the one that's nearer to the broken end."</p>
+    }
+  </div>
+}

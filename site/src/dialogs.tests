@@ -1,0 +1,101 @@
+// Recording cuts and tests through the page.
+import test_tabs { becomes_true, css, wait }
+import server/scenarios
+import ../../src/account { signed_in }
+import ../../src/main { play }
+import ../../src/work { busy_lab, empty_lab, NewTest }
+import ./tests_panel { names_in }
+
+with scenarios, test_tabs
+
+test "a cut is drawn and judged as it's typed, and recorded as it was drawn" {
+  play(() => {
+    lab = busy_lab()
+    tab = lab.ann.open_tab("/cases/{lab.id}")
+    tab.click("Cut a piece")
+    expect tab.texts(css(".preview .length")) == ["50 mm", "48 mm"]
+
+    tab.type("Where to cut", "15.5")
+    expect tab.is_visible("That would leave no suitable piece for “SEM”.")
+    expect tab.is_disabled("Record the cut")
+
+    tab.type("Near part (mm)", "20.25")
+    tab.type("Saw's waste (mm)", "0.35")
+    tab.click("The saw destroys: shape")
+    expect tab.texts(css(".preview .length")) == ["20.25 mm", "79.4 mm"]
+    tab.click("Record the cut")
+    expect tab.is_visible("99.65 mm in 2 pieces + 0.35 mm saw waste = 100 mm")
+    expect lab.bench().pieces.map(it => copy it.lost) == [[], [:stress], [:fracture, :stress]]
+
+    tab.click("Cut a piece")
+    tab.type("Piece to cut", "B, 20.25 mm")
+    expect tab.has_text(css(".outlook"), "Piece B is 20.25 mm long, so")
+  })
+}
+
+test "a test is recorded on the chosen piece, and not on the last one with deposits" {
+  play(() => {
+    lab = busy_lab()
+    wash = NewTest { name: "Wash", length: 5, needs: [:surface], destroys: [:deposits, :fracture] }
+    lab.list(wash)
+    lab.cut(0, 30)
+    tab = lab.ann.open_tab("/cases/{lab.id}")
+    tab.click("Run Wash")
+    expect tab.texts(css(".choices small"))
+      == ["It loses its fracture face and deposits.", "It loses its deposits."]
+    expect tab.is_checked("On piece C")
+
+    tab.click("On piece B")
+    expect tab.is_visible("That would leave no suitable piece for “SEM”.")
+    expect tab.is_disabled("Record the test")
+
+    tab.click("On piece C")
+    tab.type("Finding, if you have it yet", "No cracks")
+    tab.click("Record the test")
+    expect lab.bench().tests[2].status == :done(2)
+    expect lab.file().log.last()?.note == "No cracks"
+    expect names_in(tab, "held") == ["SEM"] and not tab.is_visible("Run SEM")
+  })
+}
+
+test "a cut that's safe but leads nowhere gets a warning" {
+  play(() => {
+    lab = empty_lab()
+    for name in ["Tensile", "Impact"] {
+      test = NewTest { name: Text(name), length: 45, needs: [:strength], destroys: [:strength] }
+      lab.list(test)
+    }
+
+    tab = lab.ann.open_tab("/cases/{lab.id}")
+    tab.click("Cut a piece")
+    expect tab.is_visible("Safe, and every test can still be done afterward.")
+    tab.type("Near part (mm)", "30")
+    expect tab.has_text(css(".alert.warning"), "no way to do “Tensile” and “Impact”")
+    expect tab.is_enabled("Record the cut")
+  })
+}
+
+test "a cut whose reply is lost is made once" {
+  play(() => {
+    lab = busy_lab()
+    tab = lab.ann.open_tab("/cases/{lab.id}")
+    tab.click("Cut a piece")
+    tab.set_network(:lost_reply(1))
+    tab.click("Record the cut")
+    wait(45s)
+    expect lab.bench().pieces.size == 3 and tab.count(css("dialog")) == 0
+  })
+}
+
+test "of two analysts who cut the same piece, the slower one is told" {
+  play(() => {
+    lab = busy_lab()
+    slower = signed_in("admin").open_tab("/cases/{lab.id}")
+    slower.click("Cut a piece")
+    slower.set_network(:late_request(2s))
+    slower.click("Record the cut")
+    lab.cut(0, 30)
+    expect becomes_true(15s, () => slower.has_text(css("dialog"), "changed since you saw it"))
+    expect lab.bench().pieces.map(it => it.length) == [100, 30, 68]
+  })
+}

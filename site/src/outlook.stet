@@ -1,0 +1,36 @@
+// Tells the analyst what a step would lead to, before she records it.
+import icons { Icon }
+import ../../share/bench { Step }
+import ../../share/planner
+import ../../share/wording
+import ../../src/cases { CaseFile }
+
+pub view Outlook(file: CaseFile, step: Step) {
+  live has_plan = planner.plan(file.bench, file.details.saw).is_complete()
+  live refusal = file.bench.refusal(step)
+  live left = left_after(file, step)
+
+  <div class="outlook" role="status">
+    if @refusal is some(reason) {
+      <p class="alert danger"><Icon name={icons.octagon_x}/>{wording.explain(file.bench, reason)}</p>
+    } else if @left.is_empty() {
+      <p class="alert success">
+        <Icon name={icons.circle_check}/>
+        "Safe, and every test can still be done afterward."
+      </p>
+    } else if @has_plan {
+      <p class="alert warning">
+        <Icon name={icons.triangle_alert}/>
+        "This is allowed, but the planner then finds no way to do {wording.test_names(file.bench, @left)}. The suggested order gets them all done."
+      </p>
+    } else {
+      <p class="alert"><Icon name={icons.circle_check}/>"Safe: every pending test keeps a suitable piece."</p>
+    }
+  </div>
+}
+
+// The tests that the best plan after this step leaves undone.
+fn left_after(file: CaseFile, step: Step) -> List<Size> {
+  next = file.bench.after_safe(step) catch _ { return [] }
+  copy planner.plan(next, file.details.saw).left
+}
