@@ -17,6 +17,15 @@ pub data Test {
   status: Status = :pending,
 }
 
+// A test as the analyst describes it.
+pub data NewTest {
+  name: Title,
+  question: Remark = "",
+  length: Length,
+  needs: List<Evidence>,
+  destroys: List<Evidence> = [],
+}
+
 // Pieces and tests are known by their positions, since neither is ever removed.
 pub data Bench { pieces: List<Piece>, tests: List<Test> = [] }
 

@@ -16,6 +16,12 @@ pub fn test_names(bench: Bench, tests: [Size], joiner: Str = "and") -> Text {
   listed(tests.map(test => "“{bench.tests[test].name}”"), joiner: joiner)
 }
 
+// The two parts of a piece that has been cut, as in "B (20 mm) and C (78 mm)".
+pub fn parts(bench: Bench, piece: Size) -> Text {
+  split = bench.pieces[piece].split else panic("the piece hasn't been cut")
+  listed([split.near, split.far].map(part => "{letter(part)} ({mm(bench.pieces[part].length)})"))
+}
+
 pub fn explain(bench: Bench, refusal: Refusal) -> Text {
   match refusal {
     :unknown => "This case has no such piece or test."

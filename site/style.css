@@ -93,6 +93,26 @@ button.piece:is(:hover, [aria-pressed=true]) .metal { --tint: .05 }
 .spec dd { display: flex; flex-wrap: wrap; gap: .25rem; margin: 0 }
 .verdict { color: var(--tone); font-size: .875rem; font-weight: 500 }
 
+/* The suggested order */
+.plan h2 { font-size: 1rem }
+.plan ol { display: grid; gap: .6rem; margin: 0; padding: 0; list-style: none; counter-reset: step }
+.plan li { display: flex; align-items: center; gap: .75rem; counter-increment: step; overflow-wrap: anywhere }
+.plan li::before {
+  content: counter(step);
+  display: grid;
+  flex: none;
+  place-items: center;
+  width: 1.6rem;
+  height: 1.6rem;
+  border-radius: 50%;
+  background: var(--primary);
+  color: var(--primary-foreground);
+  font-size: .8125rem;
+}
+.plan li.is-cut::before { border: 1px dashed var(--muted-foreground); background: none; color: inherit }
+.plan li > div { display: grid; flex: 1 }
+.plan li small { color: var(--muted-foreground) }
+
 /* Dialogs */
 dialog.job { width: 44rem; max-width: calc(100vw - 1.5rem) }
 dialog.job > h2 { margin-bottom: 1rem; overflow-wrap: anywhere }

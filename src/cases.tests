@@ -6,12 +6,12 @@ import ./people { id_of, invited }
 
 with scenarios
 
-// Opens a case about a 100 mm shaft for a client who has an account, and returns its id.
-pub fn open_case(analyst: TestClient, client: Str) -> Text {
+// Opens a case for a client who has an account, and returns its id.
+pub fn open_case(analyst: TestClient, client: Str, length: Length = 100) -> Text {
   analyst.send(Server.cases.open(NewCase {
     client_id: id_of(analyst, client),
     title: "Pump shaft for {client}",
-    length: 100,
+    length,
   }))
 }
 

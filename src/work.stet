@@ -1,23 +1,14 @@
 // The lab's work on a case: listing tests, cutting pieces, running tests and writing findings.
 import calls { Seen }
 import server/backend { Staff, Tx }
-import ../share/bench { Run, Step, Test }
-import ../share/evidence { Evidence }
-import ../share/lengths { Length }
+import ../share/bench { NewTest, Run, Step, Test }
+import ../share/evidence
 import ../share/pieces { Cut, Saw }
-import ../share/texts { Remark, Statement, Title }
+import ../share/texts { Remark, Statement }
 import ../share/wording
 import ./access { Found }
 import ./bench_proofs
 import ./state { State }
-
-pub data NewTest {
-  name: Title,
-  question: Remark = "",
-  length: Length,
-  needs: List<Evidence>,
-  destroys: List<Evidence> = [],
-}
 
 export mutation list_test(staff: Staff, edit db: State, edit tx: Tx, id: Text, new: NewTest) {
   var found = access.case_for_lab(db, staff, tx, id)

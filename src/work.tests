@@ -2,6 +2,8 @@
 import tasks
 import server/scenarios { TestClient, power_loss, start }
 import ../share/bench { Bench }
+import ../share/evidence { Evidence }
+import ../share/lengths { Length }
 import ./account { joined, signed_in }
 import ./cases { open_case, CaseFile }
 import ./decisions
@@ -10,12 +12,12 @@ import ./people { id_of, invited }
 
 with scenarios
 
-// Ann is an analyst, and Cy is the client of the case `id`, whose shaft is 100 mm long.
+// Ann is an analyst, and Cy is the client of the case `id`.
 pub data Lab { ann: TestClient, cy: TestClient, id: Text }
 
-pub fn empty_lab() -> Lab {
+pub fn empty_lab(length: Length = 100) -> Lab {
   ((ann, _), cy) = (invited("ann", :analyst), joined("cy"))
-  Lab { ann, cy, id: open_case(ann, "cy") }
+  Lab { ann, cy, id: open_case(ann, "cy", length: length) }
 }
 
 // The same, where running the second test would destroy what the first needs.

@@ -8,6 +8,7 @@ import ./cut_dialog
 import ./dialogs { Job, JobDialog }
 import ./family_panel { FamilyPanel }
 import ./layout { Shell }
+import ./plan_panel { PlanPanel }
 import ./shaft_view { ShaftView }
 import ./tests_panel { TestsPanel }
 
@@ -46,7 +47,10 @@ view CaseScreen(
     </tabs.Tabs>
     <tabs.Panel id="sections">
       match @show {
-        :tests => <TestsPanel file={@file} on.start={@job = value}/>
+        :tests => <div class="panes">
+          <TestsPanel file={@file} on.start={@job = value}/>
+          <PlanPanel file={@file} on.start={@job = value}/>
+        </div>
         :family => <FamilyPanel file={@file} selected={@selected} on.select={@piece = value}/>
       }
     </tabs.Panel>

@@ -1,7 +1,7 @@
 // Common tests, with typical lengths and damage. They only fill in a form, which the analyst
 // checks.
+import ../../share/bench { NewTest }
 import ../../share/evidence { Evidence }
-import ../../src/work { NewTest }
 
 pub const common_tests: List<NewTest> = [
   NewTest {

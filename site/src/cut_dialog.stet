@@ -46,7 +46,9 @@ pub view CutDialog(file: CaseFile, suggested: Cut, on.close) {
           "Piece to cut"
           <select value={edit @draft.piece}>
             for position in @choices {
-              <option value="{position}">"{letter(position)}, {mm(file.bench.pieces[position].length)}"</option>
+              <option value="{position}">
+                "{letter(position)}, {mm(file.bench.pieces[position].length)}"
+              </option>
             }
           </select>
         </label>
@@ -75,7 +77,7 @@ pub view CutDialog(file: CaseFile, suggested: Cut, on.close) {
       if @cut is some(cut) { <Outlook file={file} step={:cut(cut)}/> }
       <Field label="Note, if any" name="note"/>
       <p class="muted">"Record a cut before you make it. This can't be undone."</p>
-      <Buttons class="primary" disabled={@cut is some(_) and not @is_safe} on.cancel={on.close()}>
+      <Buttons class="primary" disabled={@cut is not none and not @is_safe} on.cancel={on.close()}>
         "Record the cut"
       </Buttons>
     </form>

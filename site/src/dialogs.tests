@@ -1,9 +1,10 @@
 // Recording cuts and tests through the page.
 import test_tabs { becomes_true, css, wait }
 import server/scenarios
+import ../../share/bench { NewTest }
 import ../../src/account { signed_in }
 import ../../src/main { play }
-import ../../src/work { busy_lab, empty_lab, NewTest }
+import ../../src/work { busy_lab, empty_lab }
 import ./tests_panel { names_in }
 
 with scenarios, test_tabs

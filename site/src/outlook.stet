@@ -12,7 +12,9 @@ pub view Outlook(file: CaseFile, step: Step) {
 
   <div class="outlook" role="status">
     if @refusal is some(reason) {
-      <p class="alert danger"><Icon name={icons.octagon_x}/>{wording.explain(file.bench, reason)}</p>
+      <p class="alert danger">
+        <Icon name={icons.octagon_x}/>{wording.explain(file.bench, reason)}
+      </p>
     } else if @left.is_empty() {
       <p class="alert success">
         <Icon name={icons.circle_check}/>
@@ -24,7 +26,9 @@ pub view Outlook(file: CaseFile, step: Step) {
         "This is allowed, but the planner then finds no way to do {wording.test_names(file.bench, @left)}. The suggested order gets them all done."
       </p>
     } else {
-      <p class="alert"><Icon name={icons.circle_check}/>"Safe: every pending test keeps a suitable piece."</p>
+      <p class="alert">
+        <Icon name={icons.circle_check}/>"Safe: every pending test keeps a suitable piece."
+      </p>
     }
   </div>
 }

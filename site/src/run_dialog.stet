@@ -2,7 +2,6 @@
 import calls
 import widgets/toasts
 import ../../share/bench { Run }
-import ../../share/evidence
 import ../../share/lengths { mm }
 import ../../share/pieces { letter }
 import ../../share/texts { Remark }
@@ -42,7 +41,11 @@ pub view RunDialog(file: CaseFile, suggested: Run, on.close) {
             <span>
               <b>"Piece {letter(position)}, {mm(choice.length)}"</b>
               <small>
-                if loses.is_empty() { "It loses nothing." } else { "It loses its {wording.kinds(loses)}." }
+                if loses.is_empty() {
+                  "It loses nothing."
+                } else {
+                  "It loses its {wording.kinds(loses)}."
+                }
               </small>
             </span>
           </label>
@@ -51,7 +54,11 @@ pub view RunDialog(file: CaseFile, suggested: Run, on.close) {
       <Outlook file={file} step={:run(@run)}/>
       <LongField label="Finding, if you have it yet" name="finding"/>
       <p class="muted">"Record a test before you begin it. This can't be undone."</p>
-      <Buttons class="primary" disabled={file.bench.refusal(:run(@run)) is not none} on.cancel={on.close()}>
+      <Buttons
+        class="primary"
+        disabled={file.bench.refusal(:run(@run)) is not none}
+        on.cancel={on.close()}
+      >
         "Record the test"
       </Buttons>
     </form>

@@ -1,7 +1,8 @@
 // The form in which an analyst lists a test.
 import editing { Draft }
+import ../../share/bench { NewTest }
 import ../../src/cases { CaseFile }
-import ../../src/work { NewTest }
+import ../../src/work
 import ./catalog { common_tests }
 import ./dialogs { Buttons, Frame }
 import ./evidence_views { EvidencePicker }

@@ -1,0 +1,94 @@
+// The planner's suggested order for what's left to do.
+import icons { Icon }
+import ../../share/bench { Bench, Step }
+import ../../share/lengths { mm }
+import ../../share/pieces { letter }
+import ../../share/planner { Plan }
+import ../../share/wording
+import ../../src/cases { CaseFile }
+import ./dialogs { Job }
+
+pub view PlanPanel(file: CaseFile, on.start: Job) {
+  live bench = file.bench
+  live saw = file.details.saw
+  live plan = planner.plan(@bench, @saw)
+
+  <aside class="card stack plan">
+    <h2>"Suggested order"</h2>
+    if @bench.pending().is_empty() {
+      <p class="muted">"No test is pending, so there's nothing to plan."</p>
+    } else if @plan.is_complete() {
+      <p class="alert success">
+        <Icon name={icons.circle_check}/>"Every pending test can be done."
+      </p>
+    } else {
+      <p class="alert warning">
+        <Icon name={icons.triangle_alert}/>
+        {shortage(@bench, @plan, planner.sacrifices(@bench, @saw))}
+      </p>
+    }
+    if @plan.steps.first() is some(first) {
+      <ol>
+        for i, line in describe(@bench, @plan) key i {
+          <li class.is-cut={line.is_cut}>
+            <div>
+              <span>{line.action}</span>
+              <small>{line.detail}</small>
+            </div>
+            if i == 0 and file.side is :lab {
+              <button
+                class="small"
+                aria-label="Start the first step"
+                on.click={on.start(job_for(first))}
+              >
+                "Start…"
+              </button>
+            }
+          </li>
+        }
+      </ol>
+    }
+    <small class="muted">
+      "Each cut is taken to waste {mm(@saw.waste)}"
+      if not @saw.destroys.is_empty() { " and destroy {wording.kinds(@saw.destroys)}" }
+      "."
+    </small>
+  </aside>
+}
+
+fn job_for(step: Step) -> Job {
+  match step {
+    :cut(cut) => :cut(cut)
+    :run(run) => :run(run)
+  }
+}
+
+fn shortage(bench: Bench, plan: Plan, sacrifices: [Size]) -> Text {
+  problem = "The planner found no way to do every test. This order leaves {wording.test_names(bench, plan.left)}."
+  if sacrifices.is_empty() { return problem }
+  "{problem} The rest would fit if the client gave up {wording.test_names(bench, sacrifices, joiner: "or")}."
+}
+
+data PlanLine { action: Text, detail: Text, is_cut: Bool }
+
+// Later steps name pieces that don't exist yet, so each is described on the bench that it leaves.
+fn describe(bench: Bench, plan: Plan) -> List<PlanLine> {
+  var lines = List<PlanLine>(), current = copy bench
+  for step in plan.steps {
+    current = current.after(step) catch _ { panic("a plan's steps can all be taken") }
+    lines.push(match step {
+      :cut(cut) => PlanLine {
+        action: "Cut piece {letter(cut.piece)}",
+        detail: "into {wording.parts(current, cut.piece)}",
+        is_cut: true,
+      }
+      :run(run) => PlanLine {
+        action: current.tests[run.test].name,
+        detail: "on piece {letter(run.piece)}",
+        is_cut: false,
+      }
+    })
+  }
+
+  lines
+}

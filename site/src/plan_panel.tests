@@ -1,0 +1,59 @@
+import test_tabs { css }
+import server/scenarios
+import ../../share/bench { NewTest }
+import ../../share/lengths { Length }
+import ../../src/main { play }
+import ../../src/work { empty_lab, Lab }
+import ./catalog { common_tests }
+import ./tests_panel { names_in }
+
+with scenarios, test_tabs
+
+pub fn list_destructive(lab: Lab, name: Str, length: Length) {
+  lab.list(NewTest { name: Text(name), length, needs: [:strength], destroys: [:strength] })
+}
+
+test "the order puts what the saw would spoil first, and names the pieces to come" {
+  play(() => {
+    lab = empty_lab()
+    list_destructive(lab, "Tensile", 60)
+    list_destructive(lab, "Impact", 30)
+    lab.list(NewTest { name: "Runout", length: 10, needs: [:shape] })
+    tab = lab.cy.open_tab("/cases/{lab.id}")
+    expect tab.is_visible("Every pending test can be done.")
+    expect tab.texts(css(".plan li span")) == ["Runout", "Cut piece A", "Tensile", "Impact"]
+    expect tab.texts(css(".plan li small"))
+      == ["on piece A", "into B (38 mm) and C (60 mm)", "on piece C", "on piece B"]
+    expect not tab.is_visible("Start the first step")
+  })
+}
+
+test "when the shaft is too short, it says what the client could give up" {
+  play(() => {
+    lab = empty_lab()
+    list_destructive(lab, "Long", 70)
+    list_destructive(lab, "Middle", 40)
+    list_destructive(lab, "Short", 20)
+    tab = lab.ann.open_tab("/cases/{lab.id}")
+    expect tab.has_text(css(".plan"), "This order leaves “Long” and “Middle”.")
+    expect tab.has_text(css(".plan"), "if the client gave up “Long” or “Middle”.")
+  })
+}
+
+test "an analyst who keeps taking the first step finishes all ten common tests" {
+  set_time_limit(2m)
+  play(() => {
+    lab = empty_lab(length: 240)
+    for test in common_tests { lab.list(test) }
+    tab = lab.ann.open_tab("/cases/{lab.id}")
+    for _ in 0..20 {
+      if not tab.is_visible("Start the first step") { break }
+      tab.click("Start the first step")
+      expect tab.is_visible("Safe, and every test can still be done afterward.")
+      tab.click(css("dialog .primary"))
+    }
+
+    expect names_in(tab, "done").size == 10
+    expect tab.is_visible("No test is pending, so there's nothing to plan.")
+  })
+}
