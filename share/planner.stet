@@ -18,9 +18,16 @@ const usual_effort = 1_500
 
 // Returns a complete plan, or else the one that got furthest.
 pub fn plan(bench: Bench, saw: Saw, effort: Int = usual_effort) -> Plan {
-  var search = Search { saw, effort, best: Plan { steps: [], left: bench.pending() } }
-  search.explore(bench, [])
-  search.best
+  search(bench, saw, effort, is_thrifty: false)
+}
+
+// The same, but where there's metal to spare, a destructive test gets a specimen of its own. That
+// takes more cuts, and keeps the rest of the shaft for a question that nobody has asked yet.
+pub fn thrifty_plan(bench: Bench, saw: Saw) -> Plan {
+  plain = plan(bench, saw)
+  if not plain.is_complete() { return plain }
+  thrifty = search(bench, saw, usual_effort / 4, is_thrifty: true)
+  if thrifty.is_complete() { thrifty } else { plain }
 }
 
 // The tests of which the client would only have to give up one, for the rest to have a plan.
@@ -33,14 +40,20 @@ pub fn sacrifices(bench: Bench, saw: Saw) -> List<Size> {
   })
 }
 
-type Search { saw: Saw, effort: Int, best: Plan }
+type Search { saw: Saw, effort: Int, is_thrifty: Bool, best: Plan }
+
+fn search(bench: Bench, saw: Saw, effort: Int, is_thrifty: Bool) -> Plan {
+  var state = Search { saw, effort, is_thrifty, best: Plan { steps: [], left: bench.pending() } }
+  state.explore(bench, [])
+  state.best
+}
 
 // allow(may-not-terminate): Each call goes one test deeper, and uses up some of the effort.
 fn Search.explore(edit self, bench: Bench, steps: [Step]) {
   pending = bench.pending()
   if pending.size < @best.left.size { @best = Plan { steps, left: pending } }
 
-  for move in moves(bench, pending, @saw) {
+  for move in moves(bench, pending, @saw, @is_thrifty) {
     if @best.is_complete() or @effort <= 0 { return }
     @effort -= 1
     move_steps = move.steps(bench, @saw)
@@ -72,7 +85,7 @@ fn Move.steps(self, bench: Bench, saw: Saw) -> List<Step> {
 }
 
 // The moves worth trying, with the most promising first.
-fn moves(bench: Bench, pending: [Size], saw: Saw) -> List<Move> {
+fn moves(bench: Bench, pending: [Size], saw: Saw, is_thrifty: Bool) -> List<Move> {
   var all = List<Move>()
   for test in pending.sorted_by(it => victims(bench, pending, it).size) {
     choices = bench.pieces_for(bench.tests[test]).sorted_by(piece => bench.pieces[piece].length)
@@ -81,7 +94,9 @@ fn moves(bench: Bench, pending: [Size], saw: Saw) -> List<Move> {
     hurt = victims(bench, pending, test).map(it => copy bench.tests[it])
     harmless =
       choices.first_where(piece => not hurt.any(other => suits(bench.pieces[piece], other)))
-    if harmless is some(piece) { return [Move { test, piece, source: :whole }] }
+    if harmless is some(piece) and not (is_thrifty and is_wasteful(bench, test, piece, saw)) {
+      return [Move { test, piece, source: :whole }]
+    }
 
     lengths = specimen_lengths(bench, pending, test)
     var own = choices.flat_map(piece => ways_to_use(bench, test, piece, lengths, saw))
@@ -90,6 +105,12 @@ fn moves(bench: Bench, pending: [Size], saw: Saw) -> List<Move> {
   }
 
   all
+}
+
+// Whether a test would do more than clean a piece from which its specimen could have been cut.
+fn is_wasteful(bench: Bench, test: Size, piece: Size, saw: Saw) -> Bool {
+  bench.tests[test].destroys.any(kind => kind != :deposits)
+    and bench.tests[test].length + saw.waste < bench.pieces[piece].length
 }
 
 // The other pending tests that need something which this one destroys.

@@ -29,6 +29,12 @@ test "what the saw would spoil is measured before any cut" {
   expect found.is_complete() and found.steps[0] == run(2, 0)
 }
 
+test "a thrifty plan cuts a specimen from the far end, and cuts nothing just to clean" {
+  bench = shaft(400, [destructive("Tensile", 120)])
+  expect thrifty_plan(bench, clean_saw).steps == [cut(0, 278), run(0, 2)]
+  expect thrifty_plan(deposits_and_cleaning(), clean_saw).steps == [run(0, 0), run(1, 0)]
+}
+
 test "a safe cut can still lead nowhere" {
   bench = shaft(117, [destructive("Tensile", 60), destructive("Impact", 55)])
   expect not plan(bench.after_safe(cut(0, 20)), clean_saw).is_complete()
@@ -90,7 +96,7 @@ test "on a small shaft, it finds a safe plan whenever there is one" (
 ) {
   saw = Saw { waste: 1, destroys: if is_wet { [:deposits] } else { [] } }
   bench = shaft(Length(length), [sketches.0.test(), sketches.1.test(), sketches.2.test()])
-  found = plan(bench, saw)
+  found = if each(false, true) { thrifty_plan(bench, saw) } else { plan(bench, saw) }
   expect after_all(bench, found.steps).pending() == found.left
   expect found.is_complete() == has_any_plan(bench, saw, 2)
 }

@@ -11,7 +11,7 @@ import ./dialogs { Job }
 pub view PlanPanel(file: CaseFile, on.start: Job) {
   live bench = file.bench
   live saw = file.details.saw
-  live plan = planner.plan(@bench, @saw)
+  live plan = planner.thrifty_plan(@bench, @saw)
 
   <aside class="card stack plan">
     <h2>"Suggested order"</h2>

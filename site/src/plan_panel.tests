@@ -17,7 +17,7 @@ test "the order puts what the saw would spoil first, and names the pieces to com
   play(() => {
     lab = empty_lab()
     list_destructive(lab, "Tensile", 60)
-    list_destructive(lab, "Impact", 30)
+    list_destructive(lab, "Impact", 38)
     lab.list(NewTest { name: "Runout", length: 10, needs: [:shape] })
     tab = lab.cy.open_tab("/cases/{lab.id}")
     expect tab.is_visible("Every pending test can be done.")
