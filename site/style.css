@@ -26,8 +26,7 @@
 fieldset[name=code] { display: contents }
 
 /* A case's screen */
-main.case { max-width: 78rem }
-.panes { display: grid; grid-template-columns: minmax(0, 1fr) 22rem; align-items: start; gap: 1.5rem }
+.panes { display: grid; grid-template-columns: minmax(0, 1fr) 21rem; align-items: start; gap: 1.5rem }
 .capitalized { display: block }
 .capitalized::first-letter { text-transform: uppercase }
 
@@ -60,7 +59,7 @@ main.case { max-width: 78rem }
 }
 .bench figcaption { display: flex; flex-wrap: wrap; justify-content: space-between; gap: 0 1rem; margin-top: .5rem; font-size: .8125rem; color: var(--muted-foreground) }
 .shaft { display: flex; align-items: start; gap: 6px; overflow-x: auto; padding: 4px }
-.piece { display: grid; flex-basis: 0; justify-items: center; gap: .3rem; min-width: 4.75rem; padding: 0 }
+.piece { display: grid; grid-template-columns: 100%; flex-basis: 0; justify-items: center; gap: .3rem; min-width: 4.75rem; padding: 0 }
 .piece .lamps { flex-wrap: wrap; justify-content: center }
 .piece .length { font-size: .8125rem; font-variant-numeric: tabular-nums; white-space: nowrap }
 .piece .metal { display: grid; place-items: center; width: 100%; height: 3.5rem; font-size: 1.125rem }
@@ -85,13 +84,13 @@ button.piece:is(:hover, [aria-pressed=true]) .metal { --tint: .05 }
 .standing > h2 svg { color: var(--tone) }
 .standing > ul { display: grid; gap: .6rem; margin: 0; padding: 0; list-style: none }
 .test { display: grid; gap: .6rem; padding: .9rem 1.1rem; overflow-wrap: anywhere }
-.test > header { display: flex; flex-wrap: wrap; align-items: start; gap: .5rem }
+.test > header { display: flex; flex-wrap: wrap; align-items: start; gap: .5rem; margin: 0 }
 .test hgroup { flex: 1 1 14rem }
 .test h3 { font-size: 1rem }
-.spec { display: grid; grid-template-columns: auto 1fr; align-items: baseline; gap: .35rem .75rem; margin: 0; font-size: .8125rem }
+.spec { display: grid; grid-template-columns: auto 1fr; align-items: center; gap: .35rem .75rem; margin: 0; font-size: .8125rem }
 .spec dt { color: var(--muted-foreground) }
 .spec dd { display: flex; flex-wrap: wrap; gap: .25rem; margin: 0 }
-.verdict { color: var(--tone); font-size: .875rem; font-weight: 500 }
+.verdict { color: var(--tone); font-size: .875rem }
 
 /* The suggested order */
 .plan h2 { font-size: 1rem }
@@ -134,8 +133,8 @@ dialog.job > h2 { margin-bottom: 1rem; overflow-wrap: anywhere }
 .family { padding: .5rem }
 .relative { display: flex; flex: 1; align-items: center; gap: .75rem; min-width: 0; padding-block: .4rem }
 .relative .size { font-variant-numeric: tabular-nums; white-space: nowrap }
-.relative .fate { flex: 1; overflow: hidden; font-size: .8125rem; color: var(--muted-foreground); text-overflow: ellipsis; white-space: nowrap }
-.track { position: relative; flex: none; width: 13rem; height: 1rem; border-radius: 2px; background: var(--muted) }
+.relative .fate { flex: 1; font-size: .8125rem; color: var(--muted-foreground); white-space: normal }
+.track { position: relative; flex: none; width: 11rem; height: 1rem; border-radius: 2px; background: var(--muted) }
 .track .metal { position: absolute; inset-block: 0; min-width: 2px; --tint: .05 }
 .cut-up .metal { --tint: 0; opacity: .35 }
 .cut-up .lamps { opacity: .45 }

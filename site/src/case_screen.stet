@@ -29,7 +29,7 @@ view CaseScreen(
   live selected = if @piece < @file.bench.pieces.size { @piece } else { 0 }
 
   <title>{@file.details.title}</title>
-  <main class="flow case">
+  <main class="flow">
     <Heading file={@file} selected={@selected} on.start={@job = value}/>
     <ShaftView
       bench={@file.bench}

@@ -111,6 +111,13 @@ fn verdict(file: CaseFile, test: Size, group: Standing) -> Text {
 fn harm(bench: Bench, run: Run) -> Text {
   some(:strands(victims)) = bench.refusal(:run(run)) else return ""
   needed = victims.flat_map(victim => copy bench.tests[victim].needs)
-  kinds = wording.kinds(evidence.common(needed, bench.tests[run.test].destroys))
-  "It would destroy the {kinds} of piece {letter(run.piece)}, the last piece for {wording.test_names(bench, victims)}."
+  kinds = evidence.common(needed, bench.tests[run.test].destroys)
+  what = if kinds.size > 3 { "evidence" } else { wording.kinds(kinds) }
+  whose = if victims.size > 3 {
+    "{victims.size} other tests"
+  } else {
+    wording.test_names(bench, victims)
+  }
+
+  "It would destroy the {what} of piece {letter(run.piece)}, the last piece for {whose}."
 }
