@@ -8,7 +8,10 @@ pub type Event =
   | listed(test: Size)
   | cut(Cut)
   | ran(Run)
-  | found(test: Size)  // A finding that was added after the test was recorded.
+  | found(test: Size)     // A finding that was added after the test was recorded.
+  | asked(test: Size)     // The lab asked the client to give this up.
+  | withdrew(test: Size)  // It took that back.
+  | kept(test: Size)
   | gave_up(test: Size)
 
-pub fn Event.is_clients(self) -> Bool { self is :gave_up(_) }
+pub fn Event.is_clients(self) -> Bool { self is :gave_up(_) | :kept(_) }

@@ -27,6 +27,10 @@ fieldset[name=code] { display: contents }
 
 /* A case's screen */
 .panes { display: grid; grid-template-columns: minmax(0, 1fr) 21rem; align-items: start; gap: 1.5rem }
+.written { white-space: pre-line; overflow-wrap: anywhere }
+.request { display: flex; flex-wrap: wrap; align-items: center; gap: .5rem .75rem }
+.request > div { flex: 1 1 16rem }
+.request button { background: var(--card) }
 .capitalized { display: block }
 .capitalized::first-letter { text-transform: uppercase }
 

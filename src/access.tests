@@ -5,7 +5,8 @@ import ./account { joined, signed_in }
 import ./cases { open_case }
 import ./main { play }
 import ./people { invited }
-import ./work { list_both_tests }
+import ./work { list_both_tests, Lab }
+import ./decisions
 
 // This fails if a user can see or change what's another's, or use what's only for staff. It finds
 // each export by itself.
@@ -46,12 +47,19 @@ fn set_up_users(name: Str) -> Customer {
   expect signed_out.post("/_calls/sign_out", "").status() == 204
   ((clerk, _), (leaver, leaver_id)) =
     (invited("clerk-{name}", :analyst), invited("left-{name}", :analyst))
-  list_both_tests(clerk, open_case(clerk, name))
+  lab = Lab { ann: clerk, cy: user, id: open_case(clerk, name) }
+  list_both_tests(clerk, lab.id)
+  lab.ask(1, "For {name}")
+  user.send(Server.decisions.keep(lab.id, lab.question(1), "From {name}"))
+  lab.ask(1, "For {name}")
+  clerk.send(Server.decisions.withdraw(lab.id, lab.question(1)))
+  lab.ask(1, "For {name}")
   Customer {
     people: [user],
     staff: [copy admin, copy clerk],  // They may see every user's data.
     staff_only: [
       "/_calls/people/*", "/_calls/cases/open", "/_calls/cases/clients", "/_calls/work/*",
+      "/_calls/decisions/ask", "/_calls/decisions/withdraw",
     ],
     refused: [(signed_out, "/_calls/account/my_name"), (clerk, only_for_admins)],
     leavers: [(leaver, admin.new_call(Server.people.set_disabled(leaver_id, true)))],

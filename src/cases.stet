@@ -12,7 +12,7 @@ import ../share/texts { Remark, Title }
 import ./access
 import ./account
 import ./roles { Role }
-import ./state { database, Case, Details, Entry, State }
+import ./state { database, Case, Details, Entry, Request, State }
 
 pub data Summary { key id: Text, title: Text, client: Text, opened_at: Moment }
 pub Summary is fields.Fields
@@ -34,6 +34,7 @@ pub data CaseFile {
   opened_at: Moment,
   side: access.Side,
   bench: Bench,
+  requests: List<Request>,
   log: List<Line>,  // oldest first
 }
 
@@ -48,6 +49,7 @@ export query file(user: User, db: State, id: Text) -> CaseFile {
     opened_at: found.case.opened_at,
     side: access.side(user, found),
     bench: found.case.bench,
+    requests: found.case.requests,
     log: lines(db, access.log_of(db, user, found)),
   }
 }

@@ -1,23 +1,93 @@
-// The client's decisions about their tests.
-import server/backend { Tx, User }
-import ../share/texts { Remark }
-import ./access
+// Giving up a test. The lab can ask for that, and only the client can decide.
+import calls { Seen }
+import server/backend { Staff, Tx, User }
+import ../share/texts { Remark, Statement }
+import ./access { Found }
 import ./bench_proofs
-import ./state { State }
+import ./state { Request, State }
 import ./work { refused }
 
-// A test never changes while it's pending, so its position says all that the client decided on.
+// What someone had in front of them: a test, which never changes while it's pending, and the reason
+// that the lab gave if it had asked about it.
+pub data Question { test: Size, request: Text? = none }
+
+export mutation ask(
+  staff: Staff,
+  edit db: State,
+  edit tx: Tx,
+  id: Text,
+  test: Size,
+  reason: Statement,
+) {
+  var found = access.case_for_lab(db, staff, tx, id)
+  if question(found, test).request is not none {
+    fail calls.invalid("The client has already been asked about that test.")
+  }
+
+  found.case.requests.push(Request { test, reason })
+  found.save(edit db, tx, :asked(test), note: reason)
+}
+
+export mutation withdraw(
+  staff: Staff,
+  edit db: State,
+  edit tx: Tx,
+  id: Text,
+  seen: Seen<Question>,
+) {
+  var found = access.case_for_lab(db, staff, tx, id)
+  end_request(edit found, seen)
+  found.save(edit db, tx, :withdrew(seen.value.test))
+}
+
+export mutation keep(
+  user: User,
+  edit db: State,
+  edit tx: Tx,
+  id: Text,
+  seen: Seen<Question>,
+  reason: Remark = "",
+) {
+  var found = access.case_for_client(db, user, tx, id)
+  end_request(edit found, seen)
+  found.save(edit db, tx, :kept(seen.value.test), note: reason)
+}
+
+// The client needn't have been asked.
 export mutation give_up(
   user: User,
   edit db: State,
   edit tx: Tx,
   id: Text,
-  test: Size,
+  seen: Seen<Question>,
   reason: Remark = "",
 ) {
   var found = access.case_for_client(db, user, tx, id)
+  test = seen.value.test
+  check_unchanged(found, seen)
+  found.case.drop_request(test)
+
   spec was = found.case.bench
   found.case.bench.give_up(test) catch refusal { fail refused(found, refusal) }
   proof bench_proofs.giving_up_keeps_rules(was, test, found.case.bench)
   found.save(edit db, tx, :gave_up(test), note: reason)
+}
+
+fn end_request(edit found: Found, seen: Seen<Question>) {
+  check_unchanged(found, seen)
+  if seen.value.request is none { fail calls.invalid("The lab hasn't asked about that test.") }
+  found.case.drop_request(seen.value.test)
+}
+
+fn check_unchanged(found: Found, seen: Seen<Question>) {
+  seen.check_unchanged(
+    question(found, seen.value.test),
+    message: "The request about this test has changed since you saw it. Please look again.",
+  )
+}
+
+// Fails unless the test is pending.
+fn question(found: Found, test: Size) -> Question {
+  _ = found.case.bench.pending_test(test) catch refusal { fail refused(found, refusal) }
+  Question { test, request: found.case.requests.first_where(it => it.test == test)?.reason }
 }

@@ -16,7 +16,14 @@ pub type UserName = Text
   where not it.is_blank() and it.char_count() <= 100, "Enter a name of up to 100 characters."
 
 // The investigation of one broken shaft.
-pub data Case { details: Details, opened_at: Moment, bench: Bench }
+pub data Case { details: Details, opened_at: Moment, bench: Bench, requests: List<Request> = [] }
+
+// The lab's unanswered request that the client give up a pending test.
+pub data Request { key test: Size, reason: Remark }
+
+pub fn Case.drop_request(edit self, test: Size) {
+  @requests.retain(request => request.test != test)
+}
 
 // What the lab can edit. `saw` is its usual one for this case, which each cut can override.
 pub data Details { title: Title, background: Remark = "", saw: Saw }

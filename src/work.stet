@@ -59,6 +59,7 @@ export mutation run(
 ) {
   var found = access.case_for_lab(db, staff, tx, id)
   take_step(edit found, seen, :run(run))
+  found.case.drop_request(run.test)
   found.save(edit db, tx, :ran(run), note: finding)
 }
 

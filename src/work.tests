@@ -6,7 +6,7 @@ import ../share/evidence { Evidence }
 import ../share/lengths { Length }
 import ./account { joined, signed_in }
 import ./cases { open_case, CaseFile }
-import ./decisions
+import ./decisions { Question }
 import ./main { play }
 import ./people { id_of, invited }
 
@@ -50,8 +50,16 @@ pub fn Lab.run(self, test: Size, piece: Size) {
   @ann.send(Server.work.run(@id, @seen(), Run { test, piece }))
 }
 
+pub fn Lab.question(self, test: Size) -> Seen<Question> {
+  Seen.of(Question { test, request: @file().requests.first_where(it => it.test == test)?.reason })
+}
+
+pub fn Lab.ask(self, test: Size, reason: Statement) {
+  @ann.send(Server.decisions.ask(@id, test, reason))
+}
+
 pub fn Lab.give_up(self, by: TestClient, test: Size) {
-  by.send(Server.decisions.give_up(@id, test))
+  by.send(Server.decisions.give_up(@id, @question(test)))
 }
 
 test "a step that takes a test's last piece waits until the client gives that test up" {
@@ -145,7 +153,7 @@ test "a test that's run as the client gives it up ends as one or the other" {
       replies = tasks.map_index(2, i => if i == 0 {
         lab.ann.post_call(Server.work.run(lab.id, seen, Run { test: 0, piece: 0 }))
       } else {
-        lab.cy.post_call(Server.decisions.give_up(lab.id, 0))
+        lab.cy.post_call(Server.decisions.give_up(lab.id, Seen.of(Question { test: 0 })))
       })
 
       expect replies.count(reply => reply.status() < 300) == 1
@@ -174,7 +182,7 @@ test "the log has each step, its author and its findings, and the client reads t
       and e.message == "Only a test that has been run can have a finding."
     lab.ann.send(Server.work.run(lab.id, lab.seen(), Run { test: 0, piece: 0 }, "Chlorides"))
     lab.ann.send(Server.work.add_finding(lab.id, 0, "And sulfur"))
-    lab.cy.send(Server.decisions.give_up(lab.id, 1, "That's enough"))
+    lab.cy.send(Server.decisions.give_up(lab.id, lab.question(1), "That's enough"))
 
     log = lab.cy.send(Server.cases.file(lab.id)).log
     expect log == lab.ann.send(Server.cases.file(lab.id)).log

@@ -9,6 +9,7 @@ import ./dialogs { Job, JobDialog }
 import ./family_panel { FamilyPanel }
 import ./layout { Shell }
 import ./plan_panel { PlanPanel }
+import ./requests { RequestBanner }
 import ./shaft_view { ShaftView }
 import ./tests_panel { TestsPanel }
 
@@ -31,6 +32,9 @@ view CaseScreen(
   <title>{@file.details.title}</title>
   <main class="flow">
     <Heading file={@file} selected={@selected} on.start={@job = value}/>
+    for request in @file.requests {
+      <RequestBanner file={@file} test={request.test} on.start={@job = value}/>
+    }
     <ShaftView
       bench={@file.bench}
       selected={if @show is :family { @selected } else { none }}

@@ -4,16 +4,26 @@ import ../../share/bench { Run }
 import ../../share/pieces { Cut }
 import ../../src/cases { CaseFile }
 import ./cut_dialog { CutDialog }
+import ./requests { AskDialog, GiveUpDialog, KeepDialog }
 import ./run_dialog { RunDialog }
 import ./test_dialog { ListTestDialog }
 
-pub type Job = list_test | cut(Cut) | run(Run)
+pub type Job =
+  | list_test
+  | cut(Cut)
+  | run(Run)
+  | ask(test: Size)
+  | keep(test: Size)
+  | give_up(test: Size)
 
 pub view JobDialog(file: CaseFile, job: Job, on.close) {
   match job {
     :list_test => <ListTestDialog file={file} on.close={on.close()}/>
     :cut(cut) => <CutDialog file={file} suggested={cut} on.close={on.close()}/>
     :run(run) => <RunDialog file={file} suggested={run} on.close={on.close()}/>
+    :ask(test) => <AskDialog file={file} test={test} on.close={on.close()}/>
+    :keep(test) => <KeepDialog file={file} test={test} on.close={on.close()}/>
+    :give_up(test) => <GiveUpDialog file={file} test={test} on.close={on.close()}/>
   }
 }
 

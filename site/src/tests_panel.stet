@@ -8,6 +8,7 @@ import ../../share/wording
 import ../../src/cases { CaseFile }
 import ./dialogs { Job }
 import ./evidence_views { EvidenceChips }
+import ./requests { question }
 
 table Standing | heading: Str       | icon: icons.Drawing {
   safe         | "Safe to run next" | icons.circle_check
@@ -66,14 +67,8 @@ view TestCard(file: CaseFile, position: Size, standing: Standing, on.start: Job)
         <h3>{@test.name}</h3>
         if not @test.question.is_blank() { <p>{@test.question}</p> }
       </hgroup>
-      if file.side is :lab and smallest_safe_piece(file.bench, position) is some(piece) {
-        <button
-          class="small"
-          aria-label="Run {@test.name}"
-          on.click={on.start(:run(Run { test: position, piece }))}
-        >
-          "Run…"
-        </button>
+      if @test.status is :pending {
+        <PendingButtons file={file} position={position} on.start={on.start(value)}/>
       }
     </header>
     if @test.status is :pending {
@@ -89,6 +84,37 @@ view TestCard(file: CaseFile, position: Size, standing: Standing, on.start: Job)
     }
     <p class="verdict">{verdict(file, position, standing)}</p>
   </li>
+}
+
+view PendingButtons(file: CaseFile, position: Size, on.start: Job) {
+  live name = file.bench.tests[position].name
+
+  if file.side is :client {
+    <button class="small" aria-label="Give up {@name}" on.click={on.start(:give_up(position))}>
+      "Give up…"
+    </button>
+    return
+  }
+  if question(file, position).request is none {
+    <button
+      class="small ghost"
+      aria-label="Ask to give up {@name}"
+      on.click={on.start(:ask(position))}
+    >
+      "Ask to give up…"
+    </button>
+  } else {
+    <span class="badge warning">"Client asked"</span>
+  }
+  if smallest_safe_piece(file.bench, position) is some(piece) {
+    <button
+      class="small"
+      aria-label="Run {@name}"
+      on.click={on.start(:run(Run { test: position, piece }))}
+    >
+      "Run…"
+    </button>
+  }
 }
 
 fn smallest_safe_piece(bench: Bench, test: Size) -> Size? {

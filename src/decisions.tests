@@ -1,0 +1,55 @@
+import server/scenarios
+import ./main { play }
+import ./work { busy_lab }
+
+with scenarios
+
+test "asking gives nothing up, and nor does keeping" {
+  play(() => {
+    lab = busy_lab()
+    lab.ask(0, "It holds up the SEM")
+    expect lab.ask(0, "Again") fails e and e.message.contains("already been asked")
+    expect lab.run(1, 0) fails e and e.message.contains("“Deposits”")
+
+    lab.cy.send(Server.decisions.keep(lab.id, lab.question(0), "The insurer wants it"))
+    expect lab.file().requests.is_empty() and lab.bench().pending() == [0, 1]
+    expect lab.cy.send(Server.decisions.keep(lab.id, lab.question(0))) fails e
+      and e.message == "The lab hasn't asked about that test."
+  })
+}
+
+test "each side can only play its own part in a request" {
+  play(() => {
+    lab = busy_lab()
+    expect lab.cy.send(Server.decisions.ask(lab.id, 0, "Why not")) fails e and e.kind is :forbidden
+    lab.ask(0, "It holds up the SEM")
+    expect lab.ann.send(Server.decisions.keep(lab.id, lab.question(0))) fails e
+      and e.kind is :forbidden
+    expect lab.cy.send(Server.decisions.withdraw(lab.id, lab.question(0))) fails e
+      and e.kind is :forbidden
+  })
+}
+
+test "a test isn't given up for a reason that the lab has since taken back" {
+  play(() => {
+    lab = busy_lab()
+    lab.ask(0, "It holds up the SEM")
+    seen = lab.question(0)
+    lab.ann.send(Server.decisions.withdraw(lab.id, seen))
+    expect lab.cy.send(Server.decisions.give_up(lab.id, seen)) fails e
+      and e.code == "changed_elsewhere"
+    expect lab.bench().pending() == [0, 1]
+  })
+}
+
+test "a request ends when its test is run or given up, and the others stay" {
+  play(() => {
+    lab = busy_lab()
+    for test in 0..2 { lab.ask(Size(test), "We're short of metal") }
+    lab.run(0, 0)
+    expect lab.file().requests.map(it => it.test) == [1]
+    lab.give_up(lab.cy, 1)
+    expect lab.file().requests.is_empty()
+    expect lab.ask(1, "Again") fails e and e.message == "The client has given up “SEM”."
+  })
+}
