@@ -116,6 +116,14 @@ button.piece:is(:hover, [aria-pressed=true]) .metal { --tint: .05 }
 .plan li > div { display: grid; flex: 1 }
 .plan li small { color: var(--muted-foreground) }
 
+/* Findings and the log */
+.finding { display: grid; justify-items: start; gap: .35rem; padding-inline-start: .75rem; border-inline-start: 2px solid var(--border); break-inside: avoid }
+.photo { display: block; max-width: min(100%, 20rem); max-height: 14rem; border-radius: var(--radius) }
+.log { display: grid; gap: 1rem; max-width: 48rem; margin: 0; padding: 0; list-style: none }
+.log li { display: flex; gap: .75rem }
+.log li > svg { flex: none; box-sizing: content-box; width: 1rem; height: 1rem; padding: .45rem; border-radius: 50%; background: var(--muted) }
+.log li > div { display: grid; justify-items: start; gap: .15rem; overflow-wrap: anywhere }
+
 /* Dialogs */
 dialog.job { width: 44rem; max-width: calc(100vw - 1.5rem) }
 dialog.job > h2 { margin-bottom: 1rem; overflow-wrap: anywhere }

@@ -2,6 +2,7 @@
 // test the user themselves.
 import calls
 import server/backend { Staff, Tx, User }
+import server/backend_uploads { SavedFile }
 import server/private_rows { Private }
 import ../share/events { Event }
 import ../share/texts { Remark }
@@ -70,6 +71,11 @@ pub fn log_of(db: State, user: User, found: Found) -> List<Entry> {
   db.log.all().under(found.id).values().filter_map(stored => reveal_to(user, stored))
 }
 
+pub fn photo(db: State, user: User, id: Str, line: Int) -> SavedFile {
+  stored = db.log.get((id, line)) else fail calls.not_found()
+  reveal_to(user, stored)?.photo else fail calls.not_found()
+}
+
 // Saves a case, and the line of its log that says what was done.
 pub fn Found.save(self, edit db: State, tx: Tx, event: Event, note: Remark = "") {
   db.cases.put(@id, Private(@client_id, @case))
@@ -81,7 +87,14 @@ pub fn Found.insert(self, edit db: State, tx: Tx) {
   @log(edit db, tx, :opened(@case.bench.pieces[0].lost), "")
 }
 
-fn Found.log(self, edit db: State, tx: Tx, event: Event, note: Remark) {
-  entry = Entry { at: tx.now, author_id: tx.user_id, event, note }
+pub fn Found.log(
+  self,
+  edit db: State,
+  tx: Tx,
+  event: Event,
+  note: Remark,
+  photo: SavedFile? = none,
+) {
+  entry = Entry { at: tx.now, author_id: tx.user_id, event, note, photo }
   db.log.insert((@id, db.log.count_under(@id)), Private(@client_id, entry))
 }

@@ -3,6 +3,7 @@ import server/scenarios { anonymous }
 import server/two_worlds
 import ./account { joined, signed_in }
 import ./cases { open_case }
+import ./findings { picture }
 import ./main { play }
 import ./people { invited }
 import ./work { list_both_tests, Lab }
@@ -49,6 +50,9 @@ fn set_up_users(name: Str) -> Customer {
     (invited("clerk-{name}", :analyst), invited("left-{name}", :analyst))
   lab = Lab { ann: clerk, cy: user, id: open_case(clerk, name) }
   list_both_tests(clerk, lab.id)
+  lab.run(0, 0)
+  clerk.send(Server.findings.add(lab.id, 0, "About {name}", picture()))
+  expect user.get("/photos/{lab.id}/4").status() == 200
   lab.ask(1, "For {name}")
   user.send(Server.decisions.keep(lab.id, lab.question(1), "From {name}"))
   lab.ask(1, "For {name}")
@@ -59,7 +63,7 @@ fn set_up_users(name: Str) -> Customer {
     staff: [copy admin, copy clerk],  // They may see every user's data.
     staff_only: [
       "/_calls/people/*", "/_calls/cases/open", "/_calls/cases/clients", "/_calls/work/*",
-      "/_calls/decisions/ask", "/_calls/decisions/withdraw",
+      "/_calls/findings/*", "/_calls/decisions/ask", "/_calls/decisions/withdraw",
     ],
     refused: [(signed_out, "/_calls/account/my_name"), (clerk, only_for_admins)],
     leavers: [(leaver, admin.new_call(Server.people.set_disabled(leaver_id, true)))],

@@ -38,7 +38,14 @@ pub data CaseFile {
   log: List<Line>,  // oldest first
 }
 
-pub data Line { key number: Int, at: Moment, author: Text, event: Event, note: Text }
+pub data Line {
+  key number: Int,
+  at: Moment,
+  author: Text,
+  event: Event,
+  note: Text,
+  has_photo: Bool,
+}
 
 export query file(user: User, db: State, id: Text) -> CaseFile {
   found = access.case_to_read(db, user, id)
@@ -58,7 +65,14 @@ fn lines(db: State, entries: [Entry]) -> List<Line> {
   var shown = List<Line>()
   for number, entry in entries {
     author = account.name_of(db, entry.author_id)
-    shown.push(Line { number, at: entry.at, author, event: entry.event, note: entry.note })
+    shown.push(Line {
+      number,
+      at: entry.at,
+      author,
+      event: entry.event,
+      note: entry.note,
+      has_photo: entry.photo is not none,
+    })
   }
 
   shown

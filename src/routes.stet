@@ -1,10 +1,12 @@
 // The server's routes.
 import server/backend
 import server/http
+import server/verbs { Verbs }
 import ./account
 import ./account_mail
 import ./cases
 import ./decisions
+import ./findings
 import ./people
 import ./reset
 import ./state { database }
@@ -22,9 +24,11 @@ pub fn add(edit router: backend.Router) {
   account.add_routes(edit router)
   cases.add_routes(edit router)
   decisions.add_routes(edit router)
+  findings.add_routes(edit router)
   people.add_routes(edit router)
   reset.add_routes(edit router)
   work.add_routes(edit router)
+  router.stream("GET /photos/:id/:line", findings.send_photo)
   backend.add_sign_out(edit router, database)
   router.background(() => account_mail.send_codes(database))
   router.background(() => account_mail.send_links(database))

@@ -1,5 +1,6 @@
 // What the server saves, and the rules that it follows. Rows are held in memory, and each change is
 // synced to a log on disk before the reply is sent.
+import server/backend_uploads { SavedFile }
 import server/members
 import server/private_rows { Private }
 import server/saved_state
@@ -29,7 +30,7 @@ pub fn Case.drop_request(edit self, test: Size) {
 pub data Details { title: Title, background: Remark = "", saw: Saw }
 
 // A line in a case's log. `note` is what its author wrote, such as a finding or a reason.
-pub data Entry { at: Moment, author_id: Text, event: Event, note: Remark }
+pub data Entry { at: Moment, author_id: Text, event: Event, note: Remark, photo: SavedFile? = none }
 
 pub data CaseIndexes { client: store.Index<Text> }
 
@@ -66,6 +67,7 @@ pub const store_options: saved_state.Options = saved_state.Options {
 pub State is saved_state.Stored {
   keeps_members = true
   keeps_jobs = true
+  keeps_files = true
   staff_role = Role.analyst.rank()  // The lowest rank for an export that takes `Staff`.
 
   // This runs after every change, whichever mutation, job or sign-up made it. If a rule is broken,

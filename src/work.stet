@@ -1,10 +1,10 @@
-// The lab's work on a case: listing tests, cutting pieces, running tests and writing findings.
+// The lab's work on a case: listing tests, cutting pieces and running tests.
 import calls { Seen }
 import server/backend { Staff, Tx }
 import ../share/bench { NewTest, Run, Step, Test }
 import ../share/evidence
 import ../share/pieces { Cut, Saw }
-import ../share/texts { Remark, Statement }
+import ../share/texts { Remark }
 import ../share/wording
 import ./access { Found }
 import ./bench_proofs
@@ -61,23 +61,6 @@ export mutation run(
   take_step(edit found, seen, :run(run))
   found.case.drop_request(run.test)
   found.save(edit db, tx, :ran(run), note: finding)
-}
-
-// A finding is never edited, so a correction is another finding.
-export mutation add_finding(
-  staff: Staff,
-  edit db: State,
-  edit tx: Tx,
-  id: Text,
-  test: Size,
-  finding: Statement,
-) {
-  found = access.case_for_lab(db, staff, tx, id)
-  if found.case.bench.tests.get(test)?.status is not some(:done(_)) {
-    fail calls.invalid("Only a test that has been run can have a finding.")
-  }
-
-  found.save(edit db, tx, :found(test), note: finding)
 }
 
 fn take_step(edit found: Found, seen: Seen<Int>, step: Step) {

@@ -1,12 +1,15 @@
 // The lab's work, by the calls that anyone could send without the page.
+import codec
 import tasks
 import server/scenarios { TestClient, power_loss, start }
 import ../share/bench { Bench }
 import ../share/evidence { Evidence }
 import ../share/lengths { Length }
+import ../share/texts { Statement }
 import ./account { joined, signed_in }
 import ./cases { open_case, CaseFile }
 import ./decisions { Question }
+import ./findings
 import ./main { play }
 import ./people { id_of, invited }
 
@@ -60,6 +63,12 @@ pub fn Lab.ask(self, test: Size, reason: Statement) {
 
 pub fn Lab.give_up(self, by: TestClient, test: Size) {
   by.send(Server.decisions.give_up(@id, @question(test)))
+}
+
+// One pixel.
+pub fn png() -> List<u8> {
+  text = "iVBORw0KGgoAAAANSUhEUgAAAAEAAAABCAYAAAAfFcSJAAAADUlEQVR42mNk+M9QDwADhgGAWjR9awAAAABJRU5ErkJggg=="
+  codec.from_base64(text) else panic("it's base64")
 }
 
 test "a step that takes a test's last piece waits until the client gives that test up" {
@@ -178,10 +187,10 @@ test "the pieces and the tests outlast a power cut" {
 test "the log has each step, its author and its findings, and the client reads the same" {
   play(() => {
     lab = busy_lab()
-    expect lab.ann.send(Server.work.add_finding(lab.id, 0, "Too soon")) fails e
+    expect lab.ann.send(Server.findings.add(lab.id, 0, "Too soon")) fails e
       and e.message == "Only a test that has been run can have a finding."
     lab.ann.send(Server.work.run(lab.id, lab.seen(), Run { test: 0, piece: 0 }, "Chlorides"))
-    lab.ann.send(Server.work.add_finding(lab.id, 0, "And sulfur"))
+    lab.ann.send(Server.findings.add(lab.id, 0, "And sulfur"))
     lab.cy.send(Server.decisions.give_up(lab.id, lab.question(1), "That's enough"))
 
     log = lab.cy.send(Server.cases.file(lab.id)).log

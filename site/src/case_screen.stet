@@ -8,6 +8,7 @@ import ./cut_dialog
 import ./dialogs { Job, JobDialog }
 import ./family_panel { FamilyPanel }
 import ./layout { Shell }
+import ./log_panel { LogPanel }
 import ./plan_panel { PlanPanel }
 import ./requests { RequestBanner }
 import ./shaft_view { ShaftView }
@@ -16,6 +17,7 @@ import ./tests_panel { TestsPanel }
 table Section | label: Str {
   tests       | "Tests"
   family      | "Family tree"
+  log         | "Log"
 }
 
 view CaseScreen(
@@ -56,6 +58,7 @@ view CaseScreen(
           <PlanPanel file={@file} on.start={@job = value}/>
         </div>
         :family => <FamilyPanel file={@file} selected={@selected} on.select={@piece = value}/>
+        :log => <LogPanel file={@file}/>
       }
     </tabs.Panel>
   </main>

@@ -19,7 +19,7 @@ pub fn halving(bench: Bench, piece: Size, saw: Saw) -> Cut {
 }
 
 pub view CutDialog(file: CaseFile, suggested: Cut, on.close) {
-  var draft = Draft.of(suggested)
+  var draft = Draft<Cut>.blank().preset((edit start) => start.set(suggested))
   live decision = calls.deciding_on(file.bench.revision())
   live cut = @draft.value()
   live piece = @draft.piece.value() else suggested.piece

@@ -4,6 +4,7 @@ import ../../share/bench { Run }
 import ../../share/pieces { Cut }
 import ../../src/cases { CaseFile }
 import ./cut_dialog { CutDialog }
+import ./findings { FindingDialog }
 import ./requests { AskDialog, GiveUpDialog, KeepDialog }
 import ./run_dialog { RunDialog }
 import ./test_dialog { ListTestDialog }
@@ -12,6 +13,7 @@ pub type Job =
   | list_test
   | cut(Cut)
   | run(Run)
+  | add_finding(test: Size)
   | ask(test: Size)
   | keep(test: Size)
   | give_up(test: Size)
@@ -21,6 +23,7 @@ pub view JobDialog(file: CaseFile, job: Job, on.close) {
     :list_test => <ListTestDialog file={file} on.close={on.close()}/>
     :cut(cut) => <CutDialog file={file} suggested={cut} on.close={on.close()}/>
     :run(run) => <RunDialog file={file} suggested={run} on.close={on.close()}/>
+    :add_finding(test) => <FindingDialog file={file} test={test} on.close={on.close()}/>
     :ask(test) => <AskDialog file={file} test={test} on.close={on.close()}/>
     :keep(test) => <KeepDialog file={file} test={test} on.close={on.close()}/>
     :give_up(test) => <GiveUpDialog file={file} test={test} on.close={on.close()}/>

@@ -12,7 +12,7 @@ pub fn causes(file: CaseFile) -> List<Map<Evidence, Text>> {
       :ran(run) => {
         test = file.bench.tests[run.test]
         cause = "Destroyed by “{test.name}” on piece {letter(run.piece)}"
-        by_piece[run.piece] = with_cause(by_piece[run.piece], test.destroys, cause)
+        for kind in test.destroys { _ = by_piece[run.piece].get_or_insert(kind, cause) }
       }
       :cut(cut) => {
         by_saw = "Destroyed by the cut through piece {letter(cut.piece)}"
@@ -32,9 +32,6 @@ fn with_cause(
   kinds: [Evidence],
   cause: Str,
 ) -> Map<Evidence, Text> {
-  for kind in kinds {
-    if not known.has(kind) { known[kind] = cause }
-  }
-
+  for kind in kinds { _ = known.get_or_insert(kind, cause) }
   known
 }

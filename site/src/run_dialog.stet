@@ -25,6 +25,7 @@ pub view RunDialog(file: CaseFile, suggested: Run, on.close) {
   }
 
   <Frame title="Run “{@test.name}”" on.close={on.close()}>
+    // allow(unchecked-edit): It only adds a finding, and its `Seen` covers the choice of piece.
     <form on.submit={await record(form)}>
       <fieldset class="choices">
         <legend>"On which piece?"</legend>

@@ -8,6 +8,7 @@ import ../../share/wording
 import ../../src/cases { CaseFile }
 import ./dialogs { Job }
 import ./evidence_views { EvidenceChips }
+import ./findings { Findings }
 import ./requests { question }
 
 table Standing | heading: Str       | icon: icons.Drawing {
@@ -69,6 +70,14 @@ view TestCard(file: CaseFile, position: Size, standing: Standing, on.start: Job)
       </hgroup>
       if @test.status is :pending {
         <PendingButtons file={file} position={position} on.start={on.start(value)}/>
+      } else if @test.status is :done(_) and file.side is :lab {
+        <button
+          class="small ghost"
+          aria-label="Add a finding to {@test.name}"
+          on.click={on.start(:add_finding(position))}
+        >
+          "Add a finding…"
+        </button>
       }
     </header>
     if @test.status is :pending {
@@ -83,6 +92,7 @@ view TestCard(file: CaseFile, position: Size, standing: Standing, on.start: Job)
       </dl>
     }
     <p class="verdict">{verdict(file, position, standing)}</p>
+    <Findings file={file} test={position}/>
   </li>
 }
 

@@ -1,0 +1,51 @@
+// Everything that has been done to a case, newest first.
+import icons { Icon }
+import ../../share/bench { Bench }
+import ../../share/events { Event }
+import ../../share/lengths { mm }
+import ../../share/pieces { letter }
+import ../../share/wording
+import ../../src/cases { CaseFile }
+import ./findings { Byline, Note }
+
+pub view LogPanel(file: CaseFile) {
+  <ol class="log">
+    for line in file.log.reversed() {
+      <li>
+        <Icon name={icon_of(line.event)}/>
+        <div>
+          <b>{describe(file.bench, line.event)}</b>
+          <Note case_id={file.id} line={line}/>
+          <Byline line={line}/>
+        </div>
+      </li>
+    }
+  </ol>
+}
+
+fn describe(bench: Bench, event: Event) -> Text {
+  match event {
+    :opened(lost) => "Took in a shaft of {mm(bench.pieces[0].length)}{if lost.is_empty() { "" } else { ", which had lost its {wording.kinds(lost)}" }}"
+    :listed(test) => "Listed {name(bench, test)}"
+    :cut(cut) => "Cut piece {letter(cut.piece)} into {wording.parts(bench, cut.piece)}, with {mm(cut.saw.waste)} of waste"
+    :ran(run) => "Ran {name(bench, run.test)} on piece {letter(run.piece)}"
+    :found(test) => "Added a finding to {name(bench, test)}"
+    :asked(test) => "Asked the client to give up {name(bench, test)}"
+    :withdrew(test) => "Withdrew the request about {name(bench, test)}"
+    :kept(test) => "Chose to keep {name(bench, test)}"
+    :gave_up(test) => "Gave up {name(bench, test)}"
+  }
+}
+
+fn name(bench: Bench, test: Size) -> Text { wording.test_names(bench, [test]) }
+
+table icon_of(event: Event) -> icons.Drawing {
+  :opened(_)                => icons.package_open
+  :listed(_)                => icons.list_plus
+  :cut(_)                   => icons.slice
+  :ran(_)                   => icons.microscope
+  :found(_)                 => icons.notebook_pen
+  :asked(_) or :withdrew(_) => icons.message_circle_question_mark
+  :kept(_)                  => icons.shield_check
+  :gave_up(_)               => icons.circle_slash
+}
