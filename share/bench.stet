@@ -75,6 +75,10 @@ pub fn positions<T>(items: [T], is_wanted: fn(T) -> Bool) -> List<Size> {
   found
 }
 
+pub fn Bench.is_new(self) -> Bool {
+  @tests.is_empty() and @pieces.size == 1 and @pieces[0].is_on_bench()
+}
+
 // This goes up with every change, so it tells whether a screen is out of date.
 pub fn Bench.revision(self) -> Int {
   @pieces.size + @tests.size + @tests.count(test => test.status is not :pending)

@@ -13,5 +13,8 @@ pub type Event =
   | withdrew(test: Size)  // It took that back.
   | kept(test: Size)
   | gave_up(test: Size)
+  | edited  // The title, the background or the saw.
+  | closed
+  | reopened
 
 pub fn Event.is_clients(self) -> Bool { self is :gave_up(_) | :kept(_) }

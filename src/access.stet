@@ -52,6 +52,16 @@ pub fn side(user: User, found: Found) -> Side {
 }
 
 pub fn case_for_lab(db: State, staff: Staff, tx: Tx, id: Str) -> Found {
+  while_open(any_case_for_lab(db, staff, tx, id))
+}
+
+pub fn closed_case_for_lab(db: State, staff: Staff, tx: Tx, id: Str) -> Found {
+  found = any_case_for_lab(db, staff, tx, id)
+  if found.case.conclusion is none { fail calls.invalid("This case is already open.") }
+  found
+}
+
+fn any_case_for_lab(db: State, staff: Staff, tx: Tx, id: Str) -> Found {
   found = case_to_read(db, User.of_staff(staff), id)
   if found.client_id == tx.user_id {
     fail calls.forbidden("You're this case's client, so another analyst has to do that.")
@@ -63,6 +73,11 @@ pub fn case_for_lab(db: State, staff: Staff, tx: Tx, id: Str) -> Found {
 pub fn case_for_client(db: State, user: User, tx: Tx, id: Str) -> Found {
   found = case_to_read(db, user, id)
   if found.client_id != tx.user_id { fail calls.forbidden("Only the client can decide that.") }
+  while_open(found)
+}
+
+fn while_open(take found: Found) -> Found {
+  if found.case.conclusion is not none { fail calls.invalid("This case has been closed.") }
   found
 }
 

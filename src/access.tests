@@ -63,7 +63,8 @@ fn set_up_users(name: Str) -> Customer {
     staff: [copy admin, copy clerk],  // They may see every user's data.
     staff_only: [
       "/_calls/people/*", "/_calls/cases/open", "/_calls/cases/clients", "/_calls/work/*",
-      "/_calls/findings/*", "/_calls/decisions/ask", "/_calls/decisions/withdraw",
+      "/_calls/closing/*", "/_calls/cases/update", "/_calls/findings/*", "/_calls/decisions/ask",
+      "/_calls/decisions/withdraw",
     ],
     refused: [(signed_out, "/_calls/account/my_name"), (clerk, only_for_admins)],
     leavers: [(leaver, admin.new_call(Server.people.set_disabled(leaver_id, true)))],

@@ -1,5 +1,5 @@
-// Opening cases, and reading them.
-import calls
+// Opening, reading and editing cases.
+import calls { Edit }
 import fields
 import server/backend { Staff, Tx, User }
 import server/members
@@ -35,6 +35,7 @@ pub data CaseFile {
   side: access.Side,
   bench: Bench,
   requests: List<Request>,
+  conclusion: Text?,
   log: List<Line>,  // oldest first
 }
 
@@ -57,6 +58,7 @@ export query file(user: User, db: State, id: Text) -> CaseFile {
     side: access.side(user, found),
     bench: found.case.bench,
     requests: found.case.requests,
+    conclusion: found.case.conclusion,
     log: lines(db, access.log_of(db, user, found)),
   }
 }
@@ -120,4 +122,22 @@ export mutation open(_: Staff, edit db: State, edit tx: Tx, new: NewCase) -> Tex
 
   access.Found { id, client_id: new.client_id, case }.insert(edit db, tx)
   id
+}
+
+export mutation update(
+  staff: Staff,
+  edit db: State,
+  edit tx: Tx,
+  id: Text,
+  change: Edit<Details>,
+) -> Details {
+  var found = access.case_for_lab(db, staff, tx, id)
+  var details = change.over(found.case.details)
+  details.saw.destroys = evidence.tidy(details.saw.destroys)
+  if details != found.case.details {
+    found.case.details = details
+    found.save(edit db, tx, :edited)
+  }
+
+  details
 }

@@ -5,6 +5,7 @@ import server/verbs { Verbs }
 import ./account
 import ./account_mail
 import ./cases
+import ./closing
 import ./decisions
 import ./findings
 import ./people
@@ -23,6 +24,7 @@ pub fn config() -> http.Config {
 pub fn add(edit router: backend.Router) {
   account.add_routes(edit router)
   cases.add_routes(edit router)
+  closing.add_routes(edit router)
   decisions.add_routes(edit router)
   findings.add_routes(edit router)
   people.add_routes(edit router)

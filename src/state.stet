@@ -17,7 +17,13 @@ pub type UserName = Text
   where not it.is_blank() and it.char_count() <= 100, "Enter a name of up to 100 characters."
 
 // The investigation of one broken shaft.
-pub data Case { details: Details, opened_at: Moment, bench: Bench, requests: List<Request> = [] }
+pub data Case {
+  details: Details,
+  opened_at: Moment,
+  bench: Bench,
+  requests: List<Request> = [],
+  conclusion: Remark? = none,  // The case is closed while it has one.
+}
 
 // The lab's unanswered request that the client give up a pending test.
 pub data Request { key test: Size, reason: Remark }
@@ -136,6 +142,14 @@ pub State is saved_state.Stored {
     lengths = all_benches(before, after, (_, was, now) => bench_rules.keeps_lengths(was, now))
     kept_lengths = tx.keeps_rule("cut pieces and the waste add up to their parent", lengths)
     proved require kept_lengths
+
+    is_settled = cases.all_changes(before.cases, (_, _, now) => {
+      case = inside(now else return true)
+      case.conclusion is none or case.bench.tests.all(test => test.status is not :pending)
+    })
+
+    kept_settled = tx.keeps_rule("a closed case has no pending test", is_settled)
+    proved require kept_settled
 
     is_logged = cases.all_changes(before.cases, (id, _, now) => {
       now is none or log.count_under(id) > before.log.count_under(id)

@@ -168,3 +168,10 @@ test "nobody logs in another's name, at another time, or on the other side's beh
   expect not may_log(analyst, entry_by(analyst, :gave_up(0)))
   expect not may_log(client, entry_by(client, :found(0)))
 }
+
+test "a case isn't closed while a test is pending" {
+  was = deposits_and_cleaning()
+  closed = Case { ..case_with(was), conclusion: "Fatigue" }
+  expect broken_rule(analyst, was, db => save(edit db, analyst, "1", "cy", closed))
+    == "a closed case has no pending test"
+}

@@ -34,6 +34,9 @@ fn describe(bench: Bench, event: Event) -> Text {
     :withdrew(test) => "Withdrew the request about {name(bench, test)}"
     :kept(test) => "Chose to keep {name(bench, test)}"
     :gave_up(test) => "Gave up {name(bench, test)}"
+    :edited => "Edited the case's details"
+    :closed => "Closed the case"
+    :reopened => "Reopened the case"
   }
 }
 
@@ -48,4 +51,7 @@ table icon_of(event: Event) -> icons.Drawing {
   :asked(_) or :withdrew(_) => icons.message_circle_question_mark
   :kept(_)                  => icons.shield_check
   :gave_up(_)               => icons.circle_slash
+  :edited                   => icons.pencil
+  :closed                   => icons.lock
+  :reopened                 => icons.lock_open
 }

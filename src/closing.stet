@@ -1,0 +1,49 @@
+// Ending a case, with a conclusion or as a mistake.
+import calls { Seen }
+import server/backend { Staff, Tx }
+import ../share/texts { Statement }
+import ../share/wording
+import ./access { Found }
+import ./state { State }
+
+// In each of these, `seen` is how many lines the case's log had on the analyst's screen.
+
+export mutation close(
+  staff: Staff,
+  edit db: State,
+  edit tx: Tx,
+  id: Text,
+  seen: Seen<Int>,
+  conclusion: Statement,
+) {
+  var found = access.case_for_lab(db, staff, tx, id)
+  seen.check_unchanged(db.log.count_under(id))
+  bench = found.case.bench
+  if bench.tests.any(test => test.status is :pending) {
+    names = wording.test_names(bench, bench.pending())
+    fail calls.invalid("A case can't be closed while a test is pending: {names}.")
+  }
+
+  found.case.conclusion = conclusion
+  found.save(edit db, tx, :closed, note: conclusion)
+}
+
+export mutation reopen(staff: Staff, edit db: State, edit tx: Tx, id: Text, seen: Seen<Int>) {
+  var found = access.closed_case_for_lab(db, staff, tx, id)
+  seen.check_unchanged(db.log.count_under(id))
+  found.case.conclusion = none
+  found.save(edit db, tx, :reopened)
+}
+
+// This is for a case that was opened with the wrong client or length, neither of which can be
+// edited.
+export mutation delete(staff: Staff, edit db: State, edit tx: Tx, id: Text, seen: Seen<Int>) {
+  found = access.case_for_lab(db, staff, tx, id)
+  seen.check_unchanged(db.log.count_under(id))
+  if not found.case.bench.is_new() {
+    fail calls.invalid("A case that has tests or cuts can't be deleted.")
+  }
+
+  db.cases.remove(id)
+  _ = db.log.remove_range(:under(id))
+}

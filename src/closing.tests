@@ -1,0 +1,84 @@
+import calls { Edit }
+import server/scenarios { stored_rows }
+import ../share/bench { NewTest }
+import ./cases
+import ./findings
+import ./main { play }
+import ./state { Details }
+import ./work { busy_lab, empty_lab, Lab }
+
+with scenarios
+
+pub fn lines_seen(lab: Lab) -> Seen<Int> { Seen.of(Int(lab.file().log.size)) }
+
+fn conclude(lab: Lab) {
+  lab.ann.send(Server.closing.close(lab.id, lines_seen(lab), "Fatigue"))
+}
+
+test "closing or deleting a case is no way to drop a pending test" {
+  play(() => {
+    lab = busy_lab()
+    lab.run(0, 0)
+    expect conclude(lab) fails e
+      and e.message == "A case can't be closed while a test is pending: “SEM”."
+    expect lab.ann.send(Server.closing.delete(lab.id, lines_seen(lab))) fails e
+      and e.message == "A case that has tests or cuts can't be deleted."
+  })
+}
+
+test "a closed case takes no changes until the lab reopens it" {
+  play(() => {
+    lab = busy_lab()
+    lab.run(0, 0)
+    lab.give_up(lab.cy, 1)
+    expect conclude(Lab { ..lab, ann: lab.cy }) fails e and e.kind is :forbidden
+    conclude(lab)
+
+    (closed, details) = ("This case has been closed.", lab.file().details)
+    expect lab.cut(0, 50) fails e and e.message == closed
+    expect lab.list(NewTest { name: "More", length: 1, needs: [:shape] }) fails e
+      and e.message == closed
+    expect lab.ann.send(Server.findings.add(lab.id, 0, "Late")) fails e and e.message == closed
+    expect lab.ann.send(Server.cases.update(lab.id, Edit.of(details, details))) fails e
+      and e.message == closed
+    expect lab.cy.send(Server.closing.reopen(lab.id, lines_seen(lab))) fails e
+      and e.kind is :forbidden
+
+    lab.ann.send(Server.closing.reopen(lab.id, lines_seen(lab)))
+    expect lab.ann.send(Server.closing.reopen(lab.id, lines_seen(lab))) fails e
+      and e.message == "This case is already open."
+    lab.cut(0, 50)
+  })
+}
+
+test "a conclusion isn't saved by someone who hasn't seen the latest finding" {
+  play(() => {
+    lab = busy_lab()
+    for test in 0..2 { lab.run(Size(test), 0) }
+    earlier = lines_seen(lab)
+    lab.ann.send(Server.findings.add(lab.id, 1, "It's overload after all"))
+    expect lab.ann.send(Server.closing.close(lab.id, earlier, "Fatigue")) fails e
+      and e.code == "changed_elsewhere"
+  })
+}
+
+test "a case that was opened by mistake is deleted with its log, but not by its client" {
+  play(() => {
+    lab = empty_lab()
+    deleting = Server.closing.delete(lab.id, lines_seen(lab))
+    expect lab.cy.send(deleting) fails e and e.kind is :forbidden
+    lab.ann.send(deleting)
+    expect lab.cy.send(Server.cases.list()).is_empty() and stored_rows("log").is_empty()
+  })
+}
+
+test "an edit to a case's details doesn't overwrite another" {
+  play(() => {
+    lab = empty_lab()
+    was = copy lab.file().details
+    _ = lab.ann.send(Server.cases.update(lab.id, Edit.of(was, Details { ..was, title: "Axle" })))
+    late = Server.cases.update(lab.id, Edit.of(was, Details { ..was, title: "Spindle" }))
+    expect lab.ann.send(late) fails e and e.code == "changed_elsewhere"
+    expect lab.file().details.title == "Axle"
+  })
+}
