@@ -27,6 +27,7 @@ fieldset[name=code] { display: contents }
 
 /* A case's screen */
 .panes { display: grid; grid-template-columns: minmax(0, 1fr) 21rem; align-items: start; gap: 1.5rem }
+.case-heading h1 { overflow-wrap: anywhere }
 .written { white-space: pre-line; overflow-wrap: anywhere }
 .request { display: flex; flex-wrap: wrap; align-items: center; gap: .5rem .75rem }
 .request > div { flex: 1 1 16rem }
@@ -123,6 +124,18 @@ button.piece:is(:hover, [aria-pressed=true]) .metal { --tint: .05 }
 .log li { display: flex; gap: .75rem }
 .log li > svg { flex: none; box-sizing: content-box; width: 1rem; height: 1rem; padding: .45rem; border-radius: 50%; background: var(--muted) }
 .log li > div { display: grid; justify-items: start; gap: .15rem; overflow-wrap: anywhere }
+
+/* The report */
+.report { display: grid; grid-template-columns: minmax(0, 1fr); gap: 1.5rem; max-width: 50rem; padding: clamp(1rem, 4vw, 2rem); overflow-wrap: anywhere }
+.report > header { display: flex; align-items: center; justify-content: space-between; margin: 0 }
+.report > section { display: grid; grid-template-columns: minmax(0, 1fr); gap: .4rem }
+.conclusion { padding: 1rem 1.25rem; border-radius: var(--radius); background: var(--accent) }
+@media print {
+  [role=tablist], .case-heading button, .report button, .request { display: none }
+  .report { max-width: none; padding: 0; border: 0 }
+  .shaft { flex-wrap: wrap }
+  .metal { print-color-adjust: exact }
+}
 
 /* Dialogs */
 dialog.job { width: 44rem; max-width: calc(100vw - 1.5rem) }

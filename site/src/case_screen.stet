@@ -1,15 +1,13 @@
 // One case: its shaft as it is now, and below that, a tab for each way of looking at it.
-import icons { Icon }
-import locale
 import widgets/tabs
-import ../../share/pieces { Cut }
 import ../../src/cases { CaseFile }
-import ./cut_dialog
+import ./case_heading { Heading }
 import ./dialogs { Job, JobDialog }
 import ./family_panel { FamilyPanel }
 import ./layout { Shell }
 import ./log_panel { LogPanel }
 import ./plan_panel { PlanPanel }
+import ./report_panel { ReportPanel }
 import ./requests { RequestBanner }
 import ./shaft_view { ShaftView }
 import ./tests_panel { TestsPanel }
@@ -17,15 +15,17 @@ import ./tests_panel { TestsPanel }
 table Section | label: Str {
   tests       | "Tests"
   family      | "Family tree"
+  report      | "Report"
   log         | "Log"
 }
 
 view CaseScreen(
   id: Text,
-  edit show: Section = :tests,
+  edit show: Section? = none,
   edit piece: Size = 0,
 ) at "/cases/{id}" in Shell {
   live file = await Server.cases.file(id)
+  live section = @show else if @file.conclusion is none { Section.tests } else { Section.report }
   var job: Job? = none
 
   // The address can name any number.
@@ -39,25 +39,26 @@ view CaseScreen(
     }
     <ShaftView
       bench={@file.bench}
-      selected={if @show is :family { @selected } else { none }}
-      on.select={(@show, @piece) = (:family, value)}
+      selected={if @section is :family { @selected } else { none }}
+      on.select={(@show, @piece) = (Section.family, value)}
     />
     <tabs.Tabs
       id="sections"
       aria-label="Sections"
       items={Section.all}
-      selected={@show}
+      selected={@section}
       on.select={@show = value}
     >
-      view label(section) { {section.label} }
+      view label(tab) { {tab.label} }
     </tabs.Tabs>
     <tabs.Panel id="sections">
-      match @show {
+      match @section {
         :tests => <div class="panes">
           <TestsPanel file={@file} on.start={@job = value}/>
           <PlanPanel file={@file} on.start={@job = value}/>
         </div>
         :family => <FamilyPanel file={@file} selected={@selected} on.select={@piece = value}/>
+        :report => <ReportPanel file={@file}/>
         :log => <LogPanel file={@file}/>
       }
     </tabs.Panel>
@@ -65,29 +66,4 @@ view CaseScreen(
   if @job is some(job) {
     <JobDialog file={@file} job={job} on.close={@job = none}/>
   }
-}
-
-view Heading(file: CaseFile, selected: Size, on.start: Job) {
-  <header>
-    <hgroup>
-      <h1>{file.details.title}</h1>
-      <p>"For {file.client} · opened {locale.moment_date(file.opened_at)}"</p>
-    </hgroup>
-    if file.side is :lab {
-      <button on.click={on.start(:cut(first_cut(file, selected)))}>
-        <Icon name={icons.slice}/>
-        "Cut a piece"
-      </button>
-      <button class="primary" on.click={on.start(:list_test)}>
-        <Icon name={icons.plus}/>"List a test"
-      </button>
-    }
-  </header>
-}
-
-// A cut starts from the piece that's selected, or else from the longest on the bench.
-fn first_cut(file: CaseFile, selected: Size) -> Cut {
-  bench = file.bench
-  piece = bench.on_bench().max_by(it => (it == selected, bench.pieces[it].length))
-  cut_dialog.halving(bench, piece else panic("a cut leaves two pieces"), file.details.saw)
 }

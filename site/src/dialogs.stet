@@ -3,6 +3,7 @@ import widgets/dialog
 import ../../share/bench { Run }
 import ../../share/pieces { Cut }
 import ../../src/cases { CaseFile }
+import ./case_dialogs { CloseDialog, DetailsDialog }
 import ./cut_dialog { CutDialog }
 import ./findings { FindingDialog }
 import ./requests { AskDialog, GiveUpDialog, KeepDialog }
@@ -17,6 +18,8 @@ pub type Job =
   | ask(test: Size)
   | keep(test: Size)
   | give_up(test: Size)
+  | edit_details
+  | close
 
 pub view JobDialog(file: CaseFile, job: Job, on.close) {
   match job {
@@ -27,6 +30,8 @@ pub view JobDialog(file: CaseFile, job: Job, on.close) {
     :ask(test) => <AskDialog file={file} test={test} on.close={on.close()}/>
     :keep(test) => <KeepDialog file={file} test={test} on.close={on.close()}/>
     :give_up(test) => <GiveUpDialog file={file} test={test} on.close={on.close()}/>
+    :edit_details => <DetailsDialog file={file} on.close={on.close()}/>
+    :close => <CloseDialog file={file} on.close={on.close()}/>
   }
 }
 

@@ -17,6 +17,9 @@ pub view PlanPanel(file: CaseFile, on.start: Job) {
     <h2>"Suggested order"</h2>
     if @bench.pending().is_empty() {
       <p class="muted">"No test is pending, so there's nothing to plan."</p>
+      if file.side is :lab and file.conclusion is none and not @bench.is_new() {
+        <button on.click={on.start(:close)}>"Close the case"</button>
+      }
     } else if @plan.is_complete() {
       <p class="alert success">
         <Icon name={icons.circle_check}/>"Every pending test can be done."

@@ -70,7 +70,7 @@ view TestCard(file: CaseFile, position: Size, standing: Standing, on.start: Job)
       </hgroup>
       if @test.status is :pending {
         <PendingButtons file={file} position={position} on.start={on.start(value)}/>
-      } else if @test.status is :done(_) and file.side is :lab {
+      } else if @test.status is :done(_) and file.side is :lab and file.conclusion is none {
         <button
           class="small ghost"
           aria-label="Add a finding to {@test.name}"

@@ -1,0 +1,56 @@
+// The forms that edit a case's details, and close it.
+import calls
+import editing { Draft }
+import ../../src/cases { CaseFile }
+import ../../src/closing
+import ./dialogs { Buttons, Frame }
+import ./evidence_views { EvidencePicker }
+import ./layout { Field, LongField }
+
+pub view DetailsDialog(file: CaseFile, on.close) {
+  var draft = Draft.of(file.details)
+
+  <Frame title="Edit the details" on.close={on.close()}>
+    <form
+      edits={edit @draft}
+      key={file.id}
+      on.submit={
+        await Server.cases.update(file.id, form)
+        await on.close()
+      }
+    >
+      <Field label="Title" value={edit @draft.title} required/>
+      <LongField label="What happened" value={edit @draft.background}/>
+      <Field
+        label="The usual saw's waste (mm)"
+        inputmode="decimal"
+        value={edit @draft.saw.waste}
+        required
+      />
+      <EvidencePicker legend="The usual saw destroys" kinds={edit @draft.saw.destroys}/>
+      <p class="muted">
+        "The planner assumes this saw. Cuts that have been made stay as they were recorded."
+      </p>
+      <Buttons class="primary" on.cancel={on.close()}>"Save"</Buttons>
+    </form>
+  </Frame>
+}
+
+pub view CloseDialog(file: CaseFile, on.close) {
+  live decision = calls.deciding_on(Int(file.log.size))
+
+  <Frame title="Close the case" on.close={on.close()}>
+    <form
+      on.submit={
+        await Server.closing.close(file.id, @decision.seen, form)
+        await on.close()
+      }
+    >
+      <LongField label="Conclusion: why did the shaft break?" name="conclusion" required autofocus/>
+      <p class="muted">
+        "This heads the report that {file.client} sees. You can reopen the case later."
+      </p>
+      <Buttons class="primary" on.cancel={on.close()}>"Close with this conclusion"</Buttons>
+    </form>
+  </Frame>
+}

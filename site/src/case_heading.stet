@@ -1,0 +1,63 @@
+// A case's title, and the lab's buttons for the case as a whole.
+import calls
+import icons { Icon }
+import locale
+import router
+import widgets/dialog
+import widgets/menus
+import ../../share/pieces { Cut }
+import ../../src/cases { CaseFile }
+import ../../src/closing
+import ./cut_dialog
+import ./dialogs { Job }
+
+pub view Heading(file: CaseFile, selected: Size, on.start: Job) {
+  live decision = calls.deciding_on(Int(file.log.size))
+
+  fn delete() {
+    if await dialog.confirm("Delete this case?", accept: "Delete", is_destructive: true) {
+      await Server.closing.delete(file.id, @decision.seen)
+      router.replace("/")
+    }
+  }
+
+  <header class="case-heading">
+    <hgroup>
+      <h1>{file.details.title}</h1>
+      <p>
+        "For {file.client} · opened {locale.moment_date(file.opened_at)} "
+        if file.conclusion is not none { <span class="badge success">"Closed"</span> }
+      </p>
+    </hgroup>
+    if file.side is :lab and file.conclusion is not none {
+      <button on.click={await Server.closing.reopen(file.id, @decision.seen)}>"Reopen"</button>
+    } else if file.side is :lab {
+      <div class="row">
+        <button on.click={on.start(:cut(first_cut(file, selected)))}>
+          <Icon name={icons.slice}/>
+          "Cut a piece"
+        </button>
+        <button class="primary" on.click={on.start(:list_test)}>
+          <Icon name={icons.plus}/>
+          "List a test"
+        </button>
+        <menus.Menu class="icon ghost" aria-label="More">
+          view label() { <Icon name={icons.ellipsis}/> }
+          <menus.MenuItem on.click={on.start(:edit_details)}>
+            "Edit the details and the saw"
+          </menus.MenuItem>
+          if file.bench.is_new() {
+            <menus.MenuItem on.click={await delete()}>"Delete the case"</menus.MenuItem>
+          }
+        </menus.Menu>
+      </div>
+    }
+  </header>
+}
+
+// A cut starts from the piece that's selected, or else from the longest on the bench.
+fn first_cut(file: CaseFile, selected: Size) -> Cut {
+  bench = file.bench
+  piece = bench.on_bench().max_by(it => (it == selected, bench.pieces[it].length))
+  cut_dialog.halving(bench, piece else panic("a cut leaves two pieces"), file.details.saw)
+}

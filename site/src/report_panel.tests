@@ -1,0 +1,66 @@
+import test_tabs { becomes_true, css }
+import server/scenarios
+import ../../src/main { play }
+import ../../src/work { busy_lab, empty_lab }
+
+with scenarios, test_tabs
+
+test "the lab closes a finished case, and the client lands on its report" {
+  play(() => {
+    lab = busy_lab()
+    lab.cut(0, 30, [:shape, :stress, :surface, :strength])
+    analyst = lab.ann.open_tab("/cases/{lab.id}")
+    expect not analyst.is_visible("Close the case")
+    lab.run(1, 1)
+    lab.give_up(lab.cy, 0)
+    expect becomes_true(15s, () => analyst.is_visible("Close the case"))
+    analyst.click("Close the case")
+    analyst.type("Conclusion: why did the shaft break?", "Fatigue from the keyway")
+    analyst.click("Close with this conclusion")
+    expect analyst.is_visible("Closed") and not analyst.is_visible("Cut a piece")
+
+    client = lab.cy.open_tab("/cases/{lab.id}")
+    expect client.is_visible("Final report") and not client.is_visible("Reopen")
+    expect client.texts(css(".conclusion p")) == ["Fatigue from the keyway"]
+    expect client.texts(css(".outcome"))
+      == ["Deposits: given up by cy.", "SEM, on piece B. No finding has been written."]
+    expect client.texts(css("td")) == [
+      "B",
+      "30 mm",
+      "fracture face, microstructure and chemistry",
+      "C",
+      "68 mm",
+      "deposits, microstructure and chemistry",
+    ]
+
+    analyst.click("Reopen")
+    expect analyst.is_visible("Cut a piece")
+  })
+}
+
+test "a change of saw reaches the planner and the next cut" {
+  play(() => {
+    lab = busy_lab()
+    tab = lab.ann.open_tab("/cases/{lab.id}")
+    tab.click("More")
+    expect not tab.is_visible("Delete the case")
+    tab.click("Edit the details and the saw")
+    tab.type("The usual saw's waste (mm)", "0.5")
+    tab.click("The usual saw destroys: shape")
+    tab.click("Save")
+    expect tab.has_text(css(".plan"), "waste 0.5 mm and destroy residual stress.")
+    tab.click("Cut a piece")
+    expect tab.texts(css(".preview .length")) == ["50 mm", "49.5 mm"]
+  })
+}
+
+test "a new case is deleted once that's confirmed" {
+  play(() => {
+    lab = empty_lab()
+    tab = lab.ann.open_tab("/cases/{lab.id}")
+    tab.click("More")
+    tab.click("Delete the case")
+    tab.click("Delete")
+    expect tab.address() == "/" and tab.is_visible("No cases yet")
+  })
+}
