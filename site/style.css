@@ -25,6 +25,9 @@
 .sign-in-again::backdrop { background: var(--background) }
 fieldset[name=code] { display: contents }
 
+.progress { display: flex; align-items: center; gap: .6rem; white-space: nowrap }
+.progress progress { width: 5rem }
+
 /* A case's screen */
 .panes { display: grid; grid-template-columns: minmax(0, 1fr) 21rem; align-items: start; gap: 1.5rem }
 .case-heading h1 { overflow-wrap: anywhere }

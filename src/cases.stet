@@ -14,7 +14,18 @@ import ./account
 import ./roles { Role }
 import ./state { database, Case, Details, Entry, Request, State }
 
-pub data Summary { key id: Text, title: Text, client: Text, opened_at: Moment }
+pub type Stage = undecided | unplanned | under_way | finished | closed
+
+pub data Summary {
+  key id: Text,
+  title: Text,
+  client: Text,
+  opened_at: Moment,
+  stage: Stage,
+  done: Int,
+  pending: Int,
+}
+
 pub Summary is fields.Fields
 
 export query list(user: User, db: State) -> List<Summary> {
@@ -23,7 +34,17 @@ export query list(user: User, db: State) -> List<Summary> {
     title: found.case.details.title,
     client: account.name_of(db, found.client_id),
     opened_at: found.case.opened_at,
+    stage: stage(found.case),
+    done: found.case.bench.tests.count(test => test.status is :done(_)),
+    pending: found.case.bench.pending().size,
   })
+}
+
+fn stage(case: Case) -> Stage {
+  if case.conclusion is not none { return :closed }
+  if not case.requests.is_empty() { return :undecided }
+  if case.bench.tests.is_empty() { return :unplanned }
+  if case.bench.pending().is_empty() { :finished } else { :under_way }
 }
 
 // All that a case's screen shows.

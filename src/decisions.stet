@@ -4,6 +4,7 @@ import server/backend { Staff, Tx, User }
 import ../share/texts { Remark, Statement }
 import ./access { Found }
 import ./bench_proofs
+import ./request_mail
 import ./state { Request, State }
 import ./work { refused }
 
@@ -25,6 +26,7 @@ export mutation ask(
   }
 
   found.case.requests.push(Request { test, reason })
+  request_mail.queue(edit tx, found.client_id, id)
   found.save(edit db, tx, :asked(test), note: reason)
 }
 

@@ -1,4 +1,5 @@
-import server/scenarios
+import server/scenarios { checkpoint }
+import ./account { mailed_code }
 import ./main { play }
 import ./work { busy_lab }
 
@@ -51,5 +52,16 @@ test "a request ends when its test is run or given up, and the others stay" {
     lab.give_up(lab.cy, 1)
     expect lab.file().requests.is_empty()
     expect lab.ask(1, "Again") fails e and e.message == "The client has given up “SEM”."
+  })
+}
+
+test "the client is mailed a link to the case, and nothing that's in it" {
+  play(() => {
+    lab = busy_lab()
+    since = checkpoint()
+    lab.ask(0, "A secret reason")
+    expect mailed_code("cy", since) == "https://app.example/cases/{lab.id}"
+    mails = since.outgoing_calls("MAIL")
+    expect mails.size == 1 and not mails[0].contains("secret") and not mails[0].contains("Deposits")
   })
 }

@@ -9,6 +9,7 @@ import ./closing
 import ./decisions
 import ./findings
 import ./people
+import ./request_mail
 import ./reset
 import ./state { database }
 import ./work
@@ -34,6 +35,7 @@ pub fn add(edit router: backend.Router) {
   backend.add_sign_out(edit router, database)
   router.background(() => account_mail.send_codes(database))
   router.background(() => account_mail.send_links(database))
+  router.background(() => request_mail.send_queued())
 }
 
 // Says who sent each request.

@@ -3,7 +3,7 @@ import icons { Icon }
 import locale
 import extra/data_table { DataTable }
 import ../../src/account
-import ../../src/cases { Summary }
+import ../../src/cases { Stage, Summary }
 import ./layout { Shell }
 
 view CasesScreen() at "/" in Shell {
@@ -39,9 +39,14 @@ view CasesScreen() at "/" in Shell {
 }
 
 view CaseTable(summaries: List<Summary>, shows_clients: Bool) {
+  live stages =
+    Stage.all.map(stage => data_table.FilterOption { value: stage.name, label: label(stage) })
+
   live columns = [
     data_table.column("title", "Case"),
     data_table.column("client", "Client", filter: shows_clients, hidden: not shows_clients),
+    data_table.column("stage", "Stage", filter: true, options: @stages, searchable: false),
+    data_table.column("done", "Tests", searchable: false),
     data_table.column("opened_at", "Opened", searchable: false),
   ]
 
@@ -51,9 +56,36 @@ view CaseTable(summaries: List<Summary>, shows_clients: Bool) {
     view cell(summary, field) {
       match field {
         "title" => <a class="row-link" href="/cases/{summary.id}">{summary.title}</a>
+        "stage" => <span class="badge {tone(summary.stage)}">{label(summary.stage)}</span>
+        "done" => <Progress done={summary.done} total={summary.done + summary.pending}/>
         "opened_at" => "{locale.moment_date(summary.opened_at)}"
         else => "{@table.cell_text(summary, field)}"
       }
     }
   </DataTable>
+}
+
+// A test that was given up isn't counted.
+view Progress(done: Int, total: Int) {
+  if total > 0 {
+    <span class="progress">
+      <progress aria-hidden="true" max="{total}" value="{done}"></progress>
+      "{done} of {total} done"
+    </span>
+  }
+}
+
+table label(stage: Stage) -> Str {
+  :undecided => "Client to decide"
+  :unplanned => "No tests yet"
+  :under_way => "Under way"
+  :finished  => "Ready to close"
+  :closed    => "Closed"
+}
+
+table tone(stage: Stage) -> Literal {
+  :undecided => "warning"
+  :under_way => "primary"
+  :finished  => "success"
+  else       => ""
 }
