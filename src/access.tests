@@ -1,13 +1,18 @@
+import calls { Seen }
 import server/access_test { Customer }
-import server/scenarios { anonymous }
+import server/request_search
+import server/scenarios { TestClient, anonymous }
 import server/two_worlds
+import ../share/bench { Run }
+import ../share/pieces { Cut, Saw }
 import ./account { joined, signed_in }
 import ./cases { open_case }
 import ./findings { picture }
 import ./main { play }
 import ./people { invited }
-import ./work { list_both_tests, Lab }
-import ./decisions
+import ./work { busy_lab, list_both_tests, Lab }
+import ./closing { lines_seen }
+import ./decisions { Question }
 
 // This fails if a user can see or change what's another's, or use what's only for staff. It finds
 // each export by itself.
@@ -20,8 +25,7 @@ test "each route keeps users apart" with scenarios {
 }
 
 // The test above lets a `:shared` route send anything. This one plays a scene twice, changing only
-// a secret, and fails if any route then sends an outsider something different. Copy it for each
-// thing that your app hides, such as a private title or a bid.
+// a secret, and fails if any route then sends an outsider something different.
 test "only staff can tell what a member's email address is" with scenarios {
   set_time_limit(5m)
   two_worlds.run(play, worlds => {
@@ -32,7 +36,52 @@ test "only staff can tell what a member's email address is" with scenarios {
       () => admin.post_call(Server.people.invite("Ann", "ann@example.com", :client)),
       () => admin.post_call(Server.people.invite("Ann", "amy@example.com", :client)),
     )
+    try_meddling(bo, "made-up")
   })
+}
+
+test "one client can't tell what's in another's case" with scenarios {
+  set_time_limit(5m)
+  two_worlds.run(play, worlds => {
+    (lab, di) = (busy_lab(), joined("di"))
+    own = Lab { ann: lab.ann, cy: di, id: open_case(lab.ann, "di") }
+    list_both_tests(lab.ann, own.id)
+    _ = worlds.secretly_either(
+      owner: lab.ann,
+      outsiders: [di, anonymous()],
+      () => lab.ann.post_call(Server.decisions.ask(lab.id, 0, "The steel is the wrong grade")),
+      () => lab.ann.post_call(Server.decisions.ask(lab.id, 1, "It was overloaded")),
+    )
+    try_meddling(di, lab.id)
+  })
+}
+
+// two_worlds can't make up these calls by itself.
+fn try_meddling(outsider: TestClient, id: Str) {
+  (seen, number) = (Seen.of(Question { test: 0 }), Seen.of(3))
+  replies = [
+    outsider.post_call(Server.decisions.give_up(id, seen)),
+    outsider.post_call(Server.decisions.keep(id, seen)),
+    outsider.post_call(Server.decisions.ask(id, 0, "Why not")),
+    outsider.post_call(Server.decisions.withdraw(id, seen)),
+    outsider.post_call(Server.findings.add(id, 0, "Nothing")),
+    outsider.post_call(Server.work.cut(id, number, Cut {
+      piece: 0,
+      near_length: 50,
+      saw: Saw { waste: 2 },
+    })),
+    outsider.post_call(Server.work.run(id, number, Run { test: 0, piece: 0 })),
+    outsider.post_call(Server.closing.close(id, number, "Nothing")),
+    outsider.post_call(Server.closing.reopen(id, number)),
+    outsider.post_call(Server.closing.delete(id, number)),
+  ]
+
+  expect replies.map(reply => reply.status()) == [404, 404, 403, 403, 403, 403, 403, 403, 403, 403]
+}
+
+test "no request panics or gets a 500" (seed: request_search.Seed) with scenarios {
+  set_time_limit(10m)
+  request_search.run(play, seed, set_up_users)
 }
 
 // List what a lower role may use after `except`, so that a route that's added later is refused too.
@@ -48,16 +97,8 @@ fn set_up_users(name: Str) -> Customer {
   expect signed_out.post("/_calls/sign_out", "").status() == 204
   ((clerk, _), (leaver, leaver_id)) =
     (invited("clerk-{name}", :analyst), invited("left-{name}", :analyst))
-  lab = Lab { ann: clerk, cy: user, id: open_case(clerk, name) }
-  list_both_tests(clerk, lab.id)
-  lab.run(0, 0)
-  clerk.send(Server.findings.add(lab.id, 0, "About {name}", picture()))
-  expect user.get("/photos/{lab.id}/4").status() == 200
-  lab.ask(1, "For {name}")
-  user.send(Server.decisions.keep(lab.id, lab.question(1), "From {name}"))
-  lab.ask(1, "For {name}")
-  clerk.send(Server.decisions.withdraw(lab.id, lab.question(1)))
-  lab.ask(1, "For {name}")
+  end_a_case(Lab { ann: clerk, cy: user, id: open_case(clerk, name) }, name)
+  work_on_a_case(Lab { ann: clerk, cy: user, id: open_case(clerk, name) }, name)
   Customer {
     people: [user],
     staff: [copy admin, copy clerk],  // They may see every user's data.
@@ -69,4 +110,23 @@ fn set_up_users(name: Str) -> Customer {
     refused: [(signed_out, "/_calls/account/my_name"), (clerk, only_for_admins)],
     leavers: [(leaver, admin.new_call(Server.people.set_disabled(leaver_id, true)))],
   }
+}
+
+fn end_a_case(lab: Lab, name: Str) {
+  lab.ann.send(Server.closing.close(lab.id, lines_seen(lab), "Nothing for {name}"))
+  lab.ann.send(Server.closing.reopen(lab.id, lines_seen(lab)))
+  lab.ann.send(Server.closing.delete(lab.id, lines_seen(lab)))
+}
+
+fn work_on_a_case(lab: Lab, name: Str) {
+  list_both_tests(lab.ann, lab.id)
+  lab.run(0, 0)
+  lab.ann.send(Server.findings.add(lab.id, 0, "About {name}", picture()))
+  expect lab.cy.get("/photos/{lab.id}/4").status() == 200
+  lab.cut(0, 50)
+  lab.ask(1, "For {name}")
+  lab.cy.send(Server.decisions.keep(lab.id, lab.question(1), "From {name}"))
+  lab.ask(1, "For {name}")
+  lab.ann.send(Server.decisions.withdraw(lab.id, lab.question(1)))
+  lab.ask(1, "For {name}")
 }
