@@ -107,10 +107,10 @@ fn moves(bench: Bench, pending: [Size], saw: Saw, is_thrifty: Bool) -> List<Move
   all
 }
 
-// Whether a test would do more than clean a piece from which its specimen could have been cut.
+// Whether a test would do more than clean a piece, most of which could have been cut off and kept.
 fn is_wasteful(bench: Bench, test: Size, piece: Size, saw: Saw) -> Bool {
   bench.tests[test].destroys.any(kind => kind != :deposits)
-    and bench.tests[test].length + saw.waste < bench.pieces[piece].length
+    and bench.tests[test].length * 2 + saw.waste < bench.pieces[piece].length
 }
 
 // The other pending tests that need something which this one destroys.

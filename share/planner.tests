@@ -29,9 +29,10 @@ test "what the saw would spoil is measured before any cut" {
   expect found.is_complete() and found.steps[0] == run(2, 0)
 }
 
-test "a thrifty plan cuts a specimen from the far end, and cuts nothing just to clean" {
+test "a thrifty plan cuts a specimen from the far end, but not to save a scrap or to clean" {
   bench = shaft(400, [destructive("Tensile", 120)])
   expect thrifty_plan(bench, clean_saw).steps == [cut(0, 278), run(0, 2)]
+  expect thrifty_plan(shaft(200, bench.tests), clean_saw).steps == [run(0, 0)]
   expect thrifty_plan(deposits_and_cleaning(), clean_saw).steps == [run(0, 0), run(1, 0)]
 }
 
