@@ -15,6 +15,7 @@
   padding: 2rem 1.5rem;
 }
 .welcome h1 { font-size: 2.5rem; line-height: 1.1 }
+.emblem { display: grid; grid-template-columns: 3fr 1fr 2fr 6fr; gap: 5px; height: 3.5rem; margin-block: .5rem }
 .welcome .brand { display: flex; align-items: center; gap: .5rem; font-weight: 600; color: var(--primary-text) }
 
 .sign-in { width: 100%; max-width: 24rem; margin-inline: auto }
@@ -25,7 +26,9 @@
 .sign-in-again::backdrop { background: var(--background) }
 fieldset[name=code] { display: contents }
 
-.progress { display: flex; align-items: center; gap: .6rem; white-space: nowrap }
+.narrow > :is(form, .list) { max-width: none }
+[role=combobox] { width: 100% }
+.progress { display: flex; align-items: center; justify-content: end; gap: .6rem; white-space: nowrap }
 .progress progress { width: 5rem }
 
 /* A case's screen */
@@ -66,9 +69,12 @@ fieldset[name=code] { display: contents }
   background: var(--card);
 }
 .bench figcaption { display: flex; flex-wrap: wrap; justify-content: space-between; gap: 0 1rem; margin-top: .5rem; font-size: .8125rem; color: var(--muted-foreground) }
-.shaft { display: flex; align-items: start; gap: 6px; overflow-x: auto; padding: 4px }
-.piece { display: grid; grid-template-columns: 100%; flex-basis: 0; justify-items: center; gap: .3rem; min-width: 4.75rem; padding: 0 }
-.piece .lamps { flex-wrap: wrap; justify-content: center }
+.shaft { display: flex; align-items: start; gap: 8px; overflow-x: auto; padding: 4px }
+.piece { container-type: inline-size; display: grid; grid-template-columns: 100%; flex-basis: 0; justify-items: center; gap: .3rem; min-width: 4.75rem; padding: 0 }
+.piece .lamps { display: grid; grid-template-columns: repeat(4, auto) }
+@container (min-width: 10rem) {
+  .piece .lamps { display: flex }
+}
 .piece .length { font-size: .8125rem; font-variant-numeric: tabular-nums; white-space: nowrap }
 .piece .metal { display: grid; place-items: center; width: 100%; height: 3.5rem; font-size: 1.125rem }
 button.piece:is(:hover, [aria-pressed=true]) .metal { --tint: .05 }
@@ -94,6 +100,7 @@ button.piece:is(:hover, [aria-pressed=true]) .metal { --tint: .05 }
 .test { display: grid; gap: .6rem; padding: .9rem 1.1rem; overflow-wrap: anywhere }
 .test > header { display: flex; flex-wrap: wrap; align-items: start; gap: .5rem; margin: 0 }
 .test hgroup { flex: 1 1 14rem }
+.test p, .report p, .log p { margin: 0 }
 .test h3 { font-size: 1rem }
 .spec { display: grid; grid-template-columns: auto 1fr; align-items: center; gap: .35rem .75rem; margin: 0; font-size: .8125rem }
 .spec dt { color: var(--muted-foreground) }
@@ -101,6 +108,7 @@ button.piece:is(:hover, [aria-pressed=true]) .metal { --tint: .05 }
 .verdict { color: var(--tone); font-size: .875rem }
 
 /* The suggested order */
+.plan > header { display: flex; align-items: center; justify-content: space-between; margin: 0 }
 .plan h2 { font-size: 1rem }
 .plan ol { display: grid; gap: .6rem; margin: 0; padding: 0; list-style: none; counter-reset: step }
 .plan li { display: flex; align-items: center; gap: .75rem; counter-increment: step; overflow-wrap: anywhere }
@@ -131,8 +139,10 @@ button.piece:is(:hover, [aria-pressed=true]) .metal { --tint: .05 }
 /* The report */
 .report { display: grid; grid-template-columns: minmax(0, 1fr); gap: 1.5rem; max-width: 50rem; padding: clamp(1rem, 4vw, 2rem); overflow-wrap: anywhere }
 .report > header { display: flex; align-items: center; justify-content: space-between; margin: 0 }
-.report > section { display: grid; grid-template-columns: minmax(0, 1fr); gap: .4rem }
-.conclusion { padding: 1rem 1.25rem; border-radius: var(--radius); background: var(--accent) }
+.report > section { display: grid; grid-template-columns: minmax(0, 1fr); gap: .4rem; margin: 0; padding: 0; border: 0 }
+.report h3 { margin: 0 }
+.report td, .report td * { white-space: normal }
+.report > .conclusion { padding: 1rem 1.25rem; border-radius: var(--radius); background: color-mix(in oklab, var(--primary) 10%, transparent) }
 @media print {
   [role=tablist], .case-heading button, .report button, .request { display: none }
   .report { max-width: none; padding: 0; border: 0 }
@@ -143,6 +153,7 @@ button.piece:is(:hover, [aria-pressed=true]) .metal { --tint: .05 }
 /* Dialogs */
 dialog.job { width: 44rem; max-width: calc(100vw - 1.5rem) }
 dialog.job > h2 { margin-bottom: 1rem; overflow-wrap: anywhere }
+dialog.job form > p { margin: 0 }
 .fields { display: grid; grid-template-columns: repeat(auto-fit, minmax(10rem, 1fr)); gap: 1rem }
 .choices { display: grid; gap: .5rem }
 .choices label { display: flex; align-items: center; gap: .75rem; padding: .5rem .75rem; border: 1px solid var(--border); border-radius: var(--radius) }
@@ -159,9 +170,10 @@ dialog.job > h2 { margin-bottom: 1rem; overflow-wrap: anywhere }
 
 /* The family tree */
 .family { padding: .5rem }
+.family [role=treeitem] { height: 2.5rem }
 .relative { display: flex; flex: 1; align-items: center; gap: .75rem; min-width: 0; padding-block: .4rem }
 .relative .size { font-variant-numeric: tabular-nums; white-space: nowrap }
-.relative .fate { flex: 1; font-size: .8125rem; color: var(--muted-foreground); white-space: normal }
+.relative .fate { flex: 1; overflow: hidden; font-size: .8125rem; color: var(--muted-foreground); text-overflow: ellipsis; white-space: nowrap }
 .track { position: relative; flex: none; width: 11rem; height: 1rem; border-radius: 2px; background: var(--muted) }
 .track .metal { position: absolute; inset-block: 0; min-width: 2px; --tint: .05 }
 .cut-up .metal { --tint: 0; opacity: .35 }
@@ -177,8 +189,12 @@ dialog.job > h2 { margin-bottom: 1rem; overflow-wrap: anywhere }
 
 @media (max-width: 64rem) {
   .panes { grid-template-columns: minmax(0, 1fr) }
+  .plan { order: -1 }
 }
 @media (max-width: 44rem) {
+  .test > header { display: contents }
+  .test > header > :not(hgroup) { order: 1; justify-self: start }
+  .test button.ghost { background: var(--muted) }
   .relative .fate, .relative .lamps { display: none }
   .track { width: 6rem; margin-inline-start: auto }
 }

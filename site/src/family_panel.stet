@@ -5,6 +5,7 @@ import ../../share/bench { positions, suits, Bench }
 import ../../share/evidence { Evidence }
 import ../../share/lengths { mm }
 import ../../share/pieces { letter }
+import ../../share/wording
 import ../../src/cases { CaseFile }
 import ./evidence_views { EvidenceLamps, KindIcon }
 import ./losses
@@ -67,17 +68,23 @@ view Relative(bench: Bench, position: Size) {
   </span>
 }
 
-// The tests that were run on a piece, and its cut.
-pub fn fate(bench: Bench, position: Size) -> Text {
-  var events = bench.tests.filter(test => test.status == :done(position)).map(it => Text(it.name))
+// What was done to a piece, in few enough words for a row.
+fn fate(bench: Bench, position: Size) -> Text {
+  var events = tests_run_on(bench, position)
+  if events.size > 1 { events = ["{events.size} tests"] }
   if bench.pieces[position].split is some(split) { events.push("cut, losing {mm(split.waste)}") }
-  events.join(", ")
+  events.join(", then ")
+}
+
+fn tests_run_on(bench: Bench, position: Size) -> List<Text> {
+  bench.tests.filter(test => test.status == :done(position)).map(test => Text(test.name))
 }
 
 view PieceStory(file: CaseFile, position: Size) {
   live bench = file.bench
   live piece = @bench.pieces[position]
   live causes = losses.causes(file)[position]
+  live used_for = tests_run_on(@bench, position)
   live served = @bench.pending().filter(test => suits(@piece, @bench.tests[test]))
 
   <aside class="card stack story">
@@ -91,6 +98,7 @@ view PieceStory(file: CaseFile, position: Size) {
         }
       </p>
     </hgroup>
+    if not @used_for.is_empty() { <p>"Used for {wording.listed(@used_for)}."</p> }
     if @piece.split is some(split) {
       <p class="sum">
         "{mm(@piece.length)} = {mm(@bench.pieces[split.near].length)} ({letter(split.near)}) + {mm(split.waste)} waste + {mm(@bench.pieces[split.far].length)} ({letter(split.far)})"

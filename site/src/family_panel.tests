@@ -33,7 +33,7 @@ test "the client sees each piece under its parent, with its bar in the right pla
     tab = lab.cy.open_tab("/cases/{lab.id}?show=family")
     expect tab.texts(css(".relative b")) == ["A", "B", "D", "E", "C"]
     expect tab.texts(css("[aria-level='3'] .size")) == ["7.5 mm", "10.5 mm"]
-    expect tab.texts(css(".cut-up .fate")) == ["cut, losing 2 mm", "SEM, cut, losing 2 mm"]
+    expect tab.texts(css(".cut-up .fate")) == ["cut, losing 2 mm", "SEM, then cut, losing 2 mm"]
 
     (track, bar) =
       (tab.bounding_boxes(css(".track"))[4], tab.bounding_boxes(css(".track .metal"))[4])
@@ -47,6 +47,9 @@ test "a piece's story says where it lay, why each kind is lost, and who depends 
     lab = lab_with_family()
     tab = lab.cy.open_tab("/cases/{lab.id}?show=family&piece=99")
     expect tab.is_visible("100 mm = 20 mm (B) + 2 mm waste + 78 mm (C)")
+
+    tab.click(css(".relative b", text: "B"))
+    expect tab.is_visible("Used for SEM.")
 
     tab.click("Piece E")
     expect tab.is_visible("Cut from piece B. It lay 9.5 to 20 mm from the broken end.")

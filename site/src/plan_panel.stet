@@ -14,7 +14,12 @@ pub view PlanPanel(file: CaseFile, on.start: Job) {
   live plan = planner.thrifty_plan(@bench, @saw)
 
   <aside class="card stack plan">
-    <h2>"Suggested order"</h2>
+    <header>
+      <h2>"Suggested order"</h2>
+      if file.side is :lab and @plan.steps.first() is some(first) {
+        <button class="small" on.click={on.start(job_for(first))}>"Start step 1…"</button>
+      }
+    </header>
     if @bench.pending().is_empty() {
       <p class="muted">"No test is pending, so there's nothing to plan."</p>
       if file.side is :lab and file.conclusion is none and not @bench.is_new() {
@@ -30,7 +35,7 @@ pub view PlanPanel(file: CaseFile, on.start: Job) {
         {shortage(@bench, @plan, planner.sacrifices(@bench, @saw))}
       </p>
     }
-    if @plan.steps.first() is some(first) {
+    if not @plan.steps.is_empty() {
       <ol>
         for i, line in describe(@bench, @plan) key i {
           <li class.is-cut={line.is_cut}>
@@ -38,15 +43,6 @@ pub view PlanPanel(file: CaseFile, on.start: Job) {
               <span>{line.action}</span>
               <small>{line.detail}</small>
             </div>
-            if i == 0 and file.side is :lab {
-              <button
-                class="small"
-                aria-label="Start the first step"
-                on.click={on.start(job_for(first))}
-              >
-                "Start…"
-              </button>
-            }
           </li>
         }
       </ol>

@@ -24,7 +24,7 @@ test "the order puts what the saw would spoil first, and names the pieces to com
     expect tab.texts(css(".plan li span")) == ["Runout", "Cut piece A", "Tensile", "Impact"]
     expect tab.texts(css(".plan li small"))
       == ["on piece A", "into B (38 mm) and C (60 mm)", "on piece C", "on piece B"]
-    expect not tab.is_visible("Start the first step")
+    expect not tab.is_visible("Start step 1…")
   })
 }
 
@@ -35,6 +35,7 @@ test "when the shaft is too short, it says what the client could give up" {
     list_destructive(lab, "Middle", 40)
     list_destructive(lab, "Short", 20)
     tab = lab.ann.open_tab("/cases/{lab.id}")
+    expect tab.has_text(css(".tests"), "No test is safe to run yet.")
     expect tab.has_text(css(".plan"), "This order leaves “Long” and “Middle”.")
     expect tab.has_text(css(".plan"), "if the client gave up “Long” or “Middle”.")
   })
@@ -47,8 +48,8 @@ test "an analyst who keeps taking the first step finishes all ten common tests" 
     for test in common_tests { lab.list(test) }
     tab = lab.ann.open_tab("/cases/{lab.id}")
     for _ in 0..20 {
-      if not tab.is_visible("Start the first step") { break }
-      tab.click("Start the first step")
+      if not tab.is_visible("Start step 1…") { break }
+      tab.click("Start step 1…")
       expect tab.is_visible("Safe, and every test can still be done afterward.")
       tab.click(css("dialog .primary"))
     }

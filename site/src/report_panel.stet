@@ -75,8 +75,8 @@ fn remnant(bench: Bench, position: Size) -> Remnant {
 view Remains(bench: Bench) {
   live rows = bench.on_bench().map(position => remnant(bench, position))
   live columns = [
-    data_table.column("piece", "Piece", sortable: false),
-    data_table.column("length", "Length", sortable: false, numeric: true),
+    data_table.column("piece", "Piece", sortable: false, width: 72),
+    data_table.column("length", "Length", sortable: false, width: 120, numeric: true),
     data_table.column("holds", "Evidence that it still holds", sortable: false),
   ]
 

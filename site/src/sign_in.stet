@@ -10,7 +10,13 @@ pub view Welcome() {
   <main class="welcome">
     <div class="stack">
       <p class="brand"><Icon name={icons.microscope}/>"Shaftwise"</p>
-      <h1>"One broken shaft, many tests"</h1>
+      <h1>"One broken shaft,"<br/>"many tests"</h1>
+      <div class="emblem" aria-hidden="true">
+        <span class="metal broken"></span>
+        <span class="metal spent"></span>
+        <span class="metal"></span>
+        <span class="metal"></span>
+      </div>
       <p class="muted">
         "Every cut and every test destroys some evidence. Shaftwise keeps track of it, so that one broken part can answer every question, and no test is lost without the client's word."
       </p>

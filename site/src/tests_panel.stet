@@ -44,6 +44,12 @@ pub view TestsPanel(file: CaseFile, on.start: Job) {
         </p>
       </div>
     }
+    if @standings.has(:held) and not @standings.has(:safe) {
+      <p class="alert">
+        <Icon name={icons.info}/>
+        "No test is safe to run yet. A piece has to be cut first, or a test given up."
+      </p>
+    }
     for group in Standing.all {
       members = @all.filter(test => @standings[test] == group)
       if members.is_empty() { continue }
