@@ -1,6 +1,6 @@
 // A shaft's pieces, the tests that are wanted of it, and which steps are safe. The server enforces
 // these answers, and the page uses the same code to show them before anything is recorded.
-import ./bench_spec { has_one_more_test, is_given_up, is_outcome, is_possible }
+import ./bench_spec { has_one_more_test, is_given_up, is_outcome, is_possible, metal }
 import ./evidence { Evidence }
 import ./lengths { Length }
 import ./pieces { Cut, Piece, Split }
@@ -90,6 +90,9 @@ pub fn Bench.revision(self) -> Int {
 pub fn Bench.after(self, step: Step) -> Bench fails Refusal {
   claim succeeds == is_possible(self, step)
   claim if succeeds { is_outcome(self, step, result) }
+
+  // No metal appears or vanishes.
+  claim if succeeds { result.pieces.sum(metal) == @pieces.sum(metal) }
 
   match step {
     :cut(cut) => @after_cut(cut)

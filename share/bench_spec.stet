@@ -64,3 +64,8 @@ pub spec fn is_given_up(was: Bench, test: Size, now: Bench) -> Bool {
     and identical(now.tests[test], Test { ..was.tests[test], status: :given_up })
     and every i in 0..was.tests.size { i == test or identical(now.tests[i], was.tests[i]) }
 }
+
+// In hundredths of a millimeter. All that's left of a piece that was cut up is the saw's waste.
+pub spec fn metal(piece: Piece) -> Int {
+  if piece.split is some(split) { split.waste.units } else { piece.length.units }
+}
