@@ -5,6 +5,7 @@ import ../../share/bench { NewTest }
 import ../../src/account { signed_in }
 import ../../src/main { play }
 import ../../src/work { busy_lab, empty_lab }
+import ./plan_panel { list_destructive }
 import ./tests_panel { names_in }
 
 with scenarios, test_tabs
@@ -62,17 +63,24 @@ test "a test is recorded on the chosen piece, and not on the last one with depos
 test "a cut that's safe but leads nowhere gets a warning" {
   play(() => {
     lab = empty_lab()
-    for name in ["Tensile", "Impact"] {
-      test = NewTest { name: Text(name), length: 45, needs: [:strength], destroys: [:strength] }
-      lab.list(test)
-    }
-
+    for name in ["Tensile", "Impact"] { list_destructive(lab, name, 45) }
     tab = lab.ann.open_tab("/cases/{lab.id}")
     tab.click("Cut a piece")
     expect tab.is_visible("Safe, and every test can still be done afterward.")
     tab.type("Near part (mm)", "30")
     expect tab.has_text(css(".alert.warning"), "no way to do “Tensile” and “Impact”")
     expect tab.is_enabled("Record the cut")
+  })
+}
+
+test "a safe cut promises no more than that, when there was no full plan before it" {
+  play(() => {
+    lab = empty_lab()
+    for name in ["Tensile", "Impact"] { list_destructive(lab, name, 60) }
+    tab = lab.ann.open_tab("/cases/{lab.id}")
+    tab.click("Cut a piece")
+    tab.type("Near part (mm)", "10")
+    expect tab.texts(css(".outlook")) == ["Safe: every pending test keeps a suitable piece."]
   })
 }
 

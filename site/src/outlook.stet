@@ -8,14 +8,16 @@ import ../../src/cases { CaseFile }
 pub view Outlook(file: CaseFile, step: Step) {
   live has_plan = planner.plan(file.bench, file.details.saw).is_complete()
   live refusal = file.bench.refusal(step)
-  live left = left_after(file, step)
+
+  // A search that fails is the slow kind, so it isn't repeated at each keystroke for nothing.
+  live left = if @has_plan { left_after(file, step) } else { [] }
 
   <div class="outlook" role="status">
     if @refusal is some(reason) {
       <p class="alert danger">
         <Icon name={icons.octagon_x}/>{wording.explain(file.bench, reason)}
       </p>
-    } else if @left.is_empty() {
+    } else if @has_plan and @left.is_empty() {
       <p class="alert success">
         <Icon name={icons.circle_check}/>
         "Safe, and every test can still be done afterward."
