@@ -5,7 +5,7 @@ import server/scenarios { TestClient, power_loss, start }
 import ../share/bench { Bench }
 import ../share/evidence { Evidence }
 import ../share/lengths { Length }
-import ../share/texts { Statement }
+import ../share/texts { Remark, Statement }
 import ./account { joined, signed_in }
 import ./cases { open_case, CaseFile }
 import ./decisions { Question }
@@ -49,8 +49,8 @@ pub fn Lab.cut(self, piece: Size, near_length: Length, destroys: [Evidence] = []
   @ann.send(Server.work.cut(@id, @seen(), Cut { piece, near_length, saw }))
 }
 
-pub fn Lab.run(self, test: Size, piece: Size) {
-  @ann.send(Server.work.run(@id, @seen(), Run { test, piece }))
+pub fn Lab.run(self, test: Size, piece: Size, finding: Remark = "") {
+  @ann.send(Server.work.run(@id, @seen(), Run { test, piece }, finding))
 }
 
 pub fn Lab.question(self, test: Size) -> Seen<Question> {
@@ -189,7 +189,7 @@ test "the log has each step, its author and its findings, and the client reads t
     lab = busy_lab()
     expect lab.ann.send(Server.findings.add(lab.id, 0, "Too soon")) fails e
       and e.message == "Only a test that has been run can have a finding."
-    lab.ann.send(Server.work.run(lab.id, lab.seen(), Run { test: 0, piece: 0 }, "Chlorides"))
+    lab.run(0, 0, "Chlorides")
     lab.ann.send(Server.findings.add(lab.id, 0, "And sulfur"))
     lab.cy.send(Server.decisions.give_up(lab.id, lab.question(1), "That's enough"))
 

@@ -60,6 +60,24 @@ test "a test is recorded on the chosen piece, and not on the last one with depos
   })
 }
 
+test "a test starts on the shortest safe piece, and a cut on the selected or longest one" {
+  play(() => {
+    lab = busy_lab()
+    lab.cut(0, 30)
+    tab = lab.ann.open_tab("/cases/{lab.id}")
+    tab.click("Run Deposits")
+    expect tab.is_checked("On piece B")
+    tab.click("Cancel")
+
+    tab.click("Cut a piece")
+    expect tab.texts(css(".preview .length")) == ["34 mm", "32 mm"]
+    tab.click("Cancel")
+    tab.click("Piece B")
+    tab.click("Cut a piece")
+    expect tab.texts(css(".preview .length")) == ["15 mm", "13 mm"]
+  })
+}
+
 test "a cut that's safe but leads nowhere gets a warning" {
   play(() => {
     lab = empty_lab()

@@ -22,6 +22,8 @@ test "the shaft is drawn in its own order, and adds up" {
     expect tab.texts(css(".shaft b")) == ["D", "E", "C"]
     expect tab.texts(css(".shaft .length")) == ["7.5 mm", "10.5 mm", "78 mm"]
     expect tab.is_visible("96 mm in 3 pieces + 4 mm saw waste = 100 mm")
+    widths = tab.bounding_boxes(css(".shaft .metal")).map(box => box.width)
+    expect (widths[2] / widths[1] - 78.0 / 10.5).abs() < 0.1
     expect tab.name_of(css(".piece:nth-child(2) .lamps"))
       == "Has lost fracture face, deposits and residual stress"
   })
@@ -62,6 +64,15 @@ test "a piece's story says where it lay, why each kind is lost, and who depends 
 
     tab.click(css(".relative b", text: "C"))
     expect tab.texts(css(".served span")) == ["Deposits", "Last piece"]
+  })
+}
+
+test "a piece isn't called the last while another suits the test" {
+  play(() => {
+    lab = busy_lab()
+    lab.cut(0, 30)
+    tab = lab.cy.open_tab("/cases/{lab.id}?show=family&piece=1")
+    expect tab.texts(css(".served span")) == ["Deposits", "SEM", "Last piece"]
   })
 }
 

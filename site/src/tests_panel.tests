@@ -1,5 +1,7 @@
 import test_tabs { BrowserTab, css }
 import server/scenarios
+import ../../share/bench { NewTest }
+import ../../share/evidence { Evidence }
 import ../../src/main { play }
 import ../../src/work { busy_lab, empty_lab }
 
@@ -28,6 +30,37 @@ test "each test is shown as safe or on hold, with the reason" {
     tab.reload()
     expect names_in(tab, "done") == ["SEM"] and names_in(tab, "given_up") == ["Deposits"]
     expect tab.texts(css(".verdict")) == ["Run on piece B.", "cy gave this up."]
+  })
+}
+
+test "a test that holds up many others says how many, and each heading counts its own" {
+  play(() => {
+    lab = empty_lab()
+    for kind in Evidence.all[..4] {
+      lab.list(NewTest { name: Text(kind.label), length: 5, needs: [kind] })
+    }
+
+    lab.list(NewTest { name: "Melt", length: 5, needs: [:chemistry], destroys: Evidence.all })
+    tab = lab.ann.open_tab("/cases/{lab.id}")
+    expect tab.texts(css(".standing h2 span")) == ["4", "1"]
+    expect tab.is_visible(
+      "It would destroy the evidence of piece A, the last piece for 4 other tests."
+    )
+  })
+}
+
+test "each test shows its own finding, or the client's reason, and not the lab's request" {
+  play(() => {
+    lab = busy_lab()
+    lab.ask(0, "Is it still needed?")
+    client = lab.cy.open_tab("/cases/{lab.id}")
+    client.click("Give up Deposits")
+    client.type("A note for the lab, if you like", "We know the water is salty")
+    client.click("Give up this test")
+    lab.run(1, 0, "Beach marks")
+    client.reload()
+    expect client.texts(css(".is-done .finding p")) == ["Beach marks"]
+    expect client.texts(css(".is-given_up .finding p")) == ["We know the water is salty"]
   })
 }
 
