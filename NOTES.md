@@ -30,6 +30,7 @@ has every kind of evidence that the test needs.
 8. A case's client never changes, and nobody opens a case for themselves.
 9. A client sees their own cases, and nothing of anyone else's.
 10. A case's log says who did what and when, and is never rewritten.
+11. A case isn't closed while a test is pending, or deleted once it has a test or a cut.
 
 | Who | May see | May do |
 |-|-|-|
@@ -41,3 +42,20 @@ has every kind of evidence that the test needs.
 ## Other rules
 - Lengths are in millimeters, to a hundredth, and are measured from the broken end.
 - The fracture face is at the broken end, so of two cut pieces only the nearer can have it.
+- There are eight fixed kinds of evidence. A test needs at least one, and what it destroys is lost
+  from the whole piece that it's run on.
+- A cut makes two pieces, and both lose what the saw destroys. A case's usual saw starts out wasting
+  2 mm and destroying shape and residual stress. The lab can change that, for the case or for one cut.
+- Pieces are lettered in the order that they're made, and the shaft as it arrived is A.
+- A case is opened for an account that has the client's role and isn't disabled. It may be one that's
+  only invited, and that invitation then can't be deleted.
+- A case's shaft length can't be edited. A case that was opened wrongly is deleted and opened again.
+- The lab can ask the client to give up a test, with a reason, and can withdraw that. The client is
+  mailed a link and nothing else. They can also give up a test without being asked.
+- A finding can be written with its test or added later, and an added one can have a photo of up to
+  10 MB. The client sees it at once. It's never edited, so a correction is another finding.
+- Closing a case takes a conclusion. A closed case takes no changes until the lab reopens it.
+- A cut, a test run, a conclusion or a decision is refused once if what it depends on has changed
+  since the person's screen showed it.
+- The suggested order cuts a specimen, from the far end if it can, for a test that would do more than
+  clean a piece that's over twice as long as it requires.
