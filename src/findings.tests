@@ -33,3 +33,14 @@ test "a file that only claims to be a picture is refused, and a client adds no f
       and e.kind is :forbidden
   })
 }
+
+test "a photo may be larger than any other request" {
+  set_time_limit(2m)
+  play(() => {
+    lab = busy_lab()
+    lab.run(0, 0)
+    large = png() + List.filled(3_000_000, u8(0))
+    lab.ann.send(Server.findings.add(lab.id, 0, "Pits", picture(large)))
+    expect lab.file().log[4].has_photo
+  })
+}
