@@ -1,6 +1,8 @@
 // A shaft's pieces, the tests that are wanted of it, and which steps are safe. The server enforces
 // these answers, and the page uses the same code to show them before anything is recorded.
-import ./bench_spec { has_one_more_test, is_given_up, is_outcome, is_possible, metal }
+import ./bench_spec {
+  has_one_more_test, is_given_up, is_outcome, is_possible, is_safe, metal, would_strand,
+}
 import ./evidence { Evidence }
 import ./lengths { Length }
 import ./pieces { Cut, Piece, Split }
@@ -59,14 +61,25 @@ pub fn Bench.can_serve(self, test: Test) -> Bool {
 }
 
 pub fn Bench.pieces_for(self, test: Test) -> List<Size> {
+  claim every piece: Size {
+    result.has(piece) == (piece < @pieces.size and suits(@pieces[piece], test))
+  }
+
   positions(@pieces, piece => suits(piece, test))
 }
 
-pub fn Bench.pending(self) -> List<Size> { positions(@tests, test => test.status is :pending) }
+pub fn Bench.pending(self) -> List<Size> {
+  claim every test: Size { result.has(test) == (@tests.get(test)?.status == :pending) }
+
+  positions(@tests, test => test.status is :pending)
+}
 
 pub fn Bench.on_bench(self) -> List<Size> { positions(@pieces, piece => piece.is_on_bench()) }
 
 pub fn positions<T>(items: [T], is_wanted: fn(T) -> Bool) -> List<Size> {
+  claim every at: Size { result.has(at) == (at < items.size and is_wanted(items[at])) }
+  claim every i in 1..result.size { result[i - 1] < result[i] }
+
   var found = List<Size>()
   for position, item in items {
     if is_wanted(item) { found.push(position) }
@@ -131,6 +144,7 @@ fn Bench.after_run(self, run: Run) -> Bench fails Refusal {
 
 // The bench after a step, which is refused unless every pending test still has a piece.
 pub fn Bench.after_safe(self, step: Step) -> Bench fails Refusal {
+  claim succeeds == is_safe(self, step)
   claim if succeeds { is_outcome(self, step, result) and result.serves_everyone() }
 
   next = @after(step)
@@ -153,12 +167,22 @@ pub spec fn Bench.serves_everyone(self) -> Bool {
 
 // Why a step can't be recorded, or none if it's safe.
 pub fn Bench.refusal(self, step: Step) -> Refusal? {
+  claim (result is none) == is_safe(self, step)
+  claim (result is some(:strands(_))) == (is_possible(self, step) and not is_safe(self, step))
+  claim if result is some(:strands(named)) {
+    every test: Size { named.has(test) == would_strand(self, step, test) }
+  }
+
   _ = @after_safe(step) catch refusal { return refusal }
   none
 }
 
 // The pieces on which a test is safe to run now.
 pub fn Bench.safe_pieces(self, test: Size) -> List<Size> {
+  claim every piece: Size {
+    result.has(piece) == is_safe(self, :run(Run { test, piece }))
+  }
+
   @on_bench().filter(piece => @refusal(:run(Run { test, piece })) is none)
 }
 

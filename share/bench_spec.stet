@@ -15,6 +15,37 @@ pub spec fn is_possible(bench: Bench, step: Step) -> Bool {
   }
 }
 
+// The brief's rule. It's worded from the bench before the step, and not from what `after` builds.
+pub spec fn is_safe(bench: Bench, step: Step) -> Bool {
+  is_possible(bench, step)
+    and every test in 0..bench.tests.size { not would_strand(bench, step, test) }
+}
+
+// Whether a test would still be pending after a step, with no piece that suits it.
+pub spec fn would_strand(bench: Bench, step: Step, position: Int) -> Bool {
+  bench.tests.get(position) is some(test)
+    and test.status is :pending
+    and not (step is :run(run) and run.test == position)
+    and every piece in 0..bench.pieces.size {
+      not suits(bench.pieces[piece], test) or spoils(bench, step, piece, test)
+    }
+}
+
+// Whether a step leaves nothing of a piece that's of use to a test which it suited.
+spec fn spoils(bench: Bench, step: Step, piece: Int, test: Test) -> Bool {
+  match step {
+    :run(run) => run.piece == piece
+      and bench.tests.get(run.test) is some(done)
+      and any kind in test.needs { done.destroys.has(kind) }
+    :cut(cut) => cut.piece == piece
+      and bench.pieces.get(piece) is some(whole)
+      and ((any kind in test.needs { cut.saw.destroys.has(kind) })
+        or (cut.near_length < test.length
+          and (test.needs.has(:fracture)
+            or whole.length < cut.near_length + cut.saw.waste + test.length)))
+  }
+}
+
 // All that a step changes, and all that it leaves alone.
 pub spec fn is_outcome(was: Bench, step: Step, now: Bench) -> Bool {
   is_possible(was, step) and match step {
