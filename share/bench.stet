@@ -92,7 +92,8 @@ pub fn Bench.is_new(self) -> Bool {
   @tests.is_empty() and @pieces.size == 1 and @pieces[0].is_on_bench()
 }
 
-// This goes up with every change, so it tells whether a screen is out of date.
+// This goes up with every change, so it tells whether a screen is out of date. `State.rules` holds
+// the server to that.
 pub fn Bench.revision(self) -> Int {
   @pieces.size + @tests.size + @tests.count(test => test.status is not :pending)
 }
@@ -103,6 +104,8 @@ pub fn Bench.revision(self) -> Int {
 pub fn Bench.after(self, step: Step) -> Bench fails Refusal {
   claim succeeds == is_possible(self, step)
   claim if succeeds { is_outcome(self, step, result) }
+
+  claim if succeeds { result.revision() > @revision() }
 
   // No metal appears or vanishes.
   claim if succeeds { result.pieces.sum(metal) == @pieces.sum(metal) }
@@ -146,6 +149,7 @@ fn Bench.after_run(self, run: Run) -> Bench fails Refusal {
 pub fn Bench.after_safe(self, step: Step) -> Bench fails Refusal {
   claim succeeds == is_safe(self, step)
   claim if succeeds { is_outcome(self, step, result) and result.serves_everyone() }
+  claim if succeeds { result.revision() > @revision() }
 
   next = @after(step)
   if next.tests.any(test => next.strands(test)) {
@@ -203,6 +207,7 @@ spec fn is_harmless(bench: Bench, step: Step) -> Bool {
 pub fn Bench.list(edit self, take test: Test) -> Size fails Refusal {
   claim succeeds == (old self).can_serve(test)
   claim if succeeds { has_one_more_test(old self, self) }
+  claim if succeeds { @revision() > (old self).revision() }
 
   if not @can_serve(test) { fail Refusal.no_piece_suits }
   @tests.push(Test { ..test, status: :pending })
@@ -212,6 +217,7 @@ pub fn Bench.list(edit self, take test: Test) -> Size fails Refusal {
 pub fn Bench.give_up(edit self, test: Size) fails Refusal {
   claim succeeds == ((old @tests).get(test)?.status == :pending)
   claim if succeeds { is_given_up(old self, test, self) }
+  claim if succeeds { @revision() > (old self).revision() }
 
   _ = @pending_test(test)
   @tests[test].status = :given_up

@@ -3,7 +3,7 @@
 // to return true for any stored data and any arguments.
 import calls { Seen }
 import server/backend { Staff, Tx, User }
-import ../share/bench { Run }
+import ../share/bench { Run, Step }
 import ../share/pieces { Cut }
 import ../share/texts { Remark }
 import ./cases { CaseFile }
@@ -44,6 +44,27 @@ pub fn cuts_just_what_is_safe(
   seen = Seen.of(shown.bench.revision())
   work.cut(staff, edit db, edit tx, id, seen, cut, note) catch _ { return not is_safe }
   is_safe
+}
+
+// No step is recorded from a screen that shows any other revision than the saved one.
+pub fn refuses_a_stale_screen(
+  staff: Staff,
+  edit db: State,
+  edit tx: Tx,
+  id: Text,
+  seen: Seen<Int>,
+  step: Step,
+  note: Remark,
+) -> Bool fails nothing {
+  claim result
+
+  shown = open_screen(staff, db, tx, id) else return true
+  match step {
+    :cut(cut) => work.cut(staff, edit db, edit tx, id, seen, cut, note) catch _ { return true }
+    :run(run) => work.run(staff, edit db, edit tx, id, seen, run, note) catch _ { return true }
+  }
+
+  seen.value == shown.bench.revision()
 }
 
 // What an analyst is shown of an open case, or none if she's its client.

@@ -160,5 +160,11 @@ pub State is saved_state.Stored {
       state_rules.logs_genuine_lines(before, after, tx),
     )
     proved require kept_authors
+
+    kept_revision = tx.keeps_rule(
+      "a bench's revision goes up with every change",
+      all_benches(before, after, (_, was, now) => now.revision() > was.revision()),
+    )
+    proved require kept_revision
   }
 }

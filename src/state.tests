@@ -175,3 +175,10 @@ test "a case isn't closed while a test is pending" {
   expect broken_rule(analyst, was, db => save(edit db, analyst, "1", "cy", closed))
     == "a closed case has no pending test"
 }
+
+test "a bench can't change without its revision going up" {
+  was = shaft(100, [])
+  var now = copy was
+  now.pieces[0].lost = [:deposits]
+  expect bench_rule(analyst, was, now) == "a bench's revision goes up with every change"
+}

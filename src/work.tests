@@ -126,9 +126,21 @@ test "a mistake is refused in plain words" {
 test "a step from a screen that's out of date isn't recorded" {
   play(() => {
     lab = busy_lab()
+    lab.cut(0, 50)
     earlier = lab.seen()
-    lab.give_up(lab.cy, 1)
-    expect lab.ann.send(Server.work.run(lab.id, earlier, Run { test: 0, piece: 0 })) fails e
+    match each(0..4) {
+      0 => lab.give_up(lab.cy, 1)
+      1 => lab.list(NewTest { name: "Runout", length: 10, needs: [:shape] })
+      2 => lab.cut(1, 25)
+      else => lab.run(1, 1)
+    }
+
+    // Each of these would still be safe.
+    (run, cut) =
+      (Run { test: 0, piece: 2 }, Cut { piece: 2, near_length: 20, saw: Saw { waste: 2 } })
+    expect lab.ann.send(Server.work.run(lab.id, earlier, run)) fails e
+      and e.code == "changed_elsewhere"
+    expect lab.ann.send(Server.work.cut(lab.id, earlier, cut)) fails e
       and e.code == "changed_elsewhere"
   })
 }
