@@ -12,6 +12,7 @@ pub proof fn step_keeps_rules(was: Bench, step: Step, now: Bench) {
   claim bench_rules.runs_on_suitable_pieces(was, now)
   claim bench_rules.keeps_losses(was, now)
   claim bench_rules.keeps_lengths(was, now)
+  claim bench_rules.keeps_fracture_near(was, now)
 }
 
 pub proof fn giving_up_keeps_rules(was: Bench, test: Size, now: Bench) {
@@ -22,6 +23,7 @@ pub proof fn giving_up_keeps_rules(was: Bench, test: Size, now: Bench) {
   claim bench_rules.runs_on_suitable_pieces(was, now)
   claim bench_rules.keeps_losses(was, now)
   claim bench_rules.keeps_lengths(was, now)
+  claim bench_rules.keeps_fracture_near(was, now)
 }
 
 pub proof fn listing_keeps_rules(was: Bench, now: Bench) {
@@ -32,4 +34,5 @@ pub proof fn listing_keeps_rules(was: Bench, now: Bench) {
   claim bench_rules.runs_on_suitable_pieces(was, now)
   claim bench_rules.keeps_losses(was, now)
   claim bench_rules.keeps_lengths(was, now)
+  claim bench_rules.keeps_fracture_near(was, now)
 }

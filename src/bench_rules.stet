@@ -78,6 +78,20 @@ pub fn keeps_lengths(was: Bench, now: Bench) -> Bool {
   })
 }
 
+// The two parts of a piece that has just been cut lie where it did, on either side of the waste.
+// The one that's further from the broken end has no fracture face.
+pub fn keeps_fracture_near(was: Bench, now: Bench) -> Bool {
+  all_at(now.pieces, (position, whole) => {
+    split = whole.split else return true
+    was.pieces.get(position)?.split is not none
+      or (now.pieces.get(split.near) is some(near)
+        and now.pieces.get(split.far) is some(far)
+        and near.start == whole.start
+        and far.start == near.start + near.length + split.waste
+        and far.lost.has(:fracture))
+  })
+}
+
 fn is_fresh_part(now: Bench, position: Size, piece: Piece) -> Bool {
   piece.split is none
     and piece.parent is some(parent)

@@ -166,5 +166,17 @@ pub State is saved_state.Stored {
       all_benches(before, after, (_, was, now) => now.revision() > was.revision()),
     )
     proved require kept_revision
+
+    kept_fracture = tx.keeps_rule(
+      "only the nearer of two cut pieces keeps the fracture face",
+      all_benches(before, after, (_, was, now) => bench_rules.keeps_fracture_near(was, now)),
+    )
+    proved require kept_fracture
+
+    kept_closed = tx.keeps_rule(
+      "a closed case takes no changes until it's reopened",
+      state_rules.leaves_closed_cases(before, after),
+    )
+    proved require kept_closed
   }
 }

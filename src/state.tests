@@ -32,8 +32,12 @@ fn a_case() -> Case { case_with(shaft(100, [])) }
 
 // The name of the rule that an edit breaks, or "", starting from a State in which Cy has a case.
 fn broken_rule(person: Person, start: Bench, make_edit: fn(edit State)) -> Text {
+  broken_rule_from(person, case_with(start), make_edit)
+}
+
+fn broken_rule_from(person: Person, start: Case, make_edit: fn(edit State)) -> Text {
   var before = State {}
-  before.cases.insert("1", Private(client.id, case_with(start)))
+  before.cases.insert("1", Private(client.id, start))
   before.log.insert(("1", 0), Private(client.id, entry_by(analyst, :opened([]))))
   var after = copy before, tx = saved_state.fake_tx(person.id, Moment.epoch(), person.role.rank())
   make_edit(edit after)
@@ -181,4 +185,42 @@ test "a bench can't change without its revision going up" {
   var now = copy was
   now.pieces[0].lost = [:deposits]
   expect bench_rule(analyst, was, now) == "a bench's revision goes up with every change"
+}
+
+test "the far part of a cut piece can't keep the fracture face, or pass for the near one" {
+  was = shaft(100, [])
+  var now = was.after(cut(0, 30))
+  match each(0..3) {
+    0 => now.pieces[2].lost = []
+    1 => (now.pieces[1].start, now.pieces[2].start) = (70, 0)
+    else => now.pieces[2].start = 30
+  }
+
+  expect bench_rule(analyst, was, now)
+    == "only the nearer of two cut pieces keeps the fracture face"
+}
+
+// The rule that's broken by changing Cy's case, and logging that as `event`.
+fn logged_rule(person: Person, was: Case, now: Case, event: Event, note: Remark = "") -> Text {
+  broken_rule_from(person, was, db => {
+    if now != was { db.cases.put("1", Private(client.id, now)) }
+    db.log.put(("1", 1), Private(client.id, Entry { ..entry_by(person, event), note }))
+  })
+}
+
+test "a closed case can be reopened, and nothing else" {
+  closed = Case { ..a_case(), conclusion: "Fatigue" }
+  expect logged_rule(analyst, closed, a_case(), :reopened) == ""
+
+  rule = "a closed case takes no changes until it's reopened"
+  changed = each(
+    Case { ..closed, conclusion: "Overload" },
+    Case { ..closed, details: Details { ..closed.details, title: "Axle" } },
+    Case { ..closed, bench: closed.bench.after(cut(0, 50)) },
+    case_with(closed.bench.after(cut(0, 50))),
+  )
+
+  expect logged_rule(analyst, closed, changed, :reopened) == rule
+  expect logged_rule(analyst, closed, closed, :found(0)) == rule
+  expect broken_rule_from(analyst, closed, db => db.cases.remove("1")) == rule
 }

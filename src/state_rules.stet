@@ -5,7 +5,7 @@ import server/saved_state { Tx }
 import ../share/bench { Bench }
 import ./bench_rules
 import ./roles { Role }
-import ./state { Entry, State }
+import ./state { Case, Entry, State }
 
 pub fn keeps_clients(before: State, after: State) -> Bool {
   after.cases.all_changes(before.cases, (_, was, now) => {
@@ -25,6 +25,20 @@ pub fn closes_settled_cases(before: State, after: State) -> Bool {
   after.cases.all_changes(before.cases, (_, _, now) => {
     case = inside(now else return true)
     case.conclusion is none or case.bench.tests.all(test => test.status is not :pending)
+  })
+}
+
+// A finding changes only the log, so that's tested too.
+pub fn leaves_closed_cases(before: State, after: State) -> Bool {
+  only_reopens = after.cases.all_changes(before.cases, (_, was, now) => {
+    case = inside(was else return true)
+    case.conclusion is none
+      or (now is some(row) and inside(row) == Case { ..case, conclusion: none })
+  })
+
+  only_reopens and after.log.all_changes(before.log, (key, _, now) => {
+    (some(case), some(line)) = (before.cases.get(key.0), now) else return true
+    inside(case).conclusion is none or inside(line).event is :reopened
   })
 }
 
