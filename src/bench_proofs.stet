@@ -3,6 +3,7 @@
 import ../share/bench { Bench, Step }
 import ../share/bench_spec
 import ./bench_rules
+import ./log_rules
 
 pub proof fn step_keeps_rules(was: Bench, step: Step, now: Bench) {
   require bench_spec.is_outcome(was, step, now) and now.serves_everyone()
@@ -13,6 +14,8 @@ pub proof fn step_keeps_rules(was: Bench, step: Step, now: Bench) {
   claim bench_rules.keeps_losses(was, now)
   claim bench_rules.keeps_lengths(was, now)
   claim bench_rules.keeps_fracture_near(was, now)
+  claim if step is :cut(cut) { log_rules.is_cut(was, cut, now) }
+  claim if step is :run(run) { log_rules.is_run(was, run, now) }
 }
 
 pub proof fn giving_up_keeps_rules(was: Bench, test: Size, now: Bench) {
@@ -24,6 +27,7 @@ pub proof fn giving_up_keeps_rules(was: Bench, test: Size, now: Bench) {
   claim bench_rules.keeps_losses(was, now)
   claim bench_rules.keeps_lengths(was, now)
   claim bench_rules.keeps_fracture_near(was, now)
+  claim log_rules.is_giving_up(was, test, now)
 }
 
 pub proof fn listing_keeps_rules(was: Bench, now: Bench) {
@@ -35,4 +39,5 @@ pub proof fn listing_keeps_rules(was: Bench, now: Bench) {
   claim bench_rules.keeps_losses(was, now)
   claim bench_rules.keeps_lengths(was, now)
   claim bench_rules.keeps_fracture_near(was, now)
+  claim log_rules.is_listing(was, was.tests.size, now)
 }

@@ -117,7 +117,7 @@ fn would_do(piece: Piece, test: Test) -> Bool {
 
 fn includes(all: [Evidence], part: [Evidence]) -> Bool { part.all(kind => all.has(kind)) }
 
-fn all_at<T>(items: [T], holds: fn(Size, T) -> Bool) -> Bool {
+pub fn all_at<T>(items: [T], holds: fn(Size, T) -> Bool) -> Bool {
   claim result == (every position in 0..items.size { holds(position, items[position]) })
 
   for position, item in items {

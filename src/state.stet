@@ -178,5 +178,11 @@ pub State is saved_state.Stored {
       state_rules.leaves_closed_cases(before, after),
     )
     proved require kept_closed
+
+    kept_descriptions = tx.keeps_rule(
+      "a new line comes last in its log, and describes its change",
+      state_rules.logs_true_lines(before, after),
+    )
+    proved require kept_descriptions
   }
 }

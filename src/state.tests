@@ -1,8 +1,8 @@
 // These tests break each rule in `State.rules` on purpose. The mutations never do, so nothing else
 // would notice if a rule were weakened or removed.
 
-import ../share/bench { cut, deposits_and_cleaning, run, shaft, wanted }
-import ../share/pieces { Piece }
+import ../share/bench { Step, cut, deposits_and_cleaning, run, shaft, wanted }
+import ../share/pieces { Cut, Piece }
 
 data Person { id: Str, role: Role }
 
@@ -25,7 +25,7 @@ fn entry_by(person: Person, event: Event) -> Entry {
 fn save(edit db: State, person: Person, id: Str, client_id: Str, case: Case) {
   event: Event = if person.id == client_id { :gave_up(0) } else { :opened([]) }
   db.cases.put(id, Private(client_id, case))
-  db.log.put((id, 1), Private(client_id, entry_by(person, event)))
+  db.log.put((id, db.log.count_under(id)), Private(client_id, entry_by(person, event)))
 }
 
 fn a_case() -> Case { case_with(shaft(100, [])) }
@@ -53,6 +53,21 @@ fn bench_rule(person: Person, was: Bench, now: Bench) -> Text {
   broken_rule(person, was, db => save(edit db, person, "1", client.id, case_with(now)))
 }
 
+// The rule that's broken by changing Cy's case, and logging that as `event`.
+fn logged_rule(person: Person, was: Case, now: Case, event: Event, note: Remark = "") -> Text {
+  broken_rule_from(person, was, db => {
+    if now != was { db.cases.put("1", Private(client.id, now)) }
+    db.log.put(("1", 1), Private(client.id, Entry { ..entry_by(person, event), note }))
+  })
+}
+
+fn logged(step: Step) -> Event {
+  match step {
+    :cut(cut) => :cut(cut)
+    :run(run) => :ran(run)
+  }
+}
+
 test "only staff can set someone else's name" {
   expect is_allowed(client, db => db.names.put("cy", "Cy"))
   expect not is_allowed(client, db => db.names.put("ann", "Ann"))
@@ -61,13 +76,15 @@ test "only staff can set someone else's name" {
 
 test "only the lab opens a case, and never for the person who opens it" {
   expect is_allowed(analyst, db => save(edit db, analyst, "2", "cy", a_case()))
-  expect not is_allowed(analyst, db => save(edit db, analyst, "2", "ann", a_case()))
-  expect not is_allowed(client, db => save(edit db, client, "2", each("cy", "di"), a_case()))
+  (person, client_id) = each((analyst, "ann"), (client, "cy"), (client, "di"))
+  expect broken_rule(person, shaft(100, []), db => save(edit db, person, "2", client_id, a_case()))
+    .starts_with("only the lab opens")
 }
 
 test "a case's client never changes" {
   person = each(analyst, client)
-  expect not is_allowed(person, db => save(edit db, person, "1", "di", a_case()))
+  expect broken_rule(person, shaft(100, []), db => save(edit db, person, "1", "di", a_case()))
+    == "a case's client never changes"
 }
 
 test "a case with tests can't be slipped in or deleted" {
@@ -99,8 +116,13 @@ test "the client does none of the lab's work, even after joining the staff" {
   was = deposits_and_cleaning()
   var longer = copy was
   _ = longer.list(wanted("Runout", 100, [:shape]))
-  now = each(was.after(run(0, 0)), was.after(cut(0, 50)), longer)
-  expect bench_rule(analyst, was, now) == ""
+  (now, event) = each(
+    (was.after(run(0, 0)), logged(run(0, 0))),
+    (was.after(cut(0, 50)), logged(cut(0, 50))),
+    (longer, Event.listed(2)),
+  )
+
+  expect logged_rule(analyst, case_with(was), case_with(now), event) == ""
   expect bench_rule(Person { id: "cy", role: each(:client, :analyst) }, was, now)
     .contains("the lab")
 }
@@ -159,18 +181,22 @@ test "a change to a case has to be logged, and the log stays as it was written" 
   expect broken_rule(analyst, was, db => db.log.remove(("1", 0))).contains("rewritten")
 }
 
-fn may_log(person: Person, entry: Entry, owner: Str = client.id) -> Bool {
-  is_allowed(person, db => db.log.put(("1", 1), Private(owner, entry)))
+// The rule that's broken by adding a line to the log of a case whose first test has been run.
+fn line_rule(person: Person, entry: Entry, owner: Str = client.id, number: Int = 1) -> Text {
+  start = deposits_and_cleaning().after(run(0, 0))
+  broken_rule(person, start, db => db.log.put(("1", number), Private(owner, entry)))
 }
 
 test "nobody logs in another's name, at another time, or on the other side's behalf" {
   finding = entry_by(analyst, :found(0))
-  expect may_log(analyst, finding) and may_log(client, entry_by(client, :gave_up(0)))
-  expect not may_log(analyst, Entry { ..finding, author_id: "bo" })
-  expect not may_log(analyst, Entry { ..finding, at: finding.at - 1s })
-  expect not may_log(analyst, finding, owner: "di")
-  expect not may_log(analyst, entry_by(analyst, :gave_up(0)))
-  expect not may_log(client, entry_by(client, :found(0)))
+  expect line_rule(analyst, finding) == ""
+
+  rule = "people only log their own part, in their own name"
+  expect line_rule(analyst, Entry { ..finding, author_id: "bo" }) == rule
+  expect line_rule(analyst, Entry { ..finding, at: finding.at - 1s }) == rule
+  expect line_rule(analyst, finding, owner: "di") == rule
+  expect line_rule(analyst, entry_by(analyst, :gave_up(0))) == rule
+  expect line_rule(client, entry_by(client, :found(0))) == rule
 }
 
 test "a case isn't closed while a test is pending" {
@@ -200,14 +226,6 @@ test "the far part of a cut piece can't keep the fracture face, or pass for the 
     == "only the nearer of two cut pieces keeps the fracture face"
 }
 
-// The rule that's broken by changing Cy's case, and logging that as `event`.
-fn logged_rule(person: Person, was: Case, now: Case, event: Event, note: Remark = "") -> Text {
-  broken_rule_from(person, was, db => {
-    if now != was { db.cases.put("1", Private(client.id, now)) }
-    db.log.put(("1", 1), Private(client.id, Entry { ..entry_by(person, event), note }))
-  })
-}
-
 test "a closed case can be reopened, and nothing else" {
   closed = Case { ..a_case(), conclusion: "Fatigue" }
   expect logged_rule(analyst, closed, a_case(), :reopened) == ""
@@ -223,4 +241,120 @@ test "a closed case can be reopened, and nothing else" {
   expect logged_rule(analyst, closed, changed, :reopened) == rule
   expect logged_rule(analyst, closed, closed, :found(0)) == rule
   expect broken_rule_from(analyst, closed, db => db.cases.remove("1")) == rule
+}
+
+// ## What a line says
+
+const untrue_line = "a new line comes last in its log, and describes its change"
+
+// Three pieces are on the bench. The first test is done, and the client is asked about the second.
+fn case_under_way() -> Case {
+  runout = wanted("Runout", 10, [:shape])
+  var bench = shaft(100, deposits_and_cleaning().tests + [runout])
+  for step in [cut(0, 60), cut(1, 30), run(0, 2)] { bench = bench.after(step) }
+  Case { ..case_with(bench), requests: [Request { test: 1, reason: "Why" }] }
+}
+
+// Each event, with the case as it leaves `case_under_way`.
+fn true_lines() -> List<(Event, Case)> {
+  was = case_under_way()
+  var longer = copy was, given_up = copy was
+  _ = longer.bench.list(wanted("Hardness", 10, [:strength]))
+  given_up.bench.give_up(2)
+  var lines: List<(Event, Case)> = [
+    (:listed(3), longer),
+    (:gave_up(2), given_up),
+    (:found(0), was),
+    (:asked(2), Case { ..was, requests: was.requests + [Request { test: 2, reason: "" }] }),
+    (:withdrew(1), Case { ..was, requests: [] }),
+    (:edited, Case { ..was, details: Details { ..was.details, title: "Axle" } }),
+    (logged(run(1, 3)), Case { ..was, bench: was.bench.after(run(1, 3)), requests: [] }),
+  ]
+
+  thin_saw = Step.cut(Cut { piece: 2, near_length: 10, saw: Saw { waste: 1 } })
+  for step in [
+    run(2, 3),
+    run(2, 4),
+    cut(2, 10),
+    cut(2, 11),
+    cut(4, 10),
+    cut(2, 10, [:stress]),
+    thin_saw,
+  ] {
+    lines.push((logged(step), Case { ..was, bench: was.bench.after(step) }))
+  }
+
+  lines
+}
+
+test "a line fits its own change, and no other" {
+  (was, lines) = (case_under_way(), true_lines())
+  for i, (event, _) in lines {
+    for j, (_, now) in lines {
+      // The other side's changes are refused sooner, by the rules about who does what.
+      if event.is_clients() != lines[j].0.is_clients() { continue }
+      person = if event.is_clients() { client } else { analyst }
+      expect logged_rule(person, was, now, event) == if i == j { "" } else { untrue_line }
+    }
+  }
+}
+
+test "nothing else can be slipped in with a logged change" {
+  (was, extra) = (case_under_way(), each(0..3))
+  for (event, honest) in true_lines() {
+    var now = copy honest
+    match extra {
+      0 => now.opened_at += 1s
+      1 => now.requests.push(Request { test: 0, reason: "" })
+      else => if event is :edited { continue } else { now.details.saw.waste = 0 }
+    }
+
+    person = if event.is_clients() { client } else { analyst }
+    expect logged_rule(person, was, now, event) == untrue_line
+  }
+}
+
+test "a step's pieces lose just what its saw or its test destroys, and the rest lose nothing" {
+  was = case_under_way()
+  step = each(cut(2, 10, [:stress]), run(2, 3))
+  var now = Case { ..was, bench: was.bench.after(step) }
+  now.bench.pieces[now.bench.pieces.size - each(1..=4)].lost.push(:chemistry)
+  expect logged_rule(analyst, was, now, logged(step)) == untrue_line
+}
+
+test "both parts lose what the logged saw destroys, and the near one keeps its fracture face" {
+  step = cut(0, 30, [:stress])
+  var now = case_with(a_case().bench.after(step))
+  match each(0..3) {
+    0 => now.bench.pieces[1].lost = []
+    1 => now.bench.pieces[2].lost = [:fracture]
+    else => now.bench.pieces[1].lost = [:fracture, :stress]
+  }
+
+  expect logged_rule(analyst, a_case(), now, logged(step)) == untrue_line
+}
+
+test "a line can't tell of what didn't happen, or be out of its place" {
+  was = case_under_way()
+  event: Event = each(:opened([]), :found(1), :withdrew(2), :edited, :reopened)
+  expect logged_rule(analyst, was, was, event) == untrue_line
+  expect logged_rule(client, was, was, each(:kept(2), :gave_up(2))) == untrue_line
+  expect line_rule(analyst, entry_by(analyst, :found(0)), number: each(-1, 2)) == untrue_line
+}
+
+test "the client is only asked about a pending test, and only once" {
+  (was, test) = (case_under_way(), Size(each(0, 1, 3)))
+  now = Case { ..was, requests: was.requests + [Request { test, reason: "" }] }
+  expect logged_rule(analyst, was, now, :asked(test)) == untrue_line
+}
+
+test "the log has the conclusion that was saved, and what the shaft had lost when it came" {
+  closed = Case { ..a_case(), conclusion: "Fatigue" }
+  expect logged_rule(analyst, a_case(), closed, :closed, note: "Fatigue") == ""
+  expect logged_rule(analyst, a_case(), closed, :closed, note: "Overload") == untrue_line
+
+  washed = case_with(Bench { pieces: [Piece { length: 100, lost: [:deposits] }] })
+  new = each(washed, closed, Case { ..a_case(), opened_at: Moment.epoch() - 1s })
+  expect broken_rule(analyst, shaft(100, []), db => save(edit db, analyst, "2", "cy", new))
+    == untrue_line
 }

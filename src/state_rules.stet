@@ -4,6 +4,7 @@ import server/private_rows { Private }
 import server/saved_state { Tx }
 import ../share/bench { Bench }
 import ./bench_rules
+import ./log_rules
 import ./roles { Role }
 import ./state { Case, Entry, State }
 
@@ -71,6 +72,17 @@ pub fn logs_genuine_lines(before: State, after: State, tx: Tx) -> Bool {
   after.log.all_changes(before.log, (key, _, now) => {
     row = now else return true
     after.cases.get(key.0)?.owner == row.owner and is_genuine(tx, row.owner, inside(row))
+  })
+}
+
+pub fn logs_true_lines(before: State, after: State) -> Bool {
+  after.log.all_changes(before.log, (key, _, new_row) => {
+    entry = inside(new_row else return true)
+    now = after.cases.get(key.0) else return false
+    key.1 == before.log.count_under(key.0) and match before.cases.get(key.0) {
+      none => log_rules.describes_opening(entry, inside(now))
+      some(was) => log_rules.describes_change(entry, inside(was), inside(now))
+    }
   })
 }
 

@@ -1,0 +1,102 @@
+// What each line of a log says about its case, for `State.rules`. The family tree's reasons and the
+// report are worked out from the log, so a line has to account for all of its change and no more.
+import ../share/bench { Bench, Run, Test }
+import ../share/evidence { Evidence }
+import ../share/pieces { Cut, Piece }
+import ./bench_rules { all_at }
+import ./state { Case, Entry, Request }
+
+pub fn describes_opening(entry: Entry, case: Case) -> Bool {
+  entry.event is :opened(lost)
+    and case.bench.pieces.first()?.lost == lost
+    and case.opened_at == entry.at
+    and case.requests.is_empty()
+    and case.conclusion is none
+}
+
+pub fn describes_change(entry: Entry, was: Case, now: Case) -> Bool {
+  match entry.event {
+    :opened(_) => false
+    :listed(test) =>
+      now == Case { ..was, bench: now.bench } and is_listing(was.bench, test, now.bench)
+    :cut(cut) => now == Case { ..was, bench: now.bench } and is_cut(was.bench, cut, now.bench)
+    :ran(run) => now == Case { ..was, bench: now.bench, requests: others(was.requests, run.test) }
+      and is_run(was.bench, run, now.bench)
+    :gave_up(test) => now == Case { ..was, bench: now.bench, requests: others(was.requests, test) }
+      and is_giving_up(was.bench, test, now.bench)
+    :found(test) => now == was and was.bench.tests.get(test)?.status is some(:done(_))
+    :asked(test) => now
+        == Case { ..was, requests: was.requests + [Request { test, reason: entry.note }] }
+      and was.bench.tests.get(test)?.status == :pending
+      and not is_asked(was, test)
+    :withdrew(test) | :kept(test) =>
+      now == Case { ..was, requests: others(was.requests, test) } and is_asked(was, test)
+    :edited => now == Case { ..was, details: now.details } and now.details != was.details
+    :closed => now == Case { ..was, conclusion: entry.note } and was.conclusion is none
+    :reopened => now == Case { ..was, conclusion: none } and was.conclusion is not none
+  }
+}
+
+fn is_asked(case: Case, test: Size) -> Bool { case.requests.any(request => request.test == test) }
+
+fn others(requests: [Request], test: Size) -> List<Request> {
+  requests.filter(request => request.test != test)
+}
+
+pub fn is_listing(was: Bench, test: Size, now: Bench) -> Bool {
+  now.pieces == was.pieces
+    and test == was.tests.size
+    and now.tests.size == was.tests.size + 1
+    and is_same_but_for(was.tests, now.tests, test)
+}
+
+// Both parts lose what the logged saw destroys, and the far one loses the fracture face.
+pub fn is_cut(was: Bench, cut: Cut, now: Bench) -> Bool {
+  now.tests == was.tests
+    and now.pieces.size == was.pieces.size + 2
+    and is_same_but_for(was.pieces, now.pieces, cut.piece)
+    and was.pieces.get(cut.piece) is some(whole)
+    and whole.split is none
+    and now.pieces.get(cut.piece)?.split is some(split)
+    and now.pieces[cut.piece] == Piece { ..whole, split }
+    and split.waste == cut.saw.waste
+    and now.pieces.get(split.near) is some(near)
+    and now.pieces.get(split.far) is some(far)
+    and near.length == cut.near_length
+    and loses_just(whole, cut.saw.destroys, near)
+    and loses_just(near, [:fracture], far)
+}
+
+pub fn is_run(was: Bench, run: Run, now: Bench) -> Bool {
+  settles_just(was, run.test, :done(run.piece), now)
+    and now.pieces.size == was.pieces.size
+    and is_same_but_for(was.pieces, now.pieces, run.piece)
+    and was.pieces.get(run.piece) is some(before)
+    and now.pieces.get(run.piece) is some(after)
+    and after == Piece { ..before, lost: after.lost }
+    and loses_just(before, was.tests[run.test].destroys, after)
+}
+
+pub fn is_giving_up(was: Bench, test: Size, now: Bench) -> Bool {
+  now.pieces == was.pieces and settles_just(was, test, :given_up, now)
+}
+
+fn settles_just(was: Bench, position: Size, status: bench.Status, now: Bench) -> Bool {
+  now.tests.size == was.tests.size
+    and is_same_but_for(was.tests, now.tests, position)
+    and was.tests.get(position) is some(test)
+    and test.status is :pending
+    and now.tests[position] == Test { ..test, status }
+}
+
+fn loses_just(before: Piece, kinds: [Evidence], after: Piece) -> Bool {
+  Evidence.all.all(kind => after.lost.has(kind) == (before.lost.has(kind) or kinds.has(kind)))
+}
+
+// Whether `now` begins with the items of `was`, apart from the one at `changed`.
+fn is_same_but_for<T: Equal>(was: [T], now: [T], changed: Size) -> Bool {
+  all_at(
+    was,
+    (position, item) => position == changed or (position < now.size and now[position] == item),
+  )
+}
