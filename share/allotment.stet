@@ -1,0 +1,155 @@
+// Shares the pieces out among a few pending tests, and misses no way to do it.
+//
+// It first works out the shortest piece on which each group of tests could all be done, and then
+// gives each piece a group. That triples in cost with each test, so it's only for small cases.
+import ./bench { Bench, Run, Step, Test }
+import ./evidence { Evidence }
+import ./lengths { Length, Mm }
+import ./pieces { Cut, Piece, Saw }
+
+pub const most_tests = 10
+
+// Steps that get every pending test done. It's none if there are none, or over `most_tests` tests.
+pub fn steps(bench: Bench, saw: Saw) -> List<Step>? {
+  pending = bench.pending()
+  if pending.size > most_tests { return none }
+  book = Cookbook(pending.map(test => copy bench.tests[test]), saw)
+
+  var writer = Writer { pending, saw, next_piece: bench.pieces.size }
+  for share in try book.share_out(bench) { writer.write(book, share.group, share.piece) }
+  writer.steps
+}
+
+// A set of pending tests, or of kinds of evidence, with a bit for each.
+type Group = u16
+type Kinds = u8
+
+fn only(member: Size) -> Group { u16(1) << member }
+
+fn bits(kinds: [Evidence]) -> Kinds {
+  var all: Kinds = 0
+  for kind in kinds { all |= u8(1) << Int(kind) }
+  all
+}
+
+// The next smaller part of a group. Starting from the whole, this visits every part and ends at 0.
+fn next_part(group: Group, part: Group) -> Group { (part - 1) & group }
+
+// How to do a group's tests on the shortest piece, if that has all the evidence that they need.
+data Recipe { length: Mm, first: First }
+type First = nothing | run(member: Size) | cut(near: Group)
+
+// Both lists are by group. A group has no recipe if no piece would be long enough.
+type Cookbook { needs: List<Kinds>, recipes: List<Recipe?> }
+
+fn Cookbook.new(tests: [Test], saw: Saw) -> Cookbook {
+  var book = Cookbook { needs: [0], recipes: [Recipe { length: 0, first: :nothing }] }
+  for test in tests {
+    needed = bits(test.needs)
+    book.needs.append(book.needs.map(others => others | needed))
+  }
+
+  destroys = tests.map(test => bits(test.destroys))
+  for group in 1..book.needs.size {
+    book.recipes.push(book.best_recipe(u16(group), tests, destroys, saw))
+  }
+
+  book
+}
+
+// Every smaller group already has its recipe.
+fn Cookbook.best_recipe(self, group: Group, tests: [Test], destroys: [Kinds], saw: Saw) -> Recipe? {
+  // It never hurts to begin with a test that spoils nothing for the rest.
+  for member, test in tests {
+    rest = group & ~only(member)
+    if rest != group and (destroys[member] & @needs[rest]) == 0 {
+      return Recipe { length: max(test.length, (try @recipes[rest]).length), first: :run(member) }
+    }
+  }
+
+  if (bits(saw.destroys) & @needs[group]) != 0 { return none }
+
+  fracture = bits([:fracture])
+  var best: Recipe? = none, near = next_part(group, group)
+  while near != 0 {
+    far = group ^ near
+    if (@needs[far] & fracture) == 0
+        and @recipes[near] is some(one)
+        and @recipes[far] is some(other) {
+      length = one.length + saw.waste + other.length
+      is_no_better = best is some(known) and known.length <= length
+      if not is_no_better { best = Recipe { length, first: :cut(near) } }
+    }
+
+    near = next_part(group, near)
+  }
+
+  best
+}
+
+data Share { piece: Size, group: Group }
+
+// Gives each test to a piece, or returns none if they can't all have one.
+fn Cookbook.share_out(self, bench: Bench) -> List<Share>? {
+  everyone = u16(@recipes.size - 1)
+
+  // For each group that the pieces so far can serve, the share of the last piece that it uses.
+  var last_shares = List<Share?>.filled(@recipes.size, none)
+  for piece in bench.on_bench() {
+    fits = @groups_that_fit(bench.pieces[piece])
+
+    // Larger groups go first, so that the rest of each is served by earlier pieces.
+    for group in reverse 1..=everyone {
+      var part = group
+      while part != 0 and last_shares[group] is none {
+        if fits[part] and (part == group or last_shares[group ^ part] is not none) {
+          last_shares[group] = Share { piece, group: part }
+        }
+
+        part = next_part(group, part)
+      }
+    }
+  }
+
+  var shares = List<Share>(), rest = everyone
+  while rest != 0 {
+    share = try last_shares[rest]
+    rest ^= share.group
+    shares.push(share)
+  }
+
+  shares.reversed()
+}
+
+fn Cookbook.groups_that_fit(self, piece: Piece) -> List<Bool> {
+  lost = bits(piece.lost)
+  List.filled_by(@recipes.size, group => {
+    (@needs[group] & lost) == 0
+      and @recipes[group] is some(recipe)
+      and recipe.length <= piece.length
+  })
+}
+
+type Writer { pending: List<Size>, saw: Saw, next_piece: Size, steps: List<Step> = [] }
+
+// allow(may-not-terminate): Each call is for a smaller group.
+fn Writer.write(edit self, book: Cookbook, group: Group, piece: Size) {
+  match book.recipe(group).first {
+    :nothing => {}
+    :run(member) => {
+      @steps.push(:run(Run { test: @pending[member], piece }))
+      @write(book, group ^ only(member), piece)
+    }
+    :cut(near) => {
+      @steps.push(:cut(Cut { piece, near_length: Length(book.recipe(near).length), saw: @saw }))
+      near_piece = @next_piece
+      @next_piece += 2
+      @write(book, near, near_piece)
+      @write(book, group ^ near, near_piece + 1)
+    }
+  }
+}
+
+fn Cookbook.recipe(self, group: Group) -> Recipe {
+  @recipes[group] else panic("each part of a group that fits has a recipe")
+}
