@@ -3,6 +3,8 @@
 //
 // The search is depth first. Each move runs one test, perhaps on a specimen that's cut for it just
 // before. It doesn't try every place to cut, and stops after a fixed effort, so it can miss a plan.
+// When it does, allotment.stet is asked, which misses none but only takes a few tests.
+import ./allotment
 import ./bench { suits, Bench, Refusal, Run, Step }
 import ./evidence
 import ./lengths { Length, Mm }
@@ -18,7 +20,11 @@ const usual_effort = 1_500
 
 // Returns a complete plan, or else the one that got furthest.
 pub fn plan(bench: Bench, saw: Saw, effort: Int = usual_effort) -> Plan {
-  search(bench, saw, effort, is_thrifty: false)
+  searched = search(bench, saw, effort, is_thrifty: false)
+  if searched.is_complete() { return searched }
+  steps = allotment.steps(bench, saw) else return searched
+  end = after_all(bench, steps) catch _ { panic("an allotment's steps are all safe") }
+  Plan { steps, left: end.pending() }
 }
 
 // The same, but where there's metal to spare, a destructive test gets a specimen of its own. That

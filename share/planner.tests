@@ -1,3 +1,5 @@
+import random
+import ./allotment { can_all_be_done, loose_pieces, small_case }
 import ./bench { Test, cut, deposits_and_cleaning, run, shaft, wanted }
 import ./evidence { Evidence }
 import ./texts
@@ -45,6 +47,24 @@ test "it names each test whose loss would be enough" {
   bench = shaft(100, [destructive("Long", 70), destructive("Middle", 40), destructive("Short", 30)])
   expect sacrifices(bench, clean_saw) == [0]
   expect sacrifices(shaft(102, bench.tests), clean_saw) == [0, 1]
+}
+
+test "six specimens are shared out among three pieces, with 10 mm to spare on each" {
+  tests = [80, 55, 60, 60, 80, 120].map(length => destructive("Specimen", Length(length)))
+  bench = loose_pieces([172, 127, 192], tests)
+  found = if each(false, true) { thrifty_plan(bench, clean_saw) } else { plan(bench, clean_saw) }
+  expect found.is_complete() and after_all(bench, found.steps).pending().is_empty()
+}
+
+// Each half is tested whole, which spoils it for the other half's tests, and is then cut in two.
+test "a cut can be at a length that no test requires" {
+  bend = wanted("Bend", 5, [:strength], Evidence.all)
+  etch = wanted("Etch", 5, [:structure], Evidence.all)
+  acid = wanted("Acid", 10, [:deposits], [:deposits, :structure])
+  heat = wanted("Heat", 10, [:deposits], [:deposits, :strength])
+  tests = [acid, bend, bend, heat, etch, etch]
+  expect plan(shaft(26, tests), clean_saw).steps.first() == cut(0, 12)
+  expect not plan(shaft(25.99, tests), clean_saw).is_complete()
 }
 
 test "forty tests that just fit are all planned, and a hopeless forty still ends" {
@@ -100,4 +120,43 @@ test "on a small shaft, it finds a safe plan whenever there is one" (
   found = if each(false, true) { thrifty_plan(bench, saw) } else { plan(bench, saw) }
   expect after_all(bench, found.steps).pending() == found.left
   expect found.is_complete() == has_any_plan(bench, saw, 2)
+}
+
+test "on several pieces, it finds a plan just when there is one" (seed: Int) {
+  (bench, saw) = small_case(seed)
+  is_possible = can_all_be_done(bench, saw)
+  for found in [plan(bench, saw), thrifty_plan(bench, saw)] {
+    expect after_all(bench, found.steps).pending() == found.left
+    expect found.is_complete() == is_possible
+  }
+}
+
+test "it offers just the tests whose loss would be enough" (seed: Int) {
+  (bench, saw) = small_case(seed)
+  expect sacrifices(bench, saw) == bench.pending().filter(test => {
+    var without = copy bench
+    without.tests[test].status = :given_up
+    can_all_be_done(without, saw)
+  })
+}
+
+// ## Too large for the model
+
+// Ten specimens in a random order, on up to five pieces that have no metal to spare.
+fn exact_fit(seed: Int) -> Bench {
+  var rng = random.new(seed)
+  tests = List.filled_by(10, _ => destructive("Specimen", Length(10 + rng.below(110))))
+  var lengths = List<Mm>.filled(Size(2 + rng.below(4)), 0)
+  for test in tests {
+    lengths[rng.below(lengths.size)] += test.length + clean_saw.waste
+  }
+
+  loose_pieces(lengths.filter_map(length => Length.of(length - clean_saw.waste)), tests)
+}
+
+test "ten tests that fit exactly are all planned, but not with a hundredth less" (seed: Int) {
+  var bench = exact_fit(seed)
+  expect plan(bench, clean_saw).is_complete()
+  bench.pieces[0].length = Length(bench.pieces[0].length - 0.01)
+  expect not plan(bench, clean_saw).is_complete()
 }
