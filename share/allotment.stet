@@ -6,11 +6,14 @@ import ./bench { Bench, Run, Step, Test }
 import ./evidence { Evidence }
 import ./lengths { Length, Mm }
 import ./pieces { Cut, Piece, Saw }
+import ./plan_spec { cuts_with }
 
 pub const most_tests = 10
 
 // Steps that get every pending test done. It's none if there are none, or over `most_tests` tests.
 pub fn steps(bench: Bench, saw: Saw) -> List<Step>? {
+  claim if result is some(found) { cuts_with(saw, found) }
+
   pending = bench.pending()
   if pending.size > most_tests { return none }
   book = Cookbook(pending.map(test => copy bench.tests[test]), saw)
@@ -131,9 +134,12 @@ fn Cookbook.groups_that_fit(self, piece: Piece) -> List<Bool> {
 }
 
 type Writer { pending: List<Size>, saw: Saw, next_piece: Size, steps: List<Step> = [] }
+  claim cuts_with(@saw, @steps)
 
 // allow(may-not-terminate): Each call is for a smaller group.
 fn Writer.write(edit self, book: Cookbook, group: Group, piece: Size) {
+  claim identical(@saw, old @saw)
+
   match book.recipe(group).first {
     :nothing => {}
     :run(member) => {

@@ -6,9 +6,11 @@
 // When it does, allotment.stet is asked, which misses none but only takes a few tests.
 import ./allotment
 import ./bench { suits, Bench, Refusal, Run, Step }
+import ./bench_spec
 import ./evidence
 import ./lengths { Length, Mm }
 import ./pieces { Cut, Saw }
+import ./plan_spec { cuts_with, is_pending, is_plan, leads_to }
 
 // `left` is the tests that are still pending after the steps.
 pub data Plan { steps: List<Step>, left: List<Size> }
@@ -20,16 +22,22 @@ const usual_effort = 1_500
 
 // Returns a complete plan, or else the one that got furthest.
 pub fn plan(bench: Bench, saw: Saw, effort: Int = usual_effort) -> Plan {
+  claim is_plan(bench, saw, result.steps, result.left)
+
   searched = search(bench, saw, effort, is_thrifty: false)
   if searched.is_complete() { return searched }
   steps = allotment.steps(bench, saw) else return searched
   end = after_all(bench, steps) catch _ { panic("an allotment's steps are all safe") }
+  proof plan_spec.leaves_what_it_does_not_run(bench, steps, end)
   Plan { steps, left: end.pending() }
 }
 
 // The same, but where there's metal to spare, a destructive test gets a specimen of its own. That
 // takes more cuts, and keeps the rest of the shaft for a question that nobody has asked yet.
 pub fn thrifty_plan(bench: Bench, saw: Saw) -> Plan {
+  claim is_plan(bench, saw, result.steps, result.left)
+  claim result.is_complete() == plan(bench, saw).is_complete()
+
   plain = plan(bench, saw)
   if not plain.is_complete() { return plain }
   thrifty = search(bench, saw, usual_effort / 4, is_thrifty: true)
@@ -38,25 +46,50 @@ pub fn thrifty_plan(bench: Bench, saw: Saw) -> Plan {
 
 // The tests of which the client would only have to give up one, for the rest to have a plan.
 pub fn sacrifices(bench: Bench, saw: Saw) -> List<Size> {
+  claim every test in result {
+    is_pending(bench, test)
+      and any steps: List<Step> { is_plan(without(bench, test), saw, steps, []) }
+  }
+
   pending = bench.pending()
-  pending.filter(test => {
-    var without = copy bench
-    without.tests[test].status = :given_up
-    plan(without, saw, effort: 2 * usual_effort / pending.size).is_complete()
-  })
+  pending.filter(
+    test => plan(without(bench, test), saw, effort: 2 * usual_effort / pending.size).is_complete()
+  )
 }
 
-type Search { saw: Saw, effort: Int, is_thrifty: Bool, best: Plan }
+fn without(bench: Bench, test: Size) -> Bench {
+  claim if is_pending(bench, test) { bench_spec.is_given_up(bench, test, result) }
+
+  var rest = copy bench
+  rest.tests[test].status = :given_up
+  rest
+}
+
+type Search { start: Bench, saw: Saw, effort: Int, is_thrifty: Bool, best: Plan }
+  claim is_plan(@start, @saw, @best.steps, @best.left)
 
 fn search(bench: Bench, saw: Saw, effort: Int, is_thrifty: Bool) -> Plan {
-  var state = Search { saw, effort, is_thrifty, best: Plan { steps: [], left: bench.pending() } }
+  claim is_plan(bench, saw, result.steps, result.left)
+
+  var state = Search {
+    start: bench,
+    saw,
+    effort,
+    is_thrifty,
+    best: Plan { steps: [], left: bench.pending() },
+  }
+
   state.explore(bench, [])
   state.best
 }
 
 // allow(may-not-terminate): Each call goes one test deeper, and uses up some of the effort.
 fn Search.explore(edit self, bench: Bench, steps: [Step]) {
+  proved require leads_to(@start, steps, bench) and cuts_with(@saw, steps)
+  claim identical(@start, old @start) and identical(@saw, old @saw)
+
   pending = bench.pending()
+  proof plan_spec.leaves_what_it_does_not_run(@start, steps, bench)
   if pending.size < @best.left.size { @best = Plan { steps, left: pending } }
 
   for move in moves(bench, pending, @saw, @is_thrifty) {
@@ -64,13 +97,21 @@ fn Search.explore(edit self, bench: Bench, steps: [Step]) {
     @effort -= 1
     move_steps = move.steps(bench, @saw)
     next = after_all(bench, move_steps) catch _ { continue }
+    proof plan_spec.joins_up(@start, steps, bench, move_steps, next)
     @explore(next, steps + move_steps)
   }
 }
 
 pub fn after_all(bench: Bench, steps: [Step]) -> Bench fails Refusal {
+  claim if succeeds { leads_to(bench, steps, result) }
+
   var current = copy bench
-  for step in steps { current = current.after_safe(step) }
+  for done, step in steps {
+    invariant leads_to(bench, steps[..done], current)
+
+    current = current.after_safe(step)
+  }
+
   current
 }
 
@@ -80,6 +121,8 @@ type Source = whole | near_end(Length) | far_end(Length)
 data Move { test: Size, piece: Size, source: Source }
 
 fn Move.steps(self, bench: Bench, saw: Saw) -> List<Step> {
+  claim cuts_with(saw, result)
+
   (near_length, specimen) = match @source {
     :whole => return [:run(Run { test: @test, piece: @piece })]
     :near_end(length) => (length, bench.pieces.size)

@@ -1,6 +1,7 @@
 // Tells the analyst what a step would lead to, before she records it.
 import icons { Icon }
 import ../../share/bench { Step }
+import ../../share/plan_spec { is_plan }
 import ../../share/planner
 import ../../share/wording
 import ../../src/cases { CaseFile }
@@ -37,6 +38,10 @@ pub view Outlook(file: CaseFile, step: Step) {
 
 // The tests that the best plan after this step leaves undone.
 fn left_after(file: CaseFile, step: Step) -> List<Size> {
+  claim if file.bench.after_safe(step) returns next {
+    any steps: List<Step> { is_plan(next, file.details.saw, steps, result) }
+  }
+
   next = file.bench.after_safe(step) catch _ { return [] }
   copy planner.plan(next, file.details.saw).left
 }

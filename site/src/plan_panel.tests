@@ -41,6 +41,18 @@ test "when the shaft is too short, it says what the client could give up" {
   })
 }
 
+test "the client isn't told to give up a test when a tight plan does them all" {
+  play(() => {
+    lab = empty_lab(length: 495)
+    lab.cut(0, 172)
+    lab.cut(2, 127)
+    for length in [80, 55, 60, 60, 80, 120] { list_destructive(lab, "{length} mm", Length(length)) }
+    tab = lab.cy.open_tab("/cases/{lab.id}")
+    expect tab.texts(css(".plan .alert")) == ["Every pending test can be done."]
+    expect tab.count(css(".plan li")) == 9 and tab.count(css(".plan .is-cut")) == 3
+  })
+}
+
 test "an analyst who keeps taking the first step finishes all ten common tests" {
   set_time_limit(2m)
   play(() => {

@@ -1,0 +1,77 @@
+// What it means for steps to be a plan. The claims in planner.stet are worded with these.
+import ./bench { Bench, Step }
+import ./bench_spec { is_outcome, is_safe }
+import ./pieces { Saw }
+
+// Whether steps are all safe, use this saw, and run every pending test but those in `left`.
+pub spec fn is_plan(bench: Bench, saw: Saw, steps: [Step], left: [Size]) -> Bool {
+  (any end: Bench { leads_to(bench, steps, end) }) and cuts_with(saw, steps) and every test: Size {
+    left.has(test) == (is_pending(bench, test) and not runs(steps, test))
+  }
+}
+
+// Whether each step is safe when its turn comes, and they leave the bench as `end`.
+pub spec fn leads_to(bench: Bench, steps: [Step], end: Bench) -> Bool {
+  last = steps.last() else return identical(bench, end)
+  any before: Bench {
+    leads_to(bench, steps[..steps.size - 1], before)
+      and is_safe(before, last)
+      and is_outcome(before, last, end)
+  }
+}
+
+pub spec fn cuts_with(saw: Saw, steps: [Step]) -> Bool {
+  every step in steps {
+    if step is :cut(cut) { cut.saw == saw }
+  }
+}
+
+pub spec fn is_pending(bench: Bench, test: Int) -> Bool {
+  bench.tests.get(test)?.status == :pending
+}
+
+spec fn runs(steps: [Step], test: Int) -> Bool {
+  any step in steps { step is :run(run) and run.test == test }
+}
+
+// Steps never give a test up, so the only way for one to stop being pending is to be run.
+pub proof fn leaves_what_it_does_not_run(bench: Bench, steps: [Step], end: Bench) {
+  require leads_to(bench, steps, end)
+  claim leaves(bench, steps, end)
+
+  if steps.last() is some(last) {
+    earlier = steps[..steps.size - 1]
+    prove every test: Size {
+      runs(steps, test) == (runs(earlier, test) or (last is :run(run) and run.test == test))
+    }
+
+    prove every before: Bench {
+      if leads_to(bench, earlier, before) and is_outcome(before, last, end) {
+        leaves(bench, steps, end)
+      }
+    } by {
+      leaves_what_it_does_not_run(bench, earlier, before)
+    }
+  }
+}
+
+spec fn leaves(bench: Bench, steps: [Step], end: Bench) -> Bool {
+  every test: Size {
+    is_pending(end, test) == (is_pending(bench, test) and not runs(steps, test))
+  }
+}
+
+pub proof fn joins_up(bench: Bench, first: [Step], middle: Bench, second: [Step], end: Bench) {
+  require leads_to(bench, first, middle) and leads_to(middle, second, end)
+  claim leads_to(bench, first + second, end)
+
+  if second.last() is some(last) {
+    earlier = second[..second.size - 1]
+    prove (first + second)[..first.size + second.size - 1] == first + earlier
+    prove every before: Bench {
+      if leads_to(middle, earlier, before) { leads_to(bench, first + earlier, before) }
+    } by {
+      joins_up(bench, first, middle, earlier, before)
+    }
+  }
+}
