@@ -3,14 +3,18 @@
 // to return true for any stored data and any arguments.
 import calls { Seen }
 import server/backend { Staff, Tx, User }
-import ../share/bench { Run, Step }
-import ../share/pieces { Cut }
+import ../share/bench { Bench, NewTest, Run, Step, Test }
+import ../share/bench_spec { has_one_more_test, is_given_up, is_outcome }
+import ../share/evidence { Evidence }
+import ../share/pieces { Cut, Saw }
 import ../share/texts { Remark }
 import ./cases { CaseFile }
+import ./decisions { Question }
 import ./state { State }
 import ./work
 
-// An analyst can record a test on just the pieces that her screen calls safe for it.
+// An analyst can record a test on just the pieces that her screen calls safe for it, and
+// what's saved is the step that she sent.
 pub fn runs_just_what_is_safe(
   staff: Staff,
   edit db: State,
@@ -18,17 +22,21 @@ pub fn runs_just_what_is_safe(
   id: Text,
   run: Run,
   finding: Remark,
-) -> Bool fails nothing {
+) -> ProofOnly<Bool> fails nothing {
   claim result
 
-  shown = open_screen(staff, db, tx, id) else return true
+  shown = open_screen(staff, db, tx, id) else return proof_only(true)
   is_safe = shown.bench.safe_pieces(run.test).has(run.piece)
   seen = Seen.of(shown.bench.revision())
-  work.run(staff, edit db, edit tx, id, seen, run, finding) catch _ { return not is_safe }
-  is_safe
+  work.run(staff, edit db, edit tx, id, seen, run, finding) catch _ {
+    return proof_only(not is_safe)
+  }
+
+  now = saved_bench(User.of_staff(staff), db, id) else return proof_only(false)
+  proof_only(is_safe and is_outcome(shown.bench, :run(run), now))
 }
 
-// She can record just the cuts that its preview calls safe.
+// The same goes for a cut, and its preview.
 pub fn cuts_just_what_is_safe(
   staff: Staff,
   edit db: State,
@@ -36,14 +44,23 @@ pub fn cuts_just_what_is_safe(
   id: Text,
   cut: Cut,
   note: Remark,
-) -> Bool fails nothing {
+) -> ProofOnly<Bool> fails nothing {
   claim result
 
-  shown = open_screen(staff, db, tx, id) else return true
+  shown = open_screen(staff, db, tx, id) else return proof_only(true)
   is_safe = shown.bench.refusal(:cut(cut)) is none
   seen = Seen.of(shown.bench.revision())
-  work.cut(staff, edit db, edit tx, id, seen, cut, note) catch _ { return not is_safe }
-  is_safe
+  work.cut(staff, edit db, edit tx, id, seen, cut, note) catch _ { return proof_only(not is_safe) }
+  now = saved_bench(User.of_staff(staff), db, id) else return proof_only(false)
+  proof tidying_changes_nothing(shown.bench, cut, evidence.tidy(cut.saw.destroys), now)
+  proof_only(is_safe and is_outcome(shown.bench, :cut(cut), now))
+}
+
+// The server puts what a saw destroys in order before it cuts.
+proof fn tidying_changes_nothing(was: Bench, cut: Cut, destroys: List<Evidence>, now: Bench) {
+  require every kind: Evidence { destroys.has(kind) == cut.saw.destroys.has(kind) }
+  require is_outcome(was, :cut(Cut { ..cut, saw: Saw { ..cut.saw, destroys } }), now)
+  claim is_outcome(was, :cut(cut), now)
 }
 
 // No step is recorded from a screen that shows any other revision than the saved one.
@@ -65,6 +82,71 @@ pub fn refuses_a_stale_screen(
   }
 
   seen.value == shown.bench.revision()
+}
+
+// She can list just the tests that need some evidence and have a piece. A test is only protected as
+// it was saved, so that has to be as she described it.
+pub fn lists_what_was_asked(
+  staff: Staff,
+  edit db: State,
+  edit tx: Tx,
+  id: Text,
+  new: NewTest,
+) -> ProofOnly<Bool> fails nothing {
+  claim result
+
+  shown = open_screen(staff, db, tx, id) else return proof_only(true)
+  wanted = Test { name: new.name, length: new.length, needs: new.needs }
+  is_valid = not new.needs.is_empty() and shown.bench.can_serve(wanted)
+  work.list_test(staff, edit db, edit tx, id, new) catch _ { return proof_only(not is_valid) }
+  now = saved_bench(User.of_staff(staff), db, id) else return proof_only(false)
+  proof_only(
+    is_valid
+      and has_one_more_test(shown.bench, now)
+      and is_as_described(now.tests[shown.bench.tests.size], new)
+  )
+}
+
+spec fn is_as_described(test: Test, new: NewTest) -> Bool {
+  test.name == new.name
+    and test.question == new.question
+    and test.length == new.length
+    and every kind: Evidence {
+      test.needs.has(kind) == new.needs.has(kind)
+        and test.destroys.has(kind) == new.destroys.has(kind)
+    }
+}
+
+// A client can give up any pending test of an open case, and no other test goes with it.
+pub fn gives_up_what_was_asked(
+  user: User,
+  edit db: State,
+  edit tx: Tx,
+  id: Text,
+  test: Size,
+  reason: Remark,
+) -> ProofOnly<Bool> fails nothing {
+  claim result
+
+  shown = cases.file(user, db, id) catch _ { return proof_only(true) }
+  if user.id != tx.user_id or shown.side is not :client or shown.conclusion is not none {
+    return proof_only(true)
+  }
+
+  is_pending = shown.bench.pending().has(test)
+  seen =
+    Seen.of(Question { test, request: shown.requests.first_where(it => it.test == test)?.reason })
+  decisions.give_up(user, edit db, edit tx, id, seen, reason) catch _ {
+    return proof_only(not is_pending)
+  }
+
+  now = saved_bench(user, db, id) else return proof_only(false)
+  proof_only(is_given_up(shown.bench, test, now))
+}
+
+fn saved_bench(user: User, db: State, id: Text) -> Bench? {
+  shown = cases.file(user, db, id) catch _ { return none }
+  copy shown.bench
 }
 
 // What an analyst is shown of an open case, or none if she's its client.
