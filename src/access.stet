@@ -25,16 +25,32 @@ pub data Found { id: Text, client_id: Text, case: Case }
 
 // Newest first.
 pub fn visible_cases(db: State, user: User) -> List<Found> {
+  claim if succeeds {
+    every id: Text {
+      (any found in result { found.id == id })
+        == (db.cases.row(id) is some(row)
+          and (row.owner == user.id or user.role >= Role.analyst.rank()))
+    }
+  }
+
   ids = if is_staff(user) {
     db.cases.all().keys()
   } else {
     db.cases.all_with_key(it => it.client, user.id).keys()
   }
 
+  prove every id: Text {
+    ids.has(id) == (db.cases.row(id) is some(row) and (row.owner == user.id or is_staff(user)))
+  }
+
   ids.reversed().filter_map(id => find_case(db, user, id))
 }
 
 fn find_case(db: State, user: User, id: Str) -> Found? {
+  claim (result is not none)
+    == (db.cases.row(id) is some(row) and (row.owner == user.id or is_staff(user)))
+  claim if result is some(found) { found.id == id }
+
   stored = try db.cases.get(id)
   Found { id, client_id: stored.owner, case: try reveal_to(user, stored) }
 }

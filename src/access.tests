@@ -6,10 +6,10 @@ import server/two_worlds
 import ../share/bench { Run }
 import ../share/pieces { Cut, Saw }
 import ./account { joined, signed_in }
-import ./cases { open_case }
+import ./cases { open_case, NewCase }
 import ./findings { picture }
 import ./main { play }
-import ./people { invited }
+import ./people { id_of, invited }
 import ./work { busy_lab, list_both_tests, Lab }
 import ./closing { lines_seen }
 import ./decisions { Question }
@@ -53,6 +53,26 @@ test "one client can't tell what's in another's case" with scenarios {
       () => lab.ann.post_call(Server.decisions.ask(lab.id, 1, "It was overloaded")),
     )
     try_meddling(di, lab.id)
+  })
+}
+
+// Above, both worlds have as many cases and lines, so it would miss a count that gave those away.
+test "one client can't tell that another has a case, or that it's being worked on" with scenarios {
+  set_time_limit(5m)
+  is_opening = each(true, false)
+  two_worlds.run(play, worlds => {
+    (lab, di) = (busy_lab(), joined("di"))
+    list_both_tests(lab.ann, open_case(lab.ann, "di"))
+    lab.run(0, 0)
+    new = NewCase { client_id: id_of(lab.ann, "cy"), title: "Axle", length: 80 }
+    seen = lab.seen()
+    reply = worlds.secretly(owner: lab.ann, outsiders: [di, anonymous()], () => if is_opening {
+      lab.ann.post_call(Server.cases.open(new))
+    } else {
+      lab.ann.post_call(Server.work.run(lab.id, seen, Run { test: 1, piece: 0 }, "Beach marks"))
+    })
+
+    try_meddling(di, if is_opening { reply.text_at("") } else { copy lab.id })
   })
 }
 
