@@ -1,15 +1,16 @@
-import calls { Seen }
+import calls { Edit, Seen }
 import server/access_test { Customer }
 import server/request_search
 import server/scenarios { TestClient, anonymous }
 import server/two_worlds
-import ../share/bench { Run }
+import ../share/bench { NewTest, Run }
 import ../share/pieces { Cut, Saw }
 import ./account { joined, signed_in }
 import ./cases { open_case, NewCase }
 import ./findings { picture }
 import ./main { play }
 import ./people { id_of, invited }
+import ./state { Details }
 import ./work { busy_lab, list_both_tests, Lab }
 import ./closing { lines_seen }
 import ./decisions { Question }
@@ -143,10 +144,15 @@ fn work_on_a_case(lab: Lab, name: Str) {
   lab.run(0, 0)
   lab.ann.send(Server.findings.add(lab.id, 0, "About {name}", picture()))
   expect lab.cy.get("/photos/{lab.id}/4").status() == 200
+  details = copy lab.file().details
+  edited = Details { ..details, background: "Told by {name}" }
+  _ = lab.ann.send(Server.cases.update(lab.id, Edit.of(details, edited)))
   lab.cut(0, 50)
   lab.ask(1, "For {name}")
   lab.cy.send(Server.decisions.keep(lab.id, lab.question(1), "From {name}"))
   lab.ask(1, "For {name}")
   lab.ann.send(Server.decisions.withdraw(lab.id, lab.question(1)))
+  lab.list(NewTest { name: "Runout", length: 10, needs: [:shape] })
+  lab.give_up(lab.cy, 2)
   lab.ask(1, "For {name}")
 }
