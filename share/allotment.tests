@@ -30,6 +30,15 @@ test "the test that needs the fracture face gets the near part" {
   expect steps(shaft(81.99, tests), Saw { waste: 2 }) is none
 }
 
+test "two tests that can follow each other share a specimen" {
+  etch = wanted("Etch", 30, [:structure], [:chemistry])
+  bend = wanted("Bend", 30, [:strength], Evidence.all)
+  melt = wanted("Melt", 10, [:chemistry], Evidence.all)
+  tests = each([etch, bend, melt], [melt, bend, etch], [bend, melt, etch])
+  expect is_allotted(shaft(42, tests), Saw { waste: 2 })
+  expect not is_allotted(shaft(41.99, tests), Saw { waste: 2 })
+}
+
 // ## Against a slow model
 
 // A small case with one to three pieces and up to six tests, all in whole millimeters. Most tests
@@ -131,6 +140,19 @@ fn Model.has_first_step(edit self, tests: [Int], stub: Stub) -> Bool {
 test "it finds safe steps just when the model says that there are some" (seed: Int) {
   (bench, saw) = small_case(seed)
   expect is_allotted(bench, saw) == can_all_be_done(bench, saw)
+}
+
+// A wasteful recipe only shows when there's no metal to spare.
+test "as one piece grows, it finds steps at the same length as the model" (seed: Int) {
+  var (bench, saw) = small_case(seed)
+  for length in 1..=30 {
+    bench.pieces[0].length = Length(length)
+    if is_allotted(bench, saw) { break }
+  }
+
+  expect is_allotted(bench, saw) == can_all_be_done(bench, saw)
+  bench.pieces[0].length = Length.of(bench.pieces[0].length - 1) else return
+  expect not can_all_be_done(bench, saw)
 }
 
 test "the small cases are a fair mix of possible and impossible" {
