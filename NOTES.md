@@ -24,13 +24,17 @@ has every kind of evidence that the test needs.
 4. A test is only listed while a piece suits it, and only run on such a piece. That piece then loses
    what the test destroys.
 5. The two pieces from a cut, plus the saw's waste, are exactly as long as their parent.
-6. Cut pieces inherit their parent's lost evidence, and lost evidence never comes back.
+6. Cut pieces inherit their parent's lost evidence, and lost evidence never comes back. Both lose
+   what the saw destroys, and only the one nearer to the broken end can have the fracture face.
 7. Only the lab lists tests and records cuts, tests and findings. Nobody does that on a case whose
    client they are.
 8. A case's client never changes, and nobody opens a case for themselves.
 9. A client sees their own cases, and nothing of anyone else's.
-10. A case's log says who did what and when, and is never rewritten.
+10. A case's log says truly who did what and when, and is never rewritten.
 11. A case isn't closed while a test is pending, or deleted once it has a test or a cut.
+12. A closed case takes no changes until the lab reopens it.
+13. A step is shown as safe just when the server would accept it, and a suggested order has only
+    safe steps.
 
 | Who | May see | May do |
 |-|-|-|
@@ -41,11 +45,10 @@ has every kind of evidence that the test needs.
 
 ## Other rules
 - Lengths are in millimeters, to a hundredth, and are measured from the broken end.
-- The fracture face is at the broken end, so of two cut pieces only the nearer can have it.
 - There are eight fixed kinds of evidence. A test needs at least one, and what it destroys is lost
   from the whole piece that it's run on.
-- A cut makes two pieces, and both lose what the saw destroys. A case's usual saw starts out wasting
-  2 mm and destroying shape and residual stress. The lab can change that, for the case or for one cut.
+- A cut makes two pieces. A case's usual saw starts out wasting 2 mm and destroying shape and
+  residual stress. The lab can change that, for the case or for one cut.
 - Pieces are lettered in the order that they're made, and the shaft as it arrived is A.
 - A case is opened for an account that has the client's role and isn't disabled. It may be one that's
   only invited, and that invitation then can't be deleted.
@@ -54,7 +57,7 @@ has every kind of evidence that the test needs.
   mailed a link and nothing else. They can also give up a test without being asked.
 - A finding can be written with its test or added later, and an added one can have a photo of up to
   10 MB. The client sees it at once. It's never edited, so a correction is another finding.
-- Closing a case takes a conclusion. A closed case takes no changes until the lab reopens it.
+- Closing a case takes a conclusion.
 - A cut, a test run, a conclusion or a decision is refused once if what it depends on has changed
   since the person's screen showed it.
 - The suggested order cuts a specimen, from the far end if it can, for a test that would do more than

@@ -11,32 +11,58 @@ Open http://127.0.0.1:8081 and sign in. Under People, invite analysts and a clie
 `stet prove` checks the proofs, and `stet test` runs the tests, which need Node 22.15 or later and Chromium. After a saved type changes, run `stet accept`.
 
 ## What's proved
-These hold for every change that the server saves. They're proved for each mutation, and checked again as it runs (`State.rules` in src/state.stet).
+**Every change that the server saves** keeps these rules. They're proved for each mutation, none skips its proof, and they're checked again as it runs (`State.rules` in src/state.stet). They're about changes, so nothing checks rows that an earlier release saved.
 
 - A test is only listed while a piece suits it, and no cut or test leaves a pending test without one.
 - Only a case's client can give up a test. A listed test is never edited or removed, a case with tests or cuts is never deleted, and none is closed while a test is pending.
 - Two cut pieces plus the saw's waste are exactly as long as their parent.
-- Cut pieces inherit their parent's lost evidence, and lost evidence never comes back.
-- A test is only run on a piece that suits it, and that piece loses what the test destroys.
+- Cut pieces inherit their parent's lost evidence, and lost evidence never comes back. Both also lose what the logged saw destroys, the far one loses the fracture face, and they lose nothing else.
+- A test is only run on a piece that suits it, and that piece loses just what the test destroys.
 - Only analysts and admins list tests, cut, run tests and write findings, and never on a case whose client they are. A case's client never changes.
-- Each change to a case adds a line to its log, in its author's name, and a line is never changed or removed while its case exists. That the line describes the change is only tested.
+- A closed case takes no change, not even a finding, and can't be deleted, until it's reopened.
+- Each change to a case, short of deleting it, adds one line to the end of its log, in its author's name. The line says what was done, and nothing else changed with it. It's never changed or removed while its case exists.
+- The revision by which a step's screen is known to be out of date goes up whenever a piece or a test changes.
 
-These are proved of the functions that decide. That the mutations and the page pass them the right values is only tested.
+**What the server accepts,** on an open case and from the side whose job it is (src/promises.stet). These are about the exports themselves, so they leave out a full disk, a lost request and a panic.
 
-- A step that's physically possible is refused only if a pending test would have no piece after it. A step changes nothing but its own pieces and test, and the total length stays the same (share/bench.stet).
-- A saved case or log line is only opened for its client or the lab's staff (`reveal_to` in src/access.stet). No other code can open one, apart from the rules.
+- From an up-to-date screen, it records a test on just the pieces that `safe_pieces` gives, and just the cuts that the preview's `refusal` allows. With any other revision, it records neither.
+- It lists just the tests that need some evidence and have a piece, and lets the client give up any pending test.
+- For all four, the pieces and tests that it saves are the outcome of what was sent.
+
+**What "safe" means** (share/bench.stet, against share/bench_spec.stet).
+
+- A step is called safe just when it's physically possible and leaves every pending test a piece. If it would strand some, the refusal has exactly those.
+- A step changes nothing but its own pieces and test, and the total length stays the same.
+
+**The planner's answers** (share/planner.stet, against share/plan_spec.stet).
+
+- A plan's steps are each safe in their turn, cut with the saw that it was given, and run every pending test but exactly those that it says are left. So a plan that it calls complete does them all.
+- If it offers a test to give up, the rest then have a complete plan.
+- The proof holds because each proposed step is checked on every call. The search drops an unsafe one, and one from share/allotment.stet would be a panic. That the planner *finds* a plan is only tested.
+
+**Privacy** (src/privacy.stet and src/access.stet).
+
+- A saved case or log line is only opened for its client or the lab's staff. No other code can open one, apart from the rules.
+- A client's list has each of their own cases, and no other.
+- Adding, changing or deleting someone else's case makes no difference to the case that a client asks for, or to how they're refused. Nor does someone else's log line change which photo they get.
 
 The proofs take Stet's store and sign-in on trust, and the analyst's word for what a test or a saw destroys.
 
+## What's only checked as it runs
+- Only staff can set someone else's name.
+
 ## What's only tested
-- **The planner.** On generated cases of three tests, it finds a plan whenever an exhaustive search of up to two cuts does. It doesn't try every cut and stops after a fixed effort, so on a large, tight case it can miss a plan. It only advises, and the server checks each step. It runs in the page, where a failed search for 20 tests took about a third of a second.
-- That no reply tells one client about another's case, and who can fetch a photo.
-- Screens that are out of date, people acting at once, lost replies, restarts and mail.
-- Everything that the page shows.
+- **That the planner misses no plan for up to ten pending tests,** and no test whose loss would be enough. It's compared with a model that tries a cut at every millimeter, on up to six tests and three pieces, and is given ten specimens that fit up to five pieces exactly. With more than ten, it only has a search that doesn't try every cut and stops after a fixed effort. It can then miss a plan, and offer tests to give up when none has to go. Where it finds no complete plan, its order may not be the one that does the most. It runs in the page, where a failed search for 20 tests took about a third of a second.
+- **The rest of privacy:** that other clients' cases don't affect the figures in a list or the reply to a mutation, and that their logs don't affect a case's screen. Scenes are played with and without a secret, and every reply is compared. Timing isn't.
+- **People acting at once.** Two analysts and a client make generated calls together, whose replies have to match some order of them in a plain model. A cut and a decision are also sent through crashes, power cuts and disk faults.
+- That a finding, a reason or a conclusion is saved as it was typed, and that the other mutations accept a valid request.
+- That a conclusion, a decision or an edit from an out-of-date screen is refused.
+- Lost replies, restarts, accounts, roles and mail. The search for a request that panics never gets a change out of people/withdraw or reset/set_password, which only have plain scenes.
+- Everything that the page shows, including that it passes the right values to the proved functions, and the wording of a refusal.
 
 ## Finding your way
-- share/ has the model, which the server enforces and the page previews with. Start at bench.stet, and then read planner.stet.
-- src/ is the server. state.stet has the saved data and its rules, and access.stet says who may do what.
+- share/ has the model, which the server enforces and the page previews with. Start at bench.stet, and then read planner.stet, which falls back on allotment.stet.
+- src/ is the server. state.stet has the saved data and its rules, access.stet says who may do what, and promises.stet and privacy.stet are proofs about the exports.
 - site/ is the page. case_screen.stet is its main screen.
 
 The page uses Stet's data table, tree view, tabs, dialogs, menu, combobox, toasts and tooltips. It leaves out combobox's MultiSelect, since all eight kinds of evidence fit on the screen as checkboxes; uploads, since a finding's one photo is sent with its form; relative_time, since a lab record needs exact times; and zoomable, since a photo opens at full size in a tab of its own.
