@@ -145,42 +145,47 @@ test "a step from a screen that's out of date isn't recorded" {
   })
 }
 
-test "two analysts who each spoil one of the last two pieces can't both succeed" {
+// How many milliseconds each of two people waits before they send. A simulation of a whole scene
+// only tries about ten orders by itself, and each of these gives it more.
+type Lag = Int where 0 <= it <= 12
+type Lags = [Lag; 2]
+
+test "two analysts who each spoil one of the last two pieces can't both succeed" (lags: Lags) {
   play(() => {
-    simulate(only: [], () => {
-      lab = busy_lab()
-      lab.cut(0, 50)
-      (analysts, seen) = ([copy lab.ann, signed_in("admin")], lab.seen())
-      wet_saw = Saw { waste: 2, destroys: [:deposits] }
-      replies = tasks.map_index(2, i => {
-        cut = Cut { piece: i + 1, near_length: 25, saw: wet_saw }
-        analysts[i].post_call(Server.work.cut(lab.id, seen, cut))
-      })
+    lab = busy_lab()
+    lab.cut(0, 50)
+    (analysts, seen) = ([copy lab.ann, signed_in("admin")], lab.seen())
+    wet_saw = Saw { waste: 2, destroys: [:deposits] }
+    replies = simulate(only: [], () => tasks.map_index(2, i => {
+      _ = tasks.sleep(Duration.from_ms(lags[i]))
+      cut = Cut { piece: i + 1, near_length: 25, saw: wet_saw }
+      analysts[i].post_call(Server.work.cut(lab.id, seen, cut))
+    }))
 
-      expect replies.count(reply => reply.status() < 300) == 1
+    expect replies.count(reply => reply.status() < 300) == 1
 
-      // A fresh look doesn't help the loser, since theirs is now the last piece with deposits.
-      last = lab.bench().on_bench()[0]
-      expect lab.cut(last, 25, [:deposits]) fails e and e.message.contains("“Deposits”")
-    })
+    // A fresh look doesn't help the loser, since theirs is now the last piece with deposits.
+    last = lab.bench().on_bench()[0]
+    expect lab.cut(last, 25, [:deposits]) fails e and e.message.contains("“Deposits”")
   })
 }
 
-test "a test that's run as the client gives it up ends as one or the other" {
+test "a test that's run as the client gives it up ends as one or the other" (lags: Lags) {
   play(() => {
-    simulate(only: [], () => {
-      lab = busy_lab()
-      seen = lab.seen()
-      replies = tasks.map_index(2, i => if i == 0 {
+    lab = busy_lab()
+    seen = lab.seen()
+    replies = simulate(only: [], () => tasks.map_index(2, i => {
+      _ = tasks.sleep(Duration.from_ms(lags[i]))
+      if i == 0 {
         lab.ann.post_call(Server.work.run(lab.id, seen, Run { test: 0, piece: 0 }))
       } else {
         lab.cy.post_call(Server.decisions.give_up(lab.id, Seen.of(Question { test: 0 })))
-      })
+      }
+    }))
 
-      expect replies.count(reply => reply.status() < 300) == 1
-      expect lab.bench().tests[0].status
-        == if replies[0].status() < 300 { :done(0) } else { :given_up }
-    })
+    expect replies.count(reply => reply.status() < 300) == 1
+    expect lab.bench().tests[0].status
+      == if replies[0].status() < 300 { :done(0) } else { :given_up }
   })
 }
 
