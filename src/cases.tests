@@ -49,13 +49,17 @@ test "a case is opened once, even if that's sent again after the server is kille
   })
 }
 
-test "the invitation of a case's client can't be deleted" {
+test "an invitation can be deleted, unless it's for a case's client" {
   play(() => {
     admin = signed_in("admin")
     admin.send(Server.people.invite("Cy", "cy@example.com", :client))
     _ = open_case(admin, "cy")
     expect admin.send(Server.people.withdraw(id_of(admin, "cy"))) fails e
       and e.message.contains("client of a case")
+
+    admin.send(Server.people.invite("Di", "di@example.com", :client))
+    admin.send(Server.people.withdraw(id_of(admin, "di")))
+    expect admin.send(Server.people.list()).map(it => copy it.name).sorted() == ["Admin", "Cy"]
   })
 }
 
