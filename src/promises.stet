@@ -50,13 +50,22 @@ pub fn cuts_just_what_is_safe(
   shown = open_screen(staff, db, tx, id) else return proof_only(true)
   is_safe = shown.bench.refusal(:cut(cut)) is none
   seen = Seen.of(shown.bench.revision())
+  tidied = Cut { ..cut, saw: Saw { ..cut.saw, destroys: evidence.tidy(cut.saw.destroys) } }
+  proof tidying_is_as_safe(shown.bench, cut, tidied.saw.destroys)
   work.cut(staff, edit db, edit tx, id, seen, cut, note) catch _ { return proof_only(not is_safe) }
   now = saved_bench(User.of_staff(staff), db, id) else return proof_only(false)
-  proof tidying_changes_nothing(shown.bench, cut, evidence.tidy(cut.saw.destroys), now)
+  prove shown.bench.after_safe(:cut(tidied)) returns next and identical(next, now)
+  proof tidying_changes_nothing(shown.bench, cut, tidied.saw.destroys, now)
   proof_only(is_safe and is_outcome(shown.bench, :cut(cut), now))
 }
 
 // The server puts what a saw destroys in order before it cuts.
+proof fn tidying_is_as_safe(bench: Bench, cut: Cut, destroys: List<Evidence>) {
+  require every kind: Evidence { destroys.has(kind) == cut.saw.destroys.has(kind) }
+  claim bench_spec.is_safe(bench, :cut(Cut { ..cut, saw: Saw { ..cut.saw, destroys } }))
+    == bench_spec.is_safe(bench, :cut(cut))
+}
+
 proof fn tidying_changes_nothing(was: Bench, cut: Cut, destroys: List<Evidence>, now: Bench) {
   require every kind: Evidence { destroys.has(kind) == cut.saw.destroys.has(kind) }
   require is_outcome(was, :cut(Cut { ..cut, saw: Saw { ..cut.saw, destroys } }), now)
