@@ -41,15 +41,43 @@ test "when the shaft is too short, it says what the client could give up" {
   })
 }
 
+// Six specimens that fit three pieces in a way that the planner's search misses.
+fn tight_lab() -> Lab {
+  lab = empty_lab(length: 495)
+  lab.cut(0, 172)
+  lab.cut(2, 127)
+  for length in [80, 55, 60, 60, 80, 120] { list_destructive(lab, "{length} mm", Length(length)) }
+  lab
+}
+
 test "the client isn't told to give up a test when a tight plan does them all" {
   play(() => {
-    lab = empty_lab(length: 495)
-    lab.cut(0, 172)
-    lab.cut(2, 127)
-    for length in [80, 55, 60, 60, 80, 120] { list_destructive(lab, "{length} mm", Length(length)) }
+    lab = tight_lab()
     tab = lab.cy.open_tab("/cases/{lab.id}")
     expect tab.texts(css(".plan .alert")) == ["Every pending test can be done."]
     expect tab.count(css(".plan li")) == 9 and tab.count(css(".plan .is-cut")) == 3
+  })
+}
+
+test "inspections that destroy nothing don't make the planner miss a tight plan" {
+  play(() => {
+    lab = tight_lab()
+    for i in 1..=5 {
+      lab.list(NewTest { name: "Look {i}", length: 10, needs: [:surface] })
+    }
+
+    tab = lab.cy.open_tab("/cases/{lab.id}")
+    expect tab.texts(css(".plan .alert")) == ["Every pending test can be done."]
+  })
+}
+
+// Each piece has 10 mm to spare, which is enough for two of the slices.
+test "with too many specimens to be sure, the client isn't told to give one up" {
+  play(() => {
+    lab = tight_lab()
+    for i in 1..=5 { list_destructive(lab, "Slice {i}", 3) }
+    tab = lab.cy.open_tab("/cases/{lab.id}")
+    expect not tab.has_text(css(".plan"), "gave up")
   })
 }
 
