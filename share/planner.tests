@@ -142,10 +142,10 @@ test "it offers just the tests whose loss would be enough" (seed: Int) {
 
 // ## Too large for the model
 
-// Ten specimens in a random order, on up to five pieces that have no metal to spare.
-fn exact_fit(seed: Int) -> Bench {
+// Specimens in a random order, on up to five pieces that have no metal to spare.
+fn exact_fit(seed: Int, count: Size = 10) -> Bench {
   var rng = random.new(seed)
-  tests = List.filled_by(10, _ => destructive("Specimen", Length(10 + rng.below(110))))
+  tests = List.filled_by(count, _ => destructive("Specimen", Length(10 + rng.below(110))))
   var lengths = List<Mm>.filled(Size(2 + rng.below(4)), 0)
   for test in tests {
     lengths[rng.below(lengths.size)] += test.length + clean_saw.waste
@@ -159,4 +159,41 @@ test "ten tests that fit exactly are all planned, but not with a hundredth less"
   expect plan(bench, clean_saw).is_complete()
   bench.pieces[0].length = Length(bench.pieces[0].length - 0.01)
   expect not plan(bench, clean_saw).is_complete()
+}
+
+type Specimens = Size where 6 <= it <= 16
+type Inspections = Size where it <= 8
+
+// Every second inspection cleans its piece, and so has to wait for the ones that need deposits.
+fn with_inspections(take bench: Bench, count: Size) -> Bench {
+  for i in 0..count {
+    bench.tests.push(
+      if i % 2 == 0 {
+        wanted("Cleaning", 10, [:surface], [:deposits])
+      } else {
+        wanted("Swab", 10, [:deposits])
+      }
+    )
+  }
+
+  bench
+}
+
+test "however many tests fit, none is offered for giving up" (
+  seed: Int,
+  specimens: Specimens,
+  inspections: Inspections,
+) {
+  bench = with_inspections(exact_fit(seed, count: specimens), inspections)
+  expect plan(bench, clean_saw).is_complete() or sacrifices(bench, clean_saw).is_empty()
+}
+
+test "tests that compete for nothing don't change the plan's verdict or the offer" (
+  seed: Int,
+  inspections: Inspections,
+) {
+  var bench = exact_fit(seed)
+  expect plan(with_inspections(bench, inspections), clean_saw).is_complete()
+  bench.pieces[0].length = Length(bench.pieces[0].length - 0.01)
+  expect sacrifices(with_inspections(bench, inspections), clean_saw) == sacrifices(bench, clean_saw)
 }
