@@ -52,7 +52,7 @@ The proofs take Stet's store and sign-in on trust, and the analyst's word for wh
 - Only staff can set someone else's name.
 
 ## What's only tested
-- **That the planner misses no plan for up to ten pending tests,** and no test whose loss would be enough. It's compared with a model that tries a cut at every millimeter, on up to six tests and three pieces, and is given ten specimens that fit up to five pieces exactly. With more than ten, it only has a search that doesn't try every cut and stops after a fixed effort. It can then miss a plan, and offer tests to give up when none has to go. Where it finds no complete plan, its order may not be the one that does the most. It runs in the page, where a failed search for 20 tests took about a third of a second.
+- **That the planner misses no plan when up to ten tests compete,** and then offers just the tests whose loss would be enough, and only if one has to go. A test doesn't compete if it can be run without costing another a piece, now or after other such tests. It's compared with a model that tries a cut at every millimeter, on up to six tests and three pieces, and is given ten specimens that fit up to five pieces exactly, among other tests. When more compete, it only has a search that doesn't try every cut and stops after a fixed effort. That often misses a tight plan on several pieces, so the page says that there may be one, and offers no test to give up. Where it finds no complete plan, its order may not be the one that does the most. It runs in the page, where a failed search for 20 tests took about a third of a second.
 - **The rest of privacy:** that other clients' cases don't affect the figures in a list or the reply to a mutation, and that their logs don't affect a case's screen. Scenes are played with and without a secret, and every reply is compared. Timing isn't.
 - **People acting at once.** Two analysts and a client make generated calls together, whose replies have to match some order of them in a plain model. A cut and a decision are also sent through crashes, power cuts and disk faults.
 - That a finding, a reason or a conclusion is saved as it was typed, and that the other mutations accept a valid request.

@@ -3,7 +3,8 @@
 //
 // The search is depth first. Each move runs one test, perhaps on a specimen that's cut for it just
 // before. It doesn't try every place to cut, and stops after a fixed effort, so it can miss a plan.
-// When it does, allotment.stet is asked, which misses none but only takes a few tests.
+// When it does, allotment.stet is asked, which misses none but only takes a few tests. So it's just
+// given those that are left after a head start.
 import ./allotment
 import ./bench { suits, Bench, Refusal, Run, Step }
 import ./bench_spec
@@ -26,7 +27,8 @@ pub fn plan(bench: Bench, saw: Saw, effort: Int = usual_effort) -> Plan {
 
   searched = search(bench, saw, effort, is_thrifty: false)
   if searched.is_complete() { return searched }
-  steps = allotment.steps(bench, saw) else return searched
+  start = head_start(bench)
+  steps = start.steps + (allotment.steps(start.rest, saw) else return searched)
   end = after_all(bench, steps) catch _ { panic("an allotment's steps are all safe") }
   proof plan_spec.leaves_what_it_does_not_run(bench, steps, end)
   Plan { steps, left: end.pending() }
@@ -44,13 +46,22 @@ pub fn thrifty_plan(bench: Bench, saw: Saw) -> Plan {
   if thrifty.is_complete() { thrifty } else { plain }
 }
 
-// The tests of which the client would only have to give up one, for the rest to have a plan.
+// Whether it's certain that no order gets every pending test done. A search that fails doesn't show
+// that, so this is false if too many tests compete for the allotment to settle it.
+pub fn is_hopeless(bench: Bench, saw: Saw) -> Bool {
+  start = head_start(bench)
+  start.rest.pending().size <= allotment.most_tests and allotment.steps(start.rest, saw) is none
+}
+
+// The tests of which the client would only have to give up one, for the rest to have a plan. That's
+// final, so there are none unless it's certain that a test has to go.
 pub fn sacrifices(bench: Bench, saw: Saw) -> List<Size> {
   claim every test in result {
     is_pending(bench, test)
       and any steps: List<Step> { is_plan(without(bench, test), saw, steps, []) }
   }
 
+  if not is_hopeless(bench, saw) { return [] }
   pending = bench.pending()
   pending.filter(
     test => plan(without(bench, test), saw, effort: 2 * usual_effort / pending.size).is_complete()
@@ -63,6 +74,45 @@ fn without(bench: Bench, test: Size) -> Bench {
   var rest = copy bench
   rest.tests[test].status = :given_up
   rest
+}
+
+// The runs that cost no other test a piece, and the bench that they leave. They can't be a mistake,
+// so the tests that are then pending have a plan just if all of them did.
+data HeadStart { steps: List<Step>, rest: Bench }
+
+fn head_start(bench: Bench) -> HeadStart {
+  claim every step in result.steps { step is :run(_) }
+
+  var start = HeadStart { steps: [], rest: bench }
+
+  // allow(may-not-terminate): Each run leaves one test fewer pending.
+  while harmless_run(start.rest) is some(run) {
+    // It's only refused if a test has no piece already, and then no step is safe.
+    start.rest = start.rest.after_safe(:run(run)) catch _ { break }
+    start.steps.push(:run(run))
+  }
+
+  start
+}
+
+fn harmless_run(bench: Bench) -> Run? {
+  pending = bench.pending()
+  for test in pending {
+    if harmless_piece(bench, pending, test) is some(piece) { return Run { test, piece } }
+  }
+
+  none
+}
+
+// The shortest piece on which a test would spoil nothing for the others.
+fn harmless_piece(bench: Bench, pending: [Size], test: Size) -> Size? {
+  hurt = victims(bench, pending, test).map(it => copy bench.tests[it])
+  shortest_first(bench, test)
+    .first_where(piece => { not hurt.any(other => suits(bench.pieces[piece], other)) })
+}
+
+fn shortest_first(bench: Bench, test: Size) -> List<Size> {
+  bench.pieces_for(bench.tests[test]).sorted_by(piece => bench.pieces[piece].length)
 }
 
 type Search { start: Bench, saw: Saw, effort: Int, is_thrifty: Bool, best: Plan }
@@ -137,18 +187,15 @@ fn Move.steps(self, bench: Bench, saw: Saw) -> List<Step> {
 fn moves(bench: Bench, pending: [Size], saw: Saw, is_thrifty: Bool) -> List<Move> {
   var all = List<Move>()
   for test in pending.sorted_by(it => victims(bench, pending, it).size) {
-    choices = bench.pieces_for(bench.tests[test]).sorted_by(piece => bench.pieces[piece].length)
-
     // A test that spoils nothing for the others can't be a mistake, so there's no need to choose.
-    hurt = victims(bench, pending, test).map(it => copy bench.tests[it])
-    harmless =
-      choices.first_where(piece => not hurt.any(other => suits(bench.pieces[piece], other)))
-    if harmless is some(piece) and not (is_thrifty and is_wasteful(bench, test, piece, saw)) {
+    if harmless_piece(bench, pending, test) is some(piece)
+        and not (is_thrifty and is_wasteful(bench, test, piece, saw)) {
       return [Move { test, piece, source: :whole }]
     }
 
     lengths = specimen_lengths(bench, pending, test)
-    var own = choices.flat_map(piece => ways_to_use(bench, test, piece, lengths, saw))
+    var own =
+      shortest_first(bench, test).flat_map(piece => ways_to_use(bench, test, piece, lengths, saw))
     own.sort_by(move => metal_used(bench, move, saw))
     all.append(own)
   }

@@ -131,12 +131,14 @@ test "on several pieces, it finds a plan just when there is one" (seed: Int) {
   }
 }
 
-test "it offers just the tests whose loss would be enough" (seed: Int) {
+test "when a test has to go, it offers just those whose loss would be enough" (seed: Int) {
   (bench, saw) = small_case(seed)
+  is_possible = can_all_be_done(bench, saw)
+  expect is_hopeless(bench, saw) != is_possible
   expect sacrifices(bench, saw) == bench.pending().filter(test => {
     var without = copy bench
     without.tests[test].status = :given_up
-    can_all_be_done(without, saw)
+    not is_possible and can_all_be_done(without, saw)
   })
 }
 
@@ -185,7 +187,7 @@ test "however many tests fit, none is offered for giving up" (
   inspections: Inspections,
 ) {
   bench = with_inspections(exact_fit(seed, count: specimens), inspections)
-  expect plan(bench, clean_saw).is_complete() or sacrifices(bench, clean_saw).is_empty()
+  expect sacrifices(bench, clean_saw).is_empty() and not is_hopeless(bench, clean_saw)
 }
 
 test "tests that compete for nothing don't change the plan's verdict or the offer" (

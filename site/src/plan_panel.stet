@@ -1,8 +1,9 @@
 // The planner's suggested order for what's left to do.
 import icons { Icon }
+import ../../share/allotment
 import ../../share/bench { Bench, Step }
 import ../../share/lengths { mm }
-import ../../share/pieces { letter }
+import ../../share/pieces { letter, Saw }
 import ../../share/planner { Plan }
 import ../../share/wording
 import ../../src/cases { CaseFile }
@@ -32,7 +33,7 @@ pub view PlanPanel(file: CaseFile, on.start: Job) {
     } else {
       <p class="alert warning">
         <Icon name={icons.triangle_alert}/>
-        {shortage(@bench, @plan, planner.sacrifices(@bench, @saw))}
+        {shortage(@bench, @saw, @plan)}
       </p>
     }
     if not @plan.steps.is_empty() {
@@ -62,8 +63,13 @@ fn job_for(step: Step) -> Job {
   }
 }
 
-fn shortage(bench: Bench, plan: Plan, sacrifices: [Size]) -> Text {
+fn shortage(bench: Bench, saw: Saw, plan: Plan) -> Text {
   problem = "The planner found no way to do every test. This order leaves {wording.test_names(bench, plan.left)}."
+  if not planner.is_hopeless(bench, saw) {
+    return "{problem} There may still be a way, since it can't try them all when more than {allotment.most_tests} tests compete."
+  }
+
+  sacrifices = planner.sacrifices(bench, saw)
   if sacrifices.is_empty() { return problem }
   "{problem} The rest would fit if the client gave up {wording.test_names(bench, sacrifices, joiner: "or")}."
 }

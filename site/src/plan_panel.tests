@@ -78,6 +78,7 @@ test "with too many specimens to be sure, the client isn't told to give one up" 
     for i in 1..=5 { list_destructive(lab, "Slice {i}", 3) }
     tab = lab.cy.open_tab("/cases/{lab.id}")
     expect not tab.has_text(css(".plan"), "gave up")
+    expect tab.has_text(css(".plan"), "There may still be a way")
   })
 }
 
