@@ -41,6 +41,26 @@ test "when the shaft is too short, it says what the client could give up" {
   })
 }
 
+test "following an order that can't do everything doesn't cost the client a second test" {
+  play(() => {
+    lab = empty_lab(length: 220)
+    for (name, length) in [("Tensile", 110), ("Bend", 70), ("Impact", 50), ("Torsion", 70)] {
+      list_destructive(lab, name, Length(length))
+    }
+
+    tab = lab.ann.open_tab("/cases/{lab.id}")
+    offer = "The rest would fit if the client gave up “Tensile”."
+    expect tab.has_text(css(".plan"), offer)
+    for _ in 0..8 {
+      if not tab.is_visible("Start step 1…") { break }
+      tab.click("Start step 1…")
+      tab.click(css("dialog .primary"))
+    }
+
+    expect tab.has_text(css(".plan"), offer)
+  })
+}
+
 // Six specimens that fit three pieces in a way that the planner's search misses.
 fn tight_lab() -> Lab {
   lab = empty_lab(length: 495)
