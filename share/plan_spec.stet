@@ -1,5 +1,5 @@
 // What it means for steps to be a plan. The claims in planner.stet are worded with these.
-import ./bench { Bench, Step }
+import ./bench { suits, Bench, Step }
 import ./bench_spec { is_outcome, is_safe }
 import ./pieces { Saw }
 
@@ -17,6 +17,17 @@ pub spec fn leads_to(bench: Bench, steps: [Step], end: Bench) -> Bool {
     leads_to(bench, steps[..steps.size - 1], before)
       and is_safe(before, last)
       and is_outcome(before, last, end)
+  }
+}
+
+// Whether each test that's still pending has every piece that suited it before.
+pub spec fn takes_no_piece(was: Bench, now: Bench) -> Bool {
+  every test in now.tests {
+    every position in 0..was.pieces.size {
+      if test.status is :pending and suits(was.pieces[position], test) {
+        now.pieces.get(position) is some(piece) and suits(piece, test)
+      }
+    }
   }
 }
 

@@ -11,7 +11,7 @@ import ./bench_spec
 import ./evidence
 import ./lengths { Length, Mm }
 import ./pieces { Cut, Saw }
-import ./plan_spec { cuts_with, is_pending, is_plan, leads_to }
+import ./plan_spec { cuts_with, is_pending, is_plan, leads_to, takes_no_piece }
 
 // `left` is the tests that are still pending after the steps.
 pub data Plan { steps: List<Step>, left: List<Size> }
@@ -39,6 +39,9 @@ pub fn plan(bench: Bench, saw: Saw, effort: Int = usual_effort) -> Plan {
 pub fn thrifty_plan(bench: Bench, saw: Saw) -> Plan {
   claim is_plan(bench, saw, result.steps, result.left)
   claim result.is_complete() == plan(bench, saw).is_complete()
+  claim result.is_complete() or any end: Bench {
+    leads_to(bench, result.steps, end) and takes_no_piece(bench, end)
+  }
 
   plain = plan(bench, saw)
   if not plain.is_complete() { return plain }

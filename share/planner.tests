@@ -142,6 +142,24 @@ test "when a test has to go, it offers just those whose loss would be enough" (s
   })
 }
 
+// The client gives up each test whose bit is set, if it's still pending.
+fn giving_up(take bench: Bench, choice: Int) -> Bench {
+  for test in bench.pending() {
+    if ((choice >> test) & 1) == 1 { bench.tests[test].status = :given_up }
+  }
+
+  bench
+}
+
+test "whatever the client could have kept, they still can after the suggested order" (seed: Int) {
+  (bench, saw) = small_case(seed)
+  after = after_all(bench, thrifty_plan(bench, saw).steps)
+  for choice in 0..1 << bench.tests.size {
+    expect can_all_be_done(giving_up(after, choice), saw)
+      or not can_all_be_done(giving_up(bench, choice), saw)
+  }
+}
+
 // ## Too large for the model
 
 // Specimens in a random order, on up to five pieces that have no metal to spare.
