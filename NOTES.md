@@ -35,6 +35,8 @@ has every kind of evidence that the test needs.
 12. A closed case takes no changes until the lab reopens it.
 13. A step is shown as safe just when the server would accept it, and a suggested order has only
     safe steps.
+14. The page only offers a test for giving up when one has to go, and following its order never
+    narrows the client's choice of which.
 
 | Who | May see | May do |
 |-|-|-|
@@ -62,3 +64,5 @@ has every kind of evidence that the test needs.
   since the person's screen showed it.
 - The suggested order cuts a specimen, from the far end if it can, for a test that would do more than
   clean a piece that's over twice as long as it requires.
+- When the planner finds no way to do every test, its order has no cuts, and only the tests that cost
+  no other a piece. The analyst can still record any safe step.

@@ -37,7 +37,8 @@ Open http://127.0.0.1:8081 and sign in. Under People, invite analysts and a clie
 **The planner's answers** (share/planner.stet, against share/plan_spec.stet).
 
 - A plan's steps are each safe in their turn, cut with the saw that it was given, and run every pending test but exactly those that it says are left. So a plan that it calls complete does them all.
-- If it offers a test to give up, the rest then have a complete plan.
+- A suggested order that can't do every test takes no suitable piece from the ones that it leaves.
+- If it offers a test to give up, the rest then have a complete plan. That one has to go at all is only tested.
 - The proof holds because each proposed step is checked on every call. The search drops an unsafe one, and one from share/allotment.stet would be a panic. That the planner *finds* a plan is only tested.
 
 **Privacy** (src/privacy.stet and src/access.stet).
@@ -52,7 +53,7 @@ The proofs take Stet's store and sign-in on trust, and the analyst's word for wh
 - Only staff can set someone else's name.
 
 ## What's only tested
-- **That the planner misses no plan when up to ten tests compete,** and then offers just the tests whose loss would be enough, and only if one has to go. A test doesn't compete if it can be run without costing another a piece, now or after other such tests. It's compared with a model that tries a cut at every millimeter, on up to six tests and three pieces, and is given ten specimens that fit up to five pieces exactly, among other tests. When more compete, it only has a search that doesn't try every cut and stops after a fixed effort. That often misses a tight plan on several pieces, so the page says that there may be one, and offers no test to give up. Where it finds no complete plan, its order may not be the one that does the most. It runs in the page, where a failed search for 20 tests took about a third of a second.
+- **That the planner misses no plan when up to ten tests compete,** and then offers just the tests whose loss would be enough, and only if one has to go. A test doesn't compete if it can be run without costing another a piece, now or after other such tests. It's compared with a model that tries a cut at every millimeter, on up to six tests and three pieces, and is given ten specimens that fit up to five pieces exactly, among other tests. When more compete, it only has a search that doesn't try every cut and stops after a fixed effort. That often misses a tight plan on several pieces, so the page says that there may be one, and offers no test to give up. It runs in the page, where a failed search for 20 tests took about a third of a second.
 - **The rest of privacy:** that other clients' cases don't affect the figures in a list or the reply to a mutation, and that their logs don't affect a case's screen. Scenes are played with and without a secret, and every reply is compared. Timing isn't.
 - **People acting at once.** Two analysts and a client make generated calls together, whose replies have to match some order of them in a plain model. A cut and a decision are also sent through crashes, power cuts and disk faults.
 - That a finding, a reason or a conclusion is saved as it was typed, and that the other mutations accept a valid request.

@@ -13,6 +13,7 @@ pub const most_tests = 10
 // Steps that get every pending test done. It's none if there are none, or over `most_tests` tests.
 pub fn steps(bench: Bench, saw: Saw) -> List<Step>? {
   claim if result is some(found) { cuts_with(saw, found) }
+  claim if bench.pending().is_empty() { result is not none }
 
   pending = bench.pending()
   if pending.size > most_tests { return none }

@@ -1,6 +1,7 @@
 // What it means for steps to be a plan. The claims in planner.stet are worded with these.
 import ./bench { suits, Bench, Step }
 import ./bench_spec { is_outcome, is_safe }
+import ./evidence
 import ./pieces { Saw }
 
 // Whether steps are all safe, use this saw, and run every pending test but those in `left`.
@@ -27,6 +28,17 @@ pub spec fn takes_no_piece(was: Bench, now: Bench) -> Bool {
       if test.status is :pending and suits(was.pieces[position], test) {
         now.pieces.get(position) is some(piece) and suits(piece, test)
       }
+    }
+  }
+}
+
+// Whether running a test on a piece would leave it fit for every other pending test that it suits.
+pub spec fn spoils_nothing(bench: Bench, test: Size, piece: Size) -> Bool {
+  every other in 0..bench.tests.size {
+    if other != test
+        and is_pending(bench, other)
+        and suits(bench.pieces[piece], bench.tests[other]) {
+      not evidence.overlap(bench.tests[other].needs, bench.tests[test].destroys)
     }
   }
 }

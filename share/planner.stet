@@ -11,7 +11,7 @@ import ./bench_spec
 import ./evidence
 import ./lengths { Length, Mm }
 import ./pieces { Cut, Saw }
-import ./plan_spec { cuts_with, is_pending, is_plan, leads_to, takes_no_piece }
+import ./plan_spec { cuts_with, is_pending, is_plan, leads_to, spoils_nothing, takes_no_piece }
 
 // `left` is the tests that are still pending after the steps.
 pub data Plan { steps: List<Step>, left: List<Size> }
@@ -24,18 +24,22 @@ const usual_effort = 1_500
 // Returns a complete plan, or else the one that got furthest.
 pub fn plan(bench: Bench, saw: Saw, effort: Int = usual_effort) -> Plan {
   claim is_plan(bench, saw, result.steps, result.left)
+  claim if head_start(bench).rest.pending().is_empty() { result.is_complete() }
 
   searched = search(bench, saw, effort, is_thrifty: false)
   if searched.is_complete() { return searched }
   start = head_start(bench)
+  proof plan_spec.leaves_what_it_does_not_run(bench, start.steps, start.rest)
   steps = start.steps + (allotment.steps(start.rest, saw) else return searched)
   end = after_all(bench, steps) catch _ { panic("an allotment's steps are all safe") }
   proof plan_spec.leaves_what_it_does_not_run(bench, steps, end)
   Plan { steps, left: end.pending() }
 }
 
-// The same, but where there's metal to spare, a destructive test gets a specimen of its own. That
-// takes more cuts, and keeps the rest of the shaft for a question that nobody has asked yet.
+// The order to suggest. Where there's metal to spare, a destructive test gets a specimen of its
+// own. That takes more cuts, and keeps the rest of the shaft for a question that nobody has asked
+// yet. With no complete plan, it stops after the head start, since which test goes is the client's
+// choice.
 pub fn thrifty_plan(bench: Bench, saw: Saw) -> Plan {
   claim is_plan(bench, saw, result.steps, result.left)
   claim result.is_complete() == plan(bench, saw).is_complete()
@@ -44,7 +48,12 @@ pub fn thrifty_plan(bench: Bench, saw: Saw) -> Plan {
   }
 
   plain = plan(bench, saw)
-  if not plain.is_complete() { return plain }
+  if not plain.is_complete() {
+    start = head_start(bench)
+    proof plan_spec.leaves_what_it_does_not_run(bench, start.steps, start.rest)
+    return Plan { steps: start.steps, left: start.rest.pending() }
+  }
+
   thrifty = search(bench, saw, usual_effort / 4, is_thrifty: true)
   if thrifty.is_complete() { thrifty } else { plain }
 }
@@ -85,11 +94,15 @@ data HeadStart { steps: List<Step>, rest: Bench }
 
 fn head_start(bench: Bench) -> HeadStart {
   claim every step in result.steps { step is :run(_) }
+  claim leads_to(bench, result.steps, result.rest) and takes_no_piece(bench, result.rest)
 
   var start = HeadStart { steps: [], rest: bench }
 
   // allow(may-not-terminate): Each run leaves one test fewer pending.
   while harmless_run(start.rest) is some(run) {
+    invariant every step in start.steps { step is :run(_) }
+    invariant leads_to(bench, start.steps, start.rest) and takes_no_piece(bench, start.rest)
+
     // It's only refused if a test has no piece already, and then no step is safe.
     start.rest = start.rest.after_safe(:run(run)) catch _ { break }
     start.steps.push(:run(run))
@@ -99,6 +112,8 @@ fn head_start(bench: Bench) -> HeadStart {
 }
 
 fn harmless_run(bench: Bench) -> Run? {
+  claim if result is some(run) { spoils_nothing(bench, run.test, run.piece) }
+
   pending = bench.pending()
   for test in pending {
     if harmless_piece(bench, pending, test) is some(piece) { return Run { test, piece } }
@@ -109,9 +124,13 @@ fn harmless_run(bench: Bench) -> Run? {
 
 // The shortest piece on which a test would spoil nothing for the others.
 fn harmless_piece(bench: Bench, pending: [Size], test: Size) -> Size? {
+  claim if result is some(piece) and pending == bench.pending() {
+    spoils_nothing(bench, test, piece)
+  }
+
   hurt = victims(bench, pending, test).map(it => copy bench.tests[it])
   shortest_first(bench, test)
-    .first_where(piece => { not hurt.any(other => suits(bench.pieces[piece], other)) })
+    .first_where(piece => not hurt.any(other => suits(bench.pieces[piece], other)))
 }
 
 fn shortest_first(bench: Bench, test: Size) -> List<Size> {

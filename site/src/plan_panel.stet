@@ -64,7 +64,7 @@ fn job_for(step: Step) -> Job {
 }
 
 fn shortage(bench: Bench, saw: Saw, plan: Plan) -> Text {
-  problem = "The planner found no way to do every test. This order leaves {wording.test_names(bench, plan.left)}."
+  problem = "The planner found no way to do every test. It only suggests steps that cost no other test a piece, which leaves {wording.test_names(bench, plan.left)}."
   if not planner.is_hopeless(bench, saw) {
     return "{problem} There may still be a way, since it can't try them all when more than {allotment.most_tests} tests compete."
   }

@@ -36,7 +36,7 @@ test "when the shaft is too short, it says what the client could give up" {
     list_destructive(lab, "Short", 20)
     tab = lab.ann.open_tab("/cases/{lab.id}")
     expect tab.has_text(css(".tests"), "No test is safe to run yet.")
-    expect tab.has_text(css(".plan"), "This order leaves “Long” and “Middle”.")
+    expect tab.has_text(css(".plan"), "which leaves “Long”, “Middle” and “Short”.")
     expect tab.has_text(css(".plan"), "if the client gave up “Long” or “Middle”.")
   })
 }
@@ -48,6 +48,7 @@ test "following an order that can't do everything doesn't cost the client a seco
       list_destructive(lab, name, Length(length))
     }
 
+    lab.list(NewTest { name: "Runout", length: 200, needs: [:shape] })
     tab = lab.ann.open_tab("/cases/{lab.id}")
     offer = "The rest would fit if the client gave up “Tensile”."
     expect tab.has_text(css(".plan"), offer)
@@ -57,7 +58,7 @@ test "following an order that can't do everything doesn't cost the client a seco
       tab.click(css("dialog .primary"))
     }
 
-    expect tab.has_text(css(".plan"), offer)
+    expect tab.has_text(css(".plan"), offer) and names_in(tab, "done") == ["Runout"]
   })
 }
 
