@@ -36,6 +36,8 @@ pub fn list_both_tests(analyst: TestClient, id: Str) {
   for test in [deposits, cleaning] { analyst.send(Server.work.list_test(id, test)) }
 }
 
+pub fn Lab.second_case(self) -> Lab { Lab { ..self, id: open_case(@ann, "cy") } }
+
 pub fn Lab.file(self) -> CaseFile { @ann.send(Server.cases.file(@id)) }
 
 pub fn Lab.bench(self) -> Bench { copy @file().bench }
