@@ -49,6 +49,8 @@ has every kind of evidence that the test needs.
 - Lengths are in millimeters, to a hundredth, and are measured from the broken end.
 - There are eight fixed kinds of evidence. A test needs at least one, and what it destroys is lost
   from the whole piece that it's run on.
+- Tests may be listed under the same name. The later ones are then shown with a number, as in
+  "Tensile (2)", which never changes.
 - A cut makes two pieces. A case's usual saw starts out wasting 2 mm and destroying shape and
   residual stress. The lab can change that, for the case or for one cut.
 - Pieces are lettered in the order that they're made, and the shaft as it arrived is A.

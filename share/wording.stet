@@ -1,4 +1,5 @@
 // The sentences that both the server and the page use.
+import unicode
 import ./bench { Bench, Refusal, Test }
 import ./evidence { Evidence }
 import ./lengths { mm }
@@ -12,9 +13,37 @@ pub fn listed(items: [Text], joiner: Str = "and") -> Text {
 
 pub fn kinds(all: [Evidence]) -> Text { listed(all.map(kind => Text(kind.label))) }
 
+// What people call a test, which no other test of its case is called. Show this, and not its
+// `name`.
+pub fn test_name(bench: Bench, test: Size) -> Text { distinct_names(bench.tests)[test] }
+
 pub fn test_names(bench: Bench, tests: [Size], joiner: Str = "and") -> Text {
-  listed(tests.map(test => "“{bench.tests[test].name}”"), joiner: joiner)
+  names = distinct_names(bench.tests)
+  listed(tests.map(test => "“{names[test]}”"), joiner: joiner)
 }
+
+// A name that an earlier test has gets the next free number, as in "Tensile (2)".
+fn distinct_names(tests: [Test]) -> List<Text> {
+  var names = List<Text>(), last_numbers = Map<Text, Int>()
+  for test in tests {
+    key = reading(test.name)
+    var name = Text(test.name)
+
+    // allow(may-not-terminate): Each try has a higher number, and only so many are taken.
+    while last_numbers.has(reading(name)) {
+      last_numbers[key] += 1
+      name = "{test.name} ({last_numbers[key]})"
+    }
+
+    last_numbers[reading(name)] = 1
+    names.push(name)
+  }
+
+  names
+}
+
+// A page shows a run of spaces as one.
+fn reading(name: Str) -> Text { unicode.name_key(name.words().list().join(" ")) }
 
 // The two parts of a piece that has been cut, as in "B (20 mm) and C (78 mm)".
 pub fn parts(bench: Bench, piece: Size) -> Text {

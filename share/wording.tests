@@ -12,7 +12,7 @@ fn as_read(bench: Bench, test: Size) -> Text {
   test_names(bench, [test]).lower_ascii().replace(" ", "")
 }
 
-test "no two tests read the same, and listing another renames none" (choices: List<Choice>) {
+test "no two tests read the same, and listing another renames none" (choices: [Choice; 10]) {
   bench = bench_of(choices)
   var read = Set<Text>()
   for test in 0..choices.size {

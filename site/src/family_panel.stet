@@ -77,7 +77,8 @@ fn fate(bench: Bench, position: Size) -> Text {
 }
 
 fn tests_run_on(bench: Bench, position: Size) -> List<Text> {
-  bench.tests.filter(test => test.status == :done(position)).map(test => Text(test.name))
+  positions(bench.tests, test => test.status == :done(position))
+    .map(test => wording.test_name(bench, test))
 }
 
 view PieceStory(file: CaseFile, position: Size) {
@@ -120,7 +121,7 @@ view PieceStory(file: CaseFile, position: Size) {
       <ul class="served">
         for test in @served {
           <li>
-            <span>{@bench.tests[test].name}</span>
+            <span>{wording.test_name(@bench, test)}</span>
             if @bench.pieces_for(@bench.tests[test]).size == 1 {
               <span class="badge warning">"Last piece"</span>
             }

@@ -1,5 +1,6 @@
 // What a test found, and the form that adds to that.
 import locale
+import ../../share/wording
 import ../../src/cases { CaseFile, Line }
 import ../../src/findings
 import ./dialogs { Buttons, Frame }
@@ -39,7 +40,7 @@ pub view Byline(line: Line) {
 }
 
 pub view FindingDialog(file: CaseFile, test: Size, on.close) {
-  <Frame title="Add a finding to “{file.bench.tests[test].name}”" on.close={on.close()}>
+  <Frame title="Add a finding to {wording.test_names(file.bench, [test])}" on.close={on.close()}>
     <form
       on.submit={
         await Server.findings.add(file.id, test, form)

@@ -1,6 +1,7 @@
 // Works out from a case's log why each piece lacks the evidence that it does.
 import ../../share/evidence { Evidence }
 import ../../share/pieces { letter }
+import ../../share/wording
 import ../../src/cases { CaseFile }
 
 // For each piece, a phrase for each kind that it has lost. The first cause is the one that counts.
@@ -11,7 +12,8 @@ pub fn causes(file: CaseFile) -> List<Map<Evidence, Text>> {
       :opened(lost) => by_piece.push(with_cause(Map(), lost, "Lost before the shaft arrived"))
       :ran(run) => {
         test = file.bench.tests[run.test]
-        cause = "Destroyed by “{test.name}” on piece {letter(run.piece)}"
+        cause =
+          "Destroyed by {wording.test_names(file.bench, [run.test])} on piece {letter(run.piece)}"
         for kind in test.destroys { _ = by_piece[run.piece].get_or_insert(kind, cause) }
       }
       :cut(cut) => {

@@ -88,7 +88,7 @@ fn describe(bench: Bench, plan: Plan) -> List<PlanLine> {
         is_cut: true,
       }
       :run(run) => PlanLine {
-        action: current.tests[run.test].name,
+        action: wording.test_name(current, run.test),
         detail: "on piece {letter(run.piece)}",
         is_cut: false,
       }

@@ -43,19 +43,20 @@ pub view ReportPanel(file: CaseFile) {
 
 view Answer(file: CaseFile, position: Size) {
   live test = file.bench.tests[position]
+  live name = wording.test_name(file.bench, position)
 
   <section class="answer">
     <h3>
-      if @test.question.is_blank() { {@test.name} } else { {@test.question} }
+      if @test.question.is_blank() { {@name} } else { {@test.question} }
     </h3>
     <p class="muted outcome">
       match @test.status {
-        :pending => "{@test.name}: not yet run."
-        :given_up => "{@test.name}: given up by {file.client}."
+        :pending => "{@name}: not yet run."
+        :given_up => "{@name}: given up by {file.client}."
         :done(piece)
           if notes_on(file, position)
-            .is_empty() => "{@test.name}, on piece {letter(piece)}. No finding has been written."
-        :done(piece) => "{@test.name}, on piece {letter(piece)}."
+            .is_empty() => "{@name}, on piece {letter(piece)}. No finding has been written."
+        :done(piece) => "{@name}, on piece {letter(piece)}."
       }
     </p>
     <Findings file={file} test={position}/>

@@ -13,7 +13,7 @@ pub fn question(file: CaseFile, test: Size) -> Question {
 }
 
 pub view RequestBanner(file: CaseFile, test: Size, on.start: Job) {
-  live name = file.bench.tests[test].name
+  live name = wording.test_name(file.bench, test)
   live asked = question(file, test)
   live decision = calls.deciding_on(@asked)
 
@@ -46,7 +46,7 @@ pub view RequestBanner(file: CaseFile, test: Size, on.start: Job) {
 }
 
 pub view AskDialog(file: CaseFile, test: Size, on.close) {
-  <Frame title="Ask to give up “{file.bench.tests[test].name}”" on.close={on.close()}>
+  <Frame title="Ask to give up {wording.test_names(file.bench, [test])}" on.close={on.close()}>
     <form
       on.submit={
         await Server.decisions.ask(file.id, test, form)
@@ -63,7 +63,7 @@ pub view AskDialog(file: CaseFile, test: Size, on.close) {
 pub view KeepDialog(file: CaseFile, test: Size, on.close) {
   live decision = calls.deciding_on(question(file, test))
 
-  <Frame title="Keep “{file.bench.tests[test].name}”" on.close={on.close()}>
+  <Frame title="Keep {wording.test_names(file.bench, [test])}" on.close={on.close()}>
     <form
       on.submit={
         await Server.decisions.keep(file.id, @decision.seen, form)
@@ -79,15 +79,16 @@ pub view KeepDialog(file: CaseFile, test: Size, on.close) {
 
 pub view GiveUpDialog(file: CaseFile, test: Size, on.close) {
   live wanted = file.bench.tests[test]
+  live name = wording.test_name(file.bench, test)
   live asked = question(file, test)
   live decision = calls.deciding_on(@asked)
   live freed = freed_by(file, test)
 
-  <Frame title="Give up “{@wanted.name}”?" on.close={on.close()}>
+  <Frame title="Give up “{@name}”?" on.close={on.close()}>
     <form
       on.submit={
         await Server.decisions.give_up(file.id, @decision.seen, form)
-        toasts.show("You've given up “{@wanted.name}”.")
+        toasts.show("You've given up “{@name}”.")
         await on.close()
       }
     >

@@ -15,16 +15,17 @@ import ../../src/work
 pub view RunDialog(file: CaseFile, suggested: Run, on.close) {
   var piece = suggested.piece
   live test = file.bench.tests[suggested.test]
+  live name = wording.test_name(file.bench, suggested.test)
   live run = Run { test: suggested.test, piece: @piece }
   live decision = calls.deciding_on(file.bench.revision())
 
   fn record(finding: Remark) {
     await Server.work.run(file.id, @decision.seen, @run, finding)
-    toasts.show("Recorded “{@test.name}” on piece {letter(@piece)}.", kind: :success)
+    toasts.show("Recorded “{@name}” on piece {letter(@piece)}.", kind: :success)
     await on.close()
   }
 
-  <Frame title="Run “{@test.name}”" on.close={on.close()}>
+  <Frame title="Run “{@name}”" on.close={on.close()}>
     // allow(unchecked-edit): It only adds a finding, and its `Seen` covers the choice of piece.
     <form on.submit={await record(form)}>
       <fieldset class="choices">

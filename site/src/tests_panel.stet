@@ -67,11 +67,12 @@ pub view TestsPanel(file: CaseFile, on.start: Job) {
 
 view TestCard(file: CaseFile, position: Size, standing: Standing, on.start: Job) {
   live test = file.bench.tests[position]
+  live name = wording.test_name(file.bench, position)
 
   <li class="card test">
     <header>
       <hgroup>
-        <h3>{@test.name}</h3>
+        <h3>{@name}</h3>
         if not @test.question.is_blank() { <p>{@test.question}</p> }
       </hgroup>
       if @test.status is :pending {
@@ -79,7 +80,7 @@ view TestCard(file: CaseFile, position: Size, standing: Standing, on.start: Job)
       } else if @test.status is :done(_) and file.side is :lab and file.conclusion is none {
         <button
           class="small ghost"
-          aria-label="Add a finding to {@test.name}"
+          aria-label="Add a finding to {@name}"
           on.click={on.start(:add_finding(position))}
         >
           "Add a finding…"
@@ -103,7 +104,7 @@ view TestCard(file: CaseFile, position: Size, standing: Standing, on.start: Job)
 }
 
 view PendingButtons(file: CaseFile, position: Size, on.start: Job) {
-  live name = file.bench.tests[position].name
+  live name = wording.test_name(file.bench, position)
 
   if file.side is :client {
     <button class="small" aria-label="Give up {@name}" on.click={on.start(:give_up(position))}>
