@@ -1,7 +1,7 @@
 import test_tabs { css }
 import server/scenarios
 import ../../src/main { play }
-import ../../src/work { busy_lab, Lab }
+import ../../src/work { busy_lab, empty_lab, Lab }
 
 with scenarios, test_tabs
 
@@ -83,5 +83,16 @@ test "a new cut appears in a tree that's already on the screen" {
     expect tab.is_visible("100 mm, uncut")
     lab.cut(0, 50)
     expect test_tabs.becomes_true(15s, () => tab.texts(css(".relative b")) == ["A", "B", "C"])
+  })
+}
+
+// Each specimen is cut from what the last one left, so the tree gets one level deeper.
+test "on a phone, a tree of twenty specimens has no row that's cut off" {
+  play(() => {
+    lab = empty_lab(length: 1_000)
+    for i in 0..20 { lab.cut(Size(2 * i), 20) }
+    tab = lab.cy.open_tab("/cases/{lab.id}?show=family")
+    tab.resize(390, 800)
+    expect not tab.overflows_horizontally(css(".relative"))
   })
 }
