@@ -87,12 +87,20 @@ test "a new cut appears in a tree that's already on the screen" {
 }
 
 // Each specimen is cut from what the last one left, so the tree gets one level deeper.
-test "on a phone, a tree of twenty specimens has no row that's cut off" {
+test "at any depth and width, each row is whole and on one scale, and can be scrolled to" {
+  set_time_limit(2m)
   play(() => {
-    lab = empty_lab(length: 1_000)
-    for i in 0..20 { lab.cut(Size(2 * i), 20) }
+    (lab, cuts) = (empty_lab(length: 1_000), each(3, 12, 30))
+    for i in 0..cuts { lab.cut(Size(2 * i), 20.25) }
     tab = lab.cy.open_tab("/cases/{lab.id}?show=family")
-    tab.resize(390, 800)
-    expect not tab.overflows_horizontally(css(".relative"))
+    for width in [390, 720, 1_030, 1_280] {
+      tab.resize(width, 3_000)
+      expect not tab.overflows_horizontally(css("html, .relative"))
+
+      tab.scroll_by(css(".family"), 2_000.0, 0.0)
+      (card, tracks) = (tab.bounding_box(css(".family")), tab.bounding_boxes(css(".track")))
+      expect tracks.size == 2 * cuts + 1 and tracks.all(it => (it.x - tracks[0].x).abs() < 1.0)
+      expect tab.bounding_boxes(css(".relative")).all(it => it.x + it.width <= card.x + card.width)
+    }
   })
 }
