@@ -169,7 +169,9 @@ dialog.job form > p { margin: 0 }
 }
 
 /* The family tree */
-.family { padding: .5rem }
+.family { --row-width: 33rem; overflow-x: auto; padding: .5rem }
+/* The tree indents each of its first 24 levels by 1rem, so a deep one scrolls sideways. */
+.family [role=tree] { min-width: calc(var(--row-width) + min(var(--depth), 24) * 1rem) }
 .family [role=treeitem] { height: 2.5rem }
 .relative { display: flex; flex: 1; align-items: center; gap: .75rem; min-width: 0; padding-block: .4rem }
 .relative .size { font-variant-numeric: tabular-nums; white-space: nowrap }
@@ -195,6 +197,7 @@ dialog.job form > p { margin: 0 }
   .test > header { display: contents }
   .test > header > :not(hgroup) { order: 1; justify-self: start }
   .test button.ghost { background: var(--muted) }
+  .family { --row-width: 17rem }
   .relative .fate, .relative .lamps { display: none }
   .track { width: 6rem; margin-inline-start: auto }
 }

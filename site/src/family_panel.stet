@@ -32,7 +32,7 @@ pub view FamilyPanel(file: CaseFile, selected: Size, on.select: Size) {
   )
 
   <div class="panes">
-    <section class="card family">
+    <section class="card family" style.--depth={depth(@bench)}>
       <tree_view.Rows tree={@tree} label="Family tree of the pieces">
         view row(it) {
           <tree_view.TreeRow tree={@tree} row={it}>
@@ -46,6 +46,16 @@ pub view FamilyPanel(file: CaseFile, selected: Size, on.select: Size) {
 }
 
 fn position_of(row_id: Str) -> Size { Size(row_id.to_int() else panic("a row's id is a position")) }
+
+// The most cuts that any piece is from the shaft as it arrived.
+fn depth(bench: Bench) -> Int {
+  var depths = List<Int>()
+  for piece in bench.pieces {
+    depths.push(piece.parent.map(parent => depths[parent] + 1) else 0)
+  }
+
+  depths.max() else panic("a bench has the shaft as it arrived")
+}
 
 // A row of the tree. Its bar shows, to scale, which stretch of the shaft the piece is.
 view Relative(bench: Bench, position: Size) {

@@ -100,7 +100,9 @@ test "at any depth and width, each row is whole and on one scale, and can be scr
       tab.scroll_by(css(".family"), 2_000.0, 0.0)
       (card, tracks) = (tab.bounding_box(css(".family")), tab.bounding_boxes(css(".track")))
       expect tracks.size == 2 * cuts + 1 and tracks.all(it => (it.x - tracks[0].x).abs() < 1.0)
-      expect tab.bounding_boxes(css(".relative")).all(it => it.x + it.width <= card.x + card.width)
+      rows = tab.bounding_boxes(css(".relative"))
+      expect rows.all(it => it.x + it.width <= card.x + card.width)
+      expect rows[rows.size - 1].x >= card.x  // The deepest row is then all in view.
     }
   })
 }
