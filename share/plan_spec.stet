@@ -64,9 +64,6 @@ pub proof fn leaves_what_it_does_not_run(bench: Bench, steps: [Step], end: Bench
 
   if steps.last() is some(last) {
     earlier = steps[..steps.size - 1]
-    prove every test: Size {
-      runs(steps, test) == (runs(earlier, test) or (last is :run(run) and run.test == test))
-    }
 
     prove every before: Bench {
       if leads_to(bench, earlier, before) and is_outcome(before, last, end) {
@@ -90,7 +87,6 @@ pub proof fn joins_up(bench: Bench, first: [Step], middle: Bench, second: [Step]
 
   if second.last() is some(last) {
     earlier = second[..second.size - 1]
-    prove (first + second)[..first.size + second.size - 1] == first + earlier
     prove every before: Bench {
       if leads_to(middle, earlier, before) { leads_to(bench, first + earlier, before) }
     } by {

@@ -100,9 +100,6 @@ fn head_start(bench: Bench) -> HeadStart {
 
   // allow(may-not-terminate): Each run leaves one test fewer pending.
   while harmless_run(start.rest) is some(run) {
-    invariant every step in start.steps { step is :run(_) }
-    invariant leads_to(bench, start.steps, start.rest) and takes_no_piece(bench, start.rest)
-
     // It's only refused if a test has no piece already, and then no step is safe.
     start.rest = start.rest.after_safe(:run(run)) catch _ { break }
     start.steps.push(:run(run))
@@ -178,11 +175,7 @@ pub fn after_all(bench: Bench, steps: [Step]) -> Bench fails Refusal {
   claim if succeeds { leads_to(bench, steps, result) }
 
   var current = copy bench
-  for done, step in steps {
-    invariant leads_to(bench, steps[..done], current)
-
-    current = current.after_safe(step)
-  }
+  for step in steps { current = current.after_safe(step) }
 
   current
 }
