@@ -1,6 +1,16 @@
 # Notes
 
 ## Open questions
+- **Should the client have a say when the analyst overrides the saw?** A cut that's refused, because
+  the saw would destroy what a pending test needs, is accepted once she unticks that for the one
+  cut. The app takes her word, and the log's line doesn't show that the saw wasn't the usual one.
+- **May a case close with a test that has no finding?** Today it may, and the report says so. An
+  analyst can thus get past a test that the client wants to keep by recording it as run.
+- **Should the log keep what an edit replaced?** The lab can rewrite a case's title, its account of
+  what happened and its usual saw. The log says who did and when, and the old values are gone.
+- **Is a planner that's only sure of ten competing tests enough?** With more, it often misses a tight
+  plan on several pieces. It then says that there may be one, and suggests no cut and no test to
+  give up, even if the shaft really is too short. Each further test would triple its work.
 - **Can an analyst correct or remove a test that she has listed?** Not today. Either would let her
   destroy its last piece without the client's word. She asks the client to give it up, and lists it
   again.
@@ -11,7 +21,8 @@
   analyst to record each step before she does it.
 - **Does "safe" look ahead?** The brief's rule is about one step, and that is what the server
   enforces. A safe step can still leave two tests competing for one piece. The page warns of that,
-  and leaves the choice to the analyst.
+  and leaves the choice to the analyst. If there was no complete plan before the step, it gives no
+  warning, even when the step would cost the client one more test.
 
 ## Rules that must always hold
 A piece *suits* a test if it hasn't been cut up, is at least as long as the test requires, and still

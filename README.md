@@ -20,7 +20,7 @@ Open http://127.0.0.1:8081 and sign in. Under People, invite analysts and a clie
 - A test is only run on a piece that suits it, and that piece loses just what the test destroys.
 - Only analysts and admins list tests, cut, run tests and write findings, and never on a case whose client they are. A case's client never changes.
 - A closed case takes no change, not even a finding, and can't be deleted, until it's reopened.
-- Each change to a case, short of deleting it, adds one line to the end of its log, in its author's name. The line says what was done, and nothing else changed with it. It's never changed or removed while its case exists.
+- Each change to a case, short of deleting it, adds one line to the end of its log, in its author's name. The line says what was done, and nothing else changed with it, though one for an edit of the details doesn't say which. It's never changed or removed while its case exists.
 - The revision by which a step's screen is known to be out of date goes up whenever a piece or a test changes.
 
 **What the server accepts,** on an open case and from the side whose job it is (src/promises.stet). These are about the exports themselves, so they leave out a full disk, a lost request and a panic.
@@ -59,7 +59,8 @@ The proofs take Stet's store and sign-in on trust, and the analyst's word for wh
 - That a finding, a reason or a conclusion is saved as it was typed, and that the other mutations accept a valid request.
 - That a conclusion, a decision or an edit from an out-of-date screen is refused.
 - Lost replies, restarts, accounts, roles and mail. The search for a request that panics never gets a change out of people/withdraw or reset/set_password, which only have plain scenes.
-- Everything that the page shows, including that it passes the right values to the proved functions, and the wording of a refusal.
+- That no two tests of a case are shown under the same name.
+- Everything else that the page shows, including that it passes the right values to the proved functions, and the wording of a refusal.
 
 ## Finding your way
 - share/ has the model, which the server enforces and the page previews with. Start at bench.stet, and then read planner.stet, which falls back on allotment.stet.
