@@ -41,13 +41,19 @@ test "when the shaft is too short, it says what the client could give up" {
   })
 }
 
+// One of these four tests has to go, and only the loss of Tensile would be enough.
+pub fn short_lab() -> Lab {
+  lab = empty_lab(length: 220)
+  for (name, length) in [("Tensile", 110), ("Bend", 70), ("Impact", 50), ("Torsion", 70)] {
+    list_destructive(lab, name, Length(length))
+  }
+
+  lab
+}
+
 test "following an order that can't do everything doesn't cost the client a second test" {
   play(() => {
-    lab = empty_lab(length: 220)
-    for (name, length) in [("Tensile", 110), ("Bend", 70), ("Impact", 50), ("Torsion", 70)] {
-      list_destructive(lab, name, Length(length))
-    }
-
+    lab = short_lab()
     lab.list(NewTest { name: "Runout", length: 200, needs: [:shape] })
     tab = lab.ann.open_tab("/cases/{lab.id}")
     offer = "The rest would fit if the client gave up “Tensile”."
