@@ -57,7 +57,7 @@ pub fn small_case(seed: Int) -> (Bench, Saw) {
   (Bench { pieces, tests }, saw)
 }
 
-fn some_test(edit rng: random.Rng, longest: Int) -> Test {
+pub fn some_test(edit rng: random.Rng, longest: Int) -> Test {
   needs = [Evidence.all[rng.below(4)]] + some_kinds(edit rng, in_ten: 1)
   wanted("A test", Length(1 + rng.below(longest)), needs, some_kinds(edit rng, in_ten: 7))
 }

@@ -151,6 +151,18 @@ fn giving_up(take bench: Bench, choice: Int) -> Bench {
   bench
 }
 
+// Tries every choice of tests to give up.
+pub fn fewest_by_model(bench: Bench, saw: Saw) -> Int {
+  var fewest: Int = bench.pending().size
+  for choice in 0..1 << bench.tests.size {
+    rest = giving_up(bench, choice)
+    count = bench.pending().size - rest.pending().size
+    if count < fewest and can_all_be_done(rest, saw) { fewest = count }
+  }
+
+  fewest
+}
+
 test "whatever the client could have kept, they still can after the suggested order" (seed: Int) {
   (bench, saw) = small_case(seed)
   after = after_all(bench, thrifty_plan(bench, saw).steps)

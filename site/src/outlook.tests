@@ -1,7 +1,14 @@
 // What the forms say that a step would cost, when the tests can't all be done.
-import test_tabs { css }
+import random
+import test_tabs { BrowserTab, css }
 import server/scenarios
+import ../../share/allotment { some_test }
+import ../../share/bench { Bench, NewTest, Run }
+import ../../share/lengths { mm, Length }
+import ../../share/pieces { letter, Cut, Saw }
+import ../../share/planner { fewest_by_model }
 import ../../src/main { play }
+import ../../src/work { empty_lab, Lab }
 import ./plan_panel { short_lab }
 
 with scenarios, test_tabs
@@ -43,5 +50,72 @@ test "the warning begins at the hundredth that costs a test, and a test's form h
     tab.click("Cancel")
     tab.click("Run Bend")
     expect tab.is_checked("On piece B") and tab.texts(css(".outlook")) == [safe]
+  })
+}
+
+// ## Against the slow model
+
+// Five tests of up to 6 mm, on a shaft that's seldom long enough for them.
+fn drawn_lab(edit rng: random.Rng) -> Lab {
+  lab = empty_lab(length: Length(10 + rng.below(10)))
+  for i in 1..=5 {
+    test = some_test(edit rng, longest: 6)
+    lab.list(NewTest {
+      name: "Test {i}",
+      length: test.length,
+      needs: test.needs,
+      destroys: test.destroys,
+    })
+  }
+
+  lab
+}
+
+// Every safe run, and every safe cut at a whole millimeter.
+fn safe_steps(bench: Bench, saw: Saw) -> List<Step> {
+  var steps = List<Step>()
+  for piece in bench.on_bench() {
+    for test in bench.pending() { steps.push(:run(Run { test, piece })) }
+    for at in 1..20 {
+      steps.push(:cut(Cut { piece, near_length: Length(at), saw }))
+    }
+  }
+
+  steps.filter(step => bench.refusal(step) is none)
+}
+
+fn fill_in(tab: BrowserTab, bench: Bench, step: Step) {
+  match step {
+    :cut(cut) => {
+      tab.click("Cut a piece")
+      tab.type("Piece to cut", "{letter(cut.piece)}, {mm(bench.pieces[cut.piece].length)}")
+      tab.type("Near part (mm)", "{cut.near_length}")
+    }
+    :run(run) => {
+      tab.click("Run {bench.tests[run.test].name}")
+      tab.click("On piece {letter(run.piece)}")
+    }
+  }
+}
+
+test "the page has the model's count, and warns of just the steps that raise it" (seed: Int) {
+  set_time_limit(3m)
+  play(() => {
+    var rng = random.new(seed)
+    lab = drawn_lab(edit rng)
+    (tab, saw) = (lab.ann.open_tab("/cases/{lab.id}"), copy lab.file().details.saw)
+    for _ in 0..4 {
+      bench = lab.bench()
+      before = fewest_by_model(bench, saw)
+      count = if before == 0 { "At the fewest" } else { "At the fewest, {before} test" }
+      expect tab.has_text(css(".plan"), count) == (before > 0)
+
+      step = rng.choice(safe_steps(bench, saw)) else break
+      after = fewest_by_model(bench.after(step), saw)
+      fill_in(tab, bench, step)
+      expect tab.is_visible(css(".outlook .warning")) == (after > before)
+      expect tab.has_text(css(".outlook"), "from {before} to {after}.") == (0 < before < after)
+      tab.click(css("dialog .primary"))
+    }
   })
 }
