@@ -29,6 +29,8 @@ has every kind of evidence that the test needs.
     safe steps.
 14. The page only offers a test for giving up when one has to go, and following its order never
     narrows the client's choice of which.
+15. When the page says how many tests have to go, no smaller number would do, and that many is
+    enough.
 
 | Who | May see | May do |
 |-|-|-|
@@ -70,7 +72,11 @@ has every kind of evidence that the test needs.
 - A cut, a test run, a conclusion or a decision is refused once if what it depends on has changed
   since the person's screen showed it.
 - The planner is only sure of its answer when up to ten tests compete. With more it may miss a plan,
-  and then says that there may be one, and offers no test to give up.
+  and then says that there may be one, gives no number and offers no test to give up.
+- When the tests can't all be done, the order says how many have to go, at the fewest, with the usual
+  saw. The forms for a cut and a test warn if the step would raise that number, and give it before
+  and after. If too many tests compete to be sure of either, they say that the cost isn't known. From
+  a case that has a complete plan, the warning names the tests that would be left, with no number.
 - The suggested order cuts a specimen, from the far end if it can, for a test that would do more than
   clean a piece that's over twice as long as it requires.
 - When the planner finds no way to do every test, its order has no cuts, and only the tests that cost

@@ -2,7 +2,7 @@
 //
 // It first works out the shortest piece on which each group of tests could all be done, and then
 // gives each piece a group. That triples in cost with each test, so it's only for small cases.
-import ./bench { Bench, Run, Step, Test }
+import ./bench { positions, Bench, Run, Step, Test }
 import ./evidence { Evidence }
 import ./lengths { Length, Mm }
 import ./pieces { Cut, Piece, Saw }
@@ -22,6 +22,18 @@ pub fn steps(bench: Bench, saw: Saw) -> List<Step>? {
   var writer = Writer { pending, saw, next_piece: bench.pieces.size }
   for share in try book.share_out(bench) { writer.write(book, share.group, share.piece) }
   writer.steps
+}
+
+// As few pending tests as have to be left out, for the rest to have steps. Other choices of as many
+// may do too. It's none if there are over `most_tests` tests.
+pub fn left_out(bench: Bench, saw: Saw) -> List<Size>? {
+  pending = bench.pending()
+  if pending.size > most_tests { return none }
+  book = Cookbook(pending.map(test => copy bench.tests[test]), saw)
+
+  served = positions(book.last_shares(bench), share => share is not none)
+  largest = u16(served.max_by(group => group.count_ones()) else 0)
+  positions(pending, _ => true).filter(it => (largest & only(it)) == 0).map(it => pending[it])
 }
 
 // A set of pending tests, or of kinds of evidence, with a bit for each.
@@ -95,9 +107,20 @@ data Share { piece: Size, group: Group }
 
 // Gives each test to a piece, or returns none if they can't all have one.
 fn Cookbook.share_out(self, bench: Bench) -> List<Share>? {
-  everyone = u16(@recipes.size - 1)
+  last_shares = @last_shares(bench)
+  var shares = List<Share>(), rest = u16(@recipes.size - 1)
+  while rest != 0 {
+    share = try last_shares[rest]
+    rest ^= share.group
+    shares.push(share)
+  }
 
-  // For each group that the pieces so far can serve, the share of the last piece that it uses.
+  shares.reversed()
+}
+
+// For each group that the pieces can serve, the share of the last piece that it uses.
+fn Cookbook.last_shares(self, bench: Bench) -> List<Share?> {
+  everyone = u16(@recipes.size - 1)
   var last_shares = List<Share?>.filled(@recipes.size, none)
   for piece in bench.on_bench() {
     fits = @groups_that_fit(bench.pieces[piece])
@@ -115,14 +138,7 @@ fn Cookbook.share_out(self, bench: Bench) -> List<Share>? {
     }
   }
 
-  var shares = List<Share>(), rest = everyone
-  while rest != 0 {
-    share = try last_shares[rest]
-    rest ^= share.group
-    shares.push(share)
-  }
-
-  shares.reversed()
+  last_shares
 }
 
 fn Cookbook.groups_that_fit(self, piece: Piece) -> List<Bool> {

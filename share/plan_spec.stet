@@ -1,5 +1,5 @@
 // What it means for steps to be a plan. The claims in planner.stet are worded with these.
-import ./bench { suits, Bench, Step }
+import ./bench { suits, Bench, Status, Step, Test }
 import ./bench_spec { is_outcome, is_safe }
 import ./evidence
 import ./pieces { Saw }
@@ -41,6 +41,16 @@ pub spec fn spoils_nothing(bench: Bench, test: Size, piece: Size) -> Bool {
       not evidence.overlap(bench.tests[other].needs, bench.tests[test].destroys)
     }
   }
+}
+
+// Whether those tests have been given up, and nothing else has changed.
+pub spec fn are_given_up(was: Bench, tests: [Size], now: Bench) -> Bool {
+  identical(now.pieces, was.pieces)
+    and now.tests.size == was.tests.size
+    and every i in 0..was.tests.size {
+      status = if tests.has(i) { Status.given_up } else { was.tests[i].status }
+      identical(now.tests[i], Test { ..was.tests[i], status })
+    }
 }
 
 pub spec fn cuts_with(saw: Saw, steps: [Step]) -> Bool {

@@ -7,7 +7,6 @@
 // given those that are left after a head start.
 import ./allotment
 import ./bench { suits, Bench, Refusal, Run, Step }
-import ./bench_spec
 import ./evidence
 import ./lengths { Length, Mm }
 import ./pieces { Cut, Saw }
@@ -65,26 +64,43 @@ pub fn is_hopeless(bench: Bench, saw: Saw) -> Bool {
   start.rest.pending().size <= allotment.most_tests and allotment.steps(start.rest, saw) is none
 }
 
+// How many tests have to go, at the fewest. It's none if too many compete to be sure.
+pub fn fewest_to_go(bench: Bench, saw: Saw) -> Size? {
+  claim if result is some(count) { is_enough(bench, saw, count) }
+
+  going = try allotment.left_out(head_start(bench).rest, saw)
+  rest = without(bench, going)
+  if not plan(rest, saw, effort: 0).is_complete() { panic("the tests that stay have a plan") }
+  going.size
+}
+
+// Whether the client could give up that many tests, and have a complete plan for all the others.
+pub spec fn is_enough(bench: Bench, saw: Saw, count: Int) -> Bool {
+  any going: List<Size> {
+    going.size == count and any steps: List<Step> { is_plan(without(bench, going), saw, steps, []) }
+  }
+}
+
 // The tests of which the client would only have to give up one, for the rest to have a plan. That's
 // final, so there are none unless it's certain that a test has to go.
 pub fn sacrifices(bench: Bench, saw: Saw) -> List<Size> {
   claim every test in result {
     is_pending(bench, test)
-      and any steps: List<Step> { is_plan(without(bench, test), saw, steps, []) }
+      and any steps: List<Step> { is_plan(without(bench, [test]), saw, steps, []) }
   }
 
   if not is_hopeless(bench, saw) { return [] }
   pending = bench.pending()
   pending.filter(
-    test => plan(without(bench, test), saw, effort: 2 * usual_effort / pending.size).is_complete()
+    test => plan(without(bench, [test]), saw, effort: 2 * usual_effort / pending.size).is_complete()
   )
 }
 
-fn without(bench: Bench, test: Size) -> Bench {
-  claim if is_pending(bench, test) { bench_spec.is_given_up(bench, test, result) }
+fn without(bench: Bench, tests: [Size]) -> Bench {
+  claim plan_spec.are_given_up(bench, tests, result)
 
   var rest = copy bench
-  rest.tests[test].status = :given_up
+  for test in tests { rest.tests[test].status = :given_up }
   rest
 }
 

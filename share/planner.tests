@@ -163,6 +163,11 @@ pub fn fewest_by_model(bench: Bench, saw: Saw) -> Int {
   fewest
 }
 
+test "it says that as many tests have to go as the model does" (seed: Int) {
+  (bench, saw) = small_case(seed)
+  expect fewest_to_go(bench, saw) == fewest_by_model(bench, saw)
+}
+
 test "whatever the client could have kept, they still can after the suggested order" (seed: Int) {
   (bench, saw) = small_case(seed)
   after = after_all(bench, thrifty_plan(bench, saw).steps)
@@ -191,6 +196,15 @@ test "ten tests that fit exactly are all planned, but not with a hundredth less"
   expect plan(bench, clean_saw).is_complete()
   bench.pieces[0].length = Length(bench.pieces[0].length - 0.01)
   expect not plan(bench, clean_saw).is_complete()
+}
+
+test "it counts among ten tests that compete, however many don't, and not among eleven" (
+  inspections: Inspections,
+) {
+  for (count, fewest) in [(10, some(7)), (11, none)] {
+    bench = shaft(34, List.filled(Size(count), destructive("Specimen", 10)))
+    expect fewest_to_go(with_inspections(bench, inspections), clean_saw) == fewest
+  }
 }
 
 type Specimens = Size where 6 <= it <= 16

@@ -29,11 +29,38 @@ pub view Outlook(file: CaseFile, step: Step) {
         "This is allowed, but the planner then finds no way to do {wording.test_names(file.bench, @left)}. The suggested order gets them all done."
       </p>
     } else {
-      <p class="alert">
-        <Icon name={icons.circle_check}/>"Safe: every pending test keeps a suitable piece."
-      </p>
+      <Cost file={file} step={step}/>
     }
   </div>
+}
+
+// What a safe step would cost a case that has no complete plan.
+view Cost(file: CaseFile, step: Step) {
+  live before = planner.fewest_to_go(file.bench, file.details.saw)
+  live after = if @before is none { none } else { fewest_after(file, step) }
+
+  match (@before, @after) {
+    (some(was), some(now)) if now > was => <p class="alert warning">
+      <Icon name={icons.triangle_alert}/>
+      "This is allowed, but it raises the number of tests that have to go from {was} to {now}."
+    </p>
+    (some(_), some(_)) => <p class="alert">
+      <Icon name={icons.circle_check}/>"Safe: every pending test keeps a suitable piece."
+    </p>
+    else => <p class="alert warning">
+      <Icon name={icons.triangle_alert}/>
+      "This is allowed, but its cost isn't known. Too many tests compete for the planner to be sure whether one more would have to go."
+    </p>
+  }
+}
+
+fn fewest_after(file: CaseFile, step: Step) -> Size? {
+  claim if result is some(count) {
+    file.bench.after_safe(step) returns next and planner.is_enough(next, file.details.saw, count)
+  }
+
+  next = file.bench.after_safe(step) catch _ { return none }
+  planner.fewest_to_go(next, file.details.saw)
 }
 
 // The tests that the best plan after this step leaves undone.

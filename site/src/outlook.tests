@@ -9,7 +9,7 @@ import ../../share/pieces { letter, Cut, Saw }
 import ../../share/planner { fewest_by_model }
 import ../../src/main { play }
 import ../../src/work { empty_lab, Lab }
-import ./plan_panel { short_lab }
+import ./plan_panel { list_destructive, short_lab }
 
 with scenarios, test_tabs
 
@@ -50,6 +50,48 @@ test "the warning begins at the hundredth that costs a test, and a test's form h
     tab.click("Cancel")
     tab.click("Run Bend")
     expect tab.is_checked("On piece B") and tab.texts(css(".outlook")) == [safe]
+  })
+}
+
+test "the step is made with its own saw, and what comes after it with the usual one" {
+  play(() => {
+    lab = short_lab()
+    tab = lab.ann.open_tab("/cases/{lab.id}")
+    tab.click("Cut a piece")
+    tab.type("Saw's waste (mm)", "0")
+    tab.type("Near part (mm)", "98")
+    expect tab.texts(css(".outlook")) == [safe]
+    tab.type("Near part (mm)", "98.01")
+    expect tab.texts(css(".outlook")) == [one_to_two]
+  })
+}
+
+test "with too many tests to be sure, both forms say that the cost isn't known" {
+  play(() => {
+    lab = empty_lab()
+    lab.cut(0, 30)
+    for i in 1..=11 { list_destructive(lab, "Slice {i}", 20) }
+    tab = lab.ann.open_tab("/cases/{lab.id}")
+    tab.click(each("Cut a piece", "Run Slice 1"))
+    expect tab.has_text(css(".outlook"), "its cost isn't known")
+    expect tab.is_enabled(css("dialog .primary"))
+  })
+}
+
+test "nor is the cost known of a cut that makes an eleventh test compete" {
+  play(() => {
+    lab = empty_lab()
+    lab.cut(0, 30)
+    for i in 1..=10 { list_destructive(lab, "Slice {i}", 40) }
+
+    // Only piece B is too short for the slices, and the cut would leave it too short for this.
+    list_destructive(lab, "Bend", 25)
+    tab = lab.ann.open_tab("/cases/{lab.id}")
+    expect tab.has_text(css(".plan"), "At the fewest, 9 tests have to go.")
+    tab.click("Cut a piece")
+    tab.type("Piece to cut", "B, 30 mm")
+    tab.type("Near part (mm)", "15")
+    expect tab.has_text(css(".outlook"), "its cost isn't known")
   })
 }
 

@@ -65,13 +65,14 @@ fn job_for(step: Step) -> Job {
 
 fn shortage(bench: Bench, saw: Saw, plan: Plan) -> Text {
   problem = "The planner found no way to do every test. It only suggests steps that cost no other test a piece, which leaves {wording.test_names(bench, plan.left)}."
-  if not planner.is_hopeless(bench, saw) {
-    return "{problem} There may still be a way, since it can't try them all when more than {allotment.most_tests} tests compete."
+  match planner.fewest_to_go(bench, saw) {
+    none => "{problem} There may still be a way, since it can't try them all when more than {allotment.most_tests} tests compete."
+    some(1) => {
+      choice = wording.test_names(bench, planner.sacrifices(bench, saw), joiner: "or")
+      "{problem} At the fewest, 1 test has to go. The rest would fit if the client gave up {choice}."
+    }
+    some(count) => "{problem} At the fewest, {count} tests have to go."
   }
-
-  sacrifices = planner.sacrifices(bench, saw)
-  if sacrifices.is_empty() { return problem }
-  "{problem} The rest would fit if the client gave up {wording.test_names(bench, sacrifices, joiner: "or")}."
 }
 
 data PlanLine { action: Text, detail: Text, is_cut: Bool }

@@ -106,6 +106,7 @@ test "with too many specimens to be sure, the client isn't told to give one up" 
     tab = lab.cy.open_tab("/cases/{lab.id}")
     expect not tab.has_text(css(".plan"), "gave up")
     expect tab.has_text(css(".plan"), "There may still be a way")
+    expect not tab.has_text(css(".plan"), "to go")
   })
 }
 
