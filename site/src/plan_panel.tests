@@ -110,6 +110,50 @@ test "with too many specimens to be sure, the client isn't told to give one up" 
   })
 }
 
+// Piece B has the fracture face, and piece C is the rest of the shaft.
+fn lab_with_face_aside(b: Length, c: Length, names: [Str]) -> Lab {
+  lab = empty_lab(length: Length(b + 2 + c))
+  lab.cut(0, b, [:shape, :stress])
+  for name in names {
+    lab.list(common_tests.first_where(test => test.name == name) else panic("it's a common test"))
+  }
+
+  lab
+}
+
+test "the order takes a specimen from the spare metal, so the fracture face is kept" {
+  play(() => {
+    lab = lab_with_face_aside(25, 273, ["Metallography"])
+    tab = lab.ann.open_tab("/cases/{lab.id}")
+    expect tab.texts(css(".plan li span")) == ["Cut piece C", "Metallography"]
+    expect tab.texts(css(".plan li small")) == ["into D (256 mm) and E (15 mm)", "on piece E"]
+  })
+}
+
+test "a test's form opens on the spare metal, and the face's piece can still be chosen" {
+  play(() => {
+    lab = lab_with_face_aside(25, 273, ["Metallography"])
+    tab = lab.ann.open_tab("/cases/{lab.id}")
+    tab.click("Run Metallography")
+    expect tab.is_checked("On piece C")
+    tab.click("On piece B")
+    tab.click("Record the test")
+    expect lab.bench().tests[0].status == :done(1)
+  })
+}
+
+test "the face does go when that's the only way to do every test" {
+  play(() => {
+    lab = lab_with_face_aside(10, 120, ["Chemical analysis (OES)", "Tensile test"])
+    tab = lab.ann.open_tab("/cases/{lab.id}")
+    expect tab.is_visible("Every pending test can be done.")
+    expect tab.texts(css(".plan li span")) == ["Chemical analysis (OES)", "Tensile test"]
+    expect tab.texts(css(".plan li small")) == ["on piece B", "on piece C"]
+    tab.click("Run Chemical analysis (OES)")
+    expect tab.is_checked("On piece B")
+  })
+}
+
 test "an analyst who keeps taking the first step finishes all ten common tests" {
   set_time_limit(2m)
   play(() => {
