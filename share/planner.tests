@@ -177,6 +177,79 @@ test "whatever the client could have kept, they still can after the suggested or
   }
 }
 
+// ## The fracture face
+
+// A small case in which only the first piece can have the face, and few tests need it.
+fn case_with_one_face(seed: Int) -> (Bench, Saw) {
+  var (bench, saw) = small_case(seed)
+  var rng = random.stream(seed, 1)
+  for edit piece in bench.pieces[1..] {
+    piece.lost = evidence.union(piece.lost, [:fracture])
+    piece.length = Length(piece.length + Mm(rng.below(4)))
+  }
+
+  for edit test in bench.tests {
+    if test.needs.has(:fracture) and rng.below(4) > 0 { test.needs = [:surface] }
+  }
+
+  (bench, saw)
+}
+
+fn has_a_face(bench: Bench) -> Bool {
+  bench.pieces.any(piece => piece.split is none and not piece.lost.has(:fracture))
+}
+
+// The run with which the suggested order destroys the face, and the bench just before it.
+fn end_of_face(bench: Bench, saw: Saw) -> (Bench, Run)? {
+  var current = copy bench
+  for step in thrifty_plan(bench, saw).steps {
+    next = current.after_safe(step) catch _ { panic("a plan's steps are safe") }
+    if step is :run(run) and has_a_face(current) and not has_a_face(next) { return (current, run) }
+    current = next
+  }
+
+  none
+}
+
+// Whether the model can do the rest, after a test has used a piece or any specimen from it.
+fn could_go_on(bench: Bench, saw: Saw, test: Size, piece: Size) -> Bool {
+  var ways: List<List<Step>> = [[run(test, piece)]]
+  for at in 1..bench.pieces[piece].length.units / 100 {
+    ways.push([:cut(Cut { piece, near_length: Length(at), saw }), run(test, bench.pieces.size)])
+  }
+
+  ways.any(steps => can_all_be_done(after_all(bench, steps) catch _ { return false }, saw))
+}
+
+test "the test that destroys the face couldn't have gone on another piece" (seed: Int) {
+  (bench, saw) = case_with_one_face(seed)
+  (before, last) = end_of_face(bench, saw) else return
+  has_plan = can_all_be_done(bench, saw)
+  for piece in before.pieces_for(before.tests[last.test]).filter(it => it != last.piece) {
+    expect has_plan and not could_go_on(before, saw, last.test, piece)
+  }
+}
+
+// Whether the model can do every test, with none that would destroy the face on the first piece.
+fn can_all_keep_off(bench: Bench, saw: Saw) -> Bool {
+  (first, others) =
+    (Bench { ..bench, pieces: bench.pieces[..1] }, Bench { ..bench, pieces: bench.pieces[1..] })
+  for choice in 0..1 << bench.tests.size {
+    here = giving_up(first, choice)
+    if here.pending().any(test => bench.tests[test].destroys.has(:fracture)) { continue }
+    if can_all_be_done(here, saw) and can_all_be_done(giving_up(others, ~choice), saw) {
+      return true
+    }
+  }
+
+  false
+}
+
+test "nor do earlier steps use up the metal that would have saved the face" (seed: Int) {
+  (bench, saw) = case_with_one_face(seed)
+  expect end_of_face(bench, saw) is none or not can_all_keep_off(bench, saw)
+}
+
 // ## Too large for the model
 
 // Specimens in a random order, on up to five pieces that have no metal to spare.

@@ -135,7 +135,23 @@ view PendingButtons(file: CaseFile, position: Size, on.start: Job) {
 }
 
 fn smallest_safe_piece(bench: Bench, test: Size) -> Size? {
+  spec safe = bench.safe_pieces(test)
+  claim if result is some(piece) { safe.has(piece) } else { safe.is_empty() }
+  claim if result is some(piece) {
+    every other in safe {
+      if would_lose_face(bench, test, piece) == would_lose_face(bench, test, other) {
+        bench.pieces[piece].length <= bench.pieces[other].length
+      } else {
+        would_lose_face(bench, test, other)
+      }
+    }
+  }
+
   bench.safe_pieces(test).min_by(piece => bench.pieces[piece].length)
+}
+
+spec fn would_lose_face(bench: Bench, test: Size, piece: Size) -> Bool {
+  bench.tests[test].destroys.has(:fracture) and not bench.pieces[piece].lost.has(:fracture)
 }
 
 fn verdict(file: CaseFile, test: Size, group: Standing) -> Text {
