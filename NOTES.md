@@ -79,5 +79,10 @@ has every kind of evidence that the test needs.
   a case that has a complete plan, the warning names the tests that would be left, with no number.
 - The suggested order cuts a specimen, from the far end if it can, for a test that would do more than
   clean a piece that's over twice as long as it requires.
+- The order doesn't destroy the fracture face with a test that could go on another piece, or on a
+  specimen from another piece, while the planner still finds a way to do all the rest.
 - When the planner finds no way to do every test, its order has no cuts, and only the tests that cost
-  no other a piece. The analyst can still record any safe step.
+  no other a piece. It then destroys the face only with a test that no other piece suits. The analyst
+  can still record any safe step.
+- "Run…" opens on the shortest safe piece where the test wouldn't destroy the face, and on the face's
+  piece only if there's no other.

@@ -11,7 +11,8 @@ import ./plan_spec { cuts_with }
 pub const most_tests = 10
 
 // Steps that get every pending test done. It's none if there are none, or over `most_tests` tests.
-pub fn steps(bench: Bench, saw: Saw) -> List<Step>? {
+// A test that's `barred` gets no part of the piece that has the fracture face.
+pub fn steps(bench: Bench, saw: Saw, barred: [Size] = []) -> List<Step>? {
   claim if result is some(found) { cuts_with(saw, found) }
   claim if bench.pending().is_empty() { result is not none }
 
@@ -20,7 +21,8 @@ pub fn steps(bench: Bench, saw: Saw) -> List<Step>? {
   book = Cookbook(pending.map(test => copy bench.tests[test]), saw)
 
   var writer = Writer { pending, saw, next_piece: bench.pieces.size }
-  for share in try book.share_out(bench) { writer.write(book, share.group, share.piece) }
+  off_face = Group(positions(pending, test => barred.has(test)).sum(only))
+  for share in try book.share_out(bench, off_face) { writer.write(book, share.group, share.piece) }
   writer.steps
 }
 
@@ -31,7 +33,7 @@ pub fn left_out(bench: Bench, saw: Saw) -> List<Size>? {
   if pending.size > most_tests { return none }
   book = Cookbook(pending.map(test => copy bench.tests[test]), saw)
 
-  served = positions(book.last_shares(bench), share => share is not none)
+  served = positions(book.last_shares(bench, off_face: 0), share => share is not none)
   largest = u16(served.max_by(group => group.count_ones()) else 0)
   positions(pending, _ => true).filter(it => (largest & only(it)) == 0).map(it => pending[it])
 }
@@ -106,8 +108,8 @@ fn Cookbook.best_recipe(self, group: Group, tests: [Test], destroys: [Kinds], sa
 data Share { piece: Size, group: Group }
 
 // Gives each test to a piece, or returns none if they can't all have one.
-fn Cookbook.share_out(self, bench: Bench) -> List<Share>? {
-  last_shares = @last_shares(bench)
+fn Cookbook.share_out(self, bench: Bench, off_face: Group) -> List<Share>? {
+  last_shares = @last_shares(bench, off_face)
   var shares = List<Share>(), rest = u16(@recipes.size - 1)
   while rest != 0 {
     share = try last_shares[rest]
@@ -119,11 +121,11 @@ fn Cookbook.share_out(self, bench: Bench) -> List<Share>? {
 }
 
 // For each group that the pieces can serve, the share of the last piece that it uses.
-fn Cookbook.last_shares(self, bench: Bench) -> List<Share?> {
+fn Cookbook.last_shares(self, bench: Bench, off_face: Group) -> List<Share?> {
   everyone = u16(@recipes.size - 1)
   var last_shares = List<Share?>.filled(@recipes.size, none)
   for piece in bench.on_bench() {
-    fits = @groups_that_fit(bench.pieces[piece])
+    fits = @groups_that_fit(bench.pieces[piece], off_face)
 
     // Larger groups go first, so that the rest of each is served by earlier pieces.
     for group in reverse 1..=everyone {
@@ -141,10 +143,12 @@ fn Cookbook.last_shares(self, bench: Bench) -> List<Share?> {
   last_shares
 }
 
-fn Cookbook.groups_that_fit(self, piece: Piece) -> List<Bool> {
+fn Cookbook.groups_that_fit(self, piece: Piece, off_face: Group) -> List<Bool> {
   lost = bits(piece.lost)
+  barred = if piece.has_face() { off_face } else { 0 }
   List.filled_by(@recipes.size, group => {
     (@needs[group] & lost) == 0
+      and (group & barred) == 0
       and @recipes[group] is some(recipe)
       and recipe.length <= piece.length
   })

@@ -34,6 +34,13 @@ pub data Bench { pieces: List<Piece>, tests: List<Test> = [] }
 pub data Run { test: Size, piece: Size }
 pub type Step = cut(Cut) | run(Run)
 
+pub fn Step.piece(self) -> Size {
+  match self {
+    :cut(cut) => cut.piece
+    :run(run) => run.piece
+  }
+}
+
 pub type Refusal =
   | unknown  // There's no such piece or test.
   | already_cut(piece: Size)
@@ -72,6 +79,10 @@ pub fn Bench.pending(self) -> List<Size> {
   claim every test: Size { result.has(test) == (@tests.get(test)?.status == :pending) }
 
   positions(@tests, test => test.status is :pending)
+}
+
+pub fn Bench.destroys_face(self, run: Run) -> Bool {
+  @pieces[run.piece].has_face() and @tests[run.test].destroys.has(:fracture)
 }
 
 pub fn Bench.on_bench(self) -> List<Size> { positions(@pieces, piece => piece.is_on_bench()) }

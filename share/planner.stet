@@ -20,25 +20,26 @@ pub fn Plan.is_complete(self) -> Bool { @left.is_empty() }
 // How many moves a search may try, which keeps a page responsive.
 const usual_effort = 1_500
 
-// Returns a complete plan, or else the one that got furthest.
-pub fn plan(bench: Bench, saw: Saw, effort: Int = usual_effort) -> Plan {
+// Returns a complete plan, or else the one that got furthest. Here and below, a test that's
+// `barred` is given neither the piece that has the fracture face nor a specimen from it.
+pub fn plan(bench: Bench, saw: Saw, effort: Int = usual_effort, barred: [Size] = []) -> Plan {
   claim is_plan(bench, saw, result.steps, result.left)
-  claim if head_start(bench).rest.pending().is_empty() { result.is_complete() }
+  claim if head_start(bench, barred).rest.pending().is_empty() { result.is_complete() }
 
-  searched = search(bench, saw, effort, is_thrifty: false)
+  searched = search(bench, saw, effort, barred, is_thrifty: false)
   if searched.is_complete() { return searched }
-  start = head_start(bench)
+  start = head_start(bench, barred)
   proof plan_spec.leaves_what_it_does_not_run(bench, start.steps, start.rest)
-  steps = start.steps + (allotment.steps(start.rest, saw) else return searched)
-  end = after_all(bench, steps) catch _ { panic("an allotment's steps are all safe") }
+  steps = start.steps + (allotment.steps(start.rest, saw, barred) else return searched)
+  end = after_planned(bench, steps)
   proof plan_spec.leaves_what_it_does_not_run(bench, steps, end)
   Plan { steps, left: end.pending() }
 }
 
 // The order to suggest. Where there's metal to spare, a destructive test gets a specimen of its
 // own. That takes more cuts, and keeps the rest of the shaft for a question that nobody has asked
-// yet. With no complete plan, it stops after the head start, since which test goes is the client's
-// choice.
+// yet. It spares the fracture face for the same reason. With no complete plan, it stops after the
+// head start, since which test goes is the client's choice.
 pub fn thrifty_plan(bench: Bench, saw: Saw) -> Plan {
   claim is_plan(bench, saw, result.steps, result.left)
   claim result.is_complete() == plan(bench, saw).is_complete()
@@ -48,13 +49,22 @@ pub fn thrifty_plan(bench: Bench, saw: Saw) -> Plan {
 
   plain = plan(bench, saw)
   if not plain.is_complete() {
-    start = head_start(bench)
+    start = head_start(bench, barred: could_spare_face(bench))
+    left = start.rest.pending()
+    if left.is_empty() {
+      panic("a head start that does every test is a complete plan")
+    }
+
     proof plan_spec.leaves_what_it_does_not_run(bench, start.steps, start.rest)
-    return Plan { steps: start.steps, left: start.rest.pending() }
+    return Plan { steps: start.steps, left }
   }
 
-  thrifty = search(bench, saw, usual_effort / 4, is_thrifty: true)
-  if thrifty.is_complete() { thrifty } else { plain }
+  thrifty = search(bench, saw, usual_effort / 4, [], is_thrifty: true)
+  steps = sparing_face(bench, saw, if thrifty.is_complete() { thrifty.steps } else { plain.steps })
+  end = after_planned(bench, steps)
+  if not end.pending().is_empty() { panic("sparing the face leaves no test undone") }
+  proof plan_spec.leaves_what_it_does_not_run(bench, steps, end)
+  Plan { steps, left: [] }
 }
 
 // Whether it's certain that no order gets every pending test done. A search that fails doesn't show
@@ -108,14 +118,14 @@ fn without(bench: Bench, tests: [Size]) -> Bench {
 // so the tests that are then pending have a plan just if all of them did.
 data HeadStart { steps: List<Step>, rest: Bench }
 
-fn head_start(bench: Bench) -> HeadStart {
+fn head_start(bench: Bench, barred: [Size] = []) -> HeadStart {
   claim every step in result.steps { step is :run(_) }
   claim leads_to(bench, result.steps, result.rest) and takes_no_piece(bench, result.rest)
 
   var start = HeadStart { steps: [], rest: bench }
 
   // allow(may-not-terminate): Each run leaves one test fewer pending.
-  while harmless_run(start.rest) is some(run) {
+  while harmless_run(start.rest, barred) is some(run) {
     // It's only refused if a test has no piece already, and then no step is safe.
     start.rest = start.rest.after_safe(:run(run)) catch _ { break }
     start.steps.push(:run(run))
@@ -124,42 +134,52 @@ fn head_start(bench: Bench) -> HeadStart {
   start
 }
 
-fn harmless_run(bench: Bench) -> Run? {
+fn harmless_run(bench: Bench, barred: [Size]) -> Run? {
   claim if result is some(run) { spoils_nothing(bench, run.test, run.piece) }
 
   pending = bench.pending()
   for test in pending {
-    if harmless_piece(bench, pending, test) is some(piece) { return Run { test, piece } }
+    if harmless_piece(bench, pending, test, barred) is some(piece) { return Run { test, piece } }
   }
 
   none
 }
 
 // The shortest piece on which a test would spoil nothing for the others.
-fn harmless_piece(bench: Bench, pending: [Size], test: Size) -> Size? {
+fn harmless_piece(bench: Bench, pending: [Size], test: Size, barred: [Size]) -> Size? {
   claim if result is some(piece) and pending == bench.pending() {
     spoils_nothing(bench, test, piece)
   }
 
   hurt = victims(bench, pending, test).map(it => copy bench.tests[it])
-  shortest_first(bench, test)
+  shortest_first(bench, test, barred)
     .first_where(piece => not hurt.any(other => suits(bench.pieces[piece], other)))
 }
 
-fn shortest_first(bench: Bench, test: Size) -> List<Size> {
-  bench.pieces_for(bench.tests[test]).sorted_by(piece => bench.pieces[piece].length)
+fn shortest_first(bench: Bench, test: Size, barred: [Size]) -> List<Size> {
+  bench.pieces_for(bench.tests[test])
+    .filter(piece => not (barred.has(test) and bench.pieces[piece].has_face()))
+    .sorted_by(piece => bench.pieces[piece].length)
 }
 
-type Search { start: Bench, saw: Saw, effort: Int, is_thrifty: Bool, best: Plan }
+type Search {
+  start: Bench,
+  saw: Saw,
+  effort: Int,
+  barred: List<Size>,
+  is_thrifty: Bool,
+  best: Plan,
+}
   claim is_plan(@start, @saw, @best.steps, @best.left)
 
-fn search(bench: Bench, saw: Saw, effort: Int, is_thrifty: Bool) -> Plan {
+fn search(bench: Bench, saw: Saw, effort: Int, barred: [Size], is_thrifty: Bool) -> Plan {
   claim is_plan(bench, saw, result.steps, result.left)
 
   var state = Search {
     start: bench,
     saw,
     effort,
+    barred,
     is_thrifty,
     best: Plan { steps: [], left: bench.pending() },
   }
@@ -177,7 +197,7 @@ fn Search.explore(edit self, bench: Bench, steps: [Step]) {
   proof plan_spec.leaves_what_it_does_not_run(@start, steps, bench)
   if pending.size < @best.left.size { @best = Plan { steps, left: pending } }
 
-  for move in moves(bench, pending, @saw, @is_thrifty) {
+  for move in moves(bench, pending, @saw, @barred, @is_thrifty) {
     if @best.is_complete() or @effort <= 0 { return }
     @effort -= 1
     move_steps = move.steps(bench, @saw)
@@ -194,6 +214,12 @@ pub fn after_all(bench: Bench, steps: [Step]) -> Bench fails Refusal {
   for step in steps { current = current.after_safe(step) }
 
   current
+}
+
+fn after_planned(bench: Bench, steps: [Step]) -> Bench {
+  claim leads_to(bench, steps, result)
+
+  after_all(bench, steps) catch _ { panic("a plan's steps are all safe") }
 }
 
 // Where a test's specimen comes from.
@@ -214,24 +240,36 @@ fn Move.steps(self, bench: Bench, saw: Saw) -> List<Step> {
   [:cut(Cut { piece: @piece, near_length, saw }), :run(Run { test: @test, piece: specimen })]
 }
 
+fn Move.destroys_face(self, bench: Bench) -> Bool {
+  @source is not :far_end(_) and bench.destroys_face(Run { test: @test, piece: @piece })
+}
+
 // The moves worth trying, with the most promising first.
-fn moves(bench: Bench, pending: [Size], saw: Saw, is_thrifty: Bool) -> List<Move> {
+fn moves(bench: Bench, pending: [Size], saw: Saw, barred: [Size], is_thrifty: Bool) -> List<Move> {
+  // Tests are only barred in order to keep the face, so the others mustn't destroy it either.
+  keeps_face = not barred.is_empty()
   var all = List<Move>()
   for test in pending.sorted_by(it => victims(bench, pending, it).size) {
     // A test that spoils nothing for the others can't be a mistake, so there's no need to choose.
-    if harmless_piece(bench, pending, test) is some(piece)
-        and not (is_thrifty and is_wasteful(bench, test, piece, saw)) {
+    if harmless_piece(bench, pending, test, barred) is some(piece)
+        and not (is_thrifty and is_wasteful(bench, test, piece, saw))
+        and not (keeps_face and bench.destroys_face(Run { test, piece })) {
       return [Move { test, piece, source: :whole }]
     }
 
-    lengths = specimen_lengths(bench, pending, test)
-    var own =
-      shortest_first(bench, test).flat_map(piece => ways_to_use(bench, test, piece, lengths, saw))
-    own.sort_by(move => metal_used(bench, move, saw))
-    all.append(own)
+    all.append(moves_for(bench, pending, test, saw, barred))
   }
 
+  if keeps_face { all.retain(move => not move.destroys_face(bench)) }
   all
+}
+
+// One test's moves, starting with those that use the least metal.
+fn moves_for(bench: Bench, pending: [Size], test: Size, saw: Saw, barred: [Size]) -> List<Move> {
+  lengths = specimen_lengths(bench, pending, test)
+  shortest_first(bench, test, barred)
+    .flat_map(piece => ways_to_use(bench, test, piece, lengths, saw))
+    .sorted_by(move => metal_used(bench, move, saw))
 }
 
 // Whether a test would do more than clean a piece, most of which could have been cut off and kept.
@@ -268,7 +306,7 @@ fn ways_to_use(bench: Bench, test: Size, piece: Size, lengths: [Length], saw: Sa
   for length in lengths.filter(it => it + saw.waste < whole.length) {
     // The far end comes first, to spare the fracture face. Without one, the ends are alike.
     if not needs.has(:fracture) { ways.push(Move { test, piece, source: :far_end(length) }) }
-    if not whole.lost.has(:fracture) { ways.push(Move { test, piece, source: :near_end(length) }) }
+    if whole.has_face() { ways.push(Move { test, piece, source: :near_end(length) }) }
   }
 
   ways
@@ -279,4 +317,92 @@ fn metal_used(bench: Bench, move: Move, saw: Saw) -> Mm {
     :whole => bench.pieces[move.piece].length
     :near_end(length) | :far_end(length) => length + saw.waste
   }
+}
+
+// ## Sparing the fracture face
+
+// Reworks a complete plan, if one of its tests destroys the face.
+fn sparing_face(bench: Bench, saw: Saw, steps: [Step]) -> List<Step> {
+  claim if cuts_with(saw, steps) { cuts_with(saw, result) }
+
+  (at, Run { test, .. }) = face_destroyer(bench, steps) else return steps
+
+  // Starting afresh can free metal that the earlier steps used up. But it may be their cuts that
+  // first make another piece.
+  for count in Set.of([0, at]) {
+    kept = steps[..count]
+    start = after_planned(bench, kept)
+    movable = could_spare_face(start)
+    if not movable.has(test) { continue }
+
+    // It's best to leave the face's piece alone, but another test may need a specimen from it.
+    for barred in [movable, [test]] {
+      rest = thrifty_steps(start, saw, usual_effort / 8, barred) else continue
+      if face_destroyer(start, rest) is none { return kept + rest }
+    }
+  }
+
+  moving_off_face(bench, saw, steps)
+}
+
+// Moves each test that would destroy the face to another piece, until one has nowhere else to go.
+// allow(may-not-terminate): Each call has fewer tests pending.
+fn moving_off_face(bench: Bench, saw: Saw, steps: [Step]) -> List<Step> {
+  claim if cuts_with(saw, steps) { cuts_with(saw, result) }
+
+  (at, Run { test, .. }) = face_destroyer(bench, steps) else return steps
+  before = after_planned(bench, steps[..at])
+  pending = before.pending()
+  for move in moves_for(before, pending, test, saw, barred: [test]) {
+    move_steps = move.steps(before, saw)
+    next = after_all(before, move_steps) catch _ { continue }
+
+    // There may be many of these searches, so each has few moves to spare.
+    rest = thrifty_steps(next, saw, 2 * pending.size, barred: []) else continue
+    return steps[..at] + move_steps + moving_off_face(next, saw, face_last(next, rest))
+  }
+
+  steps
+}
+
+// Puts the run that destroys the face last, unless its piece is used again. Otherwise tests that
+// are alike would each be moved in turn, with a search for each.
+fn face_last(bench: Bench, steps: [Step]) -> List<Step> {
+  claim every step in result { steps.has(step) }
+
+  (at, run) = face_destroyer(bench, steps) else return steps
+  later = steps[at + 1..]
+  if later.any(step => step.piece() == run.piece) {
+    steps
+  } else {
+    steps[..at] + later + [:run(run)]
+  }
+}
+
+// The run that destroys the face, and its position.
+fn face_destroyer(bench: Bench, steps: [Step]) -> (Size, Run)? {
+  var current = copy bench
+  for at, step in steps {
+    if step is :run(run) and current.destroys_face(run) { return (at, run) }
+    current = after_planned(current, [step])
+  }
+
+  none
+}
+
+// The pending tests that would destroy the face, and that a piece without it suits.
+fn could_spare_face(bench: Bench) -> List<Size> {
+  bench.pending().filter(test => {
+    bench.tests[test].destroys.has(:fracture)
+      and not shortest_first(bench, test, barred: [test]).is_empty()
+  })
+}
+
+// The steps of a complete plan, which is a thrifty one if the search finds that.
+fn thrifty_steps(bench: Bench, saw: Saw, effort: Int, barred: [Size]) -> List<Step>? {
+  claim if result is some(steps) { cuts_with(saw, steps) }
+
+  thrifty = search(bench, saw, effort, barred, is_thrifty: true)
+  found = if thrifty.is_complete() { thrifty } else { plan(bench, saw, effort, barred) }
+  if found.is_complete() { copy found.steps } else { none }
 }

@@ -2,6 +2,7 @@ import random
 import ./allotment { can_all_be_done, loose_pieces, small_case }
 import ./bench { Test, cut, deposits_and_cleaning, run, shaft, wanted }
 import ./evidence { Evidence }
+import ./pieces { Piece }
 import ./texts
 
 const clean_saw = Saw { waste: 2 }
@@ -178,6 +179,30 @@ test "whatever the client could have kept, they still can after the suggested or
 }
 
 // ## The fracture face
+
+// The face is on piece 0, and piece 1 has lost it.
+fn face_aside(near: Length, far: Length, tests: [Test]) -> Bench {
+  Bench { pieces: [Piece { length: near }, Piece { length: far, lost: [:fracture] }], tests }
+}
+
+test "the longer test gets the spare piece, so that the shorter can leave the face a stub" {
+  bench = face_aside(60, 60, [destructive("Short", 30), destructive("Long", 60)])
+  expect thrifty_plan(bench, clean_saw).steps == [cut(0, 28), run(0, 3), run(1, 1)]
+}
+
+test "with no complete plan, the face waits for a test that another piece might yet take" {
+  section = wanted("Section", 15, [:structure], [:fracture])
+  analysis = wanted("Analysis", 10, [:chemistry], [:fracture, :strength])
+  tensile = wanted("Tensile", 120, [:strength], [:strength])
+  bench = face_aside(25, 200, [section, analysis, tensile, tensile])
+  expect thrifty_plan(bench, clean_saw) == Plan { steps: [run(0, 1)], left: [1, 2, 3] }
+}
+
+test "forty tests keep off the face if they can, and all get done if they can't" {
+  tests = List.filled(40, destructive("Specimen", 20))
+  expect end_of_face(face_aside(20, 878, tests), clean_saw) is none
+  expect thrifty_plan(face_aside(20, 877.99, tests), clean_saw).steps.last()?.piece() == 0
+}
 
 // A small case in which only the first piece can have the face, and few tests need it.
 fn case_with_one_face(seed: Int) -> (Bench, Saw) {

@@ -64,7 +64,7 @@ fn job_for(step: Step) -> Job {
 }
 
 fn shortage(bench: Bench, saw: Saw, plan: Plan) -> Text {
-  problem = "The planner found no way to do every test. It only suggests steps that cost no other test a piece, which leaves {wording.test_names(bench, plan.left)}."
+  problem = "The planner found no way to do every test. It only suggests steps that cost no other test a piece and spare the fracture face where they can, which leaves {wording.test_names(bench, plan.left)}."
   match planner.fewest_to_go(bench, saw) {
     none => "{problem} There may still be a way, since it can't try them all when more than {allotment.most_tests} tests compete."
     some(1) => {

@@ -123,7 +123,7 @@ view PendingButtons(file: CaseFile, position: Size, on.start: Job) {
   } else {
     <span class="badge warning">"Client asked"</span>
   }
-  if smallest_safe_piece(file.bench, position) is some(piece) {
+  if first_choice(file.bench, position) is some(piece) {
     <button
       class="small"
       aria-label="Run {@name}"
@@ -134,7 +134,8 @@ view PendingButtons(file: CaseFile, position: Size, on.start: Job) {
   }
 }
 
-fn smallest_safe_piece(bench: Bench, test: Size) -> Size? {
+// The shortest safe piece on which a test wouldn't destroy the fracture face, or else the face's.
+fn first_choice(bench: Bench, test: Size) -> Size? {
   spec safe = bench.safe_pieces(test)
   claim if result is some(piece) { safe.has(piece) } else { safe.is_empty() }
   claim if result is some(piece) {
@@ -147,7 +148,7 @@ fn smallest_safe_piece(bench: Bench, test: Size) -> Size? {
     }
   }
 
-  bench.safe_pieces(test).min_by(piece => bench.pieces[piece].length)
+  bench.safe_pieces(test).min_by(piece => (bench.destroys_face(Run { test, piece }), bench.pieces[piece].length))
 }
 
 spec fn would_lose_face(bench: Bench, test: Size, piece: Size) -> Bool {
