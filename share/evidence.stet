@@ -22,6 +22,13 @@ pub fn common(first: [Evidence], second: [Evidence]) -> List<Evidence> {
   Evidence.all.filter(kind => first.has(kind) and second.has(kind))
 }
 
+// The kinds that are only in the first list.
+pub fn difference(first: [Evidence], second: [Evidence]) -> List<Evidence> {
+  claim every kind: Evidence { result.has(kind) == (first.has(kind) and not second.has(kind)) }
+
+  Evidence.all.filter(kind => first.has(kind) and not second.has(kind))
+}
+
 pub fn overlap(first: [Evidence], second: [Evidence]) -> Bool {
   claim result == (any kind in first { second.has(kind) })
 

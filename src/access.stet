@@ -5,6 +5,7 @@ import server/backend { Staff, Tx, User }
 import server/backend_uploads { SavedFile }
 import server/private_rows { Private }
 import ../share/events { Event }
+import ../share/evidence { Evidence }
 import ../share/texts { Remark }
 import ./roles { Role }
 import ./state { Case, Entry, State }
@@ -108,9 +109,9 @@ pub fn photo(db: State, user: User, id: Str, line: Int) -> SavedFile {
 }
 
 // Saves a case, and the line of its log that says what was done.
-pub fn Found.save(self, edit db: State, tx: Tx, event: Event, note: Remark = "") {
+pub fn Found.save(self, edit db: State, tx: Tx, event: Event, note: Remark = "", spared: [Evidence] = []) {
   db.cases.put(@id, Private(@client_id, @case))
-  @log(edit db, tx, event, note)
+  @log(edit db, tx, event, note, spared: spared)
 }
 
 pub fn Found.insert(self, edit db: State, tx: Tx) {
@@ -125,7 +126,8 @@ pub fn Found.log(
   event: Event,
   note: Remark,
   photo: SavedFile? = none,
+  spared: [Evidence] = [],
 ) {
-  entry = Entry { at: tx.now, author_id: tx.user_id, event, note, photo }
+  entry = Entry { at: tx.now, author_id: tx.user_id, event, note, photo, spared }
   db.log.insert((@id, db.log.count_under(@id)), Private(@client_id, entry))
 }

@@ -67,6 +67,7 @@ pub data Line {
   event: Event,
   note: Text,
   has_photo: Bool,
+  spared: List<Evidence>,
 }
 
 export query file(user: User, db: State, id: Text) -> CaseFile {
@@ -95,6 +96,7 @@ fn lines(db: State, entries: [Entry]) -> List<Line> {
       event: entry.event,
       note: entry.note,
       has_photo: entry.photo is not none,
+      spared: entry.spared,
     })
   }
 

@@ -1,9 +1,10 @@
 import calls { Edit }
 import server/scenarios { stored_rows }
 import ../share/bench { NewTest }
+import ./account { signed_in }
 import ./cases
 import ./findings
-import ./main { play }
+import ./main { play, play_with }
 import ./state { Details }
 import ./work { busy_lab, empty_lab, Lab }
 
@@ -80,5 +81,18 @@ test "an edit to a case's details doesn't overwrite another" {
     late = Server.cases.update(lab.id, Edit.of(was, Details { ..was, title: "Spindle" }))
     expect lab.ann.send(late) fails e and e.code == "changed_elsewhere"
     expect lab.file().details.title == "Axle"
+  })
+}
+
+// ## A case that an earlier release saved
+
+// That release wrote this in a scene. In `busy_lab`, it made a cut whose saw destroyed residual
+// stress, edited the title, ran Deposits with a finding and SEM without, and closed the case.
+const old_store: [u8] = embed "old_store.bin"
+
+pub fn play_old_case(scene: fn(Lab)) {
+  play_with([("data/state.1", old_store)], () => {
+    (ann, cy) = (signed_in("ann"), signed_in("cy"))
+    scene(Lab { ann, cy, id: cy.send(Server.cases.list())[0].id })
   })
 }

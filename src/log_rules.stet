@@ -2,7 +2,7 @@
 // report are worked out from the log, so a line has to account for all of its change and no more.
 import ../share/bench { Bench, Run, Test }
 import ../share/evidence { Evidence }
-import ../share/pieces { Cut, Piece }
+import ../share/pieces { Cut, Piece, Saw }
 import ./bench_rules { all_at }
 import ./state { Case, Entry, Request }
 
@@ -20,6 +20,7 @@ pub fn describes_change(entry: Entry, was: Case, now: Case) -> Bool {
     :listed(test) =>
       now == Case { ..was, bench: now.bench } and is_listing(was.bench, test, now.bench)
     :cut(cut) => now == Case { ..was, bench: now.bench } and is_cut(was.bench, cut, now.bench)
+      and is_spared(entry.spared, was.details.saw, cut.saw)
     :ran(run) => now == Case { ..was, bench: now.bench, requests: others(was.requests, run.test) }
       and is_run(was.bench, run, now.bench)
     :gave_up(test) => now == Case { ..was, bench: now.bench, requests: others(was.requests, test) }
@@ -65,6 +66,10 @@ pub fn is_cut(was: Bench, cut: Cut, now: Bench) -> Bool {
     and near.length == cut.near_length
     and loses_just(whole, cut.saw.destroys, near)
     and loses_just(near, [:fracture], far)
+}
+
+fn is_spared(kinds: [Evidence], usual: Saw, used: Saw) -> Bool {
+  Evidence.all.all(kind => kinds.has(kind) == (usual.destroys.has(kind) and not used.destroys.has(kind)))
 }
 
 pub fn is_run(was: Bench, run: Run, now: Bench) -> Bool {

@@ -7,6 +7,7 @@ import server/saved_state
 import server/store
 import ../share/bench { Bench }
 import ../share/events { Event }
+import ../share/evidence { Evidence }
 import ../share/pieces { Saw }
 import ../share/texts { Remark, Title }
 import ./bench_rules
@@ -37,7 +38,16 @@ pub fn Case.drop_request(edit self, test: Size) {
 pub data Details { title: Title, background: Remark = "", saw: Saw }
 
 // A line in a case's log. `note` is what its author wrote, such as a finding or a reason.
-pub data Entry { at: Moment, author_id: Text, event: Event, note: Remark, photo: SavedFile? = none }
+pub data Entry {
+  at: Moment,
+  author_id: Text,
+  event: Event,
+  note: Remark,
+  photo: SavedFile? = none,
+
+  // For a cut, what the usual saw of that moment would have destroyed, and this one didn't.
+  spared: List<Evidence> = [],
+}
 
 pub data CaseIndexes { client: store.Index<Text> }
 

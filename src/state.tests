@@ -334,6 +334,19 @@ test "both parts lose what the logged saw destroys, and the near one keeps its f
   expect logged_rule(analyst, a_case(), now, logged(step)) == untrue_line
 }
 
+test "a cut's line names just what the usual saw would also have destroyed" {
+  var was = a_case()
+  was.details.saw.destroys = [:shape, :stress]
+  step = cut(0, 30, [:deposits, :stress])
+  spared: List<Evidence> = each([:shape], [], [:shape, :stress], [:deposits, :shape])
+  rule = broken_rule_from(analyst, was, db => {
+    db.cases.put("1", Private(client.id, Case { ..was, bench: was.bench.after(step) }))
+    db.log.put(("1", 1), Private(client.id, Entry { ..entry_by(analyst, logged(step)), spared }))
+  })
+
+  expect rule == if spared == [:shape] { "" } else { untrue_line }
+}
+
 test "a line can't tell of what didn't happen, or be out of its place" {
   was = case_under_way()
   event: Event = each(:opened([]), :found(1), :withdrew(2), :edited, :reopened)

@@ -44,7 +44,8 @@ export mutation cut(
   tidied = Cut { ..cut, saw: Saw { ..cut.saw, destroys: evidence.tidy(cut.saw.destroys) } }
   var found = access.case_for_lab(db, staff, tx, id)
   take_step(edit found, seen, :cut(tidied))
-  found.save(edit db, tx, :cut(tidied), note: note)
+  spared = evidence.difference(found.case.details.saw.destroys, tidied.saw.destroys)
+  found.save(edit db, tx, :cut(tidied), note: note, spared: spared)
 }
 
 // The finding may be blank, since a test is best recorded before it's begun.

@@ -1,4 +1,5 @@
 // The lab's work, by the calls that anyone could send without the page.
+import calls { Edit }
 import codec
 import tasks
 import server/scenarios { TestClient, power_loss, start }
@@ -12,6 +13,7 @@ import ./decisions { Question }
 import ./findings
 import ./main { play }
 import ./people { id_of, invited }
+import ./state { Details }
 
 with scenarios
 
@@ -53,6 +55,10 @@ pub fn Lab.cut(self, piece: Size, near_length: Length, destroys: [Evidence] = []
 
 pub fn Lab.run(self, test: Size, piece: Size, finding: Remark = "") {
   @ann.send(Server.work.run(@id, @seen(), Run { test, piece }, finding))
+}
+
+pub fn Lab.set_details(self, details: Details) {
+  _ = @ann.send(Server.cases.update(@id, Edit.of(@file().details, details)))
 }
 
 pub fn Lab.question(self, test: Size) -> Seen<Question> {

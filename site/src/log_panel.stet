@@ -2,6 +2,7 @@
 import icons { Icon }
 import ../../share/bench { Bench }
 import ../../share/events { Event }
+import ../../share/evidence { Evidence }
 import ../../share/lengths { mm }
 import ../../share/pieces { letter }
 import ../../share/wording
@@ -15,12 +16,28 @@ pub view LogPanel(file: CaseFile) {
         <Icon name={icon_of(line.event)}/>
         <div>
           <b>{describe(file.bench, line.event)}</b>
+          if line.event is :cut(cut) {
+            <SawUsed destroyed={cut.saw.destroys} spared={line.spared}/>
+          }
           <Note case_id={file.id} line={line}/>
           <Byline line={line}/>
         </div>
       </li>
     }
   </ol>
+}
+
+view SawUsed(destroyed: [Evidence], spared: [Evidence]) {
+  <span class="saw">"The saw destroyed {kinds_or_nothing(destroyed)}."</span>
+  if not spared.is_empty() {
+    <span class="saw warning">
+      "The usual saw would{if destroyed.is_empty() { "" } else { " also" }} have destroyed {wording.kinds(spared)}."
+    </span>
+  }
+}
+
+fn kinds_or_nothing(kinds: [Evidence]) -> Text {
+  if kinds.is_empty() { "nothing" } else { wording.kinds(kinds) }
 }
 
 fn describe(bench: Bench, event: Event) -> Text {

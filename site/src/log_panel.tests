@@ -1,7 +1,9 @@
 import test_tabs { css }
 import server/scenarios
+import ../../share/bench { NewTest }
+import ../../src/closing { play_old_case }
 import ../../src/main { play }
-import ../../src/work { busy_lab, png }
+import ../../src/work { busy_lab, empty_lab, png }
 
 with scenarios, test_tabs
 
@@ -44,5 +46,54 @@ test "the log tells the whole story, newest first" {
     ]
     expect tab.texts(css(".log small"))[0].starts_with("cy · Mar 1, 2027")
     expect tab.texts(css(".log p")) == ["Is it still needed?"]
+  })
+}
+
+test "the client sees that the saw was overridden, whatever the usual one becomes" {
+  play(() => {
+    lab = empty_lab(length: 300)
+    lab.list(NewTest { name: "Runout check", length: 200, needs: [:shape] })
+    analyst = lab.ann.open_tab("/cases/{lab.id}")
+    analyst.click("Cut a piece")
+    analyst.type("Near part (mm)", "50")
+    expect analyst.is_disabled("Record the cut")
+    analyst.click("The saw destroys: shape")
+    analyst.click("Record the cut")
+
+    client = lab.cy.open_tab("/cases/{lab.id}?show=log")
+    told: List<Text> = [
+      "The saw destroyed residual stress.",
+      "The usual saw would also have destroyed shape.",
+    ]
+    expect client.texts(css(".saw")) == told
+
+    var details = copy lab.file().details
+    details.saw.destroys = []
+    lab.set_details(details)
+    client.reload()
+    expect client.count(css(".log li")) == 4 and client.texts(css(".saw")) == told
+  })
+}
+
+test "every cut's line says what its saw destroyed, and the usual saw only comes up if it's worse" {
+  play(() => {
+    lab = empty_lab()
+    lab.cut(0, 10)
+    lab.cut(2, 10, [:stress, :shape])
+    lab.cut(4, 10, [:deposits, :shape, :stress])
+    expect lab.cy.open_tab("/cases/{lab.id}?show=log").texts(css(".saw")) == [
+      "The saw destroyed deposits, shape and residual stress.",
+      "The saw destroyed shape and residual stress.",
+      "The saw destroyed nothing.",
+      "The usual saw would have destroyed shape and residual stress.",
+    ]
+  })
+}
+
+test "a cut that an earlier release saved says what its saw destroyed, and an edit reads as it did" {
+  play_old_case(lab => {
+    tab = lab.cy.open_tab("/cases/{lab.id}?show=log")
+    expect tab.texts(css(".saw")) == ["The saw destroyed residual stress."]
+    expect tab.texts(css(".log li:nth-child(4) div > :not(small)")) == ["Edited the case's details"]
   })
 }
