@@ -1,7 +1,9 @@
 // What a line of a case's log can be about.
 import ./bench { Run }
 import ./evidence { Evidence }
+import ./lengths { Waste }
 import ./pieces { Cut }
+import ./texts { Remark, Title }
 
 pub type Event =
   | opened(lost: List<Evidence>)  // What the shaft had lost when it arrived.
@@ -13,8 +15,16 @@ pub type Event =
   | withdrew(test: Size)  // It took that back.
   | kept(test: Size)
   | gave_up(test: Size)
-  | edited  // The title, the background or the saw.
+  | edited  // How earlier releases logged an edit, with no values.
   | closed
   | reopened
+  | changed(List<Change>)  // An edit of the details.
+
+// A detail of a case, before and after an edit. The last two are its usual saw's.
+pub type Change =
+  | title(was: Title, now: Title)
+  | background(was: Remark, now: Remark)
+  | waste(was: Waste, now: Waste)
+  | destroys(was: List<Evidence>, now: List<Evidence>)
 
 pub fn Event.is_clients(self) -> Bool { self is :gave_up(_) | :kept(_) }

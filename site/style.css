@@ -135,6 +135,8 @@ button.piece:is(:hover, [aria-pressed=true]) .metal { --tint: .05 }
 .log li { display: flex; gap: .75rem }
 .log li > svg { flex: none; box-sizing: content-box; width: 1rem; height: 1rem; padding: .45rem; border-radius: 50%; background: var(--muted) }
 .log li > div { display: grid; justify-items: start; gap: .15rem; overflow-wrap: anywhere }
+.change { padding-inline-start: .75rem; border-inline-start: 2px solid var(--border) }
+.change .spec { align-items: baseline; gap: .1rem .75rem; font-size: .875rem }
 
 /* The report */
 .report { display: grid; grid-template-columns: minmax(0, 1fr); gap: 1.5rem; max-width: 50rem; padding: clamp(1rem, 4vw, 2rem); overflow-wrap: anywhere }

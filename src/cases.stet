@@ -4,13 +4,14 @@ import fields
 import server/backend { Staff, Tx, User }
 import server/members
 import ../share/bench { Bench }
-import ../share/events { Event }
+import ../share/events { Change, Event }
 import ../share/evidence { Evidence }
 import ../share/lengths { Length }
 import ../share/pieces { Piece, Saw }
 import ../share/texts { Remark, Title }
 import ./access
 import ./account
+import ./log_rules
 import ./roles { Role }
 import ./state { database, Case, Details, Entry, Request, State }
 
@@ -157,10 +158,25 @@ export mutation update(
   var found = access.case_for_lab(db, staff, tx, id)
   var details = change.over(found.case.details)
   details.saw.destroys = evidence.tidy(details.saw.destroys)
-  if details != found.case.details {
+  changes = differences(found.case.details, details)
+  if not changes.is_empty() {
     found.case.details = details
-    found.save(edit db, tx, :edited)
+    found.save(edit db, tx, :changed(changes))
   }
 
   details
+}
+
+fn differences(was: Details, now: Details) -> List<Change> {
+  claim if was == now { result.is_empty() } else { log_rules.is_edit(was, result, now) }
+
+  var changes = List<Change>()
+  if now.title != was.title { changes.push(:title(was.title, now.title)) }
+  if now.background != was.background { changes.push(:background(was.background, now.background)) }
+  if now.saw.waste != was.saw.waste { changes.push(:waste(was.saw.waste, now.saw.waste)) }
+  if now.saw.destroys != was.saw.destroys {
+    changes.push(:destroys(was.saw.destroys, now.saw.destroys))
+  }
+
+  changes
 }

@@ -84,6 +84,16 @@ test "an edit to a case's details doesn't overwrite another" {
   })
 }
 
+test "an edit that changes nothing adds no line, even if it lists the saw's damage in another order" {
+  play(() => {
+    lab = empty_lab()
+    var details = copy lab.file().details
+    details.saw.destroys = [:stress, :shape, :stress]
+    lab.set_details(details)
+    expect lab.file().log.size == 1
+  })
+}
+
 // ## A case that an earlier release saved
 
 // That release wrote this in a scene. In `busy_lab`, it made a cut whose saw destroyed residual

@@ -1,10 +1,11 @@
 // What each line of a log says about its case, for `State.rules`. The family tree's reasons and the
 // report are worked out from the log, so a line has to account for all of its change and no more.
 import ../share/bench { Bench, Run, Test }
+import ../share/events { Change }
 import ../share/evidence { Evidence }
 import ../share/pieces { Cut, Piece, Saw }
 import ./bench_rules { all_at }
-import ./state { Case, Entry, Request }
+import ./state { Case, Details, Entry, Request }
 
 pub fn describes_opening(entry: Entry, case: Case) -> Bool {
   entry.event is :opened(lost)
@@ -32,7 +33,8 @@ pub fn describes_change(entry: Entry, was: Case, now: Case) -> Bool {
       and not is_asked(was, test)
     :withdrew(test) | :kept(test) =>
       now == Case { ..was, requests: others(was.requests, test) } and is_asked(was, test)
-    :edited => now == Case { ..was, details: now.details } and now.details != was.details
+    :edited => false
+    :changed(changes) => now == Case { ..was, details: now.details } and is_edit(was.details, changes, now.details)
     :closed => now == Case { ..was, conclusion: entry.note } and was.conclusion is none
     :reopened => now == Case { ..was, conclusion: none } and was.conclusion is not none
   }
@@ -42,6 +44,22 @@ fn is_asked(case: Case, test: Size) -> Bool { case.requests.any(request => reque
 
 fn others(requests: [Request], test: Size) -> List<Request> {
   requests.filter(request => request.test != test)
+}
+
+// There's one change for each detail that differs, with its old and new values, and no other.
+pub fn is_edit(was: Details, changes: [Change], now: Details) -> Bool {
+  // A new detail won't compile until it's listed here.
+  Details { title, background, saw: Saw { waste, destroys } } = now
+  details: [(Bool, Change); 4] = [
+    (title != was.title, :title(was.title, title)),
+    (background != was.background, :background(was.background, background)),
+    (waste != was.saw.waste, :waste(was.saw.waste, waste)),
+    (destroys != was.saw.destroys, :destroys(was.saw.destroys, destroys)),
+  ]
+
+  now != was
+    and changes.size == details.count(((differs, _)) => differs)
+    and details.all(((differs, change)) => changes.has(change) == differs)
 }
 
 pub fn is_listing(was: Bench, test: Size, now: Bench) -> Bool {

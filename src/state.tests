@@ -2,6 +2,7 @@
 // would notice if a rule were weakened or removed.
 
 import ../share/bench { Step, cut, deposits_and_cleaning, run, shaft, wanted }
+import ../share/events { Change }
 import ../share/pieces { Cut, Piece }
 
 data Person { id: Str, role: Role }
@@ -267,7 +268,10 @@ fn true_lines() -> List<(Event, Case)> {
     (:found(0), was),
     (:asked(2), Case { ..was, requests: was.requests + [Request { test: 2, reason: "" }] }),
     (:withdrew(1), Case { ..was, requests: [] }),
-    (:edited, Case { ..was, details: Details { ..was.details, title: "Axle" } }),
+    (
+      :changed([:title("Pump", "Axle")]),
+      Case { ..was, details: Details { ..was.details, title: "Axle" } },
+    ),
     (logged(run(1, 3)), Case { ..was, bench: was.bench.after(run(1, 3)), requests: [] }),
   ]
 
@@ -306,7 +310,7 @@ test "nothing else can be slipped in with a logged change" {
     match extra {
       0 => now.opened_at += 1s
       1 => now.requests.push(Request { test: 0, reason: "" })
-      else => if event is :edited { continue } else { now.details.saw.waste = 0 }
+      else => now.details.saw.waste = 0
     }
 
     person = if event.is_clients() { client } else { analyst }
@@ -347,9 +351,44 @@ test "a cut's line names just what the usual saw would also have destroyed" {
   expect rule == if spared == [:shape] { "" } else { untrue_line }
 }
 
+test "an edit's line has the old and new value of each detail that changed, and no other" {
+  was = a_case()
+  saw = Saw { waste: 1, destroys: [:shape] }
+  now = Case { ..was, details: Details { title: "Axle", background: "Bent", saw } }
+  truth: List<Change> = [
+    :title("Pump", "Axle"),
+    :background("", "Bent"),
+    :waste(2, 1),
+    :destroys([], [:shape]),
+  ]
+  expect logged_rule(analyst, was, now, :changed(truth)) == ""
+  expect logged_rule(analyst, was, now, :edited) == untrue_line
+
+  wrong_old: List<Change> = [
+    :title("Fan", "Axle"),
+    :background("Hot", "Bent"),
+    :waste(3, 1),
+    :destroys([:stress], [:shape]),
+  ]
+  wrong_new: List<Change> = [
+    :title("Pump", "Fan"),
+    :background("", "Hot"),
+    :waste(2, 3),
+    :destroys([], [:stress]),
+  ]
+  detail = each(0..4)
+  for instead in [wrong_old[detail..detail + 1], wrong_new[detail..detail + 1], []] {
+    told = truth[..detail] + instead + truth[detail + 1..]
+    expect logged_rule(analyst, was, now, :changed(told)) == untrue_line
+  }
+
+  renamed = Case { ..was, details: Details { ..was.details, title: "Axle" } }
+  expect logged_rule(analyst, was, renamed, :changed([truth[0], :waste(2, 2)])) == untrue_line
+}
+
 test "a line can't tell of what didn't happen, or be out of its place" {
   was = case_under_way()
-  event: Event = each(:opened([]), :found(1), :withdrew(2), :edited, :reopened)
+  event: Event = each(:opened([]), :found(1), :withdrew(2), :edited, :changed([]), :reopened)
   expect logged_rule(analyst, was, was, event) == untrue_line
   expect logged_rule(client, was, was, each(:kept(2), :gave_up(2))) == untrue_line
   expect line_rule(analyst, entry_by(analyst, :found(0)), number: each(-1, 2)) == untrue_line

@@ -1,7 +1,7 @@
 // Everything that has been done to a case, newest first.
 import icons { Icon }
 import ../../share/bench { Bench }
-import ../../share/events { Event }
+import ../../share/events { Change, Event }
 import ../../share/evidence { Evidence }
 import ../../share/lengths { mm }
 import ../../share/pieces { letter }
@@ -18,6 +18,9 @@ pub view LogPanel(file: CaseFile) {
           <b>{describe(file.bench, line.event)}</b>
           if line.event is :cut(cut) {
             <SawUsed destroyed={cut.saw.destroys} spared={line.spared}/>
+          }
+          if line.event is :changed(changes) {
+            for i, change in changes key i { <ChangedDetail change={change}/> }
           }
           <Note case_id={file.id} line={line}/>
           <Byline line={line}/>
@@ -36,6 +39,35 @@ view SawUsed(destroyed: [Evidence], spared: [Evidence]) {
   }
 }
 
+view ChangedDetail(change: Change) {
+  match change {
+    :title(was, now) => <BeforeAndAfter label="Title" was={was} now={now}/>
+    :background(was, now) => <BeforeAndAfter label="What happened" was={was} now={now}/>
+    :waste(was, now) => <BeforeAndAfter label="The usual saw's waste" was={mm(was)} now={mm(now)}/>
+    :destroys(was, now) => <BeforeAndAfter
+      label="What the usual saw destroys"
+      was={kinds_or_nothing(was)}
+      now={kinds_or_nothing(now)}
+    />
+  }
+}
+
+view BeforeAndAfter(label: Str, was: Str, now: Str) {
+  <div class="change">
+    <span>{label}</span>
+    <dl class="spec">
+      <dt>"Before"</dt>
+      <Value text={was}/>
+      <dt>"After"</dt>
+      <Value text={now}/>
+    </dl>
+  </div>
+}
+
+view Value(text: Str) {
+  if text.is_blank() { <dd class="muted">"(blank)"</dd> } else { <dd class="written">{text}</dd> }
+}
+
 fn kinds_or_nothing(kinds: [Evidence]) -> Text {
   if kinds.is_empty() { "nothing" } else { wording.kinds(kinds) }
 }
@@ -51,7 +83,7 @@ fn describe(bench: Bench, event: Event) -> Text {
     :withdrew(test) => "Withdrew the request about {name(bench, test)}"
     :kept(test) => "Chose to keep {name(bench, test)}"
     :gave_up(test) => "Gave up {name(bench, test)}"
-    :edited => "Edited the case's details"
+    :edited | :changed(_) => "Edited the case's details"
     :closed => "Closed the case"
     :reopened => "Reopened the case"
   }
@@ -68,7 +100,7 @@ table icon_of(event: Event) -> icons.Drawing {
   :asked(_) or :withdrew(_) => icons.message_circle_question_mark
   :kept(_)                  => icons.shield_check
   :gave_up(_)               => icons.circle_slash
-  :edited                   => icons.pencil
+  :edited or :changed(_)    => icons.pencil
   :closed                   => icons.lock
   :reopened                 => icons.lock_open
 }

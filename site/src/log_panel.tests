@@ -1,8 +1,10 @@
-import test_tabs { css }
-import server/scenarios
+import test_tabs { BrowserTab, css }
+import server/scenarios { kill, start }
 import ../../share/bench { NewTest }
+import ../../share/pieces { Saw }
 import ../../src/closing { play_old_case }
 import ../../src/main { play }
+import ../../src/state { Details }
 import ../../src/work { busy_lab, empty_lab, png }
 
 with scenarios, test_tabs
@@ -88,6 +90,55 @@ test "every cut's line says what its saw destroyed, and the usual saw only comes
       "The usual saw would have destroyed shape and residual stress.",
     ]
   })
+}
+
+test "an edit's line has just the details that changed, and outlasts another edit and a restart" {
+  play(() => {
+    lab = empty_lab()
+    lab.set_details(Details { ..lab.file().details, background: "Broke at start-up" })
+    analyst = lab.ann.open_tab("/cases/{lab.id}")
+    analyst.click("More")
+    analyst.click("Edit the details and the saw")
+    analyst.type("What happened", "Broke after an overload")
+    analyst.type("The usual saw's waste (mm)", "0.5")
+    analyst.click("Save")
+
+    client = lab.cy.open_tab("/cases/{lab.id}?show=log")
+    told: List<Text> = [
+      "What happened",
+      "Broke at start-up",
+      "Broke after an overload",
+      "The usual saw's waste",
+      "2 mm",
+      "0.5 mm",
+    ]
+    expect client.count(css(".log li")) == 3 and changes_in(client, 1) == told
+    expect changes_in(client, 2) == ["What happened", "(blank)", "Broke at start-up"]
+
+    lab.set_details(Details {
+      title: "Axle",
+      background: "Broke after an overload",
+      saw: Saw { waste: 0.5 },
+    })
+
+    kill()
+    start([])
+    client.reload()
+    expect changes_in(client, 2) == told
+    expect changes_in(client, 1) == [
+      "Title",
+      "Pump shaft for cy",
+      "Axle",
+      "What the usual saw destroys",
+      "shape and residual stress",
+      "nothing",
+    ]
+  })
+}
+
+// The label, the old value and the new value of each detail in a line. The newest line is 1.
+fn changes_in(tab: BrowserTab, line: Int) -> List<Text> {
+  tab.texts(css(".log li:nth-child({line}) .change span, .log li:nth-child({line}) .change dd"))
 }
 
 test "a cut that an earlier release saved says what its saw destroyed, and an edit reads as it did" {
