@@ -69,6 +69,10 @@ pub fn explain(bench: Bench, refusal: Refusal) -> Text {
   }
 }
 
+pub fn missing_findings(bench: Bench, tests: [Size]) -> Text {
+  "A case can't be closed while a test that was run has no finding: {test_names(bench, tests)}."
+}
+
 // Why a piece on the bench doesn't suit a test.
 pub fn shortfall(piece: Piece, test: Test) -> Text {
   if piece.length < test.length { return "is shorter than {mm(test.length)}" }

@@ -1,10 +1,12 @@
 // Ending a case, with a conclusion or as a mistake.
 import calls { Seen }
-import server/backend { Staff, Tx }
+import server/backend { Staff, Tx, User }
 import ../share/texts { Statement }
 import ../share/wording
 import ./access { Found }
+import ./findings
 import ./state { State }
+import ./state_rules
 
 // In each of these, `seen` is how many lines the case's log had on the analyst's screen.
 
@@ -23,6 +25,10 @@ export mutation close(
     names = wording.test_names(bench, bench.pending())
     fail calls.invalid("A case can't be closed while a test is pending: {names}.")
   }
+
+  lacking = findings.lacking(bench, access.log_of(db, User.of_staff(staff), found))
+  if not lacking.is_empty() { fail calls.invalid(wording.missing_findings(bench, lacking)) }
+  prove state_rules.has_findings(bench, db.log.all().under(id).values())
 
   found.case.conclusion = conclusion
   found.save(edit db, tx, :closed, note: conclusion)

@@ -1,9 +1,8 @@
 import calls { Edit }
-import server/scenarios { stored_rows }
+import server/scenarios { day, stored_rows, wait }
 import ../share/bench { NewTest }
 import ./account { signed_in }
 import ./cases
-import ./findings
 import ./main { play, play_with }
 import ./state { Details }
 import ./work { busy_lab, empty_lab, Lab }
@@ -27,10 +26,35 @@ test "closing or deleting a case is no way to drop a pending test" {
   })
 }
 
+// The first test was run with no finding and the second with a blank one. The third was given up.
+pub fn lab_without_findings() -> Lab {
+  lab = busy_lab()
+  lab.list(NewTest { name: "Runout", length: 10, needs: [:shape] })
+  lab.ask(0, "This is a reason, and no finding")
+  lab.run(0, 0)
+  lab.run(1, 0, "   ")
+  lab.give_up(lab.cy, 2)
+  lab
+}
+
+pub const no_finding = "A case can't be closed while a test that was run has no finding:"
+
+test "a case isn't closed until each test that was run has a finding" {
+  play(() => {
+    lab = lab_without_findings()
+    expect conclude(lab) fails e and e.message == "{no_finding} “Deposits” and “SEM”."
+    lab.ann.send(Server.findings.add(lab.id, 0, "Chlorides"))
+    expect conclude(lab) fails e and e.message == "{no_finding} “SEM”."
+    lab.ann.send(Server.findings.add(lab.id, 1, "Beach marks"))
+    conclude(lab)
+    expect lab.file().conclusion == "Fatigue"
+  })
+}
+
 test "a closed case takes no changes until the lab reopens it" {
   play(() => {
     lab = busy_lab()
-    lab.run(0, 0)
+    lab.run(0, 0, "Chlorides")
     lab.give_up(lab.cy, 1)
     expect conclude(Lab { ..lab, ann: lab.cy }) fails e and e.kind is :forbidden
     conclude(lab)
@@ -102,7 +126,19 @@ const old_store: [u8] = embed "old_store.bin"
 
 pub fn play_old_case(scene: fn(Lab)) {
   play_with([("data/state.1", old_store)], () => {
+    // Every scene makes up the same idempotency keys, so the old ones have to expire.
+    wait(day * 2)
     (ann, cy) = (signed_in("ann"), signed_in("cy"))
     scene(Lab { ann, cy, id: cy.send(Server.cases.list())[0].id })
+  })
+}
+
+test "a case that was closed with no finding stays closed, and needs one once it's reopened" {
+  play_old_case(lab => {
+    expect lab.file().conclusion == "Fatigue"
+    lab.ann.send(Server.closing.reopen(lab.id, lines_seen(lab)))
+    expect conclude(lab) fails e and e.message == "{no_finding} “SEM”."
+    lab.ann.send(Server.findings.add(lab.id, 1, "Beach marks"))
+    conclude(lab)
   })
 }

@@ -1,11 +1,13 @@
-// Findings that are added after a test was recorded, and their photos.
+// Findings that are added after a test was recorded, their photos, and which tests lack one.
 import calls { Upload }
 import server/backend { After, Request, Staff, Tx }
 import server/backend_uploads { SavedFile }
 import server/http
+import ../share/bench { positions, Bench }
 import ../share/texts { Statement }
 import ./access
-import ./state { database, State }
+import ./log_rules
+import ./state { database, Entry, State }
 
 // A finding is never edited, so a correction is another finding.
 export mutation add(
@@ -33,6 +35,24 @@ NewFinding is backend_uploads.Change {
 
     found.log(edit db, tx, :found(@test), @finding, photo: photo)
   }
+}
+
+// The tests that were run, and have no finding.
+pub fn lacking(bench: Bench, log: [Entry]) -> List<Size> {
+  claim every test: Size {
+    result.has(test) == (bench.tests.get(test)?.status is some(:done(_)) and not any entry in log { log_rules.is_finding(entry, test) })
+  }
+
+  with_findings = log
+    .filter(entry => not entry.note.is_blank())
+    .filter_map(entry => match entry.event {
+      :ran(run) => some(run.test)
+      :found(test) => some(test)
+      else => none
+    })
+
+  positions(bench.tests, test => test.status is :done(_))
+    .filter(test => not with_findings.has(test))
 }
 
 pub fn send_photo(

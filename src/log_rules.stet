@@ -40,6 +40,14 @@ pub fn describes_change(entry: Entry, was: Case, now: Case) -> Bool {
   }
 }
 
+pub fn is_finding(entry: Entry, test: Int) -> Bool {
+  not entry.note.is_blank() and match entry.event {
+    :ran(run) => run.test == test
+    :found(other) => other == test
+    else => false
+  }
+}
+
 fn is_asked(case: Case, test: Size) -> Bool { case.requests.any(request => request.test == test) }
 
 fn others(requests: [Request], test: Size) -> List<Request> {

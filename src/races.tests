@@ -70,11 +70,17 @@ fn choose(edit rng: random.Rng, screen: Screen, is_client: Bool) -> Act {
   }
 }
 
+// The first test is run with no finding, which holds up closing until one is added.
+fn finding_of(run: Run) -> Text {
+  if run.test == 0 { "" } else { "Rust" }
+}
+
 fn perform(person: TestClient, id: Str, act: Act) -> Answer {
   reply = match act {
     :look => return :shown(screen_of(person, id))
     :step(revision, :cut(cut)) => person.post_call(Server.work.cut(id, Seen.of(revision), cut))
-    :step(revision, :run(run)) => person.post_call(Server.work.run(id, Seen.of(revision), run))
+    :step(revision, :run(run)) =>
+      person.post_call(Server.work.run(id, Seen.of(revision), run, finding_of(run)))
     :list => person.post_call(Server.work.list_test(id, NewTest {
       name: "More",
       length: 30,
@@ -135,6 +141,12 @@ fn Screen.apply(edit self, act: Act) -> Event? {
     }
     :close(lines) | :reopen(lines) => {
       if lines != @log.size or not @bench.pending().is_empty() { return none }
+
+      lacks_finding = @log.any(event => {
+        event is :ran(run) and finding_of(run) == "" and not @log.has(:found(run.test))
+      })
+
+      if lacks_finding { return none }
       @is_closed = not @is_closed
       if @is_closed { :closed } else { :reopened }
     }

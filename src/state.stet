@@ -194,5 +194,11 @@ pub State is saved_state.Stored {
       state_rules.logs_true_lines(before, after),
     )
     proved require kept_descriptions
+
+    kept_findings = tx.keeps_rule(
+      "a case is only closed once each test that was run has a finding",
+      state_rules.closes_with_findings(before, after),
+    )
+    proved require kept_findings
   }
 }

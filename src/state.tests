@@ -40,6 +40,10 @@ fn broken_rule_from(person: Person, start: Case, make_edit: fn(edit State)) -> T
   var before = State {}
   before.cases.insert("1", Private(client.id, start))
   before.log.insert(("1", 0), Private(client.id, entry_by(analyst, :opened([]))))
+  broken_rule_in(person, before, make_edit)
+}
+
+fn broken_rule_in(person: Person, before: State, make_edit: fn(edit State)) -> Text {
   var after = copy before, tx = saved_state.fake_tx(person.id, Moment.epoch(), person.role.rank())
   make_edit(edit after)
   saved_state.run_rules(before, after, edit tx)
@@ -205,6 +209,36 @@ test "a case isn't closed while a test is pending" {
   closed = Case { ..case_with(was), conclusion: "Fatigue" }
   expect broken_rule(analyst, was, db => save(edit db, analyst, "1", "cy", closed))
     == "a closed case has no pending test"
+}
+
+test "a case isn't closed until each test that was run has a finding of its own" {
+  var bench = deposits_and_cleaning().after(run(0, 0))
+  bench.give_up(1)
+  closed = Case { ..case_with(bench), conclusion: "Fatigue" }
+  (id, event, note, is_finding): (Str, Event, Remark, Bool) = each(
+    ("1", logged(run(0, 0)), "Rust", true),
+    ("1", :found(0), "Rust", true),
+    ("1", logged(run(0, 0)), " \n\u{a0}", false),
+    ("1", :found(1), "Rust", false),
+    ("1", :asked(0), "Why", false),
+    ("2", :found(0), "Rust", false),
+  )
+
+  var before = State {}
+  before.cases.insert("1", Private(client.id, case_with(bench)))
+  before.log.insert((id, 0), Private(client.id, Entry { ..entry_by(analyst, event), note }))
+  rule = broken_rule_in(analyst, before, db => {
+    db.cases.put("1", Private(client.id, closed))
+    line = Entry { ..entry_by(analyst, :closed), note: "Fatigue" }
+    db.log.put(("1", db.log.count_under("1")), Private(client.id, line))
+  })
+
+  expect rule
+    == if is_finding {
+      ""
+    } else {
+      "a case is only closed once each test that was run has a finding"
+    }
 }
 
 test "a bench can't change without its revision going up" {

@@ -29,6 +29,20 @@ pub fn closes_settled_cases(before: State, after: State) -> Bool {
   })
 }
 
+// A case that an earlier release closed may lack one, so this can't be an invariant.
+pub fn closes_with_findings(before: State, after: State) -> Bool {
+  after.cases.all_changes(before.cases, (id, _, now) => {
+    case = inside(now else return true)
+    case.conclusion is none or has_findings(case.bench, before.log.all().under(id).values())
+  })
+}
+
+pub fn has_findings(bench: Bench, log: [Private<Entry>]) -> Bool {
+  bench_rules.all_at(bench.tests, (position, test) => {
+    test.status is not :done(_) or log.any(line => log_rules.is_finding(inside(line), position))
+  })
+}
+
 // A finding changes only the log, so that's tested too.
 pub fn leaves_closed_cases(before: State, after: State) -> Bool {
   only_reopens = after.cases.all_changes(before.cases, (_, was, now) => {

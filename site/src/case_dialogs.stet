@@ -1,10 +1,14 @@
 // The forms that edit a case's details, and close it.
 import calls
 import editing { Draft }
+import icons { Icon }
+import ../../share/bench { positions }
+import ../../share/wording
 import ../../src/cases { CaseFile }
 import ../../src/closing
 import ./dialogs { Buttons, Frame }
 import ./evidence_views { EvidencePicker }
+import ./findings { notes_on }
 import ./layout { Field, LongField }
 
 pub view DetailsDialog(file: CaseFile, on.close) {
@@ -38,6 +42,7 @@ pub view DetailsDialog(file: CaseFile, on.close) {
 
 pub view CloseDialog(file: CaseFile, on.close) {
   live decision = calls.deciding_on(Int(file.log.size))
+  live lacking = positions(file.bench.tests, test => test.status is :done(_)).filter(test => notes_on(file, test).is_empty())
 
   <Frame title="Close the case" on.close={on.close()}>
     <form
@@ -46,11 +51,16 @@ pub view CloseDialog(file: CaseFile, on.close) {
         await on.close()
       }
     >
+      if not @lacking.is_empty() {
+        <p class="alert danger" role="status">
+          <Icon name={icons.octagon_x}/>{wording.missing_findings(file.bench, @lacking)}
+        </p>
+      }
       <LongField label="Conclusion: why did the shaft break?" name="conclusion" required autofocus/>
       <p class="muted">
         "This heads the report that {file.client} sees. You can reopen the case later."
       </p>
-      <Buttons class="primary" on.cancel={on.close()}>"Close with this conclusion"</Buttons>
+      <Buttons class="primary" disabled={not @lacking.is_empty()} on.cancel={on.close()}>"Close with this conclusion"</Buttons>
     </form>
   </Frame>
 }

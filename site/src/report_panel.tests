@@ -1,5 +1,6 @@
 import test_tabs { becomes_true, css }
 import server/scenarios
+import ../../src/closing { lab_without_findings, no_finding, play_old_case }
 import ../../src/main { play }
 import ../../src/work { busy_lab, empty_lab }
 
@@ -11,7 +12,7 @@ test "the lab closes a finished case, and the client lands on its report" {
     lab.cut(0, 30, [:shape, :stress, :surface, :strength])
     analyst = lab.ann.open_tab("/cases/{lab.id}")
     expect not analyst.is_visible("Close the case")
-    lab.run(1, 1)
+    lab.run(1, 1, "Beach marks")
     lab.give_up(lab.cy, 0)
     expect becomes_true(15s, () => analyst.is_visible("Close the case"))
     analyst.click("Close the case")
@@ -22,8 +23,7 @@ test "the lab closes a finished case, and the client lands on its report" {
     client = lab.cy.open_tab("/cases/{lab.id}")
     expect client.is_visible("Final report") and not client.is_visible("Reopen")
     expect client.texts(css(".conclusion p")) == ["Fatigue from the keyway"]
-    expect client.texts(css(".outcome"))
-      == ["Deposits: given up by cy.", "SEM, on piece B. No finding has been written."]
+    expect client.texts(css(".outcome")) == ["Deposits: given up by cy.", "SEM, on piece B."]
     expect client.texts(css("td")) == [
       "B",
       "30 mm",
@@ -35,6 +35,37 @@ test "the lab closes a finished case, and the client lands on its report" {
 
     analyst.click("Reopen")
     expect analyst.is_visible("Cut a piece")
+  })
+}
+
+test "the form for closing names each test that lacks a finding, until none does" {
+  play(() => {
+    lab = lab_without_findings()
+    tab = lab.ann.open_tab("/cases/{lab.id}")
+    for (test, lacking) in [("Deposits", "“Deposits” and “SEM”"), ("SEM", "“SEM”")] {
+      tab.click("Close the case")
+      expect tab.texts(css("dialog .alert")) == ["{no_finding} {lacking}."]
+      expect tab.is_disabled("Close with this conclusion")
+      tab.click("Cancel")
+      tab.click("Add a finding to {test}")
+      tab.type("Finding", "Nothing unusual")
+      tab.click("Add this finding")
+    }
+
+    tab.click("Close the case")
+    expect tab.count(css("dialog .alert")) == 0
+    tab.type("Conclusion: why did the shaft break?", "Overload")
+    tab.click("Close with this conclusion")
+    expect tab.is_visible("Closed")
+  })
+}
+
+test "a case that an earlier release closed with no finding still has its final report" {
+  play_old_case(lab => {
+    tab = lab.cy.open_tab("/cases/{lab.id}")
+    expect tab.is_visible("Closed") and tab.is_visible("Final report")
+    expect tab.texts(css(".outcome"))
+      == ["Deposits, on piece C.", "SEM, on piece B. No finding has been written."]
   })
 }
 
