@@ -69,6 +69,7 @@ has every kind of evidence that the test needs.
   white space is no finding, and a test that was given up needs none. The form and the refusal name
   every test that lacks one, though a refusal for a pending test comes first. A case that was closed
   before this rule stays closed, and comes under it if it's reopened.
+- The list of cases says "Findings to write", and not "Ready to close", while a finding is missing.
 - A cut, a test run, a conclusion or a decision is refused once if what it depends on has changed
   since the person's screen showed it.
 - The planner is only sure of its answer when up to ten tests compete. With more it may miss a plan,

@@ -11,11 +11,12 @@ import ../share/pieces { Piece, Saw }
 import ../share/texts { Remark, Title }
 import ./access
 import ./account
+import ./findings
 import ./log_rules
 import ./roles { Role }
 import ./state { database, Case, Details, Entry, Request, State }
 
-pub type Stage = undecided | unplanned | under_way | finished | closed
+pub type Stage = undecided | unplanned | under_way | awaiting_findings | finished | closed
 
 pub data Summary {
   key id: Text,
@@ -35,17 +36,20 @@ export query list(user: User, db: State) -> List<Summary> {
     title: found.case.details.title,
     client: account.name_of(db, found.client_id),
     opened_at: found.case.opened_at,
-    stage: stage(found.case),
+    stage: stage(db, user, found),
     done: found.case.bench.tests.count(test => test.status is :done(_)),
     pending: found.case.bench.pending().size,
   })
 }
 
-fn stage(case: Case) -> Stage {
+fn stage(db: State, user: User, found: access.Found) -> Stage {
+  case = found.case
   if case.conclusion is not none { return :closed }
   if not case.requests.is_empty() { return :undecided }
   if case.bench.tests.is_empty() { return :unplanned }
-  if case.bench.pending().is_empty() { :finished } else { :under_way }
+  if not case.bench.pending().is_empty() { return :under_way }
+  lacking = findings.lacking(case.bench, access.log_of(db, user, found))
+  if lacking.is_empty() { :finished } else { :awaiting_findings }
 }
 
 // All that a case's screen shows.

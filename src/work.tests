@@ -57,6 +57,10 @@ pub fn Lab.run(self, test: Size, piece: Size, finding: Remark = "") {
   @ann.send(Server.work.run(@id, @seen(), Run { test, piece }, finding))
 }
 
+pub fn Lab.add_finding(self, test: Size, finding: Statement) {
+  @ann.send(Server.findings.add(@id, test, finding))
+}
+
 pub fn Lab.set_details(self, details: Details) {
   _ = @ann.send(Server.cases.update(@id, Edit.of(@file().details, details)))
 }

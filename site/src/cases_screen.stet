@@ -76,16 +76,17 @@ view Progress(done: Int, total: Int) {
 }
 
 table label(stage: Stage) -> Str {
-  :undecided => "Client to decide"
-  :unplanned => "No tests yet"
-  :under_way => "Under way"
-  :finished  => "Ready to close"
-  :closed    => "Closed"
+  :undecided         => "Client to decide"
+  :unplanned         => "No tests yet"
+  :under_way         => "Under way"
+  :awaiting_findings => "Findings to write"
+  :finished          => "Ready to close"
+  :closed            => "Closed"
 }
 
 table tone(stage: Stage) -> Literal {
-  :undecided => "warning"
-  :under_way => "primary"
-  :finished  => "success"
-  else       => ""
+  :undecided                       => "warning"
+  :under_way or :awaiting_findings => "primary"
+  :finished                        => "success"
+  else                             => ""
 }

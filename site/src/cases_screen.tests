@@ -20,8 +20,12 @@ test "the list shows a case's stage, and counts its tests without those that wer
     expect tab.texts(css("td .badge")) == ["Client to decide"]
 
     lab.give_up(lab.cy, 2)
-    lab.run(1, 0)
+    lab.run(1, 0, "Beach marks")
     client = lab.cy.open_tab("/")
+    expect client.texts(css("td .badge")) == ["Findings to write"]
+
+    lab.add_finding(0, "Chlorides")
+    client.reload()
     expect client.texts(css("td"))
       == ["Pump shaft for cy", "Ready to close", "2 of 2 done", "Mar 1, 2027"]
   })
