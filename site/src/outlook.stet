@@ -42,7 +42,7 @@ view Cost(file: CaseFile, step: Step) {
   match (@before, @after) {
     (some(was), some(now)) if now > was => <p class="alert warning">
       <Icon name={icons.triangle_alert}/>
-      "This is allowed, but it raises the number of tests that have to go from {was} to {now}."
+      "This is allowed, but the number of tests that have to go would rise from {was} to {now}."
     </p>
     (some(_), some(_)) => <p class="alert">
       <Icon name={icons.circle_check}/>"Safe: every pending test keeps a suitable piece."

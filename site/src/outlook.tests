@@ -14,7 +14,9 @@ import ./plan_panel { list_destructive, short_lab }
 with scenarios, test_tabs
 
 const safe = "Safe: every pending test keeps a suitable piece."
-const one_to_two = "This is allowed, but it raises the number of tests that have to go from 1 to 2."
+
+const one_to_two =
+  "This is allowed, but the number of tests that have to go would rise from 1 to 2."
 
 test "a cut that costs the client a second test gets a warning, and can still be recorded" {
   play(() => {
