@@ -81,7 +81,8 @@ has every kind of evidence that the test needs.
 - The suggested order cuts a specimen, from the far end if it can, for a test that would do more than
   clean a piece that's over twice as long as it requires.
 - The order doesn't destroy the fracture face with a test that could go on another piece, or on a
-  specimen from another piece, while the planner still finds a way to do all the rest.
+  specimen from another piece, while the planner still finds a way to do all the rest. With no other
+  piece, it makes no extra cut for the face's sake.
 - When the planner finds no way to do every test, its order has no cuts, and only the tests that cost
   no other a piece. It then destroys the face only with a test that no other piece suits. The analyst
   can still record any safe step.

@@ -14,13 +14,14 @@ Open http://127.0.0.1:8081 and sign in. Under People, invite analysts and a clie
 **Every change that the server saves** keeps these rules. They're proved for each mutation, none skips its proof, and they're checked again as it runs (`State.rules` in src/state.stet). They're about changes, so nothing checks rows that an earlier release saved.
 
 - A test is only listed while a piece suits it, and no cut or test leaves a pending test without one.
-- Only a case's client can give up a test. A listed test is never edited or removed, a case with tests or cuts is never deleted, and none is closed while a test is pending.
+- Only a case's client can give up a test. A listed test is never edited or removed, a case with tests or cuts is never deleted, and none is closed while a test is pending, or while one that was run has no finding that's more than white space.
 - Two cut pieces plus the saw's waste are exactly as long as their parent.
 - Cut pieces inherit their parent's lost evidence, and lost evidence never comes back. Both also lose what the logged saw destroys, the far one loses the fracture face, and they lose nothing else.
 - A test is only run on a piece that suits it, and that piece loses just what the test destroys.
 - Only analysts and admins list tests, cut, run tests and write findings, and never on a case whose client they are. A case's client never changes.
 - A closed case takes no change, not even a finding, and can't be deleted, until it's reopened.
-- Each change to a case, short of deleting it, adds one line to the end of its log, in its author's name. The line says what was done, and nothing else changed with it, though one for an edit of the details doesn't say which. It's never changed or removed while its case exists.
+- Each change to a case, short of deleting it, adds one line to the end of its log, in its author's name. The line says what was done, and nothing else changed with it. It's never changed or removed while its case exists.
+- A cut's line holds its saw, and exactly what more the usual saw of that moment would have destroyed. An edit's line holds the old and new value of each detail that changed, and of no other.
 - The revision by which a step's screen is known to be out of date goes up whenever a piece or a test changes.
 
 **What the server accepts,** on an open case and from the side whose job it is (src/promises.stet). These are about the exports themselves, so they leave out a full disk, a lost request and a panic.
@@ -39,7 +40,10 @@ Open http://127.0.0.1:8081 and sign in. Under People, invite analysts and a clie
 - A plan's steps are each safe in their turn, cut with the saw that it was given, and run every pending test but exactly those that it says are left. So a plan that it calls complete does them all.
 - A suggested order that can't do every test takes no suitable piece from the ones that it leaves.
 - If it offers a test to give up, the rest then have a complete plan. That one has to go at all is only tested.
-- The proof holds because each proposed step is checked on every call. The search drops an unsafe one, and one from share/allotment.stet would be a panic. That the planner *finds* a plan is only tested.
+- If it says how many tests have to go, giving up that many is enough. That no fewer would do is only tested.
+- These proofs hold because each answer is checked on every call. The search drops an unsafe step. One from share/allotment.stet or from sparing the fracture face would be a panic, and so would a count that isn't enough. That the planner *finds* a plan is only tested.
+
+**"Run…"** starts from the shortest safe piece on which the test wouldn't destroy the fracture face, and from the face's piece only if there's no other (`first_choice` in site/src/tests_panel.stet).
 
 **Privacy** (src/privacy.stet and src/access.stet).
 
@@ -53,9 +57,12 @@ The proofs take Stet's store and sign-in on trust, and the analyst's word for wh
 - Only staff can set someone else's name.
 
 ## What's only tested
-- **That the planner misses no plan when up to ten tests compete,** and then offers just the tests whose loss would be enough, and only if one has to go. A test doesn't compete if it can be run without costing another a piece, now or after other such tests. It's compared with a model that tries a cut at every millimeter, on up to six tests and three pieces, and is given ten specimens that fit up to five pieces exactly, among other tests. When more compete, it only has a search that doesn't try every cut and stops after a fixed effort. That often misses a tight plan on several pieces, so the page says that there may be one, and offers no test to give up. It runs in the page, where a failed search for 20 tests took about a third of a second.
+- **That the planner misses no plan when up to ten tests compete,** and then gives the fewest that have to go, and offers just the tests whose loss would be enough. The forms' warnings are compared with the same counts. A test doesn't compete if it can be run without costing another a piece, now or after other such tests. It's compared with a model that tries a cut at every millimeter, on up to six tests and three pieces, and is given ten specimens that fit up to five pieces exactly, among other tests. When more compete, it only has a search that doesn't try every cut and stops after a fixed effort. That often misses a tight plan on several pieces, so the page says that there may be one, gives no number and offers no test to give up. It runs in the page, where a failed search for 20 tests took about a third of a second.
+- **That the order spares the fracture face.** By the same model, the test that destroys it has nowhere else to go at its turn, and the face is kept whenever the other pieces could take every test that would destroy it. Where it could only be kept by moving several tests and cutting specimens from its own piece, that's left to the search, which can miss it.
 - **The rest of privacy:** that other clients' cases don't affect the figures in a list or the reply to a mutation, and that their logs don't affect a case's screen. Scenes are played with and without a secret, and every reply is compared. Timing isn't.
 - **People acting at once.** Two analysts and a client make generated calls together, whose replies have to match some order of them in a plain model. A cut and a decision are also sent through crashes, power cuts and disk faults.
+- That a case which the last release saved still opens, and reads as it should (src/old_store.bin).
+- That a log's line reads the same after later edits, and that the refusal to close and its form name the right tests.
 - That a finding, a reason or a conclusion is saved as it was typed, and that the other mutations accept a valid request.
 - That a conclusion, a decision or an edit from an out-of-date screen is refused.
 - Lost replies, restarts, accounts, roles and mail. The search for a request that panics never gets a change out of people/withdraw or reset/set_password, which only have plain scenes.
