@@ -24,7 +24,9 @@ pub fn common(first: [Evidence], second: [Evidence]) -> List<Evidence> {
 
 // The kinds that are only in the first list.
 pub fn difference(first: [Evidence], second: [Evidence]) -> List<Evidence> {
-  claim every kind: Evidence { result.has(kind) == (first.has(kind) and not second.has(kind)) }
+  claim every kind: Evidence {
+    result.has(kind) == (first.has(kind) and not second.has(kind))
+  }
 
   Evidence.all.filter(kind => first.has(kind) and not second.has(kind))
 }

@@ -109,7 +109,14 @@ pub fn photo(db: State, user: User, id: Str, line: Int) -> SavedFile {
 }
 
 // Saves a case, and the line of its log that says what was done.
-pub fn Found.save(self, edit db: State, tx: Tx, event: Event, note: Remark = "", spared: [Evidence] = []) {
+pub fn Found.save(
+  self,
+  edit db: State,
+  tx: Tx,
+  event: Event,
+  note: Remark = "",
+  spared: [Evidence] = [],
+) {
   db.cases.put(@id, Private(@client_id, @case))
   @log(edit db, tx, event, note, spared: spared)
 }

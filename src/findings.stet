@@ -40,7 +40,9 @@ NewFinding is backend_uploads.Change {
 // The tests that were run, and have no finding.
 pub fn lacking(bench: Bench, log: [Entry]) -> List<Size> {
   claim every test: Size {
-    result.has(test) == (bench.tests.get(test)?.status is some(:done(_)) and not any entry in log { log_rules.is_finding(entry, test) })
+    result.has(test)
+      == (bench.tests.get(test)?.status is some(:done(_))
+        and not any entry in log { log_rules.is_finding(entry, test) })
   }
 
   with_findings = log

@@ -20,7 +20,8 @@ pub fn describes_change(entry: Entry, was: Case, now: Case) -> Bool {
     :opened(_) => false
     :listed(test) =>
       now == Case { ..was, bench: now.bench } and is_listing(was.bench, test, now.bench)
-    :cut(cut) => now == Case { ..was, bench: now.bench } and is_cut(was.bench, cut, now.bench)
+    :cut(cut) => now == Case { ..was, bench: now.bench }
+      and is_cut(was.bench, cut, now.bench)
       and is_spared(entry.spared, was.details.saw, cut.saw)
     :ran(run) => now == Case { ..was, bench: now.bench, requests: others(was.requests, run.test) }
       and is_run(was.bench, run, now.bench)
@@ -34,7 +35,8 @@ pub fn describes_change(entry: Entry, was: Case, now: Case) -> Bool {
     :withdrew(test) | :kept(test) =>
       now == Case { ..was, requests: others(was.requests, test) } and is_asked(was, test)
     :edited => false
-    :changed(changes) => now == Case { ..was, details: now.details } and is_edit(was.details, changes, now.details)
+    :changed(changes) =>
+      now == Case { ..was, details: now.details } and is_edit(was.details, changes, now.details)
     :closed => now == Case { ..was, conclusion: entry.note } and was.conclusion is none
     :reopened => now == Case { ..was, conclusion: none } and was.conclusion is not none
   }
@@ -95,7 +97,9 @@ pub fn is_cut(was: Bench, cut: Cut, now: Bench) -> Bool {
 }
 
 fn is_spared(kinds: [Evidence], usual: Saw, used: Saw) -> Bool {
-  Evidence.all.all(kind => kinds.has(kind) == (usual.destroys.has(kind) and not used.destroys.has(kind)))
+  Evidence.all.all(
+    kind => kinds.has(kind) == (usual.destroys.has(kind) and not used.destroys.has(kind))
+  )
 }
 
 pub fn is_run(was: Bench, run: Run, now: Bench) -> Bool {

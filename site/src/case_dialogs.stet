@@ -42,7 +42,8 @@ pub view DetailsDialog(file: CaseFile, on.close) {
 
 pub view CloseDialog(file: CaseFile, on.close) {
   live decision = calls.deciding_on(Int(file.log.size))
-  live lacking = positions(file.bench.tests, test => test.status is :done(_)).filter(test => notes_on(file, test).is_empty())
+  live lacking = positions(file.bench.tests, test => test.status is :done(_))
+    .filter(test => notes_on(file, test).is_empty())
 
   <Frame title="Close the case" on.close={on.close()}>
     <form
@@ -60,7 +61,9 @@ pub view CloseDialog(file: CaseFile, on.close) {
       <p class="muted">
         "This heads the report that {file.client} sees. You can reopen the case later."
       </p>
-      <Buttons class="primary" disabled={not @lacking.is_empty()} on.cancel={on.close()}>"Close with this conclusion"</Buttons>
+      <Buttons class="primary" disabled={not @lacking.is_empty()} on.cancel={on.close()}>
+        "Close with this conclusion"
+      </Buttons>
     </form>
   </Frame>
 }

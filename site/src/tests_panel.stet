@@ -148,7 +148,8 @@ fn first_choice(bench: Bench, test: Size) -> Size? {
     }
   }
 
-  bench.safe_pieces(test).min_by(piece => (bench.destroys_face(Run { test, piece }), bench.pieces[piece].length))
+  bench.safe_pieces(test)
+    .min_by(piece => (bench.destroys_face(Run { test, piece }), bench.pieces[piece].length))
 }
 
 spec fn would_lose_face(bench: Bench, test: Size, piece: Size) -> Bool {
