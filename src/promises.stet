@@ -109,6 +109,9 @@ pub fn lists_what_was_asked(
   is_valid = not new.needs.is_empty() and shown.bench.can_serve(wanted)
   work.list_test(staff, edit db, edit tx, id, new) catch _ { return proof_only(not is_valid) }
   now = saved_bench(User.of_staff(staff), db, id) else return proof_only(false)
+  prove has_one_more_test(shown.bench, now)
+  prove is_as_described(now.tests[shown.bench.tests.size], new)
+  prove is_valid
   proof_only(
     is_valid
       and has_one_more_test(shown.bench, now)
