@@ -5,19 +5,20 @@ None.
 
 ## Rules that must always hold
 A piece *suits* a test if it hasn't been cut up, is at least as long as the test requires, and still
-has every kind of evidence that the test needs.
+has every kind of evidence that the test needs. If the test has a *place*, at least its required
+length of the piece also has to lie inside that place.
 
 1. No cut or test destroys the last piece that suits a pending test.
 2. Only a case's client can give up one of its tests. An admin can't.
-3. A listed test is never changed or removed. It is pending until it is run or given up, and both
-   are final. So is a recorded cut.
+3. A listed test, with its place, is never changed or removed. It is pending until it is run or given
+   up, and both are final. So are a recorded cut and a marked place.
 4. A test is only listed while a piece suits it, and only run on such a piece. That piece then loses
    what the test destroys.
 5. The two pieces from a cut, plus the saw's waste, are exactly as long as their parent.
 6. Cut pieces inherit their parent's lost evidence, and lost evidence never comes back. Both lose
    what the saw destroys, and only the one nearer to the broken end can have the fracture face.
-7. Only the lab lists tests and records cuts, tests and findings. Nobody does that on a case whose
-   client they are.
+7. Only the lab marks places, lists tests and records cuts, tests and findings. Nobody does that on a
+   case whose client they are.
 8. A case's client never changes, even if they leave, and nobody opens a case for themselves.
 9. A client sees their own cases, and nothing of anyone else's.
 10. A case's log says truly who did what and when. A line, once written, always tells the same
@@ -31,6 +32,8 @@ has every kind of evidence that the test needs.
     narrows the client's choice of which.
 15. When the page says how many tests have to go, no smaller number would do, and that many is
     enough.
+16. A place runs from one distance to a greater one, within the shaft as it arrived. No two in a case
+    have names that differ only in capitals or spacing. A test's place is one of its case's.
 
 | Who | May see | May do |
 |-|-|-|
@@ -45,6 +48,17 @@ has every kind of evidence that the test needs.
   from the whole piece that it's run on.
 - Tests may be listed under the same name. The later ones are then shown with a number, as in
   "Tensile (2)", which never changes.
+- Places may overlap, and may be marked after cuts, even where the saw has left no metal. They don't
+  stop a case from being deleted, and one that no pending test uses forbids nothing.
+- Spacing is any white space, anywhere in a name, so "Key way" can't be marked beside "Keyway".
+- The form for listing a test starts on "Anywhere". Choosing a common test keeps the chosen place.
+- When a place is why a piece won't do, the reason names it. A refusal for the sake of a test that
+  has a place always does.
+- The drawing shows each place under every piece that has some of it, and names below them any that
+  the saw has taken whole. The cut's form names each place that the cut would divide or shorten,
+  whether or not the cut is allowed.
+- A test's card, its lines in the log for listing and running it, and the report give its place. The
+  report gives the stretch of the piece that each test was run on, with a place or without.
 - A cut makes two pieces. A case's usual saw starts out wasting 2 mm and destroying shape and
   residual stress. The lab can change that, for the case or for one cut, without the client's word.
 - A cut's line in the log says what its saw destroyed, or that it destroyed nothing, and names
@@ -71,15 +85,20 @@ has every kind of evidence that the test needs.
   before this rule stays closed, and comes under it if it's reopened.
 - The list of cases says "Findings to write", and not "Ready to close", while a finding is missing.
 - A cut, a test run, a conclusion or a decision is refused once if what it depends on has changed
-  since the person's screen showed it.
-- The planner is only sure of its answer when up to ten tests compete. With more it may miss a plan,
-  and then says that there may be one, gives no number and offers no test to give up.
+  since the person's screen showed it. For a cut or a test run, a newly marked place is such a change.
+- The planner is only sure of its answer when up to ten tests compete, or eight if any of those has a
+  place. With more it may miss a plan, and then says that there may be one, gives no number and offers
+  no test to give up.
 - When the tests can't all be done, the order says how many have to go, at the fewest, with the usual
   saw. The forms for a cut and a test warn if the step would raise that number, and give it before
   and after. If too many tests compete to be sure of either, they say that the cost isn't known. From
   a case that has a complete plan, the warning names the tests that would be left, with no number.
 - The suggested order cuts a specimen, from the far end if it can, for a test that would do more than
   clean a piece that's over twice as long as it requires.
+- It does so for a test with a place too, with two cuts if need be, if the planner still finds a way to
+  do all the rest. With no other test in the way, that specimen is just the required length, and lies
+  as far along its piece as still suits the test. A stub that's too short to saw off stays on it. If
+  the test needs the fracture face, its specimen reaches back to that.
 - The order doesn't destroy the fracture face with a test that could go on another piece, or on a
   specimen from another piece, while the planner still finds a way to do all the rest. With no other
   piece, it makes no extra cut for the face's sake.
