@@ -1,4 +1,6 @@
+import codec
 import random
+import sha256
 import ./allotment { can_all_be_done, loose_pieces, small_case }
 import ./bench { Test, cut, deposits_and_cleaning, run, shaft, wanted }
 import ./evidence { Evidence }
@@ -340,4 +342,33 @@ test "tests that compete for nothing don't change the plan's verdict or the offe
   expect plan(with_inspections(bench, inspections), clean_saw).is_complete()
   bench.pieces[0].length = Length(bench.pieces[0].length - 0.01)
   expect sacrifices(with_inspections(bench, inspections), clean_saw) == sacrifices(bench, clean_saw)
+}
+
+// ## As it was before there were places
+
+fn answers(bench: Bench, saw: Saw) -> Text {
+  steps = thrifty_plan(bench, saw).steps.map(step => match step {
+    :cut(cut) => "cut {cut.piece} at {cut.near_length}"
+    :run(run) => "run {run.test} on {run.piece}"
+  })
+
+  lists =
+    [plan(bench, saw).left, sacrifices(bench, saw)].map(tests => tests.map(it => "{it}").join(","))
+  "{steps.join(", ")}; {lists.join("; ")}; {fewest_to_go(bench, saw) else 99}\n"
+}
+
+// The digest is of the last release without places. Only a change that's meant to alter the order
+// or the drawn cases should replace it.
+test "with no places, the answers and the order are the same as ever" {
+  set_time_limit(2m)
+  var hash = sha256.Sha256()
+  for seed in 0..300 {
+    for (bench, saw) in [small_case(seed), case_with_one_face(seed)] {
+      hash.add(answers(bench, saw))
+    }
+
+    if seed < 10 { hash.add(answers(exact_fit(seed), clean_saw)) }
+  }
+
+  expect codec.hex(hash.digest()[..8]) == "3ba7b3a8cc116388"
 }

@@ -124,8 +124,10 @@ test "an edit that changes nothing adds no line, even if it lists the saw's dama
 // stress, edited the title, ran Deposits with a finding and SEM without, and closed the case.
 const old_store: [u8] = embed "old_store.bin"
 
-pub fn play_old_case(scene: fn(Lab)) {
-  play_with([("data/state.1", old_store)], () => {
+pub fn play_old_case(scene: fn(Lab)) { play_saved_case(old_store, scene) }
+
+pub fn play_saved_case(store: [u8], scene: fn(Lab)) {
+  play_with([("data/state.1", store)], () => {
     // Every scene makes up the same idempotency keys, so the old ones have to expire.
     wait(day * 2)
     (ann, cy) = (signed_in("ann"), signed_in("cy"))

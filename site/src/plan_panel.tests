@@ -2,6 +2,7 @@ import test_tabs { css }
 import server/scenarios
 import ../../share/bench { NewTest }
 import ../../share/lengths { Length }
+import ../../src/closing { play_saved_case }
 import ../../src/main { play }
 import ../../src/work { empty_lab, Lab }
 import ./catalog { common_tests }
@@ -169,5 +170,28 @@ test "an analyst who keeps taking the first step finishes all ten common tests" 
 
     expect names_in(tab, "done").size == 10
     expect tab.is_visible("No test is pending, so there's nothing to plan.")
+  })
+}
+
+// The last release without places wrote this in a scene, and showed what's expected below.
+pub const store_before_places: [u8] = embed "../../src/store_before_places.bin"
+
+test "a case that was saved before there were places has the same tests, order and log" {
+  play_saved_case(store_before_places, lab => {
+    tab = lab.cy.open_tab("/cases/{lab.id}")
+    expect tab.texts(css(".verdict")) == ["Safe on piece B.", "Safe on piece C.", "Run on piece C."]
+    expect tab.texts(css(".plan li span")) == ["SEM fractography", "Cut piece C", "Tensile test"]
+    expect tab.texts(css(".plan li small"))
+      == ["on piece B", "into D (226 mm) and E (120 mm)", "on piece E"]
+
+    tab.click("Log")
+    expect tab.texts(css(".log b")) == [
+      "Ran “Deposit analysis (EDS)” on piece C",
+      "Cut piece A into B (50 mm) and C (348 mm), with 2 mm of waste",
+      "Listed “Tensile test”",
+      "Listed “SEM fractography”",
+      "Listed “Deposit analysis (EDS)”",
+      "Took in a shaft of 400 mm",
+    ]
   })
 }
