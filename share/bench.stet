@@ -1,11 +1,13 @@
 // A shaft's pieces, the tests that are wanted of it, and which steps are safe. The server enforces
 // these answers, and the page uses the same code to show them before anything is recorded.
 import ./bench_spec {
-  has_one_more_test, is_given_up, is_outcome, is_possible, is_safe, metal, would_strand,
+  can_be_marked, has_one_more_place, has_one_more_test, is_given_up, is_outcome, is_possible,
+  is_safe, metal, would_strand,
 }
 import ./evidence { Evidence }
 import ./lengths { Length }
 import ./pieces { Cut, Piece, Split }
+import ./places { Place }
 import ./texts { Remark, Title }
 
 pub type Status = pending | done(piece: Size) | given_up
@@ -28,8 +30,8 @@ pub data NewTest {
   destroys: List<Evidence> = [],
 }
 
-// Pieces and tests are known by their positions, since neither is ever removed.
-pub data Bench { pieces: List<Piece>, tests: List<Test> = [] }
+// Pieces, tests and places are known by their positions, since none is ever removed.
+pub data Bench { pieces: List<Piece>, tests: List<Test> = [], places: List<Place> = [] }
 
 pub data Run { test: Size, piece: Size }
 pub type Step = cut(Cut) | run(Run)
@@ -49,6 +51,9 @@ pub type Refusal =
   | unsuitable(Run)
   | no_piece_suits
   | strands(tests: List<Size>)  // These would be left with no suitable piece.
+  | backward_place              // It doesn't end after it begins.
+  | place_beyond_shaft
+  | name_taken(place: Size)
 
 pub fn suits(piece: Piece, test: Test) -> Bool {
   claim result
@@ -106,7 +111,7 @@ pub fn Bench.is_new(self) -> Bool {
 // This goes up with every change, so it tells whether a screen is out of date. `State.rules` holds
 // the server to that.
 pub fn Bench.revision(self) -> Int {
-  @pieces.size + @tests.size + @tests.count(test => test.status is not :pending)
+  @pieces.size + @places.size + @tests.size + @tests.count(test => test.status is not :pending)
 }
 
 // ## Steps
@@ -210,6 +215,28 @@ pub proof fn refuses_only_harm(bench: Bench, step: Step) {
 spec fn is_harmless(bench: Bench, step: Step) -> Bool {
   next = bench.after(step) catch _ { return false }
   next.serves_everyone()
+}
+
+// ## Places
+
+// Returns the place's position.
+pub fn Bench.mark(edit self, take place: Place) -> Size fails Refusal {
+  claim succeeds == can_be_marked(old self, place)
+  claim if succeeds {
+    has_one_more_place(old self, place, self) and result == (old @places).size
+  }
+
+  claim if succeeds { @revision() > (old self).revision() }
+
+  if place.to <= place.from { fail Refusal.backward_place }
+  if place.to > @pieces[0].length { fail Refusal.place_beyond_shaft }
+  key = places.name_key(place.name)
+  if @places.find_where(other => places.name_key(other.name) == key) is some(taken) {
+    fail Refusal.name_taken(taken)
+  }
+
+  @places.push(place)
+  @places.size - 1
 }
 
 // ## The list of tests

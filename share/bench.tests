@@ -13,6 +13,9 @@ pub fn cut(piece: Size, near_length: Length, destroys: [Evidence] = []) -> Step 
 
 pub fn run(test: Size, piece: Size) -> Step { :run(Run { test, piece }) }
 
+pub const near_the_break = Place { name: "Near the break", from: 0, to: 30 }
+pub const keyway = Place { name: "Keyway", from: 140, to: 180 }
+
 // The brief's example: looking at the fracture means cleaning off what the other test needs.
 pub fn deposits_and_cleaning() -> Bench {
   shaft(100, [wanted("Deposits", 10, [:deposits]), wanted("SEM", 20, [:fracture], [:deposits])])

@@ -2,6 +2,7 @@
 import ./bench { suits, Bench, Run, Step, Test }
 import ./evidence { Evidence }
 import ./pieces { are_parts, Cut, Piece }
+import ./places { name_key, Place }
 
 pub spec fn is_possible(bench: Bench, step: Step) -> Bool {
   match step {
@@ -48,7 +49,7 @@ spec fn spoils(bench: Bench, step: Step, piece: Int, test: Test) -> Bool {
 
 // All that a step changes, and all that it leaves alone.
 pub spec fn is_outcome(was: Bench, step: Step, now: Bench) -> Bool {
-  is_possible(was, step) and match step {
+  is_possible(was, step) and identical(now.places, was.places) and match step {
     :cut(cut) => is_cut_outcome(was, cut, now)
     :run(run) => is_run_outcome(was, run, now)
   }
@@ -80,8 +81,23 @@ spec fn is_run_outcome(was: Bench, run: Run, now: Bench) -> Bool {
     and every i in 0..was.pieces.size { i == run.piece or identical(now.pieces[i], was.pieces[i]) }
 }
 
+pub spec fn can_be_marked(bench: Bench, place: Place) -> Bool {
+  bench.pieces.first() is some(shaft)
+    and place.from < place.to <= shaft.length
+    and every other in bench.places { name_key(other.name) != name_key(place.name) }
+}
+
+pub spec fn has_one_more_place(was: Bench, place: Place, now: Bench) -> Bool {
+  identical(now.pieces, was.pieces)
+    and identical(now.tests, was.tests)
+    and now.places.size == was.places.size + 1
+    and identical(now.places[was.places.size], place)
+    and every i in 0..was.places.size { identical(now.places[i], was.places[i]) }
+}
+
 pub spec fn has_one_more_test(was: Bench, now: Bench) -> Bool {
   identical(now.pieces, was.pieces)
+    and identical(now.places, was.places)
     and now.tests.size == was.tests.size + 1
     and now.tests[was.tests.size].status is :pending
     and (any piece in now.pieces { suits(piece, now.tests[was.tests.size]) })
@@ -90,6 +106,7 @@ pub spec fn has_one_more_test(was: Bench, now: Bench) -> Bool {
 
 pub spec fn is_given_up(was: Bench, test: Size, now: Bench) -> Bool {
   identical(now.pieces, was.pieces)
+    and identical(now.places, was.places)
     and now.tests.size == was.tests.size
     and was.tests.get(test)?.status == :pending
     and identical(now.tests[test], Test { ..was.tests[test], status: :given_up })

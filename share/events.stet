@@ -19,6 +19,7 @@ pub type Event =
   | closed
   | reopened
   | changed(List<Change>)  // An edit of the details.
+  | marked(place: Size)
 
 // A detail of a case, before and after an edit. The last two are its usual saw's.
 pub type Change =

@@ -22,6 +22,8 @@ pub data Cut { piece: Size, near_length: Length, saw: Saw }
 
 pub fn Piece.is_on_bench(self) -> Bool { @split is none }
 
+pub fn Piece.end(self) -> Mm { @start + @length }
+
 pub fn Piece.has_face(self) -> Bool { not @lost.has(:fracture) }
 
 // Returns the near part and the far part, or none if the cut would leave nothing of the far one.

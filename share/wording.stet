@@ -66,6 +66,9 @@ pub fn explain(bench: Bench, refusal: Refusal) -> Text {
     :no_piece_suits =>
       "No piece is both long enough for this test and still has the evidence that it needs."
     :strands(tests) => "That would leave no suitable piece for {test_names(bench, tests)}."
+    :backward_place => "A place has to end further from the broken end than it begins."
+    :place_beyond_shaft => "The shaft was only {mm(bench.pieces[0].length)} long when it arrived."
+    :name_taken(place) => "This case already has a place called “{bench.places[place].name}”."
   }
 }
 

@@ -3,8 +3,9 @@ import server/access_test { Customer }
 import server/request_search
 import server/scenarios { TestClient, anonymous }
 import server/two_worlds
-import ../share/bench { NewTest, Run }
+import ../share/bench { NewTest, Run, near_the_break }
 import ../share/pieces { Cut, Saw }
+import ../share/places { Place }
 import ./account { joined, signed_in }
 import ./cases { open_case, NewCase }
 import ./findings { picture }
@@ -148,6 +149,7 @@ fn work_on_a_case(lab: Lab, name: Str) {
   edited = Details { ..details, background: "Told by {name}" }
   _ = lab.ann.send(Server.cases.update(lab.id, Edit.of(details, edited)))
   lab.cut(0, 50)
+  lab.mark(Place { ..near_the_break, name: "Break of {name}" })
   lab.ask(1, "For {name}")
   lab.cy.send(Server.decisions.keep(lab.id, lab.question(1), "From {name}"))
   lab.ask(1, "For {name}")

@@ -2,6 +2,7 @@
 // these.
 import ../share/bench { Bench, Step }
 import ../share/bench_spec
+import ../share/places { Place }
 import ./bench_rules
 import ./log_rules
 
@@ -9,6 +10,7 @@ pub proof fn step_keeps_rules(was: Bench, step: Step, now: Bench) {
   require bench_spec.is_outcome(was, step, now) and now.serves_everyone()
   claim bench_rules.keeps_last_pieces(was, now)
   claim bench_rules.keeps_tests(was, now)
+  claim bench_rules.keeps_places(was, now)
   claim bench_rules.gives_nothing_up(was, now)
   claim bench_rules.runs_on_suitable_pieces(was, now)
   claim bench_rules.keeps_losses(was, now)
@@ -22,6 +24,7 @@ pub proof fn giving_up_keeps_rules(was: Bench, test: Size, now: Bench) {
   require bench_spec.is_given_up(was, test, now)
   claim bench_rules.keeps_last_pieces(was, now)
   claim bench_rules.keeps_tests(was, now)
+  claim bench_rules.keeps_places(was, now)
   claim bench_rules.does_no_lab_work(was, now)
   claim bench_rules.runs_on_suitable_pieces(was, now)
   claim bench_rules.keeps_losses(was, now)
@@ -34,10 +37,24 @@ pub proof fn listing_keeps_rules(was: Bench, now: Bench) {
   require bench_spec.has_one_more_test(was, now)
   claim bench_rules.keeps_last_pieces(was, now)
   claim bench_rules.keeps_tests(was, now)
+  claim bench_rules.keeps_places(was, now)
   claim bench_rules.gives_nothing_up(was, now)
   claim bench_rules.runs_on_suitable_pieces(was, now)
   claim bench_rules.keeps_losses(was, now)
   claim bench_rules.keeps_lengths(was, now)
   claim bench_rules.keeps_fracture_near(was, now)
   claim log_rules.is_listing(was, was.tests.size, now)
+}
+
+pub proof fn marking_keeps_rules(was: Bench, place: Place, now: Bench) {
+  require bench_spec.can_be_marked(was, place) and bench_spec.has_one_more_place(was, place, now)
+  claim bench_rules.keeps_last_pieces(was, now)
+  claim bench_rules.keeps_tests(was, now)
+  claim bench_rules.keeps_places(was, now)
+  claim bench_rules.gives_nothing_up(was, now)
+  claim bench_rules.runs_on_suitable_pieces(was, now)
+  claim bench_rules.keeps_losses(was, now)
+  claim bench_rules.keeps_lengths(was, now)
+  claim bench_rules.keeps_fracture_near(was, now)
+  claim log_rules.is_marking(was, was.places.size, now)
 }

@@ -1,8 +1,10 @@
 // What any change to a bench has to keep true, for `State.rules`. These are written from NOTES.md,
 // and call nothing in share/, so that one slip can't be in both a step and the rule that checks it.
+// The exception is `name_key`, which defines when two names are alike.
 import ../share/bench { Bench, Test }
 import ../share/evidence { Evidence }
 import ../share/pieces { Piece }
+import ../share/places { name_key }
 
 pub fn is_untouched(bench: Bench) -> Bool {
   bench.tests.is_empty() and bench.pieces.size == 1 and bench.pieces[0].split is none
@@ -31,6 +33,16 @@ pub fn keeps_tests(was: Bench, now: Bench) -> Bool {
   })
 }
 
+// Places are only added. A new one lies within the shaft as it arrived, and has a name of its own.
+pub fn keeps_places(was: Bench, now: Bench) -> Bool {
+  now.places.size >= was.places.size and all_at(now.places, (position, place) => {
+    if was.places.get(position) is some(marked) { return place == marked }
+    now.pieces.first() is some(shaft)
+      and place.from < place.to <= shaft.length
+      and now.places[..position].all(other => name_key(other.name) != name_key(place.name))
+  })
+}
+
 pub fn gives_nothing_up(was: Bench, now: Bench) -> Bool {
   all_at(now.tests, (position, test) => {
     test.status is not :given_up or was.tests.get(position)?.status == :given_up
@@ -39,7 +51,7 @@ pub fn gives_nothing_up(was: Bench, now: Bench) -> Bool {
 
 // Whether nothing has happened, apart from tests being given up.
 pub fn does_no_lab_work(was: Bench, now: Bench) -> Bool {
-  now.pieces == was.pieces and all_at(now.tests, (position, test) => {
+  now.pieces == was.pieces and now.places == was.places and all_at(now.tests, (position, test) => {
     was.tests.get(position) is some(listed)
       and (test.status == listed.status or test.status is :given_up)
   })

@@ -10,6 +10,7 @@ import ./state { Case, Details, Entry, Request }
 pub fn describes_opening(entry: Entry, case: Case) -> Bool {
   entry.event is :opened(lost)
     and case.bench.pieces.first()?.lost == lost
+    and case.bench.places.is_empty()
     and case.opened_at == entry.at
     and case.requests.is_empty()
     and case.conclusion is none
@@ -18,6 +19,8 @@ pub fn describes_opening(entry: Entry, case: Case) -> Bool {
 pub fn describes_change(entry: Entry, was: Case, now: Case) -> Bool {
   match entry.event {
     :opened(_) => false
+    :marked(place) =>
+      now == Case { ..was, bench: now.bench } and is_marking(was.bench, place, now.bench)
     :listed(test) =>
       now == Case { ..was, bench: now.bench } and is_listing(was.bench, test, now.bench)
     :cut(cut) => now == Case { ..was, bench: now.bench }
@@ -72,8 +75,17 @@ pub fn is_edit(was: Details, changes: [Change], now: Details) -> Bool {
     and details.all(((differs, change)) => changes.has(change) == differs)
 }
 
+pub fn is_marking(was: Bench, place: Size, now: Bench) -> Bool {
+  now.pieces == was.pieces
+    and now.tests == was.tests
+    and place == was.places.size
+    and now.places.size == was.places.size + 1
+    and is_same_but_for(was.places, now.places, place)
+}
+
 pub fn is_listing(was: Bench, test: Size, now: Bench) -> Bool {
   now.pieces == was.pieces
+    and now.places == was.places
     and test == was.tests.size
     and now.tests.size == was.tests.size + 1
     and is_same_but_for(was.tests, now.tests, test)
@@ -82,6 +94,7 @@ pub fn is_listing(was: Bench, test: Size, now: Bench) -> Bool {
 // Both parts lose what the logged saw destroys, and the far one loses the fracture face.
 pub fn is_cut(was: Bench, cut: Cut, now: Bench) -> Bool {
   now.tests == was.tests
+    and now.places == was.places
     and now.pieces.size == was.pieces.size + 2
     and is_same_but_for(was.pieces, now.pieces, cut.piece)
     and was.pieces.get(cut.piece) is some(whole)
@@ -117,7 +130,8 @@ pub fn is_giving_up(was: Bench, test: Size, now: Bench) -> Bool {
 }
 
 fn settles_just(was: Bench, position: Size, status: bench.Status, now: Bench) -> Bool {
-  now.tests.size == was.tests.size
+  now.places == was.places
+    and now.tests.size == was.tests.size
     and is_same_but_for(was.tests, now.tests, position)
     and was.tests.get(position) is some(test)
     and test.status is :pending

@@ -6,7 +6,9 @@ import tasks
 import server/scenarios { TestClient }
 import ../share/bench { Bench, NewTest, Run, Step, wanted }
 import ../share/events { Event }
+import ../share/lengths { Distance }
 import ../share/pieces { Cut, Saw }
+import ../share/places { Place }
 import ./account { signed_in }
 import ./decisions { Question }
 import ./findings
@@ -37,6 +39,7 @@ fn Screen.question(self, test: Size) -> Question {
 type Act =
   | look
   | step(revision: Int, Step)
+  | mark(from: Distance)
   | list
   | add_finding(test: Size)
   | ask(test: Size)
@@ -61,11 +64,12 @@ fn choose(edit rng: random.Rng, screen: Screen, is_client: Bool) -> Act {
   if bench.pending().is_empty() and rng.below(2) == 0 { return :close(lines) }
   piece = rng.choice(bench.on_bench()) else panic("a cut always leaves pieces")
   wet_saw = Saw { waste: 2, destroys: [:deposits] }
-  match rng.below(8) {
+  match rng.below(9) {
     0 => :list
     1 => :add_finding(Size(rng.below(2)))
     2 | 3 => if screen.asked.has(test) { :withdraw(screen.question(test)) } else { :ask(test) }
     4 => :step(bench.revision(), :cut(Cut { piece, near_length: 25, saw: wet_saw }))
+    5 => :mark(Distance(rng.below(10)))
     else => :step(bench.revision(), :run(Run { test, piece }))
   }
 }
@@ -75,12 +79,16 @@ fn finding_of(run: Run) -> Text {
   if run.test == 0 { "" } else { "Rust" }
 }
 
+// They all have one name, so only the first can be marked.
+fn collar(from: Distance) -> Place { Place { name: "Collar", from, to: 45 } }
+
 fn perform(person: TestClient, id: Str, act: Act) -> Answer {
   reply = match act {
     :look => return :shown(screen_of(person, id))
     :step(revision, :cut(cut)) => person.post_call(Server.work.cut(id, Seen.of(revision), cut))
     :step(revision, :run(run)) =>
       person.post_call(Server.work.run(id, Seen.of(revision), run, finding_of(run)))
+    :mark(from) => person.post_call(Server.work.mark_place(id, collar(from)))
     :list => person.post_call(Server.work.list_test(id, NewTest {
       name: "More",
       length: 30,
@@ -122,6 +130,7 @@ fn Screen.apply(edit self, act: Act) -> Event? {
         :run(run) => :ran(run)
       }
     }
+    :mark(from) => :marked(@bench.mark(collar(from)) catch _ { return none })
     :list => :listed(@bench.list(wanted("More", 30, [:deposits])) catch _ { return none })
     :add_finding(test) => if @bench.tests[test].status is :done(_) { :found(test) } else { none }
     :ask(test) => {

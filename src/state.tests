@@ -1,9 +1,10 @@
 // These tests break each rule in `State.rules` on purpose. The mutations never do, so nothing else
 // would notice if a rule were weakened or removed.
 
-import ../share/bench { Step, cut, deposits_and_cleaning, run, shaft, wanted }
+import ../share/bench { Step, cut, deposits_and_cleaning, near_the_break, run, shaft, wanted }
 import ../share/events { Change }
 import ../share/pieces { Cut, Piece }
+import ../share/places { Place }
 
 data Person { id: Str, role: Role }
 
@@ -125,6 +126,7 @@ test "the client does none of the lab's work, even after joining the staff" {
     (was.after(run(0, 0)), logged(run(0, 0))),
     (was.after(cut(0, 50)), logged(cut(0, 50))),
     (longer, Event.listed(2)),
+    (Bench { ..was, places: [near_the_break] }, Event.marked(0)),
   )
 
   expect logged_rule(analyst, case_with(was), case_with(now), event) == ""
@@ -145,6 +147,26 @@ test "a test can't be removed, weakened or brought back" {
   }
 
   expect bench_rule(analyst, was, now) == "a listed test is never changed or removed"
+}
+
+test "a place isn't changed or removed, or marked off the shaft or under a name that's taken" {
+  was = Bench { ..shaft(100, []), places: [near_the_break] }
+  collar = Place { name: "Collar", from: 20, to: 100 }
+  honest = Bench { ..was, places: [near_the_break, collar] }
+  expect logged_rule(analyst, case_with(was), case_with(honest), :marked(1)) == ""
+  expect logged_rule(analyst, case_with(was), case_with(honest), :marked(0)) == untrue_line
+
+  var now = copy honest
+  match each(0..6) {
+    0 => now.places = []
+    1 => now.places[0].name = "Fillet"
+    2 => now.places[0].to = 31
+    3 => now.places[1].from = 100
+    4 => now.places[1].to = 100.01
+    else => now.places[1].name = "near  the BREAK"
+  }
+
+  expect bench_rule(analyst, was, now).starts_with("a place lies on the shaft")
 }
 
 test "a test isn't done on an unsuitable piece, or without its damage" {
@@ -298,6 +320,7 @@ fn true_lines() -> List<(Event, Case)> {
   given_up.bench.give_up(2)
   var lines: List<(Event, Case)> = [
     (:listed(3), longer),
+    (:marked(0), Case { ..was, bench: Bench { ..was.bench, places: [near_the_break] } }),
     (:gave_up(2), given_up),
     (:found(0), was),
     (:asked(2), Case { ..was, requests: was.requests + [Request { test: 2, reason: "" }] }),
@@ -349,6 +372,14 @@ test "nothing else can be slipped in with a logged change" {
 
     person = if event.is_clients() { client } else { analyst }
     expect logged_rule(person, was, now, event) == untrue_line
+  }
+}
+
+test "a place can't be slipped in with another of the lab's changes" {
+  for (event, honest) in true_lines().filter(((event, _)) => not event.is_clients()) {
+    var now = copy honest
+    now.bench.places.push(Place { name: "Collar", from: 20, to: 40 })
+    expect logged_rule(analyst, case_under_way(), now, event) == untrue_line
   }
 }
 
@@ -440,7 +471,8 @@ test "the log has the conclusion that was saved, and what the shaft had lost whe
   expect logged_rule(analyst, a_case(), closed, :closed, note: "Overload") == untrue_line
 
   washed = case_with(Bench { pieces: [Piece { length: 100, lost: [:deposits] }] })
-  new = each(washed, closed, Case { ..a_case(), opened_at: Moment.epoch() - 1s })
+  marked = case_with(Bench { ..shaft(100, []), places: [near_the_break] })
+  new = each(washed, marked, closed, Case { ..a_case(), opened_at: Moment.epoch() - 1s })
   expect broken_rule(analyst, shaft(100, []), db => save(edit db, analyst, "2", "cy", new))
     == untrue_line
 }

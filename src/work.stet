@@ -1,14 +1,27 @@
-// The lab's work on a case: listing tests, cutting pieces and running tests.
+// The lab's work on a case: marking places, listing tests, cutting pieces and running tests.
 import calls { Seen }
 import server/backend { Staff, Tx }
 import ../share/bench { NewTest, Run, Step, Test }
 import ../share/evidence
 import ../share/pieces { Cut, Saw }
+import ../share/places { Place }
 import ../share/texts { Remark }
 import ../share/wording
 import ./access { Found }
 import ./bench_proofs
 import ./state { State }
+
+export mutation mark_place(staff: Staff, edit db: State, edit tx: Tx, id: Text, place: Place) {
+  var found = access.case_for_lab(db, staff, tx, id)
+  spec was = found.case.bench
+  position = found.case.bench.mark(place) catch refusal {
+    field = if refusal is :name_taken(_) { "name" } else { "to" }
+    fail calls.invalid(wording.explain(found.case.bench, refusal), field: field)
+  }
+
+  proof bench_proofs.marking_keeps_rules(was, place, found.case.bench)
+  found.save(edit db, tx, :marked(position))
+}
 
 export mutation list_test(staff: Staff, edit db: State, edit tx: Tx, id: Text, new: NewTest) {
   var found = access.case_for_lab(db, staff, tx, id)

@@ -3,12 +3,13 @@ import calls { Edit }
 import codec
 import tasks
 import server/scenarios { TestClient, power_loss, start }
-import ../share/bench { Bench }
+import ../share/bench { Bench, keyway, near_the_break }
 import ../share/evidence { Evidence }
 import ../share/lengths { Length }
 import ../share/texts { Remark, Statement }
 import ./account { joined, signed_in }
 import ./cases { open_case, CaseFile }
+import ./closing { lines_seen }
 import ./decisions { Question }
 import ./findings
 import ./main { play }
@@ -32,6 +33,13 @@ pub fn busy_lab() -> Lab {
   lab
 }
 
+// A 400 mm shaft, whose places are Near the break (0 to 30 mm) and Keyway (140 to 180 mm).
+pub fn marked_lab() -> Lab {
+  lab = empty_lab(length: 400)
+  for place in [near_the_break, keyway] { lab.mark(place) }
+  lab
+}
+
 pub fn list_both_tests(analyst: TestClient, id: Str) {
   deposits = NewTest { name: "Deposits", length: 10, needs: [:deposits] }
   cleaning = NewTest { name: "SEM", length: 20, needs: [:fracture], destroys: [:deposits] }
@@ -43,6 +51,8 @@ pub fn Lab.second_case(self) -> Lab { Lab { ..self, id: open_case(@ann, "cy") } 
 pub fn Lab.file(self) -> CaseFile { @ann.send(Server.cases.file(@id)) }
 
 pub fn Lab.bench(self) -> Bench { copy @file().bench }
+
+pub fn Lab.mark(self, place: Place) { @ann.send(Server.work.mark_place(@id, place)) }
 
 pub fn Lab.list(self, test: NewTest) { @ann.send(Server.work.list_test(@id, test)) }
 
@@ -140,10 +150,11 @@ test "a step from a screen that's out of date isn't recorded" {
     lab = busy_lab()
     lab.cut(0, 50)
     earlier = lab.seen()
-    match each(0..4) {
+    match each(0..5) {
       0 => lab.give_up(lab.cy, 1)
       1 => lab.list(NewTest { name: "Runout", length: 10, needs: [:shape] })
       2 => lab.cut(1, 25)
+      3 => lab.mark(near_the_break)
       else => lab.run(1, 1)
     }
 
@@ -227,5 +238,51 @@ test "the log has each step, its author and its findings, and the client reads t
     expect log.map(line => "{line.author}: {line.note}")[3..]
       == ["ann: Chlorides", "ann: And sulfur", "cy: That's enough"]
     expect log.map(line => line.event)[..3] == [:opened([]), :listed(0), :listed(1)]
+  })
+}
+
+// ## Places
+
+test "a place has to lie within the shaft as it arrived, and have a name of its own" {
+  play(() => {
+    lab = marked_lab()
+    lab.cut(0, 175)
+    shoulder = Place { name: "Shoulder", from: 170, to: 190 }
+    thread = Place { name: "Thread", from: 390, to: 400 }
+    for place in [Place { ..thread, from: 200, to: 200 }, Place { ..thread, to: 389 }] {
+      expect lab.mark(place) fails e and e.message.starts_with("A place has to end further")
+    }
+
+    expect lab.mark(Place { ..thread, to: 400.01 }) fails e
+      and e.message == "The shaft was only 400 mm long when it arrived."
+    for name in ["keyway", " Key way"] {
+      expect lab.mark(Place { ..thread, name: Text(name) }) fails e
+        and e.message == "This case already has a place called “Keyway”."
+    }
+
+    // The page's types can't even hold these.
+    call = lab.ann.new_call(Server.work.mark_place(lab.id, thread))
+    for (good, bad) in [("Thread", " "), ("390", "-1")] {
+      expect lab.ann.post("/_calls/work/mark_place", call.body.replace(good, bad)).status() == 400
+    }
+
+    for place in [shoulder, thread] { lab.mark(place) }
+    expect lab.bench().places == [near_the_break, keyway, shoulder, thread]
+  })
+}
+
+test "only the lab marks a place, on an open case, which can then still be deleted" {
+  play(() => {
+    (lab, admin) = (marked_lab(), signed_in("admin"))
+    (as_cy, thread) = (Lab { ..lab, ann: lab.cy }, Place { name: "Thread", from: 390, to: 400 })
+    expect as_cy.mark(thread) fails e and e.kind is :forbidden
+    admin.send(Server.people.set_role(id_of(admin, "cy"), :analyst))
+    expect as_cy.mark(thread) fails e and e.message.contains("You're this case's client")
+
+    lab.ann.send(Server.closing.close(lab.id, lines_seen(lab), "Fatigue"))
+    expect lab.mark(thread) fails e and e.message == "This case has been closed."
+    lab.ann.send(Server.closing.reopen(lab.id, lines_seen(lab)))
+    lab.ann.send(Server.closing.delete(lab.id, lines_seen(lab)))
+    expect lab.file() fails e and e.kind is :not_found
   })
 }

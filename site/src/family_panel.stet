@@ -103,7 +103,7 @@ view PieceStory(file: CaseFile, position: Size) {
       <h2>"Piece {letter(position)}"</h2>
       <p>
         if @piece.parent is some(parent) {
-          "Cut from piece {letter(parent)}. It lay {lengths.digits(@piece.start)} to {mm(@piece.start + @piece.length)} from the broken end."
+          "Cut from piece {letter(parent)}. It lay {lengths.stretch(@piece.start, @piece.end())} from the broken end."
         } else {
           "The shaft as it arrived."
         }

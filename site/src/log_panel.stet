@@ -75,6 +75,10 @@ fn kinds_or_nothing(kinds: [Evidence]) -> Text {
 fn describe(bench: Bench, event: Event) -> Text {
   match event {
     :opened(lost) => "Took in a shaft of {mm(bench.pieces[0].length)}{if lost.is_empty() { "" } else { ", which had lost its {wording.kinds(lost)}" }}"
+    :marked(position) => {
+      place = bench.places[position]
+      "Marked “{place.name}”, {lengths.stretch(place.from, place.to)} from the broken end"
+    }
     :listed(test) => "Listed {name(bench, test)}"
     :cut(cut) => "Cut piece {letter(cut.piece)} into {wording.parts(bench, cut.piece)}, with {mm(cut.saw.waste)} of waste"
     :ran(run) => "Ran {name(bench, run.test)} on piece {letter(run.piece)}"
@@ -93,6 +97,7 @@ fn name(bench: Bench, test: Size) -> Text { wording.test_names(bench, [test]) }
 
 table icon_of(event: Event) -> icons.Drawing {
   :opened(_)                => icons.package_open
+  :marked(_) => icons.map_pin
   :listed(_)                => icons.list_plus
   :cut(_)                   => icons.slice
   :ran(_)                   => icons.microscope

@@ -1,0 +1,20 @@
+// The stretches of a shaft that the lab has named, so that a test can be tied to one.
+import unicode
+import ./lengths { Distance, Length }
+import ./texts { Title }
+
+// Both ends are measured from the broken end.
+pub data Place { name: Title, from: Distance, to: Length }
+
+// Names have the same key if they differ only in capitals or spacing.
+pub fn name_key(name: Str) -> Text {
+  var letters = ""
+  for char in name.chars {
+    if not "{char}".is_blank() { letters.push_char(char) }
+  }
+
+  unicode.name_key(letters)
+}
+
+expect name_key(each("KEYWAY", " Key way", "Key\u{a0}way", "Key\u{200b}way\n")) == "keyway"
+expect name_key("Keyway 2") != name_key("Keyway")
