@@ -1,10 +1,16 @@
 // The stretches of a shaft that the lab has named, so that a test can be tied to one.
 import unicode
-import ./lengths { Distance, Length }
+import ./lengths { Distance, Length, Mm }
+import ./pieces { Piece }
 import ./texts { Title }
 
 // Both ends are measured from the broken end.
 pub data Place { name: Title, from: Distance, to: Length }
+
+// How much of a piece lies inside this place.
+pub fn Place.length_on(self, piece: Piece) -> Mm {
+  max(0, min(piece.end(), @to) - max(piece.start, @from))
+}
 
 // Names have the same key if they differ only in capitals or spacing.
 pub fn name_key(name: Str) -> Text {

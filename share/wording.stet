@@ -4,6 +4,7 @@ import ./bench { Bench, Refusal, Test }
 import ./evidence { Evidence }
 import ./lengths { mm }
 import ./pieces { letter, Piece }
+import ./places { Place }
 
 // Gives "a", "a and b" or "a, b and c".
 pub fn listed(items: [Text], joiner: Str = "and") -> Text {
@@ -44,6 +45,13 @@ fn distinct_names(tests: [Test]) -> List<Text> {
 
 // A page shows a run of spaces as one.
 fn reading(name: Str) -> Text { unicode.name_key(name.words().list().join(" ")) }
+
+pub fn place_names(all: [Place]) -> Text { listed(all.map(place => "“{place.name}”")) }
+
+// Gives "“Keyway” (140 to 180 mm)".
+pub fn place_in_full(place: Place) -> Text {
+  "“{place.name}” ({lengths.stretch(place.from, place.to)})"
+}
 
 // The two parts of a piece that has been cut, as in "B (20 mm) and C (78 mm)".
 pub fn parts(bench: Bench, piece: Size) -> Text {

@@ -70,13 +70,13 @@ fieldset[name=code] { display: contents }
 }
 .bench figcaption { display: flex; flex-wrap: wrap; justify-content: space-between; gap: 0 1rem; margin-top: .5rem; font-size: .8125rem; color: var(--muted-foreground) }
 .shaft { display: flex; align-items: start; gap: 8px; overflow-x: auto; padding: 4px }
-.piece { container-type: inline-size; display: grid; grid-template-columns: 100%; flex-basis: 0; justify-items: center; gap: .3rem; min-width: 4.75rem; padding: 0 }
+.piece { --metal-height: 3.5rem; container-type: inline-size; position: relative; display: grid; grid-template-columns: 100%; flex-basis: 0; justify-items: center; gap: .3rem; min-width: 4.75rem; padding: 0 }
 .piece .lamps { display: grid; grid-template-columns: repeat(4, auto) }
 @container (min-width: 10rem) {
   .piece .lamps { display: flex }
 }
 .piece .length { font-size: .8125rem; font-variant-numeric: tabular-nums; white-space: nowrap }
-.piece .metal { display: grid; place-items: center; width: 100%; height: 3.5rem; font-size: 1.125rem }
+.piece .metal { display: grid; place-items: center; width: 100%; height: var(--metal-height); font-size: 1.125rem }
 button.piece:is(:hover, [aria-pressed=true]) .metal { --tint: .05 }
 .metal {
   --tint: .012;
@@ -88,6 +88,26 @@ button.piece:is(:hover, [aria-pressed=true]) .metal { --tint: .05 }
 }
 .metal.broken { clip-path: polygon(9px 0, 100% 0, 100% 100%, 5px 100%, 13px 84%, 2px 70%, 11px 55%, 0 38%, 12px 24%, 3px 12%) }
 .metal.spent { --marks: repeating-linear-gradient(135deg, #0003 0 2px, #fff5 2px 7px); opacity: .6 }
+/* A place is a band on the metal, and a bar with its name below. --from and --to are fractions of the piece. */
+.place { display: grid; grid-template-columns: 100%; gap: 2px; width: 100% }
+.place::before, .place-bar { width: max(2px, (var(--to) - var(--from)) * 100%); margin-left: min(var(--from) * 100%, 100% - 2px); background: var(--primary) }
+.place::before { content: ""; position: absolute; top: 0; left: 0; height: var(--metal-height); opacity: .6; mix-blend-mode: color }
+.place-bar { height: 5px; border-radius: 2px }
+/* The name is centered on its bar, as far as that keeps it under the piece. */
+.place-label {
+  --middle: calc((var(--from) + var(--to)) * 50cqw);
+  display: grid;
+  justify-self: start;
+  translate: clamp(0px, var(--middle) - 50%, 100cqw - 100%);
+  font-size: .8125rem;
+  line-height: 1.2;
+  text-align: center;
+  white-space: normal;
+  overflow-wrap: anywhere;
+}
+.place-name { font-weight: 500; color: var(--primary-text) }
+.place small { font-size: .6875rem; color: var(--muted-foreground) }
+.gone { flex-basis: 100%; overflow-wrap: anywhere }
 
 /* Tests */
 .tests { display: grid; gap: 1.75rem }
@@ -149,7 +169,7 @@ button.piece:is(:hover, [aria-pressed=true]) .metal { --tint: .05 }
   [role=tablist], .case-heading button, .report button, .request { display: none }
   .report { max-width: none; padding: 0; border: 0 }
   .shaft { flex-wrap: wrap }
-  .metal { print-color-adjust: exact }
+  .metal, .place { print-color-adjust: exact }
 }
 
 /* Dialogs */
@@ -164,7 +184,7 @@ dialog.job form > p { margin: 0 }
 .preview { padding: .75rem; border-radius: var(--radius); background: var(--muted) }
 .preview .shaft { min-height: 6.5rem }
 .preview .shaft > p { margin: auto }
-.preview .metal { height: 2.5rem }
+.preview .piece { --metal-height: 2.5rem }
 .preview input { width: 100% }
 @media (min-width: 36rem) {
   .fields.lead { grid-template-columns: 2fr 1fr }

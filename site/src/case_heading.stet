@@ -33,6 +33,7 @@ pub view Heading(file: CaseFile, selected: Size, on.start: Job) {
       <button on.click={await Server.closing.reopen(file.id, @decision.seen)}>"Reopen"</button>
     } else if file.side is :lab {
       <div class="row">
+        <button on.click={on.start(:mark_place)}><Icon name={icons.map_pin}/>"Mark a place"</button>
         <button on.click={on.start(:cut(first_cut(file, selected)))}>
           <Icon name={icons.slice}/>
           "Cut a piece"

@@ -1,10 +1,12 @@
 // The form in which an analyst records a cut. It draws the two pieces as she types.
 import calls
 import editing { Draft }
+import icons { Icon }
 import widgets/toasts
 import ../../share/bench { positions, Bench }
 import ../../share/lengths { mm, Length }
 import ../../share/pieces { letter, Cut, Saw }
+import ../../share/wording
 import ../../src/cases { CaseFile }
 import ./dialogs { Buttons, Frame }
 import ./evidence_views { EvidencePicker }
@@ -74,6 +76,9 @@ pub view CutDialog(file: CaseFile, suggested: Cut, on.close) {
         />
       </div>
       <EvidencePicker legend="The saw destroys" kinds={edit @draft.saw.destroys}/>
+      if @cut is some(cut) and places_crossed(file.bench, cut) is some(crossed) {
+        <p class="alert warning crossed" role="status"><Icon name={icons.map_pin}/>{crossed}</p>
+      }
       if @cut is some(cut) { <Outlook file={file} step={:cut(cut)}/> }
       <Field label="Note, if any" name="note"/>
       <p class="muted">"Record a cut before you make it. This can't be undone."</p>
@@ -86,12 +91,25 @@ pub view CutDialog(file: CaseFile, suggested: Cut, on.close) {
 
 fn length_in(text: Str) -> Length? { Length.of(try lengths.Mm.read(text)) }
 
+// Names the places that a cut would divide or shorten, if there are any.
+fn places_crossed(bench: Bench, cut: Cut) -> Text? {
+  (near, far) = try cut.parts(bench.pieces[cut.piece])
+  crossed = bench.places.filter(place => place.from < far.start and near.end() < place.to)
+  divided = crossed.filter(place => place.length_on(near) > 0 and place.length_on(far) > 0)
+  shortened = crossed.filter(place => not divided.has(place))
+
+  var harms = List<Text>()
+  if not divided.is_empty() { harms.push("divide {wording.place_names(divided)}") }
+  if not shortened.is_empty() { harms.push("shorten {wording.place_names(shortened)}") }
+  if harms.is_empty() { none } else { "This cut would {harms.join(", and ")}." }
+}
+
 view Parts(bench: Bench, cut: Cut?) {
   <div class="shaft">
     if cut is some(planned) and planned.parts(bench.pieces[planned.piece]) is some((near, far)) {
       for i, part in [near, far] key i {
         <div class="piece" style.flex-grow={F64(part.length)}>
-          <PieceDrawing position={bench.pieces.size + i} piece={part}/>
+          <PieceDrawing position={bench.pieces.size + i} piece={part} places={bench.places}/>
         </div>
       }
     } else {

@@ -6,11 +6,13 @@ import ../../src/cases { CaseFile }
 import ./case_dialogs { CloseDialog, DetailsDialog }
 import ./cut_dialog { CutDialog }
 import ./findings { FindingDialog }
+import ./place_dialog { MarkPlaceDialog }
 import ./requests { AskDialog, GiveUpDialog, KeepDialog }
 import ./run_dialog { RunDialog }
 import ./test_dialog { ListTestDialog }
 
 pub type Job =
+  | mark_place
   | list_test
   | cut(Cut)
   | run(Run)
@@ -23,6 +25,7 @@ pub type Job =
 
 pub view JobDialog(file: CaseFile, job: Job, on.close) {
   match job {
+    :mark_place => <MarkPlaceDialog file={file} on.close={on.close()}/>
     :list_test => <ListTestDialog file={file} on.close={on.close()}/>
     :cut(cut) => <CutDialog file={file} suggested={cut} on.close={on.close()}/>
     :run(run) => <RunDialog file={file} suggested={run} on.close={on.close()}/>

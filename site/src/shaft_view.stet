@@ -1,14 +1,19 @@
 // Drawings of pieces, laid end to end as they were in the shaft.
 import ../../share/bench { Bench }
 import ../../share/evidence { Evidence }
-import ../../share/lengths { mm, Mm }
+import ../../share/lengths { mm, stretch, Mm }
 import ../../share/pieces { letter, Piece }
+import ../../share/places { Place }
+import ../../share/wording
 import ./evidence_views { EvidenceLamps }
 
 // What's on the bench now. A short piece is drawn wider than it is, so that it can be read.
 pub view ShaftView(bench: Bench, selected: Size?, on.select: Size) {
   live in_order = bench.on_bench().sorted_by(position => bench.pieces[position].start)
   live waste = bench.pieces.sum(piece => Mm(piece.split?.waste else 0))
+  live gone = bench.places.filter(place => {
+    @in_order.all(position => place.length_on(bench.pieces[position]) == 0)
+  })
 
   <figure class="bench">
     <div class="shaft">
@@ -20,7 +25,7 @@ pub view ShaftView(bench: Bench, selected: Size?, on.select: Size) {
           aria-pressed={selected == position}
           on.click={on.select(position)}
         >
-          <PieceDrawing position={position} piece={bench.pieces[position]}/>
+          <PieceDrawing position={position} piece={bench.pieces[position]} places={bench.places}/>
         </button>
       }
     </div>
@@ -34,16 +39,42 @@ pub view ShaftView(bench: Bench, selected: Size?, on.select: Size) {
           "{mm(on_bench)} in {@in_order.size} pieces + {mm(@waste)} saw waste = {mm(bench.pieces[0].length)}"
         }
       </span>
+      if not @gone.is_empty() {
+        <span class="gone">
+          "The saw has taken all of {wording.listed(@gone.map(wording.place_in_full))}."
+        </span>
+      }
     </figcaption>
   </figure>
 }
 
-pub view PieceDrawing(position: Size, piece: Piece) {
+pub view PieceDrawing(position: Size, piece: Piece, places: [Place]) {
+  live here = places.filter(place => place.length_on(piece) > 0).sorted_by(place => place.from)
+
   <span class="metal" class.broken={piece.start == 0} class.spent={is_spent(piece)}>
     <b>{letter(position)}</b>
   </span>
   <span class="length">{mm(piece.length)}</span>
   <EvidenceLamps lost={piece.lost}/>
+  for place in @here key place.name { <PlaceMark place={place} piece={piece}/> }
+}
+
+// The part of a place that a piece has, to that piece's scale.
+view PlaceMark(place: Place, piece: Piece) {
+  live from = max(piece.start, place.from)
+  live to = @from + place.length_on(piece)
+
+  <span
+    class="place"
+    style.--from={F64(@from - piece.start) / F64(piece.length)}
+    style.--to={F64(@to - piece.start) / F64(piece.length)}
+  >
+    <span class="place-bar"></span>
+    <span class="place-label">
+      <span class="place-name">{place.name}</span>
+      <small>{stretch(@from, @to)}</small>
+    </span>
+  </span>
 }
 
 pub fn is_spent(piece: Piece) -> Bool { Evidence.all.all(kind => piece.lost.has(kind)) }

@@ -1,0 +1,120 @@
+// Marking places, and seeing them on the drawings.
+import test_tabs { BrowserTab, css }
+import server/scenarios
+import ../../share/places { Place }
+import ../../src/main { play }
+import ../../src/work { marked_lab }
+
+with scenarios, test_tabs
+
+pub fn mark_by_form(tab: BrowserTab, name: Str, from: Str, to: Str) {
+  if not tab.is_visible("Mark this place") { tab.click("Mark a place") }
+  tab.type("Name", name)
+  tab.type("From (mm)", from)
+  tab.type("To (mm)", to)
+  tab.click("Mark this place")
+}
+
+// The name and the stretch of each place under one piece of a drawing. The first piece is 1.
+fn places_on(tab: BrowserTab, drawing: Str, piece: Int) -> List<Text> {
+  tab.texts(css("{drawing} .piece:nth-child({piece}) .place-label > *"))
+}
+
+test "the client sees each place that the analyst marks, on the drawing and in the log" {
+  play(() => {
+    lab = marked_lab()
+    analyst = lab.ann.open_tab("/cases/{lab.id}")
+    for (name, from, to, reason) in [
+      ("Groove", "200", "200", "has to end further from the broken end"),
+      ("Thread", "390", "400.01", "only 400 mm long"),
+      (" ", "390", "400", "Enter up to 120 characters."),
+      ("keyway", "390", "400", "already has a place called “Keyway”"),
+    ] {
+      mark_by_form(analyst, name, from, to)
+      expect analyst.has_text(css("dialog"), reason)
+    }
+
+    mark_by_form(analyst, "Thread", "390", "400")
+    mark_by_form(analyst, "Shoulder", "170", "190")
+    analyst.click("More")
+    expect analyst.is_visible("Delete the case")
+
+    client = lab.cy.open_tab("/cases/{lab.id}?show=log")
+    expect client.texts(css(".place-name")) == ["Near the break", "Keyway", "Shoulder", "Thread"]
+    expect client.texts(css(".log b"))[..4] == [
+      "Marked “Shoulder”, 170 to 190 mm from the broken end",
+      "Marked “Thread”, 390 to 400 mm from the broken end",
+      "Marked “Keyway”, 140 to 180 mm from the broken end",
+      "Marked “Near the break”, 0 to 30 mm from the broken end",
+    ]
+    expect not client.is_visible("Mark a place")
+  })
+}
+
+test "a place is drawn under just the pieces that have some of it, or else named as gone" {
+  play(() => {
+    lab = marked_lab()
+    lab.cut(0, 155)
+    lab.cut(1, 30)
+    lab.mark(Place { name: "Groove", from: 155, to: 157 })
+    tab = lab.cy.open_tab("/cases/{lab.id}")
+    expect places_on(tab, ".bench", 1) == ["Near the break", "0 to 30 mm"]
+    expect places_on(tab, ".bench", 2) == ["Keyway", "140 to 155 mm"]
+    expect places_on(tab, ".bench", 3) == ["Keyway", "157 to 180 mm"]
+    expect tab.is_visible("The saw has taken all of “Groove” (155 to 157 mm).")
+  })
+}
+
+test "each place's bar is to scale, and its name stays under its piece, on a phone too" {
+  play(() => {
+    lab = marked_lab()
+    lab.mark(Place { name: "Thread".repeat(20), from: 390, to: 400 })
+    lab.cut(0, 98)
+    tab = lab.cy.open_tab("/cases/{lab.id}")
+    for width in [390, 1_280] {
+      tab.resize(width, 800)
+      expect not tab.overflows_horizontally(css("html, .shaft, .piece"))
+
+      metal = tab.bounding_boxes(css(".shaft .metal"))[1]
+      keyway = tab.bounding_boxes(css(".place-bar"))[1]
+      expect (keyway.x - metal.x - metal.width * 40.0 / 300.0).abs() < 1.0
+      expect (keyway.width - metal.width * 40.0 / 300.0).abs() < 1.0
+      for label in tab.bounding_boxes(css(".place-label"))[1..] {
+        expect metal.x - 1.0 <= label.x and label.x + label.width <= metal.x + metal.width + 1.0
+      }
+    }
+  })
+}
+
+test "the cut's form shows places on both parts, and names those that it would divide or shorten" {
+  play(() => {
+    lab = marked_lab()
+    lab.mark(Place { name: "Shoulder", from: 170, to: 190 })
+    lab.cut(0, 98)
+    tab = lab.ann.open_tab("/cases/{lab.id}")
+    tab.click("Cut a piece")
+
+    // Piece C begins at 100 mm.
+    for (near, waste, told) in [
+      ("38", "2", ""),
+      ("38.01", "2", "shorten “Keyway”"),
+      ("40", "2", "shorten “Keyway”"),
+      ("40", "0", ""),
+      ("40.01", "0", "divide “Keyway”"),
+      ("72", "2", "divide “Keyway” and “Shoulder”"),
+      ("90", "2", ""),
+      ("400", "2", ""),
+      ("78", "2", "divide “Shoulder”, and shorten “Keyway”"),
+    ] {
+      tab.type("Near part (mm)", near)
+      tab.type("Saw's waste (mm)", waste)
+      expect tab.texts(css(".crossed")).join("")
+        == if told == "" { "" } else { "This cut would {told}." }
+    }
+
+    expect places_on(tab, ".preview", 1) == ["Keyway", "140 to 178 mm", "Shoulder", "170 to 178 mm"]
+    expect places_on(tab, ".preview", 2) == ["Shoulder", "180 to 190 mm"]
+    tab.click("Record the cut")
+    expect lab.bench().pieces.size == 5
+  })
+}
