@@ -1,11 +1,11 @@
 // A shaft's pieces, the tests that are wanted of it, and which steps are safe. The server enforces
 // these answers, and the page uses the same code to show them before anything is recorded.
 import ./bench_spec {
-  can_be_marked, has_one_more_place, has_one_more_test, is_given_up, is_outcome, is_possible,
-  is_safe, metal, would_strand,
+  can_be_marked, has_one_more_place, has_one_more_test, has_room, is_given_up, is_outcome,
+  is_possible, is_safe, metal, would_strand,
 }
 import ./evidence { Evidence }
-import ./lengths { Length }
+import ./lengths { Length, Mm }
 import ./pieces { Cut, Piece, Split }
 import ./places { Place }
 import ./texts { Remark, Title }
@@ -19,6 +19,7 @@ pub data Test {
   needs: List<Evidence>,
   destroys: List<Evidence> = [],
   status: Status = :pending,
+  place: Place? = none,  // A copy, since a place never changes. It's none if anywhere will do.
 }
 
 // A test as the analyst describes it.
@@ -50,6 +51,7 @@ pub type Refusal =
   | not_pending(test: Size)
   | unsuitable(Run)
   | no_piece_suits
+  | too_little_at(Place)        // A piece would suit the test, but for its place.
   | strands(tests: List<Size>)  // These would be left with no suitable piece.
   | backward_place              // It doesn't end after it begins.
   | place_beyond_shaft
@@ -58,12 +60,17 @@ pub type Refusal =
 pub fn suits(piece: Piece, test: Test) -> Bool {
   claim result
     == (piece.split is none
-      and piece.length >= test.length
+      and has_room(test, piece.start.units, piece.start.units + piece.length.units)
       and every kind in test.needs { not piece.lost.has(kind) })
 
   piece.is_on_bench()
-    and piece.length >= test.length
+    and test.usable_length(piece) >= test.length
     and not evidence.overlap(test.needs, piece.lost)
+}
+
+// How much of a piece counts toward the length that this test requires.
+pub fn Test.usable_length(self, piece: Piece) -> Mm {
+  if @place is some(place) { place.length_on(piece) } else { piece.length }
 }
 
 pub fn Bench.can_serve(self, test: Test) -> Bool {
@@ -247,7 +254,14 @@ pub fn Bench.list(edit self, take test: Test) -> Size fails Refusal {
   claim if succeeds { has_one_more_test(old self, self) }
   claim if succeeds { @revision() > (old self).revision() }
 
-  if not @can_serve(test) { fail Refusal.no_piece_suits }
+  if not @can_serve(test) {
+    if test.place is some(place) and @can_serve(Test { ..test, place: none }) {
+      fail Refusal.too_little_at(place)
+    }
+
+    fail Refusal.no_piece_suits
+  }
+
   @tests.push(Test { ..test, status: :pending })
   @tests.size - 1
 }

@@ -16,6 +16,8 @@ pub fn run(test: Size, piece: Size) -> Step { :run(Run { test, piece }) }
 pub const near_the_break = Place { name: "Near the break", from: 0, to: 30 }
 pub const keyway = Place { name: "Keyway", from: 140, to: 180 }
 
+pub fn tied(test: Test, place: Place) -> Test { Test { ..test, place } }
+
 // The brief's example: looking at the fracture means cleaning off what the other test needs.
 pub fn deposits_and_cleaning() -> Bench {
   shaft(100, [wanted("Deposits", 10, [:deposits]), wanted("SEM", 20, [:fracture], [:deposits])])
@@ -71,21 +73,60 @@ test "a test is listed only while a piece suits it, and given up only while it's
   expect bench.give_up(1) fails Refusal.not_pending(1)
 }
 
+// ## Places
+
+test "evidence elsewhere on the shaft is no spare for a test with a place" {
+  deposits = tied(wanted("Deposits", 15, [:deposits]), near_the_break)
+  sem = wanted("SEM", 20, [:fracture], [:deposits])
+  var bench = shaft(400, [deposits, sem]).after_safe(cut(0, 50))
+  expect bench.refusal(run(1, 1)) == :strands([0])
+  expect bench.refusal(run(0, 2)) == :unsuitable(Run { test: 0, piece: 2 })
+  if each(true, false) { bench = bench.after_safe(run(0, 1)) } else { bench.give_up(0) }
+  expect bench.safe_pieces(1) == [1]
+}
+
+test "a test as long as its place needs it whole, to the hundredth" {
+  bench = shaft(400, [tied(wanted("Cracks", 40, [:surface]), keyway)])
+  for near in [138, 180] { expect bench.refusal(cut(0, Length(near))) is none }
+  expect bench.refusal(cut(0, each(138.01, 160, 179.99))) == :strands([0])
+  expect bench.refusal(:cut(Cut { piece: 0, near_length: 140, saw: Saw { waste: 0 } })) is none
+}
+
+test "a shorter test can use any part of its place that's long enough" {
+  var bench = shaft(400, [])
+  section = tied(wanted("Section", 15, [:structure]), keyway)
+  expect bench.list(Test { ..section, length: 40.01 }) fails Refusal.too_little_at(keyway)
+  expect bench.list(Test { ..section, length: 400.01 }) fails Refusal.no_piece_suits
+
+  bench = bench.after_safe(cut(0, 155))
+  expect bench.list(Test { ..section, length: 23.01 }) fails Refusal.too_little_at(keyway)
+  lengths: List<Length> = [15, 15.01, 23]
+  for length in lengths { _ = bench.list(Test { ..section, length }) }
+  expect bench.pending().map(test => bench.safe_pieces(test)) == [[1, 2], [2], [2]]
+}
+
 // ## Generated histories
 
 type Small = Int where 1 <= it <= 24
 type Few = Int where 0 <= it <= 4
 
 type Attempt =
-  | list(length: Small, needs: Evidence, destroys: List<Evidence>)
+  | list(length: Small, needs: Evidence, destroys: List<Evidence>, place: (Small, Small)?)
   | give_up(test: Few)
   | cut(piece: Few, at: Small, destroys: Evidence?)
   | run(test: Few, piece: Few)
 
 fn attempt(edit bench: Bench, tried: Attempt) {
   match tried {
-    :list(length, needs, destroys) =>
-      _ = bench.list(wanted("A test", Length(length), [needs], destroys))
+    :list(length, needs, destroys, stretch) => {
+      place = stretch.map(((from, size)) => Place {
+        name: "A place",
+        from: lengths.Distance(from),
+        to: Length(from + size),
+      })
+
+      _ = bench.list(Test { ..wanted("A test", Length(length), [needs], destroys), place })
+    }
     :give_up(test) => bench.give_up(test)
     :cut(piece, at, destroys) => bench =
       bench.after_safe(cut(piece, Length(at), if destroys is some(kind) { [kind] } else { [] }))
@@ -107,7 +148,11 @@ test "whatever is tried, the metal adds up and every pending test keeps a piece"
     expect metal == 60
 
     for test in bench.tests.filter(it => it.status is :pending) {
-      whole = bench.pieces.filter(it => it.split is none and it.length >= test.length)
+      (from, to) = (Mm(test.place?.from else 0), Mm(test.place?.to else 60))
+      whole = bench.pieces.filter(it => {
+        it.split is none and min(it.start + it.length, to) - max(it.start, from) >= test.length
+      })
+
       expect whole.any(piece => not piece.lost.has(test.needs[0]))
     }
   }

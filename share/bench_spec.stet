@@ -4,6 +4,16 @@ import ./evidence { Evidence }
 import ./pieces { are_parts, Cut, Piece }
 import ./places { name_key, Place }
 
+// Whether the metal between two distances, in hundredths of a millimeter, has a test's required
+// length, and has it inside the test's place if there is one.
+pub spec fn has_room(test: Test, start: Int, end: Int) -> Bool {
+  if test.place is some(place) {
+    min(end, place.to.units) - max(start, place.from.units) >= test.length.units
+  } else {
+    end - start >= test.length.units
+  }
+}
+
 pub spec fn is_possible(bench: Bench, step: Step) -> Bool {
   match step {
     :cut(cut) => bench.pieces.get(cut.piece) is some(whole)
@@ -41,10 +51,16 @@ spec fn spoils(bench: Bench, step: Step, piece: Int, test: Test) -> Bool {
     :cut(cut) => cut.piece == piece
       and bench.pieces.get(piece) is some(whole)
       and ((any kind in test.needs { cut.saw.destroys.has(kind) })
-        or (cut.near_length < test.length
-          and (test.needs.has(:fracture)
-            or whole.length < cut.near_length + cut.saw.waste + test.length)))
+        or not leaves_room(whole, cut, test))
   }
+}
+
+// The far part is of no use to a test that needs the fracture face.
+spec fn leaves_room(whole: Piece, cut: Cut, test: Test) -> Bool {
+  (start, end) = (whole.start.units, whole.start.units + whole.length.units)
+  saw_at = start + cut.near_length.units
+  has_room(test, start, saw_at)
+    or (not test.needs.has(:fracture) and has_room(test, saw_at + cut.saw.waste.units, end))
 }
 
 // All that a step changes, and all that it leaves alone.

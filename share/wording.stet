@@ -23,6 +23,15 @@ pub fn test_names(bench: Bench, tests: [Size], joiner: Str = "and") -> Text {
   listed(tests.map(test => "“{names[test]}”"), joiner: joiner)
 }
 
+// The same, with the place of each that has one.
+pub fn tests_in_place(bench: Bench, tests: [Size]) -> Text {
+  names = distinct_names(bench.tests)
+  listed(tests.map(test => "“{names[test]}”{at_place(bench.tests[test])}"))
+}
+
+// What follows a test's name, as in " at “Keyway”". It's empty if the test has no place.
+pub fn at_place(test: Test) -> Text { test.place.map(place => " at “{place.name}”") else "" }
+
 // A name that an earlier test has gets the next free number, as in "Tensile (2)".
 fn distinct_names(tests: [Test]) -> List<Text> {
   var names = List<Text>(), last_numbers = Map<Text, Int>()
@@ -73,7 +82,8 @@ pub fn explain(bench: Bench, refusal: Refusal) -> Text {
       "Piece {letter(run.piece)} {shortfall(bench.pieces[run.piece], bench.tests[run.test])}."
     :no_piece_suits =>
       "No piece is both long enough for this test and still has the evidence that it needs."
-    :strands(tests) => "That would leave no suitable piece for {test_names(bench, tests)}."
+    :too_little_at(place) => "No piece that has the evidence for this test has enough of its length inside {place_in_full(place)}."
+    :strands(tests) => "That would leave no suitable piece for {tests_in_place(bench, tests)}."
     :backward_place => "A place has to end further from the broken end than it begins."
     :place_beyond_shaft => "The shaft was only {mm(bench.pieces[0].length)} long when it arrived."
     :name_taken(place) => "This case already has a place called “{bench.places[place].name}”."
@@ -86,6 +96,12 @@ pub fn missing_findings(bench: Bench, tests: [Size]) -> Text {
 
 // Why a piece on the bench doesn't suit a test.
 pub fn shortfall(piece: Piece, test: Test) -> Text {
+  usable = test.usable_length(piece)
+  if test.place is some(place) and usable < test.length and usable < piece.length {
+    if usable == 0 { return "lies outside {place_in_full(place)}" }
+    return "has only {mm(usable)} inside {place_in_full(place)}, and the test requires {mm(test.length)}"
+  }
+
   if piece.length < test.length { return "is shorter than {mm(test.length)}" }
   "has no {listed(evidence.common(test.needs, piece.lost).map(kind => Text(kind.label)), joiner: "or")}"
 }

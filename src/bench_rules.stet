@@ -20,15 +20,19 @@ pub fn keeps_last_pieces(was: Bench, now: Bench) -> Bool {
   })
 }
 
-// A test starts out pending. Only its status can change, and only once.
+// A test starts out pending, and anywhere or at a marked place. Only its status can change, and only once.
 pub fn keeps_tests(was: Bench, now: Bench) -> Bool {
   now.tests.size >= was.tests.size and all_at(now.tests, (position, test) => {
-    listed = was.tests.get(position) else return test.status is :pending
+    listed = was.tests.get(position) else {
+      return test.status is :pending and if test.place is some(place) { was.places.has(place) } else { true }
+    }
+
     test.name == listed.name
       and test.question == listed.question
       and test.length == listed.length
       and test.needs == listed.needs
       and test.destroys == listed.destroys
+      and test.place == listed.place
       and (listed.status is :pending or test.status == listed.status)
   })
 }
@@ -125,6 +129,14 @@ fn would_do(piece: Piece, test: Test) -> Bool {
   piece.split is none
     and test.length <= piece.length
     and test.needs.all(kind => not piece.lost.has(kind))
+    and reaches_place(piece, test)
+}
+
+fn reaches_place(piece: Piece, test: Test) -> Bool {
+  place = test.place else return true
+  piece.start <= place.to - test.length
+    and piece.start >= place.from + test.length - piece.length
+    and test.length <= place.to - place.from
 }
 
 fn includes(all: [Evidence], part: [Evidence]) -> Bool { part.all(kind => all.has(kind)) }

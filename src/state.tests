@@ -1,7 +1,7 @@
 // These tests break each rule in `State.rules` on purpose. The mutations never do, so nothing else
 // would notice if a rule were weakened or removed.
 
-import ../share/bench { Step, cut, deposits_and_cleaning, near_the_break, run, shaft, wanted }
+import ../share/bench { Step, cut, deposits_and_cleaning, near_the_break, run, shaft, tied, wanted }
 import ../share/events { Change }
 import ../share/pieces { Cut, Piece }
 import ../share/places { Place }
@@ -137,12 +137,13 @@ test "the client does none of the lab's work, even after joining the staff" {
 test "a test can't be removed, weakened or brought back" {
   was = deposits_and_cleaning().after(run(0, 0))
   var now = copy was
-  match each(0..6) {
+  match each(0..7) {
     0 => _ = now.tests.pop()
     1 => now.tests[1].length = 1
     2 => now.tests[1].needs = []
     3 => now.tests[1].destroys = []
     4 => now.tests[1].name = "Something else"
+    5 => now.tests[1].place = near_the_break
     else => now.tests[0].status = :pending
   }
 
@@ -167,6 +168,28 @@ test "a place isn't changed or removed, or marked off the shaft or under a name 
   }
 
   expect bench_rule(analyst, was, now).starts_with("a place lies on the shaft")
+}
+
+test "a test's place is a marked one, which it keeps, and is run and protected at" {
+  collar = Place { name: "Collar", from: 40, to: 60 }
+  unlisted = Bench { ..shaft(100, []), places: [collar] }
+  listed = Bench { ..unlisted, tests: [tied(wanted("Etch", 20, [:surface]), collar)] }
+  expect logged_rule(analyst, case_with(unlisted), case_with(listed), :listed(0)) == ""
+
+  var moved = copy listed
+  moved.tests[0].place = each(none, Place { ..collar, to: 61 })
+  expect bench_rule(analyst, listed, moved) == "a listed test is never changed or removed"
+  if moved.tests[0].place is not none {
+    expect bench_rule(analyst, unlisted, moved) == "a listed test is never changed or removed"
+  }
+
+  expect bench_rule(analyst, listed, listed.after(cut(0, each(38.01, 59.99))))
+    == "a pending test keeps a suitable piece"
+
+  was = listed.after(cut(0, 38))
+  var now = copy was
+  now.tests[0].status = :done(1)
+  expect bench_rule(analyst, was, now) == "a test uses a suitable piece, and marks its damage"
 }
 
 test "a test isn't done on an unsuitable piece, or without its damage" {
