@@ -1,14 +1,18 @@
 // Shares the pieces out among a few pending tests, and misses no way to do it.
 //
-// It first works out the shortest piece on which each group of tests could all be done, and then
+// It first works out the least room in which each group of tests could all be done, and then
 // gives each piece a group. That triples in cost with each test, so it's only for small cases.
 import ./bench { positions, Bench, Run, Step, Test }
 import ./evidence { Evidence }
-import ./lengths { Length, Mm }
+import ./lengths { Length }
 import ./pieces { Cut, Piece, Saw }
 import ./plan_spec { cuts_with }
+import ./rooms { Room, Stretch }
 
-pub const most_tests = 10
+// With places, a group can have a recipe for each way of dividing its tests around them.
+pub fn most_tests(bench: Bench) -> Size {
+  if bench.heeds_places() { 8 } else { 10 }
+}
 
 // Steps that get every pending test done. It's none if there are none, or over `most_tests` tests.
 // A test that's `barred` gets no part of the piece that has the fracture face.
@@ -17,12 +21,15 @@ pub fn steps(bench: Bench, saw: Saw, barred: [Size] = []) -> List<Step>? {
   claim if bench.pending().is_empty() { result is not none }
 
   pending = bench.pending()
-  if pending.size > most_tests { return none }
+  if pending.size > most_tests(bench) { return none }
   book = Cookbook(pending.map(test => copy bench.tests[test]), saw)
 
   var writer = Writer { pending, saw, next_piece: bench.pieces.size }
   off_face = Group(positions(pending, test => barred.has(test)).sum(only))
-  for share in try book.share_out(bench, off_face) { writer.write(book, share.group, share.piece) }
+  for share in try book.share_out(bench, off_face) {
+    writer.write(book, share.group, share.piece, Stretch.of(bench.pieces[share.piece]))
+  }
+
   writer.steps
 }
 
@@ -30,7 +37,7 @@ pub fn steps(bench: Bench, saw: Saw, barred: [Size] = []) -> List<Step>? {
 // may do too. It's none if there are over `most_tests` tests.
 pub fn left_out(bench: Bench, saw: Saw) -> List<Size>? {
   pending = bench.pending()
-  if pending.size > most_tests { return none }
+  if pending.size > most_tests(bench) { return none }
   book = Cookbook(pending.map(test => copy bench.tests[test]), saw)
 
   served = positions(book.last_shares(bench, off_face: 0), share => share is not none)
@@ -53,15 +60,16 @@ fn bits(kinds: [Evidence]) -> Kinds {
 // The next smaller part of a group. Starting from the whole, this visits every part and ends at 0.
 fn next_part(group: Group, part: Group) -> Group { (part - 1) & group }
 
-// How to do a group's tests on the shortest piece, if that has all the evidence that they need.
-data Recipe { length: Mm, first: First }
+// How to do a group's tests on a piece with this room, if it has all the evidence that they need.
+data Recipe { room: Room, first: First }
 type First = nothing | run(member: Size) | cut(near: Group)
 
-// Both lists are by group. A group has no recipe if no piece would be long enough.
-type Cookbook { needs: List<Kinds>, recipes: List<Recipe?> }
+// Both lists are by group. A group has no recipe if no piece would do. It only has several if its
+// tests have places, since one order may then start later and another end sooner.
+type Cookbook { needs: List<Kinds>, recipes: List<List<Recipe>> }
 
 fn Cookbook.new(tests: [Test], saw: Saw) -> Cookbook {
-  var book = Cookbook { needs: [0], recipes: [Recipe { length: 0, first: :nothing }] }
+  var book = Cookbook { needs: [0], recipes: [[Recipe { room: rooms.no_room, first: :nothing }]] }
   for test in tests {
     needed = bits(test.needs)
     book.needs.append(book.needs.map(others => others | needed))
@@ -69,40 +77,60 @@ fn Cookbook.new(tests: [Test], saw: Saw) -> Cookbook {
 
   destroys = tests.map(test => bits(test.destroys))
   for group in 1..book.needs.size {
-    book.recipes.push(book.best_recipe(u16(group), tests, destroys, saw))
+    book.recipes.push(book.best_recipes(u16(group), tests, destroys, saw))
   }
 
   book
 }
 
-// Every smaller group already has its recipe.
-fn Cookbook.best_recipe(self, group: Group, tests: [Test], destroys: [Kinds], saw: Saw) -> Recipe? {
+// Every smaller group already has its recipes.
+fn Cookbook.best_recipes(
+  self,
+  group: Group,
+  tests: [Test],
+  destroys: [Kinds],
+  saw: Saw,
+) -> List<Recipe> {
+  var best = List<Recipe>()
+
   // It never hurts to begin with a test that spoils nothing for the rest.
   for member, test in tests {
     rest = group & ~only(member)
     if rest != group and (destroys[member] & @needs[rest]) == 0 {
-      return Recipe { length: max(test.length, (try @recipes[rest]).length), first: :run(member) }
+      for next in @recipes[rest] {
+        consider(edit best, Room.of(test).shared_with(next.room), :run(member))
+      }
+
+      return best
     }
   }
 
-  if (bits(saw.destroys) & @needs[group]) != 0 { return none }
+  if (bits(saw.destroys) & @needs[group]) != 0 { return best }
 
   fracture = bits([:fracture])
-  var best: Recipe? = none, near = next_part(group, group)
+  var near = next_part(group, group)
   while near != 0 {
     far = group ^ near
-    if (@needs[far] & fracture) == 0
-        and @recipes[near] is some(one)
-        and @recipes[far] is some(other) {
-      length = one.length + saw.waste + other.length
-      is_no_better = best is some(known) and known.length <= length
-      if not is_no_better { best = Recipe { length, first: :cut(near) } }
+    if (@needs[far] & fracture) == 0 {
+      for one in @recipes[near] {
+        for other in @recipes[far] {
+          room = one.room.followed_by(saw.waste, other.room) else continue
+          consider(edit best, room, :cut(near))
+        }
+      }
     }
 
     near = next_part(group, near)
   }
 
   best
+}
+
+// Keeps only the recipes that might fit a piece which no other does.
+fn consider(edit best: List<Recipe>, room: Room, first: First) {
+  if best.any(known => known.room.is_within(room)) { return }
+  best.retain(known => not room.is_within(known.room))
+  best.push(Recipe { room, first })
 }
 
 data Share { piece: Size, group: Group }
@@ -149,8 +177,7 @@ fn Cookbook.groups_that_fit(self, piece: Piece, off_face: Group) -> List<Bool> {
   List.filled_by(@recipes.size, group => {
     (@needs[group] & lost) == 0
       and (group & barred) == 0
-      and @recipes[group] is some(recipe)
-      and recipe.length <= piece.length
+      and @recipes[group].any(recipe => recipe.room.fits(Stretch.of(piece)))
   })
 }
 
@@ -158,25 +185,30 @@ type Writer { pending: List<Size>, saw: Saw, next_piece: Size, steps: List<Step>
   claim cuts_with(@saw, @steps)
 
 // allow(may-not-terminate): Each call is for a smaller group.
-fn Writer.write(edit self, book: Cookbook, group: Group, piece: Size) {
+fn Writer.write(edit self, book: Cookbook, group: Group, piece: Size, stretch: Stretch) {
   claim identical(@saw, old @saw)
 
-  match book.recipe(group).first {
+  match book.recipe(group, stretch).first {
     :nothing => {}
     :run(member) => {
       @steps.push(:run(Run { test: @pending[member], piece }))
-      @write(book, group ^ only(member), piece)
+      @write(book, group ^ only(member), piece, stretch)
     }
     :cut(near) => {
-      @steps.push(:cut(Cut { piece, near_length: Length(book.recipe(near).length), saw: @saw }))
+      end = book.recipe(near, stretch).room.end_from(stretch.start)
+      @steps.push(:cut(Cut { piece, near_length: Length(end - stretch.start), saw: @saw }))
       near_piece = @next_piece
       @next_piece += 2
-      @write(book, near, near_piece)
-      @write(book, group ^ near, near_piece + 1)
+      @write(book, near, near_piece, Stretch { ..stretch, end })
+      @write(book, group ^ near, near_piece + 1, Stretch { ..stretch, start: end + @saw.waste })
     }
   }
 }
 
-fn Cookbook.recipe(self, group: Group) -> Recipe {
-  @recipes[group] else panic("each part of a group that fits has a recipe")
+// The recipe that leaves the most of a stretch's far end.
+fn Cookbook.recipe(self, group: Group, stretch: Stretch) -> Recipe {
+  @recipes[group]
+      .filter(recipe => recipe.room.fits(stretch))
+      .min_by(recipe => recipe.room.end_from(stretch.start))
+    else panic("each part of a group that fits has a recipe")
 }

@@ -1,6 +1,7 @@
 import random
-import ./bench { cut, run, shaft, wanted }
-import ./lengths { Waste }
+import ./bench { cut, run, shaft, tied, wanted }
+import ./lengths { Distance, Mm, Waste }
+import ./places { Place }
 import ./planner { after_all }
 
 pub fn destructive(length: Length) -> Test { wanted("A test", length, [:strength], Evidence.all) }
@@ -39,6 +40,15 @@ test "two tests that can follow each other share a specimen" {
   expect not is_allotted(shaft(41.99, tests), Saw { waste: 2 })
 }
 
+test "tests that can go anywhere fit before and after one that can't" {
+  for (from, is_possible) in [(61, false), (62, true), (63, false)] {
+    shoulder = Place { name: "Shoulder", from: Distance(from), to: Length(from + 15) }
+    tests = [destructive(120), destructive(60), tied(destructive(15), shoulder)]
+    expect steps(shaft(199, tests), Saw { waste: 2 }).map(found => found.size)
+      == if is_possible { 5 } else { none }
+  }
+}
+
 // ## Against a slow model
 
 // A small case with one to three pieces and up to six tests, all in whole millimeters. Most tests
@@ -55,6 +65,26 @@ pub fn small_case(seed: Int) -> (Bench, Saw) {
 
   saw = Saw { waste: Waste(rng.below(2)), destroys: some_kinds(edit rng, in_ten: 1) }
   (Bench { pieces, tests }, saw)
+}
+
+// The same, with the pieces end to end and a little longer, and most tests tied to a place that's
+// up to 5 mm longer than they require. A place may run off its piece.
+pub fn with_places(take case: (Bench, Saw), seed: Int) -> (Bench, Saw) {
+  var (bench, saw) = case
+  var rng = random.stream(seed, 2), start: Mm = 0
+  for edit piece in bench.pieces {
+    (piece.start, piece.length) = (start, Length(piece.length + Mm(rng.below(5))))
+    start = piece.end() + saw.waste
+  }
+
+  for edit test in bench.tests {
+    if rng.below(3) == 0 { continue }
+    piece = bench.pieces[rng.below(bench.pieces.size)]
+    from = Distance(piece.start + Mm(rng.below(max(1, (piece.length - test.length).units / 100))))
+    test.place = Place { name: "A place", from, to: Length(from + test.length + Mm(rng.below(6))) }
+  }
+
+  (bench, saw)
 }
 
 pub fn some_test(edit rng: random.Rng, longest: Int) -> Test {
@@ -77,14 +107,20 @@ fn some_kinds(edit rng: random.Rng, in_ten: Int) -> List<Evidence> {
 pub fn can_all_be_done(bench: Bench, saw: Saw) -> Bool {
   stubs = bench.pieces
     .filter(it => it.split is none)
-    .map(it => Stub { length: it.length.units / 100, lost: it.lost })
+    .map(it => Stub { start: it.start.units / 100, length: it.length.units / 100, lost: it.lost })
   var model = Model { tests: bench.tests, saw }
   model.can_do(up_to(bench.tests.size).filter(it => bench.tests[it].status is :pending), stubs)
 }
 
 fn up_to(count: Size) -> List<Int> { List.filled_by(count, it => it) }
 
-data Stub { length: Int, lost: List<Evidence> }
+data Stub { start: Int, length: Int, lost: List<Evidence> }
+
+// Counts the millimeters that lie inside a test's place.
+fn Stub.inside(self, test: Test) -> Int {
+  place = test.place else return @length
+  up_to(Size(@length)).count(at => place.from.units <= (@start + at) * 100 < place.to.units)
+}
 
 fn Stub.without(self, kinds: [Evidence]) -> Stub {
   Stub { ..self, lost: Evidence.all.filter(it => @lost.has(it) or kinds.has(it)) }
@@ -118,7 +154,7 @@ fn Model.can_do_on(edit self, tests: [Int], stub: Stub) -> Bool {
 fn Model.has_first_step(edit self, tests: [Int], stub: Stub) -> Bool {
   for position in tests {
     test = copy @tests[position]
-    if test.length.units > stub.length * 100 or test.needs.any(it => stub.lost.has(it)) {
+    if test.length.units > stub.inside(test) * 100 or test.needs.any(it => stub.lost.has(it)) {
       return false
     }
   }
@@ -130,8 +166,10 @@ fn Model.has_first_step(edit self, tests: [Int], stub: Stub) -> Bool {
 
   (waste, lost) = (@saw.waste.units / 100, stub.without(@saw.destroys).lost)
   for at in 1..stub.length - waste {
-    far = Stub { length: stub.length - waste - at, lost }.without([:fracture])
-    if @can_do(tests, [Stub { length: at, lost }, far]) { return true }
+    far = Stub { start: stub.start + at + waste, length: stub.length - waste - at, lost }.without([
+      :fracture,
+    ])
+    if @can_do(tests, [Stub { start: stub.start, length: at, lost }, far]) { return true }
   }
 
   false
@@ -139,6 +177,11 @@ fn Model.has_first_step(edit self, tests: [Int], stub: Stub) -> Bool {
 
 test "it finds safe steps just when the model says that there are some" (seed: Int) {
   (bench, saw) = small_case(seed)
+  expect is_allotted(bench, saw) == can_all_be_done(bench, saw)
+}
+
+test "it does so with places too" (seed: Int) {
+  (bench, saw) = with_places(small_case(seed), seed)
   expect is_allotted(bench, saw) == can_all_be_done(bench, saw)
 }
 
@@ -156,8 +199,9 @@ test "as one piece grows, it finds steps at the same length as the model" (seed:
 }
 
 test "the small cases are a fair mix of possible and impossible" {
+  has_places = each(false, true)
   possible = up_to(200).count(seed => {
-    (bench, saw) = small_case(seed)
+    (bench, saw) = if has_places { with_places(small_case(seed), seed) } else { small_case(seed) }
     is_allotted(bench, saw)
   })
 

@@ -93,6 +93,10 @@ pub fn Bench.pending(self) -> List<Size> {
   positions(@tests, test => test.status is :pending)
 }
 
+pub fn Bench.heeds_places(self) -> Bool {
+  @tests.any(test => test.status is :pending and test.place is not none)
+}
+
 pub fn Bench.destroys_face(self, run: Run) -> Bool {
   @pieces[run.piece].has_face() and @tests[run.test].destroys.has(:fracture)
 }

@@ -70,9 +70,12 @@ pub fn thrifty_plan(bench: Bench, saw: Saw) -> Plan {
 // Whether it's certain that no order gets every pending test done. A search that fails doesn't show
 // that, so this is false if too many tests compete for the allotment to settle it.
 pub fn is_hopeless(bench: Bench, saw: Saw) -> Bool {
-  start = head_start(bench)
-  start.rest.pending().size <= allotment.most_tests and allotment.steps(start.rest, saw) is none
+  rest = head_start(bench).rest
+  rest.pending().size <= allotment.most_tests(rest) and allotment.steps(rest, saw) is none
 }
+
+// How many of this bench's tests may compete, for the answers here to be sure.
+pub fn most_competing(bench: Bench) -> Size { allotment.most_tests(head_start(bench).rest) }
 
 // How many tests have to go, at the fewest. It's none if too many compete to be sure.
 pub fn fewest_to_go(bench: Bench, saw: Saw) -> Size? {

@@ -1,10 +1,14 @@
 import codec
 import random
 import sha256
-import ./allotment { can_all_be_done, loose_pieces, small_case }
-import ./bench { Test, cut, deposits_and_cleaning, run, shaft, wanted }
+import ./allotment { can_all_be_done, loose_pieces, small_case, with_places }
+import ./bench {
+  Test, cut, deposits_and_cleaning, keyway, near_the_break, run, shaft, tied, wanted,
+}
 import ./evidence { Evidence }
+import ./lengths { Distance }
 import ./pieces { Piece }
+import ./places { Place }
 import ./texts
 
 const clean_saw = Saw { waste: 2 }
@@ -125,8 +129,13 @@ test "on a small shaft, it finds a safe plan whenever there is one" (
   expect found.is_complete() == has_any_plan(bench, saw, 2)
 }
 
+// Runs a test both without places and with them.
+fn either_way(take case: (Bench, Saw), seed: Int) -> (Bench, Saw) {
+  if each(false, true) { with_places(case, seed) } else { case }
+}
+
 test "on several pieces, it finds a plan just when there is one" (seed: Int) {
-  (bench, saw) = small_case(seed)
+  (bench, saw) = either_way(small_case(seed), seed)
   is_possible = can_all_be_done(bench, saw)
   for found in [plan(bench, saw), thrifty_plan(bench, saw)] {
     expect after_all(bench, found.steps).pending() == found.left
@@ -135,7 +144,7 @@ test "on several pieces, it finds a plan just when there is one" (seed: Int) {
 }
 
 test "when a test has to go, it offers just those whose loss would be enough" (seed: Int) {
-  (bench, saw) = small_case(seed)
+  (bench, saw) = either_way(small_case(seed), seed)
   is_possible = can_all_be_done(bench, saw)
   expect is_hopeless(bench, saw) != is_possible
   expect sacrifices(bench, saw) == bench.pending().filter(test => {
@@ -167,12 +176,12 @@ pub fn fewest_by_model(bench: Bench, saw: Saw) -> Int {
 }
 
 test "it says that as many tests have to go as the model does" (seed: Int) {
-  (bench, saw) = small_case(seed)
+  (bench, saw) = either_way(small_case(seed), seed)
   expect fewest_to_go(bench, saw) == fewest_by_model(bench, saw)
 }
 
 test "whatever the client could have kept, they still can after the suggested order" (seed: Int) {
-  (bench, saw) = small_case(seed)
+  (bench, saw) = either_way(small_case(seed), seed)
   after = after_all(bench, thrifty_plan(bench, saw).steps)
   for choice in 0..1 << bench.tests.size {
     expect can_all_be_done(giving_up(after, choice), saw)
@@ -342,6 +351,49 @@ test "tests that compete for nothing don't change the plan's verdict or the offe
   expect plan(with_inspections(bench, inspections), clean_saw).is_complete()
   bench.pieces[0].length = Length(bench.pieces[0].length - 0.01)
   expect sacrifices(with_inspections(bench, inspections), clean_saw) == sacrifices(bench, clean_saw)
+}
+
+// Ties each of the first `count` tests to just the stretch where it lies in a tight plan.
+fn pinned(take bench: Bench, count: Size) -> Bench {
+  var start: Mm = 0
+  for edit piece in bench.pieces { (piece.start, start) = (start, start + piece.length + 2) }
+  end = after_all(bench, plan(bench, clean_saw).steps) catch _ { panic("a plan's steps are safe") }
+  for test in 0..count {
+    :done(position) = end.tests[test].status else panic("the plan is complete")
+    piece = end.pieces[position]
+    bench.tests[test].place = Place {
+      name: "A place",
+      from: Distance(piece.start),
+      to: Length(piece.end()),
+    }
+  }
+
+  bench
+}
+
+type Pinned = Size where 1 <= it <= 8
+
+test "eight tests that fit exactly around their places are all planned, but not with less" (
+  seed: Int,
+  count: Pinned,
+  inspections: Inspections,
+) {
+  var bench = with_inspections(pinned(exact_fit(seed, count: 8), count), inspections)
+  expect thrifty_plan(bench, clean_saw).is_complete() and fewest_to_go(bench, clean_saw) == 0
+  bench.pieces[0].length = Length(bench.pieces[0].length - 0.01)
+  expect not plan(bench, clean_saw).is_complete()
+}
+
+test "it counts among eight tests if one with a place competes, and among ten if it doesn't" {
+  specimen = destructive("Specimen", 10)
+  (placed, look) =
+    (tied(specimen, near_the_break), tied(wanted("Look", 5, [:surface]), near_the_break))
+  cases: [(Test, Size, Size?); 3] = [(placed, 7, 5), (placed, 8, none), (look, 10, 7)]
+  for (first, others, fewest) in cases {
+    bench = shaft(34, [first] + List.filled(others, specimen))
+    expect fewest_to_go(bench, clean_saw) == fewest
+    expect sacrifices(bench, clean_saw).is_empty()
+  }
 }
 
 // ## As it was before there were places

@@ -1,6 +1,5 @@
 // The planner's suggested order for what's left to do.
 import icons { Icon }
-import ../../share/allotment
 import ../../share/bench { Bench, Step }
 import ../../share/lengths { mm }
 import ../../share/pieces { letter, Saw }
@@ -66,7 +65,7 @@ fn job_for(step: Step) -> Job {
 fn shortage(bench: Bench, saw: Saw, plan: Plan) -> Text {
   problem = "The planner found no way to do every test. It only suggests steps that cost no other test a piece and spare the fracture face where they can, which leaves {wording.test_names(bench, plan.left)}."
   match planner.fewest_to_go(bench, saw) {
-    none => "{problem} There may still be a way, since it can't try them all when more than {allotment.most_tests} tests compete."
+    none => "{problem} There may still be a way, since it can't try them all when more than {planner.most_competing(bench)} tests compete."
     some(1) => {
       choice = wording.test_names(bench, planner.sacrifices(bench, saw), joiner: "or")
       "{problem} At the fewest, 1 test has to go. The rest would fit if the client gave up {choice}."
