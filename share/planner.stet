@@ -8,9 +8,11 @@
 import ./allotment
 import ./bench { suits, Bench, Refusal, Run, Step }
 import ./evidence
-import ./lengths { Length, Mm }
-import ./pieces { Cut, Saw }
+import ./lengths { Mm }
+import ./pieces { Saw }
 import ./plan_spec { cuts_with, is_pending, is_plan, leads_to, spoils_nothing, takes_no_piece }
+import ./rooms { Room, Stretch }
+import ./specimens { is_wasteful }
 
 // `left` is the tests that are still pending after the steps.
 pub data Plan { steps: List<Step>, left: List<Size> }
@@ -225,26 +227,24 @@ fn after_planned(bench: Bench, steps: [Step]) -> Bench {
   after_all(bench, steps) catch _ { panic("a plan's steps are all safe") }
 }
 
-// Where a test's specimen comes from.
-type Source = whole | near_end(Length) | far_end(Length)
+// The specimen may be all of the piece. Moves that use less `metal` are tried first.
+data Move { test: Size, piece: Size, specimen: Stretch, metal: Mm }
 
-data Move { test: Size, piece: Size, source: Source }
+fn on_whole(bench: Bench, test: Size, piece: Size) -> Move {
+  whole = bench.pieces[piece]
+  Move { test, piece, specimen: Stretch.of(whole), metal: whole.length }
+}
 
 fn Move.steps(self, bench: Bench, saw: Saw) -> List<Step> {
   claim cuts_with(saw, result)
 
-  (near_length, specimen) = match @source {
-    :whole => return [:run(Run { test: @test, piece: @piece })]
-    :near_end(length) => (length, bench.pieces.size)
-    :far_end(length) =>
-      (Length(bench.pieces[@piece].length - length - saw.waste), bench.pieces.size + 1)
-  }
-
-  [:cut(Cut { piece: @piece, near_length, saw }), :run(Run { test: @test, piece: specimen })]
+  (cuts, piece) = specimens.cuts_for(bench, @piece, @specimen, bench.tests[@test], saw)
+  cuts + [:run(Run { test: @test, piece })]
 }
 
 fn Move.destroys_face(self, bench: Bench) -> Bool {
-  @source is not :far_end(_) and bench.destroys_face(Run { test: @test, piece: @piece })
+  @specimen.start == bench.pieces[@piece].start
+    and bench.destroys_face(Run { test: @test, piece: @piece })
 }
 
 // The moves worth trying, with the most promising first.
@@ -252,12 +252,16 @@ fn moves(bench: Bench, pending: [Size], saw: Saw, barred: [Size], is_thrifty: Bo
   // Tests are only barred in order to keep the face, so the others mustn't destroy it either.
   keeps_face = not barred.is_empty()
   var all = List<Move>()
-  for test in pending.sorted_by(it => victims(bench, pending, it).size) {
+
+  // Tests with places go first, since the others can be fitted around them.
+  for test in pending.sorted_by(
+    it => (bench.tests[it].place is none, victims(bench, pending, it).size)
+  ) {
     // A test that spoils nothing for the others can't be a mistake, so there's no need to choose.
     if harmless_piece(bench, pending, test, barred) is some(piece)
-        and not (is_thrifty and is_wasteful(bench, test, piece, saw))
+        and not (is_thrifty and is_wasteful(bench.tests[test], bench.pieces[piece].length, saw))
         and not (keeps_face and bench.destroys_face(Run { test, piece })) {
-      return [Move { test, piece, source: :whole }]
+      return [on_whole(bench, test, piece)]
     }
 
     all.append(moves_for(bench, pending, test, saw, barred))
@@ -269,16 +273,10 @@ fn moves(bench: Bench, pending: [Size], saw: Saw, barred: [Size], is_thrifty: Bo
 
 // One test's moves, starting with those that use the least metal.
 fn moves_for(bench: Bench, pending: [Size], test: Size, saw: Saw, barred: [Size]) -> List<Move> {
-  lengths = specimen_lengths(bench, pending, test)
+  wanted = specimen_rooms(bench, pending, test, saw)
   shortest_first(bench, test, barred)
-    .flat_map(piece => ways_to_use(bench, test, piece, lengths, saw))
-    .sorted_by(move => metal_used(bench, move, saw))
-}
-
-// Whether a test would do more than clean a piece, most of which could have been cut off and kept.
-fn is_wasteful(bench: Bench, test: Size, piece: Size, saw: Saw) -> Bool {
-  bench.tests[test].destroys.any(kind => kind != :deposits)
-    and bench.tests[test].length * 2 + saw.waste < bench.pieces[piece].length
+    .flat_map(piece => ways_to_use(bench, test, piece, wanted, saw))
+    .sorted_by(move => move.metal)
 }
 
 // The other pending tests that need something which this one destroys.
@@ -288,38 +286,49 @@ fn victims(bench: Bench, pending: [Size], test: Size) -> List<Size> {
   })
 }
 
-// A specimen is as long as its test requires, or as a longer test that could use it afterward.
-fn specimen_lengths(bench: Bench, pending: [Size], position: Size) -> List<Length> {
+// A specimen has room for its test, or also for another that could use it afterward. Or it's all of
+// the test's place, which several may need.
+fn specimen_rooms(bench: Bench, pending: [Size], position: Size, saw: Saw) -> List<Room> {
   test = bench.tests[position]
-  var lengths: List<Length> = [test.length]
-  for other in pending.map(it => copy bench.tests[it]) {
-    can_follow = other.length > test.length and not evidence.overlap(other.needs, test.destroys)
-    if can_follow and not lengths.has(other.length) { lengths.push(other.length) }
+  var wanted: List<Room> = [Room.of(test)]
+  for follower in pending {
+    other = bench.tests[follower]
+    room = wanted[0].shared_with(Room.of(other))
+    saves_metal = room.length < test.length + saw.waste + other.length
+    if saves_metal and not wanted.has(room) and not evidence.overlap(other.needs, test.destroys) {
+      wanted.push(room)
+    }
   }
 
-  lengths
+  if test.place is some(place) { wanted.push(Room.all_of(place)) }
+  wanted
 }
 
-fn ways_to_use(bench: Bench, test: Size, piece: Size, lengths: [Length], saw: Saw) -> List<Move> {
-  whole = bench.pieces[piece]
+fn ways_to_use(bench: Bench, test: Size, piece: Size, wanted: [Room], saw: Saw) -> List<Move> {
+  whole = Stretch.of(bench.pieces[piece])
   needs = bench.tests[test].needs
-  var ways: List<Move> = [Move { test, piece, source: :whole }]
+  var ways: List<Move> = [on_whole(bench, test, piece)]
   if evidence.overlap(needs, saw.destroys) { return ways }
 
-  for length in lengths.filter(it => it + saw.waste < whole.length) {
-    // The far end comes first, to spare the fracture face. Without one, the ends are alike.
-    if not needs.has(:fracture) { ways.push(Move { test, piece, source: :far_end(length) }) }
-    if whole.has_face() { ways.push(Move { test, piece, source: :near_end(length) }) }
+  // The far end comes first, to spare the fracture face. With no face or places, the ends are
+  // alike.
+  ends_differ = bench.pieces[piece].has_face() or bench.heeds_places()
+  for room in wanted.filter(it => it.fits(whole)) {
+    choices: List<Stretch> = if needs.has(:fracture) {
+      [specimens.with_face(room, whole, saw)]
+    } else if ends_differ {
+      [specimens.farthest(room, whole, saw), specimens.nearest(room, whole, saw)]
+    } else {
+      [specimens.farthest(room, whole, saw)]
+    }
+
+    for specimen in choices {
+      if ways.any(way => way.specimen == specimen) { continue }
+      ways.push(Move { test, piece, specimen, metal: room.length + saw.waste })
+    }
   }
 
   ways
-}
-
-fn metal_used(bench: Bench, move: Move, saw: Saw) -> Mm {
-  match move.source {
-    :whole => bench.pieces[move.piece].length
-    :near_end(length) | :far_end(length) => length + saw.waste
-  }
 }
 
 // ## Sparing the fracture face

@@ -6,8 +6,8 @@ import ./bench {
   Test, cut, deposits_and_cleaning, keyway, near_the_break, run, shaft, tied, wanted,
 }
 import ./evidence { Evidence }
-import ./lengths { Distance }
-import ./pieces { Piece }
+import ./lengths { Distance, Length }
+import ./pieces { Cut, Piece }
 import ./places { Place }
 import ./texts
 
@@ -78,6 +78,95 @@ test "forty tests that just fit are all planned, and a hopeless forty still ends
   tests = List.filled_by(40, i => destructive("Specimen", Length(10 + i)))
   expect plan(shaft(1_258, tests), clean_saw).is_complete()
   expect not plan(shaft(1_257, tests), clean_saw).is_complete()
+}
+
+// ## Specimens from places
+
+fn section(length: Length) -> Test {
+  wanted("Section", length, [:structure], [:fracture, :surface])
+}
+
+fn place(from: Distance, to: Length) -> Place { Place { name: "A place", from, to } }
+
+// Where each test was run, as "140 to 180 mm".
+fn stretches_used(end: Bench) -> List<Text> {
+  end.tests.map(test => {
+    :done(piece) = test.status else return "not run"
+    lengths.stretch(end.pieces[piece].start, end.pieces[piece].end())
+  })
+}
+
+// The bench after taking the order's first step, again and again, as the page has the analyst do.
+fn step_by_step(take bench: Bench, saw: Saw) -> Bench {
+  for _ in 0..=3 * bench.tests.size {
+    step = thrifty_plan(bench, saw).steps.first() else return bench
+    bench = after_planned(bench, [step])
+  }
+
+  panic("the order took over two cuts for each test")
+}
+
+// Where the order runs each test, and following it a step at a time has to use the same stretches.
+fn stretches_in_order(bench: Bench) -> List<Text> {
+  used = stretches_used(after_planned(bench, thrifty_plan(bench, clean_saw).steps))
+  expect stretches_used(step_by_step(bench, clean_saw)).sorted() == used.sorted()
+  used
+}
+
+test "a specimen is just long enough and as far along as it can be, but keeps a stub" {
+  for (at, used) in [
+    (keyway, "165 to 180 mm"),
+    (near_the_break, "15 to 30 mm"),
+    (place(300, 400), "385 to 400 mm"),
+    (place(300, 398), "383 to 400 mm"),
+    (place(300, 397.99), "382.99 to 397.99 mm"),
+    (place(0, 17), "0 to 17 mm"),
+    (place(0, 17.01), "2.01 to 17.01 mm"),
+  ] {
+    expect stretches_in_order(shaft(400, [tied(section(15), at)])) == [used]
+  }
+}
+
+test "no specimen is cut to save a scrap or to clean, or if the saw would spoil it" {
+  cleaning = wanted("Cleaning", 15, [:surface], [:deposits])
+  for bench in [
+    shaft(32, [tied(section(15), near_the_break)]),
+    shaft(400, [tied(cleaning, keyway)]),
+  ] {
+    expect thrifty_plan(bench, clean_saw).steps == [run(0, 0)]
+  }
+
+  hot_saw = Saw { waste: 2, destroys: [:structure] }
+  expect thrifty_plan(shaft(400, [tied(section(15), keyway)]), hot_saw).steps == [run(0, 0)]
+}
+
+test "a specimen that needs the fracture face reaches back to it" {
+  origin = wanted("Origin", 15, [:fracture], Evidence.all)
+  expect stretches_in_order(shaft(400, [tied(origin, keyway)])) == ["0 to 155 mm"]
+}
+
+test "a test that can go anywhere leaves the far end to one whose place it is" {
+  tests = [destructive("Bend", 10), tied(destructive("Impact", 15), place(360, 400))]
+  expect stretches_in_order(shaft(400, tests)) == ["373 to 383 mm", "385 to 400 mm"]
+}
+
+test "a specimen moves, or grows, for a test that's in the way" {
+  impact = tied(destructive("Impact", 19), keyway)
+  expect stretches_in_order(shaft(400, [impact, destructive("Tensile", 239)]))
+    == ["140 to 159 mm", "161 to 400 mm"]
+  expect stretches_in_order(shaft(400, [tied(section(15), keyway), destructive("Tensile", 300)]))
+    == ["100 to 400 mm", "100 to 400 mm"]
+  expect stretches_in_order(shaft(400, [tied(section(30), keyway), impact, impact]))
+    == ["140 to 180 mm", "161 to 180 mm", "140 to 159 mm"]
+}
+
+test "twenty tests are planned around their places, though that's too many to be sure" {
+  tests = List.filled_by(20, i => {
+    test = destructive("Specimen", 10)
+    if i % 2 == 0 { test } else { tied(test, place(Distance(20 * i), Length(20 * i + 12))) }
+  })
+
+  expect thrifty_plan(shaft(400, tests), clean_saw).is_complete()
 }
 
 // ## Against a slow model

@@ -2,6 +2,7 @@
 import ./bench { Test }
 import ./lengths { Mm }
 import ./pieces { Piece }
+import ./places { Place }
 
 // Where a piece lies, or would lie.
 pub data Stretch { start: Mm, end: Mm }
@@ -17,6 +18,10 @@ const longest_shaft: Mm = 100_000
 pub fn Room.of(test: Test) -> Room {
   (from, to) = (Mm(test.place?.from else 0), Mm(test.place?.to else longest_shaft))
   Room { length: test.length, latest_start: to - test.length, earliest_end: from + test.length }
+}
+
+pub fn Room.all_of(place: Place) -> Room {
+  Room { length: place.to - place.from, latest_start: place.from, earliest_end: place.to }
 }
 
 pub const no_room = Room { length: 0, latest_start: longest_shaft, earliest_end: 0 }
