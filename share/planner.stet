@@ -7,12 +7,13 @@
 // given those that are left after a head start.
 import ./allotment
 import ./bench { suits, Bench, Refusal, Run, Step }
-import ./evidence
+import ./evidence { Evidence }
 import ./lengths { Mm }
 import ./pieces { Saw }
 import ./plan_spec { cuts_with, is_pending, is_plan, leads_to, spoils_nothing, takes_no_piece }
 import ./rooms { Room, Stretch }
 import ./specimens { is_wasteful }
+import ./trimming { trimmed }
 
 // `left` is the tests that are still pending after the steps.
 pub data Plan { steps: List<Step>, left: List<Size> }
@@ -62,9 +63,10 @@ pub fn thrifty_plan(bench: Bench, saw: Saw) -> Plan {
   }
 
   thrifty = search(bench, saw, usual_effort / 4, [], is_thrifty: true)
-  steps = sparing_face(bench, saw, if thrifty.is_complete() { thrifty.steps } else { plain.steps })
+  found = if thrifty.is_complete() { thrifty.steps } else { plain.steps }
+  steps = sparing_face(bench, saw, with_specimens(bench, saw, found, barred: []))
   end = after_planned(bench, steps)
-  if not end.pending().is_empty() { panic("sparing the face leaves no test undone") }
+  if not end.pending().is_empty() { panic("reworking a plan leaves no test undone") }
   proof plan_spec.leaves_what_it_does_not_run(bench, steps, end)
   Plan { steps, left: [] }
 }
@@ -221,7 +223,7 @@ pub fn after_all(bench: Bench, steps: [Step]) -> Bench fails Refusal {
   current
 }
 
-fn after_planned(bench: Bench, steps: [Step]) -> Bench {
+pub fn after_planned(bench: Bench, steps: [Step]) -> Bench {
   claim leads_to(bench, steps, result)
 
   after_all(bench, steps) catch _ { panic("a plan's steps are all safe") }
@@ -331,6 +333,57 @@ fn ways_to_use(bench: Bench, test: Size, piece: Size, wanted: [Room], saw: Saw) 
   ways
 }
 
+// ## Specimens around places
+
+// Reworks a complete plan, if places have led it to waste a piece. The search only tries a few
+// positions for each specimen, and the allotment cuts none that it needn't.
+fn with_specimens(bench: Bench, saw: Saw, steps: [Step], barred: [Size]) -> List<Step> {
+  claim if cuts_with(saw, steps) { cuts_with(saw, result) }
+
+  if not (bench.heeds_places() and wastes_a_piece(bench, saw, steps)) { return steps }
+
+  // A test that's taken to destroy everything is planned last on its piece, which can then be cut
+  // down.
+  var best: List<Step> = steps, apart = copy bench
+  pending = bench.pending()
+  for test in pending.sorted_by(it => bench.tests[it].place is none) {
+    wanted = bench.tests[test]
+    if not bench.pieces_for(wanted).any(piece => could_cut_down(bench, Run { test, piece }, saw)) {
+      continue
+    }
+
+    var trial = copy apart
+    trial.tests[test].destroys = Evidence.all
+    if is_followed(best, test) {
+      found = plan(trial, saw, 2 * pending.size, barred)
+      if not found.is_complete() { continue }
+      best = found.steps
+    }
+
+    apart = trial
+  }
+
+  trimmed(bench, saw, best)
+}
+
+fn wastes_a_piece(bench: Bench, saw: Saw, steps: [Step]) -> Bool {
+  end = after_planned(bench, steps)
+  steps.any(step => step is :run(run) and could_cut_down(end, run, saw))
+}
+
+// Whether a test would waste a piece, from which the saw could cut it a specimen.
+fn could_cut_down(bench: Bench, run: Run, saw: Saw) -> Bool {
+  (test, piece) = (bench.tests[run.test], bench.pieces[run.piece])
+  is_wasteful(test, piece.length, saw) and not evidence.overlap(test.needs, saw.destroys)
+}
+
+// Whether a test's piece is used again after it.
+fn is_followed(steps: [Step], test: Size) -> Bool {
+  at = steps.find_where(step => step is :run(run) and run.test == test)
+    else panic("the plan is complete")
+  steps[at + 1..].any(step => step.piece() == steps[at].piece())
+}
+
 // ## Sparing the fracture face
 
 // Reworks a complete plan, if one of its tests destroys the face.
@@ -416,5 +469,5 @@ fn thrifty_steps(bench: Bench, saw: Saw, effort: Int, barred: [Size]) -> List<St
 
   thrifty = search(bench, saw, effort, barred, is_thrifty: true)
   found = if thrifty.is_complete() { thrifty } else { plan(bench, saw, effort, barred) }
-  if found.is_complete() { copy found.steps } else { none }
+  if found.is_complete() { with_specimens(bench, saw, found.steps, barred) } else { none }
 }

@@ -160,6 +160,39 @@ test "a specimen moves, or grows, for a test that's in the way" {
     == ["140 to 180 mm", "161 to 180 mm", "140 to 159 mm"]
 }
 
+// The search misses the way to fit these six, so the plan comes from the allotment.
+test "a test with a place gets its specimen even where the other tests are hard to fit" {
+  tests = [80, 55, 60, 60, 80, 120].map(length => destructive("Specimen", Length(length)))
+  var bench = loose_pieces([400, 172, 127, 192], [tied(section(15), keyway)] + tests)
+  bench.pieces[0].lost = [:strength]
+  for i, edit piece in bench.pieces[1..] {
+    (piece.start, piece.lost) = (Mm(500 + 200 * i), [:fracture])
+  }
+
+  expect not search(bench, clean_saw, usual_effort, [], is_thrifty: true).is_complete()
+  expect step_by_step(bench, clean_saw).pending().is_empty()
+  expect stretches_used(after_all(bench, thrifty_plan(bench, clean_saw).steps))[0]
+    == "165 to 180 mm"
+}
+
+test "a specimen waits for a test that has to come before any cut" {
+  heating = wanted("Heating", 150, [:stress], [:stress])
+  bench = shaft(400, [tied(section(15), keyway), heating])
+  end = after_all(bench, thrifty_plan(bench, Saw { waste: 2, destroys: [:stress] }).steps)
+  expect stretches_used(end) == ["165 to 180 mm", "0 to 400 mm"]
+}
+
+test "a specimen that two tests have to follow is cut down to what the three need" {
+  tests = [
+    tied(section(40), keyway),
+    tied(destructive("Impact", 30), place(120, 150)),
+    tied(destructive("Impact", 30), place(170, 200)),
+  ]
+  bench = shaft(400, tests)
+  expect stretches_used(after_all(bench, thrifty_plan(bench, clean_saw).steps))
+    == ["120 to 200 mm", "120 to 150 mm", "170 to 200 mm"]
+}
+
 test "twenty tests are planned around their places, though that's too many to be sure" {
   tests = List.filled_by(20, i => {
     test = destructive("Specimen", 10)
@@ -339,15 +372,30 @@ fn end_of_face(bench: Bench, saw: Saw) -> (Bench, Run)? {
 // Whether the model can do the rest, after a test has used a piece or any specimen from it.
 fn could_go_on(bench: Bench, saw: Saw, test: Size, piece: Size) -> Bool {
   var ways: List<List<Step>> = [[run(test, piece)]]
-  for at in 1..bench.pieces[piece].length.units / 100 {
-    ways.push([:cut(Cut { piece, near_length: Length(at), saw }), run(test, bench.pieces.size)])
+  for (cuts, specimen) in every_specimen(bench, saw, piece) {
+    ways.push(cuts + [run(test, specimen)])
   }
 
   ways.any(steps => can_all_be_done(after_all(bench, steps) catch _ { return false }, saw))
 }
 
+// Every way to make one or two cuts at whole millimeters, with the position of a part that's left.
+fn every_specimen(bench: Bench, saw: Saw, piece: Size) -> List<(List<Step>, Size)> {
+  var ways = List<(List<Step>, Size)>()
+  near = bench.pieces.size
+  for at in 1..bench.pieces[piece].length.units / 100 {
+    first = Step.cut(Cut { piece, near_length: Length(at), saw })
+    ways.append([([first], near), ([first], near + 1)])
+    for second in 1..at {
+      ways.push(([first, :cut(Cut { piece: near, near_length: Length(second), saw })], near + 3))
+    }
+  }
+
+  ways
+}
+
 test "the test that destroys the face couldn't have gone on another piece" (seed: Int) {
-  (bench, saw) = case_with_one_face(seed)
+  (bench, saw) = either_way(case_with_one_face(seed), seed)
   (before, last) = end_of_face(bench, saw) else return
   has_plan = can_all_be_done(bench, saw)
   for piece in before.pieces_for(before.tests[last.test]).filter(it => it != last.piece) {
@@ -371,8 +419,41 @@ fn can_all_keep_off(bench: Bench, saw: Saw) -> Bool {
 }
 
 test "nor do earlier steps use up the metal that would have saved the face" (seed: Int) {
-  (bench, saw) = case_with_one_face(seed)
+  (bench, saw) = either_way(case_with_one_face(seed), seed)
   expect end_of_face(bench, saw) is none or not can_all_keep_off(bench, saw)
+}
+
+// ## Specimens, by the model
+
+fn would_waste(test: Test, piece: Piece, saw: Saw) -> Bool {
+  test.place is not none
+    and test.destroys.any(kind => kind != :deposits)
+    and piece.length > test.length * 2 + saw.waste
+    and not test.needs.any(kind => saw.destroys.has(kind))
+}
+
+// There's no face here, since keeping that comes before a specimen.
+test "if the tests with places could all have specimens of their own, none wastes a piece" (
+  seed: Int,
+) {
+  var (bench, saw) = with_places(case_with_one_face(seed), seed)
+  bench.pieces[0].lost = evidence.union(bench.pieces[0].lost, [:fracture])
+  var apart = copy bench
+  for edit test in apart.tests {
+    if bench.pieces.any(piece => would_waste(test, piece, saw)) { test.destroys = Evidence.all }
+  }
+
+  if not can_all_be_done(apart, saw) { return }
+  end = after_all(bench, thrifty_plan(bench, saw).steps)
+  for test in end.tests {
+    :done(piece) = test.status else panic("every test can be done")
+    expect not would_waste(test, end.pieces[piece], saw)
+  }
+}
+
+test "following the order a step at a time gets every test done, if that's possible" (seed: Int) {
+  (bench, saw) = with_places(small_case(seed), seed)
+  expect step_by_step(bench, saw).pending().is_empty() == can_all_be_done(bench, saw)
 }
 
 // ## Too large for the model

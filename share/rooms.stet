@@ -66,3 +66,6 @@ fn spanning(length: Mm, latest_start: Mm, earliest_end: Mm) -> Room {
 
 // Where the shortest piece ends that starts there and has this room.
 pub fn Room.end_from(self, start: Mm) -> Mm { max(start + @length, @earliest_end) }
+
+// Where the shortest piece starts that ends there and has this room.
+pub fn Room.start_before(self, end: Mm) -> Mm { min(end - @length, @latest_start) }

@@ -14,7 +14,7 @@ pub fn is_wasteful(test: Test, piece_length: Mm, saw: Saw) -> Bool {
 // broken end as it can be, the second is as near, and the third keeps the piece's near end.
 
 pub fn farthest(room: Room, whole: Stretch, saw: Saw) -> Stretch {
-  start = min(room.latest_start, whole.end - room.length)
+  start = room.start_before(whole.end)
   with_stubs(Stretch { start, end: room.end_from(start) }, whole, saw)
 }
 
@@ -59,6 +59,6 @@ pub fn cuts_for(bench: Bench, piece: Size, specimen: Stretch, test: Test, saw: S
   }
 }
 
-fn cut(piece: Size, near_length: Mm, saw: Saw) -> Step {
+pub fn cut(piece: Size, near_length: Mm, saw: Saw) -> Step {
   :cut(Cut { piece, near_length: Length(near_length), saw })
 }
