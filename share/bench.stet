@@ -29,6 +29,7 @@ pub data NewTest {
   length: Length,
   needs: List<Evidence>,
   destroys: List<Evidence> = [],
+  place: Size? = none,  // its position among the case's places
 }
 
 // Pieces, tests and places are known by their positions, since none is ever removed.

@@ -26,11 +26,11 @@ pub fn test_names(bench: Bench, tests: [Size], joiner: Str = "and") -> Text {
 // The same, with the place of each that has one.
 pub fn tests_in_place(bench: Bench, tests: [Size]) -> Text {
   names = distinct_names(bench.tests)
-  listed(tests.map(test => "“{names[test]}”{at_place(bench.tests[test])}"))
+  listed(tests.map(test => {
+    at = bench.tests[test].place.map(place => " at “{place.name}”") else ""
+    "“{names[test]}”{at}"
+  }))
 }
-
-// What follows a test's name, as in " at “Keyway”". It's empty if the test has no place.
-pub fn at_place(test: Test) -> Text { test.place.map(place => " at “{place.name}”") else "" }
 
 // A name that an earlier test has gets the next free number, as in "Tensile (2)".
 fn distinct_names(tests: [Test]) -> List<Text> {

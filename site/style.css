@@ -122,6 +122,8 @@ button.piece:is(:hover, [aria-pressed=true]) .metal { --tint: .05 }
 .test hgroup { flex: 1 1 14rem }
 .test p, .report p, .log p { margin: 0 }
 .test h3 { font-size: 1rem }
+.test .test-place { display: flex; align-items: center; gap: .3rem; font-size: .875rem; color: var(--primary-text) }
+.test-place svg { flex: none }
 .spec { display: grid; grid-template-columns: auto 1fr; align-items: center; gap: .35rem .75rem; margin: 0; font-size: .8125rem }
 .spec dt { color: var(--muted-foreground) }
 .spec dd { display: flex; flex-wrap: wrap; gap: .25rem; margin: 0 }
@@ -180,7 +182,7 @@ dialog.job form > p { margin: 0 }
 .choices { display: grid; gap: .5rem }
 .choices label { display: flex; align-items: center; gap: .75rem; padding: .5rem .75rem; border: 1px solid var(--border); border-radius: var(--radius) }
 .choices label:has(:checked) { border-color: var(--primary) }
-.choices small { display: block }
+.choices small { display: block; overflow-wrap: anywhere }
 .preview { padding: .75rem; border-radius: var(--radius); background: var(--muted) }
 .preview .shaft { min-height: 6.5rem }
 .preview .shaft > p { margin: auto }

@@ -40,7 +40,7 @@ type Act =
   | look
   | step(revision: Int, Step)
   | mark(from: Distance)
-  | list
+  | list(place: Size?)
   | add_finding(test: Size)
   | ask(test: Size)
   | withdraw(Question)
@@ -65,7 +65,7 @@ fn choose(edit rng: random.Rng, screen: Screen, is_client: Bool) -> Act {
   piece = rng.choice(bench.on_bench()) else panic("a cut always leaves pieces")
   wet_saw = Saw { waste: 2, destroys: [:deposits] }
   match rng.below(9) {
-    0 => :list
+    0 => :list(if rng.below(2) == 0 { some(0) } else { none })
     1 => :add_finding(Size(rng.below(2)))
     2 | 3 => if screen.asked.has(test) { :withdraw(screen.question(test)) } else { :ask(test) }
     4 => :step(bench.revision(), :cut(Cut { piece, near_length: 25, saw: wet_saw }))
@@ -89,10 +89,11 @@ fn perform(person: TestClient, id: Str, act: Act) -> Answer {
     :step(revision, :run(run)) =>
       person.post_call(Server.work.run(id, Seen.of(revision), run, finding_of(run)))
     :mark(from) => person.post_call(Server.work.mark_place(id, collar(from)))
-    :list => person.post_call(Server.work.list_test(id, NewTest {
+    :list(place) => person.post_call(Server.work.list_test(id, NewTest {
       name: "More",
       length: 30,
       needs: [:deposits],
+      place,
     }))
     :add_finding(test) => person.post_call(Server.findings.add(id, test, "Rust"))
     :ask(test) => person.post_call(Server.decisions.ask(id, test, "Why"))
@@ -131,7 +132,11 @@ fn Screen.apply(edit self, act: Act) -> Event? {
       }
     }
     :mark(from) => :marked(@bench.mark(collar(from)) catch _ { return none })
-    :list => :listed(@bench.list(wanted("More", 30, [:deposits])) catch _ { return none })
+    :list(place) => {
+      var test = wanted("More", 30, [:deposits])
+      if place is some(position) { test.place = try @bench.places.get(position) }
+      :listed(@bench.list(test) catch _ { return none })
+    }
     :add_finding(test) => if @bench.tests[test].status is :done(_) { :found(test) } else { none }
     :ask(test) => {
       if @asked.has(test) or not @bench.pending().has(test) { return none }

@@ -29,12 +29,19 @@ export mutation list_test(staff: Staff, edit db: State, edit tx: Tx, id: Text, n
     fail calls.invalid("Tick at least one kind of evidence.", field: "needs")
   }
 
+  var place: Place? = none
+  if new.place is some(chosen) {
+    place = found.case.bench.places.get(chosen)
+      else fail calls.invalid("This case has no such place.", field: "place")
+  }
+
   test = Test {
     name: new.name,
     question: new.question,
     length: new.length,
     needs: evidence.tidy(new.needs),
     destroys: evidence.tidy(new.destroys),
+    place,
   }
 
   spec was = found.case.bench

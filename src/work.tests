@@ -286,3 +286,21 @@ test "only the lab marks a place, on an open case, which can then still be delet
     expect lab.file() fails e and e.kind is :not_found
   })
 }
+
+test "a test is listed at one of its own case's places, if a piece has enough of that" {
+  play(() => {
+    lab = marked_lab()
+    cracks = NewTest { name: "Cracks", length: 40, needs: [:surface], place: 1 }
+    expect lab.list(NewTest { ..cracks, place: 2 }) fails e
+      and e.message == "This case has no such place."
+    expect lab.second_case().list(cracks) fails e and e.message == "This case has no such place."
+    expect lab.list(NewTest { ..cracks, length: 40.01 }) fails e
+      and e.message
+        == "No piece that has the evidence for this test has enough of its length inside “Keyway” (140 to 180 mm)."
+
+    lab.list(cracks)
+    expect lab.bench().tests.map(it => copy it.place) == [some(keyway)]
+    expect lab.cut(0, 160) fails e
+      and e.message == "That would leave no suitable piece for “Cracks” at “Keyway”."
+  })
+}

@@ -79,9 +79,9 @@ fn describe(bench: Bench, event: Event) -> Text {
       place = bench.places[position]
       "Marked “{place.name}”, {lengths.stretch(place.from, place.to)} from the broken end"
     }
-    :listed(test) => "Listed {name(bench, test)}"
+    :listed(test) => "Listed {wording.tests_in_place(bench, [test])}"
     :cut(cut) => "Cut piece {letter(cut.piece)} into {wording.parts(bench, cut.piece)}, with {mm(cut.saw.waste)} of waste"
-    :ran(run) => "Ran {name(bench, run.test)} on piece {letter(run.piece)}"
+    :ran(run) => "Ran {wording.tests_in_place(bench, [run.test])} on piece {letter(run.piece)}"
     :found(test) => "Added a finding to {name(bench, test)}"
     :asked(test) => "Asked the client to give up {name(bench, test)}"
     :withdrew(test) => "Withdrew the request about {name(bench, test)}"

@@ -4,7 +4,7 @@ import icons { Icon }
 import extra/data_table
 import ../../share/bench { positions, Bench }
 import ../../share/evidence { Evidence }
-import ../../share/lengths { mm, Mm }
+import ../../share/lengths { mm, stretch, Mm }
 import ../../share/pieces { letter }
 import ../../share/wording
 import ../../src/cases { CaseFile }
@@ -44,6 +44,7 @@ pub view ReportPanel(file: CaseFile) {
 view Answer(file: CaseFile, position: Size) {
   live test = file.bench.tests[position]
   live name = wording.test_name(file.bench, position)
+  live subject = @test.place.map(place => "{@name} at {wording.place_in_full(place)}") else @name
 
   <section class="answer">
     <h3>
@@ -51,12 +52,13 @@ view Answer(file: CaseFile, position: Size) {
     </h3>
     <p class="muted outcome">
       match @test.status {
-        :pending => "{@name}: not yet run."
-        :given_up => "{@name}: given up by {file.client}."
-        :done(piece)
-          if notes_on(file, position)
-            .is_empty() => "{@name}, on piece {letter(piece)}. No finding has been written."
-        :done(piece) => "{@name}, on piece {letter(piece)}."
+        :pending => "{@subject}: not yet run."
+        :given_up => "{@subject}: given up by {file.client}."
+        :done(piece) => {
+          used = file.bench.pieces[piece]
+          "{@subject}, on piece {letter(piece)} ({stretch(used.start, used.end())})."
+          if notes_on(file, position).is_empty() { " No finding has been written." }
+        }
       }
     </p>
     <Findings file={file} test={position}/>

@@ -23,7 +23,8 @@ test "the lab closes a finished case, and the client lands on its report" {
     client = lab.cy.open_tab("/cases/{lab.id}")
     expect client.is_visible("Final report") and not client.is_visible("Reopen")
     expect client.texts(css(".conclusion p")) == ["Fatigue from the keyway"]
-    expect client.texts(css(".outcome")) == ["Deposits: given up by cy.", "SEM, on piece B."]
+    expect client.texts(css(".outcome"))
+      == ["Deposits: given up by cy.", "SEM, on piece B (0 to 30 mm)."]
     expect client.texts(css("td")) == [
       "B",
       "30 mm",
@@ -64,8 +65,10 @@ test "a case that an earlier release closed with no finding still has its final 
   play_old_case(lab => {
     tab = lab.cy.open_tab("/cases/{lab.id}")
     expect tab.is_visible("Closed") and tab.is_visible("Final report")
-    expect tab.texts(css(".outcome"))
-      == ["Deposits, on piece C.", "SEM, on piece B. No finding has been written."]
+    expect tab.texts(css(".outcome")) == [
+      "Deposits, on piece C (32 to 100 mm).",
+      "SEM, on piece B (0 to 30 mm). No finding has been written.",
+    ]
   })
 }
 

@@ -30,6 +30,9 @@ pub view RunDialog(file: CaseFile, suggested: Run, on.close) {
     <form on.submit={await record(form)}>
       <fieldset class="choices">
         <legend>"On which piece?"</legend>
+        if @test.place is some(place) {
+          <small class="at-place">"It has to have {mm(@test.length)} inside {wording.place_in_full(place)}."</small>
+        }
         for position in file.bench.pieces_for(@test) {
           choice = file.bench.pieces[position]
           loses = @test.destroys.filter(kind => not choice.lost.has(kind))

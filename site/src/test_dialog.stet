@@ -1,6 +1,7 @@
 // The form in which an analyst lists a test.
 import editing { Draft }
 import ../../share/bench { NewTest }
+import ../../share/lengths { stretch }
 import ../../src/cases { CaseFile }
 import ../../src/work
 import ./catalog { common_tests }
@@ -12,7 +13,9 @@ pub view ListTestDialog(file: CaseFile, on.close) {
   var draft = Draft<NewTest>.blank()
 
   fn start_from(name: Str) {
-    if common_tests.first_where(test => test.name == name) is some(common) { @draft.set(common) }
+    if common_tests.first_where(test => test.name == name) is some(common) {
+      @draft.set(NewTest { ..common, place: @draft.place.value() })
+    }
   }
 
   <Frame title="List a test" on.close={on.close()}>
@@ -39,6 +42,17 @@ pub view ListTestDialog(file: CaseFile, on.close) {
           value={edit @draft.length}
           required
         />
+      </div>
+      <div>
+        <label>
+          "Place"
+          <select value={edit @draft.place}>
+            <option value="">"Anywhere"</option>
+            for position, place in file.bench.places key position {
+              <option value="{position}">"{place.name}, {stretch(place.from, place.to)}"</option>
+            }
+          </select>
+        </label>
       </div>
       <LongField label="The question that it answers" value={edit @draft.question} rows="1"/>
       <EvidencePicker legend="Needs" kinds={edit @draft.needs}/>

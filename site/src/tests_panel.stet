@@ -74,6 +74,9 @@ view TestCard(file: CaseFile, position: Size, standing: Standing, on.start: Job)
       <hgroup>
         <h3>{@name}</h3>
         if not @test.question.is_blank() { <p>{@test.question}</p> }
+        if @test.place is some(place) {
+          <p class="test-place"><Icon name={icons.map_pin}/>"At {wording.place_in_full(place)}"</p>
+        }
       </hgroup>
       if @test.status is :pending {
         <PendingButtons file={file} position={position} on.start={on.start(value)}/>
@@ -177,7 +180,7 @@ fn harm(bench: Bench, run: Run) -> Text {
   whose = if victims.size > 3 {
     "{victims.size} other tests"
   } else {
-    wording.test_names(bench, victims)
+    wording.tests_in_place(bench, victims)
   }
 
   "It would destroy the {what} of piece {letter(run.piece)}, the last piece for {whose}."
