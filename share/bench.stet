@@ -251,12 +251,21 @@ pub fn Bench.mark(edit self, take place: Place) -> Size fails Refusal {
   @places.size - 1
 }
 
+// Places only forbid something through the tests that use them.
+pub proof fn unused_places_forbid_nothing(bench: Bench, places: List<Place>, step: Step) {
+  claim is_safe(Bench { ..bench, places }, step) == is_safe(bench, step)
+}
+
 // ## The list of tests
 
 // A test that no piece suits could never be run, so it isn't listed. Returns the test's position.
 pub fn Bench.list(edit self, take test: Test) -> Size fails Refusal {
   claim succeeds == (old self).can_serve(test)
   claim if succeeds { has_one_more_test(old self, self) }
+  claim if succeeds {
+    @tests[result].place == test.place and result == (old @tests).size
+  }
+
   claim if succeeds { @revision() > (old self).revision() }
 
   if not @can_serve(test) {

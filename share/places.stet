@@ -9,7 +9,13 @@ pub data Place { name: Title, from: Distance, to: Length }
 
 // How much of a piece lies inside this place.
 pub fn Place.length_on(self, piece: Piece) -> Mm {
-  max(0, min(piece.end(), @to) - max(piece.start, @from))
+  claim result.units == max(
+    0,
+    min(piece.start.units + piece.length.units, @to.units) - max(piece.start.units, @from.units),
+  )
+
+  if @to <= @from or piece.start >= @to or piece.start <= @from - piece.length { return 0 }
+  min(piece.end(), @to) - max(piece.start, @from)
 }
 
 // Names have the same key if they differ only in capitals or spacing.

@@ -1,5 +1,6 @@
 // The room that a test, or several that share a piece, take up on the shaft.
 import ./bench { Test }
+import ./bench_spec { has_room }
 import ./lengths { Mm }
 import ./pieces { Piece }
 import ./places { Place }
@@ -25,6 +26,13 @@ pub fn Room.all_of(place: Place) -> Room {
 }
 
 pub const no_room = Room { length: 0, latest_start: longest_shaft, earliest_end: 0 }
+
+// A room says just what `suits` asks of where a piece lies.
+pub proof fn fits_as_it_suits(test: Test, stretch: Stretch) {
+  require 0 <= stretch.start and stretch.end <= longest_shaft
+  require if test.place is some(place) { test.length <= place.to - place.from }
+  claim Room.of(test).fits(stretch) == has_room(test, stretch.start.units, stretch.end.units)
+}
 
 pub fn Room.fits(self, stretch: Stretch) -> Bool {
   @length <= stretch.end - stretch.start

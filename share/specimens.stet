@@ -36,7 +36,13 @@ fn with_stubs(specimen: Stretch, whole: Stretch, saw: Saw) -> Stretch {
 }
 
 // Up to two cuts that free a specimen for a test, and the position that it then has.
-pub fn cuts_for(bench: Bench, piece: Size, specimen: Stretch, test: Test, saw: Saw) -> (List<Step>, Size) {
+pub fn cuts_for(
+  bench: Bench,
+  piece: Size,
+  specimen: Stretch,
+  test: Test,
+  saw: Saw,
+) -> (List<Step>, Size) {
   claim cuts_with(saw, result.0)
 
   whole = Stretch.of(bench.pieces[piece])
@@ -50,8 +56,8 @@ pub fn cuts_for(bench: Bench, piece: Size, specimen: Stretch, test: Test, saw: S
   if specimen.end == whole.end { return ([cut(piece, offcut, saw)], far) }
 
   // The order is worked out afresh after each step, so the first cut has to leave the second worth
-  // making. Beginning at the far side leaves no other piece that suits the test, but it may leave one
-  // so short that the test would take it whole, with the fracture face.
+  // making. Beginning at the far side leaves no other piece that suits the test, but it may leave
+  // one so short that the test would take it whole, with the fracture face.
   if is_wasteful(test, up_to_end, saw) {
     ([cut(piece, up_to_end, saw), cut(near, offcut, saw)], far + 2)
   } else {

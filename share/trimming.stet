@@ -1,5 +1,5 @@
-// Cuts a plan's pieces down to what its tests need of them. The allotment only looks for a plan that
-// fits, and would give a 15 mm test all of the shaft that's left.
+// Cuts a plan's pieces down to what its tests need of them. The allotment only looks for a plan
+// that fits, and would give a 15 mm test all of the shaft that's left.
 import ./bench { positions, Bench, Run, Step, Test }
 import ./evidence { Evidence }
 import ./pieces { Saw }
@@ -31,14 +31,16 @@ pub fn trimmed(bench: Bench, saw: Saw, steps: [Step]) -> List<Step> {
 
     split = end.pieces[piece].split else panic("the plan cuts this piece")
     (origins[split.near], origins[split.far]) = (origins[piece], origins[piece])
-    (stand_ins[split.near], stand_ins[split.far]) =
-      match (need_of(end, saw, steps[at..], split.near), need_of(end, saw, steps[at..], split.far)) {
-        (some(_), some(far)) => new.cut_before(stand_ins[piece], far.room)
-        else => {
-          used = new.cut_down(stand_ins[piece], need)
-          (used, used)
-        }
+    (stand_ins[split.near], stand_ins[split.far]) = match (
+      need_of(end, saw, steps[at..], split.near),
+      need_of(end, saw, steps[at..], split.far),
+    ) {
+      (some(_), some(far)) => new.cut_before(stand_ins[piece], far.room)
+      else => {
+        used = new.cut_down(stand_ins[piece], need)
+        (used, used)
       }
+    }
   }
 
   new.steps
@@ -56,7 +58,11 @@ fn need_of(end: Bench, saw: Saw, steps: [Step], piece: Size) -> Need? {
     test = end.tests[run.test]
     own = Need { first: test, room: Room.of(test), kinds: test.needs }
     rest = need_of(end, saw, later, piece) else return own
-    return Need { ..own, room: own.room.shared_with(rest.room), kinds: evidence.union(own.kinds, rest.kinds) }
+    return Need {
+      ..own,
+      room: own.room.shared_with(rest.room),
+      kinds: evidence.union(own.kinds, rest.kinds),
+    }
   }
 
   split = end.pieces[piece].split else panic("the plan cuts this piece")

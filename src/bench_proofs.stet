@@ -35,6 +35,7 @@ pub proof fn giving_up_keeps_rules(was: Bench, test: Size, now: Bench) {
 
 pub proof fn listing_keeps_rules(was: Bench, now: Bench) {
   require bench_spec.has_one_more_test(was, now)
+  require if now.tests[was.tests.size].place is some(place) { was.places.has(place) }
   claim bench_rules.keeps_last_pieces(was, now)
   claim bench_rules.keeps_tests(was, now)
   claim bench_rules.keeps_places(was, now)
@@ -50,7 +51,7 @@ pub proof fn marking_keeps_rules(was: Bench, place: Place, now: Bench) {
   require bench_spec.can_be_marked(was, place) and bench_spec.has_one_more_place(was, place, now)
   claim bench_rules.keeps_last_pieces(was, now)
   claim bench_rules.keeps_tests(was, now)
-  claim bench_rules.keeps_places(was, now)
+  claim if bench_rules.keeps_places(was, now) returns is_kept { is_kept }
   claim bench_rules.gives_nothing_up(was, now)
   claim bench_rules.runs_on_suitable_pieces(was, now)
   claim bench_rules.keeps_losses(was, now)

@@ -20,11 +20,13 @@ pub fn keeps_last_pieces(was: Bench, now: Bench) -> Bool {
   })
 }
 
-// A test starts out pending, and anywhere or at a marked place. Only its status can change, and only once.
+// A test starts out pending, and anywhere or at a marked place. Only its status can change, and
+// only once.
 pub fn keeps_tests(was: Bench, now: Bench) -> Bool {
   now.tests.size >= was.tests.size and all_at(now.tests, (position, test) => {
     listed = was.tests.get(position) else {
-      return test.status is :pending and if test.place is some(place) { was.places.has(place) } else { true }
+      return test.status is :pending
+        and if test.place is some(place) { was.places.has(place) } else { true }
     }
 
     test.name == listed.name
@@ -37,14 +39,17 @@ pub fn keeps_tests(was: Bench, now: Bench) -> Bool {
   })
 }
 
-// Places are only added. A new one lies within the shaft as it arrived, and has a name of its own.
+// Places are only added, one at a time. A new one lies within the shaft as it arrived, and has a
+// name of its own.
 pub fn keeps_places(was: Bench, now: Bench) -> Bool {
-  now.places.size >= was.places.size and all_at(now.places, (position, place) => {
-    if was.places.get(position) is some(marked) { return place == marked }
-    now.pieces.first() is some(shaft)
-      and place.from < place.to <= shaft.length
-      and now.places[..position].all(other => name_key(other.name) != name_key(place.name))
-  })
+  if now.places == was.places { return true }
+  new = now.places.last() else return false
+  key = name_key(new.name)
+  now.places.size == was.places.size + 1
+    and all_at(was.places, (position, place) => now.places[position] == place)
+    and now.pieces.first() is some(shaft)
+    and new.from < new.to <= shaft.length
+    and not was.places.any(other => name_key(other.name) == key)
 }
 
 pub fn gives_nothing_up(was: Bench, now: Bench) -> Bool {

@@ -4,9 +4,12 @@
 import calls { Seen }
 import server/backend { Staff, Tx, User }
 import ../share/bench { Bench, NewTest, Run, Step, Test }
-import ../share/bench_spec { has_one_more_test, is_given_up, is_outcome }
+import ../share/bench_spec {
+  can_be_marked, has_one_more_place, has_one_more_test, is_given_up, is_outcome,
+}
 import ../share/evidence { Evidence }
 import ../share/pieces { Cut, Saw }
+import ../share/places { Place }
 import ../share/texts { Remark }
 import ./cases { CaseFile }
 import ./decisions { Question }
@@ -93,8 +96,35 @@ pub fn refuses_a_stale_screen(
   seen.value == shown.bench.revision()
 }
 
-// She can list just the tests that need some evidence and have a piece. A test is only protected as
-// it was saved, so that has to be as she described it.
+// She can mark just the places that lie on the shaft and have a new name, and each is saved as
+// sent.
+pub fn marks_what_was_asked(
+  staff: Staff,
+  edit db: State,
+  edit tx: Tx,
+  id: Text,
+  place: Place,
+) -> ProofOnly<Bool> fails nothing {
+  claim result
+
+  shown = open_screen(staff, db, tx, id) else return proof_only(true)
+  is_valid = would_mark(shown.bench, place)
+  work.mark_place(staff, edit db, edit tx, id, place) catch _ { return proof_only(not is_valid) }
+  now = saved_bench(User.of_staff(staff), db, id) else return proof_only(false)
+  proof_only(is_valid and has_one_more_place(shown.bench, place, now))
+}
+
+// A scene can't call `can_be_marked` itself, since Unicode's tables aren't proved never to panic.
+fn would_mark(bench: Bench, place: Place) -> Bool {
+  claim result == can_be_marked(bench, place)
+
+  var marked = copy bench
+  _ = marked.mark(place) catch _ { return false }
+  true
+}
+
+// She can list just the tests that need some evidence and have a piece, anywhere or at one of the
+// case's places. A test is only protected as it was saved, so that has to be as she described it.
 pub fn lists_what_was_asked(
   staff: Staff,
   edit db: State,
@@ -105,22 +135,26 @@ pub fn lists_what_was_asked(
   claim result
 
   shown = open_screen(staff, db, tx, id) else return proof_only(true)
-  wanted = Test { name: new.name, length: new.length, needs: new.needs }
-  is_valid = not new.needs.is_empty() and shown.bench.can_serve(wanted)
+  place: Place? = if new.place is some(chosen) { shown.bench.places.get(chosen) } else { none }
+  wanted = Test { name: new.name, length: new.length, needs: new.needs, place }
+  is_valid = not new.needs.is_empty()
+    and (place is none) == (new.place is none)
+    and shown.bench.can_serve(wanted)
   work.list_test(staff, edit db, edit tx, id, new) catch _ { return proof_only(not is_valid) }
   now = saved_bench(User.of_staff(staff), db, id) else return proof_only(false)
   prove has_one_more_test(shown.bench, now)
-  prove is_as_described(now.tests[shown.bench.tests.size], new)
+  prove is_as_described(now.tests[shown.bench.tests.size], new, place)
   prove is_valid
   proof_only(
     is_valid
       and has_one_more_test(shown.bench, now)
-      and is_as_described(now.tests[shown.bench.tests.size], new)
+      and is_as_described(now.tests[shown.bench.tests.size], new, place)
   )
 }
 
-spec fn is_as_described(test: Test, new: NewTest) -> Bool {
+spec fn is_as_described(test: Test, new: NewTest, place: Place?) -> Bool {
   test.name == new.name
+    and test.place == place
     and test.question == new.question
     and test.length == new.length
     and every kind: Evidence {

@@ -97,7 +97,7 @@ fn name(bench: Bench, test: Size) -> Text { wording.test_names(bench, [test]) }
 
 table icon_of(event: Event) -> icons.Drawing {
   :opened(_)                => icons.package_open
-  :marked(_) => icons.map_pin
+  :marked(_)                => icons.map_pin
   :listed(_)                => icons.list_plus
   :cut(_)                   => icons.slice
   :ran(_)                   => icons.microscope
