@@ -295,11 +295,10 @@ fn specimen_rooms(bench: Bench, pending: [Size], position: Size, saw: Saw) -> Li
   var wanted: List<Room> = [Room.of(test)]
   for follower in pending {
     other = bench.tests[follower]
+    if evidence.overlap(other.needs, test.destroys) { continue }
     room = wanted[0].shared_with(Room.of(other))
     saves_metal = room.length < test.length + saw.waste + other.length
-    if saves_metal and not wanted.has(room) and not evidence.overlap(other.needs, test.destroys) {
-      wanted.push(room)
-    }
+    if saves_metal and not wanted.has(room) { wanted.push(room) }
   }
 
   if test.place is some(place) { wanted.push(Room.all_of(place)) }

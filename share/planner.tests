@@ -554,6 +554,45 @@ test "eight tests that fit exactly around their places are all planned, but not 
   expect not plan(bench, clean_saw).is_complete()
 }
 
+// Tests much like the common ones, to the hundredth, on a shaft that may have been cut in two.
+fn everyday_case(seed: Int, count: Size) -> Bench {
+  var rng = random.new(seed), bench = shaft(400, [])
+  if rng.below(2) == 0 {
+    bench = after_planned(bench, [cut(0, Length(Mm.units(1 + rng.below(39_000))))])
+  }
+
+  kinds: List<Test> = [
+    section(1),
+    destructive("Specimen", 1),
+    wanted("Cleaning", 1, [:surface], [:deposits]),
+    wanted("Origin", 1, [:fracture], [:deposits, :surface]),
+    wanted("Heating", 1, [:stress], [:stress]),
+  ]
+
+  for _ in 0..count {
+    var test = Test { ..kinds[rng.below(5)], length: Length(Mm.units(1 + rng.below(9_000))) }
+    from = Mm.units(rng.below(30_000))
+    if rng.below(2) == 0 {
+      test.place =
+        place(Distance(from), Length(min(400, from + test.length + Mm.units(rng.below(4_000)))))
+    }
+
+    _ = bench.list(test) catch _ { continue }
+  }
+
+  bench
+}
+
+type Everyday = Size where it <= 8
+
+test "an order that does everything still does after each of its steps" (
+  seed: Int,
+  count: Everyday,
+) {
+  (bench, saw) = (everyday_case(seed, count), Saw { waste: each(0, 2), destroys: [:stress] })
+  expect step_by_step(bench, saw).pending().is_empty() == (fewest_to_go(bench, saw) == 0)
+}
+
 test "it counts among eight tests if one with a place competes, and among ten if it doesn't" {
   specimen = destructive("Specimen", 10)
   (placed, look) =
