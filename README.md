@@ -1,6 +1,6 @@
 # Shaftwise
 
-A failure lab's planner. The lab has one broken shaft, and each cut or test destroys some of its evidence. An analyst lists the wanted tests, and the app shows which are safe to run next, suggests an order that gets them all done, and refuses any step that would destroy a pending test's last suitable piece. The client follows the family tree of the pieces and the findings, and is the only one who can give up a test. NOTES.md has the rules, and the open questions.
+A failure lab's planner. The lab has one broken shaft, and each cut or test destroys some of its evidence. An analyst lists the wanted tests, and can tie each to a place that she has marked on the shaft, such as the keyway. The app shows which are safe to run next, suggests an order that gets them all done, and refuses any step that would destroy a pending test's last suitable piece. The client follows the family tree of the pieces and the findings, and is the only one who can give up a test. NOTES.md has the rules, and the open questions.
 
 ## Starting it
 
@@ -14,26 +14,30 @@ Open http://127.0.0.1:8081 and sign in. Under People, invite analysts and a clie
 **Every change that the server saves** keeps these rules. They're proved for each mutation, none skips its proof, and they're checked again as it runs (`State.rules` in src/state.stet). They're about changes, so nothing checks rows that an earlier release saved.
 
 - A test is only listed while a piece suits it, and no cut or test leaves a pending test without one.
+- Here and below, a piece only suits a test with a place if the test's required length of it lies inside that place. That's one of the case's places, and never changes.
+- A place runs from one distance to a greater one within the shaft as it arrived, and is never changed or removed. No two in a case have names with the same `name_key`. That this ignores just capitals and spacing is only tested.
 - Only a case's client can give up a test. A listed test is never edited or removed, a case with tests or cuts is never deleted, and none is closed while a test is pending, or while one that was run has no finding that's more than white space.
 - Two cut pieces plus the saw's waste are exactly as long as their parent.
 - Cut pieces inherit their parent's lost evidence, and lost evidence never comes back. Both also lose what the logged saw destroys, the far one loses the fracture face, and they lose nothing else.
 - A test is only run on a piece that suits it, and that piece loses just what the test destroys.
-- Only analysts and admins list tests, cut, run tests and write findings, and never on a case whose client they are. A case's client never changes.
+- Only analysts and admins mark places, list tests, cut, run tests and write findings, and never on a case whose client they are. A case's client never changes.
 - A closed case takes no change, not even a finding, and can't be deleted, until it's reopened.
 - Each change to a case, short of deleting it, adds one line to the end of its log, in its author's name. The line says what was done, and nothing else changed with it. It's never changed or removed while its case exists.
 - A cut's line holds its saw, and exactly what more the usual saw of that moment would have destroyed. An edit's line holds the old and new value of each detail that changed, and of no other.
-- The revision by which a step's screen is known to be out of date goes up whenever a piece or a test changes.
+- The revision by which a step's screen is known to be out of date goes up whenever a piece or a test changes, or a place is marked.
 
 **What the server accepts,** on an open case and from the side whose job it is (src/promises.stet). These are about the exports themselves, so they leave out a full disk, a lost request and a panic.
 
 - From an up-to-date screen, it records a test on just the pieces that `safe_pieces` gives, and just the cuts that the preview's `refusal` allows. With any other revision, it records neither.
-- It lists just the tests that need some evidence and have a piece, and lets the client give up any pending test.
-- For all four, the pieces and tests that it saves are the outcome of what was sent.
+- It marks just the places that lie on the shaft and have a new name.
+- It lists just the tests that need some evidence and have a piece, anywhere or at one of the case's places, and lets the client give up any pending test.
+- For all five, the pieces, tests and places that it saves are the outcome of what was sent.
 
 **What "safe" means** (share/bench.stet, against share/bench_spec.stet).
 
 - A step is called safe just when it's physically possible and leaves every pending test a piece. If it would strand some, the refusal has exactly those.
 - A step changes nothing but its own pieces and test, and the total length stays the same.
+- Marking a place makes no difference to which steps are safe. Only a test that's tied to one does.
 
 **The planner's answers** (share/planner.stet, against share/plan_spec.stet).
 
@@ -41,7 +45,7 @@ Open http://127.0.0.1:8081 and sign in. Under People, invite analysts and a clie
 - A suggested order that can't do every test takes no suitable piece from the ones that it leaves.
 - If it offers a test to give up, the rest then have a complete plan. That one has to go at all is only tested.
 - If it says how many tests have to go, giving up that many is enough. That no fewer would do is only tested.
-- These proofs hold because each answer is checked on every call. The search drops an unsafe step. One from share/allotment.stet or from sparing the fracture face would be a panic, and so would a count that isn't enough. That the planner *finds* a plan is only tested.
+- These proofs hold because each answer is checked on every call. The search drops an unsafe step. One from share/allotment.stet, from cutting specimens around places or from sparing the fracture face would be a panic, and so would a count that isn't enough. That the planner *finds* a plan is only tested.
 
 **"Run…"** starts from the shortest safe piece on which the test wouldn't destroy the fracture face, and from the face's piece only if there's no other (`first_choice` in site/src/tests_panel.stet).
 
@@ -57,20 +61,22 @@ The proofs take Stet's store and sign-in on trust, and the analyst's word for wh
 - Only staff can set someone else's name.
 
 ## What's only tested
-- **That the planner misses no plan when up to ten tests compete,** and then gives the fewest that have to go, and offers just the tests whose loss would be enough. The forms' warnings are compared with the same counts. A test doesn't compete if it can be run without costing another a piece, now or after other such tests. It's compared with a model that tries a cut at every millimeter, on up to six tests and three pieces, and is given ten specimens that fit up to five pieces exactly, among other tests. When more compete, it only has a search that doesn't try every cut and stops after a fixed effort. That often misses a tight plan on several pieces, so the page says that there may be one, gives no number and offers no test to give up. It runs in the page, where a failed search for 20 tests took about a third of a second.
+- **That the planner misses no plan when up to ten tests compete, or eight if one of them has a place,** and then gives the fewest that have to go, and offers just the tests whose loss would be enough. The forms' warnings are compared with the same counts, on cases with no places. A test doesn't compete if it can be run without costing another a piece, now or after other such tests. It's compared with a model that tries a cut at every millimeter, on up to six tests and three pieces, with places and without. It's also given ten specimens that fit up to five pieces exactly, or eight around their places, among other tests. When more compete, it only has a search that doesn't try every cut and stops after a fixed effort. That often misses a tight plan on several pieces, so the page says that there may be one, gives no number and offers no test to give up. It runs in the page, where a failed search for 20 tests took about a third of a second. With places, a keystroke in the cut's form took about 50 ms for eight tests, as it does without, and 200 ms for twenty.
+- **That a test with a place gets its specimen.** By the same model, if all such tests could have specimens of their own and there's no face to keep, none wastes a piece. Where a specimen lies has only examples. One that has to be shared is cut down to what its tests need in the plan that was found, which may be more than another plan would take.
+- **That a case with no places gets the same order and answers as before there were any,** by a digest of about 600 drawn cases from that release.
 - **That the order spares the fracture face.** By the same model, the test that destroys it has nowhere else to go at its turn, and the face is kept whenever the other pieces could take every test that would destroy it. Where it could only be kept by moving several tests and cutting specimens from its own piece, that's left to the search, which can miss it.
 - **The rest of privacy:** that other clients' cases don't affect the figures in a list or the reply to a mutation, and that their logs don't affect a case's screen. Scenes are played with and without a secret, and every reply is compared. Timing isn't.
 - **People acting at once.** Two analysts and a client make generated calls together, whose replies have to match some order of them in a plain model. A cut and a decision are also sent through crashes, power cuts and disk faults.
-- That a case which the last release saved still opens, and reads as it should (src/old_store.bin).
+- That cases which earlier releases saved still open, and read as they should (src/old_store.bin and src/store_before_places.bin).
 - That a log's line reads the same after later edits, and that the refusal to close and its form name the right tests.
 - That a finding, a reason or a conclusion is saved as it was typed, and that the other mutations accept a valid request.
 - That a conclusion, a decision or an edit from an out-of-date screen is refused.
 - Lost replies, restarts, accounts, roles and mail. The search for a request that panics never gets a change out of people/withdraw or reset/set_password, which only have plain scenes.
 - That no two tests of a case are shown under the same name.
-- Everything else that the page shows, including that it passes the right values to the proved functions, and the wording of a refusal.
+- Everything else that the page shows, including that it passes the right values to the proved functions, the places that it draws or says that a cut would divide, and the wording of a refusal.
 
 ## Finding your way
-- share/ has the model, which the server enforces and the page previews with. Start at bench.stet, and then read planner.stet, which falls back on allotment.stet.
+- share/ has the model, which the server enforces and the page previews with. Start at bench.stet, and then read planner.stet, which falls back on allotment.stet. rooms.stet, specimens.stet and trimming.stet work out where on the shaft its cuts go.
 - src/ is the server. state.stet has the saved data and its rules, access.stet says who may do what, and promises.stet and privacy.stet are proofs about the exports.
 - site/ is the page. case_screen.stet is its main screen.
 
