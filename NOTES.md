@@ -99,8 +99,8 @@ length of the piece also has to lie inside that place.
   do all the rest. With no other test in the way, that specimen is just the required length, and lies
   as far along its piece as still suits the test. A stub that's too short to saw off stays on it. If
   the test needs the fracture face, its specimen reaches back to that.
-- If not every test can have a specimen of its own, those with places come first, in the order that
-  they were listed. Keeping the fracture face, as below, comes before either.
+- If not every test can have a specimen of its own, those with places come first. Keeping the
+  fracture face, as below, comes before either.
 - The order is worked out afresh after each step. So it drops a specimen's second cut if the first
   leaves a piece that's no longer over twice as long as the test requires.
 - The order doesn't destroy the fracture face with a test that could go on another piece, or on a

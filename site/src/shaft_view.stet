@@ -22,6 +22,7 @@ pub view ShaftView(bench: Bench, selected: Size?, on.select: Size) {
           class="plain piece"
           style.flex-grow={F64(bench.pieces[position].length)}
           aria-label="Piece {letter(position)}"
+          aria-description={places_named(bench, position)}
           aria-pressed={selected == position}
           on.click={on.select(position)}
         >
@@ -48,15 +49,23 @@ pub view ShaftView(bench: Bench, selected: Size?, on.select: Size) {
   </figure>
 }
 
-pub view PieceDrawing(position: Size, piece: Piece, places: [Place]) {
-  live here = places.filter(place => place.length_on(piece) > 0).sorted_by(place => place.from)
+// A button's label hides what's drawn in it from a screen reader.
+fn places_named(bench: Bench, position: Size) -> Text? {
+  here = places_on(bench.pieces[position], bench.places)
+  if here.is_empty() { none } else { "Has metal from {wording.place_names(here)}" }
+}
 
+fn places_on(piece: Piece, places: [Place]) -> List<Place> {
+  places.filter(place => place.length_on(piece) > 0).sorted_by(place => place.from)
+}
+
+pub view PieceDrawing(position: Size, piece: Piece, places: [Place]) {
   <span class="metal" class.broken={piece.start == 0} class.spent={is_spent(piece)}>
     <b>{letter(position)}</b>
   </span>
   <span class="length">{mm(piece.length)}</span>
   <EvidenceLamps lost={piece.lost}/>
-  for place in @here key place.name { <PlaceMark place={place} piece={piece}/> }
+  for place in places_on(piece, places) key place.name { <PlaceMark place={place} piece={piece}/> }
 }
 
 // The part of a place that a piece has, to that piece's scale.

@@ -16,7 +16,7 @@ pub fn mark_by_form(tab: BrowserTab, name: Str, from: Str, to: Str) {
 }
 
 // The name and the stretch of each place under one piece of a drawing. The first piece is 1.
-fn places_on(tab: BrowserTab, drawing: Str, piece: Int) -> List<Text> {
+fn labels_on(tab: BrowserTab, drawing: Str, piece: Int) -> List<Text> {
   tab.texts(css("{drawing} .piece:nth-child({piece}) .place-label > *"))
 }
 
@@ -58,9 +58,10 @@ test "a place is drawn under just the pieces that have some of it, or else named
     lab.cut(1, 30)
     lab.mark(Place { name: "Groove", from: 155, to: 157 })
     tab = lab.cy.open_tab("/cases/{lab.id}")
-    expect places_on(tab, ".bench", 1) == ["Near the break", "0 to 30 mm"]
-    expect places_on(tab, ".bench", 2) == ["Keyway", "140 to 155 mm"]
-    expect places_on(tab, ".bench", 3) == ["Keyway", "157 to 180 mm"]
+    expect labels_on(tab, ".bench", 1) == ["Near the break", "0 to 30 mm"]
+    expect labels_on(tab, ".bench", 2) == ["Keyway", "140 to 155 mm"]
+    expect labels_on(tab, ".bench", 3) == ["Keyway", "157 to 180 mm"]
+    expect tab.attribute("Piece C", "aria-description") == "Has metal from “Keyway”"
     expect tab.is_visible("The saw has taken all of “Groove” (155 to 157 mm).")
   })
 }
@@ -112,8 +113,8 @@ test "the cut's form shows places on both parts, and names those that it would d
         == if told == "" { "" } else { "This cut would {told}." }
     }
 
-    expect places_on(tab, ".preview", 1) == ["Keyway", "140 to 178 mm", "Shoulder", "170 to 178 mm"]
-    expect places_on(tab, ".preview", 2) == ["Shoulder", "180 to 190 mm"]
+    expect labels_on(tab, ".preview", 1) == ["Keyway", "140 to 178 mm", "Shoulder", "170 to 178 mm"]
+    expect labels_on(tab, ".preview", 2) == ["Shoulder", "180 to 190 mm"]
     tab.click("Record the cut")
     expect lab.bench().pieces.size == 5
   })
