@@ -61,7 +61,7 @@ The proofs take Stet's store and sign-in on trust, and the analyst's word for wh
 - Only staff can set someone else's name.
 
 ## What's only tested
-- **That the planner misses no plan when up to ten tests compete, or eight if one of them has a place,** and then gives the fewest that have to go, and offers just the tests whose loss would be enough. The forms' warnings are compared with the same counts, on cases with no places. A test doesn't compete if it can be run without costing another a piece, now or after other such tests. It's compared with a model that tries a cut at every millimeter, on up to six tests and three pieces, with places and without. It's also given ten specimens that fit up to five pieces exactly, or eight around their places, among other tests. When more compete, it only has a search that doesn't try every cut and stops after a fixed effort. That often misses a tight plan on several pieces, so the page says that there may be one, gives no number and offers no test to give up. It runs in the page, where a failed search for 20 tests took about a third of a second. With places, a keystroke in the cut's form took about 50 ms for eight tests, as it does without, and 200 ms for twenty.
+- **That the planner misses no plan when up to ten tests compete, or eight if one of them has a place,** and then gives the fewest that have to go, and offers just the tests whose loss would be enough. The forms' warnings are compared with the same counts. A test doesn't compete if it can be run without costing another a piece, now or after other such tests. It's compared with a model that tries a cut at every millimeter, on up to six tests and three pieces, with places and without. It's also given ten specimens that fit up to five pieces exactly, or eight around their places, among other tests. When more compete, it only has a search that doesn't try every cut and stops after a fixed effort. That often misses a tight plan on several pieces, so the page says that there may be one, gives no number and offers no test to give up. It runs in the page, where a failed search for 20 tests took about a third of a second. With places, a keystroke in the cut's form took about 50 ms for eight tests, as it does without, and 200 ms for twenty.
 - **That a test with a place gets its specimen.** By the same model, if all such tests could have specimens of their own and there's no face to keep, none wastes a piece. Where a specimen lies has only examples. One that has to be shared is cut down to what its tests need in the plan that was found, which may be more than another plan would take.
 - **That a case with no places gets the same order and answers as before there were any,** by a digest of about 600 drawn cases from that release.
 - **That the order spares the fracture face.** By the same model, the test that destroys it has nowhere else to go at its turn, and the face is kept whenever the other pieces could take every test that would destroy it. Where it could only be kept by moving several tests and cutting specimens from its own piece, that's left to the search, which can miss it.

@@ -4,8 +4,9 @@ import test_tabs { BrowserTab, css }
 import server/scenarios
 import ../../share/allotment { some_test }
 import ../../share/bench { Bench, NewTest, Run }
-import ../../share/lengths { mm, Length }
+import ../../share/lengths { mm, Distance, Length }
 import ../../share/pieces { letter, Cut, Saw }
+import ../../share/places { Place }
 import ../../share/planner { fewest_by_model }
 import ../../src/main { play }
 import ../../src/work { empty_lab, Lab }
@@ -99,16 +100,29 @@ test "nor is the cost known of a cut that makes an eleventh test compete" {
 
 // ## Against the slow model
 
-// Five tests of up to 6 mm, on a shaft that's seldom long enough for them.
-fn drawn_lab(edit rng: random.Rng) -> Lab {
-  lab = empty_lab(length: Length(10 + rng.below(10)))
+// Five tests of up to 6 mm, on a shaft that's seldom long enough for them. With places, three are
+// tied to stretches of 6 to 8 mm.
+fn drawn_lab(edit rng: random.Rng, has_places: Bool) -> Lab {
+  length = 10 + rng.below(10)
+  lab = empty_lab(length: Length(length))
   for i in 1..=5 {
     test = some_test(edit rng, longest: 6)
+    place: Size? = if has_places and i <= 3 { Size(i - 1) } else { none }
+    if place is not none {
+      from = rng.below(length - 7)
+      lab.mark(Place {
+        name: "Place {i}",
+        from: Distance(from),
+        to: Length(from + 6 + rng.below(3)),
+      })
+    }
+
     lab.list(NewTest {
       name: "Test {i}",
       length: test.length,
       needs: test.needs,
       destroys: test.destroys,
+      place,
     })
   }
 
@@ -146,7 +160,7 @@ test "the page has the model's count, and warns of just the steps that raise it"
   set_time_limit(3m)
   play(() => {
     var rng = random.new(seed)
-    lab = drawn_lab(edit rng)
+    lab = drawn_lab(edit rng, has_places: each(false, true))
     (tab, saw) = (lab.ann.open_tab("/cases/{lab.id}"), copy lab.file().details.saw)
     for _ in 0..4 {
       bench = lab.bench()

@@ -31,9 +31,7 @@ pub view RunDialog(file: CaseFile, suggested: Run, on.close) {
       <fieldset class="choices">
         <legend>"On which piece?"</legend>
         if @test.place is some(place) {
-          <small>
-            "It has to have {mm(@test.length)} inside {wording.place_in_full(place)}."
-          </small>
+          <small>"It has to have {mm(@test.length)} inside {wording.place_in_full(place)}."</small>
         }
         for position in file.bench.pieces_for(@test) {
           choice = file.bench.pieces[position]
