@@ -150,6 +150,8 @@ test "a test can't be removed, weakened or brought back" {
   expect bench_rule(analyst, was, now) == "a listed test is never changed or removed"
 }
 
+const bad_place = "a place lies on the shaft, has its own name, and is never changed or removed"
+
 test "a place isn't changed or removed, or marked off the shaft or under a name that's taken" {
   was = Bench { ..shaft(100, []), places: [near_the_break] }
   collar = Place { name: "Collar", from: 20, to: 100 }
@@ -167,7 +169,7 @@ test "a place isn't changed or removed, or marked off the shaft or under a name 
     else => now.places[1].name = "near  the BREAK"
   }
 
-  expect bench_rule(analyst, was, now).starts_with("a place lies on the shaft")
+  expect bench_rule(analyst, was, now) == bad_place
 }
 
 test "a test's place is a marked one, which it keeps, and is run and protected at" {
@@ -402,7 +404,10 @@ test "a place can't be slipped in with another of the lab's changes" {
   for (event, honest) in true_lines().filter(((event, _)) => not event.is_clients()) {
     var now = copy honest
     now.bench.places.push(Place { name: "Collar", from: 20, to: 40 })
-    expect logged_rule(analyst, case_under_way(), now, event) == untrue_line
+
+    // Two places at once are refused sooner.
+    expect logged_rule(analyst, case_under_way(), now, event)
+      == if event is :marked(_) { bad_place } else { untrue_line }
   }
 }
 
