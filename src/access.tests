@@ -154,7 +154,7 @@ fn work_on_a_case(lab: Lab, name: Str) {
   lab.cy.send(Server.decisions.keep(lab.id, lab.question(1), "From {name}"))
   lab.ask(1, "For {name}")
   lab.ann.send(Server.decisions.withdraw(lab.id, lab.question(1)))
-  lab.list(NewTest { name: "Runout", length: 10, needs: [:shape] })
+  lab.list(NewTest { name: "Runout", length: 10, needs: [:shape], place: 0 })
   lab.give_up(lab.cy, 2)
   lab.ask(1, "For {name}")
 }
