@@ -1,24 +1,30 @@
 # Notes
 
 ## Open questions
-None.
+- What if a place's true ends leave a pending test with no suitable piece? The ticket that added
+  corrections doesn't say. Accepting that would end the test without the client's word, so it's
+  refused (rule 1), and the place stays wrong until the client gives that test up.
+- Should a test that has been run hold its place where it was? Today it doesn't, since the place
+  could then never be put right. Its card and the report say so if its piece has too little of the
+  corrected place.
 
 ## Rules that must always hold
 A piece *suits* a test if it hasn't been cut up, is at least as long as the test requires, and still
 has every kind of evidence that the test needs. If the test has a *place*, at least its required
 length of the piece also has to lie inside that place.
 
-1. No cut or test destroys the last piece that suits a pending test.
+1. No cut, test or correction of a place takes the last piece that suits a pending test.
 2. Only a case's client can give up one of its tests. An admin can't.
-3. A listed test, with its place, is never changed or removed. It is pending until it is run or given
-   up, and both are final. So are a recorded cut and a marked place.
+3. A listed test is never changed or removed. It stays tied to its place, and goes by that place's
+   corrected name and ends. It is pending until it is run or given up, and both are final. So is a
+   recorded cut.
 4. A test is only listed while a piece suits it, and only run on such a piece. That piece then loses
    what the test destroys.
 5. The two pieces from a cut, plus the saw's waste, are exactly as long as their parent.
 6. Cut pieces inherit their parent's lost evidence, and lost evidence never comes back. Both lose
    what the saw destroys, and only the one nearer to the broken end can have the fracture face.
-7. Only the lab marks places, lists tests and records cuts, tests and findings. Nobody does that on a
-   case whose client they are.
+7. Only the lab marks and corrects places, lists tests and records cuts, tests and findings. Nobody
+   does that on a case whose client they are.
 8. A case's client never changes, even if they leave, and nobody opens a case for themselves.
 9. A client sees their own cases, and nothing of anyone else's.
 10. A case's log says truly who did what and when. A line, once written, always tells the same
@@ -34,6 +40,7 @@ length of the piece also has to lie inside that place.
     enough.
 16. A place runs from one distance to a greater one, within the shaft as it arrived. No two in a case
     have names that differ only in capitals or spacing. A test's place is one of its case's.
+17. A place is never removed. Correcting one changes no piece and no other place.
 
 | Who | May see | May do |
 |-|-|-|
@@ -48,8 +55,14 @@ length of the piece also has to lie inside that place.
   from the whole piece that it's run on.
 - Tests may be listed under the same name. The later ones are then shown with a number, as in
   "Tensile (2)", which never changes.
-- Places may overlap, and may be marked after cuts, even where the saw has left no metal. They don't
-  stop a case from being deleted, and one that no pending test uses forbids nothing.
+- Places may overlap, and may be marked or corrected after cuts, even where the saw has left no
+  metal. Neither stops a case from being deleted, and a place that no pending test uses forbids
+  nothing.
+- The lab can correct a place's name and ends, which are checked as in marking. It may keep its name,
+  or change just the capitals or spacing. A name that's no longer in use is free for another place.
+- A correction's line in the log names the place, and has the old and new value of whatever changed.
+  Saving a place as it is adds no line. Earlier lines keep the name and the ends of their own time.
+- A correction is refused once if someone else has corrected that place since its form was opened.
 - Spacing is any white space, anywhere in a name, so "Key way" can't be marked beside "Keyway".
 - The form for listing a test starts on "Anywhere". Choosing a common test keeps the chosen place.
 - When a place is why a piece won't do, the reason names it. A refusal for the sake of a test that
@@ -57,6 +70,7 @@ length of the piece also has to lie inside that place.
 - The drawing shows each place under every piece that has some of it, and names below them any that
   the saw has taken whole. The cut's form names each place that the cut would divide or shorten,
   whether or not the cut is allowed.
+- Under a piece, places share a row if neither their names nor their bars would meet.
 - A test's card, its lines in the log for listing and running it, and the report give its place. The
   report gives the stretch of the piece that each test was run on, with a place or without.
 - A cut makes two pieces. A case's usual saw starts out wasting 2 mm and destroying shape and
@@ -85,7 +99,8 @@ length of the piece also has to lie inside that place.
   before this rule stays closed, and comes under it if it's reopened.
 - The list of cases says "Findings to write", and not "Ready to close", while a finding is missing.
 - A cut, a test run, a conclusion or a decision is refused once if what it depends on has changed
-  since the person's screen showed it. For a cut or a test run, a newly marked place is such a change.
+  since the person's screen showed it. For a cut or a test run, a newly marked or corrected place is
+  such a change. For a decision about a test, so is a correction of that test's place.
 - The planner is only sure of its answer when up to ten tests compete, or eight if any of those has a
   place. With more it may miss a plan, and then says that there may be one, gives no number and offers
   no test to give up.
