@@ -2,7 +2,7 @@ import test_tabs { BrowserTab, css }
 import server/scenarios { kill, start }
 import ../../share/bench { NewTest }
 import ../../share/pieces { Saw }
-import ../../src/closing { play_old_case }
+import ../../src/closing { play_old_case, play_saved_case }
 import ../../src/main { play }
 import ../../src/state { Details }
 import ../../src/work { busy_lab, empty_lab, png }
@@ -146,5 +146,25 @@ test "a cut that an earlier release saved says what its saw destroyed, and an ed
     tab = lab.cy.open_tab("/cases/{lab.id}?show=log")
     expect tab.texts(css(".saw")) == ["The saw destroyed residual stress."]
     expect tab.texts(css(".log li:nth-child(4) div > :not(small)")) == ["Edited the case's details"]
+  })
+}
+
+// The last release without corrections wrote this in a scene, from `marked_lab`. Cracks is pending,
+// and needs all 40 mm of Keyway.
+pub const store_before_corrections: [u8] = embed "../../src/store_before_corrections.bin"
+
+test "a case that was saved before there were corrections has the same places and log" {
+  play_saved_case(store_before_corrections, lab => {
+    tab = lab.cy.open_tab("/cases/{lab.id}?show=log")
+    expect tab.texts(css(".place-label > *"))
+      == ["Near the break", "0 to 30 mm", "Keyway", "140 to 180 mm"]
+    expect tab.texts(css(".log b")) == [
+      "Ran “Deposits” at “Near the break” on piece A",
+      "Listed “Deposits” at “Near the break”",
+      "Listed “Cracks” at “Keyway”",
+      "Marked “Keyway”, 140 to 180 mm from the broken end",
+      "Marked “Near the break”, 0 to 30 mm from the broken end",
+      "Took in a shaft of 400 mm",
+    ]
   })
 }
