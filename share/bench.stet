@@ -1,8 +1,8 @@
 // A shaft's pieces, the tests that are wanted of it, and which steps are safe. The server enforces
 // these answers, and the page uses the same code to show them before anything is recorded.
 import ./bench_spec {
-  can_be_marked, has_one_more_place, has_one_more_test, has_room, is_given_up, is_outcome,
-  is_possible, is_safe, metal, would_strand,
+  can_be_corrected, can_be_marked, has_one_more_place, has_one_more_test, has_room, is_corrected,
+  is_given_up, is_outcome, is_possible, is_safe, metal, would_strand,
 }
 import ./evidence { Evidence }
 import ./lengths { Length, Mm }
@@ -19,7 +19,7 @@ pub data Test {
   needs: List<Evidence>,
   destroys: List<Evidence> = [],
   status: Status = :pending,
-  place: Place? = none,  // A copy, since a place never changes. It's none if anywhere will do.
+  place: Place? = none,  // A copy, which `set_place` keeps up. It's none if anywhere will do.
 }
 
 // A test as the analyst describes it.
@@ -33,7 +33,12 @@ pub data NewTest {
 }
 
 // Pieces, tests and places are known by their positions, since none is ever removed.
-pub data Bench { pieces: List<Piece>, tests: List<Test> = [], places: List<Place> = [] }
+pub data Bench {
+  pieces: List<Piece>,
+  tests: List<Test> = [],
+  places: List<Place> = [],
+  corrections: Size = 0,  // how many times a place has been corrected, for `revision`
+}
 
 pub data Run { test: Size, piece: Size }
 pub type Step = cut(Cut) | run(Run)
@@ -123,7 +128,8 @@ pub fn Bench.is_new(self) -> Bool {
 // This goes up with every change, so it tells whether a screen is out of date. `State.rules` holds
 // the server to that.
 pub fn Bench.revision(self) -> Int {
-  @pieces.size + @places.size + @tests.size + @tests.count(test => test.status is not :pending)
+  settled = @tests.count(test => test.status is not :pending)
+  @pieces.size + @places.size + @corrections + @tests.size + settled
 }
 
 // ## Steps
@@ -180,11 +186,14 @@ pub fn Bench.after_safe(self, step: Step) -> Bench fails Refusal {
   claim if succeeds { result.revision() > @revision() }
 
   next = @after(step)
-  if next.tests.any(test => next.strands(test)) {
-    fail Refusal.strands(positions(next.tests, test => next.strands(test)))
-  }
-
+  next.check_none_stranded()
   next
+}
+
+fn Bench.check_none_stranded(self) fails Refusal {
+  if @tests.any(test => @strands(test)) {
+    fail Refusal.strands(positions(@tests, test => @strands(test)))
+  }
 }
 
 fn Bench.strands(self, test: Test) -> Bool { test.status is :pending and not @can_serve(test) }
@@ -240,15 +249,46 @@ pub fn Bench.mark(edit self, take place: Place) -> Size fails Refusal {
 
   claim if succeeds { @revision() > (old self).revision() }
 
+  @check_place(@places.size, place)
+  @places.push(place)
+  @places.size - 1
+}
+
+// Like a step, this is refused unless every pending test still has a piece.
+pub fn Bench.correct(edit self, position: Size, place: Place) fails Refusal {
+  require position < @places.size
+  claim succeeds == can_be_corrected(old self, position, place)
+  claim if succeeds {
+    is_corrected(old self, position, place, self) and @serves_everyone()
+  }
+
+  claim if succeeds { @revision() > (old self).revision() }
+
+  @check_place(position, place)
+  var next = copy self
+  next.set_place(position, place)
+  next.check_none_stranded()
+  next.corrections += 1
+  self = next
+}
+
+// Fails unless this could be the place at that position, whatever is there now.
+fn Bench.check_place(self, position: Size, place: Place) fails Refusal {
   if place.to <= place.from { fail Refusal.backward_place }
   if place.to > @pieces[0].length { fail Refusal.place_beyond_shaft }
   key = places.name_key(place.name)
-  if @places.find_where(other => places.name_key(other.name) == key) is some(taken) {
-    fail Refusal.name_taken(taken)
+  for at, other in @places {
+    if at != position and places.name_key(other.name) == key { fail Refusal.name_taken(at) }
   }
+}
 
-  @places.push(place)
-  @places.size - 1
+// Replaces a place and its tests' copies, with no checks. No two of a case's places are equal, so a
+// copy can't be taken for another's.
+pub fn Bench.set_place(edit self, position: Size, place: Place) {
+  was = replace(edit @places[position], place)
+  for edit test in @tests {
+    if test.place == was { test.place = place }
+  }
 }
 
 // Places only forbid something through the tests that use them.

@@ -105,6 +105,57 @@ test "a shorter test can use any part of its place that's long enough" {
   expect bench.pending().map(test => bench.safe_pieces(test)) == [[1, 2], [2], [2]]
 }
 
+// ## Corrections
+
+fn marked_shaft(tests: [Test]) -> Bench {
+  Bench { ..shaft(400, tests), places: [near_the_break, keyway] }
+}
+
+test "a place's own tests follow its correction, whatever their status, and nothing else changes" {
+  etch = wanted("Etch", 15, [:surface])
+  at_keyway = tied(etch, keyway)
+  var bench = marked_shaft([at_keyway, at_keyway, at_keyway, tied(etch, near_the_break), etch])
+    .after_safe(cut(0, 155))
+    .after_safe(run(0, 1))
+  bench.give_up(1)
+  (was, moved) = (copy bench, Place { name: "Drive keyway", from: 150, to: 190 })
+  bench.correct(1, moved)
+  expect bench.places == [near_the_break, moved] and bench.pieces == was.pieces
+  expect bench.tests == was.tests[..3].map(test => tied(test, moved)) + was.tests[3..]
+  expect was.safe_pieces(2) == [1, 2] and bench.safe_pieces(2) == [2]
+}
+
+test "a corrected place is checked as a new one is, but may keep its own name" {
+  var bench = marked_shaft([])
+  expect bench.correct(1, Place { ..keyway, from: 180 }) fails Refusal.backward_place
+  expect bench.correct(1, Place { ..keyway, to: 400.01 }) fails Refusal.place_beyond_shaft
+  expect bench.correct(1, Place { ..keyway, name: "near the BREAK" }) fails Refusal.name_taken(0)
+  expect bench.correct(0, Place { ..near_the_break, name: "keyway" }) fails Refusal.name_taken(1)
+  expect bench == marked_shaft([])
+  bench.correct(1, Place { name: "KEY WAY", from: 0, to: 400 })
+}
+
+test "a correction can't take a pending test's last piece, to the hundredth" {
+  var bench = marked_shaft([tied(wanted("Cracks", 40, [:surface]), keyway)])
+    .after_safe(cut(0, 185))
+    .after_safe(cut(2, 100, [:surface]))
+
+  // It would be too short, cut into, or on metal that has lost the evidence.
+  wrong = each(
+    Place { ..keyway, to: 179.99 },
+    Place { ..keyway, from: 145.01, to: 190 },
+    Place { ..keyway, from: 200, to: 240 },
+  )
+
+  bench.correct(1, Place { ..keyway, from: 145, to: 190 })
+  was = copy bench
+  expect bench.correct(1, wrong) fails Refusal.strands([0])
+  expect bench == was
+
+  if each(true, false) { bench = bench.after_safe(run(0, 1)) } else { bench.give_up(0) }
+  bench.correct(1, wrong)
+}
+
 // ## Generated histories
 
 type Small = Int where 1 <= it <= 24
@@ -113,21 +164,25 @@ type Few = Int where 0 <= it <= 4
 type Attempt =
   | list(length: Small, needs: Evidence, destroys: List<Evidence>, place: (Small, Small)?)
   | give_up(test: Few)
+  | correct(place: Few, from: Small, size: Small)
   | cut(piece: Few, at: Small, destroys: Evidence?)
   | run(test: Few, piece: Few)
+
+fn place_at(position: Size, from: Small, size: Small) -> Place {
+  Place { name: "Place {position}", from: lengths.Distance(from), to: Length(from + size) }
+}
 
 fn attempt(edit bench: Bench, tried: Attempt) {
   match tried {
     :list(length, needs, destroys, stretch) => {
-      place = stretch.map(((from, size)) => Place {
-        name: "A place",
-        from: lengths.Distance(from),
-        to: Length(from + size),
-      })
-
+      place = stretch.map(((from, size)) => place_at(bench.places.size, from, size))
+      if place is some(new) { _ = bench.mark(new) }
       _ = bench.list(Test { ..wanted("A test", Length(length), [needs], destroys), place })
     }
     :give_up(test) => bench.give_up(test)
+    :correct(place, from, size) => if place < bench.places.size {
+      bench.correct(place, place_at(place, from, size))
+    }
     :cut(piece, at, destroys) => bench =
       bench.after_safe(cut(piece, Length(at), if destroys is some(kind) { [kind] } else { [] }))
     :run(test, piece) => bench = bench.after_safe(run(test, piece))
@@ -146,6 +201,7 @@ test "whatever is tried, the metal adds up and every pending test keeps a piece"
     var metal: Mm = 0
     for piece in bench.pieces { metal += piece.split?.waste else piece.length }
     expect metal == 60
+    expect bench.tests.filter_map(test => copy test.place).all(place => bench.places.has(place))
 
     for test in bench.tests.filter(it => it.status is :pending) {
       (from, to) = (Mm(test.place?.from else 0), Mm(test.place?.to else 60))

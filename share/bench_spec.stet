@@ -65,7 +65,7 @@ spec fn leaves_room(whole: Piece, cut: Cut, test: Test) -> Bool {
 
 // All that a step changes, and all that it leaves alone.
 pub spec fn is_outcome(was: Bench, step: Step, now: Bench) -> Bool {
-  is_possible(was, step) and identical(now.places, was.places) and match step {
+  is_possible(was, step) and has_same_places(was, now) and match step {
     :cut(cut) => is_cut_outcome(was, cut, now)
     :run(run) => is_run_outcome(was, run, now)
   }
@@ -106,14 +106,50 @@ pub spec fn can_be_marked(bench: Bench, place: Place) -> Bool {
 pub spec fn has_one_more_place(was: Bench, place: Place, now: Bench) -> Bool {
   identical(now.pieces, was.pieces)
     and identical(now.tests, was.tests)
+    and now.corrections == was.corrections
     and now.places.size == was.places.size + 1
     and identical(now.places[was.places.size], place)
     and every i in 0..was.places.size { identical(now.places[i], was.places[i]) }
 }
 
+pub spec fn can_be_corrected(bench: Bench, position: Size, place: Place) -> Bool {
+  bench.pieces.first() is some(shaft)
+    and place.from < place.to <= shaft.length
+    and (every i in 0..bench.places.size {
+      i == position or name_key(bench.places[i].name) != name_key(place.name)
+    })
+    and every test in bench.tests {
+      if test.status is :pending {
+        any piece in bench.pieces { suits(piece, following(test, bench.places[position], place)) }
+      }
+    }
+}
+
+pub spec fn is_corrected(was: Bench, position: Size, place: Place, now: Bench) -> Bool {
+  identical(now.pieces, was.pieces)
+    and now.corrections == was.corrections + 1
+    and position < was.places.size
+    and now.places.size == was.places.size
+    and now.tests.size == was.tests.size
+    and identical(now.places[position], place)
+    and (every i in 0..was.places.size { i == position or identical(now.places[i], was.places[i]) })
+    and every i in 0..was.tests.size {
+      identical(now.tests[i], following(was.tests[i], was.places[position], place))
+    }
+}
+
+// A test, once a place has been corrected.
+spec fn following(test: Test, was: Place, now: Place) -> Test {
+  if test.place == was { Test { ..test, place: now } } else { test }
+}
+
+spec fn has_same_places(was: Bench, now: Bench) -> Bool {
+  identical(now.places, was.places) and now.corrections == was.corrections
+}
+
 pub spec fn has_one_more_test(was: Bench, now: Bench) -> Bool {
   identical(now.pieces, was.pieces)
-    and identical(now.places, was.places)
+    and has_same_places(was, now)
     and now.tests.size == was.tests.size + 1
     and now.tests[was.tests.size].status is :pending
     and (any piece in now.pieces { suits(piece, now.tests[was.tests.size]) })
@@ -122,7 +158,7 @@ pub spec fn has_one_more_test(was: Bench, now: Bench) -> Bool {
 
 pub spec fn is_given_up(was: Bench, test: Size, now: Bench) -> Bool {
   identical(now.pieces, was.pieces)
-    and identical(now.places, was.places)
+    and has_same_places(was, now)
     and now.tests.size == was.tests.size
     and was.tests.get(test)?.status == :pending
     and identical(now.tests[test], Test { ..was.tests[test], status: :given_up })
