@@ -3,6 +3,7 @@ import ./bench { Run }
 import ./evidence { Evidence }
 import ./lengths { Waste }
 import ./pieces { Cut }
+import ./places { Place }
 import ./texts { Remark, Title }
 
 pub type Event =
@@ -20,6 +21,7 @@ pub type Event =
   | reopened
   | changed(List<Change>)  // An edit of the details.
   | marked(place: Size)
+  | corrected(place: Size, was: Place, now: Place)
 
 // A detail of a case, before and after an edit. The last two are its usual saw's.
 pub type Change =

@@ -150,6 +150,7 @@ fn work_on_a_case(lab: Lab, name: Str) {
   _ = lab.ann.send(Server.cases.update(lab.id, Edit.of(details, edited)))
   lab.cut(0, 50)
   lab.mark(Place { ..near_the_break, name: "Break of {name}" })
+  lab.correct(0, Place { ..near_the_break, name: "Fracture of {name}" })
   lab.ask(1, "For {name}")
   lab.cy.send(Server.decisions.keep(lab.id, lab.question(1), "From {name}"))
   lab.ask(1, "For {name}")

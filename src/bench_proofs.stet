@@ -59,3 +59,17 @@ pub proof fn marking_keeps_rules(was: Bench, place: Place, now: Bench) {
   claim bench_rules.keeps_fracture_near(was, now)
   claim log_rules.is_marking(was, was.places.size, now)
 }
+
+pub proof fn correcting_keeps_rules(was: Bench, position: Size, place: Place, now: Bench) {
+  require bench_spec.is_corrected(was, position, place, now) and place != was.places[position]
+  require bench_spec.can_be_corrected(was, position, place) and now.serves_everyone()
+  claim bench_rules.keeps_last_pieces(was, now)
+  claim bench_rules.keeps_tests(was, now)
+  claim if bench_rules.keeps_places(was, now) returns is_kept { is_kept }
+  claim bench_rules.gives_nothing_up(was, now)
+  claim bench_rules.runs_on_suitable_pieces(was, now)
+  claim bench_rules.keeps_losses(was, now)
+  claim bench_rules.keeps_lengths(was, now)
+  claim bench_rules.keeps_fracture_near(was, now)
+  claim log_rules.is_correction(was, position, was.places[position], place, now)
+}

@@ -4,24 +4,25 @@
 import ../share/bench { Bench, Test }
 import ../share/evidence { Evidence }
 import ../share/pieces { Piece }
-import ../share/places { name_key }
+import ../share/places { name_key, Place }
 
 pub fn is_untouched(bench: Bench) -> Bool {
   bench.tests.is_empty() and bench.pieces.size == 1 and bench.pieces[0].split is none
 }
 
 // A proof can assume nothing about stored rows, so this excuses a test that already had no piece.
-// There never is one, since a new test isn't excused.
+// There never is one, since a new test isn't excused, and nor is one whose place has just moved.
 pub fn keeps_last_pieces(was: Bench, now: Bench) -> Bool {
   all_at(now.tests, (position, test) => {
     test.status is not :pending
       or now.pieces.any(piece => would_do(piece, test))
-      or (position < was.tests.size and not was.pieces.any(piece => would_do(piece, test)))
+      or (was.tests.get(position) is some(listed)
+        and not was.pieces.any(piece => would_do(piece, listed)))
   })
 }
 
-// A test starts out pending, and anywhere or at a marked place. Only its status can change, and
-// only once.
+// A test starts out pending, and anywhere or at a marked place. Its status can change once,
+// and its place only as the case's own is corrected.
 pub fn keeps_tests(was: Bench, now: Bench) -> Bool {
   now.tests.size >= was.tests.size and all_at(now.tests, (position, test) => {
     listed = was.tests.get(position) else {
@@ -34,22 +35,37 @@ pub fn keeps_tests(was: Bench, now: Bench) -> Bool {
       and test.length == listed.length
       and test.needs == listed.needs
       and test.destroys == listed.destroys
-      and test.place == listed.place
+      and test.place == listed.place.map(place => as_corrected(was, now, place))
       and (listed.status is :pending or test.status == listed.status)
   })
 }
 
-// Places are only added, one at a time. A new one lies within the shaft as it arrived, and has a
-// name of its own.
+fn as_corrected(was: Bench, now: Bench, place: Place) -> Place {
+  position = first_changed(was, now) else return place
+  if was.places.get(position) == place { now.places[position] } else { place }
+}
+
+// One place at a time is added or corrected, and none is removed. It then lies within the shaft as
+// it arrived, and has a name of its own.
 pub fn keeps_places(was: Bench, now: Bench) -> Bool {
-  if now.places == was.places { return true }
-  new = now.places.last() else return false
+  changed = first_changed(was, now) else return now.places.size == was.places.size
+  new = now.places[changed]
   key = name_key(new.name)
-  now.places.size == was.places.size + 1
-    and all_at(was.places, (position, place) => now.places[position] == place)
+  now.places.size == max(was.places.size, changed + 1)
     and now.pieces.first() is some(shaft)
     and new.from < new.to <= shaft.length
-    and not was.places.any(other => name_key(other.name) == key)
+    and all_at(was.places, (position, other) => {
+      position == changed or (now.places[position] == other and name_key(other.name) != key)
+    })
+}
+
+// The first place that's new or different.
+fn first_changed(was: Bench, now: Bench) -> Size? {
+  for position, place in now.places {
+    if was.places.get(position) != place { return position }
+  }
+
+  none
 }
 
 pub fn gives_nothing_up(was: Bench, now: Bench) -> Bool {

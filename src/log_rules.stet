@@ -4,6 +4,7 @@ import ../share/bench { Bench, Run, Test }
 import ../share/events { Change }
 import ../share/evidence { Evidence }
 import ../share/pieces { Cut, Piece, Saw }
+import ../share/places { Place }
 import ./bench_rules { all_at }
 import ./state { Case, Details, Entry, Request }
 
@@ -11,6 +12,7 @@ pub fn describes_opening(entry: Entry, case: Case) -> Bool {
   entry.event is :opened(lost)
     and case.bench.pieces.first()?.lost == lost
     and case.bench.places.is_empty()
+    and case.bench.corrections == 0
     and case.opened_at == entry.at
     and case.requests.is_empty()
     and case.conclusion is none
@@ -21,6 +23,8 @@ pub fn describes_change(entry: Entry, was: Case, now: Case) -> Bool {
     :opened(_) => false
     :marked(place) =>
       now == Case { ..was, bench: now.bench } and is_marking(was.bench, place, now.bench)
+    :corrected(place, before, after) => now == Case { ..was, bench: now.bench }
+      and is_correction(was.bench, place, before, after, now.bench)
     :listed(test) =>
       now == Case { ..was, bench: now.bench } and is_listing(was.bench, test, now.bench)
     :cut(cut) => now == Case { ..was, bench: now.bench }
@@ -78,14 +82,34 @@ pub fn is_edit(was: Details, changes: [Change], now: Details) -> Bool {
 pub fn is_marking(was: Bench, place: Size, now: Bench) -> Bool {
   now.pieces == was.pieces
     and now.tests == was.tests
+    and now.corrections == was.corrections
     and place == was.places.size
     and now.places.size == was.places.size + 1
     and is_same_but_for(was.places, now.places, place)
 }
 
+// The log's earlier lines are read by undoing this, so nothing else may change a place.
+pub fn is_correction(was: Bench, place: Size, before: Place, after: Place, now: Bench) -> Bool {
+  now.pieces == was.pieces
+    and before != after
+    and was.places.get(place) == before
+    and now.places.get(place) == after
+    and now.places.size == was.places.size
+    and is_same_but_for(was.places, now.places, place)
+    and now.corrections - 1 == was.corrections
+    and now.tests.size == was.tests.size
+    and all_at(was.tests, (position, test) => {
+      now.tests[position] == if test.place == before { Test { ..test, place: after } } else { test }
+    })
+}
+
+fn has_same_places(was: Bench, now: Bench) -> Bool {
+  now.places == was.places and now.corrections == was.corrections
+}
+
 pub fn is_listing(was: Bench, test: Size, now: Bench) -> Bool {
   now.pieces == was.pieces
-    and now.places == was.places
+    and has_same_places(was, now)
     and test == was.tests.size
     and now.tests.size == was.tests.size + 1
     and is_same_but_for(was.tests, now.tests, test)
@@ -94,7 +118,7 @@ pub fn is_listing(was: Bench, test: Size, now: Bench) -> Bool {
 // Both parts lose what the logged saw destroys, and the far one loses the fracture face.
 pub fn is_cut(was: Bench, cut: Cut, now: Bench) -> Bool {
   now.tests == was.tests
-    and now.places == was.places
+    and has_same_places(was, now)
     and now.pieces.size == was.pieces.size + 2
     and is_same_but_for(was.pieces, now.pieces, cut.piece)
     and was.pieces.get(cut.piece) is some(whole)
@@ -130,7 +154,7 @@ pub fn is_giving_up(was: Bench, test: Size, now: Bench) -> Bool {
 }
 
 fn settles_just(was: Bench, position: Size, status: bench.Status, now: Bench) -> Bool {
-  now.places == was.places
+  has_same_places(was, now)
     and now.tests.size == was.tests.size
     and is_same_but_for(was.tests, now.tests, position)
     and was.tests.get(position) is some(test)

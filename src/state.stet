@@ -122,7 +122,7 @@ pub State is saved_state.Stored {
     proved require kept_giving_up
 
     kept_lab_work = tx.keeps_rule(
-      "only the lab marks places, lists tests, runs them and cuts",
+      "only the lab marks and corrects places, lists tests, runs them and cuts",
       state_rules.only_lab_works(before, after, tx),
     )
     proved require kept_lab_work
@@ -134,7 +134,7 @@ pub State is saved_state.Stored {
     proved require kept_tests
 
     kept_places = tx.keeps_rule(
-      "a place lies on the shaft, has its own name, and is never changed or removed",
+      "a place lies on the shaft, has its own name, and is never removed",
       all_benches(before, after, (_, was, now) => bench_rules.keeps_places(was, now)),
     )
     proved require kept_places

@@ -150,9 +150,9 @@ test "a test can't be removed, weakened or brought back" {
   expect bench_rule(analyst, was, now) == "a listed test is never changed or removed"
 }
 
-const bad_place = "a place lies on the shaft, has its own name, and is never changed or removed"
+const bad_place = "a place lies on the shaft, has its own name, and is never removed"
 
-test "a place isn't changed or removed, or marked off the shaft or under a name that's taken" {
+test "a place isn't removed, or marked off the shaft, under a taken name or as another changes" {
   was = Bench { ..shaft(100, []), places: [near_the_break] }
   collar = Place { name: "Collar", from: 20, to: 100 }
   honest = Bench { ..was, places: [near_the_break, collar] }
@@ -170,6 +170,75 @@ test "a place isn't changed or removed, or marked off the shaft or under a name 
   }
 
   expect bench_rule(analyst, was, now) == bad_place
+}
+
+// Two pieces meet at 70 mm, and Etch needs 20 mm of the second place.
+fn bench_with_collar() -> Bench {
+  collar = Place { name: "Collar", from: 40, to: 60 }
+  tests = [tied(wanted("Etch", 20, [:surface]), collar), wanted("Bend", 5, [:strength])]
+  Bench { ..shaft(100, tests), places: [near_the_break, collar] }.after(cut(0, 70))
+}
+
+fn with_collar_as(place: Place) -> Bench {
+  var bench = Bench { ..bench_with_collar(), corrections: 1 }
+  bench.set_place(1, place)
+  bench
+}
+
+test "only the lab corrects a place, whose line has its old and new values and no other change" {
+  (was, fillet) = (bench_with_collar(), Place { name: "Fillet", from: 45, to: 65 })
+  (before, after) = (case_with(was), case_with(with_collar_as(fillet)))
+  (collar, truth) = (was.places[1], Event.corrected(1, was.places[1], fillet))
+  expect logged_rule(analyst, before, after, truth) == ""
+  expect bench_rule(Person { id: "cy", role: :analyst }, was, after.bench).contains("the lab")
+
+  other = Place { ..fillet, to: 66 }
+  lies: List<Event> = [
+    :corrected(0, collar, fillet),
+    :corrected(1, other, fillet),
+    :corrected(1, collar, other),
+    :marked(1),
+  ]
+  for lie in lies {
+    expect logged_rule(analyst, before, after, lie) == untrue_line
+  }
+
+  expect logged_rule(
+    analyst,
+    before,
+    case_with(with_collar_as(collar)),
+    :corrected(1, collar, collar),
+  ) == untrue_line
+
+  var washed = copy after, counted_twice = copy after
+  washed.bench.pieces[1].lost.push(:deposits)
+  counted_twice.bench.corrections = 2
+  for now in [washed, counted_twice] {
+    expect logged_rule(analyst, before, now, truth) == untrue_line
+  }
+}
+
+test "a correction leaves a sound place, takes just its own tests along, and strands none" {
+  (was, fillet) = (bench_with_collar(), Place { name: "Fillet", from: 45, to: 65 })
+  for place in [Place { ..fillet, to: 100.01 }, Place { ..fillet, name: "near  the BREAK" }] {
+    expect bench_rule(analyst, was, with_collar_as(place)) == bad_place
+  }
+
+  for place in [Place { ..fillet, to: 64.99 }, Place { ..fillet, from: 55, to: 85 }] {
+    expect bench_rule(analyst, was, with_collar_as(place))
+      == "a pending test keeps a suitable piece"
+  }
+
+  var left_behind = with_collar_as(fillet), dragged = copy left_behind, both = copy was
+  left_behind.tests[0].place = was.places[1]
+  dragged.tests[1].place = fillet
+  for now in [left_behind, dragged] {
+    expect bench_rule(analyst, was, now) == "a listed test is never changed or removed"
+  }
+
+  both.places[0].to = 31
+  both.places[1].name = "Band"
+  expect bench_rule(analyst, was, both) == bad_place
 }
 
 test "a test's place is a marked one, which it keeps, and is run and protected at" {
@@ -386,12 +455,13 @@ test "a line fits its own change, and no other" {
 }
 
 test "nothing else can be slipped in with a logged change" {
-  (was, extra) = (case_under_way(), each(0..3))
+  (was, extra) = (case_under_way(), each(0..4))
   for (event, honest) in true_lines() {
     var now = copy honest
     match extra {
       0 => now.opened_at += 1s
       1 => now.requests.push(Request { test: 0, reason: "" })
+      2 => now.bench.corrections += 1
       else => now.details.saw.waste = 0
     }
 

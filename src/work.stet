@@ -1,5 +1,5 @@
-// The lab's work on a case: marking places, listing tests, cutting pieces and running tests.
-import calls { Seen }
+// The lab's work on a case: marking and correcting places, listing and running tests, and cutting.
+import calls { Edit, Seen }
 import server/backend { Staff, Tx }
 import ../share/bench { NewTest, Run, Step, Test }
 import ../share/evidence
@@ -14,13 +14,36 @@ import ./state { State }
 export mutation mark_place(staff: Staff, edit db: State, edit tx: Tx, id: Text, place: Place) {
   var found = access.case_for_lab(db, staff, tx, id)
   spec was = found.case.bench
-  position = found.case.bench.mark(place) catch refusal {
-    field = if refusal is :name_taken(_) { "name" } else { "to" }
-    fail calls.invalid(wording.explain(found.case.bench, refusal), field: field)
-  }
-
+  position = found.case.bench.mark(place) catch refusal { fail refused_place(found, refusal) }
   proof bench_proofs.marking_keeps_rules(was, place, found.case.bench)
   found.save(edit db, tx, :marked(position))
+}
+
+export mutation correct_place(
+  staff: Staff,
+  edit db: State,
+  edit tx: Tx,
+  id: Text,
+  position: Size,
+  change: Edit<Place>,
+) -> Place {
+  var found = access.case_for_lab(db, staff, tx, id)
+  saved =
+    found.case.bench.places.get(position) else fail calls.invalid("This case has no such place.")
+  place = change.over(saved)
+  if place == saved { return place }
+
+  spec was = found.case.bench
+  found.case.bench.correct(position, place) catch refusal { fail refused_place(found, refusal) }
+  proof bench_proofs.correcting_keeps_rules(was, position, place, found.case.bench)
+  found.save(edit db, tx, :corrected(position, saved, place))
+  place
+}
+
+fn refused_place(found: Found, refusal: bench.Refusal) -> calls.CallError {
+  if refusal is :strands(_) { return refused(found, refusal) }
+  field = if refusal is :name_taken(_) { "name" } else { "to" }
+  calls.invalid(wording.explain(found.case.bench, refusal), field: field)
 }
 
 export mutation list_test(staff: Staff, edit db: State, edit tx: Tx, id: Text, new: NewTest) {

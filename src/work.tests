@@ -54,6 +54,10 @@ pub fn Lab.bench(self) -> Bench { copy @file().bench }
 
 pub fn Lab.mark(self, place: Place) { @ann.send(Server.work.mark_place(@id, place)) }
 
+pub fn Lab.correct(self, position: Size, place: Place) {
+  _ = @ann.send(Server.work.correct_place(@id, position, Edit.of(@bench().places[position], place)))
+}
+
 pub fn Lab.list(self, test: NewTest) { @ann.send(Server.work.list_test(@id, test)) }
 
 pub fn Lab.seen(self) -> Seen<Int> { Seen.of(@bench().revision()) }
@@ -149,12 +153,14 @@ test "a step from a screen that's out of date isn't recorded" {
   play(() => {
     lab = busy_lab()
     lab.cut(0, 50)
+    lab.mark(Place { name: "Collar", from: 60, to: 70 })
     earlier = lab.seen()
-    match each(0..5) {
+    match each(0..6) {
       0 => lab.give_up(lab.cy, 1)
       1 => lab.list(NewTest { name: "Runout", length: 10, needs: [:shape] })
       2 => lab.cut(1, 25)
       3 => lab.mark(near_the_break)
+      4 => lab.correct(0, Place { name: "Collar", from: 65, to: 75 })
       else => lab.run(1, 1)
     }
 
@@ -302,5 +308,89 @@ test "a test is listed at one of its own case's places, if a piece has enough of
     expect lab.bench().tests.map(it => copy it.place) == [some(keyway)]
     expect lab.cut(0, 160) fails e
       and e.message == "That would leave no suitable piece for “Cracks” at “Keyway”."
+  })
+}
+
+// ## Corrections
+
+pub const moved_keyway = Place { name: "Keyway", from: 145, to: 185 }
+
+test "a corrected place lies within the shaft and has a name of its own, which frees its old one" {
+  play(() => {
+    lab = marked_lab()
+    drive = Place { ..keyway, name: "Drive keyway" }
+    for place in [Place { ..keyway, name: "Key way" }, drive] { lab.correct(1, place) }
+    lab.mark(keyway)
+
+    expect lab.correct(1, Place { ..drive, name: "near the BREAK" }) fails e
+      and e.message == "This case already has a place called “Near the break”."
+    expect lab.correct(1, Place { ..drive, from: 180 }) fails e
+      and e.message.starts_with("A place has to end further")
+    expect lab.correct(1, Place { ..drive, to: 400.01 }) fails e
+      and e.message == "The shaft was only 400 mm long when it arrived."
+    change = Edit.of(drive, Place { ..drive, name: "Slot", from: 141.25 })
+    expect lab.ann.send(Server.work.correct_place(lab.id, 3, change)) fails e
+      and e.message == "This case has no such place."
+
+    // The page's types can't even hold these.
+    call = lab.ann.new_call(Server.work.correct_place(lab.id, 1, change))
+    for (good, bad) in [("Slot", " "), ("141.25", "-1")] {
+      expect lab.ann.post("/_calls/work/correct_place", call.body.replace(good, bad)).status()
+        == 400
+    }
+
+    expect lab.bench().places == [near_the_break, drive, keyway] and lab.file().log.size == 6
+  })
+}
+
+test "only the lab corrects a place, on an open case, which can then still be deleted" {
+  play(() => {
+    (lab, admin) = (marked_lab(), signed_in("admin"))
+    as_cy = Lab { ..lab, ann: lab.cy }
+    expect as_cy.correct(1, moved_keyway) fails e and e.kind is :forbidden
+    admin.send(Server.people.set_role(id_of(admin, "cy"), :analyst))
+    expect as_cy.correct(1, moved_keyway) fails e
+      and e.message.contains("You're this case's client")
+
+    lab.ann.send(Server.closing.close(lab.id, lines_seen(lab), "Fatigue"))
+    expect lab.correct(1, moved_keyway) fails e and e.message == "This case has been closed."
+    lab.ann.send(Server.closing.reopen(lab.id, lines_seen(lab)))
+    lab.correct(1, moved_keyway)
+    lab.ann.send(Server.closing.delete(lab.id, lines_seen(lab)))
+    expect lab.file() fails e and e.kind is :not_found
+  })
+}
+
+test "a correction that takes a test's last piece waits until the client gives that test up" {
+  play(() => {
+    lab = marked_lab()
+    lab.list(NewTest { name: "Cracks", length: 40, needs: [:surface], place: 1 })
+    lab.cut(0, 180)
+    expect lab.correct(1, moved_keyway) fails e
+      and e.message == "That would leave no suitable piece for “Cracks” at “Keyway”."
+    lab.give_up(lab.cy, 0)
+    lab.correct(1, moved_keyway)
+    expect lab.bench().tests[0].place == moved_keyway
+  })
+}
+
+test "two analysts can correct different places at once, but not the same one" (lags: Lags) {
+  play(() => {
+    (lab, other) = (marked_lab(), Size(each(0, 1)))
+    (analysts, was) = ([copy lab.ann, signed_in("admin")], copy lab.bench().places)
+    sent = [(Size(1), copy moved_keyway), (other, Place { ..was[other], to: 181 })]
+    replies = simulate(only: [], () => tasks.map_index(2, i => {
+      _ = tasks.sleep(Duration.from_ms(lags[i]))
+      (position, place) = sent[i]
+      analysts[i].post_call(
+        Server.work.correct_place(lab.id, position, Edit.of(was[position], place))
+      )
+    }))
+
+    saved = replies.count(reply => reply.status() < 300)
+    expect saved == (if other == 1 { 1 } else { 2 }) and lab.file().log.size == 3 + saved
+    for i, (position, place) in sent {
+      expect (lab.bench().places[position] == place) == (replies[i].status() < 300)
+    }
   })
 }

@@ -5,6 +5,7 @@ import ../../share/events { Change, Event }
 import ../../share/evidence { Evidence }
 import ../../share/lengths { mm }
 import ../../share/pieces { letter }
+import ../../share/places { Place }
 import ../../share/wording
 import ../../src/cases { CaseFile }
 import ./findings { Byline, Note }
@@ -22,6 +23,7 @@ pub view LogPanel(file: CaseFile) {
           if line.event is :changed(changes) {
             for i, change in changes key i { <ChangedDetail change={change}/> }
           }
+          if line.event is :corrected(_, was, now) { <CorrectedPlace was={was} now={now}/> }
           <Note case_id={file.id} line={line}/>
           <Byline line={line}/>
         </div>
@@ -52,6 +54,18 @@ view ChangedDetail(change: Change) {
   }
 }
 
+view CorrectedPlace(was: Place, now: Place) {
+  if now.name != was.name {
+    <BeforeAndAfter label="Name" was={was.name} now={now.name}/>
+  }
+  if now.from != was.from {
+    <BeforeAndAfter label="From" was={mm(was.from)} now={mm(now.from)}/>
+  }
+  if now.to != was.to {
+    <BeforeAndAfter label="To" was={mm(was.to)} now={mm(now.to)}/>
+  }
+}
+
 view BeforeAndAfter(label: Str, was: Str, now: Str) {
   <div class="change">
     <span>{label}</span>
@@ -79,6 +93,7 @@ fn describe(bench: Bench, event: Event) -> Text {
       place = bench.places[position]
       "Marked “{place.name}”, {lengths.stretch(place.from, place.to)} from the broken end"
     }
+    :corrected(_, was, _) => "Corrected “{was.name}”"
     :listed(test) => "Listed {wording.tests_in_place(bench, [test])}"
     :cut(cut) => "Cut piece {letter(cut.piece)} into {wording.parts(bench, cut.piece)}, with {mm(cut.saw.waste)} of waste"
     :ran(run) => "Ran {wording.tests_in_place(bench, [run.test])} on piece {letter(run.piece)}"
@@ -98,6 +113,7 @@ fn name(bench: Bench, test: Size) -> Text { wording.test_names(bench, [test]) }
 table icon_of(event: Event) -> icons.Drawing {
   :opened(_)                => icons.package_open
   :marked(_)                => icons.map_pin
+  :corrected(_, _, _)       => icons.map_pin_pen
   :listed(_)                => icons.list_plus
   :cut(_)                   => icons.slice
   :ran(_)                   => icons.microscope

@@ -2,10 +2,11 @@ import test_tabs { BrowserTab, css }
 import server/scenarios { kill, start }
 import ../../share/bench { NewTest }
 import ../../share/pieces { Saw }
+import ../../share/places { Place }
 import ../../src/closing { play_old_case, play_saved_case }
 import ../../src/main { play }
 import ../../src/state { Details }
-import ../../src/work { busy_lab, empty_lab, png }
+import ../../src/work { busy_lab, empty_lab, marked_lab, moved_keyway, png }
 
 with scenarios, test_tabs
 
@@ -133,6 +134,23 @@ test "an edit's line has just the details that changed, and outlasts another edi
       "shape and residual stress",
       "nothing",
     ]
+  })
+}
+
+test "a correction's line names the place, and has just what changed" {
+  play(() => {
+    lab = marked_lab()
+    lab.correct(1, moved_keyway)
+    lab.correct(1, moved_keyway)
+    lab.correct(1, Place { ..moved_keyway, name: "Key way" })
+    lab.correct(1, Place { name: "Drive keyway", from: 145, to: 185.5 })
+    tab = lab.cy.open_tab("/cases/{lab.id}?show=log")
+    expect tab.count(css(".log li")) == 6
+    expect tab.texts(css(".log b"))[..3]
+      == ["Corrected “Key way”", "Corrected “Keyway”", "Corrected “Keyway”"]
+    expect changes_in(tab, 1) == ["Name", "Key way", "Drive keyway", "To", "185 mm", "185.5 mm"]
+    expect changes_in(tab, 2) == ["Name", "Keyway", "Key way"]
+    expect changes_in(tab, 3) == ["From", "140 mm", "145 mm", "To", "180 mm", "185 mm"]
   })
 }
 
