@@ -11,12 +11,14 @@ import ../../src/cases { CaseFile }
 import ./findings { Byline, Note }
 
 pub view LogPanel(file: CaseFile) {
+  live headlines = headlines_of(file)
+
   <ol class="log">
     for line in file.log.reversed() {
       <li>
         <Icon name={icon_of(line.event)}/>
         <div>
-          <b>{describe(file.bench, line.event)}</b>
+          <b>{@headlines[line.number]}</b>
           if line.event is :cut(cut) {
             <SawUsed destroyed={cut.saw.destroys} spared={line.spared}/>
           }
@@ -84,6 +86,18 @@ view Value(text: Str) {
 
 fn kinds_or_nothing(kinds: [Evidence]) -> Text {
   if kinds.is_empty() { "nothing" } else { wording.kinds(kinds) }
+}
+
+// By line number. A line gives a place as it was at the time, so each correction is undone on the
+// way back to the first.
+fn headlines_of(file: CaseFile) -> List<Text> {
+  var bench = copy file.bench, newest_first = List<Text>()
+  for line in file.log.reversed() {
+    newest_first.push(describe(bench, line.event))
+    if line.event is :corrected(position, was, _) { bench.set_place(position, was) }
+  }
+
+  newest_first.reversed()
 }
 
 fn describe(bench: Bench, event: Event) -> Text {

@@ -186,3 +186,27 @@ test "a case that was saved before there were corrections has the same places an
     ]
   })
 }
+
+test "every line keeps the name and the ends of its own time, even as two places swap names" {
+  play_saved_case(store_before_corrections, lab => {
+    tab = lab.cy.open_tab("/cases/{lab.id}?show=log")
+    earlier = tab.texts(css(".log b"))
+    lab.correct(1, Place { name: "Slot", from: 145, to: 185 })
+    lab.list(NewTest { name: "Etch", length: 10, needs: [:structure], place: 1 })
+    lab.correct(0, Place { name: "Keyway", from: 0, to: 35 })
+    lab.correct(1, Place { name: "Near the break", from: 150, to: 190 })
+    lab.run(0, 0)
+
+    kill()
+    start([])
+    tab.reload()
+    later: List<Text> = [
+      "Ran “Cracks” at “Near the break” on piece A",
+      "Corrected “Slot”",
+      "Corrected “Near the break”",
+      "Listed “Etch” at “Slot”",
+      "Corrected “Keyway”",
+    ]
+    expect tab.texts(css(".log b")) == later + earlier
+  })
+}
