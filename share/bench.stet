@@ -37,7 +37,7 @@ pub data Bench {
   pieces: List<Piece>,
   tests: List<Test> = [],
   places: List<Place> = [],
-  corrections: Size = 0,  // how many times a place has been corrected, for `revision`
+  corrections: List<Size> = [],  // which place each was of, oldest first
 }
 
 pub data Run { test: Size, piece: Size }
@@ -129,7 +129,7 @@ pub fn Bench.is_new(self) -> Bool {
 // the server to that.
 pub fn Bench.revision(self) -> Int {
   settled = @tests.count(test => test.status is not :pending)
-  @pieces.size + @places.size + @corrections + @tests.size + settled
+  @pieces.size + @places.size + @corrections.size + @tests.size + settled
 }
 
 // ## Steps
@@ -263,13 +263,26 @@ pub fn Bench.correct(edit self, position: Size, place: Place) fails Refusal {
   }
 
   claim if succeeds { @revision() > (old self).revision() }
+  claim if succeeds {
+    every other: Size {
+      @version_of(other).corrections - (old self).version_of(other).corrections
+        == if other == position { 1 } else { 0 }
+    }
+  }
 
   @check_place(position, place)
   var next = copy self
   next.set_place(position, place)
   next.check_none_stranded()
-  next.corrections += 1
+  next.corrections.push(position)
   self = next
+}
+
+// This tells whether a place's form is out of date, even if a correction has been taken back.
+pub data PlaceVersion { position: Size, corrections: Int }
+
+pub fn Bench.version_of(self, position: Size) -> PlaceVersion {
+  PlaceVersion { position, corrections: @corrections.count(it => it == position) }
 }
 
 // Fails unless this could be the place at that position, whatever is there now.

@@ -127,7 +127,7 @@ pub spec fn can_be_corrected(bench: Bench, position: Size, place: Place) -> Bool
 
 pub spec fn is_corrected(was: Bench, position: Size, place: Place, now: Bench) -> Bool {
   identical(now.pieces, was.pieces)
-    and now.corrections == was.corrections + 1
+    and now.corrections == was.corrections + [position]
     and position < was.places.size
     and now.places.size == was.places.size
     and now.tests.size == was.tests.size

@@ -12,7 +12,7 @@ pub fn describes_opening(entry: Entry, case: Case) -> Bool {
   entry.event is :opened(lost)
     and case.bench.pieces.first()?.lost == lost
     and case.bench.places.is_empty()
-    and case.bench.corrections == 0
+    and case.bench.corrections.is_empty()
     and case.opened_at == entry.at
     and case.requests.is_empty()
     and case.conclusion is none
@@ -96,7 +96,7 @@ pub fn is_correction(was: Bench, place: Size, before: Place, after: Place, now: 
     and now.places.get(place) == after
     and now.places.size == was.places.size
     and is_same_but_for(was.places, now.places, place)
-    and now.corrections - 1 == was.corrections
+    and now.corrections == was.corrections + [place]
     and now.tests.size == was.tests.size
     and all_at(was.tests, (position, test) => {
       now.tests[position] == if test.place == before { Test { ..test, place: after } } else { test }

@@ -180,7 +180,7 @@ fn bench_with_collar() -> Bench {
 }
 
 fn with_collar_as(place: Place) -> Bench {
-  var bench = Bench { ..bench_with_collar(), corrections: 1 }
+  var bench = Bench { ..bench_with_collar(), corrections: [1] }
   bench.set_place(1, place)
   bench
 }
@@ -210,10 +210,10 @@ test "only the lab corrects a place, whose line has its old and new values and n
     :corrected(1, collar, collar),
   ) == untrue_line
 
-  var washed = copy after, counted_twice = copy after
+  var washed = copy after, miscounted = copy after
   washed.bench.pieces[1].lost.push(:deposits)
-  counted_twice.bench.corrections = 2
-  for now in [washed, counted_twice] {
+  miscounted.bench.corrections = [0]
+  for now in [washed, miscounted] {
     expect logged_rule(analyst, before, now, truth) == untrue_line
   }
 }
@@ -461,7 +461,7 @@ test "nothing else can be slipped in with a logged change" {
     match extra {
       0 => now.opened_at += 1s
       1 => now.requests.push(Request { test: 0, reason: "" })
-      2 => now.bench.corrections += 1
+      2 => now.bench.corrections.push(0)
       else => now.details.saw.waste = 0
     }
 

@@ -1,7 +1,7 @@
 // The lab's work on a case: marking and correcting places, listing and running tests, and cutting.
-import calls { Edit, Seen }
+import calls { Seen }
 import server/backend { Staff, Tx }
-import ../share/bench { NewTest, Run, Step, Test }
+import ../share/bench { NewTest, PlaceVersion, Run, Step, Test }
 import ../share/evidence
 import ../share/pieces { Cut, Saw }
 import ../share/places { Place }
@@ -24,20 +24,24 @@ export mutation correct_place(
   edit db: State,
   edit tx: Tx,
   id: Text,
-  position: Size,
-  change: Edit<Place>,
-) -> Place {
+  seen: Seen<PlaceVersion>,
+  place: Place,
+) {
   var found = access.case_for_lab(db, staff, tx, id)
+  position = seen.value.position
   saved =
     found.case.bench.places.get(position) else fail calls.invalid("This case has no such place.")
-  place = change.over(saved)
-  if place == saved { return place }
+  seen.check_unchanged(
+    found.case.bench.version_of(position),
+    message: "This place has been corrected since you saw it. Check it, and then save again.",
+  )
+
+  if place == saved { return }
 
   spec was = found.case.bench
   found.case.bench.correct(position, place) catch refusal { fail refused_place(found, refusal) }
   proof bench_proofs.correcting_keeps_rules(was, position, place, found.case.bench)
   found.save(edit db, tx, :corrected(position, saved, place))
-  place
 }
 
 fn refused_place(found: Found, refusal: bench.Refusal) -> calls.CallError {

@@ -55,8 +55,10 @@ pub fn Lab.bench(self) -> Bench { copy @file().bench }
 pub fn Lab.mark(self, place: Place) { @ann.send(Server.work.mark_place(@id, place)) }
 
 pub fn Lab.correct(self, position: Size, place: Place) {
-  _ = @ann.send(Server.work.correct_place(@id, position, Edit.of(@bench().places[position], place)))
+  @ann.send(Server.work.correct_place(@id, @version(position), place))
 }
+
+pub fn Lab.version(self, place: Size) -> Seen<PlaceVersion> { Seen.of(@bench().version_of(place)) }
 
 pub fn Lab.list(self, test: NewTest) { @ann.send(Server.work.list_test(@id, test)) }
 
@@ -328,12 +330,12 @@ test "a corrected place lies within the shaft and has a name of its own, which f
       and e.message.starts_with("A place has to end further")
     expect lab.correct(1, Place { ..drive, to: 400.01 }) fails e
       and e.message == "The shaft was only 400 mm long when it arrived."
-    change = Edit.of(drive, Place { ..drive, name: "Slot", from: 141.25 })
-    expect lab.ann.send(Server.work.correct_place(lab.id, 3, change)) fails e
+    slot = Place { ..drive, name: "Slot", from: 141.25 }
+    expect lab.ann.send(Server.work.correct_place(lab.id, lab.version(3), slot)) fails e
       and e.message == "This case has no such place."
 
     // The page's types can't even hold these.
-    call = lab.ann.new_call(Server.work.correct_place(lab.id, 1, change))
+    call = lab.ann.new_call(Server.work.correct_place(lab.id, lab.version(1), slot))
     for (good, bad) in [("Slot", " "), ("141.25", "-1")] {
       expect lab.ann.post("/_calls/work/correct_place", call.body.replace(good, bad)).status()
         == 400
@@ -378,13 +380,12 @@ test "two analysts can correct different places at once, but not the same one" (
   play(() => {
     (lab, other) = (marked_lab(), Size(each(0, 1)))
     (analysts, was) = ([copy lab.ann, signed_in("admin")], copy lab.bench().places)
+    seen = [lab.version(0), lab.version(1)]
     sent = [(Size(1), copy moved_keyway), (other, Place { ..was[other], to: 181 })]
     replies = simulate(only: [], () => tasks.map_index(2, i => {
       _ = tasks.sleep(Duration.from_ms(lags[i]))
       (position, place) = sent[i]
-      analysts[i].post_call(
-        Server.work.correct_place(lab.id, position, Edit.of(was[position], place))
-      )
+      analysts[i].post_call(Server.work.correct_place(lab.id, seen[position], place))
     }))
 
     saved = replies.count(reply => reply.status() < 300)

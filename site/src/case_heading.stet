@@ -5,7 +5,10 @@ import locale
 import router
 import widgets/dialog
 import widgets/menus
+import ../../share/bench { positions }
+import ../../share/lengths { stretch }
 import ../../share/pieces { Cut }
+import ../../share/places { Place }
 import ../../src/cases { CaseFile }
 import ../../src/closing
 import ./cut_dialog
@@ -34,6 +37,9 @@ pub view Heading(file: CaseFile, selected: Size, on.start: Job) {
     } else if file.side is :lab {
       <div class="row">
         <button on.click={on.start(:mark_place)}><Icon name={icons.map_pin}/>"Mark a place"</button>
+        if not file.bench.places.is_empty() {
+          <PlacesMenu places={file.bench.places} on.pick={on.start(:correct_place(value))}/>
+        }
         <button on.click={on.start(:cut(first_cut(file, selected)))}>
           <Icon name={icons.slice}/>
           "Cut a piece"
@@ -54,6 +60,18 @@ pub view Heading(file: CaseFile, selected: Size, on.start: Job) {
       </div>
     }
   </header>
+}
+
+view PlacesMenu(places: [Place], on.pick: Size) {
+  <menus.Menu>
+    view label() { <Icon name={icons.map_pin_pen}/> "Correct a place" }
+    for position in positions(places, _ => true).sorted_by(it => places[it].from) {
+      place = places[position]
+      <menus.MenuItem on.click={on.pick(position)}>
+        "{place.name}, {stretch(place.from, place.to)}"
+      </menus.MenuItem>
+    }
+  </menus.Menu>
 }
 
 // A cut starts from the piece that's selected, or else from the longest on the bench.

@@ -73,10 +73,10 @@ test "every screen shows repeats just as if they'd been listed with numbers" {
 // ## Tests with places
 
 const at_break = "Near the break, 0 to 30 mm"
-const at_keyway = "Keyway, 140 to 180 mm"
+pub const at_keyway = "Keyway, 140 to 180 mm"
 
 // The place is chosen first, so the common test mustn't reset it.
-fn list_by_form(tab: BrowserTab, common: Str, place: Str? = none, length: Str? = none) {
+pub fn list_by_form(tab: BrowserTab, common: Str, place: Str? = none, length: Str? = none) {
   tab.click("List a test")
   if place is some(choice) { tab.type("Place", choice) }
   tab.type("Start from a common test", common)
@@ -85,7 +85,7 @@ fn list_by_form(tab: BrowserTab, common: Str, place: Str? = none, length: Str? =
 }
 
 // Takes the order's first step until there's none, and returns what the report then says.
-fn follow_order(tab: BrowserTab) -> List<Text> {
+pub fn follow_order(tab: BrowserTab) -> List<Text> {
   for _ in 0..10 {
     if not tab.is_visible("Start step 1…") { break }
     tab.click("Start step 1…")

@@ -6,13 +6,14 @@ import ../../src/cases { CaseFile }
 import ./case_dialogs { CloseDialog, DetailsDialog }
 import ./cut_dialog { CutDialog }
 import ./findings { FindingDialog }
-import ./place_dialog { MarkPlaceDialog }
+import ./place_dialog { CorrectPlaceDialog, MarkPlaceDialog }
 import ./requests { AskDialog, GiveUpDialog, KeepDialog }
 import ./run_dialog { RunDialog }
 import ./test_dialog { ListTestDialog }
 
 pub type Job =
   | mark_place
+  | correct_place(Size)
   | list_test
   | cut(Cut)
   | run(Run)
@@ -26,6 +27,11 @@ pub type Job =
 pub view JobDialog(file: CaseFile, job: Job, on.close) {
   match job {
     :mark_place => <MarkPlaceDialog file={file} on.close={on.close()}/>
+    :correct_place(place) => <CorrectPlaceDialog
+      file={file}
+      position={place}
+      on.close={on.close()}
+    />
     :list_test => <ListTestDialog file={file} on.close={on.close()}/>
     :cut(cut) => <CutDialog file={file} suggested={cut} on.close={on.close()}/>
     :run(run) => <RunDialog file={file} suggested={run} on.close={on.close()}/>

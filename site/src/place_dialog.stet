@@ -1,5 +1,8 @@
-// The form in which an analyst marks a place.
-import ../../share/lengths { mm }
+// The forms in which an analyst marks a place, and corrects one.
+import calls
+import icons { Icon }
+import ../../share/lengths { digits, mm }
+import ../../share/wording
 import ../../src/cases { CaseFile }
 import ../../src/work
 import ./dialogs { Buttons, Frame }
@@ -18,10 +21,53 @@ pub view MarkPlaceDialog(file: CaseFile, on.close) {
         <Field label="From (mm)" name="from" inputmode="decimal" required/>
         <Field label="To (mm)" name="to" inputmode="decimal" required/>
       </div>
-      <p class="muted">
-        "Measure from the broken end of the shaft as it arrived, which was {mm(file.bench.pieces[0].length)} long. Once it's marked, a place can't be changed or removed."
-      </p>
+      <p class="muted">"{how_to_measure(file)} Once it's marked, a place can't be removed."</p>
       <Buttons class="primary" on.cancel={on.close()}>"Mark this place"</Buttons>
     </form>
   </Frame>
+}
+
+// This has no Draft, whose save is only stopped if the other person's change came after the first
+// keystroke. A field that she hasn't touched still follows their correction.
+pub view CorrectPlaceDialog(file: CaseFile, position: Size, on.close) {
+  live place = file.bench.places[position]
+  live version = file.bench.version_of(position)
+  live decision = calls.deciding_on(@version)
+  var first_version = @version
+
+  <Frame title="Correct “{@place.name}”" on.close={on.close()}>
+    <form
+      data-never-store=""
+      on.submit={
+        await Server.work.correct_place(file.id, @decision.seen, form)
+        await on.close()
+      }
+    >
+      <Field label="Name" name="name" value={@place.name} required autofocus/>
+      <div class="fields">
+        <Field
+          label="From (mm)"
+          name="from"
+          inputmode="decimal"
+          value={digits(@place.from)}
+          required
+        />
+        <Field label="To (mm)" name="to" inputmode="decimal" value={digits(@place.to)} required/>
+      </div>
+      if @version != @first_version {
+        <p class="alert warning" role="status">
+          <Icon name={icons.map_pin_pen}/>
+          "Since you opened this form, the place has been corrected to {wording.place_in_full(@place)}."
+        </p>
+      }
+      <p class="muted">
+        "{how_to_measure(file)} Tests that are tied to this place will go by its new name and ends."
+      </p>
+      <Buttons class="primary" on.cancel={on.close()}>"Save"</Buttons>
+    </form>
+  </Frame>
+}
+
+fn how_to_measure(file: CaseFile) -> Text {
+  "Measure from the broken end of the shaft as it arrived, which was {mm(file.bench.pieces[0].length)} long."
 }

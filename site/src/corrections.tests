@@ -1,0 +1,249 @@
+// Correcting a place through the page, and what follows from that.
+import test_tabs { BrowserTab, css, wait }
+import server/scenarios { kill, start }
+import ../../share/bench { keyway, near_the_break }
+import ../../share/places { Place }
+import ../../src/account { signed_in }
+import ../../src/closing { play_saved_case }
+import ../../src/main { play }
+import ../../src/work { empty_lab, marked_lab, moved_keyway }
+import ./case_screen { at_keyway, follow_order, list_by_form }
+import ./log_panel { store_before_corrections }
+import ./shaft_view { mark_by_form }
+
+with scenarios, test_tabs
+
+const labels: [Str] = ["Name", "From (mm)", "To (mm)"]
+
+fn open_form(tab: BrowserTab, place: Str) {
+  tab.click("Correct a place")
+  tab.click(place)
+}
+
+fn save(tab: BrowserTab, name: Str, from: Str, to: Str) {
+  for i, text in [name, from, to] { tab.type(labels[i], text) }
+  tab.click("Save")
+}
+
+fn correct_keyway(tab: BrowserTab, name: Str, from: Str, to: Str) {
+  open_form(tab, at_keyway)
+  save(tab, name, from, to)
+}
+
+fn fields_of(tab: BrowserTab) -> List<Text> { labels.map(label => tab.value(label)) }
+
+test "the form opens on the present values, and the client sees the correction" {
+  play(() => {
+    lab = marked_lab()
+    analyst = lab.ann.open_tab("/cases/{lab.id}")
+    open_form(analyst, "Near the break, 0 to 30 mm")
+    analyst.type("To (mm)", "31")
+    analyst.click("Cancel")
+    open_form(analyst, at_keyway)
+    expect fields_of(analyst) == ["Keyway", "140", "180"]
+    save(analyst, "Keyway", "145", "185")
+    open_form(analyst, "Keyway, 145 to 185 mm")
+    analyst.click("Save")
+    expect analyst.count(css("dialog")) == 0
+
+    client = lab.cy.open_tab("/cases/{lab.id}?show=log")
+    expect client.texts(css(".place-label > *"))
+      == ["Near the break", "0 to 30 mm", "Keyway", "145 to 185 mm"]
+    expect client.count(css(".log li")) == 4
+      and client.texts(css(".log b"))[0] == "Corrected “Keyway”"
+    expect client.texts(css(".change span, .change dd"))
+      == ["From", "140 mm", "145 mm", "To", "180 mm", "185 mm"]
+    expect not client.is_visible("Correct a place")
+
+    analyst.click("More")
+    analyst.click("Delete the case")
+    analyst.click("Delete")
+    expect analyst.is_visible("No cases yet")
+  })
+}
+
+test "a place is renamed, its old name is used again, and a mistake is explained" {
+  play(() => {
+    lab = marked_lab()
+    tab = lab.ann.open_tab("/cases/{lab.id}")
+    correct_keyway(tab, "Key way", "140", "180")
+    open_form(tab, "Key way, 140 to 180 mm")
+    save(tab, "Drive keyway", "140", "180")
+    mark_by_form(tab, "Keyway", "140", "180")
+
+    open_form(tab, "Drive keyway, 140 to 180 mm")
+    for (name, from, to, reason) in [
+      ("near the BREAK", "140", "180", "already has a place called “Near the break”"),
+      (" ", "140", "180", "Enter up to 120 characters."),
+      ("Drive keyway", "180", "180", "has to end further from the broken end"),
+      ("Drive keyway", "140", "400.01", "only 400 mm long"),
+    ] {
+      save(tab, name, from, to)
+      expect tab.has_text(css(".field-error"), reason) and fields_of(tab) == [name, from, to]
+    }
+
+    expect lab.bench().places == [near_the_break, Place { ..keyway, name: "Drive keyway" }, keyway]
+  })
+}
+
+test "any marked place can be corrected, even one that the saw has taken, and none removed" {
+  play(() => {
+    lab = empty_lab()
+    lab.cut(0, 50)
+    tab = lab.ann.open_tab("/cases/{lab.id}")
+    expect not tab.is_visible("Correct a place")
+    tab.click("Mark a place")
+    expect tab.has_text(css("dialog"), "Once it's marked, a place can't be removed.")
+    mark_by_form(tab, "Groove", "50", "52")
+    open_form(tab, "Groove, 50 to 52 mm")
+    save(tab, "Groove", "55", "57")
+    expect tab.texts(css(".place-name")) == ["Groove"] and tab.count(css(".gone")) == 0
+  })
+}
+
+test "a test's card and the cut's form go by the corrected place" {
+  play(() => {
+    lab = marked_lab()
+    tab = lab.ann.open_tab("/cases/{lab.id}")
+    list_by_form(tab, "Magnetic particle inspection", place: at_keyway, length: "40")
+    expect safe_cuts(tab, ["143", "180"], "Keyway") == ["180"]
+
+    correct_keyway(tab, "Drive keyway", "145", "184.99")
+    expect tab.has_text(css("dialog"), "no suitable piece for “Magnetic particle inspection”")
+    save(tab, "Drive keyway", "145", "185")
+    expect tab.texts(css(".test-place")) == ["At “Drive keyway” (145 to 185 mm)"]
+    expect safe_cuts(tab, ["143", "180", "185"], "Drive keyway") == ["143", "185"]
+    expect lab.cut(0, 180) fails e and e.message.ends_with("at “Drive keyway”.")
+    lab.cut(0, each(143, 185))
+  })
+}
+
+// Which of these near parts the cut's form allows. It has to refuse the others for this place.
+fn safe_cuts(tab: BrowserTab, near_parts: [Str], place: Str) -> List<Text> {
+  tab.click("Cut a piece")
+  var safe = List<Text>()
+  for near in near_parts {
+    tab.type("Near part (mm)", near)
+    if tab.is_enabled("Record the cut") { safe.push(near) }
+    expect tab.has_text(css(".outlook"), "at “{place}”") == tab.is_disabled("Record the cut")
+  }
+
+  tab.click("Cancel")
+  safe
+}
+
+test "the order takes its specimen from the corrected place" {
+  play(() => {
+    lab = marked_lab()
+    tab = lab.ann.open_tab("/cases/{lab.id}")
+    list_by_form(tab, "Metallography", place: at_keyway)
+    correct_keyway(tab, "Keyway", "145", "185")
+    expect follow_order(tab)
+      == ["Metallography at “Keyway” (145 to 185 mm), on piece E (170 to 185 mm)."]
+  })
+}
+
+test "a correction changes which pieces are safe, and outlasts a restart" {
+  play(() => {
+    lab = marked_lab()
+    lab.cut(0, 155, [:shape, :stress])
+    tab = lab.ann.open_tab("/cases/{lab.id}")
+    list_by_form(tab, "Metallography", place: at_keyway)
+    expect tab.texts(css(".verdict")) == ["Safe on piece B or C."]
+    correct_keyway(tab, "Keyway", "150", "190")
+    expect tab.texts(css(".verdict")) == ["Safe on piece C."]
+
+    kill()
+    start([])
+    tab.reload()
+    expect tab.texts(css(".verdict")) == ["Safe on piece C."]
+  })
+}
+
+test "a hundredth more of the keyway lets both tests be done" {
+  play(() => {
+    lab = marked_lab()
+    tab = lab.ann.open_tab("/cases/{lab.id}")
+    for length in ["19", "19.01"] {
+      list_by_form(tab, "Charpy impact test", place: at_keyway, length: length)
+    }
+
+    expect tab.has_text(css(".plan"), "1 test has to go.")
+    correct_keyway(tab, "Keyway", "140", "180.01")
+    expect tab.is_visible("Every pending test can be done.")
+  })
+}
+
+// When the other analyst's correction reaches the slower one's page.
+type Arrival = before_typing | before_saving | after_saving
+
+test "of two analysts who correct a place of an older case, the slower one is refused once" {
+  play_saved_case(store_before_corrections, lab => {
+    (arrival, lines) = (each(Arrival.all), lab.file().log.size)
+    faster = lab.ann.open_tab("/cases/{lab.id}")
+    slower = signed_in("admin").open_tab("/cases/{lab.id}")
+    for tab in [faster, slower] { open_form(tab, at_keyway) }
+
+    for moment in Arrival.all {
+      if moment is :before_saving {
+        slower.type("From (mm)", "141")
+        slower.type("To (mm)", "181")
+      }
+
+      if moment is :after_saving {
+        if arrival is :after_saving { slower.set_network(:late_request(5s)) }
+        slower.click("Save")
+      }
+
+      if moment == arrival { save(faster, "Keyway", "145", "185") }
+      wait(15s)
+    }
+
+    slower.set_network(:ok)
+    wait(15s)
+    expect slower.has_text(css(".form-error"), "since you")
+    expect slower.has_text(css("dialog .warning"), "corrected to “Keyway” (145 to 185 mm).")
+    expect lab.bench().places[1] == moved_keyway and lab.file().log.size == lines + 1
+
+    slower.click("Save")
+    expect lab.bench().tests[0].place == Place { name: "Keyway", from: 141, to: 181 }
+  })
+}
+
+test "saving again keeps the other analyst's correction of a field that wasn't touched" {
+  play(() => {
+    lab = marked_lab()
+    tab = signed_in("admin").open_tab("/cases/{lab.id}")
+    open_form(tab, at_keyway)
+    tab.type("Name", "Drive keyway")
+    lab.correct(1, moved_keyway)
+    wait(15s)
+    for _ in 0..2 { tab.click("Save") }
+    expect lab.bench().places[1] == Place { ..moved_keyway, name: "Drive keyway" }
+  })
+}
+
+test "a save is only held up by a correction of its own place, even one that was taken back" {
+  play(() => {
+    (lab, other) = (marked_lab(), Size(each(0, 1)))
+    tab = signed_in("admin").open_tab("/cases/{lab.id}")
+    open_form(tab, at_keyway)
+    was = copy lab.bench().places[other]
+    for place in [Place { ..was, to: 190 }, was] { lab.correct(other, place) }
+    wait(15s)
+    save(tab, "Keyway", "145", "185")
+    expect (lab.bench().places[1] == moved_keyway) == (other == 0)
+  })
+}
+
+test "a correction whose reply is lost is saved once, and isn't taken for someone else's" {
+  play(() => {
+    lab = marked_lab()
+    tab = lab.ann.open_tab("/cases/{lab.id}")
+    open_form(tab, at_keyway)
+    tab.set_network(:lost_reply(1))
+    save(tab, "Keyway", "145", "185")
+    wait(45s)
+    expect lab.file().log.size == 4 and tab.count(css("dialog")) == 0
+  })
+}
