@@ -1,6 +1,7 @@
 // Giving up a test. The lab can ask for that, and only the client can decide.
 import calls { Seen }
 import server/backend { Staff, Tx, User }
+import ../share/places { Place }
 import ../share/texts { Remark, Statement }
 import ./access { Found }
 import ./bench_proofs
@@ -8,9 +9,9 @@ import ./request_mail
 import ./state { Request, State }
 import ./work { refused }
 
-// What someone had in front of them: a test, which never changes while it's pending, and the reason
-// that the lab gave if it had asked about it.
-pub data Question { test: Size, request: Text? = none }
+// What someone had in front of them: a test, the reason that the lab gave if it had asked about it,
+// and its place, which is all of it that can change while it's pending.
+pub data Question { test: Size, request: Text? = none, place: Place? = none }
 
 export mutation ask(
   staff: Staff,
@@ -84,12 +85,13 @@ fn end_request(edit found: Found, seen: Seen<Question>) {
 fn check_unchanged(found: Found, seen: Seen<Question>) {
   seen.check_unchanged(
     question(found, seen.value.test),
-    message: "The request about this test has changed since you saw it. Please look again.",
+    message: "This test's place, or the request about it, has changed since you saw it. Please look again.",
   )
 }
 
 // Fails unless the test is pending.
 fn question(found: Found, test: Size) -> Question {
-  _ = found.case.bench.pending_test(test) catch refusal { fail refused(found, refusal) }
-  Question { test, request: found.case.requests.first_where(it => it.test == test)?.reason }
+  pending = found.case.bench.pending_test(test) catch refusal { fail refused(found, refusal) }
+  request = found.case.requests.first_where(it => it.test == test)?.reason
+  Question { test, request, place: pending.place }
 }

@@ -1,7 +1,8 @@
 import server/scenarios { checkpoint }
+import ../share/bench { NewTest }
 import ./account { mailed_code }
 import ./main { play }
-import ./work { busy_lab }
+import ./work { busy_lab, marked_lab, moved_keyway }
 
 with scenarios
 
@@ -40,6 +41,22 @@ test "a test isn't given up for a reason that the lab has since taken back" {
     expect lab.cy.send(Server.decisions.give_up(lab.id, seen)) fails e
       and e.code == "changed_elsewhere"
     expect lab.bench().pending() == [0, 1]
+  })
+}
+
+test "a test isn't given up from a screen that shows its place before a correction" {
+  play(() => {
+    lab = marked_lab()
+    for place in [0, 1] {
+      lab.list(NewTest { name: "Etch", length: 10, needs: [:surface], place: Size(place) })
+    }
+
+    seen = [lab.question(0), lab.question(1)]
+    lab.correct(1, moved_keyway)
+    expect lab.cy.send(Server.decisions.give_up(lab.id, seen[1])) fails e
+      and e.code == "changed_elsewhere"
+    lab.cy.send(Server.decisions.give_up(lab.id, seen[0]))
+    lab.give_up(lab.cy, 1)
   })
 }
 

@@ -180,8 +180,8 @@ pub fn gives_up_what_was_asked(
   }
 
   is_pending = shown.bench.pending().has(test)
-  seen =
-    Seen.of(Question { test, request: shown.requests.first_where(it => it.test == test)?.reason })
+  request = shown.requests.first_where(it => it.test == test)?.reason
+  seen = Seen.of(Question { test, request, place: shown.bench.tests.get(test)?.place })
   decisions.give_up(user, edit db, edit tx, id, seen, reason) catch _ {
     return proof_only(not is_pending)
   }

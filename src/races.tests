@@ -4,7 +4,7 @@ import concurrency_check { Call, Timing }
 import random
 import tasks
 import server/scenarios { TestClient }
-import ../share/bench { Bench, NewTest, Run, Step, wanted }
+import ../share/bench { Bench, NewTest, PlaceVersion, Run, Step, wanted }
 import ../share/events { Event }
 import ../share/lengths { Distance }
 import ../share/pieces { Cut, Saw }
@@ -33,13 +33,15 @@ fn screen_of(person: TestClient, id: Str) -> Screen {
 }
 
 fn Screen.question(self, test: Size) -> Question {
-  Question { test, request: if @asked.has(test) { "Why" } else { none } }
+  request: Text? = if @asked.has(test) { "Why" } else { none }
+  Question { test, request, place: @bench.tests[test].place }
 }
 
 type Act =
   | look
   | step(revision: Int, Step)
   | mark(from: Distance)
+  | correct(corrections: Int, from: Distance)
   | list(place: Size?)
   | add_finding(test: Size)
   | ask(test: Size)
@@ -64,12 +66,13 @@ fn choose(edit rng: random.Rng, screen: Screen, is_client: Bool) -> Act {
   if bench.pending().is_empty() and rng.below(2) == 0 { return :close(lines) }
   piece = rng.choice(bench.on_bench()) else panic("a cut always leaves pieces")
   wet_saw = Saw { waste: 2, destroys: [:deposits] }
-  match rng.below(9) {
+  match rng.below(10) {
     0 => :list(if rng.below(2) == 0 { some(0) } else { none })
     1 => :add_finding(Size(rng.below(2)))
     2 | 3 => if screen.asked.has(test) { :withdraw(screen.question(test)) } else { :ask(test) }
     4 => :step(bench.revision(), :cut(Cut { piece, near_length: 25, saw: wet_saw }))
-    5 => :mark(Distance(rng.below(10)))
+    5 if bench.places.is_empty() or rng.below(4) == 0 => :mark(Distance(rng.below(10)))
+    5 | 6 => :correct(bench.corrections.size, Distance(rng.below(3) * 10))
     else => :step(bench.revision(), :run(Run { test, piece }))
   }
 }
@@ -79,7 +82,7 @@ fn finding_of(run: Run) -> Text {
   if run.test == 0 { "" } else { "Rust" }
 }
 
-// They all have one name, so only the first can be marked.
+// They all have one name, so only the first can be marked. From 20 mm, it's too short for "More".
 fn collar(from: Distance) -> Place { Place { name: "Collar", from, to: 45 } }
 
 fn perform(person: TestClient, id: Str, act: Act) -> Answer {
@@ -89,6 +92,10 @@ fn perform(person: TestClient, id: Str, act: Act) -> Answer {
     :step(revision, :run(run)) =>
       person.post_call(Server.work.run(id, Seen.of(revision), run, finding_of(run)))
     :mark(from) => person.post_call(Server.work.mark_place(id, collar(from)))
+    :correct(corrections, from) => {
+      seen = Seen.of(PlaceVersion { position: 0, corrections })
+      person.post_call(Server.work.correct_place(id, seen, collar(from)))
+    }
     :list(place) => person.post_call(Server.work.list_test(id, NewTest {
       name: "More",
       length: 30,
@@ -114,6 +121,11 @@ fn perform(person: TestClient, id: Str, act: Act) -> Answer {
 fn Screen.answer(edit self, act: Act) -> Answer {
   if act is :look { return :shown(self) }
   if @is_closed != (act is :reopen(_)) { return :refused }
+  if act is :correct(corrections, from) {
+    if corrections != @log.count(event => event is :corrected(_, _, _)) { return :refused }
+    if @bench.places.first() == collar(from) { return :accepted }
+  }
+
   @log.push(@apply(act) else return :refused)
   @asked.retain(test => @bench.tests[test].status is :pending)
   :accepted
@@ -132,6 +144,11 @@ fn Screen.apply(edit self, act: Act) -> Event? {
       }
     }
     :mark(from) => :marked(@bench.mark(collar(from)) catch _ { return none })
+    :correct(_, from) => {
+      was = copy try @bench.places.first()
+      @bench.correct(0, collar(from)) catch _ { return none }
+      :corrected(0, was, collar(from))
+    }
     :list(place) => {
       var test = wanted("More", 30, [:deposits])
       if place is some(position) { test.place = try @bench.places.get(position) }
@@ -144,7 +161,7 @@ fn Screen.apply(edit self, act: Act) -> Event? {
       :asked(test)
     }
     :withdraw(seen) | :keep(seen) => {
-      if not @asked.has(seen.test) { return none }
+      if not @asked.has(seen.test) or seen != @question(seen.test) { return none }
       @asked.retain(test => test != seen.test)
       if act is :keep(_) { :kept(seen.test) } else { :withdrew(seen.test) }
     }
@@ -188,6 +205,11 @@ test "whatever three people do at once, it's as if they had taken turns" (seed: 
   play(() => {
     lab = busy_lab()
     lab.cut(0, 50)
+    if each(false, true) {
+      lab.mark(collar(0))
+      lab.list(NewTest { name: "More", length: 30, needs: [:deposits], place: 0 })
+    }
+
     (people, first) = ([copy lab.ann, signed_in("admin"), copy lab.cy], screen_of(lab.cy, lab.id))
     var calls = tasks.map_index(3, i => take_turns(people[i], lab.id, seed, i))
     calls.push([concurrency_check.call(Act.look, pace, act => perform(lab.cy, lab.id, act))])

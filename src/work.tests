@@ -82,7 +82,9 @@ pub fn Lab.set_details(self, details: Details) {
 }
 
 pub fn Lab.question(self, test: Size) -> Seen<Question> {
-  Seen.of(Question { test, request: @file().requests.first_where(it => it.test == test)?.reason })
+  file = @file()
+  request = file.requests.first_where(it => it.test == test)?.reason
+  Seen.of(Question { test, request, place: file.bench.tests.get(test)?.place })
 }
 
 pub fn Lab.ask(self, test: Size, reason: Statement) {

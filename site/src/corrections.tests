@@ -1,7 +1,7 @@
 // Correcting a place through the page, and what follows from that.
 import test_tabs { BrowserTab, css, wait }
 import server/scenarios { kill, start }
-import ../../share/bench { keyway, near_the_break }
+import ../../share/bench { NewTest, keyway, near_the_break }
 import ../../share/places { Place }
 import ../../src/account { signed_in }
 import ../../src/closing { play_saved_case }
@@ -245,5 +245,38 @@ test "a correction whose reply is lost is saved once, and isn't taken for someon
     save(tab, "Keyway", "145", "185")
     wait(45s)
     expect lab.file().log.size == 4 and tab.count(css("dialog")) == 0
+  })
+}
+
+test "a cut, a test run or giving up is stopped once if the place is corrected under its form" {
+  play(() => {
+    lab = marked_lab()
+    lab.list(NewTest { name: "Etch", length: 10, needs: [:surface], place: 1 })
+    (person, open, send) = each(
+      (copy lab.ann, "Cut a piece", "Record the cut"),
+      (copy lab.ann, "Run Etch", "Record the test"),
+      (copy lab.cy, "Give up Etch", "Give up this test"),
+    )
+
+    tab = person.open_tab("/cases/{lab.id}")
+    tab.click(open)
+    lab.correct(1, moved_keyway)
+    wait(15s)
+    for lines in [5, 6] {
+      tab.click(send)
+      expect lab.file().log.size == lines
+    }
+  })
+}
+
+test "an analyst's own correction doesn't stop her from withdrawing a request" {
+  play(() => {
+    lab = marked_lab()
+    lab.list(NewTest { name: "Etch", length: 10, needs: [:surface], place: 1 })
+    lab.ask(0, "We're short of metal")
+    tab = lab.ann.open_tab("/cases/{lab.id}")
+    correct_keyway(tab, "Keyway", "145", "185")
+    tab.click("Withdraw the request about Etch")
+    expect lab.file().requests.is_empty()
   })
 }

@@ -9,7 +9,8 @@ import ./dialogs { Buttons, Frame, Job }
 import ./layout { LongField }
 
 pub fn question(file: CaseFile, test: Size) -> Question {
-  Question { test, request: file.requests.first_where(it => it.test == test)?.reason }
+  request = file.requests.first_where(it => it.test == test)?.reason
+  Question { test, request, place: file.bench.tests[test].place }
 }
 
 pub view RequestBanner(file: CaseFile, test: Size, on.start: Job) {
