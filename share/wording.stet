@@ -106,4 +106,13 @@ pub fn shortfall(piece: Piece, test: Test) -> Text {
   "has no {listed(evidence.common(test.needs, piece.lost).map(kind => Text(kind.label)), joiner: "or")}"
 }
 
+// A sentence to add if a correction has left the piece that a test was run on short of its place.
+pub fn off_place(bench: Bench, test: Test) -> Text {
+  (:done(piece), some(place)) = (test.status, test.place) else return ""
+  inside = place.length_on(bench.pieces[piece])
+  if inside >= test.length { return "" }
+  amount = if inside == 0 { "none" } else { "only {mm(inside)}" }
+  " The place has been corrected since, and {amount} of that piece lies inside it."
+}
+
 expect [listed([]), listed(["a"]), listed(["a", "b", "c"])] == ["", "a", "a, b and c"]

@@ -174,6 +174,28 @@ test "a hundredth more of the keyway lets both tests be done" {
   })
 }
 
+test "a test that was run goes by the corrected place, and says so if its piece is now short" {
+  play(() => {
+    lab = marked_lab()
+    lab.list(NewTest { name: "Etch", length: 15, needs: [:surface], place: 1 })
+    lab.cut(0, 160)
+    lab.run(0, 1, "Cracked")
+    tab = lab.ann.open_tab("/cases/{lab.id}")
+    since = " The place has been corrected since, and"
+    (from, told) = each(
+      ("145", ""),
+      ("145.01", "{since} only 14.99 mm of that piece lies inside it."),
+      ("160", "{since} none of that piece lies inside it."),
+    )
+
+    correct_keyway(tab, "Slot", from, "185")
+    expect tab.texts(css(".verdict")) == ["Run on piece B.{told}"]
+    tab.click("Report")
+    expect tab.texts(css(".outcome"))
+      == ["Etch at “Slot” ({from} to 185 mm), on piece B (0 to 160 mm).{told}"]
+  })
+}
+
 // When the other analyst's correction reaches the slower one's page.
 type Arrival = before_typing | before_saving | after_saving
 

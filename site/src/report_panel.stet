@@ -57,6 +57,7 @@ view Answer(file: CaseFile, position: Size) {
         :done(piece) => {
           used = file.bench.pieces[piece]
           "{@subject}, on piece {letter(piece)} ({stretch(used.start, used.end())})."
+          {wording.off_place(file.bench, @test)}
           if notes_on(file, position).is_empty() { " No finding has been written." }
         }
       }

@@ -162,7 +162,7 @@ spec fn would_lose_face(bench: Bench, test: Size, piece: Size) -> Bool {
 fn verdict(file: CaseFile, test: Size, group: Standing) -> Text {
   bench = file.bench
   match bench.tests[test].status {
-    :done(piece) => "Run on piece {letter(piece)}."
+    :done(piece) => "Run on piece {letter(piece)}.{wording.off_place(bench, bench.tests[test])}"
     :given_up => "{file.client} gave this up."
     :pending if group is :safe =>
       "Safe on piece {wording.listed(bench.safe_pieces(test).map(letter), joiner: "or")}."
