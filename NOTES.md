@@ -70,7 +70,7 @@ length of the piece also has to lie inside that place.
 - The drawing shows each place under every piece that has some of it, and names below them any that
   the saw has taken whole. The cut's form names each place that the cut would divide or shorten,
   whether or not the cut is allowed.
-- Under a piece, places share a row if neither their names nor their bars would meet.
+- Under a piece, places share a row if their names and bars lie well apart at the screen's width.
 - A test's card, its lines in the log for listing and running it, and the report give its place. The
   report gives the stretch of the piece that each test was run on, with a place or without.
 - A cut makes two pieces. A case's usual saw starts out wasting 2 mm and destroying shape and

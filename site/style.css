@@ -88,9 +88,32 @@ button.piece:is(:hover, [aria-pressed=true]) .metal { --tint: .05 }
 }
 .metal.broken { clip-path: polygon(9px 0, 100% 0, 100% 100%, 5px 100%, 13px 84%, 2px 70%, 11px 55%, 0 38%, 12px 24%, 3px 12%) }
 .metal.spent { --marks: repeating-linear-gradient(135deg, #0003 0 2px, #fff5 2px 7px); opacity: .6 }
-/* A place is a band on the metal, and a bar with its name below. --from and --to are fractions of the piece. */
-.place { display: grid; grid-template-columns: 100%; gap: 2px; width: 100% }
-.place::before, .place-bar { width: max(2px, (var(--to) - var(--from)) * 100%); margin-left: min(var(--from) * 100%, 100% - 2px); background: var(--primary) }
+/* Each place takes the hundredths of its piece that its bar and its label need, in the first row where those are free. */
+.places { --piece-rem: 4.75; display: grid; grid-template-columns: repeat(100, 1%); grid-auto-flow: dense; align-items: start; row-gap: .3rem; width: 100% }
+/* --piece-rem is a width that the piece has at least, as a number, since not every browser can divide by a length. */
+@container (min-width: 9rem) { .places { --piece-rem: 9 } }
+@container (min-width: 13rem) { .places { --piece-rem: 13 } }
+@container (min-width: 18rem) { .places { --piece-rem: 18 } }
+@container (min-width: 25rem) { .places { --piece-rem: 25 } }
+@container (min-width: 34rem) { .places { --piece-rem: 34 } }
+@container (min-width: 45rem) { .places { --piece-rem: 45 } }
+@container (min-width: 55rem) { .places { --piece-rem: 55 } }
+@container (min-width: 66rem) { .places { --piece-rem: 66 } }
+/* A place is a band on the metal, and a bar with its name below. --from, --to and the next three are fractions of the piece. */
+.place {
+  --label-width: min(var(--label-rem) / var(--piece-rem), 1);
+  --label-from: clamp(0, (var(--from) + var(--to) - var(--label-width)) / 2, 1 - var(--label-width));
+  --margin: calc(.25 / var(--piece-rem));
+  --first: max(round(down, (min(var(--from), var(--label-from)) - var(--margin)) * 100, 1), 0);
+  --last: min(round(up, (max(var(--to), var(--label-from) + var(--label-width)) + var(--margin)) * 100, 1), 100);
+  display: grid;
+  grid-column: calc(var(--first) + 1) / calc(var(--last) + 1);
+  grid-template-columns: 100%;
+  gap: 2px;
+}
+/* The bar and the label are placed from the piece's left edge. */
+.place > * { position: relative; left: calc(var(--first) * -1cqw) }
+.place::before, .place-bar { width: max(2px, (var(--to) - var(--from)) * 100cqw); margin-left: min(var(--from) * 100cqw, 100cqw - 2px); background: var(--primary) }
 .place::before { content: ""; position: absolute; top: 0; left: 0; height: var(--metal-height); opacity: .6; mix-blend-mode: color }
 .place-bar { height: 5px; border-radius: 2px }
 /* The name is centered on its bar, as far as that keeps it under the piece. */
@@ -98,6 +121,7 @@ button.piece:is(:hover, [aria-pressed=true]) .metal { --tint: .05 }
   --middle: calc((var(--from) + var(--to)) * 50cqw);
   display: grid;
   justify-self: start;
+  max-width: calc(var(--label-width) * 100cqw);
   translate: clamp(0px, var(--middle) - 50%, 100cqw - 100%);
   font-size: .8125rem;
   line-height: 1.2;

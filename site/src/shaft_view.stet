@@ -65,7 +65,14 @@ pub view PieceDrawing(position: Size, piece: Piece, places: [Place]) {
   </span>
   <span class="length">{mm(piece.length)}</span>
   <EvidenceLamps lost={piece.lost}/>
-  for place in places_on(piece, places) key place.name { <PlaceMark place={place} piece={piece}/> }
+
+  here = places_on(piece, places)
+
+  if not here.is_empty() {
+    <span class="places">
+      for place in here key place.name { <PlaceMark place={place} piece={piece}/> }
+    </span>
+  }
 }
 
 // The part of a place that a piece has, to that piece's scale.
@@ -77,6 +84,7 @@ view PlaceMark(place: Place, piece: Piece) {
     class="place"
     style.--from={F64(@from - piece.start) / F64(piece.length)}
     style.--to={F64(@to - piece.start) / F64(piece.length)}
+    style.--label-rem={label_width(place.name, stretch(@from, @to))}
   >
     <span class="place-bar"></span>
     <span class="place-label">
@@ -84,6 +92,11 @@ view PlaceMark(place: Place, piece: Piece) {
       <small>{stretch(@from, @to)}</small>
     </span>
   </span>
+}
+
+// How many rem to set aside for a label. It wraps if it needs more, so this can be a guess.
+fn label_width(name: Str, ends: Str) -> F64 {
+  min(max(F64(name.char_count()) * 0.55, F64(ends.char_count()) * 0.42), 14.0)
 }
 
 pub fn is_spent(piece: Piece) -> Bool { Evidence.all.all(kind => piece.lost.has(kind)) }
