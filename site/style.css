@@ -34,6 +34,7 @@ fieldset[name=code] { display: contents }
 /* A case's screen */
 .panes { display: grid; grid-template-columns: minmax(0, 1fr) 21rem; align-items: start; gap: 1.5rem }
 .case-heading h1 { overflow-wrap: anywhere }
+.places-menu [role=menuitem] { white-space: normal; overflow-wrap: anywhere }
 .written { white-space: pre-line; overflow-wrap: anywhere }
 .request { display: flex; flex-wrap: wrap; align-items: center; gap: .5rem .75rem }
 .request > div { flex: 1 1 16rem }

@@ -63,7 +63,7 @@ pub view Heading(file: CaseFile, selected: Size, on.start: Job) {
 }
 
 view PlacesMenu(places: [Place], on.pick: Size) {
-  <menus.Menu>
+  <menus.Menu popup_class="places-menu">
     view label() { <Icon name={icons.map_pin_pen}/> "Correct a place" }
     for position in positions(places, _ => true).sorted_by(it => places[it].from) {
       place = places[position]

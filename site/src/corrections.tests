@@ -101,6 +101,20 @@ test "any marked place can be corrected, even one that the saw has taken, and no
   })
 }
 
+test "a long name can be read in the menu of places, on a phone too" {
+  play(() => {
+    lab = marked_lab()
+    lab.correct(1, Place { ..keyway, name: "Keyway".repeat(20) })
+    tab = lab.ann.open_tab("/cases/{lab.id}")
+    tab.resize(390, 800)
+    tab.click("Correct a place")
+    expect not tab.overflows_horizontally(css("html, .places-menu, [role=menuitem]"))
+    (menu, items) =
+      (tab.bounding_box(css(".places-menu")), tab.bounding_boxes(css("[role=menuitem]")))
+    expect menu.x + menu.width <= 390.0 and items[1].height > 2.0 * items[0].height
+  })
+}
+
 test "a test's card and the cut's form go by the corrected place" {
   play(() => {
     lab = marked_lab()
