@@ -291,6 +291,8 @@ fn Bench.check_place(self, position: Size, place: Place) fails Refusal {
   if place.to > @pieces[0].length { fail Refusal.place_beyond_shaft }
   key = places.name_key(place.name)
   for at, other in @places {
+    invariant every i in 0..at { i == position or places.name_key(@places[i].name) != key }
+
     if at != position and places.name_key(other.name) == key { fail Refusal.name_taken(at) }
   }
 }

@@ -3,9 +3,10 @@
 // to return true for any stored data and any arguments.
 import calls { Seen }
 import server/backend { Staff, Tx, User }
-import ../share/bench { Bench, NewTest, Run, Step, Test }
+import ../share/bench { Bench, NewTest, PlaceVersion, Run, Step, Test }
 import ../share/bench_spec {
-  can_be_marked, has_one_more_place, has_one_more_test, is_given_up, is_outcome,
+  can_be_corrected, can_be_marked, has_one_more_place, has_one_more_test, is_corrected, is_given_up,
+  is_outcome,
 }
 import ../share/evidence { Evidence }
 import ../share/pieces { Cut, Saw }
@@ -120,6 +121,48 @@ fn would_mark(bench: Bench, place: Place) -> Bool {
 
   var marked = copy bench
   _ = marked.mark(place) catch _ { return false }
+  true
+}
+
+// From an up-to-date form, she can make just the corrections that leave a sound place and strand no
+// test, and each is saved as sent. From any other she can make none.
+pub fn corrects_what_was_asked(
+  staff: Staff,
+  edit db: State,
+  edit tx: Tx,
+  id: Text,
+  seen: Seen<PlaceVersion>,
+  place: Place,
+) -> ProofOnly<Bool> fails nothing {
+  claim result
+
+  shown = open_screen(staff, db, tx, id) else return proof_only(true)
+  position = seen.value.position
+  is_untouched = shown.bench.places.get(position) == place
+  is_valid = position < shown.bench.places.size
+    and seen.value == shown.bench.version_of(position)
+    and (is_untouched or would_correct(shown.bench, position, place))
+  work.correct_place(staff, edit db, edit tx, id, seen, place) catch _ {
+    return proof_only(not is_valid)
+  }
+
+  now = saved_bench(User.of_staff(staff), db, id) else return proof_only(false)
+  proof_only(
+    is_valid
+      and if is_untouched {
+        identical(now, shown.bench)
+      } else {
+        is_corrected(shown.bench, position, place, now)
+      }
+  )
+}
+
+fn would_correct(bench: Bench, position: Size, place: Place) -> Bool {
+  require position < bench.places.size
+  claim result == can_be_corrected(bench, position, place)
+
+  var corrected = copy bench
+  corrected.correct(position, place) catch _ { return false }
   true
 }
 
