@@ -63,6 +63,7 @@ length of the piece also has to lie inside that place.
 - A correction's line in the log names the place, and has the old and new value of whatever changed.
   Saving a place as it is adds no line. Earlier lines keep the name and the ends of their own time.
 - A correction is refused once if someone else has corrected that place since its form was opened.
+  The form shows their values, and takes them for any field that hasn't been typed in.
 - Spacing is any white space, anywhere in a name, so "Key way" can't be marked beside "Keyway".
 - The form for listing a test starts on "Anywhere". Choosing a common test keeps the chosen place.
 - When a place is why a piece won't do, the reason names it. A refusal for the sake of a test that

@@ -1,6 +1,6 @@
 # Shaftwise
 
-A failure lab's planner. The lab has one broken shaft, and each cut or test destroys some of its evidence. An analyst lists the wanted tests, and can tie each to a place that she has marked on the shaft, such as the keyway. The app shows which are safe to run next, suggests an order that gets them all done, and refuses any step that would destroy a pending test's last suitable piece. The client follows the family tree of the pieces and the findings, and is the only one who can give up a test. NOTES.md has the rules, and the open questions.
+A failure lab's planner. The lab has one broken shaft, and each cut or test destroys some of its evidence. An analyst lists the wanted tests, and can tie each to a place that she has marked on the shaft, such as the keyway. She can correct a place later. The app shows which are safe to run next, suggests an order that gets them all done, and refuses any step that would destroy a pending test's last suitable piece. The client follows the family tree of the pieces and the findings, and is the only one who can give up a test. NOTES.md has the rules, and the open questions.
 
 ## Starting it
 
@@ -13,25 +13,27 @@ Open http://127.0.0.1:8081 and sign in. Under People, invite analysts and a clie
 ## What's proved
 **Every change that the server saves** keeps these rules. They're proved for each mutation, none skips its proof, and they're checked again as it runs (`State.rules` in src/state.stet). They're about changes, so nothing checks rows that an earlier release saved.
 
-- A test is only listed while a piece suits it, and no cut or test leaves a pending test without one.
-- Here and below, a piece only suits a test with a place if the test's required length of it lies inside that place. That's one of the case's places, and never changes.
-- A place runs from one distance to a greater one within the shaft as it arrived, and is never changed or removed. No two in a case have names with the same `name_key`. That this ignores just capitals and spacing is only tested.
-- Only a case's client can give up a test. A listed test is never edited or removed, a case with tests or cuts is never deleted, and none is closed while a test is pending, or while one that was run has no finding that's more than white space.
+- A test is only listed while a piece suits it, and no cut, test or correction of a place leaves a pending test without one.
+- Here and below, a piece only suits a test with a place if the test's required length of it lies inside that place. That's one of the case's places, and it only changes as that place is corrected.
+- A place runs from one distance to a greater one within the shaft as it arrived, and is never removed. No two in a case have names with the same `name_key`. That this ignores just capitals and spacing is only tested.
+- A correction changes one place, and takes along every test that's tied to it. It changes no piece, no other place and nothing else about a test.
+- Only a case's client can give up a test. A listed test is never removed, or edited apart from its place's corrections, a case with tests or cuts is never deleted, and none is closed while a test is pending, or while one that was run has no finding that's more than white space.
 - Two cut pieces plus the saw's waste are exactly as long as their parent.
 - Cut pieces inherit their parent's lost evidence, and lost evidence never comes back. Both also lose what the logged saw destroys, the far one loses the fracture face, and they lose nothing else.
 - A test is only run on a piece that suits it, and that piece loses just what the test destroys.
-- Only analysts and admins mark places, list tests, cut, run tests and write findings, and never on a case whose client they are. A case's client never changes.
+- Only analysts and admins mark and correct places, list tests, cut, run tests and write findings, and never on a case whose client they are. A case's client never changes.
 - A closed case takes no change, not even a finding, and can't be deleted, until it's reopened.
 - Each change to a case, short of deleting it, adds one line to the end of its log, in its author's name. The line says what was done, and nothing else changed with it. It's never changed or removed while its case exists.
-- A cut's line holds its saw, and exactly what more the usual saw of that moment would have destroyed. An edit's line holds the old and new value of each detail that changed, and of no other.
-- The revision by which a step's screen is known to be out of date goes up whenever a piece or a test changes, or a place is marked.
+- A cut's line holds its saw, and exactly what more the usual saw of that moment would have destroyed. An edit's line holds the old and new value of each detail that changed, and of no other. A correction's line holds the place as it was and as it became, which differ.
+- The revision by which a step's screen is known to be out of date goes up whenever a piece or a test changes, or a place is marked or corrected.
 
 **What the server accepts,** on an open case and from the side whose job it is (src/promises.stet). These are about the exports themselves, so they leave out a full disk, a lost request and a panic.
 
 - From an up-to-date screen, it records a test on just the pieces that `safe_pieces` gives, and just the cuts that the preview's `refusal` allows. With any other revision, it records neither.
 - It marks just the places that lie on the shaft and have a new name.
+- It corrects a place just when the result lies on the shaft, has a name that no other place has and leaves every pending test a piece, and the form has seen as many corrections of that place as there have been. Sending a place as it is leaves the pieces, tests and places alone.
 - It lists just the tests that need some evidence and have a piece, anywhere or at one of the case's places, and lets the client give up any pending test.
-- For all five, the pieces, tests and places that it saves are the outcome of what was sent.
+- For all six, the pieces, tests and places that it saves are the outcome of what was sent.
 
 **What "safe" means** (share/bench.stet, against share/bench_spec.stet).
 
@@ -67,12 +69,13 @@ The proofs take Stet's store and sign-in on trust, and the analyst's word for wh
 - **That the order spares the fracture face.** By the same model, the test that destroys it has nowhere else to go at its turn, and the face is kept whenever the other pieces could take every test that would destroy it. Where it could only be kept by moving several tests and cutting specimens from its own piece, that's left to the search, which can miss it.
 - **The rest of privacy:** that other clients' cases don't affect the figures in a list or the reply to a mutation, and that their logs don't affect a case's screen. Scenes are played with and without a secret, and every reply is compared. Timing isn't.
 - **People acting at once.** Two analysts and a client make generated calls together, whose replies have to match some order of them in a plain model. A cut and a decision are also sent through crashes, power cuts and disk faults.
-- That cases which earlier releases saved still open, and read as they should (src/old_store.bin and src/store_before_places.bin).
-- That a log's line reads the same after later edits, and that the refusal to close and its form name the right tests.
+- That cases which earlier releases saved still open, and read as they should (the three .bin files in src/).
+- That a log's line reads the same after later edits and corrections, that saving a place as it is adds no line, and that the refusal to close and its form name the right tests.
 - That a finding, a reason or a conclusion is saved as it was typed, and that the other mutations accept a valid request.
 - That a conclusion, a decision or an edit from an out-of-date screen is refused.
 - Lost replies, restarts, accounts, roles and mail. The search for a request that panics never gets a change out of people/withdraw or reset/set_password, which only have plain scenes.
 - That no two tests of a case are shown under the same name.
+- That places share rows, and that no name or bar runs into another. That's measured in Chromium alone, in windows from 320 to 1,280 pixels wide.
 - Everything else that the page shows, including that it passes the right values to the proved functions, the places that it draws or says that a cut would divide, and the wording of a refusal.
 
 ## Finding your way
