@@ -119,6 +119,7 @@ fn set_up_users(name: Str) -> Customer {
   expect signed_out.post("/_calls/sign_out", "").status() == 204
   ((clerk, _), (leaver, leaver_id)) =
     (invited("clerk-{name}", :analyst), invited("left-{name}", :analyst))
+  admin.send(Server.people.set_role(invited("new-{name}").1, :analyst))
   end_a_case(Lab { ann: clerk, cy: user, id: open_case(clerk, name) }, name)
   work_on_a_case(Lab { ann: clerk, cy: user, id: open_case(clerk, name) }, name)
   Customer {
