@@ -11,11 +11,13 @@ Open http://127.0.0.1:8081 and sign in. Under People, invite analysts and a clie
 `stet prove` checks the proofs, and `stet test` runs the tests, which need Node 22.15 or later and Chromium. After a saved type changes, run `stet accept`.
 
 ## What's proved
+A piece *suits* a test if it hasn't been cut up, has the evidence that the test needs, and is long enough. If the test is tied to a place, that much of the piece has to lie inside the place.
+
 **Every change that the server saves** keeps these rules. They're proved for each mutation, none skips its proof, and they're checked again as it runs (`State.rules` in src/state.stet). They're about changes, so nothing checks rows that an earlier release saved.
 
-- A test is only listed while a piece suits it, and no cut, test or correction of a place leaves a pending test without one.
-- Here and below, a piece only suits a test with a place if the test's required length of it lies inside that place. That's one of the case's places, and it only changes as that place is corrected.
-- A place runs from one distance to a greater one within the shaft as it arrived, and is never removed. No two in a case have names with the same `name_key`. That this ignores just capitals and spacing is only tested.
+- A test is only listed while a piece suits it, and no cut, test or correction of a place leaves a pending test without one. Two tests may be counting on the same piece, so this doesn't mean that all can be done.
+- A test's place is one of its case's, and only changes as that place is corrected. The lab can do that without the client's word, and the test then protects the metal at the new ends, and no longer at the old.
+- A place runs from one distance to a greater one within the shaft as it arrived, and is never removed. No two in a case have the same name. That names count as the same if they differ just in capitals or spacing is only tested.
 - A correction changes one place, and takes along every test that's tied to it. It changes no piece, no other place and nothing else about a test.
 - Only a case's client can give up a test. A listed test is never removed, or edited apart from its place's corrections, a case with tests or cuts is never deleted, and none is closed while a test is pending, or while one that was run has no finding that's more than white space.
 - Two cut pieces plus the saw's waste are exactly as long as their parent.
@@ -25,15 +27,17 @@ Open http://127.0.0.1:8081 and sign in. Under People, invite analysts and a clie
 - A closed case takes no change, not even a finding, and can't be deleted, until it's reopened.
 - Each change to a case, short of deleting it, adds one line to the end of its log, in its author's name. The line says what was done, and nothing else changed with it. It's never changed or removed while its case exists.
 - A cut's line holds its saw, and exactly what more the usual saw of that moment would have destroyed. An edit's line holds the old and new value of each detail that changed, and of no other. A correction's line holds the place as it was and as it became, which differ.
-- The revision by which a step's screen is known to be out of date goes up whenever a piece or a test changes, or a place is marked or corrected.
+- A case has a revision number, which goes up whenever a piece or a test changes, or a place is marked or corrected.
 
-**What the server accepts,** on an open case and from the side whose job it is (src/promises.stet). These are about the exports themselves, so they leave out a full disk, a lost request and a panic.
+**What the server accepts,** on an open case and from the side whose job it is (src/promises.stet). These leave out a full disk, a lost request and a panic.
 
-- From an up-to-date screen, it records a test on just the pieces that `safe_pieces` gives, and just the cuts that the preview's `refusal` allows. With any other revision, it records neither.
+- It records just the cuts and test runs that are safe, and only if they're sent with the case's present revision.
 - It marks just the places that lie on the shaft and have a new name.
-- It corrects a place just when the result lies on the shaft, has a name that no other place has and leaves every pending test a piece, and the form has seen as many corrections of that place as there have been. Sending a place as it is leaves the pieces, tests and places alone.
+- It corrects a place just when the result lies on the shaft, has a name that no other place has and leaves every pending test a piece, and it's sent with the present count of that place's corrections. Sending a place as it is leaves the pieces, tests and places alone.
 - It lists just the tests that need some evidence and have a piece, anywhere or at one of the case's places, and lets the client give up any pending test.
-- For all six, the pieces, tests and places that it saves are the outcome of what was sent.
+- In each of these, the pieces, tests and places that it saves are the outcome of what was sent.
+
+An open form keeps up with other people's changes, so the server sees it as up to date. It's the page that refuses it once if the case has changed under it. That's only tested, and it fails if the person has had to sign in again meanwhile (REVIEWS.md).
 
 **What "safe" means** (share/bench.stet, against share/bench_spec.stet).
 
@@ -47,9 +51,9 @@ Open http://127.0.0.1:8081 and sign in. Under People, invite analysts and a clie
 - A suggested order that can't do every test takes no suitable piece from the ones that it leaves.
 - If it offers a test to give up, the rest then have a complete plan. That one has to go at all is only tested.
 - If it says how many tests have to go, giving up that many is enough. That no fewer would do is only tested.
-- These proofs hold because each answer is checked on every call. The search drops an unsafe step. One from share/allotment.stet, from cutting specimens around places or from sparing the fracture face would be a panic, and so would a count that isn't enough. That the planner *finds* a plan is only tested.
+- These hold because the planner checks its own answer on every call. It drops a wrong one or panics, and never shows it. That it *finds* a plan is only tested.
 
-**"Run…"** starts from the shortest safe piece on which the test wouldn't destroy the fracture face, and from the face's piece only if there's no other (`first_choice` in site/src/tests_panel.stet).
+**"Run…"** starts from the shortest safe piece on which the test wouldn't destroy the fracture face. If there's none, it starts from the face's piece (`first_choice` in site/src/tests_panel.stet).
 
 **Privacy** (src/privacy.stet and src/access.stet).
 
@@ -66,7 +70,7 @@ The proofs take Stet's store and sign-in on trust, and the analyst's word for wh
 - **That the planner misses no plan when up to ten tests compete, or eight if one of them has a place,** and then gives the fewest that have to go, and offers just the tests whose loss would be enough. The forms' warnings are compared with the same counts. A test doesn't compete if it can be run without costing another a piece, now or after other such tests. It's compared with a model that tries a cut at every millimeter, on up to six tests and three pieces, with places and without. It's also given ten specimens that fit up to five pieces exactly, or eight around their places, among other tests. When more compete, it only has a search that doesn't try every cut and stops after a fixed effort. That often misses a tight plan on several pieces, so the page says that there may be one, gives no number and offers no test to give up. It runs in the page, where a failed search for 20 tests took about a third of a second. With places, a keystroke in the cut's form took about 50 ms for eight tests, as it does without, and 200 ms for twenty.
 - **That a test with a place gets its specimen.** By the same model, if all such tests could have specimens of their own and there's no face to keep, none wastes a piece. Where a specimen lies has only examples. One that has to be shared is cut down to what its tests need in the plan that was found, which may be more than another plan would take.
 - **That a case with no places gets the same order and answers as before there were any,** by a digest of about 600 drawn cases from that release.
-- **That the order spares the fracture face.** By the same model, the test that destroys it has nowhere else to go at its turn, and the face is kept whenever the other pieces could take every test that would destroy it. Where it could only be kept by moving several tests and cutting specimens from its own piece, that's left to the search, which can miss it.
+- **That the order spares the fracture face.** By the same model, the test that destroys it has nowhere else to go at its turn, and the face is kept whenever the other pieces could take every test that would destroy it. Where it could only be kept by moving several tests and cutting specimens from its own piece, that's left to the search, which can miss it. The order is worked out afresh after each step, so one that keeps the face as first shown can still lose it when it's followed (REVIEWS.md).
 - **The rest of privacy:** that other clients' cases don't affect the figures in a list or the reply to a mutation, and that their logs don't affect a case's screen. Scenes are played with and without a secret, and every reply is compared. Timing isn't.
 - **People acting at once.** Two analysts and a client make generated calls together, whose replies have to match some order of them in a plain model. A cut and a decision are also sent through crashes, power cuts and disk faults.
 - That cases which earlier releases saved still open, and read as they should (the three .bin files in src/).
