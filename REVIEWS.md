@@ -5,7 +5,7 @@
 I ran the real page against the real server in scenes, some of them in Chromium.
 - **Correcting a place:** a stranger, the client, two analysts, a double click, an outage, a lost reply
   with a restart, a session that ends, odd names, and numbers in English and German.
-- **Other forms:** typing that's left by Cancel, Back or a reload, and inviting someone who has an account.
+- **Other forms:** typing that's left by going Back, and inviting someone who has an account.
 - **Size:** 8 and 30 places at 390 and 1,280 pixels, and a case with 71 pieces.
 - **The planner:** over 27,000 drawn cases of up to 16 tests, taking step 1 again and again as an analyst
   does. It never panicked, and always had a test to offer when just one had to go.
