@@ -1,12 +1,7 @@
 # Notes
 
 ## Open questions
-- What if a place's true ends leave a pending test with no suitable piece? The ticket that added
-  corrections doesn't say. Accepting that would end the test without the client's word, so it's
-  refused (rule 1), and the place stays wrong until the client gives that test up.
-- Should a test that has been run hold its place where it was? Today it doesn't, since the place
-  could then never be put right. Its card and the report say so if its piece has too little of the
-  corrected place.
+None.
 
 ## Rules that must always hold
 A piece *suits* a test if it hasn't been cut up, is at least as long as the test requires, and still
@@ -60,6 +55,8 @@ length of the piece also has to lie inside that place.
   nothing.
 - The lab can correct a place's name and ends, which are checked as in marking. It may keep its name,
   or change just the capitals or spacing. A name that's no longer in use is free for another place.
+- A correction that would leave a pending test with no piece is refused until the client gives that
+  test up. A test that was run doesn't hold its place back.
 - A correction's line in the log names the place, and has the old and new value of whatever changed.
   Saving a place as it is adds no line. Earlier lines keep the name and the ends of their own time.
 - A correction is refused once if someone else has corrected that place since its form was opened.
