@@ -1,11 +1,11 @@
 // Forms that are open while someone else changes the case.
 import test_tabs { BrowserTab, css, wait }
 import server/scenarios
-import ../../share/bench { NewTest }
+import ../../share/bench { NewTest, keyway, near_the_break }
 import ../../share/places { Place }
 import ../../src/account { signed_in, while_signed_out }
 import ../../src/main { play }
-import ../../src/work { marked_lab, moved_keyway }
+import ../../src/work { marked_lab, moved_keyway, Lab }
 import ./case_screen { at_keyway }
 
 with scenarios, test_tabs
@@ -23,5 +23,121 @@ test "a correction that was typed before signing in again doesn't overwrite a co
     expect lab.bench().places[1] == moved_keyway
     tab.click("Save")
     expect lab.bench().places[1] == Place { name: "Keyway", from: 141, to: 181 }
+  })
+}
+
+// ## Every form, whenever the change comes
+
+table Form | person: Str | button: Str {
+  correct  | "admin"     | "Save"
+  list     | "admin"     | "List this test"
+  cut      | "admin"     | "Record the cut"
+  run      | "admin"     | "Record the test"
+  keep     | "cy"        | "Keep this test"
+  give_up  | "cy"        | "Give up this test"
+  close    | "admin"     | "Close with this conclusion"
+  delete   | "admin"     | "Delete"
+}
+
+// Fills in a form that goes by Keyway, or by the whole case.
+fn open_form(lab: Lab, form: Form) -> BrowserTab {
+  if form is not (:close | :delete) {
+    lab.list(NewTest { name: "Etch", length: 15, needs: [:structure], place: 1 })
+    lab.ask(0, "We're short of metal")
+  }
+
+  if form is :close { lab.cut(0, 50) }
+  tab = signed_in(form.person).open_tab("/cases/{lab.id}")
+  match form {
+    :correct => {
+      for target in ["Correct a place", at_keyway] { tab.click(target) }
+      tab.type("To (mm)", "181")
+    }
+    :list => {
+      tab.click("List a test")
+      tab.type("Start from a common test", "Metallography")
+      tab.type("Place", at_keyway)
+    }
+    :cut => tab.click("Cut a piece")
+    :run => tab.click("Run Etch")
+    :keep => tab.click("Keep Etch")
+    :give_up => tab.click("Give up Etch")
+    :close => {
+      tab.click("Close the case")
+      tab.type("Conclusion: why did the shaft break?", "Fatigue")
+    }
+    :delete => for target in ["More", "Delete the case"] { tab.click(target) }
+  }
+
+  tab
+}
+
+// What the person is doing when the case changes.
+type Timing = watching | signed_out | pressing
+
+// Presses a form's button until its dialog goes, and returns how many presses that took.
+fn presses_to_save(lab: Lab, tab: BrowserTab, form: Form, timing: Timing, change: fn()) -> Int {
+  match timing {
+    :watching => change()
+    :signed_out => while_signed_out(form.person, tab, change)
+    :pressing => tab.set_network(:late_request(5s))
+  }
+
+  wait(15s)
+  for presses in 1..=3 {
+    var lines = lab.file().log.size
+    tab.click(form.button)
+    if timing is :pressing and presses == 1 {
+      change()
+      lines = lab.file().log.size
+      tab.set_network(:ok)
+    }
+
+    wait(30s)
+    if tab.address() == "/" or lab.file().log.size > lines { return presses }
+    expect tab.screen().contains("since you")
+
+    // A question isn't left open by a refusal, as a form is.
+    if form is :delete {
+      for target in ["More", "Delete the case"] { tab.click(target) }
+    }
+  }
+
+  panic("the form is refused for ever")
+}
+
+test "a form is refused just once if what it goes by has changed since it was opened" {
+  set_time_limit(3m)
+  play(() => {
+    (lab, form, timing) = (marked_lab(), each(Form.all), each(Timing.all))
+    tab = open_form(lab, form)
+    expect presses_to_save(lab, tab, form, timing, () => lab.correct(1, moved_keyway)) == 2
+  })
+}
+
+test "signing in again doesn't hold up a form if nothing has changed" {
+  play(() => {
+    (lab, form) = (marked_lab(), each(Form.all))
+    expect presses_to_save(lab, open_form(lab, form), form, :signed_out, () => {}) == 1
+  })
+}
+
+test "a change that's taken back while the person watches still stops their form once" {
+  play(() => {
+    (lab, form) = (marked_lab(), each(Form.all))
+    expect presses_to_save(lab, open_form(lab, form), form, :watching, () => {
+      lab.correct(1, moved_keyway)
+      wait(15s)
+      lab.correct(1, keyway)
+    }) == 2
+  })
+}
+
+test "a listing isn't held up by the correction of another place" {
+  play(() => {
+    (lab, timing) = (marked_lab(), each(Timing.all))
+    expect presses_to_save(lab, open_form(lab, :list), :list, timing, () => {
+      lab.correct(0, Place { ..near_the_break, to: 35 })
+    }) == 1
   })
 }
