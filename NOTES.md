@@ -36,6 +36,8 @@ length of the piece also has to lie inside that place.
 16. A place runs from one distance to a greater one, within the shaft as it arrived. No two in a case
     have names that differ only in capitals or spacing. A test's place is one of its case's.
 17. A place is never removed. Correcting one changes no piece and no other place.
+18. A form that records something final is refused once if what it goes by has changed since it was
+    opened, even across a sign-in.
 
 | Who | May see | May do |
 |-|-|-|
@@ -96,9 +98,9 @@ length of the piece also has to lie inside that place.
   every test that lacks one, though a refusal for a pending test comes first. A case that was closed
   before this rule stays closed, and comes under it if it's reopened.
 - The list of cases says "Findings to write", and not "Ready to close", while a finding is missing.
-- A cut, a test run, a conclusion or a decision is refused once if what it depends on has changed
-  since the person's screen showed it. For a cut or a test run, a newly marked or corrected place is
-  such a change. For a decision about a test, so is a correction of that test's place.
+- Under rule 18, a cut or a test run goes by all the pieces, tests and places, and a conclusion by the
+  whole log. Listing a test goes by the chosen place. A decision about a test goes by its place and
+  the lab's request.
 - The planner is only sure of its answer when up to ten tests compete, or eight if any of those has a
   place. With more it may miss a plan, and then says that there may be one, gives no number and offers
   no test to give up.

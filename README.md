@@ -34,10 +34,11 @@ A piece *suits* a test if it hasn't been cut up, has the evidence that the test 
 - It records just the cuts and test runs that are safe, and only if they're sent with the case's present revision.
 - It marks just the places that lie on the shaft and have a new name.
 - It corrects a place just when the result lies on the shaft, has a name that no other place has and leaves every pending test a piece, and it's sent with the present count of that place's corrections. Sending a place as it is leaves the pieces, tests and places alone.
-- It lists just the tests that need some evidence and have a piece, anywhere or at one of the case's places, and lets the client give up any pending test.
+- It lists just the tests that need some evidence and have a piece, anywhere or at one of the case's places. One with a place has to be sent with the present count of that place's corrections.
+- It lets the client give up any pending test.
 - In each of these, the pieces, tests and places that it saves are the outcome of what was sent.
 
-An open form keeps up with other people's changes, so the server sees it as up to date. It's the page that refuses it once if the case has changed under it. That's only tested, and it fails if the person has had to sign in again meanwhile (REVIEWS.md).
+An open form shows other people's changes, but sends what it opened with until it has been refused once. That the page does so, even across a sign-in, is only tested.
 
 **What "safe" means** (share/bench.stet, against share/bench_spec.stet).
 

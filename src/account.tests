@@ -56,7 +56,8 @@ pub fn sign_in_by_form(tab: BrowserTab, name: Str, password: Str) {
   tab.click("Sign in")
 }
 
-// Ends all of someone's sessions by changing their password, and later signs them in again in a tab.
+// Ends all of someone's sessions by changing their password, and later signs them in again in a
+// tab.
 pub fn while_signed_out(name: Str, tab: BrowserTab, meanwhile: fn()) {
   signed_in(name).send(Server.account.change_password("a-password", "another-password"))
   expect becomes_true(15s, () => tab.is_visible("Your session has ended."))

@@ -167,12 +167,14 @@ fn would_correct(bench: Bench, position: Size, place: Place) -> Bool {
 }
 
 // She can list just the tests that need some evidence and have a piece, anywhere or at one of the
-// case's places. A test is only protected as it was saved, so that has to be as she described it.
+// case's places as her screen shows it. A test is only protected as it was saved, so that has to be
+// as she described it.
 pub fn lists_what_was_asked(
   staff: Staff,
   edit db: State,
   edit tx: Tx,
   id: Text,
+  seen: Seen<Int>,
   new: NewTest,
 ) -> ProofOnly<Bool> fails nothing {
   claim result
@@ -182,8 +184,9 @@ pub fn lists_what_was_asked(
   wanted = Test { name: new.name, length: new.length, needs: new.needs, place }
   is_valid = not new.needs.is_empty()
     and (place is none) == (new.place is none)
+    and (new.place is not some(chosen) or seen.value == shown.bench.version_of(chosen).corrections)
     and shown.bench.can_serve(wanted)
-  work.list_test(staff, edit db, edit tx, id, new) catch _ { return proof_only(not is_valid) }
+  work.list_test(staff, edit db, edit tx, id, seen, new) catch _ { return proof_only(not is_valid) }
   now = saved_bench(User.of_staff(staff), db, id) else return proof_only(false)
   prove has_one_more_test(shown.bench, now)
   prove is_as_described(now.tests[shown.bench.tests.size], new, place)

@@ -42,7 +42,7 @@ type Act =
   | step(revision: Int, Step)
   | mark(from: Distance)
   | correct(corrections: Int, from: Distance)
-  | list(place: Size?)
+  | list(corrections: Int, place: Size?)
   | add_finding(test: Size)
   | ask(test: Size)
   | withdraw(Question)
@@ -67,7 +67,7 @@ fn choose(edit rng: random.Rng, screen: Screen, is_client: Bool) -> Act {
   piece = rng.choice(bench.on_bench()) else panic("a cut always leaves pieces")
   wet_saw = Saw { waste: 2, destroys: [:deposits] }
   match rng.below(10) {
-    0 => :list(if rng.below(2) == 0 { some(0) } else { none })
+    0 => :list(bench.corrections.size, if rng.below(2) == 0 { some(0) } else { none })
     1 => :add_finding(Size(rng.below(2)))
     2 | 3 => if screen.asked.has(test) { :withdraw(screen.question(test)) } else { :ask(test) }
     4 => :step(bench.revision(), :cut(Cut { piece, near_length: 25, saw: wet_saw }))
@@ -96,12 +96,14 @@ fn perform(person: TestClient, id: Str, act: Act) -> Answer {
       seen = Seen.of(PlaceVersion { position: 0, corrections })
       person.post_call(Server.work.correct_place(id, seen, collar(from)))
     }
-    :list(place) => person.post_call(Server.work.list_test(id, NewTest {
-      name: "More",
-      length: 30,
-      needs: [:deposits],
-      place,
-    }))
+    :list(corrections, place) => person.post_call(
+      Server.work.list_test(id, Seen.of(corrections), NewTest {
+        name: "More",
+        length: 30,
+        needs: [:deposits],
+        place,
+      })
+    )
     :add_finding(test) => person.post_call(Server.findings.add(id, test, "Rust"))
     :ask(test) => person.post_call(Server.decisions.ask(id, test, "Why"))
     :withdraw(seen) => person.post_call(Server.decisions.withdraw(id, Seen.of(seen)))
@@ -149,7 +151,8 @@ fn Screen.apply(edit self, act: Act) -> Event? {
       @bench.correct(0, collar(from)) catch _ { return none }
       :corrected(0, was, collar(from))
     }
-    :list(place) => {
+    :list(corrections, place) => {
+      if place is not none and corrections != @bench.corrections.size { return none }
       var test = wanted("More", 30, [:deposits])
       if place is some(position) { test.place = try @bench.places.get(position) }
       :listed(@bench.list(test) catch _ { return none })

@@ -50,7 +50,15 @@ fn refused_place(found: Found, refusal: bench.Refusal) -> calls.CallError {
   calls.invalid(wording.explain(found.case.bench, refusal), field: field)
 }
 
-export mutation list_test(staff: Staff, edit db: State, edit tx: Tx, id: Text, new: NewTest) {
+// `seen` is how many corrections the test's place had on the analyst's screen, if it has a place.
+export mutation list_test(
+  staff: Staff,
+  edit db: State,
+  edit tx: Tx,
+  id: Text,
+  seen: Seen<Int>,
+  new: NewTest,
+) {
   var found = access.case_for_lab(db, staff, tx, id)
   if new.needs.is_empty() {
     fail calls.invalid("Tick at least one kind of evidence.", field: "needs")
@@ -60,6 +68,10 @@ export mutation list_test(staff: Staff, edit db: State, edit tx: Tx, id: Text, n
   if new.place is some(chosen) {
     place = found.case.bench.places.get(chosen)
       else fail calls.invalid("This case has no such place.", field: "place")
+    seen.check_unchanged(
+      found.case.bench.version_of(chosen).corrections,
+      message: "That place has been corrected since you opened this form. Check it, and then list the test again.",
+    )
   }
 
   test = Test {

@@ -43,7 +43,7 @@ pub fn marked_lab() -> Lab {
 pub fn list_both_tests(analyst: TestClient, id: Str) {
   deposits = NewTest { name: "Deposits", length: 10, needs: [:deposits] }
   cleaning = NewTest { name: "SEM", length: 20, needs: [:fracture], destroys: [:deposits] }
-  for test in [deposits, cleaning] { analyst.send(Server.work.list_test(id, test)) }
+  for test in [deposits, cleaning] { analyst.send(Server.work.list_test(id, Seen.of(0), test)) }
 }
 
 pub fn Lab.second_case(self) -> Lab { Lab { ..self, id: open_case(@ann, "cy") } }
@@ -60,7 +60,10 @@ pub fn Lab.correct(self, position: Size, place: Place) {
 
 pub fn Lab.version(self, place: Size) -> Seen<PlaceVersion> { Seen.of(@bench().version_of(place)) }
 
-pub fn Lab.list(self, test: NewTest) { @ann.send(Server.work.list_test(@id, test)) }
+pub fn Lab.list(self, test: NewTest) {
+  corrections = if test.place is some(place) { @version(place).value.corrections } else { 0 }
+  @ann.send(Server.work.list_test(@id, Seen.of(corrections), test))
+}
 
 pub fn Lab.seen(self) -> Seen<Int> { Seen.of(@bench().revision()) }
 
@@ -148,8 +151,7 @@ test "a mistake is refused in plain words" {
     lab.cut(1, 30)
     expect lab.run(1, 4) fails e and e.message == "Piece E has no fracture face."
     too_long = NewTest { name: "Runout", length: 54, needs: [:shape] }
-    expect lab.ann.send(Server.work.list_test(lab.id, too_long)) fails e
-      and e.message.starts_with("No piece is both long enough")
+    expect lab.list(too_long) fails e and e.message.starts_with("No piece is both long enough")
   })
 }
 

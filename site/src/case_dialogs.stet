@@ -1,5 +1,4 @@
 // The forms that edit a case's details, and close it.
-import calls
 import editing { Draft }
 import icons { Icon }
 import ../../share/bench { positions }
@@ -10,6 +9,7 @@ import ./dialogs { Buttons, Frame }
 import ./evidence_views { EvidencePicker }
 import ./findings { notes_on }
 import ./layout { Field, LongField }
+import ./stale_forms { going_by }
 
 pub view DetailsDialog(file: CaseFile, on.close) {
   var draft = Draft.of(file.details)
@@ -41,14 +41,16 @@ pub view DetailsDialog(file: CaseFile, on.close) {
 }
 
 pub view CloseDialog(file: CaseFile, on.close) {
-  live decision = calls.deciding_on(Int(file.log.size))
+  live basis = going_by(Int(file.log.size))
   live lacking = positions(file.bench.tests, test => test.status is :done(_))
     .filter(test => notes_on(file, test).is_empty())
 
   <Frame title="Close the case" on.close={on.close()}>
     <form
       on.submit={
-        await Server.closing.close(file.id, @decision.seen, form)
+        await Server.closing.close(file.id, @basis.seen(), form) catch error {
+          fail @basis.refused(error)
+        }
         await on.close()
       }
     >

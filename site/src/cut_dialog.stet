@@ -1,5 +1,4 @@
 // The form in which an analyst records a cut. It draws the two pieces as she types.
-import calls
 import editing { Draft }
 import icons { Icon }
 import widgets/toasts
@@ -13,6 +12,7 @@ import ./evidence_views { EvidencePicker }
 import ./layout { Field }
 import ./outlook { Outlook }
 import ./shaft_view { PieceDrawing }
+import ./stale_forms { going_by }
 import ../../src/work
 
 // A cut at about the middle of a piece, for the form to start from.
@@ -22,7 +22,7 @@ pub fn halving(bench: Bench, piece: Size, saw: Saw) -> Cut {
 
 pub view CutDialog(file: CaseFile, suggested: Cut, on.close) {
   var draft = Draft<Cut>.blank().preset((edit start) => start.set(suggested))
-  live decision = calls.deciding_on(file.bench.revision())
+  live basis = going_by(file.bench.revision())
   live cut = @draft.value()
   live piece = @draft.piece.value() else suggested.piece
 
@@ -38,7 +38,9 @@ pub view CutDialog(file: CaseFile, suggested: Cut, on.close) {
       edits={edit @draft}
       key={file.id}
       on.submit={
-        await Server.work.cut(file.id, @decision.seen, form)
+        await Server.work.cut(file.id, @basis.seen(), form) catch error {
+          fail @basis.refused(error)
+        }
         toasts.show("Recorded the cut through piece {letter(@piece)}.", kind: :success)
         await on.close()
       }

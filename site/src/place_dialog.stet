@@ -1,5 +1,4 @@
 // The forms in which an analyst marks a place, and corrects one.
-import calls
 import icons { Icon }
 import ../../share/lengths { digits, mm }
 import ../../share/wording
@@ -7,6 +6,7 @@ import ../../src/cases { CaseFile }
 import ../../src/work
 import ./dialogs { Buttons, Frame }
 import ./layout { Field }
+import ./stale_forms { going_by }
 
 pub view MarkPlaceDialog(file: CaseFile, on.close) {
   <Frame title="Mark a place" on.close={on.close()}>
@@ -32,14 +32,16 @@ pub view MarkPlaceDialog(file: CaseFile, on.close) {
 pub view CorrectPlaceDialog(file: CaseFile, position: Size, on.close) {
   live place = file.bench.places[position]
   live version = file.bench.version_of(position)
-  live decision = calls.deciding_on(@version)
+  live basis = going_by(@version)
   var first_version = @version
 
   <Frame title="Correct “{@place.name}”" on.close={on.close()}>
     <form
       data-never-store=""
       on.submit={
-        await Server.work.correct_place(file.id, @decision.seen, form)
+        await Server.work.correct_place(file.id, @basis.seen(), form) catch error {
+          fail @basis.refused(error)
+        }
         await on.close()
       }
     >

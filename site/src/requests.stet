@@ -7,6 +7,7 @@ import ../../src/cases { CaseFile }
 import ../../src/decisions { Question }
 import ./dialogs { Buttons, Frame, Job }
 import ./layout { LongField }
+import ./stale_forms { going_by }
 
 pub fn question(file: CaseFile, test: Size) -> Question {
   request = file.requests.first_where(it => it.test == test)?.reason
@@ -62,12 +63,14 @@ pub view AskDialog(file: CaseFile, test: Size, on.close) {
 }
 
 pub view KeepDialog(file: CaseFile, test: Size, on.close) {
-  live decision = calls.deciding_on(question(file, test))
+  live basis = going_by(question(file, test))
 
   <Frame title="Keep {wording.test_names(file.bench, [test])}" on.close={on.close()}>
     <form
       on.submit={
-        await Server.decisions.keep(file.id, @decision.seen, form)
+        await Server.decisions.keep(file.id, @basis.seen(), form) catch error {
+          fail @basis.refused(error)
+        }
         toasts.show("The test stays on the list.", kind: :success)
         await on.close()
       }
@@ -82,13 +85,15 @@ pub view GiveUpDialog(file: CaseFile, test: Size, on.close) {
   live wanted = file.bench.tests[test]
   live name = wording.test_name(file.bench, test)
   live asked = question(file, test)
-  live decision = calls.deciding_on(@asked)
+  live basis = going_by(@asked)
   live freed = freed_by(file, test)
 
   <Frame title="Give up “{@name}”?" on.close={on.close()}>
     <form
       on.submit={
-        await Server.decisions.give_up(file.id, @decision.seen, form)
+        await Server.decisions.give_up(file.id, @basis.seen(), form) catch error {
+          fail @basis.refused(error)
+        }
         toasts.show("You've given up “{@name}”.")
         await on.close()
       }
@@ -96,6 +101,7 @@ pub view GiveUpDialog(file: CaseFile, test: Size, on.close) {
       if not @wanted.question.is_blank() {
         <p>"It's meant to answer this: " <i>{@wanted.question}</i></p>
       }
+      if @asked.place is some(place) { <p>"Its place is {wording.place_in_full(place)}."</p> }
       if @asked.request is some(reason) { <p class="written">"The lab says: " <i>{reason}</i></p> }
       if not @freed.is_empty() {
         <p>"Without it, the lab could go ahead with {wording.test_names(file.bench, @freed)}."</p>

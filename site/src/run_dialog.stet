@@ -1,5 +1,4 @@
 // The form in which an analyst records a test, on a piece that she chooses.
-import calls
 import widgets/toasts
 import ../../share/bench { Run }
 import ../../share/lengths { mm }
@@ -10,6 +9,7 @@ import ../../src/cases { CaseFile }
 import ./dialogs { Buttons, Frame }
 import ./layout { LongField }
 import ./outlook { Outlook }
+import ./stale_forms { going_by }
 import ../../src/work
 
 pub view RunDialog(file: CaseFile, suggested: Run, on.close) {
@@ -17,10 +17,13 @@ pub view RunDialog(file: CaseFile, suggested: Run, on.close) {
   live test = file.bench.tests[suggested.test]
   live name = wording.test_name(file.bench, suggested.test)
   live run = Run { test: suggested.test, piece: @piece }
-  live decision = calls.deciding_on(file.bench.revision())
+  live basis = going_by(file.bench.revision())
 
   fn record(finding: Remark) {
-    await Server.work.run(file.id, @decision.seen, @run, finding)
+    await Server.work.run(file.id, @basis.seen(), @run, finding) catch error {
+      fail @basis.refused(error)
+    }
+
     toasts.show("Recorded “{@name}” on piece {letter(@piece)}.", kind: :success)
     await on.close()
   }

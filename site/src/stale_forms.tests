@@ -26,6 +26,17 @@ test "a correction that was typed before signing in again doesn't overwrite a co
   })
 }
 
+test "a client who is stopped by a correction can see the test's place in their form" {
+  play(() => {
+    lab = marked_lab()
+    tab = open_form(lab, :give_up)
+    while_signed_out("cy", tab, () => lab.correct(1, moved_keyway))
+    tab.click("Give up this test")
+    expect tab.has_text(css(".form-error"), "This test's place")
+    expect tab.is_visible("Its place is “Keyway” (145 to 185 mm).")
+  })
+}
+
 // ## Every form, whenever the change comes
 
 table Form | person: Str | button: Str {

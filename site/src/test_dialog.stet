@@ -1,4 +1,5 @@
 // The form in which an analyst lists a test.
+import calls { Seen }
 import editing { Draft }
 import ../../share/bench { NewTest }
 import ../../share/lengths { stretch }
@@ -8,9 +9,17 @@ import ./catalog { common_tests }
 import ./dialogs { Buttons, Frame }
 import ./evidence_views { EvidencePicker }
 import ./layout { Field, LongField }
+import ./stale_forms { going_by }
 
 pub view ListTestDialog(file: CaseFile, on.close) {
   var draft = Draft<NewTest>.blank()
+  live basis = going_by(file.bench.corrections)
+
+  // Only a correction of the chosen place holds up the form.
+  fn seen() -> Seen<Int> {
+    // allow(unchecked-edit): It's part of a Seen that `going_by` gave.
+    Seen.of(@basis.seen().value.count(place => place == @draft.place.value()))
+  }
 
   fn start_from(name: Str) {
     if common_tests.first_where(test => test.name == name) is some(common) {
@@ -23,7 +32,9 @@ pub view ListTestDialog(file: CaseFile, on.close) {
       edits={edit @draft}
       key={file.id}
       on.submit={
-        await Server.work.list_test(file.id, form)
+        await Server.work.list_test(file.id, seen(), form) catch error {
+          fail @basis.refused(error)
+        }
         await on.close()
       }
     >
