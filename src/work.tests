@@ -84,6 +84,8 @@ pub fn Lab.set_details(self, details: Details) {
   _ = @ann.send(Server.cases.update(@id, Edit.of(@file().details, details)))
 }
 
+pub fn Lab.set_saw(self, saw: Saw) { @set_details(Details { ..@file().details, saw }) }
+
 pub fn Lab.question(self, test: Size) -> Seen<Question> {
   file = @file()
   request = file.requests.first_where(it => it.test == test)?.reason

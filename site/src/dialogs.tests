@@ -2,10 +2,11 @@
 import test_tabs { becomes_true, css, wait }
 import server/scenarios
 import ../../share/bench { NewTest }
+import ../../share/pieces { Saw }
 import ../../src/account { signed_in }
 import ../../src/main { play }
 import ../../src/work { busy_lab, empty_lab }
-import ./plan_panel { list_destructive }
+import ./plan_panel { common_test, list_destructive }
 import ./tests_panel { names_in }
 
 with scenarios, test_tabs
@@ -124,5 +125,26 @@ test "of two analysts who cut the same piece, the slower one is told" {
     lab.cut(0, 30)
     expect becomes_true(15s, () => slower.has_text(css("dialog"), "changed since you saw it"))
     expect lab.bench().pieces.map(it => it.length) == [100, 30, 68]
+  })
+}
+
+test "a cut isn't recorded with the old saw after a colleague edits the usual one" {
+  play(() => {
+    lab = empty_lab(length: 400)
+    lab.list(common_test("Deposit analysis (EDS)"))
+    tab = signed_in("admin").open_tab("/cases/{lab.id}")
+    tab.click("Cut a piece")
+    tab.type("Near part (mm)", "100")
+    lab.set_saw(Saw { waste: 5, destroys: [:deposits, :shape, :stress] })
+    wait(15s)
+
+    expect tab.value("Saw's waste (mm)") == "5.00" and tab.is_checked("The saw destroys: deposits")
+    expect tab.has_text(
+      css("dialog"),
+      "Since you opened this form, the usual saw has been changed.",
+    )
+    expect tab.texts(css(".outlook"))
+      == ["That would leave no suitable piece for “Deposit analysis (EDS)”."]
+    expect tab.is_disabled("Record the cut") and lab.bench().pieces.size == 1
   })
 }

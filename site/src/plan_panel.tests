@@ -14,6 +14,10 @@ pub fn list_destructive(lab: Lab, name: Str, length: Length) {
   lab.list(NewTest { name: Text(name), length, needs: [:strength], destroys: [:strength] })
 }
 
+pub fn common_test(name: Str) -> NewTest {
+  common_tests.first_where(test => test.name == name) else panic("it's a common test")
+}
+
 test "the order puts what the saw would spoil first, and names the pieces to come" {
   play(() => {
     lab = empty_lab()
@@ -115,10 +119,7 @@ test "with too many specimens to be sure, the client isn't told to give one up" 
 fn lab_with_face_aside(b: Length, c: Length, names: [Str]) -> Lab {
   lab = empty_lab(length: Length(b + 2 + c))
   lab.cut(0, b, [:shape, :stress])
-  for name in names {
-    lab.list(common_tests.first_where(test => test.name == name) else panic("it's a common test"))
-  }
-
+  for name in names { lab.list(common_test(name)) }
   lab
 }
 
