@@ -2,10 +2,14 @@
 import test_tabs { BrowserTab, css, wait }
 import server/scenarios
 import ../../share/bench { NewTest, keyway, near_the_break }
+import ../../share/evidence { Evidence }
+import ../../share/lengths { digits, Length, Waste }
+import ../../share/pieces { Saw }
 import ../../share/places { Place }
 import ../../src/account { signed_in, while_signed_out }
 import ../../src/main { play }
-import ../../src/work { marked_lab, moved_keyway, Lab }
+import ../../src/state { Details }
+import ../../src/work { empty_lab, marked_lab, moved_keyway, Lab }
 import ./case_screen { at_keyway }
 
 with scenarios, test_tabs
@@ -150,5 +154,50 @@ test "a listing isn't held up by the correction of another place" {
     expect presses_to_save(lab, open_form(lab, :list), :list, timing, () => {
       lab.correct(0, Place { ..near_the_break, to: 35 })
     }) == 1
+  })
+}
+
+// ## The usual saw
+
+test "a step is refused once after an edit of the usual saw, and not after any other edit" {
+  set_time_limit(3m)
+  play(() => {
+    (lab, form, timing) = (marked_lab(), each(Form.cut, Form.run), each(Timing.all))
+    was = copy lab.file().details
+    edited = each(
+      Details { ..was, title: "Axle", background: "It broke at start-up" },
+      Details { ..was, saw: Saw { ..was.saw, waste: 5 } },
+      Details { ..was, saw: Saw { ..was.saw, destroys: [:shape] } },
+    )
+
+    expect presses_to_save(lab, open_form(lab, form), form, timing, () => lab.set_details(edited))
+      == if edited.saw == was.saw { 1 } else { 2 }
+  })
+}
+
+// The usual saw starts out wasting 2 mm, and destroying shape and residual stress.
+test "a cut is recorded with what the analyst entered, and with the usual saw for all the rest" {
+  set_time_limit(3m)
+  play(() => {
+    lab = empty_lab(length: 400)
+    tab = signed_in("admin").open_tab("/cases/{lab.id}")
+    tab.click("Cut a piece")
+    tab.type("Near part (mm)", "100")
+    typed = each(none, some(Waste(2)), some(Waste(3)))
+    if typed is some(waste) { tab.type("Saw's waste (mm)", digits(waste)) }
+    clicked: List<Evidence> = each([], [:shape], [:surface], [:deposits, :deposits])
+    for kind in clicked { tab.click("The saw destroys: {kind.label}") }
+    entered = Evidence.all.filter(kind => tab.is_checked("The saw destroys: {kind.label}"))
+
+    usual = Saw { waste: 5, destroys: [:deposits, :shape] }
+    expect presses_to_save(lab, tab, :cut, :watching, () => lab.set_saw(usual)) == 2
+    some(:cut(cut)) = lab.file().log.last()?.event else panic("the cut was saved")
+    expect cut.saw.waste == (typed else usual.waste)
+    for kind in Evidence.all {
+      expect cut.saw.destroys.has(kind)
+        == if clicked.has(kind) { entered.has(kind) } else { usual.destroys.has(kind) }
+    }
+
+    expect lab.bench().pieces.map(it => it.length) == [400, 100, Length(300 - cut.saw.waste)]
   })
 }
