@@ -98,9 +98,11 @@ length of the piece also has to lie inside that place.
   every test that lacks one, though a refusal for a pending test comes first. A case that was closed
   before this rule stays closed, and comes under it if it's reopened.
 - The list of cases says "Findings to write", and not "Ready to close", while a finding is missing.
-- Under rule 18, a cut or a test run goes by all the pieces, tests and places, and a conclusion by the
-  whole log. Listing a test goes by the chosen place. A decision about a test goes by its place and
-  the lab's request.
+- Under rule 18, a cut or a test run goes by all the pieces, tests and places, and by the usual saw. A
+  conclusion goes by the whole log, and listing a test by the chosen place. A decision about a test
+  goes by its place and the lab's request.
+- If the usual saw is edited under a cut's form, the form says so. The waste and each of the saw's
+  boxes take the new value, unless the analyst has touched that field.
 - The planner is only sure of its answer when up to ten tests compete, or eight if any of those has a
   place. With more it may miss a plan, and then says that there may be one, gives no number and offers
   no test to give up.

@@ -31,7 +31,7 @@ A piece *suits* a test if it hasn't been cut up, has the evidence that the test 
 
 **What the server accepts,** on an open case and from the side whose job it is (src/promises.stet). These leave out a full disk, a lost request and a panic.
 
-- It records just the cuts and test runs that are safe, and only if they're sent with the case's present revision.
+- It records just the cuts and test runs that are safe, and only if they're sent with the case's present revision and usual saw.
 - It marks just the places that lie on the shaft and have a new name.
 - It corrects a place just when the result lies on the shaft, has a name that no other place has and leaves every pending test a piece, and it's sent with the present count of that place's corrections. Sending a place as it is leaves the pieces, tests and places alone.
 - It lists just the tests that need some evidence and have a piece, anywhere or at one of the case's places. One with a place has to be sent with the present count of that place's corrections.

@@ -6,7 +6,7 @@ import ./bench_spec {
 }
 import ./evidence { Evidence }
 import ./lengths { Length, Mm }
-import ./pieces { Cut, Piece, Split }
+import ./pieces { Cut, Piece, Saw, Split }
 import ./places { Place }
 import ./texts { Remark, Title }
 
@@ -131,6 +131,11 @@ pub fn Bench.revision(self) -> Int {
   settled = @tests.count(test => test.status is not :pending)
   @pieces.size + @places.size + @corrections.size + @tests.size + settled
 }
+
+// All that the form for a step goes by: the bench's revision, and the case's usual saw.
+pub data Setup { revision: Int, saw: Saw }
+
+pub fn Bench.setup(self, saw: Saw) -> Setup { Setup { revision: @revision(), saw } }
 
 // ## Steps
 

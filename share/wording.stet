@@ -14,6 +14,10 @@ pub fn listed(items: [Text], joiner: Str = "and") -> Text {
 
 pub fn kinds(all: [Evidence]) -> Text { listed(all.map(kind => Text(kind.label))) }
 
+pub fn kinds_or_nothing(all: [Evidence]) -> Text {
+  if all.is_empty() { "nothing" } else { kinds(all) }
+}
+
 // What people call a test, which no other test of its case is called. Show this, and not its
 // `name`.
 pub fn test_name(bench: Bench, test: Size) -> Text { distinct_names(bench.tests)[test] }

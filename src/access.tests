@@ -3,7 +3,7 @@ import server/access_test { Customer }
 import server/request_search
 import server/scenarios { TestClient, anonymous }
 import server/two_worlds
-import ../share/bench { NewTest, Run, near_the_break }
+import ../share/bench { NewTest, Run, Setup, near_the_break }
 import ../share/pieces { Cut, Saw }
 import ../share/places { Place }
 import ./account { joined, signed_in }
@@ -81,18 +81,19 @@ test "one client can't tell that another has a case, or that it's being worked o
 // two_worlds can't make up these calls by itself.
 fn try_meddling(outsider: TestClient, id: Str) {
   (seen, number) = (Seen.of(Question { test: 0 }), Seen.of(3))
+  setup = Seen.of(Setup { revision: 3, saw: Saw { waste: 2 } })
   replies = [
     outsider.post_call(Server.decisions.give_up(id, seen)),
     outsider.post_call(Server.decisions.keep(id, seen)),
     outsider.post_call(Server.decisions.ask(id, 0, "Why not")),
     outsider.post_call(Server.decisions.withdraw(id, seen)),
     outsider.post_call(Server.findings.add(id, 0, "Nothing")),
-    outsider.post_call(Server.work.cut(id, number, Cut {
+    outsider.post_call(Server.work.cut(id, setup, Cut {
       piece: 0,
       near_length: 50,
       saw: Saw { waste: 2 },
     })),
-    outsider.post_call(Server.work.run(id, number, Run { test: 0, piece: 0 })),
+    outsider.post_call(Server.work.run(id, setup, Run { test: 0, piece: 0 })),
     outsider.post_call(Server.closing.close(id, number, "Nothing")),
     outsider.post_call(Server.closing.reopen(id, number)),
     outsider.post_call(Server.closing.delete(id, number)),

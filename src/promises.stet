@@ -3,7 +3,7 @@
 // to return true for any stored data and any arguments.
 import calls { Seen }
 import server/backend { Staff, Tx, User }
-import ../share/bench { Bench, NewTest, PlaceVersion, Run, Step, Test }
+import ../share/bench { Bench, NewTest, PlaceVersion, Run, Setup, Step, Test }
 import ../share/bench_spec {
   can_be_corrected, can_be_marked, has_one_more_place, has_one_more_test, is_corrected, is_given_up,
   is_outcome,
@@ -31,7 +31,7 @@ pub fn runs_just_what_is_safe(
 
   shown = open_screen(staff, db, tx, id) else return proof_only(true)
   is_safe = shown.bench.safe_pieces(run.test).has(run.piece)
-  seen = Seen.of(shown.bench.revision())
+  seen = Seen.of(shown.bench.setup(shown.details.saw))
   work.run(staff, edit db, edit tx, id, seen, run, finding) catch _ {
     return proof_only(not is_safe)
   }
@@ -53,7 +53,7 @@ pub fn cuts_just_what_is_safe(
 
   shown = open_screen(staff, db, tx, id) else return proof_only(true)
   is_safe = shown.bench.refusal(:cut(cut)) is none
-  seen = Seen.of(shown.bench.revision())
+  seen = Seen.of(shown.bench.setup(shown.details.saw))
   tidied = Cut { ..cut, saw: Saw { ..cut.saw, destroys: evidence.tidy(cut.saw.destroys) } }
   proof tidying_is_as_safe(shown.bench, cut, tidied.saw.destroys)
   work.cut(staff, edit db, edit tx, id, seen, cut, note) catch _ { return proof_only(not is_safe) }
@@ -76,13 +76,13 @@ proof fn tidying_changes_nothing(was: Bench, cut: Cut, destroys: List<Evidence>,
   claim is_outcome(was, :cut(cut), now)
 }
 
-// No step is recorded from a screen that shows any other revision than the saved one.
+// No step is recorded from a screen that shows any other revision or usual saw than the saved ones.
 pub fn refuses_a_stale_screen(
   staff: Staff,
   edit db: State,
   edit tx: Tx,
   id: Text,
-  seen: Seen<Int>,
+  seen: Seen<Setup>,
   step: Step,
   note: Remark,
 ) -> Bool fails nothing {
@@ -94,7 +94,7 @@ pub fn refuses_a_stale_screen(
     :run(run) => work.run(staff, edit db, edit tx, id, seen, run, note) catch _ { return true }
   }
 
-  seen.value == shown.bench.revision()
+  seen.value.revision == shown.bench.revision() and seen.value.saw == shown.details.saw
 }
 
 // She can mark just the places that lie on the shaft and have a new name, and each is saved as

@@ -4,7 +4,7 @@ import concurrency_check { Call, Timing }
 import random
 import tasks
 import server/scenarios { TestClient }
-import ../share/bench { Bench, NewTest, PlaceVersion, Run, Step, wanted }
+import ../share/bench { Bench, NewTest, PlaceVersion, Run, Setup, Step, wanted }
 import ../share/events { Event }
 import ../share/lengths { Distance }
 import ../share/pieces { Cut, Saw }
@@ -85,12 +85,17 @@ fn finding_of(run: Run) -> Text {
 // They all have one name, so only the first can be marked. From 20 mm, it's too short for "More".
 fn collar(from: Distance) -> Place { Place { name: "Collar", from, to: 45 } }
 
+// Nobody here edits the usual saw.
+fn setup(revision: Int) -> Seen<Setup> {
+  Seen.of(Setup { revision, saw: Saw { waste: 2, destroys: [:shape, :stress] } })
+}
+
 fn perform(person: TestClient, id: Str, act: Act) -> Answer {
   reply = match act {
     :look => return :shown(screen_of(person, id))
-    :step(revision, :cut(cut)) => person.post_call(Server.work.cut(id, Seen.of(revision), cut))
+    :step(revision, :cut(cut)) => person.post_call(Server.work.cut(id, setup(revision), cut))
     :step(revision, :run(run)) =>
-      person.post_call(Server.work.run(id, Seen.of(revision), run, finding_of(run)))
+      person.post_call(Server.work.run(id, setup(revision), run, finding_of(run)))
     :mark(from) => person.post_call(Server.work.mark_place(id, collar(from)))
     :correct(corrections, from) => {
       seen = Seen.of(PlaceVersion { position: 0, corrections })

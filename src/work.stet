@@ -1,7 +1,7 @@
 // The lab's work on a case: marking and correcting places, listing and running tests, and cutting.
 import calls { Seen }
 import server/backend { Staff, Tx }
-import ../share/bench { NewTest, PlaceVersion, Run, Step, Test }
+import ../share/bench { NewTest, PlaceVersion, Run, Setup, Step, Test }
 import ../share/evidence
 import ../share/pieces { Cut, Saw }
 import ../share/places { Place }
@@ -89,14 +89,13 @@ export mutation list_test(
   found.save(edit db, tx, :listed(position))
 }
 
-// `seen` is the bench's revision on the analyst's screen. A step can't be undone, so she has to
-// have chosen it with everything in front of her.
+// A step can't be undone, so the analyst has to have chosen it with everything in front of her.
 export mutation cut(
   staff: Staff,
   edit db: State,
   edit tx: Tx,
   id: Text,
-  seen: Seen<Int>,
+  seen: Seen<Setup>,
   cut: Cut,
   note: Remark = "",
 ) {
@@ -113,7 +112,7 @@ export mutation run(
   edit db: State,
   edit tx: Tx,
   id: Text,
-  seen: Seen<Int>,
+  seen: Seen<Setup>,
   run: Run,
   finding: Remark = "",
 ) {
@@ -123,10 +122,12 @@ export mutation run(
   found.save(edit db, tx, :ran(run), note: finding)
 }
 
-fn take_step(edit found: Found, seen: Seen<Int>, step: Step) {
+fn take_step(edit found: Found, seen: Seen<Setup>, step: Step) {
+  saw = found.case.details.saw
+  changed = if seen.value.saw == saw { "This case" } else { "The usual saw" }
   seen.check_unchanged(
-    found.case.bench.revision(),
-    message: "This case has changed since you saw it. Check the step, and then record it again.",
+    found.case.bench.setup(saw),
+    message: "{changed} has changed since you saw it. Check the step, and then record it again.",
   )
 
   next = found.case.bench.after_safe(step) catch refusal { fail refused(found, refusal) }

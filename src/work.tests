@@ -65,7 +65,10 @@ pub fn Lab.list(self, test: NewTest) {
   @ann.send(Server.work.list_test(@id, Seen.of(corrections), test))
 }
 
-pub fn Lab.seen(self) -> Seen<Int> { Seen.of(@bench().revision()) }
+pub fn Lab.seen(self) -> Seen<Setup> {
+  file = @file()
+  Seen.of(file.bench.setup(file.details.saw))
+}
 
 pub fn Lab.cut(self, piece: Size, near_length: Length, destroys: [Evidence] = []) {
   saw = Saw { waste: 2, destroys }
@@ -163,12 +166,13 @@ test "a step from a screen that's out of date isn't recorded" {
     lab.cut(0, 50)
     lab.mark(Place { name: "Collar", from: 60, to: 70 })
     earlier = lab.seen()
-    match each(0..6) {
+    match each(0..7) {
       0 => lab.give_up(lab.cy, 1)
       1 => lab.list(NewTest { name: "Runout", length: 10, needs: [:shape] })
       2 => lab.cut(1, 25)
       3 => lab.mark(near_the_break)
       4 => lab.correct(0, Place { name: "Collar", from: 65, to: 75 })
+      5 => lab.set_saw(Saw { waste: 5 })
       else => lab.run(1, 1)
     }
 

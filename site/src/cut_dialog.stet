@@ -3,6 +3,7 @@ import editing { Draft }
 import icons { Icon }
 import widgets/toasts
 import ../../share/bench { positions, Bench }
+import ../../share/evidence { Evidence }
 import ../../share/lengths { mm, Length }
 import ../../share/pieces { letter, Cut, Saw }
 import ../../share/wording
@@ -22,7 +23,7 @@ pub fn halving(bench: Bench, piece: Size, saw: Saw) -> Cut {
 
 pub view CutDialog(file: CaseFile, suggested: Cut, on.close) {
   var draft = Draft<Cut>.blank().preset((edit start) => start.set(suggested))
-  live basis = going_by(file.bench.revision())
+  live basis = going_by(file.bench.setup(file.details.saw))
   live cut = @draft.value()
   live piece = @draft.piece.value() else suggested.piece
 
@@ -32,6 +33,21 @@ pub view CutDialog(file: CaseFile, suggested: Cut, on.close) {
   })
 
   live is_safe = @cut is some(cut) and file.bench.refusal(:cut(cut)) is none
+
+  // Each of the saw's fields follows the usual saw, until the analyst touches it.
+  var is_waste_typed = false
+  var picked = List<Evidence>()
+
+  task follow_usual_saw {
+    restart on file.details.saw
+
+    usual = file.details.saw
+    if not @is_waste_typed { @draft.saw.waste.set(usual.waste) }
+    ticked = @draft.saw.destroys.value() else panic("any choice of boxes is a list")
+    @draft.saw.destroys.set(
+      evidence.union(evidence.common(ticked, @picked), evidence.difference(usual.destroys, @picked))
+    )
+  }
 
   <Frame title="Cut a piece" on.close={on.close()}>
     <form
@@ -63,7 +79,13 @@ pub view CutDialog(file: CaseFile, suggested: Cut, on.close) {
           required
           autofocus
         />
-        <Field label="Saw's waste (mm)" inputmode="decimal" value={edit @draft.saw.waste} required/>
+        <Field
+          label="Saw's waste (mm)"
+          inputmode="decimal"
+          value={edit @draft.saw.waste}
+          required
+          on.input={@is_waste_typed = true}
+        />
       </div>
       <div class="preview">
         <Parts bench={file.bench} cut={@cut}/>
@@ -77,7 +99,17 @@ pub view CutDialog(file: CaseFile, suggested: Cut, on.close) {
           on.input={if length_in(value) is some(length) { @draft.near_length.set(length) }}
         />
       </div>
-      <EvidencePicker legend="The saw destroys" kinds={edit @draft.saw.destroys}/>
+      <EvidencePicker
+        legend="The saw destroys"
+        kinds={edit @draft.saw.destroys}
+        on.pick={@picked.push(value)}
+      />
+      if file.details.saw != suggested.saw {
+        <p class="alert warning" role="status">
+          <Icon name={icons.slice}/>
+          "Since you opened this form, the usual saw has been changed. It now wastes {mm(file.details.saw.waste)} and destroys {wording.kinds_or_nothing(file.details.saw.destroys)}."
+        </p>
+      }
       if @cut is some(cut) and places_crossed(file.bench, cut) is some(crossed) {
         <p class="alert warning crossed" role="status"><Icon name={icons.map_pin}/>{crossed}</p>
       }

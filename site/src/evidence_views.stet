@@ -49,7 +49,7 @@ pub view EvidenceChips(kinds: [Evidence]) {
   }
 }
 
-pub view EvidencePicker(legend: Str, edit kinds: Draft<List<Evidence>>) {
+pub view EvidencePicker(legend: Str, edit kinds: Draft<List<Evidence>>, on.pick: Evidence) {
   <fieldset class="picker">
     <legend>{legend}</legend>
     for kind in Evidence.all {
@@ -59,6 +59,7 @@ pub view EvidencePicker(legend: Str, edit kinds: Draft<List<Evidence>>) {
           aria-label="{legend}: {kind.label}"
           value={kind}
           checked={edit @kinds}
+          on.change={on.pick(kind)}
         />
       </KindChoice>
     }

@@ -6,7 +6,7 @@ import ../../share/evidence { Evidence }
 import ../../share/lengths { mm }
 import ../../share/pieces { letter }
 import ../../share/places { Place }
-import ../../share/wording
+import ../../share/wording { kinds_or_nothing }
 import ../../src/cases { CaseFile }
 import ./findings { Byline, Note }
 
@@ -82,10 +82,6 @@ view BeforeAndAfter(label: Str, was: Str, now: Str) {
 
 view Value(text: Str) {
   if text.is_blank() { <dd class="muted">"(blank)"</dd> } else { <dd class="written">{text}</dd> }
-}
-
-fn kinds_or_nothing(kinds: [Evidence]) -> Text {
-  if kinds.is_empty() { "nothing" } else { wording.kinds(kinds) }
 }
 
 // By line number. A line gives a place as it was at the time, so each correction is undone on the

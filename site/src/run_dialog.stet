@@ -17,7 +17,7 @@ pub view RunDialog(file: CaseFile, suggested: Run, on.close) {
   live test = file.bench.tests[suggested.test]
   live name = wording.test_name(file.bench, suggested.test)
   live run = Run { test: suggested.test, piece: @piece }
-  live basis = going_by(file.bench.revision())
+  live basis = going_by(file.bench.setup(file.details.saw))
 
   fn record(finding: Remark) {
     await Server.work.run(file.id, @basis.seen(), @run, finding) catch error {

@@ -185,7 +185,7 @@ test "a cut is recorded with what the analyst entered, and with the usual saw fo
     tab.type("Near part (mm)", "100")
     typed = each(none, some(Waste(2)), some(Waste(3)))
     if typed is some(waste) { tab.type("Saw's waste (mm)", digits(waste)) }
-    clicked: List<Evidence> = each([], [:shape], [:surface], [:deposits, :deposits])
+    clicked: List<Evidence> = each([], [:shape, :stress], [:surface], [:deposits, :deposits])
     for kind in clicked { tab.click("The saw destroys: {kind.label}") }
     entered = Evidence.all.filter(kind => tab.is_checked("The saw destroys: {kind.label}"))
 
