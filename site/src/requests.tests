@@ -1,7 +1,9 @@
 import test_tabs { becomes_true, css }
 import server/scenarios
+import ../../share/lengths { Length }
 import ../../src/main { play }
-import ../../src/work { busy_lab }
+import ../../src/work { busy_lab, empty_lab, Lab }
+import ./plan_panel { common_test }
 import ./tests_panel { names_in }
 
 with scenarios, test_tabs
@@ -47,5 +49,28 @@ test "a client who gives up a test that has just been run is told so" {
     lab.run(0, 0)
     client.click("Give up this test")
     expect client.is_visible("“Deposits” has already been run.")
+  })
+}
+
+// ## What the form says of having to give up a test
+
+fn lab_with(names: [Str], length: Length = 400) -> Lab {
+  lab = empty_lab(length: length)
+  for name in names { lab.list(common_test(name)) }
+  lab
+}
+
+const deposits = "Deposit analysis (EDS)"
+const sem = "SEM fractography"
+const none_has_to_go = "No test has to go. The lab can do every pending test."
+
+test "the client isn't told that a test is in the way when both can be done" {
+  play(() => {
+    lab = lab_with([deposits, sem])
+    tab = lab.cy.open_tab("/cases/{lab.id}")
+    tab.click("Give up {each(deposits, sem)}")
+    expect not tab.has_text(css("dialog"), "go ahead") and tab.is_visible(none_has_to_go)
+    tab.click("Give up this test")
+    expect lab.bench().pending().size == 1
   })
 }
