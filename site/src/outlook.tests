@@ -102,7 +102,7 @@ test "nor is the cost known of a cut that makes an eleventh test compete" {
 
 // Five tests of up to 6 mm, on a shaft that's seldom long enough for them. With places, three are
 // tied to stretches of 6 to 8 mm.
-fn drawn_lab(edit rng: random.Rng, has_places: Bool) -> Lab {
+pub fn drawn_lab(edit rng: random.Rng, has_places: Bool) -> Lab {
   length = 10 + rng.below(10)
   lab = empty_lab(length: Length(length))
   for i in 1..=5 {

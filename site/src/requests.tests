@@ -1,8 +1,11 @@
-import test_tabs { becomes_true, css }
+import random
+import test_tabs { BrowserTab, becomes_true, css }
 import server/scenarios
 import ../../share/lengths { Length }
+import ../../share/planner { fewest_by_model }
 import ../../src/main { play }
 import ../../src/work { busy_lab, empty_lab, Lab }
+import ./outlook { drawn_lab }
 import ./plan_panel { common_test }
 import ./tests_panel { names_in }
 
@@ -72,5 +75,66 @@ test "the client isn't told that a test is in the way when both can be done" {
     expect not tab.has_text(css("dialog"), "go ahead") and tab.is_visible(none_has_to_go)
     tab.click("Give up this test")
     expect lab.bench().pending().size == 1
+  })
+}
+
+// What the form for giving up a test says of the need for that.
+fn advice_on(tab: BrowserTab, test: Str) -> Text {
+  tab.click("Give up {test}")
+  advice = tab.texts(css("dialog .shortage")).join(" ")
+  tab.click("Cancel")
+  advice
+}
+
+const tensile = "Tensile test"
+
+test "the form says how many tests have to go, and how many would without this one" {
+  play(() => {
+    lab = lab_with([deposits, sem, tensile, tensile, tensile, tensile])
+    tab = lab.cy.open_tab("/cases/{lab.id}")
+    now = "At the fewest, 1 test has to go now. If you gave this one up,"
+    expect advice_on(tab, deposits) == "{now} 1 still would."
+    for number in ["", " (2)", " (3)", " (4)"] {
+      expect advice_on(tab, "{tensile}{number}") == "{now} none would."
+    }
+  })
+}
+
+test "with too many tests to count, the form still agrees with the order" {
+  play(() => {
+    (length, order, advice) = each(
+      (Length(850), "There may still be a way", "It isn't known whether any test has to go"),
+      (Length(922), "Every pending test can be done.", none_has_to_go),
+    )
+
+    lab = lab_with([tensile, tensile, tensile], length: length)
+    for _ in 0..9 { lab.list(common_test("Charpy impact test")) }
+    tab = lab.cy.open_tab("/cases/{lab.id}")
+    told = advice_on(tab, tensile)
+    expect tab.has_text(css(".plan"), order) and told.starts_with(advice)
+    expect not told.bytes.any(byte => byte.is_digit())
+  })
+}
+
+// The numbers that a text has, in order.
+fn numbers_in(text: Str) -> List<Int> { text.words().list().filter_map(word => word.to_int()) }
+
+test "for every test of a drawn case, the form has the model's counts and the order's" (seed: Int) {
+  set_time_limit(3m)
+  play(() => {
+    var rng = random.new(seed)
+    lab = drawn_lab(edit rng, has_places: each(false, true))
+    (tab, file) = (lab.cy.open_tab("/cases/{lab.id}"), lab.file())
+    now = fewest_by_model(file.bench, file.details.saw)
+    expect tab.is_visible("Every pending test can be done.") == (now == 0)
+    expect tab.has_text(css(".plan"), "At the fewest, {now} test") == (now > 0)
+    for test in file.bench.pending() {
+      var rest = copy file.bench
+      rest.give_up(test)
+      advice = advice_on(tab, file.bench.tests[test].name)
+      expect (advice == none_has_to_go) == (now == 0)
+      expect numbers_in(advice)
+        == [now, fewest_by_model(rest, file.details.saw)].filter(count => count > 0)
+    }
   })
 }

@@ -201,3 +201,19 @@ test "a cut is recorded with what the analyst entered, and with the usual saw fo
     expect lab.bench().pieces.map(it => it.length) == [400, 100, Length(300 - cut.saw.waste)]
   })
 }
+
+// ## The need to give up a test
+
+// Two 19 mm specimens can't both come from a keyway of 39 mm.
+test "giving up is refused once if the count of tests that have to go changes, and only then" {
+  set_time_limit(3m)
+  play(() => {
+    (lab, timing) = (marked_lab(), each(Timing.all))
+    lab.correct(1, Place { ..keyway, to: 179 })
+    tab = open_form(lab, :give_up)
+    length = each(Length(19), Length(15))
+    bend = NewTest { name: "Bend", length, needs: [:strength], destroys: [:strength], place: 1 }
+    presses = presses_to_save(lab, tab, :give_up, timing, () => for _ in 0..2 { lab.list(bend) })
+    expect presses == if length == 19 { 2 } else { 1 }
+  })
+}
