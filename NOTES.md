@@ -38,6 +38,7 @@ length of the piece also has to lie inside that place.
 17. A place is never removed. Correcting one changes no piece and no other place.
 18. A form that records something final is refused once if what it goes by has changed since it was
     opened, even across a sign-in.
+19. What the client's form says about having to give up a test agrees with the suggested order.
 
 | Who | May see | May do |
 |-|-|-|
@@ -81,8 +82,8 @@ length of the piece also has to lie inside that place.
 - An edit's line has the old and new value of each detail that changed, and of no other: the title,
   the account of what happened, the usual saw's waste and what it destroys. Edits that were saved
   before this rule only say that the details were edited.
-- The server judges one step at a time, and only the page looks ahead. A step that breaks the rules
-  can't be recorded even if it has happened, so the forms ask the analyst to record it first.
+- The server judges one step at a time, and refuses none for where it leads. A step that breaks the
+  rules can't be recorded even if it has happened, so the forms ask the analyst to record it first.
 - To correct a listed test, the lab asks the client to give it up, and lists it again.
 - While a case's client is disabled, nobody can give up its tests.
 - Pieces are lettered in the order that they're made, and the shaft as it arrived is A.
@@ -100,7 +101,7 @@ length of the piece also has to lie inside that place.
 - The list of cases says "Findings to write", and not "Ready to close", while a finding is missing.
 - Under rule 18, a cut or a test run goes by all the pieces, tests and places, and by the usual saw. A
   conclusion goes by the whole log, and listing a test by the chosen place. A decision about a test
-  goes by its place and the lab's request.
+  goes by its place and the lab's request, and giving it up also by how many tests have to go.
 - If the usual saw is edited under a cut's form, the form says so. The waste and each of the saw's
   boxes take the new value, unless the analyst has touched that field.
 - The planner is only sure of its answer when up to ten tests compete, or eight if any of those has a
@@ -110,6 +111,9 @@ length of the piece also has to lie inside that place.
   saw. The forms for a cut and a test warn if the step would raise that number, and give it before
   and after. If too many tests compete to be sure of either, they say that the cost isn't known. From
   a case that has a complete plan, the warning names the tests that would be left, with no number.
+- The client's form for giving up a test says that no test has to go, if the order does them all.
+  Otherwise it says how many have to go now and how many would without this one, or that this isn't
+  known, where the order gives no number. Whichever it says, they can give the test up.
 - The suggested order cuts a specimen, from the far end if it can, for a test that would do more than
   clean a piece that's over twice as long as it requires.
 - It does so for a test with a place too, with two cuts if need be, if the planner still finds a way to

@@ -35,7 +35,7 @@ A piece *suits* a test if it hasn't been cut up, has the evidence that the test 
 - It marks just the places that lie on the shaft and have a new name.
 - It corrects a place just when the result lies on the shaft, has a name that no other place has and leaves every pending test a piece, and it's sent with the present count of that place's corrections. Sending a place as it is leaves the pieces, tests and places alone.
 - It lists just the tests that need some evidence and have a piece, anywhere or at one of the case's places. One with a place has to be sent with the present count of that place's corrections.
-- It lets the client give up any pending test.
+- It lets the client give up any pending test, but only from a form that has the present answer to how many tests have to go.
 - In each of these, the pieces, tests and places that it saves are the outcome of what was sent.
 
 An open form shows other people's changes, but sends what it opened with until it has been refused once. That the page does so, even across a sign-in, is only tested.
@@ -52,6 +52,7 @@ An open form shows other people's changes, but sends what it opened with until i
 - A suggested order that can't do every test takes no suitable piece from the ones that it leaves.
 - If it offers a test to give up, the rest then have a complete plan. That one has to go at all is only tested.
 - If it says how many tests have to go, giving up that many is enough. That no fewer would do is only tested.
+- Its answer for the client's form is that no test has to go just when the suggested order does them all. Otherwise it has the order's number, or no number if the order has none. The number that it gives for afterward is enough too.
 - These hold because the planner checks its own answer on every call. It drops a wrong one or panics, and never shows it. That it *finds* a plan is only tested.
 
 **"Run…"** starts from the shortest safe piece on which the test wouldn't destroy the fracture face. If there's none, it starts from the face's piece (`first_choice` in site/src/tests_panel.stet).

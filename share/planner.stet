@@ -113,6 +113,23 @@ pub fn sacrifices(bench: Bench, saw: Saw) -> List<Size> {
   )
 }
 
+// How many tests have to go, at the fewest, and how many would once the client had given one up.
+pub type Shortage = no_test | tests(now: Size, after: Size) | unknown
+
+pub fn shortage(bench: Bench, saw: Saw, test: Size) -> Shortage {
+  claim if thrifty_plan(bench, saw) returns order { (result is :no_test) == order.is_complete() }
+  claim if result is :tests(now, after) {
+    fewest_to_go(bench, saw) == now and is_enough(without(bench, [test]), saw, after)
+  }
+
+  claim if result is :unknown { fewest_to_go(bench, saw) is none }
+
+  if plan(bench, saw).is_complete() { return :no_test }
+  now = fewest_to_go(bench, saw) else return :unknown
+  after = fewest_to_go(without(bench, [test]), saw) else panic("no more tests compete without one")
+  :tests(now, after)
+}
+
 fn without(bench: Bench, tests: [Size]) -> Bench {
   claim plan_spec.are_given_up(bench, tests, result)
 

@@ -14,7 +14,7 @@ import ./people { id_of, invited }
 import ./state { Details }
 import ./work { busy_lab, list_both_tests, Lab }
 import ./closing { lines_seen }
-import ./decisions { Question }
+import ./decisions { Choice, Question }
 
 // This fails if a user can see or change what's another's, or use what's only for staff. It finds
 // each export by itself.
@@ -81,9 +81,10 @@ test "one client can't tell that another has a case, or that it's being worked o
 // two_worlds can't make up these calls by itself.
 fn try_meddling(outsider: TestClient, id: Str) {
   (seen, number) = (Seen.of(Question { test: 0 }), Seen.of(3))
+  choice = Seen.of(Choice { question: seen.value, shortage: :no_test })
   setup = Seen.of(Setup { revision: 3, saw: Saw { waste: 2 } })
   replies = [
-    outsider.post_call(Server.decisions.give_up(id, seen)),
+    outsider.post_call(Server.decisions.give_up(id, choice)),
     outsider.post_call(Server.decisions.keep(id, seen)),
     outsider.post_call(Server.decisions.ask(id, 0, "Why not")),
     outsider.post_call(Server.decisions.withdraw(id, seen)),

@@ -2,6 +2,7 @@
 import calls { Seen }
 import server/backend { Staff, Tx, User }
 import ../share/places { Place }
+import ../share/planner { Shortage }
 import ../share/texts { Remark, Statement }
 import ./access { Found }
 import ./bench_proofs
@@ -12,6 +13,9 @@ import ./work { refused }
 // What someone had in front of them: a test, the reason that the lab gave if it had asked about it,
 // and its place, which is all of it that can change while it's pending.
 pub data Question { test: Size, request: Text? = none, place: Place? = none }
+
+// What the client had in front of them when they chose to give up a test.
+pub data Choice { question: Question, shortage: Shortage }
 
 export mutation ask(
   staff: Staff,
@@ -62,12 +66,17 @@ export mutation give_up(
   edit db: State,
   edit tx: Tx,
   id: Text,
-  seen: Seen<Question>,
+  seen: Seen<Choice>,
   reason: Remark = "",
 ) {
   var found = access.case_for_client(db, user, tx, id)
-  test = seen.value.test
-  check_unchanged(found, seen)
+  test = seen.value.question.test
+  check_unchanged(found, Seen.of(seen.value.question))
+  Seen.of(seen.value.shortage).check_unchanged(
+    planner.shortage(found.case.bench, found.case.details.saw, test),
+    message: "The need to give up a test has changed since you saw it. Please look again.",
+  )
+
   found.case.drop_request(test)
 
   spec was = found.case.bench

@@ -36,8 +36,8 @@ test "a test isn't given up for a reason that the lab has since taken back" {
   play(() => {
     lab = busy_lab()
     lab.ask(0, "It holds up the SEM")
-    seen = lab.question(0)
-    lab.ann.send(Server.decisions.withdraw(lab.id, seen))
+    seen = lab.choice(0)
+    lab.ann.send(Server.decisions.withdraw(lab.id, lab.question(0)))
     expect lab.cy.send(Server.decisions.give_up(lab.id, seen)) fails e
       and e.code == "changed_elsewhere"
     expect lab.bench().pending() == [0, 1]
@@ -51,7 +51,7 @@ test "a test isn't given up from a screen that shows its place before a correcti
       lab.list(NewTest { name: "Etch", length: 10, needs: [:surface], place: Size(place) })
     }
 
-    seen = [lab.question(0), lab.question(1)]
+    seen = [lab.choice(0), lab.choice(1)]
     lab.correct(1, moved_keyway)
     expect lab.cy.send(Server.decisions.give_up(lab.id, seen[1])) fails e
       and e.code == "changed_elsewhere"

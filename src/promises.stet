@@ -11,9 +11,10 @@ import ../share/bench_spec {
 import ../share/evidence { Evidence }
 import ../share/pieces { Cut, Saw }
 import ../share/places { Place }
+import ../share/planner { Shortage }
 import ../share/texts { Remark }
 import ./cases { CaseFile }
-import ./decisions { Question }
+import ./decisions { Choice, Question }
 import ./state { State }
 import ./work
 
@@ -209,13 +210,15 @@ spec fn is_as_described(test: Test, new: NewTest, place: Place?) -> Bool {
     }
 }
 
-// A client can give up any pending test of an open case, and no other test goes with it.
+// From an up-to-date form, a client can give up any pending test of an open case, and no other test
+// goes with it. They can't from a form that says anything else of how many tests have to go.
 pub fn gives_up_what_was_asked(
   user: User,
   edit db: State,
   edit tx: Tx,
   id: Text,
   test: Size,
+  told: Shortage,
   reason: Remark,
 ) -> ProofOnly<Bool> fails nothing {
   claim result
@@ -225,15 +228,17 @@ pub fn gives_up_what_was_asked(
     return proof_only(true)
   }
 
-  is_pending = shown.bench.pending().has(test)
+  is_valid = shown.bench.pending().has(test)
+    and told == planner.shortage(shown.bench, shown.details.saw, test)
   request = shown.requests.first_where(it => it.test == test)?.reason
-  seen = Seen.of(Question { test, request, place: shown.bench.tests.get(test)?.place })
+  question = Question { test, request, place: shown.bench.tests.get(test)?.place }
+  seen = Seen.of(Choice { question, shortage: told })
   decisions.give_up(user, edit db, edit tx, id, seen, reason) catch _ {
-    return proof_only(not is_pending)
+    return proof_only(not is_valid)
   }
 
   now = saved_bench(user, db, id) else return proof_only(false)
-  proof_only(is_given_up(shown.bench, test, now))
+  proof_only(is_valid and is_given_up(shown.bench, test, now))
 }
 
 fn saved_bench(user: User, db: State, id: Text) -> Bench? {

@@ -9,8 +9,9 @@ import ../share/events { Event }
 import ../share/lengths { Distance }
 import ../share/pieces { Cut, Saw }
 import ../share/places { Place }
+import ../share/planner
 import ./account { signed_in }
-import ./decisions { Question }
+import ./decisions { Choice, Question }
 import ./findings
 import ./main { play }
 import ./work { busy_lab, Lab }
@@ -37,6 +38,13 @@ fn Screen.question(self, test: Size) -> Question {
   Question { test, request, place: @bench.tests[test].place }
 }
 
+// Nobody here edits it.
+const usual_saw = Saw { waste: 2, destroys: [:shape, :stress] }
+
+fn Screen.choice(self, test: Size) -> Choice {
+  Choice { question: @question(test), shortage: planner.shortage(@bench, usual_saw, test) }
+}
+
 type Act =
   | look
   | step(revision: Int, Step)
@@ -47,7 +55,7 @@ type Act =
   | ask(test: Size)
   | withdraw(Question)
   | keep(Question)
-  | give_up(Question)
+  | give_up(Choice)
   | close(lines: Int)
   | reopen(lines: Int)
 
@@ -60,7 +68,7 @@ fn choose(edit rng: random.Rng, screen: Screen, is_client: Bool) -> Act {
   test = rng.choice(bench.pending()) else 0
   if is_client {
     is_kept = screen.asked.has(test) and rng.below(2) == 0
-    return if is_kept { :keep(screen.question(test)) } else { :give_up(screen.question(test)) }
+    return if is_kept { :keep(screen.question(test)) } else { :give_up(screen.choice(test)) }
   }
 
   if bench.pending().is_empty() and rng.below(2) == 0 { return :close(lines) }
@@ -85,10 +93,7 @@ fn finding_of(run: Run) -> Text {
 // They all have one name, so only the first can be marked. From 20 mm, it's too short for "More".
 fn collar(from: Distance) -> Place { Place { name: "Collar", from, to: 45 } }
 
-// Nobody here edits the usual saw.
-fn setup(revision: Int) -> Seen<Setup> {
-  Seen.of(Setup { revision, saw: Saw { waste: 2, destroys: [:shape, :stress] } })
-}
+fn setup(revision: Int) -> Seen<Setup> { Seen.of(Setup { revision, saw: usual_saw }) }
 
 fn perform(person: TestClient, id: Str, act: Act) -> Answer {
   reply = match act {
@@ -174,9 +179,10 @@ fn Screen.apply(edit self, act: Act) -> Event? {
       if act is :keep(_) { :kept(seen.test) } else { :withdrew(seen.test) }
     }
     :give_up(seen) => {
-      if seen != @question(seen.test) { return none }
-      @bench.give_up(seen.test) catch _ { return none }
-      :gave_up(seen.test)
+      test = seen.question.test
+      if seen != @choice(test) { return none }
+      @bench.give_up(test) catch _ { return none }
+      :gave_up(test)
     }
     :close(lines) | :reopen(lines) => {
       if lines != @log.size or not @bench.pending().is_empty() { return none }
@@ -237,12 +243,12 @@ test "whatever fails, a cut and a decision are each saved once, with their lines
     lab.cut(0, 50)
     var model = screen_of(lab.cy, lab.id)
     cut = Cut { piece: 2, near_length: 20, saw: Saw { waste: 2 } }
-    acts: List<Act> = [:step(model.bench.revision(), :cut(cut)), :give_up(model.question(0))]
+    acts: List<Act> = [:step(model.bench.revision(), :cut(cut)), :give_up(model.choice(0))]
     requests = [
       lab.ann.with_header("idempotency-key", "cut")
         .new_call(Server.work.cut(lab.id, lab.seen(), cut)),
       lab.cy.with_header("idempotency-key", "give-up")
-        .new_call(Server.decisions.give_up(lab.id, lab.question(0))),
+        .new_call(Server.decisions.give_up(lab.id, lab.choice(0))),
     ]
 
     early = simulate(() => tasks.map_index(2, i => requests[i].send()))

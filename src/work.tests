@@ -6,11 +6,12 @@ import server/scenarios { TestClient, power_loss, start }
 import ../share/bench { Bench, keyway, near_the_break }
 import ../share/evidence { Evidence }
 import ../share/lengths { Length }
+import ../share/planner
 import ../share/texts { Remark, Statement }
 import ./account { joined, signed_in }
 import ./cases { open_case, CaseFile }
 import ./closing { lines_seen }
-import ./decisions { Question }
+import ./decisions { Choice, Question }
 import ./findings
 import ./main { play }
 import ./people { id_of, invited }
@@ -95,12 +96,18 @@ pub fn Lab.question(self, test: Size) -> Seen<Question> {
   Seen.of(Question { test, request, place: file.bench.tests.get(test)?.place })
 }
 
+pub fn Lab.choice(self, test: Size) -> Seen<Choice> {
+  file = @file()
+  shortage = planner.shortage(file.bench, file.details.saw, test)
+  Seen.of(Choice { question: @question(test).value, shortage })
+}
+
 pub fn Lab.ask(self, test: Size, reason: Statement) {
   @ann.send(Server.decisions.ask(@id, test, reason))
 }
 
 pub fn Lab.give_up(self, by: TestClient, test: Size) {
-  by.send(Server.decisions.give_up(@id, @question(test)))
+  by.send(Server.decisions.give_up(@id, @choice(test)))
 }
 
 // One pixel.
@@ -214,13 +221,13 @@ test "two analysts who each spoil one of the last two pieces can't both succeed"
 test "a test that's run as the client gives it up ends as one or the other" (lags: Lags) {
   play(() => {
     lab = busy_lab()
-    seen = lab.seen()
+    (seen, choice) = (lab.seen(), lab.choice(0))
     replies = simulate(only: [], () => tasks.map_index(2, i => {
       _ = tasks.sleep(Duration.from_ms(lags[i]))
       if i == 0 {
         lab.ann.post_call(Server.work.run(lab.id, seen, Run { test: 0, piece: 0 }))
       } else {
-        lab.cy.post_call(Server.decisions.give_up(lab.id, Seen.of(Question { test: 0 })))
+        lab.cy.post_call(Server.decisions.give_up(lab.id, choice))
       }
     }))
 
@@ -249,7 +256,7 @@ test "the log has each step, its author and its findings, and the client reads t
       and e.message == "Only a test that has been run can have a finding."
     lab.run(0, 0, "Chlorides")
     lab.ann.send(Server.findings.add(lab.id, 0, "And sulfur"))
-    lab.cy.send(Server.decisions.give_up(lab.id, lab.question(1), "That's enough"))
+    lab.cy.send(Server.decisions.give_up(lab.id, lab.choice(1), "That's enough"))
 
     log = lab.cy.send(Server.cases.file(lab.id)).log
     expect log == lab.ann.send(Server.cases.file(lab.id)).log

@@ -2,9 +2,10 @@
 import calls
 import icons { Icon }
 import widgets/toasts
+import ../../share/planner { Shortage }
 import ../../share/wording
 import ../../src/cases { CaseFile }
-import ../../src/decisions { Question }
+import ../../src/decisions { Choice, Question }
 import ./dialogs { Buttons, Frame, Job }
 import ./layout { LongField }
 import ./stale_forms { going_by }
@@ -85,8 +86,8 @@ pub view GiveUpDialog(file: CaseFile, test: Size, on.close) {
   live wanted = file.bench.tests[test]
   live name = wording.test_name(file.bench, test)
   live asked = question(file, test)
-  live basis = going_by(@asked)
-  live freed = freed_by(file, test)
+  live shortage = planner.shortage(file.bench, file.details.saw, test)
+  live basis = going_by(Choice { question: @asked, shortage: @shortage })
 
   <Frame title="Give up “{@name}”?" on.close={on.close()}>
     <form
@@ -103,9 +104,7 @@ pub view GiveUpDialog(file: CaseFile, test: Size, on.close) {
       }
       if @asked.place is some(place) { <p>"Its place is {wording.place_in_full(place)}."</p> }
       if @asked.request is some(reason) { <p class="written">"The lab says: " <i>{reason}</i></p> }
-      if not @freed.is_empty() {
-        <p>"Without it, the lab could go ahead with {wording.test_names(file.bench, @freed)}."</p>
-      }
+      <p class="shortage" role="status">{advice(@shortage)}</p>
       <p class="alert warning">
         <Icon name={icons.triangle_alert}/>
         "This is final. The lab may then destroy the last piece that this test could use."
@@ -116,11 +115,13 @@ pub view GiveUpDialog(file: CaseFile, test: Size, on.close) {
   </Frame>
 }
 
-// The tests that are on hold now, and would be safe to run without this one.
-fn freed_by(file: CaseFile, test: Size) -> List<Size> {
-  var without = copy file.bench
-  without.give_up(test) catch _ { return [] }
-  without.pending().filter(other => {
-    file.bench.safe_pieces(other).is_empty() and not without.safe_pieces(other).is_empty()
-  })
+fn advice(shortage: Shortage) -> Text {
+  match shortage {
+    :no_test => "No test has to go. The lab can do every pending test."
+    :tests(now, after) => {
+      then = if after == 0 { "none" } else { "{after} still" }
+      "At the fewest, {now.with_noun("test has", "tests have")} to go now. If you gave this one up, {then} would."
+    }
+    :unknown => "It isn't known whether any test has to go, since too many compete for the planner to be sure. There may still be a way to do them all."
+  }
 }

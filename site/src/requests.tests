@@ -23,7 +23,7 @@ test "the lab asks, the client gives a test up, and the held test becomes safe" 
 
     expect becomes_true(15s, () => client.is_visible("The EDS is down for a month"))
     client.click("Agree to give up Deposits")
-    expect client.is_visible("Without it, the lab could go ahead with “SEM”.")
+    expect client.is_visible(none_has_to_go)
     client.click("Give up this test")
     expect names_in(client, "given_up") == ["Deposits"] and client.count(css(".request")) == 0
     expect becomes_true(15s, () => names_in(analyst, "safe") == ["SEM"])
