@@ -2,9 +2,11 @@ import test_tabs { css }
 import server/scenarios
 import ../../share/bench { NewTest }
 import ../../share/lengths { Length }
+import ../../share/places { Place }
 import ../../src/closing { play_saved_case }
 import ../../src/main { play }
 import ../../src/work { empty_lab, Lab }
+import ./case_screen { follow_order }
 import ./catalog { common_tests }
 import ./tests_panel { names_in }
 
@@ -194,5 +196,26 @@ test "a case that was saved before there were places has the same tests, order a
       "Listed “Deposit analysis (EDS)”",
       "Took in a shaft of 400 mm",
     ]
+  })
+}
+
+test "following the order keeps a fracture face that it showed as kept" {
+  play(() => {
+    lab = empty_lab(length: 400)
+    lab.mark(Place { name: "Coupling", from: 310, to: 350 })
+    (near, third) = each(
+      (Length(236), NewTest { ..common_test("Metallography"), place: 0 }),
+      (Length(217), common_test("Tensile test")),
+    )
+
+    lab.cut(0, near, [:shape, :stress])
+    for test in [common_test("Tensile test"), common_test("Charpy impact test"), third] {
+      lab.list(test)
+    }
+
+    _ = follow_order(lab.ann.open_tab("/cases/{lab.id}"))
+    bench = lab.bench()
+    expect bench.pending().is_empty()
+    expect bench.pieces.any(piece => piece.is_on_bench() and piece.has_face())
   })
 }
