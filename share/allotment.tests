@@ -104,17 +104,22 @@ fn some_kinds(edit rng: random.Rng, in_ten: Int) -> List<Evidence> {
 
 // Written from NOTES.md. What happens to one piece never affects another, so this tries every way
 // to divide the tests among them, and on each piece every test and a cut at every millimeter.
-pub fn can_all_be_done(bench: Bench, saw: Saw) -> Bool {
-  stubs = bench.pieces
-    .filter(it => it.split is none)
-    .map(it => Stub { start: it.start.units / 100, length: it.length.units / 100, lost: it.lost })
+// With `keeps_face`, some of the piece that has the fracture face also has to have it at the end.
+pub fn can_all_be_done(bench: Bench, saw: Saw, keeps_face: Bool = false) -> Bool {
+  stubs = bench.pieces.filter(it => it.split is none).map(it => Stub {
+    start: it.start.units / 100,
+    length: it.length.units / 100,
+    lost: it.lost,
+    keeps_face: keeps_face and not it.lost.has(:fracture),
+  })
+
   var model = Model { tests: bench.tests, saw }
   model.can_do(up_to(bench.tests.size).filter(it => bench.tests[it].status is :pending), stubs)
 }
 
 fn up_to(count: Size) -> List<Int> { List.filled_by(count, it => it) }
 
-data Stub { start: Int, length: Int, lost: List<Evidence> }
+data Stub { start: Int, length: Int, lost: List<Evidence>, keeps_face: Bool = false }
 
 // Counts the millimeters that lie inside a test's place.
 fn Stub.inside(self, test: Test) -> Int {
@@ -130,7 +135,10 @@ type Model { tests: List<Test>, saw: Saw, known: Map<(List<Int>, Stub), Bool> = 
 
 // allow(may-not-terminate): Each call has fewer tests, fewer pieces or a shorter piece.
 fn Model.can_do(edit self, tests: [Int], stubs: [Stub]) -> Bool {
-  if tests.is_empty() { return true }
+  if tests.is_empty() {
+    return not stubs.any(it => it.keeps_face and it.lost.has(:fracture))
+  }
+
   first = stubs.first() else return false
   if stubs.size == 1 { return @can_do_on(tests, first) }
   for choice in 0..1 << tests.size {
@@ -169,7 +177,7 @@ fn Model.has_first_step(edit self, tests: [Int], stub: Stub) -> Bool {
     far = Stub { start: stub.start + at + waste, length: stub.length - waste - at, lost }.without([
       :fracture,
     ])
-    if @can_do(tests, [Stub { start: stub.start, length: at, lost }, far]) { return true }
+    if @can_do(tests, [Stub { ..stub, length: at, lost }, far]) { return true }
   }
 
   false

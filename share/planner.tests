@@ -423,6 +423,17 @@ test "nor do earlier steps use up the metal that would have saved the face" (see
   expect end_of_face(bench, saw) is none or not can_all_keep_off(bench, saw)
 }
 
+fn keeps_the_face(end: Bench) -> Bool { end.pending().is_empty() and has_a_face(end) }
+
+test "the order does every test and keeps the face just if the model can, and so does following it" (
+  seed: Int,
+) {
+  (bench, saw) = either_way(case_with_one_face(seed), seed)
+  is_possible = has_a_face(bench) and can_all_be_done(bench, saw, keeps_face: true)
+  expect keeps_the_face(after_all(bench, thrifty_plan(bench, saw).steps)) == is_possible
+  expect keeps_the_face(step_by_step(bench, saw)) == is_possible
+}
+
 // ## Specimens, by the model
 
 fn would_waste(test: Test, piece: Piece, saw: Saw) -> Bool {
@@ -591,6 +602,35 @@ test "an order that does everything still does after each of its steps" (
 ) {
   (bench, saw) = (everyday_case(seed, count), Saw { waste: each(0, 2), destroys: [:stress] })
   expect step_by_step(bench, saw).pending().is_empty() == (fewest_to_go(bench, saw) == 0)
+}
+
+test "an order that does everything and keeps the face still does after each of its steps" (
+  seed: Int,
+  count: Everyday,
+) {
+  (bench, saw) = (everyday_case(seed, count), Saw { waste: each(0, 2), destroys: [:stress] })
+  expect keeps_the_face(step_by_step(bench, saw))
+    == keeps_the_face(after_all(bench, thrifty_plan(bench, saw).steps))
+}
+
+// The pieces fit their tests exactly, but for the first, which has the face and a stub's worth
+// more.
+test "at the limit of ten tests, or eight with places, a stub is enough to keep the face" (
+  seed: Int,
+) {
+  set_time_limit(2m)
+  var bench = if each(false, true) { pinned(exact_fit(seed, count: 8), 2) } else { exact_fit(seed) }
+  for edit piece in bench.pieces[1..] { piece.lost = [:fracture] }
+  spare = clean_saw.waste + 0.01
+  for edit piece in bench.pieces[1..] { piece.start += spare }
+  bench.pieces[0].length = Length(bench.pieces[0].length + spare)
+  for edit test in bench.tests {
+    if test.place is some(at) {
+      test.place = place(Distance(at.from + spare), Length(at.to + spare))
+    }
+  }
+
+  expect keeps_the_face(step_by_step(bench, clean_saw))
 }
 
 test "it counts among eight tests if one with a place competes, and among ten if it doesn't" {
