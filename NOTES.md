@@ -39,6 +39,8 @@ length of the piece also has to lie inside that place.
 18. A form that records something final is refused once if what it goes by has changed since it was
     opened, even across a sign-in.
 19. What the client's form says about having to give up a test agrees with the suggested order.
+20. If an order does every test and keeps the fracture face, so does following it, within the limit
+    that README.md gives.
 
 | Who | May see | May do |
 |-|-|-|
@@ -125,8 +127,9 @@ length of the piece also has to lie inside that place.
 - The order is worked out afresh after each step. So it drops a specimen's second cut if the first
   leaves a piece that's no longer over twice as long as the test requires.
 - The order doesn't destroy the fracture face with a test that could go on another piece, or on a
-  specimen from another piece, while the planner still finds a way to do all the rest. With no other
-  piece, it makes no extra cut for the face's sake.
+  specimen from another piece, while the planner still finds a way to do all the rest.
+- If every test can be done with the face kept, the order keeps it. It makes an extra cut for that if
+  need be, however short the piece that's left with the face.
 - When the planner finds no way to do every test, its order has no cuts, and only the tests that cost
   no other a piece. It then destroys the face only with a test that no other piece suits. The analyst
   can still record any safe step.

@@ -14,14 +14,15 @@ pub fn most_tests(bench: Bench) -> Size {
   if bench.heeds_places() { 8 } else { 10 }
 }
 
-// Steps that get every pending test done. It's none if there are none, or over `most_tests` tests.
-// A test that's `barred` gets no part of the piece that has the fracture face.
-pub fn steps(bench: Bench, saw: Saw, barred: [Size] = []) -> List<Step>? {
+// Steps that get every pending test done. It's none if there are none, or if the tests outnumber
+// `most_tests` by more than `extra`. A test that's `barred` gets no part of the piece that has the
+// fracture face.
+pub fn steps(bench: Bench, saw: Saw, barred: [Size] = [], extra: Size = 0) -> List<Step>? {
   claim if result is some(found) { cuts_with(saw, found) }
   claim if bench.pending().is_empty() { result is not none }
 
   pending = bench.pending()
-  if pending.size > most_tests(bench) { return none }
+  if pending.size > most_tests(bench) + extra { return none }
   book = Cookbook(pending.map(test => copy bench.tests[test]), saw)
 
   var writer = Writer { pending, saw, next_piece: bench.pieces.size }

@@ -6,7 +6,7 @@
 // When it does, allotment.stet is asked, which misses none but only takes a few tests. So it's just
 // given those that are left after a head start.
 import ./allotment
-import ./bench { suits, Bench, Refusal, Run, Step }
+import ./bench { suits, Bench, Refusal, Run, Step, Test }
 import ./evidence { Evidence }
 import ./lengths { Mm }
 import ./pieces { Saw }
@@ -64,7 +64,8 @@ pub fn thrifty_plan(bench: Bench, saw: Saw) -> Plan {
 
   thrifty = search(bench, saw, usual_effort / 4, [], is_thrifty: true)
   found = if thrifty.is_complete() { thrifty.steps } else { plain.steps }
-  steps = sparing_face(bench, saw, with_specimens(bench, saw, found, barred: []))
+  spared = sparing_face(bench, saw, with_specimens(bench, saw, found, barred: []))
+  steps = keeping_face(bench, saw, spared)
   end = after_planned(bench, steps)
   if not end.pending().is_empty() { panic("reworking a plan leaves no test undone") }
   proof plan_spec.leaves_what_it_does_not_run(bench, steps, end)
@@ -477,6 +478,34 @@ fn could_spare_face(bench: Bench) -> List<Size> {
     bench.tests[test].destroys.has(:fracture)
       and not shortest_first(bench, test, barred: [test]).is_empty()
   })
+}
+
+// Keeping the face is planned as one more test, which needs only that, and which nothing can
+// follow.
+const face_keeper = Test {
+  name: "Keeping the face",
+  length: 0.01,
+  needs: [:fracture],
+  destroys: Evidence.all,
+}
+
+// Replaces a complete plan that loses the face with one that keeps it, even by an extra cut. Within
+// the allotment's limit this misses none, and so can't lose what an earlier order promised.
+fn keeping_face(bench: Bench, saw: Saw, steps: [Step]) -> List<Step> {
+  claim if cuts_with(saw, steps) { cuts_with(saw, result) }
+
+  if after_planned(bench, steps).can_serve(face_keeper) { return steps }
+  var kept = copy bench
+  keeper = kept.list(face_keeper) catch _ { return steps }  // The face has gone already.
+  thrifty = search(kept, saw, usual_effort / 8, [], is_thrifty: true)
+  found = if thrifty.is_complete() {
+    thrifty.steps
+  } else {
+    start = head_start(kept)
+    start.steps + (allotment.steps(start.rest, saw, extra: 1) else return steps)
+  }
+
+  trimmed(kept, saw, with_specimens(kept, saw, found, barred: []), keeper: keeper)
 }
 
 // The steps of a complete plan, which is a thrifty one if the search finds that.

@@ -17,6 +17,10 @@ fn destructive(name: texts.Title, length: Length) -> Test {
   wanted(name, length, [:strength], Evidence.all)
 }
 
+fn faceless(length: Length, tests: [Test]) -> Bench {
+  Bench { pieces: [Piece { length, lost: [:fracture] }], tests }
+}
+
 test "it runs the harmless test first, and cuts nothing" {
   expect plan(deposits_and_cleaning(), clean_saw)
     == Plan { steps: [run(0, 0), run(1, 0)], left: [] }
@@ -41,7 +45,7 @@ test "what the saw would spoil is measured before any cut" {
 test "a thrifty plan cuts a specimen from the far end, but not to save a scrap or to clean" {
   bench = shaft(400, [destructive("Tensile", 120)])
   expect thrifty_plan(bench, clean_saw).steps == [cut(0, 278), run(0, 2)]
-  expect thrifty_plan(shaft(200, bench.tests), clean_saw).steps == [run(0, 0)]
+  expect thrifty_plan(faceless(200, bench.tests), clean_saw).steps == [run(0, 0)]
   expect thrifty_plan(deposits_and_cleaning(), clean_saw).steps == [run(0, 0), run(1, 0)]
 }
 
@@ -130,7 +134,7 @@ test "a specimen is just long enough and as far along as it can be, but keeps a 
 test "no specimen is cut to save a scrap or to clean, or if the saw would spoil it" {
   cleaning = wanted("Cleaning", 15, [:surface], [:deposits])
   for bench in [
-    shaft(32, [tied(section(15), near_the_break)]),
+    faceless(32, [tied(section(15), near_the_break)]),
     shaft(400, [tied(cleaning, keyway)]),
   ] {
     expect thrifty_plan(bench, clean_saw).steps == [run(0, 0)]
@@ -321,6 +325,29 @@ fn face_aside(near: Length, far: Length, tests: [Test]) -> Bench {
 test "the longer test gets the spare piece, so that the shorter can leave the face a stub" {
   bench = face_aside(60, 60, [destructive("Short", 30), destructive("Long", 60)])
   expect thrifty_plan(bench, clean_saw).steps == [cut(0, 28), run(0, 3), run(1, 1)]
+}
+
+test "an extra cut keeps the face on as long a piece as it can, even if that's only a scrap" {
+  tensile = destructive("Tensile", 120)
+  for (length, near) in [(Length(200), Length(78)), (122.01, 0.01)] {
+    expect thrifty_plan(shaft(length, [tensile]), clean_saw).steps == [cut(0, near), run(0, 2)]
+  }
+
+  expect thrifty_plan(shaft(32, [tied(section(15), near_the_break)]), clean_saw).steps
+    == [cut(0, 13), run(0, 2)]
+}
+
+test "the face keeps all the spare metal, even after a test that needs it" {
+  origin = wanted("Origin", 40, [:fracture], [:surface])
+  end = step_by_step(shaft(100, [origin, destructive("Impact", 70)]), clean_saw)
+  expect stretches_used(end) == ["0 to 100 mm", "30 to 100 mm"] and has_a_face(end)
+}
+
+test "no cut is made for the face if there's no room for one, or the saw would destroy it" {
+  tensile = destructive("Tensile", 120)
+  expect thrifty_plan(shaft(122, [tensile]), clean_saw).steps == [run(0, 0)]
+  expect thrifty_plan(shaft(200, [tensile]), Saw { waste: 2, destroys: [:fracture] }).steps
+    == [run(0, 0)]
 }
 
 test "with no complete plan, the face waits for a test that another piece might yet take" {
@@ -645,7 +672,7 @@ test "it counts among eight tests if one with a place competes, and among ten if
   }
 }
 
-// ## As it was before there were places
+// ## Pinned answers
 
 fn answers(bench: Bench, saw: Saw) -> Text {
   steps = thrifty_plan(bench, saw).steps.map(step => match step {
@@ -658,8 +685,7 @@ fn answers(bench: Bench, saw: Saw) -> Text {
   "{steps.join(", ")}; {lists.join("; ")}; {fewest_to_go(bench, saw) else 99}\n"
 }
 
-// The digest is of the last release without places. Only a change that's meant to alter the order
-// or the drawn cases should replace it.
+// Only a change that's meant to alter the order or the drawn cases should replace the digest.
 test "with no places, the answers and the order are the same as ever" {
   set_time_limit(2m)
   var hash = sha256.Sha256()
@@ -671,5 +697,5 @@ test "with no places, the answers and the order are the same as ever" {
     if seed < 10 { hash.add(answers(exact_fit(seed), clean_saw)) }
   }
 
-  expect codec.hex(hash.digest()[..8]) == "3ba7b3a8cc116388"
+  expect codec.hex(hash.digest()[..8]) == "4c7cde52e151f9dc"
 }

@@ -1,6 +1,6 @@
 // Cuts a plan's pieces down to what its tests need of them. The allotment only looks for a plan
 // that fits, and would give a 15 mm test all of the shaft that's left.
-import ./bench { positions, Bench, Run, Step, Test }
+import ./bench { positions, Bench, Run, Step }
 import ./evidence { Evidence }
 import ./pieces { Saw }
 import ./plan_spec { cuts_with }
@@ -8,12 +8,13 @@ import ./planner { after_planned }
 import ./rooms { Room, Stretch }
 import ./specimens
 
-// Rewrites a complete plan. The tests keep their order, and those that shared metal still do.
-pub fn trimmed(bench: Bench, saw: Saw, steps: [Step]) -> List<Step> {
+// Rewrites a complete plan. The tests keep their order, and those that shared metal still do. A
+// `keeper` is a test that only holds back the fracture face, so it isn't run.
+pub fn trimmed(bench: Bench, saw: Saw, steps: [Step], keeper: Size? = none) -> List<Step> {
   claim cuts_with(saw, result)
 
   end = after_planned(bench, steps)
-  var new = Rewrite { bench, saw }
+  var new = Rewrite { bench, saw, keeper }
 
   // For each of the old plan's pieces, the one that takes its place, and the one that it came from.
   var stand_ins = positions(end.pieces, _ => true), origins = positions(end.pieces, _ => true)
@@ -21,7 +22,8 @@ pub fn trimmed(bench: Bench, saw: Saw, steps: [Step]) -> List<Step> {
     piece = step.piece()
     need = need_of(end, saw, steps[at..], piece) else continue
     if step is :run(run) {
-      if specimens.is_wasteful(need.first, bench.pieces[origins[piece]].length, saw) {
+      if run.test == keeper { continue }
+      if specimens.is_wasteful(bench.tests[run.test], bench.pieces[origins[piece]].length, saw) {
         stand_ins[piece] = new.cut_down(stand_ins[piece], need)
       }
 
@@ -47,7 +49,8 @@ pub fn trimmed(bench: Bench, saw: Saw, steps: [Step]) -> List<Step> {
 }
 
 // What the tests that are run on a piece, or on its parts, need of it between them.
-data Need { first: Test, room: Room, kinds: List<Evidence> }
+// `is_divided` is whether a cut lies between any of them.
+data Need { first: Size, room: Room, kinds: List<Evidence>, is_divided: Bool = false }
 
 // It's none if these steps run no test on the piece. `end` is the bench that they leave.
 // allow(may-not-terminate): Each call has fewer steps.
@@ -56,12 +59,13 @@ fn need_of(end: Bench, saw: Saw, steps: [Step], piece: Size) -> Need? {
   later = steps[at + 1..]
   if steps[at] is :run(run) {
     test = end.tests[run.test]
-    own = Need { first: test, room: Room.of(test), kinds: test.needs }
+    own = Need { first: run.test, room: Room.of(test), kinds: test.needs }
     rest = need_of(end, saw, later, piece) else return own
     return Need {
       ..own,
       room: own.room.shared_with(rest.room),
       kinds: evidence.union(own.kinds, rest.kinds),
+      is_divided: rest.is_divided,
     }
   }
 
@@ -69,11 +73,11 @@ fn need_of(end: Bench, saw: Saw, steps: [Step], piece: Size) -> Need? {
   near = need_of(end, saw, later, split.near) else return need_of(end, saw, later, split.far)
   far = need_of(end, saw, later, split.far) else return near
   room = near.room.followed_by(saw.waste, far.room) else panic("the plan has them in this order")
-  Need { ..near, room, kinds: evidence.union(near.kinds, far.kinds) }
+  Need { ..near, room, kinds: evidence.union(near.kinds, far.kinds), is_divided: true }
 }
 
 // The new steps so far, and the bench that they leave.
-type Rewrite { bench: Bench, saw: Saw, steps: List<Step> = [] }
+type Rewrite { bench: Bench, saw: Saw, keeper: Size?, steps: List<Step> = [] }
   claim cuts_with(@saw, @steps)
 
 fn Rewrite.add(edit self, steps: [Step]) {
@@ -89,6 +93,11 @@ fn Rewrite.cut_down(edit self, piece: Size, need: Need) -> Size {
   claim identical(@saw, old @saw)
 
   if evidence.overlap(need.kinds, @saw.destroys) { return piece }
+
+  // The keeper asks for next to nothing, so cutting down to that would leave the face on a sliver.
+  has_keeper = @keeper is not none and need.kinds.has(:fracture)
+  if has_keeper and (need.first == @keeper or need.is_divided) { return piece }
+
   whole = Stretch.of(@bench.pieces[piece])
   specimen = if need.kinds.has(:fracture) {
     specimens.with_face(need.room, whole, @saw)
@@ -96,7 +105,7 @@ fn Rewrite.cut_down(edit self, piece: Size, need: Need) -> Size {
     specimens.farthest(need.room, whole, @saw)
   }
 
-  (cuts, part) = specimens.cuts_for(@bench, piece, specimen, need.first, @saw)
+  (cuts, part) = specimens.cuts_for(@bench, piece, specimen, @bench.tests[need.first], @saw)
   @add(cuts)
   part
 }
