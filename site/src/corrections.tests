@@ -9,6 +9,7 @@ import ../../src/main { play }
 import ../../src/work { empty_lab, marked_lab, moved_keyway }
 import ./case_screen { at_keyway, follow_order, list_by_form }
 import ./log_panel { store_before_corrections }
+import ./plan_panel { common_test }
 import ./shaft_view { mark_by_form }
 
 with scenarios, test_tabs
@@ -314,5 +315,31 @@ test "an analyst's own correction doesn't stop her from withdrawing a request" {
     correct_keyway(tab, "Keyway", "145", "185")
     tab.click("Withdraw the request about Etch")
     expect lab.file().requests.is_empty()
+  })
+}
+
+// ## Where a finished test ran
+
+test "the card and the report don't move a finished test along with its place" {
+  play(() => {
+    lab = marked_lab()
+    lab.list(NewTest { ..common_test("Metallography"), place: 1 })
+    lab.run(0, 0, "Clean")
+    lab.correct(1, Place { name: "Thread", from: 380, to: 400 })
+    kill()
+    start([])
+
+    tab = lab.cy.open_tab("/cases/{lab.id}")
+    both = "at “Keyway” (140 to 180 mm), which is now “Thread” (380 to 400 mm)"
+    expect tab.texts(css(".test-place")) == ["Ran {both}"]
+    tab.click("Report")
+    expect tab.texts(css(".outcome")) == ["Metallography ran {both}, on piece A (0 to 400 mm)."]
+
+    lab.correct(1, keyway)
+    wait(15s)
+    expect tab.texts(css(".outcome"))
+      == ["Metallography at “Keyway” (140 to 180 mm), on piece A (0 to 400 mm)."]
+    tab.click("Tests")
+    expect tab.texts(css(".test-place")) == ["At “Keyway” (140 to 180 mm)"]
   })
 }
