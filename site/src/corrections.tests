@@ -1,4 +1,5 @@
 // Correcting a place through the page, and what follows from that.
+import random
 import test_tabs { BrowserTab, css, wait }
 import server/scenarios { kill, start }
 import ../../share/bench { NewTest, keyway, near_the_break }
@@ -341,5 +342,79 @@ test "the card and the report don't move a finished test along with its place" {
       == ["Metallography at “Keyway” (140 to 180 mm), on piece A (0 to 400 mm)."]
     tab.click("Tests")
     expect tab.texts(css(".test-place")) == ["At “Keyway” (140 to 180 mm)"]
+  })
+}
+
+test "a correction from before a test was run isn't mentioned" {
+  play(() => {
+    lab = marked_lab()
+    lab.list(NewTest { ..common_test("Metallography"), place: 1 })
+    lab.correct(1, moved_keyway)
+    lab.run(0, 0, "Clean")
+    tab = lab.cy.open_tab("/cases/{lab.id}")
+    expect tab.texts(css(".test-place, .verdict"))
+      == ["At “Keyway” (145 to 185 mm)", "Run on piece A."]
+    tab.click("Report")
+    expect tab.texts(css(".outcome"))
+      == ["Metallography at “Keyway” (145 to 185 mm), on piece A (0 to 400 mm)."]
+  })
+}
+
+test "a test that an earlier release ran is told where it ran" {
+  play_saved_case(store_before_corrections, lab => {
+    lab.correct(0, Place { ..near_the_break, to: 35 })
+    tab = lab.cy.open_tab("/cases/{lab.id}")
+    both = "at “Near the break” (0 to 30 mm), which is now “Near the break” (0 to 35 mm)"
+    expect tab.is_visible("Ran {both}")
+    tab.click("Report")
+    expect tab.texts(css(".outcome"))[1].starts_with("Deposits ran {both}, on piece A")
+  })
+}
+
+fn in_full(place: Place) -> Text {
+  "“{place.name}” ({place.from.units / 100} to {place.to.units / 100} mm)"
+}
+
+// There are few names and ends, so places often swap them or get their own back.
+test "whatever is corrected before and after, each finished test is told where it ran" (seed: Int) {
+  set_time_limit(3m)
+  play(() => {
+    var rng = random.new(seed), ran_at = List<Place>()
+    lab = marked_lab()
+    for test in 0..4 {
+      lab.list(NewTest {
+        name: "Look {test}",
+        length: 10,
+        needs: [:surface],
+        place: Size(test % 2),
+      })
+    }
+
+    for test in 0..4 {
+      ran_at.push(lab.bench().places[test % 2])
+      lab.run(Size(test), 0, "Nothing")
+      for _ in 0..rng.below(3) {
+        names = [copy near_the_break.name, copy keyway.name, "Thread"]
+        place = Place { ..[keyway, moved_keyway][rng.below(2)], name: names[rng.below(3)] }
+        lab.correct(Size(rng.below(2)), place) catch error {
+          expect error.message.contains("already has a place called")
+        }
+      }
+    }
+
+    tab = lab.cy.open_tab("/cases/{lab.id}")
+    cards = tab.texts(css(".test-place"))
+    tab.click("Report")
+    for test, then in ran_at {
+      now = lab.bench().places[test % 2]
+      told = if now == then {
+        "at {in_full(then)}"
+      } else {
+        "ran at {in_full(then)}, which is now {in_full(now)}"
+      }
+
+      expect cards[test].equals_no_case_ascii(told)
+      expect tab.texts(css(".outcome"))[test] == "Look {test} {told}, on piece A (0 to 400 mm)."
+    }
   })
 }
