@@ -76,6 +76,9 @@ length of the piece also has to lie inside that place.
 - Under a piece, places share a row if their names and bars lie well apart at the screen's width.
 - A test's card, its lines in the log for listing and running it, and the report give its place. The
   report gives the stretch of the piece that each test was run on, with a place or without.
+- If a place's name or ends differ from what they were when a test was run, its card and the report
+  give the place where it ran, and what that is now. They also say if its piece has too little of the
+  corrected place. A test that's pending or given up just shows the present place.
 - A cut makes two pieces. A case's usual saw starts out wasting 2 mm and destroying shape and
   residual stress. The lab can change that, for the case or for one cut, without the client's word.
 - A cut's line in the log says what its saw destroyed, or that it destroyed nothing, and names

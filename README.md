@@ -77,6 +77,7 @@ The proofs take Stet's store and sign-in on trust, and the analyst's word for wh
 - **The rest of privacy:** that other clients' cases don't affect the figures in a list or the reply to a mutation, and that their logs don't affect a case's screen. Scenes are played with and without a secret, and every reply is compared. Timing isn't.
 - **People acting at once.** Two analysts and a client make generated calls together, whose replies have to match some order of them in a plain model. A cut and a decision are also sent through crashes, power cuts and disk faults.
 - That cases which earlier releases saved still open, and read as they should (the three .bin files in src/).
+- That a finished test's card and the report give its place as it was when it ran.
 - That a log's line reads the same after later edits and corrections, that saving a place as it is adds no line, and that the refusal to close and its form name the right tests.
 - That a finding, a reason or a conclusion is saved as it was typed, and that the other mutations accept a valid request.
 - That a conclusion, a decision or an edit from an out-of-date screen is refused.

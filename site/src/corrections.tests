@@ -190,7 +190,7 @@ test "a hundredth more of the keyway lets both tests be done" {
   })
 }
 
-test "a test that was run goes by the corrected place, and says so if its piece is now short" {
+test "a test that was run says so if its piece is short of the corrected place" {
   play(() => {
     lab = marked_lab()
     lab.list(NewTest { name: "Etch", length: 15, needs: [:surface], place: 1 })
@@ -207,8 +207,9 @@ test "a test that was run goes by the corrected place, and says so if its piece 
     correct_keyway(tab, "Slot", from, "185")
     expect tab.texts(css(".verdict")) == ["Run on piece B.{told}"]
     tab.click("Report")
-    expect tab.texts(css(".outcome"))
-      == ["Etch at “Slot” ({from} to 185 mm), on piece B (0 to 160 mm).{told}"]
+    expect tab.texts(css(".outcome")) == [
+      "Etch ran at “Keyway” (140 to 180 mm), which is now “Slot” ({from} to 185 mm), on piece B (0 to 160 mm).{told}",
+    ]
   })
 }
 

@@ -8,6 +8,7 @@ import ../../share/lengths { mm, stretch, Mm }
 import ../../share/pieces { letter }
 import ../../share/wording
 import ../../src/cases { CaseFile }
+import ./corrections { then_and_now }
 import ./findings { notes_on, Findings }
 import ./shaft_view { is_spent }
 
@@ -44,7 +45,11 @@ pub view ReportPanel(file: CaseFile) {
 view Answer(file: CaseFile, position: Size) {
   live test = file.bench.tests[position]
   live name = wording.test_name(file.bench, position)
-  live subject = @test.place.map(place => "{@name} at {wording.place_in_full(place)}") else @name
+  live subject = match (then_and_now(file, position), @test.place) {
+    (some(both), _) => "{@name} ran at {both}"
+    (none, some(place)) => "{@name} at {wording.place_in_full(place)}"
+    (none, none) => @name
+  }
 
   <section class="answer">
     <h3>

@@ -6,6 +6,7 @@ import ../../share/lengths { mm }
 import ../../share/pieces { letter }
 import ../../share/wording
 import ../../src/cases { CaseFile }
+import ./corrections { then_and_now }
 import ./dialogs { Job }
 import ./evidence_views { EvidenceChips }
 import ./findings { Findings }
@@ -75,7 +76,14 @@ view TestCard(file: CaseFile, position: Size, standing: Standing, on.start: Job)
         <h3>{@name}</h3>
         if not @test.question.is_blank() { <p>{@test.question}</p> }
         if @test.place is some(place) {
-          <p class="test-place"><Icon name={icons.map_pin}/>"At {wording.place_in_full(place)}"</p>
+          <p class="test-place">
+            <Icon name={icons.map_pin}/>
+            if then_and_now(file, position) is some(both) {
+              "Ran at {both}"
+            } else {
+              "At {wording.place_in_full(place)}"
+            }
+          </p>
         }
       </hgroup>
       if @test.status is :pending {
