@@ -1,8 +1,12 @@
 // Leaving a form by a click beside it, by Escape and by Cancel.
-import test_tabs { BrowserTab, css }
+import test_tabs { BrowserTab, css, wait }
 import server/scenarios
+import ../../share/bench { NewTest, Run }
+import ../../share/pieces { Cut, Saw }
 import ../../src/main { play }
-import ../../src/work { busy_lab }
+import ../../src/work { busy_lab, list_both_tests, marked_lab, moved_keyway, png, Lab }
+import ./case_screen { at_keyway }
+import ./dialogs { Job }
 
 with scenarios, test_tabs
 
@@ -33,5 +37,106 @@ test "a conclusion or a finding outlasts a click beside its form, and Escape ask
     tab.click("Keep editing")
     tab.click(send)
     expect lab.file().log.last()?.note == fatigue
+  })
+}
+
+// ## Every form, and every kind of field
+
+// A form that's added has to be given a row here.
+table way_to(job: Job) -> [Str] {
+  :mark_place       => ["Mark a place"]
+  :correct_place(_) => ["Correct a place", at_keyway]
+  :list_test        => ["List a test"]
+  :cut(_)           => ["Cut a piece"]
+  :run(_)           => ["Run Deposits"]
+  :add_finding(_)   => ["Add a finding to Look"]
+  :ask(_)           => ["Ask to give up Deposits"]
+  :keep(_)          => ["Keep SEM"]
+  :give_up(_)       => ["Give up SEM"]
+  :edit_details     => ["More", "Edit the details and the saw"]
+  :close            => ["Close the case"]
+}
+
+const a_cut = Job.cut(Cut { piece: 0, near_length: 1, saw: Saw { waste: 0 } })
+const a_run = Job.run(Run { test: 0, piece: 0 })
+
+// A form, a field of it, and what to enter there. With nothing to enter, the field is clicked.
+const entries: [(Job, Str, Str)] = [
+  (:mark_place, "Name", "Thread"),
+  (:correct_place(1), "To (mm)", "181"),
+  (:list_test, "Start from a common test", "Metallography"),
+  (a_cut, "Where to cut", "50"),
+  (a_cut, "The saw destroys: shape", ""),
+  (a_run, "On piece C", ""),
+  (:add_finding(2), "A photo, of up to 10 MB", "face.png"),
+  (:ask(0), "Why you're asking", "We're short of metal"),
+  (:keep(1), "A note for the lab, if you like", "The insurer wants it"),
+  (:give_up(1), "A note for the lab, if you like", "Go ahead"),
+  (:edit_details, "What happened", "It broke at start-up"),
+  (:close, "Conclusion: why did the shaft break?", fatigue),
+]
+
+// A case on which this form can be opened, and a tab of someone who can open it.
+fn tab_for(job: Job) -> (Lab, BrowserTab) {
+  lab = marked_lab()
+  lab.cut(0, 100)
+  if job is not :close {
+    list_both_tests(lab.ann, lab.id)
+    lab.list(NewTest { name: "Look", length: 10, needs: [:surface] })
+    lab.run(2, 1)
+    lab.ask(1, "Is it still needed?")
+  }
+
+  person = if job is :keep(_) | :give_up(_) { copy lab.cy } else { copy lab.ann }
+  tab = person.open_tab("/cases/{lab.id}")
+  (lab, tab)
+}
+
+fn open(tab: BrowserTab, job: Job) {
+  for target in way_to(job) { tab.click(target) }
+}
+
+fn is_closed(tab: BrowserTab) -> Bool { tab.count(css("dialog")) == 0 }
+
+test "an entry in any form is only thrown away by Cancel, or by a yes" {
+  set_time_limit(3m)
+  play(() => {
+    (job, field, text) = each(entries)
+    (_, tab) = tab_for(job)
+    tab.add_file("face.png", "image/png", png())
+    for is_canceled in [false, true] {
+      open(tab, job)
+      if text == "" { tab.click(field) } else { tab.type(field, text) }
+      entered = tab.screen()
+      click_beside(tab)
+      expect tab.screen() == entered
+      for _ in 0..2 {
+        tab.press("escape")
+        if is_canceled { tab.press("escape") } else { tab.click("Keep editing") }
+        expect tab.screen() == entered
+      }
+
+      if not is_canceled { tab.press("escape") }
+      tab.click(if is_canceled { "Cancel" } else { "Discard" })
+      expect is_closed(tab)
+    }
+  })
+}
+
+test "a form with no entry closes at once, even if a colleague's change has filled it in" {
+  set_time_limit(3m)
+  play(() => {
+    (job, _, _) = each(entries)
+    (lab, tab) = tab_for(job)
+    open(tab, job)
+    click_beside(tab)
+    expect is_closed(tab)
+
+    open(tab, job)
+    lab.correct(1, moved_keyway)
+    lab.set_saw(Saw { waste: 5 })
+    wait(15s)
+    tab.press("escape")
+    expect is_closed(tab)
   })
 }
