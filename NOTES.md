@@ -136,5 +136,8 @@ length of the piece also has to lie inside that place.
 - When the planner finds no way to do every test, its order has no cuts, and only the tests that cost
   no other a piece. It then destroys the face only with a test that no other piece suits. The analyst
   can still record any safe step.
+- Once anything has been typed, ticked or chosen in a form that opens over a case, a click beside it
+  does nothing, and Escape asks before discarding it. That's so even if the entry was taken back.
+  Cancel never asks.
 - "Run…" opens on the shortest safe piece where the test wouldn't destroy the face, and on the face's
   piece only if there's no other.

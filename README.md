@@ -81,6 +81,7 @@ The proofs take Stet's store and sign-in on trust, and the analyst's word for wh
 - That a log's line reads the same after later edits and corrections, that saving a place as it is adds no line, and that the refusal to close and its form name the right tests.
 - That a finding, a reason or a conclusion is saved as it was typed, and that the other mutations accept a valid request.
 - That a conclusion, a decision or an edit from an out-of-date screen is refused.
+- That a cut's form follows the usual saw, and that no form loses an entry to a click beside it or to Escape.
 - Lost replies, restarts, accounts, roles and mail. The search for a request that panics never gets a change out of people/withdraw or reset/set_password, which only have plain scenes.
 - That no two tests of a case are shown under the same name.
 - That places share rows, and that no name or bar runs into another. That's measured in Chromium alone, in windows from 320 to 1,280 pixels wide.

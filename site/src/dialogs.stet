@@ -44,8 +44,33 @@ pub view JobDialog(file: CaseFile, job: Job, on.close) {
   }
 }
 
+// Once a form has an entry, a click beside it does nothing, and Escape asks first.
 pub view Frame(title: Str, children: view(), on.close) {
-  <dialog.Dialog class="job" aria-label={title} on.close={on.close()}>
+  var has_entry = false
+
+  action ask_to_discard() {
+    skip if running
+
+    is_discarded = await dialog.confirm(
+      "Discard what you've entered?",
+      accept: "Discard",
+      decline: "Keep editing",
+      is_destructive: true,
+    )
+    if is_discarded { on.close() }
+
+    // The Escape that declines the question can reach this dialog too, and mustn't ask again.
+    _ = await Window.next_frame()
+  }
+
+  // The dialog sends `on.close` for both, and `on.cancel` for Escape alone.
+  <dialog.Dialog
+    class="job"
+    aria-label={title}
+    on.input={@has_entry = true}
+    on.close={if not @has_entry { on.close() }}
+    on.cancel={if @has_entry { ask_to_discard() }}
+  >
     <h2>{title}</h2>
     children()
   </dialog.Dialog>

@@ -140,3 +140,18 @@ test "a form with no entry closes at once, even if a colleague's change has fill
     expect is_closed(tab)
   })
 }
+
+test "Escape asks nothing while a form is being saved" {
+  play(() => {
+    (lab, tab) = tab_for(:close)
+    open(tab, :close)
+    tab.type("Conclusion: why did the shaft break?", fatigue)
+    tab.set_network(:late_request(3s))
+    tab.click("Close with this conclusion")
+    tab.press("escape")
+    wait(1s)
+    expect not tab.is_visible("Discard")
+    wait(15s)
+    expect is_closed(tab) and lab.file().conclusion == fatigue
+  })
+}
