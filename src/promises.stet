@@ -38,6 +38,7 @@ pub fn runs_just_what_is_safe(
   }
 
   now = saved_bench(User.of_staff(staff), db, id) else return proof_only(false)
+  prove shown.bench.after_safe(:run(run)) returns next and identical(next, now)
   proof_only(is_safe and is_outcome(shown.bench, :run(run), now))
 }
 
