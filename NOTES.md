@@ -1,7 +1,8 @@
 # Notes
 
 ## Open questions
-None.
+- How short may the piece be that keeps the fracture face? The ticket that allowed an extra cut for it
+  gives no least length, so today the order makes that cut even if it leaves only 0.01 mm.
 
 ## Rules that must always hold
 A piece *suits* a test if it hasn't been cut up, is at least as long as the test requires, and still
@@ -128,11 +129,11 @@ length of the piece also has to lie inside that place.
 - If not every test can have a specimen of its own, those with places come first. Keeping the
   fracture face, as below, comes before either.
 - The order is worked out afresh after each step. So it drops a specimen's second cut if the first
-  leaves a piece that's no longer over twice as long as the test requires.
+  leaves a piece that's no longer over twice as long as the test requires, unless the face needs it.
 - The order doesn't destroy the fracture face with a test that could go on another piece, or on a
   specimen from another piece, while the planner still finds a way to do all the rest.
-- If every test can be done with the face kept, the order keeps it. It makes an extra cut for that if
-  need be, however short the piece that's left with the face.
+- If every test can be done with the face kept, the order keeps it, within the limit of rule 20. It
+  makes an extra cut for that if need be.
 - When the planner finds no way to do every test, its order has no cuts, and only the tests that cost
   no other a piece. It then destroys the face only with a test that no other piece suits. The analyst
   can still record any safe step.
