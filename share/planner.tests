@@ -384,6 +384,12 @@ fn has_a_face(bench: Bench) -> Bool {
   bench.pieces.any(piece => piece.split is none and not piece.lost.has(:fracture))
 }
 
+// The length of the piece that has the face, or 0 if none has.
+pub fn face_left(bench: Bench) -> Mm {
+  bench.pieces.first_where(piece => piece.split is none and not piece.lost.has(:fracture))?.length
+    else 0
+}
+
 // The run with which the suggested order destroys the face, and the bench just before it.
 fn end_of_face(bench: Bench, saw: Saw) -> (Bench, Run)? {
   var current = copy bench

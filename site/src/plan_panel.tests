@@ -1,8 +1,9 @@
 import test_tabs { css }
 import server/scenarios
 import ../../share/bench { NewTest }
-import ../../share/lengths { Length }
+import ../../share/lengths { Length, Mm }
 import ../../share/places { Place }
+import ../../share/planner { face_left }
 import ../../src/closing { play_saved_case }
 import ../../src/main { play }
 import ../../src/work { empty_lab, Lab }
@@ -217,5 +218,88 @@ test "following the order keeps a fracture face that it showed as kept" {
     bench = lab.bench()
     expect bench.pending().is_empty()
     expect bench.pieces.any(piece => piece.is_on_bench() and piece.has_face())
+  })
+}
+
+// ## Ten millimeters behind the face
+
+const tensile = common_test("Tensile test")
+const charpy = common_test("Charpy impact test")
+const metallography = common_test("Metallography")
+
+fn lab_with(length: Length, cut_at: Length?, tests: [NewTest], places: [Place] = []) -> Lab {
+  lab = empty_lab(length: length)
+  for place in places { lab.mark(place) }
+  if cut_at is some(near) { lab.cut(0, near, [:shape, :stress]) }
+  for test in tests { lab.list(test) }
+  lab
+}
+
+// The length that the face ends on. It's the less of what the first order leaves and what following
+// it does, and both have to do every test.
+fn face_after_order(lab: Lab) -> Mm {
+  (bench, saw) = (lab.bench(), lab.file().details.saw)
+  shown = planner.after_planned(bench, planner.thrifty_plan(bench, saw).steps)
+  _ = follow_order(lab.ann.open_tab("/cases/{lab.id}"))
+  followed = lab.bench()
+  expect shown.pending().is_empty() and followed.pending().is_empty()
+  min(face_left(shown), face_left(followed))
+}
+
+fn order_details(lab: Lab) -> List<Text> {
+  lab.cy.open_tab("/cases/{lab.id}").texts(css(".plan li small"))
+}
+
+test "with metal to spare, the order doesn't saw just behind the face, at first or partway" {
+  play(() => {
+    (cut_at, tests): (Length, List<NewTest>) = each(
+      (125, [tensile, charpy]),
+      (80, [metallography, charpy, charpy]),
+      (123, [common_test("Chemical analysis (OES)"), tensile, charpy]),
+    )
+
+    expect face_after_order(lab_with(400, cut_at, tests)) >= 10
+  })
+}
+
+test "nor does it when a test has a place" {
+  play(() => {
+    seat = Place { name: "Seat", from: 100, to: 140 }
+    lab = lab_with(400, none, [tensile, charpy, NewTest { ..metallography, place: 0 }], [seat])
+    expect face_after_order(lab) >= 10
+  })
+}
+
+test "two tests share a specimen, if that leaves the face exactly 10 mm" {
+  play(() => {
+    lab = lab_with(72, none, [NewTest { ..metallography, length: 5 }, charpy])
+    expect order_details(lab) == ["into B (10 mm) and C (60 mm)", "on piece C", "on piece C"]
+    expect face_after_order(lab) == 10
+  })
+}
+
+test "with a hundredth less, each has its own, and the face is kept on what's left" {
+  play(() => {
+    lab = lab_with(71.99, none, [NewTest { ..metallography, length: 5 }, charpy])
+    expect face_after_order(lab) == 2.99
+  })
+}
+
+test "the order does saw just behind the face if nothing else would keep it" {
+  play(() => {
+    lab = lab_with(186, 64, [tensile, charpy])
+    expect order_details(lab) == ["on piece C", "into D (2 mm) and E (60 mm)", "on piece E"]
+    expect face_after_order(lab) == 2
+  })
+}
+
+test "the ten common tests get three specimens from the far end, and leave the face 199 mm" {
+  play(() => {
+    expect order_details(lab_with(400, none, common_tests)).filter(it => it.starts_with("into"))
+      == [
+        "into B (383 mm) and C (15 mm)",
+        "into D (261 mm) and E (120 mm)",
+        "into F (199 mm) and G (60 mm)",
+      ]
   })
 }
