@@ -104,13 +104,13 @@ fn some_kinds(edit rng: random.Rng, in_ten: Int) -> List<Evidence> {
 
 // Written from NOTES.md. What happens to one piece never affects another, so this tries every way
 // to divide the tests among them, and on each piece every test and a cut at every millimeter.
-// With `keeps_face`, some of the piece that has the fracture face also has to have it at the end.
-pub fn can_all_be_done(bench: Bench, saw: Saw, keeps_face: Bool = false) -> Bool {
+// With a `face_length`, the fracture face also has to end on a piece of at least that length.
+pub fn can_all_be_done(bench: Bench, saw: Saw, face_length: Int? = none) -> Bool {
   stubs = bench.pieces.filter(it => it.split is none).map(it => Stub {
     start: it.start.units / 100,
     length: it.length.units / 100,
     lost: it.lost,
-    keeps_face: keeps_face and not it.lost.has(:fracture),
+    face_length: if it.lost.has(:fracture) { none } else { face_length },
   })
 
   var model = Model { tests: bench.tests, saw }
@@ -119,7 +119,7 @@ pub fn can_all_be_done(bench: Bench, saw: Saw, keeps_face: Bool = false) -> Bool
 
 fn up_to(count: Size) -> List<Int> { List.filled_by(count, it => it) }
 
-data Stub { start: Int, length: Int, lost: List<Evidence>, keeps_face: Bool = false }
+data Stub { start: Int, length: Int, lost: List<Evidence>, face_length: Int? = none }
 
 // Counts the millimeters that lie inside a test's place.
 fn Stub.inside(self, test: Test) -> Int {
@@ -136,7 +136,7 @@ type Model { tests: List<Test>, saw: Saw, known: Map<(List<Int>, Stub), Bool> = 
 // allow(may-not-terminate): Each call has fewer tests, fewer pieces or a shorter piece.
 fn Model.can_do(edit self, tests: [Int], stubs: [Stub]) -> Bool {
   if tests.is_empty() {
-    return not stubs.any(it => it.keeps_face and it.lost.has(:fracture))
+    return not stubs.any(it => it.face_length is some(least) and (it.lost.has(:fracture) or it.length < least))
   }
 
   first = stubs.first() else return false

@@ -462,9 +462,42 @@ test "the order does every test and keeps the face just if the model can, and so
   seed: Int,
 ) {
   (bench, saw) = either_way(case_with_one_face(seed), seed)
-  is_possible = has_a_face(bench) and can_all_be_done(bench, saw, keeps_face: true)
+  is_possible = has_a_face(bench) and can_all_be_done(bench, saw, face_length: 1)
   expect keeps_the_face(after_all(bench, thrifty_plan(bench, saw).steps)) == is_possible
   expect keeps_the_face(step_by_step(bench, saw)) == is_possible
+}
+
+// What an order comes to, from worst to best.
+type Outcome = test_undone | face_lost | face_on_less | face_on_10_mm
+
+fn outcome(end: Bench) -> Outcome {
+  if not end.pending().is_empty() { return :test_undone }
+  if not has_a_face(end) { return :face_lost }
+  if face_left(end) < 10 { :face_on_less } else { :face_on_10_mm }
+}
+
+fn best_by_model(bench: Bench, saw: Saw) -> Outcome {
+  if not can_all_be_done(bench, saw) { return :test_undone }
+  if not (has_a_face(bench) and can_all_be_done(bench, saw, face_length: 1)) { return :face_lost }
+  if can_all_be_done(bench, saw, face_length: 10) { :face_on_10_mm } else { :face_on_less }
+}
+
+// A small case whose first piece is longer, so that it often has about 10 mm to spare.
+fn case_with_long_face(seed: Int) -> (Bench, Saw) {
+  var (bench, saw) = case_with_one_face(seed)
+  var rng = random.stream(seed, 3)
+  bench.pieces[0].length = Length(bench.pieces[0].length + Mm(3 + rng.below(8)))
+  (bench, saw)
+}
+
+test "the order leaves the face 10 mm just if the model can, and gives up nothing for that" (
+  seed: Int,
+) {
+  set_time_limit(2m)
+  (bench, saw) = either_way(case_with_long_face(seed), seed)
+  best = best_by_model(bench, saw)
+  expect outcome(after_all(bench, thrifty_plan(bench, saw).steps)) == best
+  expect outcome(step_by_step(bench, saw)) == best
 }
 
 // ## Specimens, by the model
@@ -646,15 +679,21 @@ test "an order that does everything and keeps the face still does after each of 
     == keeps_the_face(after_all(bench, thrifty_plan(bench, saw).steps))
 }
 
-// The pieces fit their tests exactly, but for the first, which has the face and a stub's worth
-// more.
-test "at the limit of ten tests, or eight with places, a stub is enough to keep the face" (
+test "an order that leaves the face 10 mm still does after each of its steps, and no other does" (
   seed: Int,
+  count: Everyday,
 ) {
-  set_time_limit(2m)
+  (bench, saw) = (everyday_case(seed, count), Saw { waste: each(0, 2), destroys: [:stress] })
+  expect outcome(step_by_step(bench, saw))
+    == outcome(after_all(bench, thrifty_plan(bench, saw).steps))
+}
+
+// Ten tests, or eight with places. The pieces fit them exactly, but for the first, which has the
+// face and enough more to cut off this stub.
+fn at_the_limit(seed: Int, stub: Mm) -> Bench {
   var bench = if each(false, true) { pinned(exact_fit(seed, count: 8), 2) } else { exact_fit(seed) }
   for edit piece in bench.pieces[1..] { piece.lost = [:fracture] }
-  spare = clean_saw.waste + 0.01
+  spare = clean_saw.waste + stub
   for edit piece in bench.pieces[1..] { piece.start += spare }
   bench.pieces[0].length = Length(bench.pieces[0].length + spare)
   for edit test in bench.tests {
@@ -663,7 +702,27 @@ test "at the limit of ten tests, or eight with places, a stub is enough to keep 
     }
   }
 
-  expect keeps_the_face(step_by_step(bench, clean_saw))
+  bench
+}
+
+test "at the limit of ten tests, or eight with places, a stub is enough to keep the face" (
+  seed: Int,
+) {
+  set_time_limit(2m)
+  expect keeps_the_face(step_by_step(at_the_limit(seed, stub: 0.01), clean_saw))
+}
+
+// Spare metal on the last piece gives the order ways to keep the face on too little.
+test "at that limit, the face gets its 10 mm though there's only just room" (seed: Int) {
+  set_time_limit(2m)
+  var bench = at_the_limit(seed, stub: 10)
+  last = bench.pieces.size - 1
+  if last > 0 {
+    bench.pieces[last].length = Length(bench.pieces[last].length + 9.99)
+  }
+
+  expect outcome(after_all(bench, thrifty_plan(bench, clean_saw).steps)) == :face_on_10_mm
+  expect outcome(step_by_step(bench, clean_saw)) == :face_on_10_mm
 }
 
 test "it counts among eight tests if one with a place competes, and among ten if it doesn't" {
