@@ -1,8 +1,7 @@
 # Notes
 
 ## Open questions
-- How short may the piece be that keeps the fracture face? The ticket that allowed an extra cut for it
-  gives no least length, so today the order makes that cut even if it leaves only 0.01 mm.
+None.
 
 ## Rules that must always hold
 A piece *suits* a test if it hasn't been cut up, is at least as long as the test requires, and still
@@ -42,6 +41,9 @@ length of the piece also has to lie inside that place.
 19. What the client's form says about having to give up a test agrees with the suggested order.
 20. If an order does every test and keeps the fracture face, so does following it, within the limit
     that README.md gives.
+21. If every test can be done with the face left on at least 10 mm, the order does that, and so does
+    following it, within the same limit.
+22. No test is left undone, and no face is lost, for the sake of those 10 mm.
 
 | Who | May see | May do |
 |-|-|-|
@@ -127,13 +129,17 @@ length of the piece also has to lie inside that place.
   as far along its piece as still suits the test. A stub that's too short to saw off stays on it. If
   the test needs the fracture face, its specimen reaches back to that.
 - If not every test can have a specimen of its own, those with places come first. Keeping the
-  fracture face, as below, comes before either.
+  fracture face, and leaving it 10 mm, come before either.
 - The order is worked out afresh after each step. So it drops a specimen's second cut if the first
   leaves a piece that's no longer over twice as long as the test requires, unless the face needs it.
 - The order doesn't destroy the fracture face with a test that could go on another piece, or on a
   specimen from another piece, while the planner still finds a way to do all the rest.
 - If every test can be done with the face kept, the order keeps it, within the limit of rule 20. It
   makes an extra cut for that if need be.
+- Exactly 10 mm is enough for rule 21, and an order that leaves that much isn't changed to leave more.
+  If no order that does every test can leave it, the face is kept on a shorter piece, however short.
+  The 10 mm only affect the order, and not which steps are safe, a form's warning or how many tests
+  have to go.
 - When the planner finds no way to do every test, its order has no cuts, and only the tests that cost
   no other a piece. It then destroys the face only with a test that no other piece suits. The analyst
   can still record any safe step.

@@ -8,7 +8,7 @@
 import ./allotment
 import ./bench { suits, Bench, Refusal, Run, Step, Test }
 import ./evidence { Evidence }
-import ./lengths { Mm }
+import ./lengths { Length, Mm }
 import ./pieces { Saw }
 import ./plan_spec { cuts_with, is_pending, is_plan, leads_to, spoils_nothing, takes_no_piece }
 import ./rooms { Room, Stretch }
@@ -62,14 +62,22 @@ pub fn thrifty_plan(bench: Bench, saw: Saw) -> Plan {
     return Plan { steps: start.steps, left }
   }
 
-  thrifty = search(bench, saw, usual_effort / 4, [], is_thrifty: true)
-  found = if thrifty.is_complete() { thrifty.steps } else { plain.steps }
-  spared = sparing_face(bench, saw, with_specimens(bench, saw, found, barred: []))
-  steps = keeping_face(bench, saw, spared)
+  steps = with_margin(bench, saw, reworked(bench, saw, plain.steps))
   end = after_planned(bench, steps)
   if not end.pending().is_empty() { panic("reworking a plan leaves no test undone") }
   proof plan_spec.leaves_what_it_does_not_run(bench, steps, end)
   Plan { steps, left: [] }
+}
+
+// Reworks a complete plan to give its tests specimens, and to keep the face on a piece of any
+// length.
+fn reworked(bench: Bench, saw: Saw, steps: List<Step>) -> List<Step> {
+  claim if cuts_with(saw, steps) { cuts_with(saw, result) }
+
+  thrifty = search(bench, saw, usual_effort / 4, [], is_thrifty: true)
+  found = if thrifty.is_complete() { thrifty.steps } else { steps }
+  spared = sparing_face(bench, saw, with_specimens(bench, saw, found, barred: []))
+  keeping_face(bench, saw, spared, any_length)
 }
 
 // Whether it's certain that no order gets every pending test done. A search that fails doesn't show
@@ -480,23 +488,32 @@ fn could_spare_face(bench: Bench) -> List<Size> {
   })
 }
 
+// Lengths for the piece that keeps the face. A real break isn't flat, so a cut that's nearer to it
+// than the margin may go through it.
+const any_length: Length = 0.01
+const face_margin: Length = 10
+
 // Keeping the face is planned as one more test, which needs only that, and which nothing can
 // follow.
-const face_keeper = Test {
-  name: "Keeping the face",
-  length: 0.01,
-  needs: [:fracture],
-  destroys: Evidence.all,
+fn face_keeper(length: Length) -> Test {
+  Test { name: "Keeping the face", length, needs: [:fracture], destroys: Evidence.all }
 }
 
-// Replaces a complete plan that loses the face with one that keeps it, even by an extra cut. Within
-// the allotment's limit this misses none, and so can't lose what an earlier order promised.
-fn keeping_face(bench: Bench, saw: Saw, steps: [Step]) -> List<Step> {
+fn leaves_face(bench: Bench, steps: [Step], length: Length) -> Bool {
+  after_planned(bench, steps).can_serve(face_keeper(length))
+}
+
+// Replaces a complete plan that doesn't leave the face on this length with one that does, even by
+// an extra cut or a shared specimen. Within the allotment's limit this misses none, and so can't
+// lose what an earlier order promised.
+fn keeping_face(bench: Bench, saw: Saw, steps: [Step], length: Length) -> List<Step> {
   claim if cuts_with(saw, steps) { cuts_with(saw, result) }
 
-  if after_planned(bench, steps).can_serve(face_keeper) { return steps }
+  if leaves_face(bench, steps, length) { return steps }
   var kept = copy bench
-  keeper = kept.list(face_keeper) catch _ { return steps }  // The face has gone already.
+
+  // It's refused if the face has gone already, or is on less.
+  keeper = kept.list(face_keeper(length)) catch _ { return steps }
   thrifty = search(kept, saw, usual_effort / 8, [], is_thrifty: true)
   found = if thrifty.is_complete() {
     thrifty.steps
@@ -506,6 +523,16 @@ fn keeping_face(bench: Bench, saw: Saw, steps: [Step]) -> List<Step> {
   }
 
   trimmed(kept, saw, with_specimens(kept, saw, found, barred: []), keeper: keeper)
+}
+
+// Replaces a complete plan that keeps the face on less than its margin, if another leaves it that.
+fn with_margin(bench: Bench, saw: Saw, steps: [Step]) -> List<Step> {
+  claim if cuts_with(saw, steps) { cuts_with(saw, result) }
+
+  // With more tests, the planner might not find its way on from the other plan's first step.
+  if bench.pending().size > allotment.most_tests(bench) { return steps }
+  if not leaves_face(bench, steps, any_length) { return steps }
+  keeping_face(bench, saw, steps, face_margin)
 }
 
 // The steps of a complete plan, which is a thrifty one if the search finds that.

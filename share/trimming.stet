@@ -94,7 +94,7 @@ fn Rewrite.cut_down(edit self, piece: Size, need: Need) -> Size {
 
   if evidence.overlap(need.kinds, @saw.destroys) { return piece }
 
-  // The keeper asks for next to nothing, so cutting down to that would leave the face on a sliver.
+  // The keeper only asks for the least that will do, and the face should have all the spare metal.
   has_keeper = @keeper is not none and need.kinds.has(:fracture)
   if has_keeper and (need.first == @keeper or need.is_divided) { return piece }
 

@@ -262,7 +262,18 @@ test "with metal to spare, the order doesn't saw just behind the face, at first 
   })
 }
 
-test "nor does it when a test has a place" {
+test "the long specimen comes from the far piece, which leaves the face 63 mm" {
+  play(() => {
+    expect order_details(lab_with(400, 125, [tensile, charpy])) == [
+      "into D (151 mm) and E (120 mm)",
+      "on piece E",
+      "into F (63 mm) and G (60 mm)",
+      "on piece G",
+    ]
+  })
+}
+
+test "a test with a place doesn't make the order saw just behind the face" {
   play(() => {
     seat = Place { name: "Seat", from: 100, to: 140 }
     lab = lab_with(400, none, [tensile, charpy, NewTest { ..metallography, place: 0 }], [seat])
