@@ -529,10 +529,36 @@ fn keeping_face(bench: Bench, saw: Saw, steps: [Step], length: Length) -> List<S
 fn with_margin(bench: Bench, saw: Saw, steps: [Step]) -> List<Step> {
   claim if cuts_with(saw, steps) { cuts_with(saw, result) }
 
-  // With more tests, the planner might not find its way on from the other plan's first step.
-  if bench.pending().size > allotment.most_tests(bench) { return steps }
   if not leaves_face(bench, steps, any_length) { return steps }
-  keeping_face(bench, saw, steps, face_margin)
+  longer = keeping_face(bench, saw, steps, face_margin)
+  if longer.first() == steps.first() or is_harmless_start(bench, saw, longer) {
+    longer
+  } else {
+    steps
+  }
+}
+
+// Looking ahead takes a plan for each step, which would hold up the page with more tests than this.
+const most_to_look_ahead = 20
+
+// Whether a plan that keeps the face can be begun at no risk to that or to a test. The order is
+// worked out afresh after each step, and past the allotment's limit it can miss the way on. So this
+// follows the order that takes no account of the margin, which is what `with_margin` falls back on,
+// until it's within that limit.
+fn is_harmless_start(bench: Bench, saw: Saw, steps: [Step]) -> Bool {
+  if bench.pending().size > most_to_look_ahead { return false }
+  var current = after_planned(bench, steps[..1])
+
+  // allow(may-not-terminate): Each step runs a test or cuts a piece into shorter ones.
+  while current.pending().size > allotment.most_tests(current) {
+    plain = plan(current, saw)
+    if not plain.is_complete() { return false }
+    order = reworked(current, saw, plain.steps)
+    if not leaves_face(current, order, any_length) { return false }
+    current = after_planned(current, order[..1])
+  }
+
+  true
 }
 
 // The steps of a complete plan, which is a thrifty one if the search finds that.

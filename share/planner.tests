@@ -730,6 +730,73 @@ test "at that limit, the face gets its 10 mm though there's only just room" (see
   expect outcome(step_by_step(bench, clean_saw)) == :face_on_10_mm
 }
 
+// Piece 0 has the face, and 3 mm more than it takes to cut the first test's specimen from it.
+fn tempting_case(count: Size, far: Length) -> Bench {
+  face_aside(125, far, List.filled(count, destructive("Tensile", 120)))
+}
+
+test "past that limit, it still leaves the face 10 mm with metal to spare, for up to twenty tests" {
+  set_time_limit(2m)
+  bench = tempting_case(each(11, 20), far: 3_000)
+  expect face_left(after_all(bench, thrifty_plan(bench, clean_saw).steps)) == 125
+  expect outcome(step_by_step(bench, clean_saw)) == :face_on_10_mm
+}
+
+test "with more than twenty, it takes no other first step for the sake of those 10 mm" {
+  bench = tempting_case(21, far: 3_000)
+  expect thrifty_plan(bench, clean_saw).steps.first() == cut(0, 3)
+}
+
+// The search finds a plan that leaves the face 10 mm. If the order began with that, the planner
+// would later find no way to do the rest.
+test "past the limit, no test is left undone for the sake of those 10 mm" {
+  hardness =
+    wanted("Hardness", 71, [:structure, :strength], [:fracture, :deposits, :surface, :stress])
+  tests = [
+    destructive("Specimen", 68),
+    destructive("Specimen", 90),
+    wanted("SEM", 4, [:fracture], [:deposits]),
+    tied(wanted("Swab", 3, [:deposits]), place(164, 217)),
+    destructive("Specimen", 40),
+    destructive("Specimen", 15),
+    hardness,
+    tied(destructive("Specimen", 52), place(357, 458)),
+    destructive("Specimen", 19),
+    destructive("Specimen", 91),
+    destructive("Specimen", 36),
+    destructive("Specimen", 58),
+    tied(wanted("Swab", 16, [:deposits]), place(482, 548)),
+    destructive("Specimen", 83),
+  ]
+
+  bench = after_all(shaft(641, tests), [cut(0, 526), cut(1, 278), cut(3, 161)])
+  expect keeps_the_face(step_by_step(bench, clean_saw))
+}
+
+// The bench after following the order that takes no account of the face's 10 mm.
+fn without_margin(take bench: Bench, saw: Saw) -> Bench {
+  for _ in 0..=3 * bench.tests.size {
+    plain = plan(bench, saw)
+    if not plain.is_complete() { return bench }
+    step = reworked(bench, saw, plain.steps).first() else return bench
+    bench = after_planned(bench, [step])
+  }
+
+  panic("the order took over two cuts for each test")
+}
+
+type Many = Size where 9 <= it <= 14
+
+test "past the limit, following the order never ends worse than it would without those 10 mm" (
+  seed: Int,
+  count: Many,
+) {
+  set_time_limit(2m)
+  bench = everyday_case(seed, count)
+  expect Int(outcome(step_by_step(bench, clean_saw)))
+    >= Int(outcome(without_margin(bench, clean_saw)))
+}
+
 test "it counts among eight tests if one with a place competes, and among ten if it doesn't" {
   specimen = destructive("Specimen", 10)
   (placed, look) =
