@@ -525,11 +525,17 @@ fn keeping_face(bench: Bench, saw: Saw, steps: [Step], length: Length) -> List<S
   trimmed(kept, saw, with_specimens(kept, saw, found, barred: []), keeper: keeper)
 }
 
+// `is_harmless_start` makes a plan for each step, which would hold up the page with more tests.
+const most_to_look_ahead = 20
+
 // Replaces a complete plan that keeps the face on less than its margin, if another leaves it that.
 fn with_margin(bench: Bench, saw: Saw, steps: [Step]) -> List<Step> {
   claim if cuts_with(saw, steps) { cuts_with(saw, result) }
 
-  if not leaves_face(bench, steps, any_length) { return steps }
+  if bench.pending().size > most_to_look_ahead or not leaves_face(bench, steps, any_length) {
+    return steps
+  }
+
   longer = keeping_face(bench, saw, steps, face_margin)
   if longer.first() == steps.first() or is_harmless_start(bench, saw, longer) {
     longer
@@ -538,15 +544,11 @@ fn with_margin(bench: Bench, saw: Saw, steps: [Step]) -> List<Step> {
   }
 }
 
-// Looking ahead takes a plan for each step, which would hold up the page with more tests than this.
-const most_to_look_ahead = 20
-
 // Whether a plan that keeps the face can be begun at no risk to that or to a test. The order is
 // worked out afresh after each step, and past the allotment's limit it can miss the way on. So this
 // follows the order that takes no account of the margin, which is what `with_margin` falls back on,
 // until it's within that limit.
 fn is_harmless_start(bench: Bench, saw: Saw, steps: [Step]) -> Bool {
-  if bench.pending().size > most_to_look_ahead { return false }
   var current = after_planned(bench, steps[..1])
 
   // allow(may-not-terminate): Each step runs a test or cuts a piece into shorter ones.

@@ -742,7 +742,7 @@ test "past that limit, it still leaves the face 10 mm with metal to spare, for u
   expect outcome(step_by_step(bench, clean_saw)) == :face_on_10_mm
 }
 
-test "with more than twenty, it takes no other first step for the sake of those 10 mm" {
+test "with more than twenty, it doesn't try for those 10 mm" {
   bench = tempting_case(21, far: 3_000)
   expect thrifty_plan(bench, clean_saw).steps.first() == cut(0, 3)
 }
