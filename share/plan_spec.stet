@@ -2,6 +2,7 @@
 import ./bench { suits, Bench, Status, Step, Test }
 import ./bench_spec { is_outcome, is_safe }
 import ./evidence
+import ./lengths { Mm }
 import ./pieces { Saw }
 
 // Whether steps are all safe, use this saw, and run every pending test but those in `left`.
@@ -51,6 +52,13 @@ pub spec fn are_given_up(was: Bench, tests: [Size], now: Bench) -> Bool {
       status = if tests.has(i) { Status.given_up } else { was.tests[i].status }
       identical(now.tests[i], Test { ..was.tests[i], status })
     }
+}
+
+// Whether the fracture face is on an uncut piece of at least this length.
+pub spec fn has_face_on(bench: Bench, length: Mm) -> Bool {
+  any piece in bench.pieces {
+    piece.split is none and not piece.lost.has(:fracture) and piece.length >= length
+  }
 }
 
 pub spec fn cuts_with(saw: Saw, steps: [Step]) -> Bool {

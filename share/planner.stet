@@ -10,7 +10,9 @@ import ./bench { suits, Bench, Refusal, Run, Step, Test }
 import ./evidence { Evidence }
 import ./lengths { Length, Mm }
 import ./pieces { Saw }
-import ./plan_spec { cuts_with, is_pending, is_plan, leads_to, spoils_nothing, takes_no_piece }
+import ./plan_spec {
+  cuts_with, has_face_on, is_pending, is_plan, leads_to, spoils_nothing, takes_no_piece,
+}
 import ./rooms { Room, Stretch }
 import ./specimens { is_wasteful }
 import ./trimming { trimmed }
@@ -500,6 +502,8 @@ fn face_keeper(length: Length) -> Test {
 }
 
 fn leaves_face(bench: Bench, steps: [Step], length: Length) -> Bool {
+  claim result == has_face_on(after_planned(bench, steps), length)
+
   after_planned(bench, steps).can_serve(face_keeper(length))
 }
 
@@ -508,6 +512,8 @@ fn leaves_face(bench: Bench, steps: [Step], length: Length) -> Bool {
 // lose what an earlier order promised.
 fn keeping_face(bench: Bench, saw: Saw, steps: [Step], length: Length) -> List<Step> {
   claim if cuts_with(saw, steps) { cuts_with(saw, result) }
+  claim if has_face_on(after_planned(bench, steps), length) { result == steps }
+  claim result == steps or has_face_on(after_planned(bench, result), length)
 
   if leaves_face(bench, steps, length) { return steps }
   var kept = copy bench
@@ -522,7 +528,9 @@ fn keeping_face(bench: Bench, saw: Saw, steps: [Step], length: Length) -> List<S
     start.steps + (allotment.steps(start.rest, saw, extra: 1) else return steps)
   }
 
-  trimmed(kept, saw, with_specimens(kept, saw, found, barred: []), keeper: keeper)
+  other = trimmed(kept, saw, with_specimens(kept, saw, found, barred: []), keeper: keeper)
+  if not leaves_face(bench, other, length) { panic("trimming leaves the keeper its piece") }
+  other
 }
 
 // `is_harmless_start` makes a plan for each step, which would hold up the page with more tests.
@@ -531,6 +539,8 @@ const most_to_look_ahead = 20
 // Replaces a complete plan that keeps the face on less than its margin, if another leaves it that.
 fn with_margin(bench: Bench, saw: Saw, steps: [Step]) -> List<Step> {
   claim if cuts_with(saw, steps) { cuts_with(saw, result) }
+  claim if has_face_on(after_planned(bench, steps), 10) { result == steps }
+  claim result == steps or has_face_on(after_planned(bench, result), 10)
 
   if bench.pending().size > most_to_look_ahead or not leaves_face(bench, steps, any_length) {
     return steps
