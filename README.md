@@ -1,6 +1,6 @@
 # Shaftwise
 
-A failure lab's planner. The lab has one broken shaft, and each cut or test destroys some of its evidence. An analyst lists the wanted tests, and can tie each to a place that she has marked on the shaft, such as the keyway. She can correct a place later. The app shows which are safe to run next, suggests an order that gets them all done, and refuses any step that would destroy a pending test's last suitable piece. The client follows the family tree of the pieces and the findings, and is the only one who can give up a test. NOTES.md has the rules, and the open questions.
+A failure lab's planner. The lab has one broken shaft, and each cut or test destroys some of its evidence. An analyst lists the wanted tests, and can tie each to a place that she has marked on the shaft, such as the keyway. She can correct a place later. The app shows which are safe to run next, suggests an order that gets them all done, with the fracture face left on at least 10 mm where it can, and refuses any step that would destroy a pending test's last suitable piece. The client follows the family tree of the pieces and the findings, and is the only one who can give up a test. NOTES.md has the rules, and the open questions.
 
 ## Starting it
 
@@ -53,6 +53,7 @@ An open form shows other people's changes, but sends what it opened with until i
 - If it offers a test to give up, the rest then have a complete plan. That one has to go at all is only tested.
 - If it says how many tests have to go, giving up that many is enough. That no fewer would do is only tested.
 - Its answer for the client's form is that no test has to go just when the suggested order does them all. Otherwise it has the order's number, or no number if the order has none. The number that it gives for afterward is enough too.
+- Trying to leave the fracture face 10 mm doesn't change an order that leaves that already, and only changes another into one that does. That it finds such an order when there is one is only tested.
 - These hold because the planner checks its own answer on every call. It drops a wrong one or panics, and never shows it. That it *finds* a plan is only tested.
 
 **"Run…"** starts from the shortest safe piece on which the test wouldn't destroy the fracture face. If there's none, it starts from the face's piece (`first_choice` in site/src/tests_panel.stet).
@@ -72,6 +73,8 @@ The proofs take Stet's store and sign-in on trust, and the analyst's word for wh
 - **That the planner misses no plan when up to ten tests compete, or eight if one of them has a place,** and then gives the fewest that have to go, and offers just the tests whose loss would be enough. The forms' warnings, and what the client's form says, are compared with the same counts. A test doesn't compete if it can be run without costing another a piece, now or after other such tests. It's compared with a model that tries a cut at every millimeter, on up to six tests and three pieces, with places and without. It's also given ten specimens that fit up to five pieces exactly, or eight around their places, among other tests. When more compete, it only has a search that doesn't try every cut and stops after a fixed effort. That often misses a tight plan on several pieces, so the page says that there may be one, gives no number and offers no test to give up. It runs in the page, where a failed search for 20 tests took about a third of a second. With places, a keystroke in the cut's form took about 50 ms for eight tests, as it does without, and 200 ms for twenty. The server only runs it when a client gives up a test, which took about 50 ms with 100 tests pending and 0.8 s with 300.
 - **That a test with a place gets its specimen.** By the same model, if all such tests could have specimens of their own and there's no face to keep, none wastes a piece. Where a specimen lies has only examples. One that has to be shared is cut down to what its tests need in the plan that was found, which may be more than another plan would take.
 - **That an order which does every test and keeps the fracture face still does when it's followed, with up to ten pending tests, or eight if one of them has a place.** The order is worked out afresh after each step, and within that limit it keeps the face whenever any order could. It's compared with the same model, and followed on drawn cases and on ones at the limit that have 0.01 mm to spare. With more tests it can miss a way, so following it may lose the face or leave a test undone.
+- **That if every test can be done with the face left on at least 10 mm, the order does that, and so does following it, with up to ten pending tests, or eight if one of them has a place.** It's compared with the same model, and followed on drawn cases and on ones at the limit that have just room. With up to twenty tests it still looks for a way, but can miss one, and with more it doesn't look.
+- **That no test is left undone, and no face is lost, for the sake of those 10 mm.** Within that limit it's compared with the model. Past it, the order only takes another first step once it has followed the order on from there, and found every test done and the face kept. In the slowest of several thousand drawn cases, that took the order from about 55 ms to 170 ms in JavaScript.
 - **That a test only destroys the face if it has no other piece to go on at its turn,** by the same model.
 - **That a case with no places keeps its order and answers** from one release to the next, by a digest of about 600 drawn cases.
 - **The rest of privacy:** that other clients' cases don't affect the figures in a list or the reply to a mutation, and that their logs don't affect a case's screen. Scenes are played with and without a secret, and every reply is compared. Timing isn't.
