@@ -136,7 +136,9 @@ type Model { tests: List<Test>, saw: Saw, known: Map<(List<Int>, Stub), Bool> = 
 // allow(may-not-terminate): Each call has fewer tests, fewer pieces or a shorter piece.
 fn Model.can_do(edit self, tests: [Int], stubs: [Stub]) -> Bool {
   if tests.is_empty() {
-    return not stubs.any(it => it.face_length is some(least) and (it.lost.has(:fracture) or it.length < least))
+    return not stubs.any(
+      it => it.face_length is some(least) and (it.lost.has(:fracture) or it.length < least)
+    )
   }
 
   first = stubs.first() else return false
