@@ -822,8 +822,8 @@ fn answers(bench: Bench, saw: Saw) -> Text {
   "{steps.join(", ")}; {lists.join("; ")}; {fewest_to_go(bench, saw) else 99}\n"
 }
 
-// Only a change that's meant to alter the order or the drawn cases should replace the digest.
-test "with no places, the answers and the order are the same as ever" {
+// Only a change that's meant to alter the order or the drawn cases should replace a digest.
+test "with no places, the answers and the order match their digest" {
   set_time_limit(2m)
   var hash = sha256.Sha256()
   for seed in 0..300 {
@@ -835,4 +835,29 @@ test "with no places, the answers and the order are the same as ever" {
   }
 
   expect codec.hex(hash.digest()[..8]) == "02e0e19160381a29"
+}
+
+test "with places, the answers and the order match their digest" {
+  set_time_limit(2m)
+  var hash = sha256.Sha256()
+  for seed in 0..200 {
+    for case in [small_case(seed), case_with_one_face(seed), case_with_long_face(seed)] {
+      (bench, saw) = with_places(case, seed)
+      hash.add(answers(bench, saw))
+    }
+  }
+
+  expect codec.hex(hash.digest()[..8]) == "5396eb5648bffa0a"
+}
+
+// These have up to 23 tests, half of them with places, so they also pin what's done past the limit.
+test "on everyday cases, the answers and the order match their digest" {
+  set_time_limit(2m)
+  var hash = sha256.Sha256()
+  for seed in 0..240 {
+    bench = everyday_case(seed, count: Size(seed % 24))
+    hash.add(answers(bench, Saw { waste: 2, destroys: [:stress] }))
+  }
+
+  expect codec.hex(hash.digest()[..8]) == "cd0d00ca89791fdc"
 }
