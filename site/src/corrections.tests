@@ -372,6 +372,33 @@ test "a test that an earlier release ran is told where it ran" {
   })
 }
 
+test "when two places swap their names and ends, the report and the log keep where each test ran" {
+  play(() => {
+    lab = marked_lab()
+    lab.list(NewTest { ..common_test("Metallography"), place: 1 })
+    lab.list(NewTest { ..common_test("Hardness traverse"), place: 0 })
+    lab.list(NewTest { ..common_test("Chemical analysis (OES)"), place: 1 })
+    lab.give_up(lab.cy, 2)
+    lab.cut(0, 100, [:shape, :stress])
+    lab.run(0, 2, "Clean")
+    lab.run(1, 1, "Hard enough")
+    lab.correct(1, Place { ..keyway, name: "Slot" })
+    lab.correct(0, keyway)
+    lab.correct(1, near_the_break)
+
+    tab = lab.cy.open_tab("/cases/{lab.id}?show=report")
+    (near, far) = ("“Near the break” (0 to 30 mm)", "“Keyway” (140 to 180 mm)")
+    outside = "The place has been corrected since, and none of that piece lies inside it."
+    expect tab.texts(css(".outcome")) == [
+      "Metallography ran at {far}, which is now {near}, on piece C (102 to 400 mm). {outside}",
+      "Hardness traverse ran at {near}, which is now {far}, on piece B (0 to 100 mm). {outside}",
+      "Chemical analysis (OES) at {near}: given up by cy.",
+    ]
+    tab.click("Log")
+    expect tab.is_visible("Ran “Metallography” at “Keyway” on piece C")
+  })
+}
+
 fn in_full(place: Place) -> Text {
   "“{place.name}” ({place.from.units / 100} to {place.to.units / 100} mm)"
 }

@@ -1,6 +1,6 @@
 import test_tabs { css }
 import server/scenarios
-import ../../share/bench { NewTest }
+import ../../share/bench { NewTest, keyway, near_the_break }
 import ../../share/lengths { Length, Mm }
 import ../../share/places { Place }
 import ../../share/planner { face_left }
@@ -312,5 +312,51 @@ test "the ten common tests get three specimens from the far end, and leave the f
         "into D (261 mm) and E (120 mm)",
         "into F (199 mm) and G (60 mm)",
       ]
+  })
+}
+
+// Each step of the order, as in "Cut piece A into B (1 mm) and C (120 mm)".
+fn order_shown(lab: Lab) -> List<Text> {
+  tab = lab.cy.open_tab("/cases/{lab.id}")
+  (actions, details) = (tab.texts(css(".plan li span")), tab.texts(css(".plan li small")))
+  List.filled_by(actions.size, i => "{actions[i]} {details[i]}")
+}
+
+test "a 123 mm shaft is cut to keep the face on 1 mm, and a 122 mm one isn't cut" {
+  play(() => {
+    (length, rest): (Length, List<Text>) = each(
+      (123, ["Cut piece A into B (1 mm) and C (120 mm)", "Tensile test on piece C"]),
+      (122, ["Tensile test on piece A"]),
+    )
+
+    order = order_shown(lab_with(length, none, [common_test("SEM fractography"), tensile]))
+    expect order[0] == "SEM fractography on piece A" and order[1..] == rest
+  })
+}
+
+test "five tests on the marked shaft get three specimens, and leave the face 41 mm" {
+  play(() => {
+    tests = [
+      NewTest { ..common_test("Deposit analysis (EDS)"), place: 0 },
+      common_test("SEM fractography"),
+      NewTest { ..metallography, place: 1 },
+      tensile,
+      charpy,
+    ]
+
+    lab = lab_with(400, none, tests, [near_the_break, keyway])
+    expect order_shown(lab) == [
+      "Deposit analysis (EDS) on piece A",
+      "SEM fractography on piece A",
+      "Cut piece A into B (180 mm) and C (218 mm)",
+      "Cut piece B into D (163 mm) and E (15 mm)",
+      "Metallography on piece E",
+      "Cut piece D into F (41 mm) and G (120 mm)",
+      "Tensile test on piece G",
+      "Cut piece C into H (156 mm) and I (60 mm)",
+      "Charpy impact test on piece I",
+    ]
+    _ = follow_order(lab.ann.open_tab("/cases/{lab.id}"))
+    expect lab.bench().pending().is_empty() and face_left(lab.bench()) == 41
   })
 }

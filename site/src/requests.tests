@@ -100,6 +100,18 @@ test "the form says how many tests have to go, and how many would without this o
   })
 }
 
+test "when two tests have to go, the order only runs the harmless one, and each form counts them" {
+  play(() => {
+    lab = lab_with([deposits, tensile, tensile, tensile, tensile, tensile])
+    tab = lab.cy.open_tab("/cases/{lab.id}")
+    expect tab.texts(css(".plan li span")) == [deposits]
+    expect tab.has_text(css(".plan"), "At the fewest, 2 tests have to go.")
+    now = "At the fewest, 2 tests have to go now. If you gave this one up,"
+    expect advice_on(tab, deposits) == "{now} 2 still would."
+    expect advice_on(tab, "{tensile} (3)") == "{now} 1 still would."
+  })
+}
+
 test "with too many tests to count, the form still agrees with the order" {
   play(() => {
     (length, order, advice) = each(

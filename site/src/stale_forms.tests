@@ -7,10 +7,12 @@ import ../../share/lengths { digits, Length, Waste }
 import ../../share/pieces { Saw }
 import ../../share/places { Place }
 import ../../src/account { signed_in, while_signed_out }
+import ../../src/closing { no_finding }
 import ../../src/main { play }
 import ../../src/state { Details }
 import ../../src/work { empty_lab, marked_lab, moved_keyway, Lab }
 import ./case_screen { at_keyway }
+import ./plan_panel { common_test }
 
 with scenarios, test_tabs
 
@@ -157,6 +159,58 @@ test "a listing isn't held up by the correction of another place" {
   })
 }
 
+test "a listing goes by the place that's chosen when it's sent, as that was when the form opened" {
+  play(() => {
+    lab = marked_lab()
+    tab = signed_in("admin").open_tab("/cases/{lab.id}")
+    tab.click("List a test")
+    tab.type("Start from a common test", "Metallography")
+    (first, last, presses) = each(
+      (at_keyway, "Anywhere", 1),
+      ("Anywhere", "Keyway, 145 to 185 mm", 2),
+      ("Anywhere", "Thread, 380 to 400 mm", 1),
+    )
+
+    tab.type("Place", first)
+    expect presses_to_save(lab, tab, :list, :watching, () => {
+      if last.starts_with("Thread") {
+        lab.mark(Place { name: "Thread", from: 380, to: 400 })
+      } else {
+        lab.correct(1, moved_keyway)
+      }
+
+      wait(15s)
+      tab.type("Place", last)
+    }) == presses
+
+    expect last.starts_with(lab.bench().tests[0].place?.name else "Anywhere")
+  })
+}
+
+test "a finding that's added under the form for closing ends its warning, and stops it once" {
+  play(() => {
+    lab = empty_lab(length: 400)
+    for name in ["Deposit analysis (EDS)", "SEM fractography", "Tensile test"] {
+      lab.list(common_test(name))
+    }
+
+    lab.run(0, 0, "  ")
+    lab.run(1, 0, "Beach marks")
+    lab.give_up(lab.cy, 2)
+    tab = signed_in("admin").open_tab("/cases/{lab.id}")
+    tab.click("Close the case")
+    tab.type("Conclusion: why did the shaft break?", "Fatigue")
+    expect tab.texts(css("dialog .alert")) == ["{no_finding} “Deposit analysis (EDS)”."]
+    expect presses_to_save(lab, tab, :close, :watching, () => {
+      lab.add_finding(0, "Chlorides")
+      wait(15s)
+      expect tab.count(css("dialog .alert")) == 0
+    }) == 2
+
+    expect lab.file().conclusion == "Fatigue"
+  })
+}
+
 // ## The usual saw
 
 test "a step is refused once after an edit of the usual saw, and not after any other edit" {
@@ -172,6 +226,27 @@ test "a step is refused once after an edit of the usual saw, and not after any o
 
     expect presses_to_save(lab, open_form(lab, form), form, timing, () => lab.set_details(edited))
       == if edited.saw == was.saw { 1 } else { 2 }
+  })
+}
+
+test "a cut is refused for a correction, and then again for a later edit of the usual saw" {
+  play(() => {
+    lab = marked_lab()
+    tab = signed_in("admin").open_tab("/cases/{lab.id}")
+    tab.click("Cut a piece")
+    tab.type("Near part (mm)", "100")
+    lab.correct(1, moved_keyway)
+    wait(15s)
+    tab.click("Record the cut")
+    expect tab.has_text(css(".form-error"), "This case has changed since you saw it.")
+
+    lab.set_saw(Saw { ..lab.file().details.saw, waste: 5 })
+    wait(15s)
+    tab.click("Record the cut")
+    expect tab.has_text(css(".form-error"), "The usual saw has changed since you saw it.")
+
+    tab.click("Record the cut")
+    expect lab.bench().pieces.map(it => it.length) == [400, 100, 295]
   })
 }
 
