@@ -2,7 +2,7 @@ import random
 import ./bench { cut, run, shaft, tied, wanted }
 import ./lengths { Distance, Mm, Waste }
 import ./places { Place }
-import ./planner { after_all }
+import ./plans { after_all }
 
 pub fn destructive(length: Length) -> Test { wanted("A test", length, [:strength], Evidence.all) }
 

@@ -4,7 +4,7 @@ import ./bench { positions, Bench, Run, Step }
 import ./evidence { Evidence }
 import ./pieces { Saw }
 import ./plan_spec { cuts_with }
-import ./planner { after_planned }
+import ./plans { after_planned }
 import ./rooms { Room, Stretch }
 import ./specimens
 

@@ -3,7 +3,8 @@ import icons { Icon }
 import ../../share/bench { Bench, Step }
 import ../../share/lengths { mm }
 import ../../share/pieces { letter, Saw }
-import ../../share/planner { Plan }
+import ../../share/planner
+import ../../share/plans { Plan }
 import ../../share/wording
 import ../../src/cases { CaseFile }
 import ./dialogs { Job }

@@ -239,7 +239,7 @@ fn lab_with(length: Length, cut_at: Length?, tests: [NewTest], places: [Place] =
 // it does, and both have to do every test.
 fn face_after_order(lab: Lab) -> Mm {
   (bench, saw) = (lab.bench(), lab.file().details.saw)
-  shown = planner.after_planned(bench, planner.thrifty_plan(bench, saw).steps)
+  shown = plans.after_planned(bench, planner.thrifty_plan(bench, saw).steps)
   _ = follow_order(lab.ann.open_tab("/cases/{lab.id}"))
   followed = lab.bench()
   expect shown.pending().is_empty() and followed.pending().is_empty()
