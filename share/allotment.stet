@@ -2,6 +2,7 @@
 //
 // It first works out the least room in which each group of tests could all be done, and then
 // gives each piece a group. That triples in cost with each test, so it's only for small cases.
+import ./bans { no_bans, Bans }
 import ./bench { positions, Bench, Run, Step, Test }
 import ./evidence { Evidence }
 import ./lengths { Length }
@@ -14,20 +15,20 @@ pub fn most_tests(bench: Bench) -> Size {
   if bench.heeds_places() { 8 } else { 10 }
 }
 
-// Steps that get every pending test done. It's none if there are none, or if the tests outnumber
-// `most_tests` by more than `extra`. A test that's `barred` gets no part of the piece that has the
-// fracture face.
-pub fn steps(bench: Bench, saw: Saw, barred: [Size] = [], extra: Size = 0) -> List<Step>? {
+// Whether few enough tests are pending for an answer not to hold up the page.
+pub fn can_take(bench: Bench) -> Bool { bench.pending().size <= most_tests(bench) }
+
+// Steps that get every pending test done, or none if there are no such steps. Ask `can_take` first.
+pub fn steps(bench: Bench, saw: Saw, bans: Bans = no_bans) -> List<Step>? {
+  proved require bench.pending().size <= 16  // A Group has no more bits.
   claim if result is some(found) { cuts_with(saw, found) }
   claim if bench.pending().is_empty() { result is not none }
 
   pending = bench.pending()
-  if pending.size > most_tests(bench) + extra { return none }
   book = Cookbook(pending.map(test => copy bench.tests[test]), saw)
 
   var writer = Writer { pending, saw, next_piece: bench.pieces.size }
-  off_face = Group(positions(pending, test => barred.has(test)).sum(only))
-  for share in try book.share_out(bench, off_face) {
+  for share in try book.share_out(bench, bans) {
     writer.write(book, share.group, share.piece, Stretch.of(bench.pieces[share.piece]))
   }
 
@@ -37,11 +38,11 @@ pub fn steps(bench: Bench, saw: Saw, barred: [Size] = [], extra: Size = 0) -> Li
 // As few pending tests as have to be left out, for the rest to have steps. Other choices of as many
 // may do too. It's none if there are over `most_tests` tests.
 pub fn left_out(bench: Bench, saw: Saw) -> List<Size>? {
+  if not can_take(bench) { return none }
   pending = bench.pending()
-  if pending.size > most_tests(bench) { return none }
   book = Cookbook(pending.map(test => copy bench.tests[test]), saw)
 
-  served = positions(book.last_shares(bench, off_face: 0), share => share is not none)
+  served = positions(book.last_shares(bench, no_bans), share => share is not none)
   largest = u16(served.max_by(group => group.count_ones()) else 0)
   positions(pending, _ => true).filter(it => (largest & only(it)) == 0).map(it => pending[it])
 }
@@ -137,8 +138,8 @@ fn consider(edit best: List<Recipe>, room: Room, first: First) {
 data Share { piece: Size, group: Group }
 
 // Gives each test to a piece, or returns none if they can't all have one.
-fn Cookbook.share_out(self, bench: Bench, off_face: Group) -> List<Share>? {
-  last_shares = @last_shares(bench, off_face)
+fn Cookbook.share_out(self, bench: Bench, bans: Bans) -> List<Share>? {
+  last_shares = @last_shares(bench, bans)
   var shares = List<Share>(), rest = u16(@recipes.size - 1)
   while rest != 0 {
     share = try last_shares[rest]
@@ -150,11 +151,12 @@ fn Cookbook.share_out(self, bench: Bench, off_face: Group) -> List<Share>? {
 }
 
 // For each group that the pieces can serve, the share of the last piece that it uses.
-fn Cookbook.last_shares(self, bench: Bench, off_face: Group) -> List<Share?> {
-  everyone = u16(@recipes.size - 1)
+fn Cookbook.last_shares(self, bench: Bench, bans: Bans) -> List<Share?> {
+  (pending, everyone) = (bench.pending(), u16(@recipes.size - 1))
   var last_shares = List<Share?>.filled(@recipes.size, none)
   for piece in bench.on_bench() {
-    fits = @groups_that_fit(bench.pieces[piece], off_face)
+    banned = positions(pending, test => not bans.allow_piece(test, bench.pieces[piece]))
+    fits = @groups_that_fit(bench.pieces[piece], Group(banned.sum(only)))
 
     // Larger groups go first, so that the rest of each is served by earlier pieces.
     for group in reverse 1..=everyone {
@@ -172,12 +174,11 @@ fn Cookbook.last_shares(self, bench: Bench, off_face: Group) -> List<Share?> {
   last_shares
 }
 
-fn Cookbook.groups_that_fit(self, piece: Piece, off_face: Group) -> List<Bool> {
+fn Cookbook.groups_that_fit(self, piece: Piece, banned: Group) -> List<Bool> {
   lost = bits(piece.lost)
-  barred = if piece.has_face() { off_face } else { 0 }
   List.filled_by(@recipes.size, group => {
     (@needs[group] & lost) == 0
-      and (group & barred) == 0
+      and (group & banned) == 0
       and @recipes[group].any(recipe => recipe.room.fits(Stretch.of(piece)))
   })
 }

@@ -3,6 +3,7 @@ import ./bench { cut, run, shaft, tied, wanted }
 import ./lengths { Distance, Mm, Waste }
 import ./places { Place }
 import ./plans { after_all }
+import ./search
 
 pub fn destructive(length: Length) -> Test { wanted("A test", length, [:strength], Evidence.all) }
 
@@ -21,8 +22,12 @@ fn is_allotted(bench: Bench, saw: Saw) -> Bool {
 test "with nothing pending there's nothing to do, and it doesn't try too many tests" {
   saw = Saw { waste: 0 }
   expect steps(shaft(10, []), saw) == some([])
-  expect is_allotted(shaft(10, List.filled(10, destructive(1))), saw)
-  expect steps(shaft(11, List.filled(11, destructive(1))), saw) is none
+  ten = shaft(10, List.filled(10, destructive(1)))
+  expect can_take(ten) and is_allotted(ten, saw)
+
+  // With no effort, the search leaves it all to the allotment.
+  eleven = shaft(11, List.filled(11, destructive(1)))
+  expect not can_take(eleven) and not search.best_plan(eleven, saw, effort: 0).is_complete()
 }
 
 test "the test that needs the fracture face gets the near part" {

@@ -1,5 +1,6 @@
 // Reworks a complete plan to keep the fracture face.
 import ./allotment
+import ./bans { no_bans, Bans }
 import ./bench { Bench, Run, Step, Test }
 import ./evidence { Evidence }
 import ./lengths { Length }
@@ -26,8 +27,9 @@ pub fn sparing_face(bench: Bench, saw: Saw, steps: [Step]) -> List<Step> {
     if not movable.has(test) { continue }
 
     // It's best to leave the face's piece alone, but another test may need a specimen from it.
-    for barred in [movable, [test]] {
-      rest = thrifty_steps(start, saw, usual_effort / 8, barred) else continue
+    for off_face in [movable, [test]] {
+      bans = Bans { off_face, is_face_protected: true }
+      rest = thrifty_steps(start, saw, usual_effort / 8, bans) else continue
       if face_destroyer(start, rest) is none { return kept + rest }
     }
   }
@@ -43,12 +45,12 @@ fn moving_off_face(bench: Bench, saw: Saw, steps: [Step]) -> List<Step> {
   (at, Run { test, .. }) = face_destroyer(bench, steps) else return steps
   before = after_planned(bench, steps[..at])
   pending = before.pending()
-  for move in moves_for(before, pending, test, saw, barred: [test]) {
+  for move in moves_for(before, pending, test, saw, Bans { off_face: [test] }) {
     move_steps = move.steps(before, saw)
     next = after_all(before, move_steps) catch _ { continue }
 
     // There may be many of these searches, so each has few moves to spare.
-    rest = thrifty_steps(next, saw, 2 * pending.size, barred: []) else continue
+    rest = thrifty_steps(next, saw, 2 * pending.size, no_bans) else continue
     return steps[..at] + move_steps + moving_off_face(next, saw, face_last(next, rest))
   }
 
@@ -84,7 +86,7 @@ fn face_destroyer(bench: Bench, steps: [Step]) -> (Size, Run)? {
 pub fn could_spare_face(bench: Bench) -> List<Size> {
   bench.pending().filter(test => {
     bench.tests[test].destroys.has(:fracture)
-      and not shortest_first(bench, test, barred: [test]).is_empty()
+      and not shortest_first(bench, test, Bans { off_face: [test] }).is_empty()
   })
 }
 
@@ -118,15 +120,28 @@ pub fn keeping_face(bench: Bench, saw: Saw, steps: [Step], length: Length) -> Li
 
   // It's refused if the face has gone already, or is on less.
   keeper = kept.list(face_keeper(length)) catch _ { return steps }
-  thrifty = search.depth_first(kept, saw, usual_effort / 8, [], is_thrifty: true)
+  thrifty = search.depth_first(kept, saw, usual_effort / 8, no_bans, is_thrifty: true)
   found = if thrifty.is_complete() {
     thrifty.steps
   } else {
     start = head_start(kept)
-    start.steps + (allotment.steps(start.rest, saw, extra: 1) else return steps)
+
+    // The keeper mustn't count against the limit.
+    if start.rest.pending().size > allotment.most_tests(start.rest) + 1 { return steps }
+    start.steps + (allotment.steps(start.rest, saw) else return steps)
   }
 
-  other = trimmed(kept, saw, with_specimens(kept, saw, found, barred: []), keeper: keeper)
+  other = without_keeper(kept, saw, with_specimens(kept, saw, found, no_bans), keeper)
   if not leaves_face(bench, other, length) { panic("trimming leaves the keeper its piece") }
   other
+}
+
+// Trims a plan that has a keeper, and drops its run. The keeper only asks for the least that will
+// do, so its part is left with all the spare metal, unless a test is first run on just that part.
+fn without_keeper(bench: Bench, saw: Saw, steps: [Step], keeper: Size) -> List<Step> {
+  claim cuts_with(saw, result)
+
+  trimmed(bench, saw, steps, need => {
+    need.first == keeper or (need.is_divided and need.kinds.has(:fracture))
+  }).filter(step => not (step is :run(run) and run.test == keeper))
 }

@@ -1,5 +1,6 @@
 // What the search can do next. Each move runs one test, perhaps on a specimen that's cut for it
 // just before.
+import ./bans { Bans }
 import ./bench { suits, Bench, Run, Step }
 import ./evidence
 import ./lengths { Mm }
@@ -23,9 +24,8 @@ pub fn Move.steps(self, bench: Bench, saw: Saw) -> List<Step> {
   cuts + [:run(Run { test: @test, piece })]
 }
 
-fn Move.destroys_face(self, bench: Bench) -> Bool {
-  @specimen.start == bench.pieces[@piece].start
-    and bench.destroys_face(Run { test: @test, piece: @piece })
+fn Move.is_allowed(self, bench: Bench, bans: Bans) -> Bool {
+  bans.allow_specimen(bench, Run { test: @test, piece: @piece }, @specimen)
 }
 
 // The moves worth trying, with the most promising first.
@@ -33,11 +33,9 @@ pub fn worth_trying(
   bench: Bench,
   pending: [Size],
   saw: Saw,
-  barred: [Size],
+  bans: Bans,
   is_thrifty: Bool,
 ) -> List<Move> {
-  // Tests are only barred in order to keep the face, so the others mustn't destroy it either.
-  keeps_face = not barred.is_empty()
   var all = List<Move>()
 
   // Tests with places go first, since the others can be fitted around them.
@@ -45,47 +43,41 @@ pub fn worth_trying(
     it => (bench.tests[it].place is none, victims(bench, pending, it).size)
   ) {
     // A test that spoils nothing for the others can't be a mistake, so there's no need to choose.
-    if harmless_piece(bench, pending, test, barred) is some(piece)
+    if harmless_piece(bench, pending, test, bans) is some(piece)
         and not (is_thrifty and is_wasteful(bench.tests[test], bench.pieces[piece].length, saw))
-        and not (keeps_face and bench.destroys_face(Run { test, piece })) {
+        and on_whole(bench, test, piece).is_allowed(bench, bans) {
       return [on_whole(bench, test, piece)]
     }
 
-    all.append(moves_for(bench, pending, test, saw, barred))
+    all.append(moves_for(bench, pending, test, saw, bans))
   }
 
-  if keeps_face { all.retain(move => not move.destroys_face(bench)) }
+  all.retain(move => move.is_allowed(bench, bans))
   all
 }
 
 // One test's moves, starting with those that use the least metal.
-pub fn moves_for(
-  bench: Bench,
-  pending: [Size],
-  test: Size,
-  saw: Saw,
-  barred: [Size],
-) -> List<Move> {
+pub fn moves_for(bench: Bench, pending: [Size], test: Size, saw: Saw, bans: Bans) -> List<Move> {
   wanted = specimen_rooms(bench, pending, test, saw)
-  shortest_first(bench, test, barred)
+  shortest_first(bench, test, bans)
     .flat_map(piece => ways_to_use(bench, test, piece, wanted, saw))
     .sorted_by(move => move.metal)
 }
 
 // The shortest piece on which a test would spoil nothing for the others.
-pub fn harmless_piece(bench: Bench, pending: [Size], test: Size, barred: [Size]) -> Size? {
+pub fn harmless_piece(bench: Bench, pending: [Size], test: Size, bans: Bans) -> Size? {
   claim if result is some(piece) and pending == bench.pending() {
     spoils_nothing(bench, test, piece)
   }
 
   hurt = victims(bench, pending, test).map(it => copy bench.tests[it])
-  shortest_first(bench, test, barred)
+  shortest_first(bench, test, bans)
     .first_where(piece => not hurt.any(other => suits(bench.pieces[piece], other)))
 }
 
-pub fn shortest_first(bench: Bench, test: Size, barred: [Size]) -> List<Size> {
+pub fn shortest_first(bench: Bench, test: Size, bans: Bans) -> List<Size> {
   bench.pieces_for(bench.tests[test])
-    .filter(piece => not (barred.has(test) and bench.pieces[piece].has_face()))
+    .filter(piece => bans.allow_piece(test, bench.pieces[piece]))
     .sorted_by(piece => bench.pieces[piece].length)
 }
 

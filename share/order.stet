@@ -1,5 +1,6 @@
 // Turns a complete plan into the order to suggest.
 import ./allotment
+import ./bans { no_bans }
 import ./bench { Bench, Step }
 import ./face { any_length, face_margin, keeping_face, leaves_face, sparing_face }
 import ./pieces { Saw }
@@ -13,9 +14,9 @@ import ./thrift { with_specimens }
 pub fn reworked(bench: Bench, saw: Saw, steps: List<Step>) -> List<Step> {
   claim if cuts_with(saw, steps) { cuts_with(saw, result) }
 
-  thrifty = search.depth_first(bench, saw, usual_effort / 4, [], is_thrifty: true)
+  thrifty = search.depth_first(bench, saw, usual_effort / 4, no_bans, is_thrifty: true)
   found = if thrifty.is_complete() { thrifty.steps } else { steps }
-  spared = sparing_face(bench, saw, with_specimens(bench, saw, found, barred: []))
+  spared = sparing_face(bench, saw, with_specimens(bench, saw, found, no_bans))
   keeping_face(bench, saw, spared, any_length)
 }
 
@@ -48,7 +49,7 @@ fn is_harmless_start(bench: Bench, saw: Saw, steps: [Step]) -> Bool {
   var current = after_planned(bench, steps[..1])
 
   // allow(may-not-terminate): Each step runs a test or cuts a piece into shorter ones.
-  while current.pending().size > allotment.most_tests(current) {
+  while not allotment.can_take(current) {
     plain = search.best_plan(current, saw)
     if not plain.is_complete() { return false }
     order = reworked(current, saw, plain.steps)

@@ -1,5 +1,6 @@
 // What the page asks of the planner: a plan, the order to suggest, and which tests have to go.
 import ./allotment
+import ./bans { Bans }
 import ./bench { Bench, Step }
 import ./face { could_spare_face }
 import ./order { reworked, with_margin }
@@ -28,7 +29,7 @@ pub fn thrifty_plan(bench: Bench, saw: Saw) -> Plan {
 
   plain = plan(bench, saw)
   if not plain.is_complete() {
-    start = head_start(bench, barred: could_spare_face(bench))
+    start = head_start(bench, bans: Bans { off_face: could_spare_face(bench) })
     left = start.rest.pending()
     if left.is_empty() {
       panic("a head start that does every test is a complete plan")
@@ -49,7 +50,7 @@ pub fn thrifty_plan(bench: Bench, saw: Saw) -> Plan {
 // that, so this is false if too many tests compete for the allotment to settle it.
 pub fn is_hopeless(bench: Bench, saw: Saw) -> Bool {
   rest = head_start(bench).rest
-  rest.pending().size <= allotment.most_tests(rest) and allotment.steps(rest, saw) is none
+  allotment.can_take(rest) and allotment.steps(rest, saw) is none
 }
 
 // How many of this bench's tests may compete, for the answers here to be sure.

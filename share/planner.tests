@@ -2,6 +2,7 @@ import codec
 import random
 import sha256
 import ./allotment { can_all_be_done, loose_pieces, small_case, with_places }
+import ./bans { no_bans }
 import ./bench {
   Run, Test, cut, deposits_and_cleaning, keyway, near_the_break, run, shaft, tied, wanted,
 }
@@ -174,7 +175,8 @@ test "a test with a place gets its specimen even where the other tests are hard 
     (piece.start, piece.lost) = (Mm(500 + 200 * i), [:fracture])
   }
 
-  expect not search.depth_first(bench, clean_saw, usual_effort, [], is_thrifty: true).is_complete()
+  expect not search.depth_first(bench, clean_saw, usual_effort, no_bans, is_thrifty: true)
+    .is_complete()
   expect step_by_step(bench, clean_saw).pending().is_empty()
   expect stretches_used(after_all(bench, thrifty_plan(bench, clean_saw).steps))[0]
     == "165 to 180 mm"

@@ -5,6 +5,7 @@
 // it can miss a plan. When it does, allotment.stet is asked, which misses none but only takes a few
 // tests. So it's just given those that are left after a head start.
 import ./allotment
+import ./bans { no_bans, Bans }
 import ./bench { Bench, Run, Step }
 import ./moves { harmless_piece }
 import ./pieces { Saw }
@@ -14,17 +15,17 @@ import ./plans { after_all, after_planned, Plan }
 // How many moves a search may try, which keeps a page responsive.
 pub const usual_effort = 1_500
 
-// Returns a complete plan, or else the one that got furthest. A test that's
-// `barred` is given neither the piece that has the fracture face nor a specimen from it.
-pub fn best_plan(bench: Bench, saw: Saw, effort: Int = usual_effort, barred: [Size] = []) -> Plan {
+// Returns a complete plan, or else the one that got furthest.
+pub fn best_plan(bench: Bench, saw: Saw, effort: Int = usual_effort, bans: Bans = no_bans) -> Plan {
   claim is_plan(bench, saw, result.steps, result.left)
-  claim if head_start(bench, barred).rest.pending().is_empty() { result.is_complete() }
+  claim if head_start(bench, bans).rest.pending().is_empty() { result.is_complete() }
 
-  searched = depth_first(bench, saw, effort, barred, is_thrifty: false)
+  searched = depth_first(bench, saw, effort, bans, is_thrifty: false)
   if searched.is_complete() { return searched }
-  start = head_start(bench, barred)
+  start = head_start(bench, bans)
   proof plan_spec.leaves_what_it_does_not_run(bench, start.steps, start.rest)
-  steps = start.steps + (allotment.steps(start.rest, saw, barred) else return searched)
+  if not allotment.can_take(start.rest) { return searched }
+  steps = start.steps + (allotment.steps(start.rest, saw, bans) else return searched)
   end = after_planned(bench, steps)
   proof plan_spec.leaves_what_it_does_not_run(bench, steps, end)
   Plan { steps, left: end.pending() }
@@ -34,14 +35,14 @@ pub fn best_plan(bench: Bench, saw: Saw, effort: Int = usual_effort, barred: [Si
 // so the tests that are then pending have a plan just if all of them did.
 pub data HeadStart { steps: List<Step>, rest: Bench }
 
-pub fn head_start(bench: Bench, barred: [Size] = []) -> HeadStart {
+pub fn head_start(bench: Bench, bans: Bans = no_bans) -> HeadStart {
   claim every step in result.steps { step is :run(_) }
   claim leads_to(bench, result.steps, result.rest) and takes_no_piece(bench, result.rest)
 
   var start = HeadStart { steps: [], rest: bench }
 
   // allow(may-not-terminate): Each run leaves one test fewer pending.
-  while harmless_run(start.rest, barred) is some(run) {
+  while harmless_run(start.rest, bans) is some(run) {
     // It's only refused if a test has no piece already, and then no step is safe.
     start.rest = start.rest.after_safe(:run(run)) catch _ { break }
     start.steps.push(:run(run))
@@ -50,35 +51,28 @@ pub fn head_start(bench: Bench, barred: [Size] = []) -> HeadStart {
   start
 }
 
-fn harmless_run(bench: Bench, barred: [Size]) -> Run? {
+fn harmless_run(bench: Bench, bans: Bans) -> Run? {
   claim if result is some(run) { spoils_nothing(bench, run.test, run.piece) }
 
   pending = bench.pending()
   for test in pending {
-    if harmless_piece(bench, pending, test, barred) is some(piece) { return Run { test, piece } }
+    if harmless_piece(bench, pending, test, bans) is some(piece) { return Run { test, piece } }
   }
 
   none
 }
 
-type Search {
-  start: Bench,
-  saw: Saw,
-  effort: Int,
-  barred: List<Size>,
-  is_thrifty: Bool,
-  best: Plan,
-}
+type Search { start: Bench, saw: Saw, effort: Int, bans: Bans, is_thrifty: Bool, best: Plan }
   claim is_plan(@start, @saw, @best.steps, @best.left)
 
-pub fn depth_first(bench: Bench, saw: Saw, effort: Int, barred: [Size], is_thrifty: Bool) -> Plan {
+pub fn depth_first(bench: Bench, saw: Saw, effort: Int, bans: Bans, is_thrifty: Bool) -> Plan {
   claim is_plan(bench, saw, result.steps, result.left)
 
   var state = Search {
     start: bench,
     saw,
     effort,
-    barred,
+    bans,
     is_thrifty,
     best: Plan { steps: [], left: bench.pending() },
   }
@@ -96,7 +90,7 @@ fn Search.explore(edit self, bench: Bench, steps: [Step]) {
   proof plan_spec.leaves_what_it_does_not_run(@start, steps, bench)
   if pending.size < @best.left.size { @best = Plan { steps, left: pending } }
 
-  for move in moves.worth_trying(bench, pending, @saw, @barred, @is_thrifty) {
+  for move in moves.worth_trying(bench, pending, @saw, @bans, @is_thrifty) {
     if @best.is_complete() or @effort <= 0 { return }
     @effort -= 1
     move_steps = move.steps(bench, @saw)

@@ -1,4 +1,5 @@
 // Gives tests specimens of their own, so that a plan wastes no piece that it needn't.
+import ./bans { Bans }
 import ./bench { Bench, Run, Step }
 import ./evidence { Evidence }
 import ./pieces { Saw }
@@ -9,17 +10,17 @@ import ./specimens { is_wasteful }
 import ./trimming { trimmed }
 
 // The steps of a complete plan, which is a thrifty one if the search finds that.
-pub fn thrifty_steps(bench: Bench, saw: Saw, effort: Int, barred: [Size]) -> List<Step>? {
+pub fn thrifty_steps(bench: Bench, saw: Saw, effort: Int, bans: Bans) -> List<Step>? {
   claim if result is some(steps) { cuts_with(saw, steps) }
 
-  thrifty = search.depth_first(bench, saw, effort, barred, is_thrifty: true)
-  found = if thrifty.is_complete() { thrifty } else { search.best_plan(bench, saw, effort, barred) }
-  if found.is_complete() { with_specimens(bench, saw, found.steps, barred) } else { none }
+  thrifty = search.depth_first(bench, saw, effort, bans, is_thrifty: true)
+  found = if thrifty.is_complete() { thrifty } else { search.best_plan(bench, saw, effort, bans) }
+  if found.is_complete() { with_specimens(bench, saw, found.steps, bans) } else { none }
 }
 
 // Reworks a complete plan, if places have led it to waste a piece. The search only tries a few
 // positions for each specimen, and the allotment cuts none that it needn't.
-pub fn with_specimens(bench: Bench, saw: Saw, steps: [Step], barred: [Size]) -> List<Step> {
+pub fn with_specimens(bench: Bench, saw: Saw, steps: [Step], bans: Bans) -> List<Step> {
   claim if cuts_with(saw, steps) { cuts_with(saw, result) }
 
   if not (bench.heeds_places() and wastes_a_piece(bench, saw, steps)) { return steps }
@@ -37,7 +38,7 @@ pub fn with_specimens(bench: Bench, saw: Saw, steps: [Step], barred: [Size]) -> 
     var trial = copy apart
     trial.tests[test].destroys = Evidence.all
     if is_followed(best, test) {
-      found = search.best_plan(trial, saw, 2 * pending.size, barred)
+      found = search.best_plan(trial, saw, 2 * pending.size, bans)
       if not found.is_complete() { continue }
       best = found.steps
     }
@@ -45,7 +46,7 @@ pub fn with_specimens(bench: Bench, saw: Saw, steps: [Step], barred: [Size]) -> 
     apart = trial
   }
 
-  trimmed(bench, saw, best)
+  trimmed(bench, saw, best, _ => false)
 }
 
 fn wastes_a_piece(bench: Bench, saw: Saw, steps: [Step]) -> Bool {

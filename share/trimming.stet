@@ -9,12 +9,17 @@ import ./rooms { Room, Stretch }
 import ./specimens
 
 // Rewrites a complete plan. The tests keep their order, and those that shared metal still do. A
-// `keeper` is a test that only holds back the fracture face, so it isn't run.
-pub fn trimmed(bench: Bench, saw: Saw, steps: [Step], keeper: Size? = none) -> List<Step> {
+// piece isn't cut down if what's needed of it `takes_spare_metal`.
+pub fn trimmed(
+  bench: Bench,
+  saw: Saw,
+  steps: [Step],
+  takes_spare_metal: fn(Need) -> Bool,
+) -> List<Step> {
   claim cuts_with(saw, result)
 
   end = after_planned(bench, steps)
-  var new = Rewrite { bench, saw, keeper }
+  var new = Rewrite { bench, saw }
 
   // For each of the old plan's pieces, the one that takes its place, and the one that it came from.
   var stand_ins = positions(end.pieces, _ => true), origins = positions(end.pieces, _ => true)
@@ -22,8 +27,8 @@ pub fn trimmed(bench: Bench, saw: Saw, steps: [Step], keeper: Size? = none) -> L
     piece = step.piece()
     need = need_of(end, saw, steps[at..], piece) else continue
     if step is :run(run) {
-      if run.test == keeper { continue }
-      if specimens.is_wasteful(bench.tests[run.test], bench.pieces[origins[piece]].length, saw) {
+      if specimens.is_wasteful(bench.tests[run.test], bench.pieces[origins[piece]].length, saw)
+          and not takes_spare_metal(need) {
         stand_ins[piece] = new.cut_down(stand_ins[piece], need)
       }
 
@@ -38,6 +43,7 @@ pub fn trimmed(bench: Bench, saw: Saw, steps: [Step], keeper: Size? = none) -> L
       need_of(end, saw, steps[at..], split.far),
     ) {
       (some(_), some(far)) => new.cut_before(stand_ins[piece], far.room)
+      _ if takes_spare_metal(need) => (stand_ins[piece], stand_ins[piece])
       else => {
         used = new.cut_down(stand_ins[piece], need)
         (used, used)
@@ -50,7 +56,7 @@ pub fn trimmed(bench: Bench, saw: Saw, steps: [Step], keeper: Size? = none) -> L
 
 // What the tests that are run on a piece, or on its parts, need of it between them.
 // `is_divided` is whether a cut lies between any of them.
-data Need { first: Size, room: Room, kinds: List<Evidence>, is_divided: Bool = false }
+pub data Need { first: Size, room: Room, kinds: List<Evidence>, is_divided: Bool = false }
 
 // It's none if these steps run no test on the piece. `end` is the bench that they leave.
 // allow(may-not-terminate): Each call has fewer steps.
@@ -77,7 +83,7 @@ fn need_of(end: Bench, saw: Saw, steps: [Step], piece: Size) -> Need? {
 }
 
 // The new steps so far, and the bench that they leave.
-type Rewrite { bench: Bench, saw: Saw, keeper: Size?, steps: List<Step> = [] }
+type Rewrite { bench: Bench, saw: Saw, steps: List<Step> = [] }
   claim cuts_with(@saw, @steps)
 
 fn Rewrite.add(edit self, steps: [Step]) {
@@ -93,10 +99,6 @@ fn Rewrite.cut_down(edit self, piece: Size, need: Need) -> Size {
   claim identical(@saw, old @saw)
 
   if evidence.overlap(need.kinds, @saw.destroys) { return piece }
-
-  // The keeper only asks for the least that will do, and the face should have all the spare metal.
-  has_keeper = @keeper is not none and need.kinds.has(:fracture)
-  if has_keeper and (need.first == @keeper or need.is_divided) { return piece }
 
   whole = Stretch.of(@bench.pieces[piece])
   specimen = if need.kinds.has(:fracture) {
