@@ -1,4 +1,5 @@
-// Reworks a complete plan to keep the fracture face.
+// Reworks a complete plan for the sake of the fracture face. Each way of doing so leaves a plan
+// alone if that's good enough already.
 import ./allotment
 import ./bans { no_bans, Bans }
 import ./bench { Bench, Run, Step, Test }
@@ -8,12 +9,49 @@ import ./moves { moves_for, shortest_first }
 import ./pieces { Saw }
 import ./plan_spec { cuts_with, has_face_on }
 import ./plans { after_all, after_planned }
-import ./search { head_start, usual_effort }
-import ./thrift { thrifty_steps, with_specimens }
+import ./search { brief_effort, head_start, usual_effort }
+import ./thrift { thrifty_steps }
 import ./trimming { trimmed }
 
-// Reworks a complete plan, if one of its tests destroys the face.
-pub fn sparing_face(bench: Bench, saw: Saw, steps: [Step]) -> List<Step> {
+// Lengths for the piece that keeps the face. A real break isn't flat, so a cut that's nearer to it
+// than the margin may go through it.
+const any_length: Length = 0.01
+const margin: Length = 10
+
+// `with_tests_moved_away` may make eight searches, which then cost as much as a usual one.
+const face_effort = usual_effort / 8
+
+// Keeps the face on a piece of any length, if there's a way. Moving tests comes first, since that
+// leaves the face's piece whole where it can, and planning afresh may cut it down to a scrap.
+pub fn kept(bench: Bench, saw: Saw, steps: [Step]) -> List<Step> {
+  claim if cuts_with(saw, steps) { cuts_with(saw, result) }
+
+  replanned_to_leave(bench, saw, with_tests_moved_away(bench, saw, steps), any_length)
+}
+
+// Leaves the face its margin, if the plan keeps it on less and there's a way.
+pub fn with_margin(bench: Bench, saw: Saw, steps: [Step]) -> List<Step> {
+  claim if cuts_with(saw, steps) { cuts_with(saw, result) }
+  claim if has_face_on(after_planned(bench, steps), 10) { result == steps }
+  claim result == steps or has_face_on(after_planned(bench, result), 10)
+
+  if is_kept(bench, steps) { replanned_to_leave(bench, saw, steps, margin) } else { steps }
+}
+
+pub fn is_kept(bench: Bench, steps: [Step]) -> Bool { leaves_face(bench, steps, any_length) }
+
+// ## Moving tests to other pieces
+
+// The pending tests that would destroy the face, and that a piece without it suits.
+pub fn movable_tests(bench: Bench) -> List<Size> {
+  bench.pending().filter(test => {
+    bench.tests[test].destroys.has(:fracture)
+      and not shortest_first(bench, test, Bans { off_face: [test] }).is_empty()
+  })
+}
+
+// If one of a plan's tests destroys the face, this gives it another piece.
+fn with_tests_moved_away(bench: Bench, saw: Saw, steps: [Step]) -> List<Step> {
   claim if cuts_with(saw, steps) { cuts_with(saw, result) }
 
   (at, Run { test, .. }) = face_destroyer(bench, steps) else return steps
@@ -21,40 +59,47 @@ pub fn sparing_face(bench: Bench, saw: Saw, steps: [Step]) -> List<Step> {
   // Starting afresh can free metal that the earlier steps used up. But it may be their cuts that
   // first make another piece.
   for count in Set.of([0, at]) {
-    kept = steps[..count]
-    start = after_planned(bench, kept)
-    movable = could_spare_face(start)
+    earlier = steps[..count]
+    start = after_planned(bench, earlier)
+    movable = movable_tests(start)
     if not movable.has(test) { continue }
 
     // It's best to leave the face's piece alone, but another test may need a specimen from it.
     for off_face in [movable, [test]] {
       bans = Bans { off_face, is_face_protected: true }
-      rest = thrifty_steps(start, saw, usual_effort / 8, bans) else continue
-      if face_destroyer(start, rest) is none { return kept + rest }
+      rest = steps_for_the_rest(start, saw, face_effort, bans) else continue
+      if face_destroyer(start, rest) is none { return earlier + rest }
     }
   }
 
-  moving_off_face(bench, saw, steps)
+  with_each_moved_in_turn(bench, saw, steps)
 }
 
 // Moves each test that would destroy the face to another piece, until one has nowhere else to go.
 // allow(may-not-terminate): Each call has fewer tests pending.
-fn moving_off_face(bench: Bench, saw: Saw, steps: [Step]) -> List<Step> {
+fn with_each_moved_in_turn(bench: Bench, saw: Saw, steps: [Step]) -> List<Step> {
   claim if cuts_with(saw, steps) { cuts_with(saw, result) }
 
   (at, Run { test, .. }) = face_destroyer(bench, steps) else return steps
   before = after_planned(bench, steps[..at])
-  pending = before.pending()
-  for move in moves_for(before, pending, test, saw, Bans { off_face: [test] }) {
+  effort = brief_effort(before)
+  for move in moves_for(before, before.pending(), test, saw, Bans { off_face: [test] }) {
     move_steps = move.steps(before, saw)
     next = after_all(before, move_steps) catch _ { continue }
-
-    // There may be many of these searches, so each has few moves to spare.
-    rest = thrifty_steps(next, saw, 2 * pending.size, no_bans) else continue
-    return steps[..at] + move_steps + moving_off_face(next, saw, face_last(next, rest))
+    rest = steps_for_the_rest(next, saw, effort, no_bans) else continue
+    return steps[..at] + move_steps + with_each_moved_in_turn(next, saw, face_last(next, rest))
   }
 
   steps
+}
+
+fn steps_for_the_rest(bench: Bench, saw: Saw, effort: Int, bans: Bans) -> List<Step>? {
+  claim if result is some(steps) { cuts_with(saw, steps) }
+
+  thrifty_steps(bench, saw, effort, bans, () => {
+    found = search.best_plan(bench, saw, effort, bans)
+    if found.is_complete() { some(copy found.steps) } else { none }
+  })
 }
 
 // Puts the run that destroys the face last, unless its piece is used again. Otherwise tests that
@@ -82,18 +127,7 @@ fn face_destroyer(bench: Bench, steps: [Step]) -> (Size, Run)? {
   none
 }
 
-// The pending tests that would destroy the face, and that a piece without it suits.
-pub fn could_spare_face(bench: Bench) -> List<Size> {
-  bench.pending().filter(test => {
-    bench.tests[test].destroys.has(:fracture)
-      and not shortest_first(bench, test, Bans { off_face: [test] }).is_empty()
-  })
-}
-
-// Lengths for the piece that keeps the face. A real break isn't flat, so a cut that's nearer to it
-// than the margin may go through it.
-pub const any_length: Length = 0.01
-pub const face_margin: Length = 10
+// ## Planning afresh, with a piece set aside for the face
 
 // Keeping the face is planned as one more test, which needs only that, and which nothing can
 // follow.
@@ -101,7 +135,7 @@ fn face_keeper(length: Length) -> Test {
   Test { name: "Keeping the face", length, needs: [:fracture], destroys: Evidence.all }
 }
 
-pub fn leaves_face(bench: Bench, steps: [Step], length: Length) -> Bool {
+fn leaves_face(bench: Bench, steps: [Step], length: Length) -> Bool {
   claim result == has_face_on(after_planned(bench, steps), length)
 
   after_planned(bench, steps).can_serve(face_keeper(length))
@@ -110,30 +144,30 @@ pub fn leaves_face(bench: Bench, steps: [Step], length: Length) -> Bool {
 // Replaces a complete plan that doesn't leave the face on this length with one that does, even by
 // an extra cut or a shared specimen. Within the allotment's limit this misses none, and so can't
 // lose what an earlier order promised.
-pub fn keeping_face(bench: Bench, saw: Saw, steps: [Step], length: Length) -> List<Step> {
+fn replanned_to_leave(bench: Bench, saw: Saw, steps: [Step], length: Length) -> List<Step> {
   claim if cuts_with(saw, steps) { cuts_with(saw, result) }
   claim if has_face_on(after_planned(bench, steps), length) { result == steps }
   claim result == steps or has_face_on(after_planned(bench, result), length)
 
   if leaves_face(bench, steps, length) { return steps }
-  var kept = copy bench
+  var with_keeper = copy bench
 
   // It's refused if the face has gone already, or is on less.
-  keeper = kept.list(face_keeper(length)) catch _ { return steps }
-  thrifty = search.depth_first(kept, saw, usual_effort / 8, no_bans, is_thrifty: true)
-  found = if thrifty.is_complete() {
-    thrifty.steps
-  } else {
-    start = head_start(kept)
-
-    // The keeper mustn't count against the limit.
-    if start.rest.pending().size > allotment.most_tests(start.rest) + 1 { return steps }
-    start.steps + (allotment.steps(start.rest, saw) else return steps)
-  }
-
-  other = without_keeper(kept, saw, with_specimens(kept, saw, found, no_bans), keeper)
+  keeper = with_keeper.list(face_keeper(length)) catch _ { return steps }
+  found = thrifty_steps(with_keeper, saw, face_effort, no_bans, () => allotted(with_keeper, saw))
+    else return steps
+  other = without_keeper(with_keeper, saw, found, keeper)
   if not leaves_face(bench, other, length) { panic("trimming leaves the keeper its piece") }
   other
+}
+
+// The allotment's steps for a bench that has a keeper, which mustn't count against the limit.
+fn allotted(bench: Bench, saw: Saw) -> List<Step>? {
+  claim if result is some(steps) { cuts_with(saw, steps) }
+
+  start = head_start(bench)
+  if start.rest.pending().size > allotment.most_tests(start.rest) + 1 { return none }
+  start.steps + (try allotment.steps(start.rest, saw))
 }
 
 // Trims a plan that has a keeper, and drops its run. The keeper only asks for the least that will

@@ -1,50 +1,53 @@
-// Turns a complete plan into the order to suggest.
+// Turns a complete plan into the order to suggest. Its tests get specimens, then the fracture face
+// is kept, and last the face is left its margin. Each of these may undo some of the one before,
+// which matters less.
 import ./allotment
 import ./bans { no_bans }
 import ./bench { Bench, Step }
-import ./face { any_length, face_margin, keeping_face, leaves_face, sparing_face }
+import ./face
 import ./pieces { Saw }
 import ./plan_spec { cuts_with, has_face_on }
 import ./plans { after_planned }
 import ./search { usual_effort }
-import ./thrift { with_specimens }
-
-// Reworks a complete plan to give its tests specimens, and to keep the face on a piece of any
-// length.
-pub fn reworked(bench: Bench, saw: Saw, steps: List<Step>) -> List<Step> {
-  claim if cuts_with(saw, steps) { cuts_with(saw, result) }
-
-  thrifty = search.depth_first(bench, saw, usual_effort / 4, no_bans, is_thrifty: true)
-  found = if thrifty.is_complete() { thrifty.steps } else { steps }
-  spared = sparing_face(bench, saw, with_specimens(bench, saw, found, no_bans))
-  keeping_face(bench, saw, spared, any_length)
-}
+import ./thrift { thrifty_steps }
 
 // `is_harmless_start` makes a plan for each step, which would hold up the page with more tests.
 const most_to_look_ahead = 20
 
-// Replaces a complete plan that keeps the face on less than its margin, if another leaves it that.
-pub fn with_margin(bench: Bench, saw: Saw, steps: [Step]) -> List<Step> {
-  claim if cuts_with(saw, steps) { cuts_with(saw, result) }
-  claim if has_face_on(after_planned(bench, steps), 10) { result == steps }
-  claim result == steps or has_face_on(after_planned(bench, result), 10)
-
-  if bench.pending().size > most_to_look_ahead or not leaves_face(bench, steps, any_length) {
-    return steps
+// The margin has to come last, since it looks ahead by following the order `before_margin`. So a
+// new pass goes in that function, and these claims refuse one that's put here.
+pub fn from_plan(bench: Bench, saw: Saw, plan: [Step]) -> List<Step> {
+  claim if cuts_with(saw, plan) { cuts_with(saw, result) }
+  claim if before_margin(bench, saw, plan) returns steps {
+    (if has_face_on(after_planned(bench, steps), 10) { result == steps })
+      and (result == steps or has_face_on(after_planned(bench, result), 10))
   }
 
-  longer = keeping_face(bench, saw, steps, face_margin)
-  if longer.first() == steps.first() or is_harmless_start(bench, saw, longer) {
+  usual = before_margin(bench, saw, plan)
+  if bench.pending().size > most_to_look_ahead { return usual }
+  longer = face.with_margin(bench, saw, usual)
+  if longer.first() == usual.first() or is_harmless_start(bench, saw, longer) {
     longer
   } else {
-    steps
+    usual
   }
+}
+
+// This search comes on top of the one that found the plan, and a miss only costs specimens.
+const specimen_effort = usual_effort / 4
+
+pub fn before_margin(bench: Bench, saw: Saw, plan: [Step]) -> List<Step> {
+  claim if cuts_with(saw, plan) { cuts_with(saw, result) }
+
+  thrifty = thrifty_steps(bench, saw, specimen_effort, no_bans, () => some(plan))
+    else panic("it falls back on the plan")
+  face.kept(bench, saw, thrifty)
 }
 
 // Whether a plan that keeps the face can be begun at no risk to that or to a test. The order is
 // worked out afresh after each step, and past the allotment's limit it can miss the way on. So this
-// follows the order that takes no account of the margin, which is what `with_margin` falls back on,
-// until it's within that limit.
+// follows the order `before_margin`, which is what `from_plan` falls back on, until it's within
+// that limit.
 fn is_harmless_start(bench: Bench, saw: Saw, steps: [Step]) -> Bool {
   var current = after_planned(bench, steps[..1])
 
@@ -52,8 +55,8 @@ fn is_harmless_start(bench: Bench, saw: Saw, steps: [Step]) -> Bool {
   while not allotment.can_take(current) {
     plain = search.best_plan(current, saw)
     if not plain.is_complete() { return false }
-    order = reworked(current, saw, plain.steps)
-    if not leaves_face(current, order, any_length) { return false }
+    order = before_margin(current, saw, plain.steps)
+    if not face.is_kept(current, order) { return false }
     current = after_planned(current, order[..1])
   }
 

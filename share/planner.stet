@@ -2,8 +2,8 @@
 import ./allotment
 import ./bans { Bans }
 import ./bench { Bench, Step }
-import ./face { could_spare_face }
-import ./order { reworked, with_margin }
+import ./face
+import ./order
 import ./pieces { Saw }
 import ./plan_spec { is_pending, is_plan, leads_to, takes_no_piece }
 import ./plans { after_planned, Plan }
@@ -29,7 +29,7 @@ pub fn thrifty_plan(bench: Bench, saw: Saw) -> Plan {
 
   plain = plan(bench, saw)
   if not plain.is_complete() {
-    start = head_start(bench, bans: Bans { off_face: could_spare_face(bench) })
+    start = head_start(bench, bans: Bans { off_face: face.movable_tests(bench) })
     left = start.rest.pending()
     if left.is_empty() {
       panic("a head start that does every test is a complete plan")
@@ -39,7 +39,7 @@ pub fn thrifty_plan(bench: Bench, saw: Saw) -> Plan {
     return Plan { steps: start.steps, left }
   }
 
-  steps = with_margin(bench, saw, reworked(bench, saw, plain.steps))
+  steps = order.from_plan(bench, saw, plain.steps)
   end = after_planned(bench, steps)
   if not end.pending().is_empty() { panic("reworking a plan leaves no test undone") }
   proof plan_spec.leaves_what_it_does_not_run(bench, steps, end)
@@ -83,6 +83,8 @@ pub fn sacrifices(bench: Bench, saw: Saw) -> List<Size> {
 
   if not is_hopeless(bench, saw) { return [] }
   pending = bench.pending()
+
+  // The tests share two searches' effort, and the allotment finds whatever that misses.
   pending.filter(
     test => best_plan(without(bench, [test]), saw, effort: 2 * usual_effort / pending.size)
       .is_complete()

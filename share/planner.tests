@@ -781,7 +781,7 @@ fn without_margin(take bench: Bench, saw: Saw) -> Bench {
   for _ in 0..=3 * bench.tests.size {
     plain = plan(bench, saw)
     if not plain.is_complete() { return bench }
-    step = reworked(bench, saw, plain.steps).first() else return bench
+    step = order.before_margin(bench, saw, plain.steps).first() else return bench
     bench = after_planned(bench, [step])
   }
 

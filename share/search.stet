@@ -12,8 +12,13 @@ import ./pieces { Saw }
 import ./plan_spec { cuts_with, is_plan, leads_to, spoils_nothing, takes_no_piece }
 import ./plans { after_all, after_planned, Plan }
 
-// How many moves a search may try, which keeps a page responsive.
+// How many moves a search may try, which keeps a page responsive. Each search that only improves on
+// a plan gets less, since the page waits for them all, and a miss still leaves that plan.
 pub const usual_effort = 1_500
+
+// For a search that's made once for each test or move. It's enough to go straight through the
+// pending tests, with as many moves again for wrong turns.
+pub fn brief_effort(bench: Bench) -> Int { 2 * bench.pending().size }
 
 // Returns a complete plan, or else the one that got furthest.
 pub fn best_plan(bench: Bench, saw: Saw, effort: Int = usual_effort, bans: Bans = no_bans) -> Plan {

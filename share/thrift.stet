@@ -1,4 +1,5 @@
-// Gives tests specimens of their own, so that a plan wastes no piece that it needn't.
+// Finds a plan in which tests have specimens of their own, so that it wastes no piece that it
+// needn't.
 import ./bans { Bans }
 import ./bench { Bench, Run, Step }
 import ./evidence { Evidence }
@@ -9,18 +10,31 @@ import ./search
 import ./specimens { is_wasteful }
 import ./trimming { trimmed }
 
-// The steps of a complete plan, which is a thrifty one if the search finds that.
-pub fn thrifty_steps(bench: Bench, saw: Saw, effort: Int, bans: Bans) -> List<Step>? {
-  claim if result is some(steps) { cuts_with(saw, steps) }
+// The steps of a complete plan, with specimens. They come from a search that wastes no piece, or
+// from the `fallback` if that runs out of effort. It's none if the fallback has none either.
+pub fn thrifty_steps(
+  bench: Bench,
+  saw: Saw,
+  effort: Int,
+  bans: Bans,
+  fallback: fn() -> List<Step>?,
+) -> List<Step>? {
+  claim if result is some(found) and (fallback() is not some(other) or cuts_with(saw, other)) {
+    cuts_with(saw, found)
+  }
 
   thrifty = search.depth_first(bench, saw, effort, bans, is_thrifty: true)
-  found = if thrifty.is_complete() { thrifty } else { search.best_plan(bench, saw, effort, bans) }
-  if found.is_complete() { with_specimens(bench, saw, found.steps, bans) } else { none }
+  with_specimens(
+    bench,
+    saw,
+    if thrifty.is_complete() { thrifty.steps } else { try fallback() },
+    bans,
+  )
 }
 
 // Reworks a complete plan, if places have led it to waste a piece. The search only tries a few
 // positions for each specimen, and the allotment cuts none that it needn't.
-pub fn with_specimens(bench: Bench, saw: Saw, steps: [Step], bans: Bans) -> List<Step> {
+fn with_specimens(bench: Bench, saw: Saw, steps: [Step], bans: Bans) -> List<Step> {
   claim if cuts_with(saw, steps) { cuts_with(saw, result) }
 
   if not (bench.heeds_places() and wastes_a_piece(bench, saw, steps)) { return steps }
@@ -28,8 +42,7 @@ pub fn with_specimens(bench: Bench, saw: Saw, steps: [Step], bans: Bans) -> List
   // A test that's taken to destroy everything is planned last on its piece, which can then be cut
   // down.
   var best: List<Step> = steps, apart = copy bench
-  pending = bench.pending()
-  for test in pending.sorted_by(it => bench.tests[it].place is none) {
+  for test in bench.pending().sorted_by(it => bench.tests[it].place is none) {
     wanted = bench.tests[test]
     if not bench.pieces_for(wanted).any(piece => could_cut_down(bench, Run { test, piece }, saw)) {
       continue
@@ -38,7 +51,7 @@ pub fn with_specimens(bench: Bench, saw: Saw, steps: [Step], bans: Bans) -> List
     var trial = copy apart
     trial.tests[test].destroys = Evidence.all
     if is_followed(best, test) {
-      found = search.best_plan(trial, saw, 2 * pending.size, bans)
+      found = search.best_plan(trial, saw, search.brief_effort(bench), bans)
       if not found.is_complete() { continue }
       best = found.steps
     }
