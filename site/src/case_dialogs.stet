@@ -2,6 +2,7 @@
 import editing { Draft }
 import icons { Icon }
 import ../../share/bench { positions }
+import ../../share/texts { Statement }
 import ../../share/wording
 import ../../src/cases { CaseFile }
 import ../../src/closing
@@ -9,7 +10,7 @@ import ./dialogs { Buttons, Frame }
 import ./evidence_views { EvidencePicker }
 import ./findings { notes_on }
 import ./layout { Field, LongField }
-import ./stale_forms { going_by }
+import ./stale_forms { going_by, Press }
 
 pub view DetailsDialog(file: CaseFile, on.close) {
   var draft = Draft.of(file.details)
@@ -45,15 +46,13 @@ pub view CloseDialog(file: CaseFile, on.close) {
   live lacking = positions(file.bench.tests, test => test.status is :done(_))
     .filter(test => notes_on(file, test).is_empty())
 
+  fn close(press: Press<Int>, conclusion: Statement) {
+    await @basis.send(press, seen => await Server.closing.close(file.id, seen, conclusion))
+    await on.close()
+  }
+
   <Frame title="Close the case" on.close={on.close()}>
-    <form
-      on.submit={
-        await Server.closing.close(file.id, @basis.seen(), form) catch error {
-          fail @basis.refused(error)
-        }
-        await on.close()
-      }
-    >
+    <form on.submit={await close(@basis.press(), form)}>
       if not @lacking.is_empty() {
         <p class="alert danger" role="status">
           <Icon name={icons.octagon_x}/>{wording.missing_findings(file.bench, @lacking)}

@@ -2,10 +2,11 @@
 import editing { Draft }
 import icons { Icon }
 import widgets/toasts
-import ../../share/bench { positions, Bench }
+import ../../share/bench { positions, Bench, Setup }
 import ../../share/evidence { Evidence }
 import ../../share/lengths { mm, Length }
 import ../../share/pieces { letter, Cut, Saw }
+import ../../share/texts { Remark }
 import ../../share/wording
 import ../../src/cases { CaseFile }
 import ./dialogs { Buttons, Frame }
@@ -13,7 +14,7 @@ import ./evidence_views { EvidencePicker }
 import ./layout { Field }
 import ./outlook { Outlook }
 import ./shaft_view { PieceDrawing }
-import ./stale_forms { going_by }
+import ./stale_forms { going_by, Press }
 import ../../src/work
 
 // A cut at about the middle of a piece, for the form to start from.
@@ -49,18 +50,14 @@ pub view CutDialog(file: CaseFile, suggested: Cut, on.close) {
     )
   }
 
+  fn record(press: Press<Setup>, entered: Cut, note: Remark) {
+    await @basis.send(press, seen => await Server.work.cut(file.id, seen, entered, note))
+    toasts.show("Recorded the cut through piece {letter(@piece)}.", kind: :success)
+    await on.close()
+  }
+
   <Frame title="Cut a piece" on.close={on.close()}>
-    <form
-      edits={edit @draft}
-      key={file.id}
-      on.submit={
-        await Server.work.cut(file.id, @basis.seen(), form) catch error {
-          fail @basis.refused(error)
-        }
-        toasts.show("Recorded the cut through piece {letter(@piece)}.", kind: :success)
-        await on.close()
-      }
-    >
+    <form edits={edit @draft} key={file.id} on.submit={await record(@basis.press(), form)}>
       <div class="fields">
         <label>
           "Piece to cut"

@@ -1,12 +1,14 @@
 // The forms in which an analyst marks a place, and corrects one.
 import icons { Icon }
+import ../../share/bench { PlaceVersion }
 import ../../share/lengths { digits, mm }
+import ../../share/places { Place }
 import ../../share/wording
 import ../../src/cases { CaseFile }
 import ../../src/work
 import ./dialogs { Buttons, Frame }
 import ./layout { Field }
-import ./stale_forms { going_by }
+import ./stale_forms { going_by, Press }
 
 pub view MarkPlaceDialog(file: CaseFile, on.close) {
   <Frame title="Mark a place" on.close={on.close()}>
@@ -35,16 +37,14 @@ pub view CorrectPlaceDialog(file: CaseFile, position: Size, on.close) {
   live basis = going_by(@version)
   var first_version = @version
 
+  fn save(press: Press<PlaceVersion>, corrected: Place) {
+    await @basis.send(press, seen => await Server.work.correct_place(file.id, seen, corrected))
+    await on.close()
+  }
+
   <Frame title="Correct “{@place.name}”" on.close={on.close()}>
-    <form
-      data-never-store=""
-      on.submit={
-        await Server.work.correct_place(file.id, @basis.seen(), form) catch error {
-          fail @basis.refused(error)
-        }
-        await on.close()
-      }
-    >
+    // allow(unchecked-edit): `save` sends the version of the place that the form opened with.
+    <form data-never-store="" on.submit={await save(@basis.press(), form)}>
       <Field label="Name" name="name" value={@place.name} required autofocus/>
       <div class="fields">
         <Field

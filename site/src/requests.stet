@@ -3,12 +3,13 @@ import calls
 import icons { Icon }
 import widgets/toasts
 import ../../share/planner { Shortage }
+import ../../share/texts { Remark }
 import ../../share/wording
 import ../../src/cases { CaseFile }
 import ../../src/decisions { Choice, Question }
 import ./dialogs { Buttons, Frame, Job }
 import ./layout { LongField }
-import ./stale_forms { going_by }
+import ./stale_forms { going_by, Press }
 
 pub fn question(file: CaseFile, test: Size) -> Question {
   request = file.requests.first_where(it => it.test == test)?.reason
@@ -66,16 +67,14 @@ pub view AskDialog(file: CaseFile, test: Size, on.close) {
 pub view KeepDialog(file: CaseFile, test: Size, on.close) {
   live basis = going_by(question(file, test))
 
+  fn keep(press: Press<Question>, reason: Remark) {
+    await @basis.send(press, seen => await Server.decisions.keep(file.id, seen, reason))
+    toasts.show("The test stays on the list.", kind: :success)
+    await on.close()
+  }
+
   <Frame title="Keep {wording.test_names(file.bench, [test])}" on.close={on.close()}>
-    <form
-      on.submit={
-        await Server.decisions.keep(file.id, @basis.seen(), form) catch error {
-          fail @basis.refused(error)
-        }
-        toasts.show("The test stays on the list.", kind: :success)
-        await on.close()
-      }
-    >
+    <form on.submit={await keep(@basis.press(), form)}>
       <LongField label="A note for the lab, if you like" name="reason" autofocus/>
       <Buttons class="primary" on.cancel={on.close()}>"Keep this test"</Buttons>
     </form>
@@ -89,16 +88,14 @@ pub view GiveUpDialog(file: CaseFile, test: Size, on.close) {
   live shortage = planner.shortage(file.bench, file.details.saw, test)
   live basis = going_by(Choice { question: @asked, shortage: @shortage })
 
+  fn give_up(press: Press<Choice>, reason: Remark) {
+    await @basis.send(press, seen => await Server.decisions.give_up(file.id, seen, reason))
+    toasts.show("You've given up “{@name}”.")
+    await on.close()
+  }
+
   <Frame title="Give up “{@name}”?" on.close={on.close()}>
-    <form
-      on.submit={
-        await Server.decisions.give_up(file.id, @basis.seen(), form) catch error {
-          fail @basis.refused(error)
-        }
-        toasts.show("You've given up “{@name}”.")
-        await on.close()
-      }
-    >
+    <form on.submit={await give_up(@basis.press(), form)}>
       if not @wanted.question.is_blank() {
         <p>"It's meant to answer this: " <i>{@wanted.question}</i></p>
       }

@@ -20,10 +20,8 @@ pub view RunDialog(file: CaseFile, suggested: Run, on.close) {
   live basis = going_by(file.bench.setup(file.details.saw))
 
   fn record(finding: Remark) {
-    await Server.work.run(file.id, @basis.seen(), @run, finding) catch error {
-      fail @basis.refused(error)
-    }
-
+    press = @basis.press()
+    await @basis.send(press, seen => await Server.work.run(file.id, seen, @run, finding))
     toasts.show("Recorded “{@name}” on piece {letter(@piece)}.", kind: :success)
     await on.close()
   }

@@ -250,6 +250,24 @@ test "a cut is refused for a correction, and then again for a later edit of the 
   })
 }
 
+test "an edit of the saw that's taken back stops a cut once, before its fields are checked" {
+  play(() => {
+    lab = marked_lab()
+    (tab, usual) = (open_form(lab, :cut), copy lab.file().details.saw)
+    for saw in [Saw { waste: 5 }, usual] {
+      lab.set_saw(saw)
+      wait(15s)
+    }
+
+    tab.type("Near part (mm)", "0")
+    tab.click("Record the cut")
+    expect tab.has_text(css(".form-error"), "This has changed since you opened it.")
+    tab.type("Near part (mm)", "100")
+    tab.click("Record the cut")
+    expect lab.bench().pieces.size == 3
+  })
+}
+
 // The usual saw starts out wasting 2 mm, and destroying shape and residual stress.
 test "a cut is recorded with what the analyst entered, and with the usual saw for all the rest" {
   set_time_limit(3m)

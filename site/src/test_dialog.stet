@@ -1,5 +1,4 @@
 // The form in which an analyst lists a test.
-import calls { Seen }
 import editing { Draft }
 import ../../share/bench { NewTest }
 import ../../share/lengths { stretch }
@@ -9,17 +8,11 @@ import ./catalog { common_tests }
 import ./dialogs { Buttons, Frame }
 import ./evidence_views { EvidencePicker }
 import ./layout { Field, LongField }
-import ./stale_forms { going_by }
+import ./stale_forms { going_by, Press }
 
 pub view ListTestDialog(file: CaseFile, on.close) {
   var draft = Draft<NewTest>.blank()
   live basis = going_by(file.bench.corrections)
-
-  // Only a correction of the chosen place holds up the form.
-  fn seen() -> Seen<Int> {
-    // allow(unchecked-edit): It's part of a Seen that `going_by` gave.
-    Seen.of(@basis.seen().value.count(place => place == @draft.place.value()))
-  }
 
   fn start_from(name: Str) {
     if common_tests.first_where(test => test.name == name) is some(common) {
@@ -27,17 +20,15 @@ pub view ListTestDialog(file: CaseFile, on.close) {
     }
   }
 
+  // Only a correction of the chosen place holds up the form.
+  fn list(press: Press<List<Size>>, new: NewTest) {
+    chosen = press.part(corrections => Int(corrections.count(place => place == new.place)))
+    await @basis.send(chosen, seen => await Server.work.list_test(file.id, seen, new))
+    await on.close()
+  }
+
   <Frame title="List a test" on.close={on.close()}>
-    <form
-      edits={edit @draft}
-      key={file.id}
-      on.submit={
-        await Server.work.list_test(file.id, seen(), form) catch error {
-          fail @basis.refused(error)
-        }
-        await on.close()
-      }
-    >
+    <form edits={edit @draft} key={file.id} on.submit={await list(@basis.press(), form)}>
       <label>
         "Start from a common test"
         <select on.change={start_from(value)}>
