@@ -125,8 +125,8 @@ pub fn Bench.is_new(self) -> Bool {
   @tests.is_empty() and @pieces.size == 1 and @pieces[0].is_on_bench()
 }
 
-// This goes up with every change, so it tells whether a screen is out of date. `State.rules` holds
-// the server to that.
+// This goes up with every change to the bench, and `State.rules` holds the server to that. An edit
+// of the usual saw leaves it alone, so it takes a `Setup` to tell whether a step is out of date.
 pub fn Bench.revision(self) -> Int {
   settled = @tests.count(test => test.status is not :pending)
   @pieces.size + @places.size + @corrections.size + @tests.size + settled
@@ -283,11 +283,15 @@ pub fn Bench.correct(edit self, position: Size, place: Place) fails Refusal {
   self = next
 }
 
-// This tells whether a place's form is out of date, even if a correction has been taken back.
+// What a form goes by of a place. It changes with each correction, even one that's taken back.
 pub data PlaceVersion { position: Size, corrections: Int }
 
+pub fn PlaceVersion.after(corrections: [Size], position: Size) -> PlaceVersion {
+  PlaceVersion { position, corrections: corrections.count(it => it == position) }
+}
+
 pub fn Bench.version_of(self, position: Size) -> PlaceVersion {
-  PlaceVersion { position, corrections: @corrections.count(it => it == position) }
+  PlaceVersion.after(@corrections, position)
 }
 
 // Fails unless this could be the place at that position, whatever is there now.

@@ -80,7 +80,7 @@ test "one client can't tell that another has a case, or that it's being worked o
 
 // two_worlds can't make up these calls by itself.
 fn try_meddling(outsider: TestClient, id: Str) {
-  (seen, number) = (Seen.of(Question { test: 0 }), Seen.of(3))
+  (seen, lines) = (Seen.of(Question { test: 0 }), Seen.of(closing.LogVersion { lines: 3 }))
   choice = Seen.of(Choice { question: seen.value, shortage: :no_test })
   setup = Seen.of(Setup { revision: 3, saw: Saw { waste: 2 } })
   replies = [
@@ -95,9 +95,9 @@ fn try_meddling(outsider: TestClient, id: Str) {
       saw: Saw { waste: 2 },
     })),
     outsider.post_call(Server.work.run(id, setup, Run { test: 0, piece: 0 })),
-    outsider.post_call(Server.closing.close(id, number, "Nothing")),
-    outsider.post_call(Server.closing.reopen(id, number)),
-    outsider.post_call(Server.closing.delete(id, number)),
+    outsider.post_call(Server.closing.close(id, lines, "Nothing")),
+    outsider.post_call(Server.closing.reopen(id, lines)),
+    outsider.post_call(Server.closing.delete(id, lines)),
   ]
 
   expect replies.map(reply => reply.status()) == [404, 404, 403, 403, 403, 403, 403, 403, 403, 403]

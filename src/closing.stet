@@ -8,18 +8,21 @@ import ./findings
 import ./state { State }
 import ./state_rules
 
-// In each of these, `seen` is how many lines the case's log had on the analyst's screen.
+// What a form goes by of a whole case, since every change adds a line to its log.
+pub data LogVersion { lines: Int }
+
+fn log_version(db: State, id: Text) -> LogVersion { LogVersion { lines: db.log.count_under(id) } }
 
 export mutation close(
   staff: Staff,
   edit db: State,
   edit tx: Tx,
   id: Text,
-  seen: Seen<Int>,
+  seen: Seen<LogVersion>,
   conclusion: Statement,
 ) {
   var found = access.case_for_lab(db, staff, tx, id)
-  seen.check_unchanged(db.log.count_under(id))
+  seen.check_unchanged(log_version(db, id))
   bench = found.case.bench
   if bench.tests.any(test => test.status is :pending) {
     names = wording.test_names(bench, bench.pending())
@@ -34,18 +37,30 @@ export mutation close(
   found.save(edit db, tx, :closed, note: conclusion)
 }
 
-export mutation reopen(staff: Staff, edit db: State, edit tx: Tx, id: Text, seen: Seen<Int>) {
+export mutation reopen(
+  staff: Staff,
+  edit db: State,
+  edit tx: Tx,
+  id: Text,
+  seen: Seen<LogVersion>,
+) {
   var found = access.closed_case_for_lab(db, staff, tx, id)
-  seen.check_unchanged(db.log.count_under(id))
+  seen.check_unchanged(log_version(db, id))
   found.case.conclusion = none
   found.save(edit db, tx, :reopened)
 }
 
 // This is for a case that was opened with the wrong client or length, neither of which can be
 // edited.
-export mutation delete(staff: Staff, edit db: State, edit tx: Tx, id: Text, seen: Seen<Int>) {
+export mutation delete(
+  staff: Staff,
+  edit db: State,
+  edit tx: Tx,
+  id: Text,
+  seen: Seen<LogVersion>,
+) {
   found = access.case_for_lab(db, staff, tx, id)
-  seen.check_unchanged(db.log.count_under(id))
+  seen.check_unchanged(log_version(db, id))
   if not found.case.bench.is_new() {
     fail calls.invalid("A case that has tests or cuts can't be deleted.")
   }

@@ -9,7 +9,9 @@ import ./work { busy_lab, empty_lab, Lab }
 
 with scenarios
 
-pub fn lines_seen(lab: Lab) -> Seen<Int> { Seen.of(Int(lab.file().log.size)) }
+pub fn lines_seen(lab: Lab) -> Seen<LogVersion> {
+  Seen.of(LogVersion { lines: lab.file().log.size })
+}
 
 fn conclude(lab: Lab) {
   lab.ann.send(Server.closing.close(lab.id, lines_seen(lab), "Fatigue"))

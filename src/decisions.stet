@@ -17,6 +17,9 @@ pub data Question { test: Size, request: Text? = none, place: Place? = none }
 // What the client had in front of them when they chose to give up a test.
 pub data Choice { question: Question, shortage: Shortage }
 
+const question_changed =
+  "This test's place, or the request about it, has changed since you saw it. Please look again."
+
 export mutation ask(
   staff: Staff,
   edit db: State,
@@ -71,9 +74,13 @@ export mutation give_up(
 ) {
   var found = access.case_for_client(db, user, tx, id)
   test = seen.value.question.test
-  check_unchanged(found, Seen.of(seen.value.question))
-  Seen.of(seen.value.shortage).check_unchanged(
-    planner.shortage(found.case.bench, found.case.details.saw, test),
+
+  // The planner is slow, so it's only asked once the question is known to be the same.
+  var now = Choice { ..seen.value, question: question(found, test) }
+  seen.check_unchanged(now, message: question_changed)
+  now.shortage = planner.shortage(found.case.bench, found.case.details.saw, test)
+  seen.check_unchanged(
+    now,
     message: "The need to give up a test has changed since you saw it. Please look again.",
   )
 
@@ -86,16 +93,9 @@ export mutation give_up(
 }
 
 fn end_request(edit found: Found, seen: Seen<Question>) {
-  check_unchanged(found, seen)
+  seen.check_unchanged(question(found, seen.value.test), message: question_changed)
   if seen.value.request is none { fail calls.invalid("The lab hasn't asked about that test.") }
   found.case.drop_request(seen.value.test)
-}
-
-fn check_unchanged(found: Found, seen: Seen<Question>) {
-  seen.check_unchanged(
-    question(found, seen.value.test),
-    message: "This test's place, or the request about it, has changed since you saw it. Please look again.",
-  )
 }
 
 // Fails unless the test is pending.

@@ -176,7 +176,7 @@ pub fn lists_what_was_asked(
   edit db: State,
   edit tx: Tx,
   id: Text,
-  seen: Seen<Int>,
+  seen: Seen<PlaceVersion?>,
   new: NewTest,
 ) -> ProofOnly<Bool> fails nothing {
   claim result
@@ -186,7 +186,7 @@ pub fn lists_what_was_asked(
   wanted = Test { name: new.name, length: new.length, needs: new.needs, place }
   is_valid = not new.needs.is_empty()
     and (place is none) == (new.place is none)
-    and (new.place is not some(chosen) or seen.value == shown.bench.version_of(chosen).corrections)
+    and (new.place is not some(chosen) or seen.value == shown.bench.version_of(chosen))
     and shown.bench.can_serve(wanted)
   work.list_test(staff, edit db, edit tx, id, seen, new) catch _ { return proof_only(not is_valid) }
   now = saved_bench(User.of_staff(staff), db, id) else return proof_only(false)

@@ -16,7 +16,7 @@ import ./findings
 import ./main { play }
 import ./work { busy_lab, Lab }
 import ./cases
-import ./closing
+import ./closing { LogVersion }
 
 with scenarios
 
@@ -106,21 +106,19 @@ fn perform(person: TestClient, id: Str, act: Act) -> Answer {
       seen = Seen.of(PlaceVersion { position: 0, corrections })
       person.post_call(Server.work.correct_place(id, seen, collar(from)))
     }
-    :list(corrections, place) => person.post_call(
-      Server.work.list_test(id, Seen.of(corrections), NewTest {
-        name: "More",
-        length: 30,
-        needs: [:deposits],
-        place,
-      })
-    )
+    :list(corrections, place) => {
+      seen = Seen.of(place.map(position => PlaceVersion { position, corrections }))
+      new = NewTest { name: "More", length: 30, needs: [:deposits], place }
+      person.post_call(Server.work.list_test(id, seen, new))
+    }
     :add_finding(test) => person.post_call(Server.findings.add(id, test, "Rust"))
     :ask(test) => person.post_call(Server.decisions.ask(id, test, "Why"))
     :withdraw(seen) => person.post_call(Server.decisions.withdraw(id, Seen.of(seen)))
     :keep(seen) => person.post_call(Server.decisions.keep(id, Seen.of(seen)))
     :give_up(seen) => person.post_call(Server.decisions.give_up(id, Seen.of(seen)))
-    :close(lines) => person.post_call(Server.closing.close(id, Seen.of(lines), "Fatigue"))
-    :reopen(lines) => person.post_call(Server.closing.reopen(id, Seen.of(lines)))
+    :close(lines) =>
+      person.post_call(Server.closing.close(id, Seen.of(LogVersion { lines }), "Fatigue"))
+    :reopen(lines) => person.post_call(Server.closing.reopen(id, Seen.of(LogVersion { lines })))
   }
 
   // A 500 would mean that only `State.rules` had stopped it.

@@ -50,13 +50,13 @@ fn refused_place(found: Found, refusal: bench.Refusal) -> calls.CallError {
   calls.invalid(wording.explain(found.case.bench, refusal), field: field)
 }
 
-// `seen` is how many corrections the test's place had on the analyst's screen, if it has a place.
+// `seen` is of the test's place, and is ignored if it has none.
 export mutation list_test(
   staff: Staff,
   edit db: State,
   edit tx: Tx,
   id: Text,
-  seen: Seen<Int>,
+  seen: Seen<PlaceVersion?>,
   new: NewTest,
 ) {
   var found = access.case_for_lab(db, staff, tx, id)
@@ -69,7 +69,7 @@ export mutation list_test(
     place = found.case.bench.places.get(chosen)
       else fail calls.invalid("This case has no such place.", field: "place")
     seen.check_unchanged(
-      found.case.bench.version_of(chosen).corrections,
+      some(found.case.bench.version_of(chosen)),
       message: "That place has been corrected since you opened this form. Check it, and then list the test again.",
     )
   }

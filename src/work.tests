@@ -44,7 +44,7 @@ pub fn marked_lab() -> Lab {
 pub fn list_both_tests(analyst: TestClient, id: Str) {
   deposits = NewTest { name: "Deposits", length: 10, needs: [:deposits] }
   cleaning = NewTest { name: "SEM", length: 20, needs: [:fracture], destroys: [:deposits] }
-  for test in [deposits, cleaning] { analyst.send(Server.work.list_test(id, Seen.of(0), test)) }
+  for test in [deposits, cleaning] { analyst.send(Server.work.list_test(id, Seen.of(none), test)) }
 }
 
 pub fn Lab.second_case(self) -> Lab { Lab { ..self, id: open_case(@ann, "cy") } }
@@ -62,8 +62,8 @@ pub fn Lab.correct(self, position: Size, place: Place) {
 pub fn Lab.version(self, place: Size) -> Seen<PlaceVersion> { Seen.of(@bench().version_of(place)) }
 
 pub fn Lab.list(self, test: NewTest) {
-  corrections = if test.place is some(place) { @version(place).value.corrections } else { 0 }
-  @ann.send(Server.work.list_test(@id, Seen.of(corrections), test))
+  version = test.place.map(place => @bench().version_of(place))
+  @ann.send(Server.work.list_test(@id, Seen.of(version), test))
 }
 
 pub fn Lab.seen(self) -> Seen<Setup> {

@@ -5,7 +5,7 @@ import ../../share/bench { positions }
 import ../../share/texts { Statement }
 import ../../share/wording
 import ../../src/cases { CaseFile }
-import ../../src/closing
+import ../../src/closing { LogVersion }
 import ./dialogs { Buttons, Frame }
 import ./evidence_views { EvidencePicker }
 import ./findings { notes_on }
@@ -42,11 +42,11 @@ pub view DetailsDialog(file: CaseFile, on.close) {
 }
 
 pub view CloseDialog(file: CaseFile, on.close) {
-  live basis = going_by(Int(file.log.size))
+  live basis = going_by(LogVersion { lines: file.log.size })
   live lacking = positions(file.bench.tests, test => test.status is :done(_))
     .filter(test => notes_on(file, test).is_empty())
 
-  fn close(press: Press<Int>, conclusion: Statement) {
+  fn close(press: Press<LogVersion>, conclusion: Statement) {
     await @basis.send(press, seen => await Server.closing.close(file.id, seen, conclusion))
     await on.close()
   }

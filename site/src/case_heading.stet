@@ -10,12 +10,12 @@ import ../../share/lengths { stretch }
 import ../../share/pieces { Cut }
 import ../../share/places { Place }
 import ../../src/cases { CaseFile }
-import ../../src/closing
+import ../../src/closing { LogVersion }
 import ./cut_dialog
 import ./dialogs { Job }
 
 pub view Heading(file: CaseFile, selected: Size, on.start: Job) {
-  live decision = calls.deciding_on(Int(file.log.size))
+  live decision = calls.deciding_on(LogVersion { lines: file.log.size })
 
   fn delete() {
     if await dialog.confirm("Delete this case?", accept: "Delete", is_destructive: true) {

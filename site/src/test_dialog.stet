@@ -1,6 +1,6 @@
 // The form in which an analyst lists a test.
 import editing { Draft }
-import ../../share/bench { NewTest }
+import ../../share/bench { NewTest, PlaceVersion }
 import ../../share/lengths { stretch }
 import ../../src/cases { CaseFile }
 import ../../src/work
@@ -22,7 +22,7 @@ pub view ListTestDialog(file: CaseFile, on.close) {
 
   // Only a correction of the chosen place holds up the form.
   fn list(press: Press<List<Size>>, new: NewTest) {
-    chosen = press.part(corrections => Int(corrections.count(place => place == new.place)))
+    chosen = press.part(corrections => new.place.map(it => PlaceVersion.after(corrections, it)))
     await @basis.send(chosen, seen => await Server.work.list_test(file.id, seen, new))
     await on.close()
   }
