@@ -30,10 +30,11 @@ pub fn test_names(bench: Bench, tests: [Size], joiner: Str = "and") -> Text {
 // The same, with the place of each that has one.
 pub fn tests_in_place(bench: Bench, tests: [Size]) -> Text {
   names = distinct_names(bench.tests)
-  listed(tests.map(test => {
-    at = bench.tests[test].place.map(place => " at “{place.name}”") else ""
-    "“{names[test]}”{at}"
-  }))
+  listed(tests.map(test => test_at(names[test], bench.tests[test].place)))
+}
+
+pub fn test_at(name: Str, place: Place?) -> Text {
+  if place is some(at) { "“{name}” at “{at.name}”" } else { "“{name}”" }
 }
 
 // A name that an earlier test has gets the next free number, as in "Tensile (2)".
@@ -108,15 +109,6 @@ pub fn shortfall(piece: Piece, test: Test) -> Text {
 
   if piece.length < test.length { return "is shorter than {mm(test.length)}" }
   "has no {listed(evidence.common(test.needs, piece.lost).map(kind => Text(kind.label)), joiner: "or")}"
-}
-
-// A sentence to add if a correction has left the piece that a test was run on short of its place.
-pub fn off_place(bench: Bench, test: Test) -> Text {
-  (:done(piece), some(place)) = (test.status, test.place) else return ""
-  inside = place.length_on(bench.pieces[piece])
-  if inside >= test.length { return "" }
-  amount = if inside == 0 { "none" } else { "only {mm(inside)}" }
-  " The place has been corrected since, and {amount} of that piece lies inside it."
 }
 
 expect [listed([]), listed(["a"]), listed(["a", "b", "c"])] == ["", "a", "a, b and c"]

@@ -7,18 +7,17 @@ import ../../share/lengths { mm }
 import ../../share/pieces { letter }
 import ../../share/places { Place }
 import ../../share/wording { kinds_or_nothing }
-import ../../src/cases { CaseFile }
+import ../../src/cases { CaseFile, Line }
+import ./corrections { place_at, test_place_at }
 import ./findings { Byline, Note }
 
 pub view LogPanel(file: CaseFile) {
-  live headlines = headlines_of(file)
-
   <ol class="log">
     for line in file.log.reversed() {
       <li>
         <Icon name={icon_of(line.event)}/>
         <div>
-          <b>{@headlines[line.number]}</b>
+          <b>{headline(file, line)}</b>
           if line.event is :cut(cut) {
             <SawUsed destroyed={cut.saw.destroys} spared={line.spared}/>
           }
@@ -84,29 +83,19 @@ view Value(text: Str) {
   if text.is_blank() { <dd class="muted">"(blank)"</dd> } else { <dd class="written">{text}</dd> }
 }
 
-// By line number. A line gives a place as it was at the time, so each correction is undone on the
-// way back to the first.
-fn headlines_of(file: CaseFile) -> List<Text> {
-  var bench = copy file.bench, newest_first = List<Text>()
-  for line in file.log.reversed() {
-    newest_first.push(describe(bench, line.event))
-    if line.event is :corrected(position, was, _) { bench.set_place(position, was) }
-  }
-
-  newest_first.reversed()
-}
-
-fn describe(bench: Bench, event: Event) -> Text {
-  match event {
+// A line gives a place as it was at the time.
+fn headline(file: CaseFile, line: Line) -> Text {
+  bench = file.bench
+  match line.event {
     :opened(lost) => "Took in a shaft of {mm(bench.pieces[0].length)}{if lost.is_empty() { "" } else { ", which had lost its {wording.kinds(lost)}" }}"
     :marked(position) => {
-      place = bench.places[position]
+      place = place_at(file, position, line.number)
       "Marked “{place.name}”, {lengths.stretch(place.from, place.to)} from the broken end"
     }
     :corrected(_, was, _) => "Corrected “{was.name}”"
-    :listed(test) => "Listed {wording.tests_in_place(bench, [test])}"
+    :listed(test) => "Listed {name_and_place(file, test, line)}"
     :cut(cut) => "Cut piece {letter(cut.piece)} into {wording.parts(bench, cut.piece)}, with {mm(cut.saw.waste)} of waste"
-    :ran(run) => "Ran {wording.tests_in_place(bench, [run.test])} on piece {letter(run.piece)}"
+    :ran(run) => "Ran {name_and_place(file, run.test, line)} on piece {letter(run.piece)}"
     :found(test) => "Added a finding to {name(bench, test)}"
     :asked(test) => "Asked the client to give up {name(bench, test)}"
     :withdrew(test) => "Withdrew the request about {name(bench, test)}"
@@ -119,6 +108,10 @@ fn describe(bench: Bench, event: Event) -> Text {
 }
 
 fn name(bench: Bench, test: Size) -> Text { wording.test_names(bench, [test]) }
+
+fn name_and_place(file: CaseFile, test: Size, line: Line) -> Text {
+  wording.test_at(wording.test_name(file.bench, test), test_place_at(file, test, line.number))
+}
 
 table icon_of(event: Event) -> icons.Drawing {
   :opened(_)                => icons.package_open

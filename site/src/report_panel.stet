@@ -8,7 +8,7 @@ import ../../share/lengths { mm, stretch, Mm }
 import ../../share/pieces { letter }
 import ../../share/wording
 import ../../src/cases { CaseFile }
-import ./corrections { then_and_now }
+import ./corrections { whereabouts }
 import ./findings { notes_on, Findings }
 import ./shaft_view { is_spent }
 
@@ -45,11 +45,8 @@ pub view ReportPanel(file: CaseFile) {
 view Answer(file: CaseFile, position: Size) {
   live test = file.bench.tests[position]
   live name = wording.test_name(file.bench, position)
-  live subject = match (then_and_now(file, position), @test.place) {
-    (some(both), _) => "{@name} ran at {both}"
-    (none, some(place)) => "{@name} at {wording.place_in_full(place)}"
-    (none, none) => @name
-  }
+  live place = whereabouts(file, position)
+  live subject = if @place is some(place) { "{@name} {place.phrase}" } else { @name }
 
   <section class="answer">
     <h3>
@@ -62,7 +59,7 @@ view Answer(file: CaseFile, position: Size) {
         :done(piece) => {
           used = file.bench.pieces[piece]
           "{@subject}, on piece {letter(piece)} ({stretch(used.start, used.end())})."
-          {wording.off_place(file.bench, @test)}
+          {@place?.caveat else ""}
           if notes_on(file, position).is_empty() { " No finding has been written." }
         }
       }

@@ -6,7 +6,7 @@ import ../../share/lengths { mm }
 import ../../share/pieces { letter }
 import ../../share/wording
 import ../../src/cases { CaseFile }
-import ./corrections { then_and_now }
+import ./corrections { whereabouts }
 import ./dialogs { Job }
 import ./evidence_views { EvidenceChips }
 import ./findings { Findings }
@@ -69,21 +69,15 @@ pub view TestsPanel(file: CaseFile, on.start: Job) {
 view TestCard(file: CaseFile, position: Size, standing: Standing, on.start: Job) {
   live test = file.bench.tests[position]
   live name = wording.test_name(file.bench, position)
+  live place = whereabouts(file, position)
 
   <li class="card test">
     <header>
       <hgroup>
         <h3>{@name}</h3>
         if not @test.question.is_blank() { <p>{@test.question}</p> }
-        if @test.place is some(place) {
-          <p class="test-place">
-            <Icon name={icons.map_pin}/>
-            if then_and_now(file, position) is some(both) {
-              "Ran at {both}"
-            } else {
-              "At {wording.place_in_full(place)}"
-            }
-          </p>
+        if @place is some(place) {
+          <p class="test-place"><Icon name={icons.map_pin}/>{capitalized(place.phrase)}</p>
         }
       </hgroup>
       if @test.status is :pending {
@@ -109,10 +103,12 @@ view TestCard(file: CaseFile, position: Size, standing: Standing, on.start: Job)
         <dd><EvidenceChips kinds={@test.destroys}/></dd>
       </dl>
     }
-    <p class="verdict">{verdict(file, position, standing)}</p>
+    <p class="verdict">"{verdict(file, position, standing)}{@place?.caveat else ""}"</p>
     <Findings file={file} test={position}/>
   </li>
 }
+
+fn capitalized(phrase: Str) -> Text { "{phrase[..1].upper_ascii()}{phrase[1..]}" }
 
 view PendingButtons(file: CaseFile, position: Size, on.start: Job) {
   live name = wording.test_name(file.bench, position)
@@ -170,7 +166,7 @@ spec fn would_lose_face(bench: Bench, test: Size, piece: Size) -> Bool {
 fn verdict(file: CaseFile, test: Size, group: Standing) -> Text {
   bench = file.bench
   match bench.tests[test].status {
-    :done(piece) => "Run on piece {letter(piece)}.{wording.off_place(bench, bench.tests[test])}"
+    :done(piece) => "Run on piece {letter(piece)}."
     :given_up => "{file.client} gave this up."
     :pending if group is :safe =>
       "Safe on piece {wording.listed(bench.safe_pieces(test).map(letter), joiner: "or")}."
