@@ -1,5 +1,5 @@
-// What a line of a case's log can be about.
-import ./bench { Run }
+// What a line of a case's log can be about, and which lines are findings.
+import ./bench { positions, Bench, Run }
 import ./evidence { Evidence }
 import ./lengths { Waste }
 import ./pieces { Cut }
@@ -31,3 +31,24 @@ pub type Change =
   | destroys(was: List<Evidence>, now: List<Evidence>)
 
 pub fn Event.is_clients(self) -> Bool { self is :gave_up(_) | :kept(_) }
+
+// The test that a line with this event and note is a finding for, if it's a finding.
+pub fn Event.finding_for(self, note: Str) -> Size? {
+  if note.is_blank() { return none }
+  match self {
+    :ran(run) => run.test
+    :found(test) => test
+    else => none
+  }
+}
+
+// The tests that were run, and that no line of the log is a finding for.
+pub fn lacking_findings<Line>(
+  bench: Bench,
+  log: [Line],
+  finding_for: fn(Line) -> Size?,
+) -> List<Size> {
+  with_findings = log.filter_map(finding_for)
+  positions(bench.tests, test => test.status is :done(_))
+    .filter(test => not with_findings.has(test))
+}

@@ -3,7 +3,8 @@ import calls { Upload }
 import server/backend { After, Request, Staff, Tx }
 import server/backend_uploads { SavedFile }
 import server/http
-import ../share/bench { positions, Bench }
+import ../share/bench { Bench }
+import ../share/events
 import ../share/texts { Statement }
 import ./access
 import ./log_rules
@@ -45,16 +46,7 @@ pub fn lacking(bench: Bench, log: [Entry]) -> List<Size> {
         and not any entry in log { log_rules.is_finding(entry, test) })
   }
 
-  with_findings = log
-    .filter(entry => not entry.note.is_blank())
-    .filter_map(entry => match entry.event {
-      :ran(run) => some(run.test)
-      :found(test) => some(test)
-      else => none
-    })
-
-  positions(bench.tests, test => test.status is :done(_))
-    .filter(test => not with_findings.has(test))
+  events.lacking_findings(bench, log, entry => entry.event.finding_for(entry.note))
 }
 
 pub fn send_photo(

@@ -1,14 +1,13 @@
 // The forms that edit a case's details, and close it.
 import editing { Draft }
 import icons { Icon }
-import ../../share/bench { positions }
 import ../../share/texts { Statement }
 import ../../share/wording
 import ../../src/cases { CaseFile }
 import ../../src/closing { LogVersion }
 import ./dialogs { Buttons, Frame }
 import ./evidence_views { EvidencePicker }
-import ./findings { notes_on }
+import ./findings { lacking_findings }
 import ./layout { Field, LongField }
 import ./stale_forms { going_by, Press }
 
@@ -43,8 +42,7 @@ pub view DetailsDialog(file: CaseFile, on.close) {
 
 pub view CloseDialog(file: CaseFile, on.close) {
   live basis = going_by(LogVersion { lines: file.log.size })
-  live lacking = positions(file.bench.tests, test => test.status is :done(_))
-    .filter(test => notes_on(file, test).is_empty())
+  live lacking = lacking_findings(file)
 
   fn close(press: Press<LogVersion>, conclusion: Statement) {
     await @basis.send(press, seen => await Server.closing.close(file.id, seen, conclusion))

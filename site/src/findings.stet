@@ -1,13 +1,19 @@
 // What a test found, and the form that adds to that.
 import locale
+import ../../share/events
 import ../../share/wording
 import ../../src/cases { CaseFile, Line }
 import ../../src/findings
 import ./dialogs { Buttons, Frame }
 import ./layout { Field, LongField }
 
+// The tests that were run, and have no finding.
+pub fn lacking_findings(file: CaseFile) -> List<Size> {
+  events.lacking_findings(file.bench, file.log, line => line.event.finding_for(line.note))
+}
+
 // All that was written about how a test ended: its findings, or the client's reason to give it up.
-pub fn notes_on(file: CaseFile, test: Size) -> List<Line> {
+fn notes_on(file: CaseFile, test: Size) -> List<Line> {
   file.log.filter(
     line => not line.note.is_blank() and match line.event {
       :ran(run) => run.test == test

@@ -33,7 +33,7 @@ pub view PlanPanel(file: CaseFile, on.start: Job) {
     } else {
       <p class="alert warning">
         <Icon name={icons.triangle_alert}/>
-        {shortage(@bench, @saw, @plan)}
+        {why_incomplete(@bench, @saw, @plan)}
       </p>
     }
     if not @plan.steps.is_empty() {
@@ -63,7 +63,7 @@ fn job_for(step: Step) -> Job {
   }
 }
 
-fn shortage(bench: Bench, saw: Saw, plan: Plan) -> Text {
+fn why_incomplete(bench: Bench, saw: Saw, plan: Plan) -> Text {
   problem = "The planner found no way to do every test. It only suggests steps that cost no other test a piece and spare the fracture face where they can, which leaves {wording.test_names(bench, plan.left)}."
   match planner.fewest_to_go(bench, saw) {
     none => "{problem} There may still be a way, since it can't try them all when more than {planner.most_competing(bench)} tests compete."

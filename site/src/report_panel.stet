@@ -9,10 +9,12 @@ import ../../share/pieces { letter }
 import ../../share/wording
 import ../../src/cases { CaseFile }
 import ./corrections { whereabouts }
-import ./findings { notes_on, Findings }
+import ./findings { lacking_findings, Findings }
 import ./shaft_view { is_spent }
 
 pub view ReportPanel(file: CaseFile) {
+  live lacking = lacking_findings(file)
+
   <article class="card report">
     <header>
       <h2>
@@ -33,7 +35,7 @@ pub view ReportPanel(file: CaseFile) {
       </section>
     }
     for position in positions(file.bench.tests, _ => true) {
-      <Answer file={file} position={position}/>
+      <Answer file={file} position={position} lacks_finding={@lacking.has(position)}/>
     }
     <section>
       <h3>"What's left of the shaft"</h3>
@@ -42,7 +44,7 @@ pub view ReportPanel(file: CaseFile) {
   </article>
 }
 
-view Answer(file: CaseFile, position: Size) {
+view Answer(file: CaseFile, position: Size, lacks_finding: Bool) {
   live test = file.bench.tests[position]
   live name = wording.test_name(file.bench, position)
   live place = whereabouts(file, position)
@@ -60,7 +62,7 @@ view Answer(file: CaseFile, position: Size) {
           used = file.bench.pieces[piece]
           "{@subject}, on piece {letter(piece)} ({stretch(used.start, used.end())})."
           {@place?.caveat else ""}
-          if notes_on(file, position).is_empty() { " No finding has been written." }
+          if lacks_finding { " No finding has been written." }
         }
       }
     </p>
