@@ -1,27 +1,4 @@
-import ./lengths { Mm }
-import ./pieces { Saw }
-
-pub fn wanted(name: Title, length: Length, needs: [Evidence], destroys: [Evidence] = []) -> Test {
-  Test { name, length, needs, destroys }
-}
-
-pub fn shaft(length: Length, tests: [Test]) -> Bench { Bench { pieces: [Piece { length }], tests } }
-
-pub fn cut(piece: Size, near_length: Length, destroys: [Evidence] = []) -> Step {
-  :cut(Cut { piece, near_length, saw: Saw { waste: 2, destroys } })
-}
-
-pub fn run(test: Size, piece: Size) -> Step { :run(Run { test, piece }) }
-
-pub const near_the_break = Place { name: "Near the break", from: 0, to: 30 }
-pub const keyway = Place { name: "Keyway", from: 140, to: 180 }
-
-pub fn tied(test: Test, place: Place) -> Test { Test { ..test, place } }
-
-// The brief's example: looking at the fracture means cleaning off what the other test needs.
-pub fn deposits_and_cleaning() -> Bench {
-  shaft(100, [wanted("Deposits", 10, [:deposits]), wanted("SEM", 20, [:fracture], [:deposits])])
-}
+import ./samples { cut, deposits_and_cleaning, keyway, near_the_break, run, shaft, tied, wanted }
 
 test "cleaning has to wait for the test that needs the deposits" {
   bench = deposits_and_cleaning()

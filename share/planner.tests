@@ -1,27 +1,23 @@
 import codec
-import random
 import sha256
-import ./allotment { can_all_be_done, loose_pieces, small_case, with_places }
 import ./bans { no_bans }
-import ./bench {
-  Run, Test, cut, deposits_and_cleaning, keyway, near_the_break, run, shaft, tied, wanted,
+import ./bench { Run, Test }
+import ./drawn_cases {
+  case_with_long_face, case_with_one_face, either_way, everyday_case, exact_fit, pinned, small_case,
+  with_places, Everyday,
 }
 import ./evidence { Evidence }
 import ./lengths { Distance, Length, Mm }
+import ./outcomes {
+  as_shown, face_left, outcome, step_by_step, stretches_in_order, stretches_used, Outcome,
+}
 import ./pieces { Cut, Piece }
-import ./places { Place }
 import ./plans { after_all }
-import ./texts
-
-const clean_saw = Saw { waste: 2 }
-
-fn destructive(name: texts.Title, length: Length) -> Test {
-  wanted(name, length, [:strength], Evidence.all)
+import ./samples {
+  clean_saw, cut, deposits_and_cleaning, destructive, face_aside, faceless, keyway, loose_pieces,
+  near_the_break, place, run, section, shaft, tied, wanted,
 }
-
-fn faceless(length: Length, tests: [Test]) -> Bench {
-  Bench { pieces: [Piece { length, lost: [:fracture] }], tests }
-}
+import ./slow_model { can_all_be_done, fewest_by_model, giving_up }
 
 test "it runs the harmless test first, and cuts nothing" {
   expect plan(deposits_and_cleaning(), clean_saw)
@@ -88,37 +84,6 @@ test "forty tests that just fit are all planned, and a hopeless forty still ends
 
 // ## Specimens from places
 
-fn section(length: Length) -> Test {
-  wanted("Section", length, [:structure], [:fracture, :surface])
-}
-
-fn place(from: Distance, to: Length) -> Place { Place { name: "A place", from, to } }
-
-// Where each test was run, as "140 to 180 mm".
-fn stretches_used(end: Bench) -> List<Text> {
-  end.tests.map(test => {
-    :done(piece) = test.status else return "not run"
-    lengths.stretch(end.pieces[piece].start, end.pieces[piece].end())
-  })
-}
-
-// The bench after taking the order's first step, again and again, as the page has the analyst do.
-fn step_by_step(take bench: Bench, saw: Saw) -> Bench {
-  for _ in 0..=3 * bench.tests.size {
-    step = thrifty_plan(bench, saw).steps.first() else return bench
-    bench = after_planned(bench, [step])
-  }
-
-  panic("the order took over two cuts for each test")
-}
-
-// Where the order runs each test, and following it a step at a time has to use the same stretches.
-fn stretches_in_order(bench: Bench) -> List<Text> {
-  used = stretches_used(after_planned(bench, thrifty_plan(bench, clean_saw).steps))
-  expect stretches_used(step_by_step(bench, clean_saw)).sorted() == used.sorted()
-  used
-}
-
 test "a specimen is just long enough and as far along as it can be, but keeps a stub" {
   for (at, used) in [
     (keyway, "165 to 180 mm"),
@@ -178,14 +143,13 @@ test "a test with a place gets its specimen even where the other tests are hard 
   expect not search.depth_first(bench, clean_saw, usual_effort, no_bans, is_thrifty: true)
     .is_complete()
   expect step_by_step(bench, clean_saw).pending().is_empty()
-  expect stretches_used(after_all(bench, thrifty_plan(bench, clean_saw).steps))[0]
-    == "165 to 180 mm"
+  expect stretches_used(as_shown(bench, clean_saw))[0] == "165 to 180 mm"
 }
 
 test "a specimen waits for a test that has to come before any cut" {
   heating = wanted("Heating", 150, [:stress], [:stress])
   bench = shaft(400, [tied(section(15), keyway), heating])
-  end = after_all(bench, thrifty_plan(bench, Saw { waste: 2, destroys: [:stress] }).steps)
+  end = as_shown(bench, Saw { waste: 2, destroys: [:stress] })
   expect stretches_used(end) == ["165 to 180 mm", "0 to 400 mm"]
 }
 
@@ -196,7 +160,7 @@ test "a specimen that two tests have to follow is cut down to what the three nee
     tied(destructive("Impact", 30), place(170, 200)),
   ]
   bench = shaft(400, tests)
-  expect stretches_used(after_all(bench, thrifty_plan(bench, clean_saw).steps))
+  expect stretches_used(as_shown(bench, clean_saw))
     == ["120 to 200 mm", "120 to 150 mm", "170 to 200 mm"]
 }
 
@@ -258,11 +222,6 @@ test "on a small shaft, it finds a safe plan whenever there is one" (
   expect found.is_complete() == has_any_plan(bench, saw, 2)
 }
 
-// Runs a test both without places and with them.
-fn either_way(take case: (Bench, Saw), seed: Int) -> (Bench, Saw) {
-  if each(false, true) { with_places(case, seed) } else { case }
-}
-
 test "on several pieces, it finds a plan just when there is one" (seed: Int) {
   (bench, saw) = either_way(small_case(seed), seed)
   is_possible = can_all_be_done(bench, saw)
@@ -283,27 +242,6 @@ test "when a test has to go, it offers just those whose loss would be enough" (s
   })
 }
 
-// The client gives up each test whose bit is set, if it's still pending.
-fn giving_up(take bench: Bench, choice: Int) -> Bench {
-  for test in bench.pending() {
-    if ((choice >> test) & 1) == 1 { bench.tests[test].status = :given_up }
-  }
-
-  bench
-}
-
-// Tries every choice of tests to give up.
-pub fn fewest_by_model(bench: Bench, saw: Saw) -> Int {
-  var fewest: Int = bench.pending().size
-  for choice in 0..1 << bench.tests.size {
-    rest = giving_up(bench, choice)
-    count = bench.pending().size - rest.pending().size
-    if count < fewest and can_all_be_done(rest, saw) { fewest = count }
-  }
-
-  fewest
-}
-
 test "it says that as many tests have to go as the model does" (seed: Int) {
   (bench, saw) = either_way(small_case(seed), seed)
   expect fewest_to_go(bench, saw) == fewest_by_model(bench, saw)
@@ -311,7 +249,7 @@ test "it says that as many tests have to go as the model does" (seed: Int) {
 
 test "whatever the client could have kept, they still can after the suggested order" (seed: Int) {
   (bench, saw) = either_way(small_case(seed), seed)
-  after = after_all(bench, thrifty_plan(bench, saw).steps)
+  after = as_shown(bench, saw)
   for choice in 0..1 << bench.tests.size {
     expect can_all_be_done(giving_up(after, choice), saw)
       or not can_all_be_done(giving_up(bench, choice), saw)
@@ -319,11 +257,6 @@ test "whatever the client could have kept, they still can after the suggested or
 }
 
 // ## The fracture face
-
-// The face is on piece 0, and piece 1 has lost it.
-fn face_aside(near: Length, far: Length, tests: [Test]) -> Bench {
-  Bench { pieces: [Piece { length: near }, Piece { length: far, lost: [:fracture] }], tests }
-}
 
 test "the longer test gets the spare piece, so that the shorter can leave the face a stub" {
   bench = face_aside(60, 60, [destructive("Short", 30), destructive("Long", 60)])
@@ -343,7 +276,7 @@ test "an extra cut keeps the face on as long a piece as it can, even if that's o
 test "the face keeps all the spare metal, even after a test that needs it" {
   origin = wanted("Origin", 40, [:fracture], [:surface])
   end = step_by_step(shaft(100, [origin, destructive("Impact", 70)]), clean_saw)
-  expect stretches_used(end) == ["0 to 100 mm", "30 to 100 mm"] and has_a_face(end)
+  expect stretches_used(end) == ["0 to 100 mm", "30 to 100 mm"] and face_left(end) > 0
 }
 
 test "a specimen that needs the face is cut 10 mm long, though its test requires less" {
@@ -372,38 +305,15 @@ test "forty tests keep off the face if they can, and all get done if they can't"
   expect thrifty_plan(face_aside(20, 877.99, tests), clean_saw).steps.last()?.piece() == 0
 }
 
-// A small case in which only the first piece can have the face, and few tests need it.
-fn case_with_one_face(seed: Int) -> (Bench, Saw) {
-  var (bench, saw) = small_case(seed)
-  var rng = random.stream(seed, 1)
-  for edit piece in bench.pieces[1..] {
-    piece.lost = evidence.union(piece.lost, [:fracture])
-    piece.length = Length(piece.length + Mm(rng.below(4)))
-  }
-
-  for edit test in bench.tests {
-    if test.needs.has(:fracture) and rng.below(4) > 0 { test.needs = [:surface] }
-  }
-
-  (bench, saw)
-}
-
-fn has_a_face(bench: Bench) -> Bool {
-  bench.pieces.any(piece => piece.split is none and not piece.lost.has(:fracture))
-}
-
-// The length of the piece that has the face, or 0 if none has.
-pub fn face_left(bench: Bench) -> Mm {
-  bench.pieces.first_where(piece => piece.split is none and not piece.lost.has(:fracture))?.length
-    else 0
-}
-
 // The run with which the suggested order destroys the face, and the bench just before it.
 fn end_of_face(bench: Bench, saw: Saw) -> (Bench, Run)? {
   var current = copy bench
   for step in thrifty_plan(bench, saw).steps {
     next = current.after_safe(step) catch _ { panic("a plan's steps are safe") }
-    if step is :run(run) and has_a_face(current) and not has_a_face(next) { return (current, run) }
+    if step is :run(run) and face_left(current) > 0 and face_left(next) == 0 {
+      return (current, run)
+    }
+
     current = next
   }
 
@@ -464,47 +374,19 @@ test "nor do earlier steps use up the metal that would have saved the face" (see
   expect end_of_face(bench, saw) is none or not can_all_keep_off(bench, saw)
 }
 
-fn keeps_the_face(end: Bench) -> Bool { end.pending().is_empty() and has_a_face(end) }
-
-test "the order does every test and keeps the face just if the model can, and so does following it" (
-  seed: Int,
-) {
-  (bench, saw) = either_way(case_with_one_face(seed), seed)
-  is_possible = has_a_face(bench) and can_all_be_done(bench, saw, face_length: 1)
-  expect keeps_the_face(after_all(bench, thrifty_plan(bench, saw).steps)) == is_possible
-  expect keeps_the_face(step_by_step(bench, saw)) == is_possible
-}
-
-// What an order comes to, from worst to best.
-type Outcome = test_undone | face_lost | face_on_less | face_on_10_mm
-
-fn outcome(end: Bench) -> Outcome {
-  if not end.pending().is_empty() { return :test_undone }
-  if not has_a_face(end) { return :face_lost }
-  if face_left(end) < 10 { :face_on_less } else { :face_on_10_mm }
-}
-
 fn best_by_model(bench: Bench, saw: Saw) -> Outcome {
   if not can_all_be_done(bench, saw) { return :test_undone }
-  if not (has_a_face(bench) and can_all_be_done(bench, saw, face_length: 1)) { return :face_lost }
+  if face_left(bench) == 0 or not can_all_be_done(bench, saw, face_length: 1) { return :face_lost }
   if can_all_be_done(bench, saw, face_length: 10) { :face_on_10_mm } else { :face_on_less }
 }
 
-// A small case whose first piece is longer, so that it often has about 10 mm to spare.
-fn case_with_long_face(seed: Int) -> (Bench, Saw) {
-  var (bench, saw) = case_with_one_face(seed)
-  var rng = random.stream(seed, 3)
-  bench.pieces[0].length = Length(bench.pieces[0].length + Mm(3 + rng.below(8)))
-  (bench, saw)
-}
-
-test "the order leaves the face 10 mm just if the model can, and gives up nothing for that" (
+test "the order does as well by the tests and the face as the model, and so does following it" (
   seed: Int,
 ) {
   set_time_limit(2m)
-  (bench, saw) = either_way(case_with_long_face(seed), seed)
+  (bench, saw) = either_way(each(case_with_one_face(seed), case_with_long_face(seed)), seed)
   best = best_by_model(bench, saw)
-  expect outcome(after_all(bench, thrifty_plan(bench, saw).steps)) == best
+  expect outcome(as_shown(bench, saw)) == best
   expect outcome(step_by_step(bench, saw)) == best
 }
 
@@ -529,7 +411,7 @@ test "if the tests with places could all have specimens of their own, none waste
   }
 
   if not can_all_be_done(apart, saw) { return }
-  end = after_all(bench, thrifty_plan(bench, saw).steps)
+  end = as_shown(bench, saw)
   for test in end.tests {
     :done(piece) = test.status else panic("every test can be done")
     expect not would_waste(test, end.pieces[piece], saw)
@@ -542,18 +424,6 @@ test "following the order a step at a time gets every test done, if that's possi
 }
 
 // ## Too large for the model
-
-// Specimens in a random order, on up to five pieces that have no metal to spare.
-fn exact_fit(seed: Int, count: Size = 10) -> Bench {
-  var rng = random.new(seed)
-  tests = List.filled_by(count, _ => destructive("Specimen", Length(10 + rng.below(110))))
-  var lengths = List<Mm>.filled(Size(2 + rng.below(4)), 0)
-  for test in tests {
-    lengths[rng.below(lengths.size)] += test.length + clean_saw.waste
-  }
-
-  loose_pieces(lengths.filter_map(length => Length.of(length - clean_saw.waste)), tests)
-}
 
 test "ten tests that fit exactly are all planned, but not with a hundredth less" (seed: Int) {
   var bench = exact_fit(seed)
@@ -608,24 +478,6 @@ test "tests that compete for nothing don't change the plan's verdict or the offe
   expect sacrifices(with_inspections(bench, inspections), clean_saw) == sacrifices(bench, clean_saw)
 }
 
-// Ties each of the first `count` tests to just the stretch where it lies in a tight plan.
-fn pinned(take bench: Bench, count: Size) -> Bench {
-  var start: Mm = 0
-  for edit piece in bench.pieces { (piece.start, start) = (start, start + piece.length + 2) }
-  end = after_all(bench, plan(bench, clean_saw).steps) catch _ { panic("a plan's steps are safe") }
-  for test in 0..count {
-    :done(position) = end.tests[test].status else panic("the plan is complete")
-    piece = end.pieces[position]
-    bench.tests[test].place = Place {
-      name: "A place",
-      from: Distance(piece.start),
-      to: Length(piece.end()),
-    }
-  }
-
-  bench
-}
-
 type Pinned = Size where 1 <= it <= 8
 
 test "eight tests that fit exactly around their places are all planned, but not with less" (
@@ -639,37 +491,6 @@ test "eight tests that fit exactly around their places are all planned, but not 
   expect not plan(bench, clean_saw).is_complete()
 }
 
-// Tests much like the common ones, to the hundredth, on a shaft that may have been cut in two.
-fn everyday_case(seed: Int, count: Size) -> Bench {
-  var rng = random.new(seed), bench = shaft(400, [])
-  if rng.below(2) == 0 {
-    bench = after_planned(bench, [cut(0, Length(Mm.units(1 + rng.below(39_000))))])
-  }
-
-  kinds: List<Test> = [
-    section(1),
-    destructive("Specimen", 1),
-    wanted("Cleaning", 1, [:surface], [:deposits]),
-    wanted("Origin", 1, [:fracture], [:deposits, :surface]),
-    wanted("Heating", 1, [:stress], [:stress]),
-  ]
-
-  for _ in 0..count {
-    var test = Test { ..kinds[rng.below(5)], length: Length(Mm.units(1 + rng.below(9_000))) }
-    from = Mm.units(rng.below(30_000))
-    if rng.below(2) == 0 {
-      test.place =
-        place(Distance(from), Length(min(400, from + test.length + Mm.units(rng.below(4_000)))))
-    }
-
-    _ = bench.list(test) catch _ { continue }
-  }
-
-  bench
-}
-
-type Everyday = Size where it <= 8
-
 test "an order that does everything still does after each of its steps" (
   seed: Int,
   count: Everyday,
@@ -678,22 +499,12 @@ test "an order that does everything still does after each of its steps" (
   expect step_by_step(bench, saw).pending().is_empty() == (fewest_to_go(bench, saw) == 0)
 }
 
-test "an order that does everything and keeps the face still does after each of its steps" (
+test "following an order does as well by the tests and the face as it showed, and no better" (
   seed: Int,
   count: Everyday,
 ) {
   (bench, saw) = (everyday_case(seed, count), Saw { waste: each(0, 2), destroys: [:stress] })
-  expect keeps_the_face(step_by_step(bench, saw))
-    == keeps_the_face(after_all(bench, thrifty_plan(bench, saw).steps))
-}
-
-test "an order that leaves the face 10 mm still does after each of its steps, and no other does" (
-  seed: Int,
-  count: Everyday,
-) {
-  (bench, saw) = (everyday_case(seed, count), Saw { waste: each(0, 2), destroys: [:stress] })
-  expect outcome(step_by_step(bench, saw))
-    == outcome(after_all(bench, thrifty_plan(bench, saw).steps))
+  expect outcome(step_by_step(bench, saw)) == outcome(as_shown(bench, saw))
 }
 
 // Ten tests, or eight with places. The pieces fit them exactly, but for the first, which has the
@@ -713,24 +524,21 @@ fn at_the_limit(seed: Int, stub: Mm) -> Bench {
   bench
 }
 
-test "at the limit of ten tests, or eight with places, a stub is enough to keep the face" (
+// Spare metal on the last piece gives the order ways to keep the face on too little.
+test "at the limit of ten tests, or eight with places, the face gets all that there's just room for" (
   seed: Int,
 ) {
-  set_time_limit(2m)
-  expect keeps_the_face(step_by_step(at_the_limit(seed, stub: 0.01), clean_saw))
-}
-
-// Spare metal on the last piece gives the order ways to keep the face on too little.
-test "at that limit, the face gets its 10 mm though there's only just room" (seed: Int) {
-  set_time_limit(2m)
-  var bench = at_the_limit(seed, stub: 10)
+  set_time_limit(4m)
+  (stub, spare, best): (Mm, Mm, Outcome) =
+    each((0.01, 0, :face_on_less), (10, 9.99, :face_on_10_mm))
+  var bench = at_the_limit(seed, stub)
   last = bench.pieces.size - 1
   if last > 0 {
-    bench.pieces[last].length = Length(bench.pieces[last].length + 9.99)
+    bench.pieces[last].length = Length(bench.pieces[last].length + spare)
   }
 
-  expect outcome(after_all(bench, thrifty_plan(bench, clean_saw).steps)) == :face_on_10_mm
-  expect outcome(step_by_step(bench, clean_saw)) == :face_on_10_mm
+  expect outcome(as_shown(bench, clean_saw)) == best
+  expect outcome(step_by_step(bench, clean_saw)) == best
 }
 
 // Piece 0 has the face, and 3 mm more than it takes to cut the first test's specimen from it.
@@ -741,7 +549,7 @@ fn tempting_case(count: Size, far: Length) -> Bench {
 test "past that limit, it still leaves the face 10 mm with metal to spare, for up to twenty tests" {
   set_time_limit(2m)
   bench = tempting_case(each(11, 20), far: 3_000)
-  expect face_left(after_all(bench, thrifty_plan(bench, clean_saw).steps)) == 125
+  expect face_left(as_shown(bench, clean_saw)) == 125
   expect outcome(step_by_step(bench, clean_saw)) == :face_on_10_mm
 }
 
@@ -773,7 +581,7 @@ test "past the limit, no test is left undone for the sake of those 10 mm" {
   ]
 
   bench = after_all(shaft(641, tests), [cut(0, 526), cut(1, 278), cut(3, 161)])
-  expect keeps_the_face(step_by_step(bench, clean_saw))
+  expect outcome(step_by_step(bench, clean_saw)) is :face_on_less | :face_on_10_mm
 }
 
 // The bench after following the order that takes no account of the face's 10 mm.

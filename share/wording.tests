@@ -1,4 +1,5 @@
-import ./bench { Run, cut, keyway, shaft, tied, wanted }
+import ./bench { Run }
+import ./samples { cut, keyway, shaft, tied, wanted }
 
 // Names that are alike, that look alike on a page, or that look as if they'd been told apart.
 const look_alikes: List<Text> = ["A b", "A b ", " A  b", "a B", "A b (2)", "A b (3)", "A b (2) (2)"]

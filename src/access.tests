@@ -3,9 +3,10 @@ import server/access_test { Customer }
 import server/request_search
 import server/scenarios { TestClient, anonymous }
 import server/two_worlds
-import ../share/bench { NewTest, Run, Setup, near_the_break }
+import ../share/bench { NewTest, Run, Setup }
 import ../share/pieces { Cut, Saw }
 import ../share/places { Place }
+import ../share/samples { near_the_break }
 import ./account { joined, signed_in }
 import ./cases { open_case, NewCase }
 import ./findings { picture }

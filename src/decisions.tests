@@ -1,8 +1,9 @@
 import server/scenarios { checkpoint }
 import ../share/bench { NewTest }
+import ../share/samples { moved_keyway }
 import ./account { mailed_code }
 import ./main { play }
-import ./work { busy_lab, marked_lab, moved_keyway }
+import ./work { busy_lab, marked_lab }
 
 with scenarios
 

@@ -4,12 +4,13 @@ import concurrency_check { Call, Timing }
 import random
 import tasks
 import server/scenarios { TestClient }
-import ../share/bench { Bench, NewTest, PlaceVersion, Run, Setup, Step, wanted }
+import ../share/bench { Bench, NewTest, PlaceVersion, Run, Setup, Step }
 import ../share/events { Event }
 import ../share/lengths { Distance }
 import ../share/pieces { Cut, Saw }
 import ../share/places { Place }
 import ../share/planner
+import ../share/samples { wanted }
 import ./account { signed_in }
 import ./decisions { Choice, Question }
 import ./findings

@@ -1,10 +1,11 @@
 // These tests break each rule in `State.rules` on purpose. The mutations never do, so nothing else
 // would notice if a rule were weakened or removed.
 
-import ../share/bench { Step, cut, deposits_and_cleaning, near_the_break, run, shaft, tied, wanted }
+import ../share/bench { Step }
 import ../share/events { Change }
 import ../share/pieces { Cut, Piece }
 import ../share/places { Place }
+import ../share/samples { cut, deposits_and_cleaning, near_the_break, run, shaft, tied, wanted }
 
 data Person { id: Str, role: Role }
 

@@ -3,10 +3,11 @@ import calls { Edit }
 import codec
 import tasks
 import server/scenarios { TestClient, power_loss, start }
-import ../share/bench { Bench, keyway, near_the_break }
+import ../share/bench { Bench }
 import ../share/evidence { Evidence }
 import ../share/lengths { Length }
 import ../share/planner
+import ../share/samples { keyway, moved_keyway, near_the_break }
 import ../share/texts { Remark, Statement }
 import ./account { joined, signed_in }
 import ./cases { open_case, CaseFile }
@@ -331,8 +332,6 @@ test "a test is listed at one of its own case's places, if a piece has enough of
 }
 
 // ## Corrections
-
-pub const moved_keyway = Place { name: "Keyway", from: 145, to: 185 }
 
 test "a corrected place lies within the shaft and has a name of its own, which frees its old one" {
   play(() => {

@@ -2,12 +2,13 @@
 import random
 import test_tabs { BrowserTab, css, wait }
 import server/scenarios { kill, start }
-import ../../share/bench { NewTest, keyway, near_the_break }
+import ../../share/bench { NewTest }
 import ../../share/places { Place }
+import ../../share/samples { keyway, near_the_break, moved_keyway }
 import ../../src/account { signed_in }
 import ../../src/closing { play_saved_case }
 import ../../src/main { play }
-import ../../src/work { empty_lab, marked_lab, moved_keyway }
+import ../../src/work { empty_lab, marked_lab }
 import ./case_screen { at_keyway, follow_order, list_by_form }
 import ./log_panel { store_before_corrections }
 import ./plan_panel { common_test }

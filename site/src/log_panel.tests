@@ -3,10 +3,11 @@ import server/scenarios { kill, start }
 import ../../share/bench { NewTest }
 import ../../share/pieces { Saw }
 import ../../share/places { Place }
+import ../../share/samples { moved_keyway }
 import ../../src/closing { play_old_case, play_saved_case }
 import ../../src/main { play }
 import ../../src/state { Details }
-import ../../src/work { busy_lab, empty_lab, marked_lab, moved_keyway, png }
+import ../../src/work { busy_lab, empty_lab, marked_lab, png }
 
 with scenarios, test_tabs
 

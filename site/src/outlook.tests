@@ -2,12 +2,12 @@
 import random
 import test_tabs { BrowserTab, css }
 import server/scenarios
-import ../../share/allotment { some_test }
 import ../../share/bench { Bench, NewTest, Run }
+import ../../share/drawn_cases { some_test }
 import ../../share/lengths { mm, Distance, Length }
 import ../../share/pieces { letter, Cut, Saw }
 import ../../share/places { Place }
-import ../../share/planner { fewest_by_model }
+import ../../share/slow_model { fewest_by_model }
 import ../../src/main { play }
 import ../../src/work { empty_lab, Lab }
 import ./plan_panel { list_destructive, short_lab }

@@ -1,9 +1,10 @@
 import test_tabs { css }
 import server/scenarios
-import ../../share/bench { NewTest, keyway, near_the_break }
+import ../../share/bench { NewTest }
 import ../../share/lengths { Length, Mm }
+import ../../share/outcomes { as_shown, face_left }
 import ../../share/places { Place }
-import ../../share/planner { face_left }
+import ../../share/samples { keyway, near_the_break }
 import ../../src/closing { play_saved_case }
 import ../../src/main { play }
 import ../../src/work { empty_lab, Lab }
@@ -239,7 +240,7 @@ fn lab_with(length: Length, cut_at: Length?, tests: [NewTest], places: [Place] =
 // it does, and both have to do every test.
 fn face_after_order(lab: Lab) -> Mm {
   (bench, saw) = (lab.bench(), lab.file().details.saw)
-  shown = plans.after_planned(bench, planner.thrifty_plan(bench, saw).steps)
+  shown = as_shown(bench, saw)
   _ = follow_order(lab.ann.open_tab("/cases/{lab.id}"))
   followed = lab.bench()
   expect shown.pending().is_empty() and followed.pending().is_empty()

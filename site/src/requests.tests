@@ -2,7 +2,7 @@ import random
 import test_tabs { BrowserTab, becomes_true, css }
 import server/scenarios
 import ../../share/lengths { Length }
-import ../../share/planner { fewest_by_model }
+import ../../share/slow_model { fewest_by_model }
 import ../../src/main { play }
 import ../../src/work { busy_lab, empty_lab, Lab }
 import ./outlook { drawn_lab }

@@ -1,16 +1,17 @@
 // Forms that are open while someone else changes the case.
 import test_tabs { BrowserTab, css, wait }
 import server/scenarios
-import ../../share/bench { NewTest, keyway, near_the_break }
+import ../../share/bench { NewTest }
 import ../../share/evidence { Evidence }
 import ../../share/lengths { digits, Length, Waste }
 import ../../share/pieces { Saw }
 import ../../share/places { Place }
+import ../../share/samples { keyway, near_the_break, moved_keyway }
 import ../../src/account { signed_in, while_signed_out }
 import ../../src/closing { no_finding }
 import ../../src/main { play }
 import ../../src/state { Details }
-import ../../src/work { empty_lab, marked_lab, moved_keyway, Lab }
+import ../../src/work { empty_lab, marked_lab, Lab }
 import ./case_screen { at_keyway }
 import ./plan_panel { common_test }
 

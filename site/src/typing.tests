@@ -3,8 +3,9 @@ import test_tabs { BrowserTab, css, wait }
 import server/scenarios
 import ../../share/bench { NewTest, Run }
 import ../../share/pieces { Cut, Saw }
+import ../../share/samples { moved_keyway }
 import ../../src/main { play }
-import ../../src/work { busy_lab, list_both_tests, marked_lab, moved_keyway, png, Lab }
+import ../../src/work { busy_lab, list_both_tests, marked_lab, png, Lab }
 import ./case_screen { at_keyway }
 import ./dialogs { Job }
 
