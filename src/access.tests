@@ -8,13 +8,14 @@ import ../share/pieces { Cut, Saw }
 import ../share/places { Place }
 import ../share/samples { near_the_break }
 import ./account { joined, signed_in }
-import ./cases { open_case, NewCase }
+import ./cases { NewCase }
 import ./findings { picture }
+import ./lab { busy_lab, list_both_tests, open_case, Lab }
 import ./main { play }
 import ./people { id_of, invited }
 import ./state { Details }
-import ./work { busy_lab, list_both_tests, Lab }
-import ./closing { lines_seen }
+import ./work
+import ./closing { LogVersion }
 import ./decisions { Choice, Question }
 
 // This fails if a user can see or change what's another's, or use what's only for staff. It finds
@@ -81,7 +82,7 @@ test "one client can't tell that another has a case, or that it's being worked o
 
 // two_worlds can't make up these calls by itself.
 fn try_meddling(outsider: TestClient, id: Str) {
-  (seen, lines) = (Seen.of(Question { test: 0 }), Seen.of(closing.LogVersion { lines: 3 }))
+  (seen, lines) = (Seen.of(Question { test: 0 }), Seen.of(LogVersion { lines: 3 }))
   choice = Seen.of(Choice { question: seen.value, shortage: :no_test })
   setup = Seen.of(Setup { revision: 3, saw: Saw { waste: 2 } })
   replies = [
@@ -139,9 +140,9 @@ fn set_up_users(name: Str) -> Customer {
 }
 
 fn end_a_case(lab: Lab, name: Str) {
-  lab.ann.send(Server.closing.close(lab.id, lines_seen(lab), "Nothing for {name}"))
-  lab.ann.send(Server.closing.reopen(lab.id, lines_seen(lab)))
-  lab.ann.send(Server.closing.delete(lab.id, lines_seen(lab)))
+  lab.ann.send(Server.closing.close(lab.id, lab.lines_seen(), "Nothing for {name}"))
+  lab.ann.send(Server.closing.reopen(lab.id, lab.lines_seen()))
+  lab.ann.send(Server.closing.delete(lab.id, lab.lines_seen()))
 }
 
 fn work_on_a_case(lab: Lab, name: Str) {

@@ -1,19 +1,11 @@
 import test_tabs { css, open_tab }
-import server/scenarios { TestClient, anonymous, kill, start }
+import server/scenarios { anonymous, kill, start }
 import ./account { join_by_form, joined, signed_in }
+import ./lab { empty_lab, open_case }
 import ./main { play }
 import ./people { id_of, invited }
 
 with scenarios
-
-// Opens a case for a client who has an account, and returns its id.
-pub fn open_case(analyst: TestClient, client: Str, length: Length = 100) -> Text {
-  analyst.send(Server.cases.open(NewCase {
-    client_id: id_of(analyst, client),
-    title: "Pump shaft for {client}",
-    length,
-  }))
-}
 
 test "the lab sees every case, newest first, and a client only their own" {
   play(() => {
@@ -60,6 +52,27 @@ test "an invitation can be deleted, unless it's for a case's client" {
     admin.send(Server.people.invite("Di", "di@example.com", :client))
     admin.send(Server.people.withdraw(id_of(admin, "di")))
     expect admin.send(Server.people.list()).map(it => copy it.name).sorted() == ["Admin", "Cy"]
+  })
+}
+
+test "an edit to a case's details doesn't overwrite another" {
+  play(() => {
+    lab = empty_lab()
+    was = copy lab.file().details
+    _ = lab.ann.send(Server.cases.update(lab.id, Edit.of(was, Details { ..was, title: "Axle" })))
+    late = Server.cases.update(lab.id, Edit.of(was, Details { ..was, title: "Spindle" }))
+    expect lab.ann.send(late) fails e and e.code == "changed_elsewhere"
+    expect lab.file().details.title == "Axle"
+  })
+}
+
+test "an edit that changes nothing adds no line, even if it lists the saw's damage in another order" {
+  play(() => {
+    lab = empty_lab()
+    var details = copy lab.file().details
+    details.saw.destroys = [:stress, :shape, :stress]
+    lab.set_details(details)
+    expect lab.file().log.size == 1
   })
 }
 

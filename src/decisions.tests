@@ -2,8 +2,8 @@ import server/scenarios { checkpoint }
 import ../share/bench { NewTest }
 import ../share/samples { moved_keyway }
 import ./account { mailed_code }
+import ./lab { busy_lab, marked_lab }
 import ./main { play }
-import ./work { busy_lab, marked_lab }
 
 with scenarios
 

@@ -1,7 +1,7 @@
 import server/scenarios { anonymous, kill, start }
 import ./account { joined }
+import ./lab { busy_lab, png }
 import ./main { play }
-import ./work { busy_lab, png }
 
 with scenarios
 

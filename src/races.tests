@@ -14,8 +14,9 @@ import ../share/samples { wanted }
 import ./account { signed_in }
 import ./decisions { Choice, Question }
 import ./findings
+import ./lab { busy_lab, Lab }
 import ./main { play }
-import ./work { busy_lab, Lab }
+import ./work
 import ./cases
 import ./closing { LogVersion }
 

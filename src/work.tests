@@ -1,121 +1,17 @@
 // The lab's work, by the calls that anyone could send without the page.
-import calls { Edit }
-import codec
 import tasks
-import server/scenarios { TestClient, power_loss, start }
-import ../share/bench { Bench }
-import ../share/evidence { Evidence }
-import ../share/lengths { Length }
-import ../share/planner
+import server/scenarios { power_loss, start }
 import ../share/samples { keyway, moved_keyway, near_the_break }
-import ../share/texts { Remark, Statement }
 import ./account { joined, signed_in }
-import ./cases { open_case, CaseFile }
-import ./closing { lines_seen }
-import ./decisions { Choice, Question }
+import ./cases
+import ./closing
+import ./decisions
 import ./findings
+import ./lab { busy_lab, marked_lab, Lab }
 import ./main { play }
-import ./people { id_of, invited }
-import ./state { Details }
+import ./people { id_of }
 
 with scenarios
-
-// Ann is an analyst, and Cy is the client of the case `id`.
-pub data Lab { ann: TestClient, cy: TestClient, id: Text }
-
-pub fn empty_lab(length: Length = 100) -> Lab {
-  ((ann, _), cy) = (invited("ann", :analyst), joined("cy"))
-  Lab { ann, cy, id: open_case(ann, "cy", length: length) }
-}
-
-// The same, where running the second test would destroy what the first needs.
-pub fn busy_lab() -> Lab {
-  lab = empty_lab()
-  list_both_tests(lab.ann, lab.id)
-  lab
-}
-
-// A 400 mm shaft, whose places are Near the break (0 to 30 mm) and Keyway (140 to 180 mm).
-pub fn marked_lab() -> Lab {
-  lab = empty_lab(length: 400)
-  for place in [near_the_break, keyway] { lab.mark(place) }
-  lab
-}
-
-pub fn list_both_tests(analyst: TestClient, id: Str) {
-  deposits = NewTest { name: "Deposits", length: 10, needs: [:deposits] }
-  cleaning = NewTest { name: "SEM", length: 20, needs: [:fracture], destroys: [:deposits] }
-  for test in [deposits, cleaning] { analyst.send(Server.work.list_test(id, Seen.of(none), test)) }
-}
-
-pub fn Lab.second_case(self) -> Lab { Lab { ..self, id: open_case(@ann, "cy") } }
-
-pub fn Lab.file(self) -> CaseFile { @ann.send(Server.cases.file(@id)) }
-
-pub fn Lab.bench(self) -> Bench { copy @file().bench }
-
-pub fn Lab.mark(self, place: Place) { @ann.send(Server.work.mark_place(@id, place)) }
-
-pub fn Lab.correct(self, position: Size, place: Place) {
-  @ann.send(Server.work.correct_place(@id, @version(position), place))
-}
-
-pub fn Lab.version(self, place: Size) -> Seen<PlaceVersion> { Seen.of(@bench().version_of(place)) }
-
-pub fn Lab.list(self, test: NewTest) {
-  version = test.place.map(place => @bench().version_of(place))
-  @ann.send(Server.work.list_test(@id, Seen.of(version), test))
-}
-
-pub fn Lab.seen(self) -> Seen<Setup> {
-  file = @file()
-  Seen.of(file.bench.setup(file.details.saw))
-}
-
-pub fn Lab.cut(self, piece: Size, near_length: Length, destroys: [Evidence] = []) {
-  saw = Saw { waste: 2, destroys }
-  @ann.send(Server.work.cut(@id, @seen(), Cut { piece, near_length, saw }))
-}
-
-pub fn Lab.run(self, test: Size, piece: Size, finding: Remark = "") {
-  @ann.send(Server.work.run(@id, @seen(), Run { test, piece }, finding))
-}
-
-pub fn Lab.add_finding(self, test: Size, finding: Statement) {
-  @ann.send(Server.findings.add(@id, test, finding))
-}
-
-pub fn Lab.set_details(self, details: Details) {
-  _ = @ann.send(Server.cases.update(@id, Edit.of(@file().details, details)))
-}
-
-pub fn Lab.set_saw(self, saw: Saw) { @set_details(Details { ..@file().details, saw }) }
-
-pub fn Lab.question(self, test: Size) -> Seen<Question> {
-  file = @file()
-  request = file.requests.first_where(it => it.test == test)?.reason
-  Seen.of(Question { test, request, place: file.bench.tests.get(test)?.place })
-}
-
-pub fn Lab.choice(self, test: Size) -> Seen<Choice> {
-  file = @file()
-  shortage = planner.shortage(file.bench, file.details.saw, test)
-  Seen.of(Choice { question: @question(test).value, shortage })
-}
-
-pub fn Lab.ask(self, test: Size, reason: Statement) {
-  @ann.send(Server.decisions.ask(@id, test, reason))
-}
-
-pub fn Lab.give_up(self, by: TestClient, test: Size) {
-  by.send(Server.decisions.give_up(@id, @choice(test)))
-}
-
-// One pixel.
-pub fn png() -> List<u8> {
-  text = "iVBORw0KGgoAAAANSUhEUgAAAAEAAAABCAYAAAAfFcSJAAAADUlEQVR42mNk+M9QDwADhgGAWjR9awAAAABJRU5ErkJggg=="
-  codec.from_base64(text) else panic("it's base64")
-}
 
 test "a step that takes a test's last piece waits until the client gives that test up" {
   play(() => {
@@ -305,10 +201,10 @@ test "only the lab marks a place, on an open case, which can then still be delet
     admin.send(Server.people.set_role(id_of(admin, "cy"), :analyst))
     expect as_cy.mark(thread) fails e and e.message.contains("You're this case's client")
 
-    lab.ann.send(Server.closing.close(lab.id, lines_seen(lab), "Fatigue"))
+    lab.ann.send(Server.closing.close(lab.id, lab.lines_seen(), "Fatigue"))
     expect lab.mark(thread) fails e and e.message == "This case has been closed."
-    lab.ann.send(Server.closing.reopen(lab.id, lines_seen(lab)))
-    lab.ann.send(Server.closing.delete(lab.id, lines_seen(lab)))
+    lab.ann.send(Server.closing.reopen(lab.id, lab.lines_seen()))
+    lab.ann.send(Server.closing.delete(lab.id, lab.lines_seen()))
     expect lab.file() fails e and e.kind is :not_found
   })
 }
@@ -370,11 +266,11 @@ test "only the lab corrects a place, on an open case, which can then still be de
     expect as_cy.correct(1, moved_keyway) fails e
       and e.message.contains("You're this case's client")
 
-    lab.ann.send(Server.closing.close(lab.id, lines_seen(lab), "Fatigue"))
+    lab.ann.send(Server.closing.close(lab.id, lab.lines_seen(), "Fatigue"))
     expect lab.correct(1, moved_keyway) fails e and e.message == "This case has been closed."
-    lab.ann.send(Server.closing.reopen(lab.id, lines_seen(lab)))
+    lab.ann.send(Server.closing.reopen(lab.id, lab.lines_seen()))
     lab.correct(1, moved_keyway)
-    lab.ann.send(Server.closing.delete(lab.id, lines_seen(lab)))
+    lab.ann.send(Server.closing.delete(lab.id, lab.lines_seen()))
     expect lab.file() fails e and e.kind is :not_found
   })
 }

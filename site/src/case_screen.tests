@@ -1,13 +1,13 @@
-import test_tabs { BrowserTab, css, wait }
+import test_tabs { css, wait, BrowserTab }
 import server/scenarios { kill, start }
 import ../../share/bench { NewTest }
-import ../../src/closing { play_saved_case }
+import ../../share/lengths { Length }
+import ../../src/lab { empty_lab, marked_lab, Lab }
 import ../../src/main { play }
-import ../../src/work { empty_lab, marked_lab, Lab }
-import ./plan_panel { list_destructive, store_before_places }
+import ../../src/old_stores { play_saved_case, store_before_places }
+import ./plan_panel { list_destructive }
 import ./shaft_view { mark_by_form }
 import ./tests_panel { names_in }
-import ../../share/lengths { Length }
 
 with scenarios, test_tabs
 
@@ -20,7 +20,7 @@ test "a client can tell which of two tests with one name they're advised to give
       list_destructive(lab, name, Length(length))
     }
 
-    tab = lab.cy.open_tab("/cases/{lab.id}")
+    tab = lab.open_as(lab.cy)
     expect tab.has_text(css(".plan"), "if the client gave up “Tensile (2)”.")
     expect names_in(tab, "held") == ["Tensile", "Tensile (2)", "Impact", "Bend"]
     tab.click("Give up Tensile (2)")
@@ -34,7 +34,7 @@ fn open_tabs(lab: Lab, names: [Str]) -> [BrowserTab; 2] {
   for name in names { list_destructive(lab, name, 20) }
   for piece in [0, 2, 4] { lab.cut(Size(piece), 20) }
   for test in [2, 3] { lab.ask(Size(test), "We're short of metal") }
-  [lab.ann.open_tab("/cases/{lab.id}"), lab.cy.open_tab("/cases/{lab.id}")]
+  [lab.open_as(lab.ann), lab.open_as(lab.cy)]
 }
 
 test "every screen shows repeats just as if they'd been listed with numbers" {
@@ -99,7 +99,7 @@ pub fn follow_order(tab: BrowserTab) -> List<Text> {
 test "deposits on the far piece are no spare for those at the break" {
   play(() => {
     lab = marked_lab()
-    tab = lab.ann.open_tab("/cases/{lab.id}")
+    tab = lab.open_as(lab.ann)
     list_by_form(tab, "Deposit analysis (EDS)", place: at_break)
     list_by_form(tab, "SEM fractography")
     lab.cut(0, 50, [:shape, :stress])
@@ -121,7 +121,7 @@ test "deposits on the far piece are no spare for those at the break" {
     if is_run { tab.click("Record the test") } else { lab.give_up(lab.cy, 0) }
     lab.run(1, 1)
 
-    client = lab.cy.open_tab("/cases/{lab.id}")
+    client = lab.open_as(lab.cy)
     expect client.texts(css(".test-place")) == ["At “Near the break” (0 to 30 mm)"]
     client.click("Log")
     expect client.is_visible("Listed {victim}") and client.is_visible("Listed “SEM fractography”")
@@ -135,7 +135,7 @@ test "deposits on the far piece are no spare for those at the break" {
 test "a cut into the keyway is refused while a test needs all of it, and only named after that" {
   play(() => {
     lab = marked_lab()
-    tab = lab.ann.open_tab("/cases/{lab.id}")
+    tab = lab.open_as(lab.ann)
     list_by_form(tab, "Magnetic particle inspection", place: at_keyway, length: "40")
     tab.click("Cut a piece")
     for (near, waste, is_safe) in [
@@ -168,7 +168,7 @@ test "a test can use either part of a divided place, if there's enough of it" {
   play(() => {
     lab = marked_lab()
     lab.cut(0, 155, [:shape, :stress])
-    tab = lab.ann.open_tab("/cases/{lab.id}")
+    tab = lab.open_as(lab.ann)
     for length in ["15", "15.01", "23", "23.01"] {
       list_by_form(tab, "Metallography", place: at_keyway, length: length)
     }
@@ -182,7 +182,7 @@ test "a test can use either part of a divided place, if there's enough of it" {
 test "the order takes a specimen from the place, and the report says where it lay" {
   play(() => {
     lab = marked_lab()
-    tab = lab.ann.open_tab("/cases/{lab.id}")
+    tab = lab.open_as(lab.ann)
     (place, told, with_face) = each(
       (at_keyway, "“Keyway” (140 to 180 mm), on piece E (165 to 180 mm)", "163.00"),
       (at_break, "“Near the break” (0 to 30 mm), on piece D (15 to 30 mm)", "13.00"),
@@ -199,7 +199,7 @@ test "the order takes a specimen from the place, and the report says where it la
 test "two specimens just fit the keyway, and a hundredth more costs one of them" {
   play(() => {
     lab = marked_lab()
-    tab = lab.ann.open_tab("/cases/{lab.id}")
+    tab = lab.open_as(lab.ann)
     second = each("19", "19.01")
     for length in ["19", second] {
       list_by_form(tab, "Charpy impact test", place: at_keyway, length: length)
@@ -228,7 +228,7 @@ test "two specimens just fit the keyway, and a hundredth more costs one of them"
 test "other tests are fitted on both sides of a place, if it leaves them room" {
   play(() => {
     (lab, from) = (empty_lab(length: 199), each(62, 61))
-    tab = lab.ann.open_tab("/cases/{lab.id}")
+    tab = lab.open_as(lab.ann)
     mark_by_form(tab, "Shoulder", "{from}", "{from + 15}")
     for common in ["Tensile test", "Charpy impact test"] { list_by_form(tab, common) }
     list_by_form(
@@ -265,7 +265,7 @@ test "with nine tests competing around a place, the page says that it isn't sure
       })
     }
 
-    tab = lab.cy.open_tab("/cases/{lab.id}")
+    tab = lab.open_as(lab.cy)
     expect tab.has_text(
       css(".plan"),
       "There may still be a way, since it can't try them all when more than 8 tests compete.",
@@ -278,7 +278,7 @@ test "with nine tests competing around a place, the page says that it isn't sure
 
 test "a case from before there were places can be given one, which outlasts a restart" {
   play_saved_case(store_before_places, lab => {
-    tab = lab.ann.open_tab("/cases/{lab.id}")
+    tab = lab.open_as(lab.ann)
     expect tab.count(css(".place, .test-place")) == 0
     mark_by_form(tab, "Keyway", "140", "180")
     list_by_form(tab, "Magnetic particle inspection", place: at_keyway, length: "40")

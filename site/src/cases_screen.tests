@@ -1,8 +1,8 @@
 import test_tabs { css }
 import server/scenarios
 import ../../share/bench { NewTest }
+import ../../src/lab { busy_lab, empty_lab }
 import ../../src/main { play }
-import ../../src/work { busy_lab, empty_lab }
 
 with scenarios, test_tabs
 

@@ -1,16 +1,14 @@
 // Correcting a place through the page, and what follows from that.
 import random
-import test_tabs { BrowserTab, css, wait }
+import test_tabs { css, wait, BrowserTab }
 import server/scenarios { kill, start }
 import ../../share/bench { NewTest }
-import ../../share/places { Place }
-import ../../share/samples { keyway, near_the_break, moved_keyway }
+import ../../share/samples { keyway, moved_keyway, near_the_break }
 import ../../src/account { signed_in }
-import ../../src/closing { play_saved_case }
+import ../../src/lab { empty_lab, marked_lab }
 import ../../src/main { play }
-import ../../src/work { empty_lab, marked_lab }
+import ../../src/old_stores { play_saved_case, store_before_corrections }
 import ./case_screen { at_keyway, follow_order, list_by_form }
-import ./log_panel { store_before_corrections }
 import ./plan_panel { common_test }
 import ./shaft_view { mark_by_form }
 
@@ -38,7 +36,7 @@ fn fields_of(tab: BrowserTab) -> List<Text> { labels.map(label => tab.value(labe
 test "the form opens on the present values, and the client sees the correction" {
   play(() => {
     lab = marked_lab()
-    analyst = lab.ann.open_tab("/cases/{lab.id}")
+    analyst = lab.open_as(lab.ann)
     open_form(analyst, "Near the break, 0 to 30 mm")
     analyst.type("To (mm)", "31")
     analyst.click("Cancel")
@@ -49,7 +47,7 @@ test "the form opens on the present values, and the client sees the correction" 
     analyst.click("Save")
     expect analyst.count(css("dialog")) == 0
 
-    client = lab.cy.open_tab("/cases/{lab.id}?show=log")
+    client = lab.open_as(lab.cy, query: "show=log")
     expect client.texts(css(".place-label > *"))
       == ["Near the break", "0 to 30 mm", "Keyway", "145 to 185 mm"]
     expect client.count(css(".log li")) == 4
@@ -68,7 +66,7 @@ test "the form opens on the present values, and the client sees the correction" 
 test "a place is renamed, its old name is used again, and a mistake is explained" {
   play(() => {
     lab = marked_lab()
-    tab = lab.ann.open_tab("/cases/{lab.id}")
+    tab = lab.open_as(lab.ann)
     correct_keyway(tab, "Key way", "140", "180")
     open_form(tab, "Key way, 140 to 180 mm")
     save(tab, "Drive keyway", "140", "180")
@@ -93,7 +91,7 @@ test "any marked place can be corrected, even one that the saw has taken, and no
   play(() => {
     lab = empty_lab()
     lab.cut(0, 50)
-    tab = lab.ann.open_tab("/cases/{lab.id}")
+    tab = lab.open_as(lab.ann)
     expect not tab.is_visible("Correct a place")
     tab.click("Mark a place")
     expect tab.has_text(css("dialog"), "Once it's marked, a place can't be removed.")
@@ -108,7 +106,7 @@ test "a long name can be read in the menu of places, on a phone too" {
   play(() => {
     lab = marked_lab()
     lab.correct(1, Place { ..keyway, name: "Keyway".repeat(20) })
-    tab = lab.ann.open_tab("/cases/{lab.id}")
+    tab = lab.open_as(lab.ann)
     tab.resize(390, 800)
     tab.click("Correct a place")
     expect not tab.overflows_horizontally(css("html, .places-menu, [role=menuitem]"))
@@ -121,7 +119,7 @@ test "a long name can be read in the menu of places, on a phone too" {
 test "a test's card and the cut's form go by the corrected place" {
   play(() => {
     lab = marked_lab()
-    tab = lab.ann.open_tab("/cases/{lab.id}")
+    tab = lab.open_as(lab.ann)
     list_by_form(tab, "Magnetic particle inspection", place: at_keyway, length: "40")
     expect safe_cuts(tab, ["143", "180"], "Keyway") == ["180"]
 
@@ -152,7 +150,7 @@ fn safe_cuts(tab: BrowserTab, near_parts: [Str], place: Str) -> List<Text> {
 test "the order takes its specimen from the corrected place" {
   play(() => {
     lab = marked_lab()
-    tab = lab.ann.open_tab("/cases/{lab.id}")
+    tab = lab.open_as(lab.ann)
     list_by_form(tab, "Metallography", place: at_keyway)
     correct_keyway(tab, "Keyway", "145", "185")
     expect follow_order(tab)
@@ -164,7 +162,7 @@ test "a correction changes which pieces are safe, and outlasts a restart" {
   play(() => {
     lab = marked_lab()
     lab.cut(0, 155, [:shape, :stress])
-    tab = lab.ann.open_tab("/cases/{lab.id}")
+    tab = lab.open_as(lab.ann)
     list_by_form(tab, "Metallography", place: at_keyway)
     expect tab.texts(css(".verdict")) == ["Safe on piece B or C."]
     correct_keyway(tab, "Keyway", "150", "190")
@@ -180,7 +178,7 @@ test "a correction changes which pieces are safe, and outlasts a restart" {
 test "a hundredth more of the keyway lets both tests be done" {
   play(() => {
     lab = marked_lab()
-    tab = lab.ann.open_tab("/cases/{lab.id}")
+    tab = lab.open_as(lab.ann)
     for length in ["19", "19.01"] {
       list_by_form(tab, "Charpy impact test", place: at_keyway, length: length)
     }
@@ -197,7 +195,7 @@ test "a test that was run says so if its piece is short of the corrected place" 
     lab.list(NewTest { name: "Etch", length: 15, needs: [:surface], place: 1 })
     lab.cut(0, 160)
     lab.run(0, 1, "Cracked")
-    tab = lab.ann.open_tab("/cases/{lab.id}")
+    tab = lab.open_as(lab.ann)
     since = " The place has been corrected since, and"
     (from, told) = each(
       ("145", ""),
@@ -220,8 +218,8 @@ type Arrival = before_typing | before_saving | after_saving
 test "of two analysts who correct a place of an older case, the slower one is refused once" {
   play_saved_case(store_before_corrections, lab => {
     (arrival, lines) = (each(Arrival.all), lab.file().log.size)
-    faster = lab.ann.open_tab("/cases/{lab.id}")
-    slower = signed_in("admin").open_tab("/cases/{lab.id}")
+    faster = lab.open_as(lab.ann)
+    slower = lab.open_as(signed_in("admin"))
     for tab in [faster, slower] { open_form(tab, at_keyway) }
 
     for moment in Arrival.all {
@@ -253,7 +251,7 @@ test "of two analysts who correct a place of an older case, the slower one is re
 test "saving again keeps the other analyst's correction of a field that wasn't touched" {
   play(() => {
     lab = marked_lab()
-    tab = signed_in("admin").open_tab("/cases/{lab.id}")
+    tab = lab.open_as(signed_in("admin"))
     open_form(tab, at_keyway)
     tab.type("Name", "Drive keyway")
     lab.correct(1, moved_keyway)
@@ -266,7 +264,7 @@ test "saving again keeps the other analyst's correction of a field that wasn't t
 test "a save is only held up by a correction of its own place, even one that was taken back" {
   play(() => {
     (lab, other) = (marked_lab(), Size(each(0, 1)))
-    tab = signed_in("admin").open_tab("/cases/{lab.id}")
+    tab = lab.open_as(signed_in("admin"))
     open_form(tab, at_keyway)
     was = copy lab.bench().places[other]
     for place in [Place { ..was, to: 190 }, was] { lab.correct(other, place) }
@@ -279,7 +277,7 @@ test "a save is only held up by a correction of its own place, even one that was
 test "a correction whose reply is lost is saved once, and isn't taken for someone else's" {
   play(() => {
     lab = marked_lab()
-    tab = lab.ann.open_tab("/cases/{lab.id}")
+    tab = lab.open_as(lab.ann)
     open_form(tab, at_keyway)
     tab.set_network(:lost_reply(1))
     save(tab, "Keyway", "145", "185")
@@ -298,7 +296,7 @@ test "a cut, a test run or giving up is stopped once if the place is corrected u
       (copy lab.cy, "Give up Etch", "Give up this test"),
     )
 
-    tab = person.open_tab("/cases/{lab.id}")
+    tab = lab.open_as(person)
     tab.click(open)
     lab.correct(1, moved_keyway)
     wait(15s)
@@ -314,7 +312,7 @@ test "an analyst's own correction doesn't stop her from withdrawing a request" {
     lab = marked_lab()
     lab.list(NewTest { name: "Etch", length: 10, needs: [:surface], place: 1 })
     lab.ask(0, "We're short of metal")
-    tab = lab.ann.open_tab("/cases/{lab.id}")
+    tab = lab.open_as(lab.ann)
     correct_keyway(tab, "Keyway", "145", "185")
     tab.click("Withdraw the request about Etch")
     expect lab.file().requests.is_empty()
@@ -332,7 +330,7 @@ test "the card and the report don't move a finished test along with its place" {
     kill()
     start([])
 
-    tab = lab.cy.open_tab("/cases/{lab.id}")
+    tab = lab.open_as(lab.cy)
     both = "at “Keyway” (140 to 180 mm), which is now “Thread” (380 to 400 mm)"
     expect tab.texts(css(".test-place")) == ["Ran {both}"]
     tab.click("Report")
@@ -353,7 +351,7 @@ test "a correction from before a test was run isn't mentioned" {
     lab.list(NewTest { ..common_test("Metallography"), place: 1 })
     lab.correct(1, moved_keyway)
     lab.run(0, 0, "Clean")
-    tab = lab.cy.open_tab("/cases/{lab.id}")
+    tab = lab.open_as(lab.cy)
     expect tab.texts(css(".test-place, .verdict"))
       == ["At “Keyway” (145 to 185 mm)", "Run on piece A."]
     tab.click("Report")
@@ -365,7 +363,7 @@ test "a correction from before a test was run isn't mentioned" {
 test "a test that an earlier release ran is told where it ran" {
   play_saved_case(store_before_corrections, lab => {
     lab.correct(0, Place { ..near_the_break, to: 35 })
-    tab = lab.cy.open_tab("/cases/{lab.id}")
+    tab = lab.open_as(lab.cy)
     both = "at “Near the break” (0 to 30 mm), which is now “Near the break” (0 to 35 mm)"
     expect tab.is_visible("Ran {both}")
     tab.click("Report")
@@ -387,7 +385,7 @@ test "when two places swap their names and ends, the report and the log keep whe
     lab.correct(0, keyway)
     lab.correct(1, near_the_break)
 
-    tab = lab.cy.open_tab("/cases/{lab.id}?show=report")
+    tab = lab.open_as(lab.cy, query: "show=report")
     (near, far) = ("“Near the break” (0 to 30 mm)", "“Keyway” (140 to 180 mm)")
     outside = "The place has been corrected since, and none of that piece lies inside it."
     expect tab.texts(css(".outcome")) == [
@@ -431,7 +429,7 @@ test "whatever is corrected before and after, each finished test is told where i
       }
     }
 
-    tab = lab.cy.open_tab("/cases/{lab.id}")
+    tab = lab.open_as(lab.cy)
     cards = tab.texts(css(".test-place"))
     tab.click("Report")
     for test, then in ran_at {

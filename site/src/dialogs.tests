@@ -4,8 +4,8 @@ import server/scenarios
 import ../../share/bench { NewTest }
 import ../../share/pieces { Saw }
 import ../../src/account { signed_in }
+import ../../src/lab { busy_lab, empty_lab }
 import ../../src/main { play }
-import ../../src/work { busy_lab, empty_lab }
 import ./plan_panel { common_test, list_destructive }
 import ./tests_panel { names_in }
 
@@ -14,7 +14,7 @@ with scenarios, test_tabs
 test "a cut is drawn and judged as it's typed, and recorded as it was drawn" {
   play(() => {
     lab = busy_lab()
-    tab = lab.ann.open_tab("/cases/{lab.id}")
+    tab = lab.open_as(lab.ann)
     tab.click("Cut a piece")
     expect tab.texts(css(".preview .length")) == ["50 mm", "48 mm"]
 
@@ -42,7 +42,7 @@ test "a test is recorded on the chosen piece, and not on the last one with depos
     wash = NewTest { name: "Wash", length: 5, needs: [:surface], destroys: [:deposits, :fracture] }
     lab.list(wash)
     lab.cut(0, 30)
-    tab = lab.ann.open_tab("/cases/{lab.id}")
+    tab = lab.open_as(lab.ann)
     tab.click("Run Wash")
     expect tab.texts(css(".choices small"))
       == ["It loses its fracture face and deposits.", "It loses its deposits."]
@@ -65,7 +65,7 @@ test "a test starts on the shortest safe piece, and a cut on the selected or lon
   play(() => {
     lab = busy_lab()
     lab.cut(0, 30)
-    tab = lab.ann.open_tab("/cases/{lab.id}")
+    tab = lab.open_as(lab.ann)
     tab.click("Run Deposits")
     expect tab.is_checked("On piece B")
     tab.click("Cancel")
@@ -83,7 +83,7 @@ test "a cut that's safe but leads nowhere gets a warning" {
   play(() => {
     lab = empty_lab()
     for name in ["Tensile", "Impact"] { list_destructive(lab, name, 45) }
-    tab = lab.ann.open_tab("/cases/{lab.id}")
+    tab = lab.open_as(lab.ann)
     tab.click("Cut a piece")
     expect tab.is_visible("Safe, and every test can still be done afterward.")
     tab.type("Near part (mm)", "30")
@@ -96,7 +96,7 @@ test "a safe cut promises no more than that, when there was no full plan before 
   play(() => {
     lab = empty_lab()
     for name in ["Tensile", "Impact"] { list_destructive(lab, name, 60) }
-    tab = lab.ann.open_tab("/cases/{lab.id}")
+    tab = lab.open_as(lab.ann)
     tab.click("Cut a piece")
     tab.type("Near part (mm)", "10")
     expect tab.texts(css(".outlook")) == ["Safe: every pending test keeps a suitable piece."]
@@ -106,7 +106,7 @@ test "a safe cut promises no more than that, when there was no full plan before 
 test "a cut whose reply is lost is made once" {
   play(() => {
     lab = busy_lab()
-    tab = lab.ann.open_tab("/cases/{lab.id}")
+    tab = lab.open_as(lab.ann)
     tab.click("Cut a piece")
     tab.set_network(:lost_reply(1))
     tab.click("Record the cut")
@@ -118,7 +118,7 @@ test "a cut whose reply is lost is made once" {
 test "of two analysts who cut the same piece, the slower one is told" {
   play(() => {
     lab = busy_lab()
-    slower = signed_in("admin").open_tab("/cases/{lab.id}")
+    slower = lab.open_as(signed_in("admin"))
     slower.click("Cut a piece")
     slower.set_network(:late_request(2s))
     slower.click("Record the cut")
@@ -132,7 +132,7 @@ test "a cut isn't recorded with the old saw after a colleague edits the usual on
   play(() => {
     lab = empty_lab(length: 400)
     lab.list(common_test("Deposit analysis (EDS)"))
-    tab = signed_in("admin").open_tab("/cases/{lab.id}")
+    tab = lab.open_as(signed_in("admin"))
     tab.click("Cut a piece")
     tab.type("Near part (mm)", "100")
     lab.set_saw(Saw { waste: 5, destroys: [:deposits, :shape, :stress] })

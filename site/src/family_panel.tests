@@ -1,7 +1,7 @@
 import test_tabs { css }
 import server/scenarios
+import ../../src/lab { busy_lab, empty_lab, Lab }
 import ../../src/main { play }
-import ../../src/work { busy_lab, empty_lab, Lab }
 
 with scenarios, test_tabs
 
@@ -18,7 +18,7 @@ fn lab_with_family() -> Lab {
 test "the shaft is drawn in its own order, and adds up" {
   play(() => {
     lab = lab_with_family()
-    tab = lab.cy.open_tab("/cases/{lab.id}")
+    tab = lab.open_as(lab.cy)
     expect tab.texts(css(".shaft b")) == ["D", "E", "C"]
     expect tab.texts(css(".shaft .length")) == ["7.5 mm", "10.5 mm", "78 mm"]
     expect tab.is_visible("96 mm in 3 pieces + 4 mm saw waste = 100 mm")
@@ -32,7 +32,7 @@ test "the shaft is drawn in its own order, and adds up" {
 test "the client sees each piece under its parent, with its bar in the right place" {
   play(() => {
     lab = lab_with_family()
-    tab = lab.cy.open_tab("/cases/{lab.id}?show=family")
+    tab = lab.open_as(lab.cy, query: "show=family")
     expect tab.texts(css(".relative b")) == ["A", "B", "D", "E", "C"]
     expect tab.texts(css("[aria-level='3'] .size")) == ["7.5 mm", "10.5 mm"]
     expect tab.texts(css(".cut-up .fate")) == ["cut, losing 2 mm", "SEM, then cut, losing 2 mm"]
@@ -47,7 +47,7 @@ test "the client sees each piece under its parent, with its bar in the right pla
 test "a piece's story says where it lay, why each kind is lost, and who depends on it" {
   play(() => {
     lab = lab_with_family()
-    tab = lab.cy.open_tab("/cases/{lab.id}?show=family&piece=99")
+    tab = lab.open_as(lab.cy, query: "show=family&piece=99")
     expect tab.is_visible("100 mm = 20 mm (B) + 2 mm waste + 78 mm (C)")
 
     tab.click(css(".relative b", text: "B"))
@@ -71,7 +71,7 @@ test "a piece isn't called the last while another suits the test" {
   play(() => {
     lab = busy_lab()
     lab.cut(0, 30)
-    tab = lab.cy.open_tab("/cases/{lab.id}?show=family&piece=1")
+    tab = lab.open_as(lab.cy, query: "show=family&piece=1")
     expect tab.texts(css(".served span")) == ["Deposits", "SEM", "Last piece"]
   })
 }
@@ -79,7 +79,7 @@ test "a piece isn't called the last while another suits the test" {
 test "a new cut appears in a tree that's already on the screen" {
   play(() => {
     lab = busy_lab()
-    tab = lab.cy.open_tab("/cases/{lab.id}?show=family")
+    tab = lab.open_as(lab.cy, query: "show=family")
     expect tab.is_visible("100 mm, uncut")
     lab.cut(0, 50)
     expect test_tabs.becomes_true(15s, () => tab.texts(css(".relative b")) == ["A", "B", "C"])
@@ -92,7 +92,7 @@ test "at any depth and width, each row is whole and on one scale, and can be scr
   play(() => {
     (lab, cuts) = (empty_lab(length: 1_000), each(3, 12, 30))
     for i in 0..cuts { lab.cut(Size(2 * i), 20.25) }
-    tab = lab.cy.open_tab("/cases/{lab.id}?show=family")
+    tab = lab.open_as(lab.cy, query: "show=family")
     for width in [390, 720, 1_030, 1_280] {
       tab.resize(width, 3_000)
       expect not tab.overflows_horizontally(css("html, .relative"))

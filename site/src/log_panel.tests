@@ -1,13 +1,12 @@
-import test_tabs { BrowserTab, css }
+import test_tabs { css, BrowserTab }
 import server/scenarios { kill, start }
 import ../../share/bench { NewTest }
 import ../../share/pieces { Saw }
-import ../../share/places { Place }
 import ../../share/samples { moved_keyway }
-import ../../src/closing { play_old_case, play_saved_case }
+import ../../src/lab { busy_lab, empty_lab, marked_lab, png }
 import ../../src/main { play }
+import ../../src/old_stores { play_saved_case, store_before_corrections, store_before_detailed_log }
 import ../../src/state { Details }
-import ../../src/work { busy_lab, empty_lab, marked_lab, png }
 
 with scenarios, test_tabs
 
@@ -16,14 +15,14 @@ test "a finding and its photo are shown to the client under the right test" {
     lab = busy_lab()
     lab.run(0, 0)
     lab.run(1, 0)
-    analyst = lab.ann.open_tab("/cases/{lab.id}")
+    analyst = lab.open_as(lab.ann)
     analyst.click("Add a finding to SEM")
     analyst.type("Finding", "Beach marks start at the keyway")
     analyst.add_file("face.png", "image/png", png())
     analyst.type("A photo, of up to 10 MB", "face.png")
     analyst.click("Add this finding")
 
-    client = lab.cy.open_tab("/cases/{lab.id}")
+    client = lab.open_as(lab.cy)
     expect client.texts(css(".finding p")) == ["Beach marks start at the keyway"]
     expect client.attribute(css(".test:nth-child(2) img"), "src") == "/photos/{lab.id}/5"
     expect not client.is_visible("Add a finding to SEM")
@@ -37,7 +36,7 @@ test "the log tells the whole story, newest first" {
     lab.run(1, 1)
     lab.ask(0, "Is it still needed?")
     lab.give_up(lab.cy, 0)
-    tab = lab.cy.open_tab("/cases/{lab.id}")
+    tab = lab.open_as(lab.cy)
     tab.click("Log")
     expect tab.texts(css(".log b")) == [
       "Gave up “Deposits”",
@@ -57,14 +56,14 @@ test "the client sees that the saw was overridden, whatever the usual one become
   play(() => {
     lab = empty_lab(length: 300)
     lab.list(NewTest { name: "Runout check", length: 200, needs: [:shape] })
-    analyst = lab.ann.open_tab("/cases/{lab.id}")
+    analyst = lab.open_as(lab.ann)
     analyst.click("Cut a piece")
     analyst.type("Near part (mm)", "50")
     expect analyst.is_disabled("Record the cut")
     analyst.click("The saw destroys: shape")
     analyst.click("Record the cut")
 
-    client = lab.cy.open_tab("/cases/{lab.id}?show=log")
+    client = lab.open_as(lab.cy, query: "show=log")
     told: List<Text> = [
       "The saw destroyed residual stress.",
       "The usual saw would also have destroyed shape.",
@@ -85,7 +84,7 @@ test "every cut's line says what its saw destroyed, and the usual saw only comes
     lab.cut(0, 10)
     lab.cut(2, 10, [:stress, :shape])
     lab.cut(4, 10, [:deposits, :shape, :stress])
-    expect lab.cy.open_tab("/cases/{lab.id}?show=log").texts(css(".saw")) == [
+    expect lab.open_as(lab.cy, query: "show=log").texts(css(".saw")) == [
       "The saw destroyed deposits, shape and residual stress.",
       "The saw destroyed shape and residual stress.",
       "The saw destroyed nothing.",
@@ -98,14 +97,14 @@ test "an edit's line has just the details that changed, and outlasts another edi
   play(() => {
     lab = empty_lab()
     lab.set_details(Details { ..lab.file().details, background: "Broke at start-up" })
-    analyst = lab.ann.open_tab("/cases/{lab.id}")
+    analyst = lab.open_as(lab.ann)
     analyst.click("More")
     analyst.click("Edit the details and the saw")
     analyst.type("What happened", "Broke after an overload")
     analyst.type("The usual saw's waste (mm)", "0.5")
     analyst.click("Save")
 
-    client = lab.cy.open_tab("/cases/{lab.id}?show=log")
+    client = lab.open_as(lab.cy, query: "show=log")
     told: List<Text> = [
       "What happened",
       "Broke at start-up",
@@ -145,7 +144,7 @@ test "a correction's line names the place, and has just what changed" {
     lab.correct(1, moved_keyway)
     lab.correct(1, Place { ..moved_keyway, name: "Key way" })
     lab.correct(1, Place { name: "Drive keyway", from: 145, to: 185.5 })
-    tab = lab.cy.open_tab("/cases/{lab.id}?show=log")
+    tab = lab.open_as(lab.cy, query: "show=log")
     expect tab.count(css(".log li")) == 6
     expect tab.texts(css(".log b"))[..3]
       == ["Corrected “Key way”", "Corrected “Keyway”", "Corrected “Keyway”"]
@@ -161,20 +160,16 @@ fn changes_in(tab: BrowserTab, line: Int) -> List<Text> {
 }
 
 test "a cut that an earlier release saved says what its saw destroyed, and an edit reads as it did" {
-  play_old_case(lab => {
-    tab = lab.cy.open_tab("/cases/{lab.id}?show=log")
+  play_saved_case(store_before_detailed_log, lab => {
+    tab = lab.open_as(lab.cy, query: "show=log")
     expect tab.texts(css(".saw")) == ["The saw destroyed residual stress."]
     expect tab.texts(css(".log li:nth-child(4) div > :not(small)")) == ["Edited the case's details"]
   })
 }
 
-// The last release without corrections wrote this in a scene, from `marked_lab`. Cracks is pending,
-// and needs all 40 mm of Keyway.
-pub const store_before_corrections: [u8] = embed "../../src/store_before_corrections.bin"
-
 test "a case that was saved before there were corrections has the same places and log" {
   play_saved_case(store_before_corrections, lab => {
-    tab = lab.cy.open_tab("/cases/{lab.id}?show=log")
+    tab = lab.open_as(lab.cy, query: "show=log")
     expect tab.texts(css(".place-label > *"))
       == ["Near the break", "0 to 30 mm", "Keyway", "140 to 180 mm"]
     expect tab.texts(css(".log b")) == [
@@ -190,7 +185,7 @@ test "a case that was saved before there were corrections has the same places an
 
 test "every line keeps the name and the ends of its own time, even as two places swap names" {
   play_saved_case(store_before_corrections, lab => {
-    tab = lab.cy.open_tab("/cases/{lab.id}?show=log")
+    tab = lab.open_as(lab.cy, query: "show=log")
     earlier = tab.texts(css(".log b"))
     lab.correct(1, Place { name: "Slot", from: 145, to: 185 })
     lab.list(NewTest { name: "Etch", length: 10, needs: [:structure], place: 1 })

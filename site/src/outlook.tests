@@ -1,6 +1,6 @@
 // What the forms say that a step would cost, when the tests can't all be done.
 import random
-import test_tabs { BrowserTab, css }
+import test_tabs { css, BrowserTab }
 import server/scenarios
 import ../../share/bench { Bench, NewTest, Run }
 import ../../share/drawn_cases { some_test }
@@ -8,8 +8,8 @@ import ../../share/lengths { mm, Distance, Length }
 import ../../share/pieces { letter, Cut, Saw }
 import ../../share/places { Place }
 import ../../share/slow_model { fewest_by_model }
+import ../../src/lab { empty_lab, Lab }
 import ../../src/main { play }
-import ../../src/work { empty_lab, Lab }
 import ./plan_panel { list_destructive, short_lab }
 
 with scenarios, test_tabs
@@ -22,7 +22,7 @@ const one_to_two =
 test "a cut that costs the client a second test gets a warning, and can still be recorded" {
   play(() => {
     lab = short_lab()
-    tab = lab.ann.open_tab("/cases/{lab.id}")
+    tab = lab.open_as(lab.ann)
     tab.click("Cut a piece")
     tab.type("Near part (mm)", "100")
     expect tab.texts(css(".outlook .warning")) == [one_to_two]
@@ -38,7 +38,7 @@ test "a cut that costs the client a second test gets a warning, and can still be
 test "the warning begins at the hundredth that costs a test, and a test's form has it too" {
   play(() => {
     lab = short_lab()
-    tab = lab.ann.open_tab("/cases/{lab.id}")
+    tab = lab.open_as(lab.ann)
     tab.click("Cut a piece")
     tab.type("Near part (mm)", "96.01")
     expect tab.texts(css(".outlook")) == [one_to_two]
@@ -59,7 +59,7 @@ test "the warning begins at the hundredth that costs a test, and a test's form h
 test "the step is made with its own saw, and what comes after it with the usual one" {
   play(() => {
     lab = short_lab()
-    tab = lab.ann.open_tab("/cases/{lab.id}")
+    tab = lab.open_as(lab.ann)
     tab.click("Cut a piece")
     tab.type("Saw's waste (mm)", "0")
     tab.type("Near part (mm)", "98")
@@ -74,7 +74,7 @@ test "with too many tests to be sure, both forms say that the cost isn't known" 
     lab = empty_lab()
     lab.cut(0, 30)
     for i in 1..=11 { list_destructive(lab, "Slice {i}", 20) }
-    tab = lab.ann.open_tab("/cases/{lab.id}")
+    tab = lab.open_as(lab.ann)
     tab.click(each("Cut a piece", "Run Slice 1"))
     expect tab.has_text(css(".outlook"), "its cost isn't known")
     expect tab.is_enabled(css("dialog .primary"))
@@ -89,7 +89,7 @@ test "nor is the cost known of a cut that makes an eleventh test compete" {
 
     // Only piece B is too short for the slices, and the cut would leave it too short for this.
     list_destructive(lab, "Bend", 25)
-    tab = lab.ann.open_tab("/cases/{lab.id}")
+    tab = lab.open_as(lab.ann)
     expect tab.has_text(css(".plan"), "At the fewest, 9 tests have to go.")
     tab.click("Cut a piece")
     tab.type("Piece to cut", "B, 30 mm")
@@ -161,7 +161,7 @@ test "the page has the model's count, and warns of just the steps that raise it"
   play(() => {
     var rng = random.new(seed)
     lab = drawn_lab(edit rng, has_places: each(false, true))
-    (tab, saw) = (lab.ann.open_tab("/cases/{lab.id}"), copy lab.file().details.saw)
+    (tab, saw) = (lab.open_as(lab.ann), copy lab.file().details.saw)
     for _ in 0..4 {
       bench = lab.bench()
       before = fewest_by_model(bench, saw)

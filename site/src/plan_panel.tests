@@ -5,9 +5,9 @@ import ../../share/lengths { Length, Mm }
 import ../../share/outcomes { as_shown, face_left }
 import ../../share/places { Place }
 import ../../share/samples { keyway, near_the_break }
-import ../../src/closing { play_saved_case }
+import ../../src/lab { empty_lab, Lab }
 import ../../src/main { play }
-import ../../src/work { empty_lab, Lab }
+import ../../src/old_stores { play_saved_case, store_before_places }
 import ./case_screen { follow_order }
 import ./catalog { common_tests }
 import ./tests_panel { names_in }
@@ -28,7 +28,7 @@ test "the order puts what the saw would spoil first, and names the pieces to com
     list_destructive(lab, "Tensile", 60)
     list_destructive(lab, "Impact", 38)
     lab.list(NewTest { name: "Runout", length: 10, needs: [:shape] })
-    tab = lab.cy.open_tab("/cases/{lab.id}")
+    tab = lab.open_as(lab.cy)
     expect tab.is_visible("Every pending test can be done.")
     expect tab.texts(css(".plan li span")) == ["Runout", "Cut piece A", "Tensile", "Impact"]
     expect tab.texts(css(".plan li small"))
@@ -43,7 +43,7 @@ test "when the shaft is too short, it says what the client could give up" {
     list_destructive(lab, "Long", 70)
     list_destructive(lab, "Middle", 40)
     list_destructive(lab, "Short", 20)
-    tab = lab.ann.open_tab("/cases/{lab.id}")
+    tab = lab.open_as(lab.ann)
     expect tab.has_text(css(".tests"), "No test is safe to run yet.")
     expect tab.has_text(css(".plan"), "which leaves “Long”, “Middle” and “Short”.")
     expect tab.has_text(css(".plan"), "if the client gave up “Long” or “Middle”.")
@@ -64,7 +64,7 @@ test "following an order that can't do everything doesn't cost the client a seco
   play(() => {
     lab = short_lab()
     lab.list(NewTest { name: "Runout", length: 200, needs: [:shape] })
-    tab = lab.ann.open_tab("/cases/{lab.id}")
+    tab = lab.open_as(lab.ann)
     offer = "The rest would fit if the client gave up “Tensile”."
     expect tab.has_text(css(".plan"), offer)
     for _ in 0..8 {
@@ -89,7 +89,7 @@ fn tight_lab() -> Lab {
 test "the client isn't told to give up a test when a tight plan does them all" {
   play(() => {
     lab = tight_lab()
-    tab = lab.cy.open_tab("/cases/{lab.id}")
+    tab = lab.open_as(lab.cy)
     expect tab.texts(css(".plan .alert")) == ["Every pending test can be done."]
     expect tab.count(css(".plan li")) == 9 and tab.count(css(".plan .is-cut")) == 3
   })
@@ -102,7 +102,7 @@ test "inspections that destroy nothing don't make the planner miss a tight plan"
       lab.list(NewTest { name: "Look {i}", length: 10, needs: [:surface] })
     }
 
-    tab = lab.cy.open_tab("/cases/{lab.id}")
+    tab = lab.open_as(lab.cy)
     expect tab.texts(css(".plan .alert")) == ["Every pending test can be done."]
   })
 }
@@ -112,7 +112,7 @@ test "with too many specimens to be sure, the client isn't told to give one up" 
   play(() => {
     lab = tight_lab()
     for i in 1..=5 { list_destructive(lab, "Slice {i}", 3) }
-    tab = lab.cy.open_tab("/cases/{lab.id}")
+    tab = lab.open_as(lab.cy)
     expect not tab.has_text(css(".plan"), "gave up")
     expect tab.has_text(css(".plan"), "There may still be a way")
     expect not tab.has_text(css(".plan"), "to go")
@@ -130,7 +130,7 @@ fn lab_with_face_aside(b: Length, c: Length, names: [Str]) -> Lab {
 test "the order takes a specimen from the spare metal, so the fracture face is kept" {
   play(() => {
     lab = lab_with_face_aside(25, 273, ["Metallography"])
-    tab = lab.ann.open_tab("/cases/{lab.id}")
+    tab = lab.open_as(lab.ann)
     expect tab.texts(css(".plan li span")) == ["Cut piece C", "Metallography"]
     expect tab.texts(css(".plan li small")) == ["into D (256 mm) and E (15 mm)", "on piece E"]
   })
@@ -139,7 +139,7 @@ test "the order takes a specimen from the spare metal, so the fracture face is k
 test "a test's form opens on the spare metal, and the face's piece can still be chosen" {
   play(() => {
     lab = lab_with_face_aside(25, 273, ["Metallography"])
-    tab = lab.ann.open_tab("/cases/{lab.id}")
+    tab = lab.open_as(lab.ann)
     tab.click("Run Metallography")
     expect tab.is_checked("On piece C")
     tab.click("On piece B")
@@ -151,7 +151,7 @@ test "a test's form opens on the spare metal, and the face's piece can still be 
 test "the face does go when that's the only way to do every test" {
   play(() => {
     lab = lab_with_face_aside(10, 120, ["Chemical analysis (OES)", "Tensile test"])
-    tab = lab.ann.open_tab("/cases/{lab.id}")
+    tab = lab.open_as(lab.ann)
     expect tab.is_visible("Every pending test can be done.")
     expect tab.texts(css(".plan li span")) == ["Chemical analysis (OES)", "Tensile test"]
     expect tab.texts(css(".plan li small")) == ["on piece B", "on piece C"]
@@ -165,7 +165,7 @@ test "an analyst who keeps taking the first step finishes all ten common tests" 
   play(() => {
     lab = empty_lab(length: 240)
     for test in common_tests { lab.list(test) }
-    tab = lab.ann.open_tab("/cases/{lab.id}")
+    tab = lab.open_as(lab.ann)
     for _ in 0..20 {
       if not tab.is_visible("Start step 1…") { break }
       tab.click("Start step 1…")
@@ -178,12 +178,9 @@ test "an analyst who keeps taking the first step finishes all ten common tests" 
   })
 }
 
-// The last release without places wrote this in a scene, and showed what's expected below.
-pub const store_before_places: [u8] = embed "../../src/store_before_places.bin"
-
 test "a case that was saved before there were places has the same tests, order and log" {
   play_saved_case(store_before_places, lab => {
-    tab = lab.cy.open_tab("/cases/{lab.id}")
+    tab = lab.open_as(lab.cy)
     expect tab.texts(css(".verdict")) == ["Safe on piece B.", "Safe on piece C.", "Run on piece C."]
     expect tab.texts(css(".plan li span")) == ["SEM fractography", "Cut piece C", "Tensile test"]
     expect tab.texts(css(".plan li small"))
@@ -215,7 +212,7 @@ test "following the order keeps a fracture face that it showed as kept" {
       lab.list(test)
     }
 
-    _ = follow_order(lab.ann.open_tab("/cases/{lab.id}"))
+    _ = follow_order(lab.open_as(lab.ann))
     bench = lab.bench()
     expect bench.pending().is_empty()
     expect bench.pieces.any(piece => piece.is_on_bench() and piece.has_face())
@@ -241,15 +238,13 @@ fn lab_with(length: Length, cut_at: Length?, tests: [NewTest], places: [Place] =
 fn face_after_order(lab: Lab) -> Mm {
   (bench, saw) = (lab.bench(), lab.file().details.saw)
   shown = as_shown(bench, saw)
-  _ = follow_order(lab.ann.open_tab("/cases/{lab.id}"))
+  _ = follow_order(lab.open_as(lab.ann))
   followed = lab.bench()
   expect shown.pending().is_empty() and followed.pending().is_empty()
   min(face_left(shown), face_left(followed))
 }
 
-fn order_details(lab: Lab) -> List<Text> {
-  lab.cy.open_tab("/cases/{lab.id}").texts(css(".plan li small"))
-}
+fn order_details(lab: Lab) -> List<Text> { lab.open_as(lab.cy).texts(css(".plan li small")) }
 
 test "with metal to spare, the order doesn't saw just behind the face, at first or partway" {
   play(() => {
@@ -318,7 +313,7 @@ test "the ten common tests get three specimens from the far end, and leave the f
 
 // Each step of the order, as in "Cut piece A into B (1 mm) and C (120 mm)".
 fn order_shown(lab: Lab) -> List<Text> {
-  tab = lab.cy.open_tab("/cases/{lab.id}")
+  tab = lab.open_as(lab.cy)
   (actions, details) = (tab.texts(css(".plan li span")), tab.texts(css(".plan li small")))
   List.filled_by(actions.size, i => "{actions[i]} {details[i]}")
 }
@@ -357,7 +352,7 @@ test "five tests on the marked shaft get three specimens, and leave the face 41 
       "Cut piece C into H (156 mm) and I (60 mm)",
       "Charpy impact test on piece I",
     ]
-    _ = follow_order(lab.ann.open_tab("/cases/{lab.id}"))
+    _ = follow_order(lab.open_as(lab.ann))
     expect lab.bench().pending().is_empty() and face_left(lab.bench()) == 41
   })
 }

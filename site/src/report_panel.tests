@@ -1,8 +1,8 @@
 import test_tabs { becomes_true, css }
 import server/scenarios
-import ../../src/closing { lab_without_findings, no_finding, play_old_case }
+import ../../src/lab { busy_lab, empty_lab, lab_without_findings, no_finding }
 import ../../src/main { play }
-import ../../src/work { busy_lab, empty_lab }
+import ../../src/old_stores { play_saved_case, store_before_detailed_log }
 
 with scenarios, test_tabs
 
@@ -10,7 +10,7 @@ test "the lab closes a finished case, and the client lands on its report" {
   play(() => {
     lab = busy_lab()
     lab.cut(0, 30, [:shape, :stress, :surface, :strength])
-    analyst = lab.ann.open_tab("/cases/{lab.id}")
+    analyst = lab.open_as(lab.ann)
     expect not analyst.is_visible("Close the case")
     lab.run(1, 1, "Beach marks")
     lab.give_up(lab.cy, 0)
@@ -20,7 +20,7 @@ test "the lab closes a finished case, and the client lands on its report" {
     analyst.click("Close with this conclusion")
     expect analyst.is_visible("Closed") and not analyst.is_visible("Cut a piece")
 
-    client = lab.cy.open_tab("/cases/{lab.id}")
+    client = lab.open_as(lab.cy)
     expect client.is_visible("Final report") and not client.is_visible("Reopen")
     expect client.texts(css(".conclusion p")) == ["Fatigue from the keyway"]
     expect client.texts(css(".outcome"))
@@ -42,7 +42,7 @@ test "the lab closes a finished case, and the client lands on its report" {
 test "the form for closing names each test that lacks a finding, until none does" {
   play(() => {
     lab = lab_without_findings()
-    tab = lab.ann.open_tab("/cases/{lab.id}")
+    tab = lab.open_as(lab.ann)
     for (test, lacking) in [("Deposits", "“Deposits” and “SEM”"), ("SEM", "“SEM”")] {
       tab.click("Close the case")
       expect tab.texts(css("dialog .alert")) == ["{no_finding} {lacking}."]
@@ -62,8 +62,8 @@ test "the form for closing names each test that lacks a finding, until none does
 }
 
 test "a case that an earlier release closed with no finding still has its final report" {
-  play_old_case(lab => {
-    tab = lab.cy.open_tab("/cases/{lab.id}")
+  play_saved_case(store_before_detailed_log, lab => {
+    tab = lab.open_as(lab.cy)
     expect tab.is_visible("Closed") and tab.is_visible("Final report")
     expect tab.texts(css(".outcome")) == [
       "Deposits, on piece C (32 to 100 mm).",
@@ -75,7 +75,7 @@ test "a case that an earlier release closed with no finding still has its final 
 test "a change of saw reaches the planner and the next cut" {
   play(() => {
     lab = busy_lab()
-    tab = lab.ann.open_tab("/cases/{lab.id}")
+    tab = lab.open_as(lab.ann)
     tab.click("More")
     expect not tab.is_visible("Delete the case")
     tab.click("Edit the details and the saw")
@@ -91,7 +91,7 @@ test "a change of saw reaches the planner and the next cut" {
 test "a new case is deleted once that's confirmed" {
   play(() => {
     lab = empty_lab()
-    tab = lab.ann.open_tab("/cases/{lab.id}")
+    tab = lab.open_as(lab.ann)
     tab.click("More")
     tab.click("Delete the case")
     tab.click("Delete")

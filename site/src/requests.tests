@@ -1,10 +1,10 @@
 import random
-import test_tabs { BrowserTab, becomes_true, css }
+import test_tabs { becomes_true, css, BrowserTab }
 import server/scenarios
 import ../../share/lengths { Length }
 import ../../share/slow_model { fewest_by_model }
+import ../../src/lab { busy_lab, empty_lab, Lab }
 import ../../src/main { play }
-import ../../src/work { busy_lab, empty_lab, Lab }
 import ./outlook { drawn_lab }
 import ./plan_panel { common_test }
 import ./tests_panel { names_in }
@@ -14,7 +14,7 @@ with scenarios, test_tabs
 test "the lab asks, the client gives a test up, and the held test becomes safe" {
   play(() => {
     lab = busy_lab()
-    (analyst, client) = (lab.ann.open_tab("/cases/{lab.id}"), lab.cy.open_tab("/cases/{lab.id}"))
+    (analyst, client) = (lab.open_as(lab.ann), lab.open_as(lab.cy))
     expect not analyst.is_visible("Give up Deposits") and not client.is_visible("Run Deposits")
     analyst.click("Ask to give up Deposits")
     analyst.type("Why you're asking", "The EDS is down for a month")
@@ -34,12 +34,12 @@ test "the client keeps one test, and the lab withdraws its request about another
   play(() => {
     lab = busy_lab()
     for test in 0..2 { lab.ask(Size(test), "We're short of metal") }
-    client = lab.cy.open_tab("/cases/{lab.id}")
+    client = lab.open_as(lab.cy)
     client.click("Keep SEM")
     client.click("Keep this test")
     expect client.texts(css(".request b")) == ["The lab asks you to give up “Deposits”."]
 
-    lab.ann.open_tab("/cases/{lab.id}").click("Withdraw the request about Deposits")
+    lab.open_as(lab.ann).click("Withdraw the request about Deposits")
     expect lab.file().requests.is_empty() and lab.bench().pending() == [0, 1]
   })
 }
@@ -47,7 +47,7 @@ test "the client keeps one test, and the lab withdraws its request about another
 test "a client who gives up a test that has just been run is told so" {
   play(() => {
     lab = busy_lab()
-    client = lab.cy.open_tab("/cases/{lab.id}")
+    client = lab.open_as(lab.cy)
     client.click("Give up Deposits")
     lab.run(0, 0)
     client.click("Give up this test")
@@ -70,7 +70,7 @@ const none_has_to_go = "No test has to go. The lab can do every pending test."
 test "the client isn't told that a test is in the way when both can be done" {
   play(() => {
     lab = lab_with([deposits, sem])
-    tab = lab.cy.open_tab("/cases/{lab.id}")
+    tab = lab.open_as(lab.cy)
     tab.click("Give up {each(deposits, sem)}")
     expect not tab.has_text(css("dialog"), "go ahead") and tab.is_visible(none_has_to_go)
     tab.click("Give up this test")
@@ -91,7 +91,7 @@ const tensile = "Tensile test"
 test "the form says how many tests have to go, and how many would without this one" {
   play(() => {
     lab = lab_with([deposits, sem, tensile, tensile, tensile, tensile])
-    tab = lab.cy.open_tab("/cases/{lab.id}")
+    tab = lab.open_as(lab.cy)
     now = "At the fewest, 1 test has to go now. If you gave this one up,"
     expect advice_on(tab, deposits) == "{now} 1 still would."
     for number in ["", " (2)", " (3)", " (4)"] {
@@ -103,7 +103,7 @@ test "the form says how many tests have to go, and how many would without this o
 test "when two tests have to go, the order only runs the harmless one, and each form counts them" {
   play(() => {
     lab = lab_with([deposits, tensile, tensile, tensile, tensile, tensile])
-    tab = lab.cy.open_tab("/cases/{lab.id}")
+    tab = lab.open_as(lab.cy)
     expect tab.texts(css(".plan li span")) == [deposits]
     expect tab.has_text(css(".plan"), "At the fewest, 2 tests have to go.")
     now = "At the fewest, 2 tests have to go now. If you gave this one up,"
@@ -121,7 +121,7 @@ test "with too many tests to count, the form still agrees with the order" {
 
     lab = lab_with([tensile, tensile, tensile], length: length)
     for _ in 0..9 { lab.list(common_test("Charpy impact test")) }
-    tab = lab.cy.open_tab("/cases/{lab.id}")
+    tab = lab.open_as(lab.cy)
     told = advice_on(tab, tensile)
     expect tab.has_text(css(".plan"), order) and told.starts_with(advice)
     expect not told.bytes.any(byte => byte.is_digit())
@@ -136,7 +136,7 @@ test "for every test of a drawn case, the form has the model's counts and the or
   play(() => {
     var rng = random.new(seed)
     lab = drawn_lab(edit rng, has_places: each(false, true))
-    (tab, file) = (lab.cy.open_tab("/cases/{lab.id}"), lab.file())
+    (tab, file) = (lab.open_as(lab.cy), lab.file())
     now = fewest_by_model(file.bench, file.details.saw)
     expect tab.is_visible("Every pending test can be done.") == (now == 0)
     expect tab.has_text(css(".plan"), "At the fewest, {now} test") == (now > 0)

@@ -1,9 +1,8 @@
 // Marking places, and seeing them on the drawings.
-import test_tabs { BoundingBox, BrowserTab, css }
+import test_tabs { css, BoundingBox, BrowserTab }
 import server/scenarios
-import ../../share/places { Place }
+import ../../src/lab { marked_lab, Lab }
 import ../../src/main { play }
-import ../../src/work { marked_lab, Lab }
 
 with scenarios, test_tabs
 
@@ -23,7 +22,7 @@ fn labels_on(tab: BrowserTab, drawing: Str, piece: Int) -> List<Text> {
 test "the client sees each place that the analyst marks, on the drawing and in the log" {
   play(() => {
     lab = marked_lab()
-    analyst = lab.ann.open_tab("/cases/{lab.id}")
+    analyst = lab.open_as(lab.ann)
     for (name, from, to, reason) in [
       ("Groove", "200", "200", "has to end further from the broken end"),
       ("Thread", "390", "400.01", "only 400 mm long"),
@@ -39,7 +38,7 @@ test "the client sees each place that the analyst marks, on the drawing and in t
     analyst.click("More")
     expect analyst.is_visible("Delete the case")
 
-    client = lab.cy.open_tab("/cases/{lab.id}?show=log")
+    client = lab.open_as(lab.cy, query: "show=log")
     expect client.texts(css(".place-name")) == ["Near the break", "Keyway", "Shoulder", "Thread"]
     expect client.texts(css(".log b"))[..4] == [
       "Marked “Shoulder”, 170 to 190 mm from the broken end",
@@ -57,7 +56,7 @@ test "a place is drawn under just the pieces that have some of it, or else named
     lab.cut(0, 155)
     lab.cut(1, 30)
     lab.mark(Place { name: "Groove", from: 155, to: 157 })
-    tab = lab.cy.open_tab("/cases/{lab.id}")
+    tab = lab.open_as(lab.cy)
     expect labels_on(tab, ".bench", 1) == ["Near the break", "0 to 30 mm"]
     expect labels_on(tab, ".bench", 2) == ["Keyway", "140 to 155 mm"]
     expect labels_on(tab, ".bench", 3) == ["Keyway", "157 to 180 mm"]
@@ -71,7 +70,7 @@ test "each place's bar is to scale, and its name stays under its piece, on a pho
     lab = marked_lab()
     lab.mark(Place { name: "Thread".repeat(20), from: 390, to: 400 })
     lab.cut(0, 98)
-    tab = lab.cy.open_tab("/cases/{lab.id}")
+    tab = lab.open_as(lab.cy)
     for width in [390, 1_280] {
       tab.resize(width, 800)
       expect not tab.overflows_horizontally(css("html, .shaft, .piece"))
@@ -126,7 +125,7 @@ fn rows_of_places(tab: BrowserTab, drawing: Str) -> Int {
 test "eight places that lie apart share rows, with each name on one line, on a phone too" {
   play(() => {
     lab = lab_with_eight_places()
-    tab = lab.cy.open_tab("/cases/{lab.id}")
+    tab = lab.open_as(lab.cy)
     for (width, most_rows) in [(1_280, 2), (390, 4)] {
       tab.resize(width, 800)
       expect rows_of_places(tab, ".bench") <= most_rows
@@ -150,7 +149,7 @@ test "places that touch, overlap or have long or wide names don't run into each 
     }
 
     if each(false, true) { lab.cut(0, 65) }
-    tab = lab.ann.open_tab("/cases/{lab.id}")
+    tab = lab.open_as(lab.ann)
     tab.click("Cut a piece")
     for width in [320, 390, 600, 800, 1_000, 1_280] {
       tab.resize(width, 800)
@@ -164,7 +163,7 @@ test "the cut's form shows places on both parts, and names those that it would d
     lab = marked_lab()
     lab.mark(Place { name: "Shoulder", from: 170, to: 190 })
     lab.cut(0, 98)
-    tab = lab.ann.open_tab("/cases/{lab.id}")
+    tab = lab.open_as(lab.ann)
     tab.click("Cut a piece")
 
     // Piece C begins at 100 mm.

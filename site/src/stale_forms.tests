@@ -1,17 +1,16 @@
 // Forms that are open while someone else changes the case.
-import test_tabs { BrowserTab, css, wait }
+import test_tabs { css, wait, BrowserTab }
 import server/scenarios
 import ../../share/bench { NewTest }
 import ../../share/evidence { Evidence }
 import ../../share/lengths { digits, Length, Waste }
 import ../../share/pieces { Saw }
 import ../../share/places { Place }
-import ../../share/samples { keyway, near_the_break, moved_keyway }
+import ../../share/samples { keyway, moved_keyway, near_the_break }
 import ../../src/account { signed_in, while_signed_out }
-import ../../src/closing { no_finding }
+import ../../src/lab { empty_lab, marked_lab, no_finding, Lab }
 import ../../src/main { play }
 import ../../src/state { Details }
-import ../../src/work { empty_lab, marked_lab, Lab }
 import ./case_screen { at_keyway }
 import ./plan_panel { common_test }
 
@@ -20,7 +19,7 @@ with scenarios, test_tabs
 test "a correction that was typed before signing in again doesn't overwrite a colleague's" {
   play(() => {
     lab = marked_lab()
-    tab = signed_in("admin").open_tab("/cases/{lab.id}")
+    tab = lab.open_as(signed_in("admin"))
     for target in ["Correct a place", at_keyway] { tab.click(target) }
     tab.type("From (mm)", "141")
     tab.type("To (mm)", "181")
@@ -65,7 +64,7 @@ fn open_form(lab: Lab, form: Form) -> BrowserTab {
   }
 
   if form is :close { lab.cut(0, 50) }
-  tab = signed_in(form.person).open_tab("/cases/{lab.id}")
+  tab = lab.open_as(signed_in(form.person))
   match form {
     :correct => {
       for target in ["Correct a place", at_keyway] { tab.click(target) }
@@ -163,7 +162,7 @@ test "a listing isn't held up by the correction of another place" {
 test "a listing goes by the place that's chosen when it's sent, as that was when the form opened" {
   play(() => {
     lab = marked_lab()
-    tab = signed_in("admin").open_tab("/cases/{lab.id}")
+    tab = lab.open_as(signed_in("admin"))
     tab.click("List a test")
     tab.type("Start from a common test", "Metallography")
     (first, last, presses) = each(
@@ -198,7 +197,7 @@ test "a finding that's added under the form for closing ends its warning, and st
     lab.run(0, 0, "  ")
     lab.run(1, 0, "Beach marks")
     lab.give_up(lab.cy, 2)
-    tab = signed_in("admin").open_tab("/cases/{lab.id}")
+    tab = lab.open_as(signed_in("admin"))
     tab.click("Close the case")
     tab.type("Conclusion: why did the shaft break?", "Fatigue")
     expect tab.texts(css("dialog .alert")) == ["{no_finding} “Deposit analysis (EDS)”."]
@@ -233,7 +232,7 @@ test "a step is refused once after an edit of the usual saw, and not after any o
 test "a cut is refused for a correction, and then again for a later edit of the usual saw" {
   play(() => {
     lab = marked_lab()
-    tab = signed_in("admin").open_tab("/cases/{lab.id}")
+    tab = lab.open_as(signed_in("admin"))
     tab.click("Cut a piece")
     tab.type("Near part (mm)", "100")
     lab.correct(1, moved_keyway)
@@ -274,7 +273,7 @@ test "a cut is recorded with what the analyst entered, and with the usual saw fo
   set_time_limit(3m)
   play(() => {
     lab = empty_lab(length: 400)
-    tab = signed_in("admin").open_tab("/cases/{lab.id}")
+    tab = lab.open_as(signed_in("admin"))
     tab.click("Cut a piece")
     tab.type("Near part (mm)", "100")
     typed = each(none, some(Waste(2)), some(Waste(3)))

@@ -1,9 +1,9 @@
-import test_tabs { BrowserTab, css }
+import test_tabs { css, BrowserTab }
 import server/scenarios
 import ../../share/bench { NewTest }
 import ../../share/evidence { Evidence }
+import ../../src/lab { busy_lab, empty_lab }
 import ../../src/main { play }
-import ../../src/work { busy_lab, empty_lab }
 
 with scenarios, test_tabs
 
@@ -13,7 +13,7 @@ pub fn names_in(tab: BrowserTab, group: Str) -> List<Text> { tab.texts(css(".is-
 test "each test is shown as safe or on hold, with the reason" {
   play(() => {
     lab = busy_lab()
-    tab = lab.ann.open_tab("/cases/{lab.id}")
+    tab = lab.open_as(lab.ann)
     expect names_in(tab, "safe") == ["Deposits"] and names_in(tab, "held") == ["SEM"]
     expect tab.texts(css(".verdict")) == [
       "Safe on piece A.",
@@ -41,7 +41,7 @@ test "a test that holds up many others says how many, and each heading counts it
     }
 
     lab.list(NewTest { name: "Melt", length: 5, needs: [:chemistry], destroys: Evidence.all })
-    tab = lab.ann.open_tab("/cases/{lab.id}")
+    tab = lab.open_as(lab.ann)
     expect tab.texts(css(".standing h2 span")) == ["4", "1"]
     expect tab.is_visible(
       "It would destroy the evidence of piece A, the last piece for 4 other tests."
@@ -53,7 +53,7 @@ test "each test shows its own finding, or the client's reason, and not the lab's
   play(() => {
     lab = busy_lab()
     lab.ask(0, "Is it still needed?")
-    client = lab.cy.open_tab("/cases/{lab.id}")
+    client = lab.open_as(lab.cy)
     client.click("Give up Deposits")
     client.type("A note for the lab, if you like", "We know the water is salty")
     client.click("Give up this test")
@@ -67,7 +67,7 @@ test "each test shows its own finding, or the client's reason, and not the lab's
 test "an analyst lists a common test, with her own changes" {
   play(() => {
     lab = empty_lab()
-    tab = lab.ann.open_tab("/cases/{lab.id}")
+    tab = lab.open_as(lab.ann)
     expect tab.is_visible("No tests yet")
     tab.click("List a test")
     tab.type("Start from a common test", "SEM fractography")
@@ -75,14 +75,14 @@ test "an analyst lists a common test, with her own changes" {
     tab.click("Destroys: surface marks")
     tab.click("List this test")
     expect tab.texts(css(".kind-chip")) == ["12.5 mm", "fracture face", "deposits", "surface marks"]
-    expect not lab.cy.open_tab("/cases/{lab.id}").is_visible("List a test")
+    expect not lab.open_as(lab.cy).is_visible("List a test")
   })
 }
 
 test "a mistake in a test is explained, and what was typed stays" {
   play(() => {
     lab = empty_lab()
-    tab = lab.ann.open_tab("/cases/{lab.id}")
+    tab = lab.open_as(lab.ann)
     tab.click("List a test")
     tab.type("Name", "Bend test")
     tab.type("Length required (mm)", "0")
@@ -101,7 +101,7 @@ test "a mistake in a test is explained, and what was typed stays" {
 test "a test is listed once, whatever the network does" {
   play(() => {
     lab = empty_lab()
-    tab = lab.ann.open_tab("/cases/{lab.id}")
+    tab = lab.open_as(lab.ann)
     tab.click("List a test")
     tab.type("Start from a common test", "Metallography")
     tab.set_network(each(:lost_request(1), :lost_reply(1), :repeat(5s)))

@@ -1,11 +1,11 @@
 // Leaving a form by a click beside it, by Escape and by Cancel.
-import test_tabs { BrowserTab, css, wait }
+import test_tabs { css, wait, BrowserTab }
 import server/scenarios
 import ../../share/bench { NewTest, Run }
 import ../../share/pieces { Cut, Saw }
 import ../../share/samples { moved_keyway }
+import ../../src/lab { busy_lab, list_both_tests, marked_lab, png, Lab }
 import ../../src/main { play }
-import ../../src/work { busy_lab, list_both_tests, marked_lab, png, Lab }
 import ./case_screen { at_keyway }
 import ./dialogs { Job }
 
@@ -23,7 +23,7 @@ test "a conclusion or a finding outlasts a click beside its form, and Escape ask
   play(() => {
     lab = busy_lab()
     for test in 0..2 { lab.run(Size(test), 0, "Nothing unusual") }
-    tab = lab.ann.open_tab("/cases/{lab.id}")
+    tab = lab.open_as(lab.ann)
     (open, field, send) = each(
       ("Close the case", "Conclusion: why did the shaft break?", "Close with this conclusion"),
       ("Add a finding to SEM", "Finding", "Add this finding"),
@@ -89,7 +89,7 @@ fn tab_for(job: Job) -> (Lab, BrowserTab) {
   }
 
   person = if job is :keep(_) | :give_up(_) { copy lab.cy } else { copy lab.ann }
-  tab = person.open_tab("/cases/{lab.id}")
+  tab = lab.open_as(person)
   (lab, tab)
 }
 
