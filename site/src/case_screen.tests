@@ -5,9 +5,10 @@ import ../../share/lengths { Length }
 import ../../src/lab { empty_lab, marked_lab, Lab }
 import ../../src/main { play }
 import ../../src/old_stores { play_saved_case, store_before_places }
-import ./plan_panel { list_destructive }
-import ./shaft_view { mark_by_form }
-import ./tests_panel { names_in }
+import ./page_helpers {
+  at_break, at_keyway, list_by_form, mark_by_form, names_in, report_after_order,
+}
+import ./sample_labs { list_destructive }
 
 with scenarios, test_tabs
 
@@ -71,30 +72,6 @@ test "every screen shows repeats just as if they'd been listed with numbers" {
 }
 
 // ## Tests with places
-
-const at_break = "Near the break, 0 to 30 mm"
-pub const at_keyway = "Keyway, 140 to 180 mm"
-
-// The place is chosen first, so the common test mustn't reset it.
-pub fn list_by_form(tab: BrowserTab, common: Str, place: Str? = none, length: Str? = none) {
-  tab.click("List a test")
-  if place is some(choice) { tab.type("Place", choice) }
-  tab.type("Start from a common test", common)
-  if length is some(typed) { tab.type("Length required (mm)", typed) }
-  tab.click("List this test")
-}
-
-// Takes the order's first step until there's none, and returns what the report then says.
-pub fn follow_order(tab: BrowserTab) -> List<Text> {
-  for _ in 0..10 {
-    if not tab.is_visible("Start step 1…") { break }
-    tab.click("Start step 1…")
-    tab.click(css("dialog .primary"))
-  }
-
-  tab.click("Report")
-  tab.texts(css(".outcome")).map(text => text.replace(" No finding has been written.", ""))
-}
 
 test "deposits on the far piece are no spare for those at the break" {
   play(() => {
@@ -190,7 +167,7 @@ test "the order takes a specimen from the place, and the report says where it la
 
     list_by_form(tab, "Metallography", place: place)
     expect tab.count(css(".plan li")) == 3 and tab.count(css(".plan .is-cut")) == 2
-    expect follow_order(tab) == ["Metallography at {told}."]
+    expect report_after_order(tab) == ["Metallography at {told}."]
     faces = lab.bench().pieces.filter(it => it.is_on_bench() and it.has_face())
     expect faces.map(it => "{it.length}") == [with_face]
   })
@@ -220,7 +197,7 @@ test "two specimens just fit the keyway, and a hundredth more costs one of them"
     expect tab.has_text(css(".outlook .warning"), "finds no way to do {one} and {other}.")
     expect tab.is_enabled("Record the cut")
     tab.click("Cancel")
-    expect follow_order(tab).map(text => Text(text.cut_last('(').1 else ""))
+    expect report_after_order(tab).map(text => Text(text.cut_last('(').1 else ""))
       == ["161 to 180 mm).", "140 to 159 mm)."]
   })
 }
@@ -247,7 +224,7 @@ test "other tests are fitted on both sides of a place, if it leaves them room" {
     }
 
     expect tab.is_visible("Every pending test can be done.")
-    expect follow_order(tab).map(text => Text(text.cut_last('(').1 else ""))
+    expect report_after_order(tab).map(text => Text(text.cut_last('(').1 else ""))
       == ["79 to 199 mm).", "0 to 60 mm).", "62 to 77 mm)."]
   })
 }

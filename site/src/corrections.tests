@@ -8,44 +8,34 @@ import ../../src/account { signed_in }
 import ../../src/lab { empty_lab, marked_lab }
 import ../../src/main { play }
 import ../../src/old_stores { play_saved_case, store_before_corrections }
-import ./case_screen { at_keyway, follow_order, list_by_form }
-import ./plan_panel { common_test }
-import ./shaft_view { mark_by_form }
+import ./dialogs { Job }
+import ./page_helpers {
+  a_cut, a_run, ask_to_delete, at_keyway, correct_keyway, list_by_form, mark_by_form, open_form,
+  place_fields, report_after_order, save_place,
+}
+import ./sample_labs { chemistry, common_test, metallography }
 
 with scenarios, test_tabs
 
-const labels: [Str] = ["Name", "From (mm)", "To (mm)"]
-
-fn open_form(tab: BrowserTab, place: Str) {
-  tab.click("Correct a place")
-  tab.click(place)
-}
-
-fn save(tab: BrowserTab, name: Str, from: Str, to: Str) {
-  for i, text in [name, from, to] { tab.type(labels[i], text) }
-  tab.click("Save")
-}
-
-fn correct_keyway(tab: BrowserTab, name: Str, from: Str, to: Str) {
-  open_form(tab, at_keyway)
-  save(tab, name, from, to)
-}
-
-fn fields_of(tab: BrowserTab) -> List<Text> { labels.map(label => tab.value(label)) }
+fn fields_of(tab: BrowserTab) -> List<Text> { place_fields.map(label => tab.value(label)) }
 
 test "the form opens on the present values, and the client sees the correction" {
   play(() => {
     lab = marked_lab()
     analyst = lab.open_as(lab.ann)
-    open_form(analyst, "Near the break, 0 to 30 mm")
+    open_form(analyst, lab, :correct_place(0))
     analyst.type("To (mm)", "31")
     analyst.click("Cancel")
-    open_form(analyst, at_keyway)
+    open_form(analyst, lab, :correct_place(1))
     expect fields_of(analyst) == ["Keyway", "140", "180"]
-    save(analyst, "Keyway", "145", "185")
-    open_form(analyst, "Keyway, 145 to 185 mm")
+    save_place(analyst, "Keyway", "145", "185")
+    open_form(analyst, lab, :correct_place(1))
     analyst.click("Save")
     expect analyst.count(css("dialog")) == 0
+    analyst.click("Correct a place")
+    expect analyst.texts(css(".places-menu [role=menuitem]"))
+      == ["Near the break, 0 to 30 mm", "Keyway, 145 to 185 mm"]
+    analyst.press("escape")
 
     client = lab.open_as(lab.cy, query: "show=log")
     expect client.texts(css(".place-label > *"))
@@ -56,8 +46,7 @@ test "the form opens on the present values, and the client sees the correction" 
       == ["From", "140 mm", "145 mm", "To", "180 mm", "185 mm"]
     expect not client.is_visible("Correct a place")
 
-    analyst.click("More")
-    analyst.click("Delete the case")
+    ask_to_delete(analyst)
     analyst.click("Delete")
     expect analyst.is_visible("No cases yet")
   })
@@ -67,19 +56,19 @@ test "a place is renamed, its old name is used again, and a mistake is explained
   play(() => {
     lab = marked_lab()
     tab = lab.open_as(lab.ann)
-    correct_keyway(tab, "Key way", "140", "180")
-    open_form(tab, "Key way, 140 to 180 mm")
-    save(tab, "Drive keyway", "140", "180")
+    correct_keyway(tab, lab, "Key way", "140", "180")
+    open_form(tab, lab, :correct_place(1))
+    save_place(tab, "Drive keyway", "140", "180")
     mark_by_form(tab, "Keyway", "140", "180")
 
-    open_form(tab, "Drive keyway, 140 to 180 mm")
+    open_form(tab, lab, :correct_place(1))
     for (name, from, to, reason) in [
       ("near the BREAK", "140", "180", "already has a place called “Near the break”"),
       (" ", "140", "180", "Enter up to 120 characters."),
       ("Drive keyway", "180", "180", "has to end further from the broken end"),
       ("Drive keyway", "140", "400.01", "only 400 mm long"),
     ] {
-      save(tab, name, from, to)
+      save_place(tab, name, from, to)
       expect tab.has_text(css(".field-error"), reason) and fields_of(tab) == [name, from, to]
     }
 
@@ -96,8 +85,8 @@ test "any marked place can be corrected, even one that the saw has taken, and no
     tab.click("Mark a place")
     expect tab.has_text(css("dialog"), "Once it's marked, a place can't be removed.")
     mark_by_form(tab, "Groove", "50", "52")
-    open_form(tab, "Groove, 50 to 52 mm")
-    save(tab, "Groove", "55", "57")
+    open_form(tab, lab, :correct_place(0))
+    save_place(tab, "Groove", "55", "57")
     expect tab.texts(css(".place-name")) == ["Groove"] and tab.count(css(".gone")) == 0
   })
 }
@@ -123,9 +112,9 @@ test "a test's card and the cut's form go by the corrected place" {
     list_by_form(tab, "Magnetic particle inspection", place: at_keyway, length: "40")
     expect safe_cuts(tab, ["143", "180"], "Keyway") == ["180"]
 
-    correct_keyway(tab, "Drive keyway", "145", "184.99")
+    correct_keyway(tab, lab, "Drive keyway", "145", "184.99")
     expect tab.has_text(css("dialog"), "no suitable piece for “Magnetic particle inspection”")
-    save(tab, "Drive keyway", "145", "185")
+    save_place(tab, "Drive keyway", "145", "185")
     expect tab.texts(css(".test-place")) == ["At “Drive keyway” (145 to 185 mm)"]
     expect safe_cuts(tab, ["143", "180", "185"], "Drive keyway") == ["143", "185"]
     expect lab.cut(0, 180) fails e and e.message.ends_with("at “Drive keyway”.")
@@ -152,8 +141,8 @@ test "the order takes its specimen from the corrected place" {
     lab = marked_lab()
     tab = lab.open_as(lab.ann)
     list_by_form(tab, "Metallography", place: at_keyway)
-    correct_keyway(tab, "Keyway", "145", "185")
-    expect follow_order(tab)
+    correct_keyway(tab, lab, "Keyway", "145", "185")
+    expect report_after_order(tab)
       == ["Metallography at “Keyway” (145 to 185 mm), on piece E (170 to 185 mm)."]
   })
 }
@@ -165,7 +154,7 @@ test "a correction changes which pieces are safe, and outlasts a restart" {
     tab = lab.open_as(lab.ann)
     list_by_form(tab, "Metallography", place: at_keyway)
     expect tab.texts(css(".verdict")) == ["Safe on piece B or C."]
-    correct_keyway(tab, "Keyway", "150", "190")
+    correct_keyway(tab, lab, "Keyway", "150", "190")
     expect tab.texts(css(".verdict")) == ["Safe on piece C."]
 
     kill()
@@ -184,7 +173,7 @@ test "a hundredth more of the keyway lets both tests be done" {
     }
 
     expect tab.has_text(css(".plan"), "1 test has to go.")
-    correct_keyway(tab, "Keyway", "140", "180.01")
+    correct_keyway(tab, lab, "Keyway", "140", "180.01")
     expect tab.is_visible("Every pending test can be done.")
   })
 }
@@ -203,7 +192,7 @@ test "a test that was run says so if its piece is short of the corrected place" 
       ("160", "{since} none of that piece lies inside it."),
     )
 
-    correct_keyway(tab, "Slot", from, "185")
+    correct_keyway(tab, lab, "Slot", from, "185")
     expect tab.texts(css(".verdict")) == ["Run on piece B.{told}"]
     tab.click("Report")
     expect tab.texts(css(".outcome")) == [
@@ -220,7 +209,7 @@ test "of two analysts who correct a place of an older case, the slower one is re
     (arrival, lines) = (each(Arrival.all), lab.file().log.size)
     faster = lab.open_as(lab.ann)
     slower = lab.open_as(signed_in("admin"))
-    for tab in [faster, slower] { open_form(tab, at_keyway) }
+    for tab in [faster, slower] { open_form(tab, lab, :correct_place(1)) }
 
     for moment in Arrival.all {
       if moment is :before_saving {
@@ -233,7 +222,7 @@ test "of two analysts who correct a place of an older case, the slower one is re
         slower.click("Save")
       }
 
-      if moment == arrival { save(faster, "Keyway", "145", "185") }
+      if moment == arrival { save_place(faster, "Keyway", "145", "185") }
       wait(15s)
     }
 
@@ -252,7 +241,7 @@ test "saving again keeps the other analyst's correction of a field that wasn't t
   play(() => {
     lab = marked_lab()
     tab = lab.open_as(signed_in("admin"))
-    open_form(tab, at_keyway)
+    open_form(tab, lab, :correct_place(1))
     tab.type("Name", "Drive keyway")
     lab.correct(1, moved_keyway)
     wait(15s)
@@ -265,11 +254,11 @@ test "a save is only held up by a correction of its own place, even one that was
   play(() => {
     (lab, other) = (marked_lab(), Size(each(0, 1)))
     tab = lab.open_as(signed_in("admin"))
-    open_form(tab, at_keyway)
+    open_form(tab, lab, :correct_place(1))
     was = copy lab.bench().places[other]
     for place in [Place { ..was, to: 190 }, was] { lab.correct(other, place) }
     wait(15s)
-    save(tab, "Keyway", "145", "185")
+    save_place(tab, "Keyway", "145", "185")
     expect (lab.bench().places[1] == moved_keyway) == (other == 0)
   })
 }
@@ -278,9 +267,9 @@ test "a correction whose reply is lost is saved once, and isn't taken for someon
   play(() => {
     lab = marked_lab()
     tab = lab.open_as(lab.ann)
-    open_form(tab, at_keyway)
+    open_form(tab, lab, :correct_place(1))
     tab.set_network(:lost_reply(1))
-    save(tab, "Keyway", "145", "185")
+    save_place(tab, "Keyway", "145", "185")
     wait(45s)
     expect lab.file().log.size == 4 and tab.count(css("dialog")) == 0
   })
@@ -290,14 +279,14 @@ test "a cut, a test run or giving up is stopped once if the place is corrected u
   play(() => {
     lab = marked_lab()
     lab.list(NewTest { name: "Etch", length: 10, needs: [:surface], place: 1 })
-    (person, open, send) = each(
-      (copy lab.ann, "Cut a piece", "Record the cut"),
-      (copy lab.ann, "Run Etch", "Record the test"),
-      (copy lab.cy, "Give up Etch", "Give up this test"),
+    (person, job, send) = each(
+      (copy lab.ann, a_cut, "Record the cut"),
+      (copy lab.ann, a_run, "Record the test"),
+      (copy lab.cy, Job.give_up(0), "Give up this test"),
     )
 
     tab = lab.open_as(person)
-    tab.click(open)
+    open_form(tab, lab, job)
     lab.correct(1, moved_keyway)
     wait(15s)
     for lines in [5, 6] {
@@ -313,7 +302,7 @@ test "an analyst's own correction doesn't stop her from withdrawing a request" {
     lab.list(NewTest { name: "Etch", length: 10, needs: [:surface], place: 1 })
     lab.ask(0, "We're short of metal")
     tab = lab.open_as(lab.ann)
-    correct_keyway(tab, "Keyway", "145", "185")
+    correct_keyway(tab, lab, "Keyway", "145", "185")
     tab.click("Withdraw the request about Etch")
     expect lab.file().requests.is_empty()
   })
@@ -324,7 +313,7 @@ test "an analyst's own correction doesn't stop her from withdrawing a request" {
 test "the card and the report don't move a finished test along with its place" {
   play(() => {
     lab = marked_lab()
-    lab.list(NewTest { ..common_test("Metallography"), place: 1 })
+    lab.list(NewTest { ..metallography, place: 1 })
     lab.run(0, 0, "Clean")
     lab.correct(1, Place { name: "Thread", from: 380, to: 400 })
     kill()
@@ -348,7 +337,7 @@ test "the card and the report don't move a finished test along with its place" {
 test "a correction from before a test was run isn't mentioned" {
   play(() => {
     lab = marked_lab()
-    lab.list(NewTest { ..common_test("Metallography"), place: 1 })
+    lab.list(NewTest { ..metallography, place: 1 })
     lab.correct(1, moved_keyway)
     lab.run(0, 0, "Clean")
     tab = lab.open_as(lab.cy)
@@ -374,9 +363,9 @@ test "a test that an earlier release ran is told where it ran" {
 test "when two places swap their names and ends, the report and the log keep where each test ran" {
   play(() => {
     lab = marked_lab()
-    lab.list(NewTest { ..common_test("Metallography"), place: 1 })
+    lab.list(NewTest { ..metallography, place: 1 })
     lab.list(NewTest { ..common_test("Hardness traverse"), place: 0 })
-    lab.list(NewTest { ..common_test("Chemical analysis (OES)"), place: 1 })
+    lab.list(NewTest { ..chemistry, place: 1 })
     lab.give_up(lab.cy, 2)
     lab.cut(0, 100, [:shape, :stress])
     lab.run(0, 2, "Clean")

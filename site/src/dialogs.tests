@@ -6,8 +6,8 @@ import ../../share/pieces { Saw }
 import ../../src/account { signed_in }
 import ../../src/lab { busy_lab, empty_lab }
 import ../../src/main { play }
-import ./plan_panel { common_test, list_destructive }
-import ./tests_panel { names_in }
+import ./page_helpers { names_in }
+import ./sample_labs { deposits, list_destructive }
 
 with scenarios, test_tabs
 
@@ -131,7 +131,7 @@ test "of two analysts who cut the same piece, the slower one is told" {
 test "a cut isn't recorded with the old saw after a colleague edits the usual one" {
   play(() => {
     lab = empty_lab(length: 400)
-    lab.list(common_test("Deposit analysis (EDS)"))
+    lab.list(deposits)
     tab = lab.open_as(signed_in("admin"))
     tab.click("Cut a piece")
     tab.type("Near part (mm)", "100")

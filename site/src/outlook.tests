@@ -2,15 +2,14 @@
 import random
 import test_tabs { css, BrowserTab }
 import server/scenarios
-import ../../share/bench { Bench, NewTest, Run }
-import ../../share/drawn_cases { some_test }
-import ../../share/lengths { mm, Distance, Length }
+import ../../share/bench { Bench, Run }
+import ../../share/lengths { mm, Length }
 import ../../share/pieces { letter, Cut, Saw }
-import ../../share/places { Place }
 import ../../share/slow_model { fewest_by_model }
 import ../../src/lab { empty_lab, Lab }
 import ../../src/main { play }
-import ./plan_panel { list_destructive, short_lab }
+import ./page_helpers { open_form }
+import ./sample_labs { drawn_lab, list_destructive, short_lab }
 
 with scenarios, test_tabs
 
@@ -100,35 +99,6 @@ test "nor is the cost known of a cut that makes an eleventh test compete" {
 
 // ## Against the slow model
 
-// Five tests of up to 6 mm, on a shaft that's seldom long enough for them. With places, three are
-// tied to stretches of 6 to 8 mm.
-pub fn drawn_lab(edit rng: random.Rng, has_places: Bool) -> Lab {
-  length = 10 + rng.below(10)
-  lab = empty_lab(length: Length(length))
-  for i in 1..=5 {
-    test = some_test(edit rng, longest: 6)
-    place: Size? = if has_places and i <= 3 { Size(i - 1) } else { none }
-    if place is not none {
-      from = rng.below(length - 7)
-      lab.mark(Place {
-        name: "Place {i}",
-        from: Distance(from),
-        to: Length(from + 6 + rng.below(3)),
-      })
-    }
-
-    lab.list(NewTest {
-      name: "Test {i}",
-      length: test.length,
-      needs: test.needs,
-      destroys: test.destroys,
-      place,
-    })
-  }
-
-  lab
-}
-
 // Every safe run, and every safe cut at a whole millimeter.
 fn safe_steps(bench: Bench, saw: Saw) -> List<Step> {
   var steps = List<Step>()
@@ -142,15 +112,15 @@ fn safe_steps(bench: Bench, saw: Saw) -> List<Step> {
   steps.filter(step => bench.refusal(step) is none)
 }
 
-fn fill_in(tab: BrowserTab, bench: Bench, step: Step) {
+fn fill_in(tab: BrowserTab, lab: Lab, step: Step) {
   match step {
     :cut(cut) => {
-      tab.click("Cut a piece")
-      tab.type("Piece to cut", "{letter(cut.piece)}, {mm(bench.pieces[cut.piece].length)}")
+      open_form(tab, lab, :cut(cut))
+      tab.type("Piece to cut", "{letter(cut.piece)}, {mm(lab.bench().pieces[cut.piece].length)}")
       tab.type("Near part (mm)", "{cut.near_length}")
     }
     :run(run) => {
-      tab.click("Run {bench.tests[run.test].name}")
+      open_form(tab, lab, :run(run))
       tab.click("On piece {letter(run.piece)}")
     }
   }
@@ -170,7 +140,7 @@ test "the page has the model's count, and warns of just the steps that raise it"
 
       step = rng.choice(safe_steps(bench, saw)) else break
       after = fewest_by_model(bench.after(step), saw)
-      fill_in(tab, bench, step)
+      fill_in(tab, lab, step)
       expect tab.is_visible(css(".outlook .warning")) == (after > before)
       expect tab.has_text(css(".outlook"), "from {before} to {after}.") == (0 < before < after)
       tab.click(css("dialog .primary"))

@@ -8,19 +8,13 @@ import ../../share/samples { keyway, near_the_break }
 import ../../src/lab { empty_lab, Lab }
 import ../../src/main { play }
 import ../../src/old_stores { play_saved_case, store_before_places }
-import ./case_screen { follow_order }
 import ./catalog { common_tests }
-import ./tests_panel { names_in }
+import ./page_helpers { follow_order, names_in }
+import ./sample_labs {
+  charpy, chemistry, deposits, lab_with, list_destructive, metallography, sem, short_lab, tensile,
+}
 
 with scenarios, test_tabs
-
-pub fn list_destructive(lab: Lab, name: Str, length: Length) {
-  lab.list(NewTest { name: Text(name), length, needs: [:strength], destroys: [:strength] })
-}
-
-pub fn common_test(name: Str) -> NewTest {
-  common_tests.first_where(test => test.name == name) else panic("it's a common test")
-}
 
 test "the order puts what the saw would spoil first, and names the pieces to come" {
   play(() => {
@@ -50,16 +44,6 @@ test "when the shaft is too short, it says what the client could give up" {
   })
 }
 
-// One of these four tests has to go, and only the loss of Tensile would be enough.
-pub fn short_lab() -> Lab {
-  lab = empty_lab(length: 220)
-  for (name, length) in [("Tensile", 110), ("Bend", 70), ("Impact", 50), ("Torsion", 70)] {
-    list_destructive(lab, name, Length(length))
-  }
-
-  lab
-}
-
 test "following an order that can't do everything doesn't cost the client a second test" {
   play(() => {
     lab = short_lab()
@@ -67,12 +51,7 @@ test "following an order that can't do everything doesn't cost the client a seco
     tab = lab.open_as(lab.ann)
     offer = "The rest would fit if the client gave up “Tensile”."
     expect tab.has_text(css(".plan"), offer)
-    for _ in 0..8 {
-      if not tab.is_visible("Start step 1…") { break }
-      tab.click("Start step 1…")
-      tab.click(css("dialog .primary"))
-    }
-
+    _ = follow_order(tab)
     expect tab.has_text(css(".plan"), offer) and names_in(tab, "done") == ["Runout"]
   })
 }
@@ -119,17 +98,9 @@ test "with too many specimens to be sure, the client isn't told to give one up" 
   })
 }
 
-// Piece B has the fracture face, and piece C is the rest of the shaft.
-fn lab_with_face_aside(b: Length, c: Length, names: [Str]) -> Lab {
-  lab = empty_lab(length: Length(b + 2 + c))
-  lab.cut(0, b, [:shape, :stress])
-  for name in names { lab.list(common_test(name)) }
-  lab
-}
-
 test "the order takes a specimen from the spare metal, so the fracture face is kept" {
   play(() => {
-    lab = lab_with_face_aside(25, 273, ["Metallography"])
+    lab = lab_with([metallography], length: 300, cut_at: 25)
     tab = lab.open_as(lab.ann)
     expect tab.texts(css(".plan li span")) == ["Cut piece C", "Metallography"]
     expect tab.texts(css(".plan li small")) == ["into D (256 mm) and E (15 mm)", "on piece E"]
@@ -138,7 +109,7 @@ test "the order takes a specimen from the spare metal, so the fracture face is k
 
 test "a test's form opens on the spare metal, and the face's piece can still be chosen" {
   play(() => {
-    lab = lab_with_face_aside(25, 273, ["Metallography"])
+    lab = lab_with([metallography], length: 300, cut_at: 25)
     tab = lab.open_as(lab.ann)
     tab.click("Run Metallography")
     expect tab.is_checked("On piece C")
@@ -150,7 +121,7 @@ test "a test's form opens on the spare metal, and the face's piece can still be 
 
 test "the face does go when that's the only way to do every test" {
   play(() => {
-    lab = lab_with_face_aside(10, 120, ["Chemical analysis (OES)", "Tensile test"])
+    lab = lab_with([chemistry, tensile], length: 132, cut_at: 10)
     tab = lab.open_as(lab.ann)
     expect tab.is_visible("Every pending test can be done.")
     expect tab.texts(css(".plan li span")) == ["Chemical analysis (OES)", "Tensile test"]
@@ -163,16 +134,9 @@ test "the face does go when that's the only way to do every test" {
 test "an analyst who keeps taking the first step finishes all ten common tests" {
   set_time_limit(2m)
   play(() => {
-    lab = empty_lab(length: 240)
-    for test in common_tests { lab.list(test) }
+    lab = lab_with(common_tests, length: 240)
     tab = lab.open_as(lab.ann)
-    for _ in 0..20 {
-      if not tab.is_visible("Start step 1…") { break }
-      tab.click("Start step 1…")
-      expect tab.is_visible("Safe, and every test can still be done afterward.")
-      tab.click(css("dialog .primary"))
-    }
-
+    expect follow_order(tab).all(it => it == "Safe, and every test can still be done afterward.")
     expect names_in(tab, "done").size == 10
     expect tab.is_visible("No test is pending, so there's nothing to plan.")
   })
@@ -200,38 +164,18 @@ test "a case that was saved before there were places has the same tests, order a
 
 test "following the order keeps a fracture face that it showed as kept" {
   play(() => {
-    lab = empty_lab(length: 400)
-    lab.mark(Place { name: "Coupling", from: 310, to: 350 })
-    (near, third) = each(
-      (Length(236), NewTest { ..common_test("Metallography"), place: 0 }),
-      (Length(217), common_test("Tensile test")),
-    )
+    coupling = Place { name: "Coupling", from: 310, to: 350 }
+    (near, third) =
+      each((Length(236), NewTest { ..metallography, place: 0 }), (Length(217), tensile))
 
-    lab.cut(0, near, [:shape, :stress])
-    for test in [common_test("Tensile test"), common_test("Charpy impact test"), third] {
-      lab.list(test)
-    }
-
+    lab = lab_with([tensile, charpy, third], cut_at: near, places: [coupling])
     _ = follow_order(lab.open_as(lab.ann))
     bench = lab.bench()
-    expect bench.pending().is_empty()
-    expect bench.pieces.any(piece => piece.is_on_bench() and piece.has_face())
+    expect bench.pending().is_empty() and face_left(bench) > 0
   })
 }
 
 // ## Ten millimeters behind the face
-
-const tensile = common_test("Tensile test")
-const charpy = common_test("Charpy impact test")
-const metallography = common_test("Metallography")
-
-fn lab_with(length: Length, cut_at: Length?, tests: [NewTest], places: [Place] = []) -> Lab {
-  lab = empty_lab(length: length)
-  for place in places { lab.mark(place) }
-  if cut_at is some(near) { lab.cut(0, near, [:shape, :stress]) }
-  for test in tests { lab.list(test) }
-  lab
-}
 
 // The length that the face ends on. It's the less of what the first order leaves and what following
 // it does, and both have to do every test.
@@ -251,16 +195,16 @@ test "with metal to spare, the order doesn't saw just behind the face, at first 
     (cut_at, tests): (Length, List<NewTest>) = each(
       (125, [tensile, charpy]),
       (80, [metallography, charpy, charpy]),
-      (123, [common_test("Chemical analysis (OES)"), tensile, charpy]),
+      (123, [chemistry, tensile, charpy]),
     )
 
-    expect face_after_order(lab_with(400, cut_at, tests)) >= 10
+    expect face_after_order(lab_with(tests, cut_at: cut_at)) >= 10
   })
 }
 
 test "the long specimen comes from the far piece, which leaves the face 63 mm" {
   play(() => {
-    expect order_details(lab_with(400, 125, [tensile, charpy])) == [
+    expect order_details(lab_with([tensile, charpy], cut_at: 125)) == [
       "into D (151 mm) and E (120 mm)",
       "on piece E",
       "into F (63 mm) and G (60 mm)",
@@ -272,14 +216,14 @@ test "the long specimen comes from the far piece, which leaves the face 63 mm" {
 test "a test with a place doesn't make the order saw just behind the face" {
   play(() => {
     seat = Place { name: "Seat", from: 100, to: 140 }
-    lab = lab_with(400, none, [tensile, charpy, NewTest { ..metallography, place: 0 }], [seat])
+    lab = lab_with([tensile, charpy, NewTest { ..metallography, place: 0 }], places: [seat])
     expect face_after_order(lab) >= 10
   })
 }
 
 test "two tests share a specimen, if that leaves the face exactly 10 mm" {
   play(() => {
-    lab = lab_with(72, none, [NewTest { ..metallography, length: 5 }, charpy])
+    lab = lab_with([NewTest { ..metallography, length: 5 }, charpy], length: 72)
     expect order_details(lab) == ["into B (10 mm) and C (60 mm)", "on piece C", "on piece C"]
     expect face_after_order(lab) == 10
   })
@@ -287,14 +231,14 @@ test "two tests share a specimen, if that leaves the face exactly 10 mm" {
 
 test "with a hundredth less, each has its own, and the face is kept on what's left" {
   play(() => {
-    lab = lab_with(71.99, none, [NewTest { ..metallography, length: 5 }, charpy])
+    lab = lab_with([NewTest { ..metallography, length: 5 }, charpy], length: 71.99)
     expect face_after_order(lab) == 2.99
   })
 }
 
 test "the order does saw just behind the face if nothing else would keep it" {
   play(() => {
-    lab = lab_with(186, 64, [tensile, charpy])
+    lab = lab_with([tensile, charpy], length: 186, cut_at: 64)
     expect order_details(lab) == ["on piece C", "into D (2 mm) and E (60 mm)", "on piece E"]
     expect face_after_order(lab) == 2
   })
@@ -302,12 +246,11 @@ test "the order does saw just behind the face if nothing else would keep it" {
 
 test "the ten common tests get three specimens from the far end, and leave the face 199 mm" {
   play(() => {
-    expect order_details(lab_with(400, none, common_tests)).filter(it => it.starts_with("into"))
-      == [
-        "into B (383 mm) and C (15 mm)",
-        "into D (261 mm) and E (120 mm)",
-        "into F (199 mm) and G (60 mm)",
-      ]
+    expect order_details(lab_with(common_tests)).filter(it => it.starts_with("into")) == [
+      "into B (383 mm) and C (15 mm)",
+      "into D (261 mm) and E (120 mm)",
+      "into F (199 mm) and G (60 mm)",
+    ]
   })
 }
 
@@ -325,7 +268,7 @@ test "a 123 mm shaft is cut to keep the face on 1 mm, and a 122 mm one isn't cut
       (122, ["Tensile test on piece A"]),
     )
 
-    order = order_shown(lab_with(length, none, [common_test("SEM fractography"), tensile]))
+    order = order_shown(lab_with([sem, tensile], length: length))
     expect order[0] == "SEM fractography on piece A" and order[1..] == rest
   })
 }
@@ -333,14 +276,14 @@ test "a 123 mm shaft is cut to keep the face on 1 mm, and a 122 mm one isn't cut
 test "five tests on the marked shaft get three specimens, and leave the face 41 mm" {
   play(() => {
     tests = [
-      NewTest { ..common_test("Deposit analysis (EDS)"), place: 0 },
-      common_test("SEM fractography"),
+      NewTest { ..deposits, place: 0 },
+      sem,
       NewTest { ..metallography, place: 1 },
       tensile,
       charpy,
     ]
 
-    lab = lab_with(400, none, tests, [near_the_break, keyway])
+    lab = lab_with(tests, places: [near_the_break, keyway])
     expect order_shown(lab) == [
       "Deposit analysis (EDS) on piece A",
       "SEM fractography on piece A",

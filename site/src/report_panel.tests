@@ -3,6 +3,7 @@ import server/scenarios
 import ../../src/lab { busy_lab, empty_lab, lab_without_findings, no_finding }
 import ../../src/main { play }
 import ../../src/old_stores { play_saved_case, store_before_detailed_log }
+import ./page_helpers { ask_to_delete }
 
 with scenarios, test_tabs
 
@@ -92,8 +93,7 @@ test "a new case is deleted once that's confirmed" {
   play(() => {
     lab = empty_lab()
     tab = lab.open_as(lab.ann)
-    tab.click("More")
-    tab.click("Delete the case")
+    ask_to_delete(tab)
     tab.click("Delete")
     expect tab.address() == "/" and tab.is_visible("No cases yet")
   })

@@ -3,11 +3,10 @@ import test_tabs { becomes_true, css, BrowserTab }
 import server/scenarios
 import ../../share/lengths { Length }
 import ../../share/slow_model { fewest_by_model }
-import ../../src/lab { busy_lab, empty_lab, Lab }
+import ../../src/lab { busy_lab }
 import ../../src/main { play }
-import ./outlook { drawn_lab }
-import ./plan_panel { common_test }
-import ./tests_panel { names_in }
+import ./page_helpers { names_in }
+import ./sample_labs { charpy, deposits, drawn_lab, lab_with, sem, tensile }
 
 with scenarios, test_tabs
 
@@ -57,21 +56,13 @@ test "a client who gives up a test that has just been run is told so" {
 
 // ## What the form says of having to give up a test
 
-fn lab_with(names: [Str], length: Length = 400) -> Lab {
-  lab = empty_lab(length: length)
-  for name in names { lab.list(common_test(name)) }
-  lab
-}
-
-const deposits = "Deposit analysis (EDS)"
-const sem = "SEM fractography"
 const none_has_to_go = "No test has to go. The lab can do every pending test."
 
 test "the client isn't told that a test is in the way when both can be done" {
   play(() => {
     lab = lab_with([deposits, sem])
     tab = lab.open_as(lab.cy)
-    tab.click("Give up {each(deposits, sem)}")
+    tab.click("Give up {each(deposits.name, sem.name)}")
     expect not tab.has_text(css("dialog"), "go ahead") and tab.is_visible(none_has_to_go)
     tab.click("Give up this test")
     expect lab.bench().pending().size == 1
@@ -86,16 +77,14 @@ fn advice_on(tab: BrowserTab, test: Str) -> Text {
   advice
 }
 
-const tensile = "Tensile test"
-
 test "the form says how many tests have to go, and how many would without this one" {
   play(() => {
     lab = lab_with([deposits, sem, tensile, tensile, tensile, tensile])
     tab = lab.open_as(lab.cy)
     now = "At the fewest, 1 test has to go now. If you gave this one up,"
-    expect advice_on(tab, deposits) == "{now} 1 still would."
+    expect advice_on(tab, deposits.name) == "{now} 1 still would."
     for number in ["", " (2)", " (3)", " (4)"] {
-      expect advice_on(tab, "{tensile}{number}") == "{now} none would."
+      expect advice_on(tab, "{tensile.name}{number}") == "{now} none would."
     }
   })
 }
@@ -104,11 +93,11 @@ test "when two tests have to go, the order only runs the harmless one, and each 
   play(() => {
     lab = lab_with([deposits, tensile, tensile, tensile, tensile, tensile])
     tab = lab.open_as(lab.cy)
-    expect tab.texts(css(".plan li span")) == [deposits]
+    expect tab.texts(css(".plan li span")) == [deposits.name]
     expect tab.has_text(css(".plan"), "At the fewest, 2 tests have to go.")
     now = "At the fewest, 2 tests have to go now. If you gave this one up,"
-    expect advice_on(tab, deposits) == "{now} 2 still would."
-    expect advice_on(tab, "{tensile} (3)") == "{now} 1 still would."
+    expect advice_on(tab, deposits.name) == "{now} 2 still would."
+    expect advice_on(tab, "{tensile.name} (3)") == "{now} 1 still would."
   })
 }
 
@@ -120,9 +109,9 @@ test "with too many tests to count, the form still agrees with the order" {
     )
 
     lab = lab_with([tensile, tensile, tensile], length: length)
-    for _ in 0..9 { lab.list(common_test("Charpy impact test")) }
+    for _ in 0..9 { lab.list(charpy) }
     tab = lab.open_as(lab.cy)
-    told = advice_on(tab, tensile)
+    told = advice_on(tab, tensile.name)
     expect tab.has_text(css(".plan"), order) and told.starts_with(advice)
     expect not told.bytes.any(byte => byte.is_digit())
   })

@@ -3,16 +3,9 @@ import test_tabs { css, BoundingBox, BrowserTab }
 import server/scenarios
 import ../../src/lab { marked_lab, Lab }
 import ../../src/main { play }
+import ./page_helpers { mark_by_form }
 
 with scenarios, test_tabs
-
-pub fn mark_by_form(tab: BrowserTab, name: Str, from: Str, to: Str) {
-  if not tab.is_visible("Mark this place") { tab.click("Mark a place") }
-  tab.type("Name", name)
-  tab.type("From (mm)", from)
-  tab.type("To (mm)", to)
-  tab.click("Mark this place")
-}
 
 // The name and the stretch of each place under one piece of a drawing. The first piece is 1.
 fn labels_on(tab: BrowserTab, drawing: Str, piece: Int) -> List<Text> {

@@ -11,8 +11,9 @@ import ../../src/account { signed_in, while_signed_out }
 import ../../src/lab { empty_lab, marked_lab, no_finding, Lab }
 import ../../src/main { play }
 import ../../src/state { Details }
-import ./case_screen { at_keyway }
-import ./plan_panel { common_test }
+import ./dialogs { Job }
+import ./page_helpers { a_cut, a_run, ask_to_delete, at_keyway, open_form }
+import ./sample_labs { deposits, lab_with, sem, tensile }
 
 with scenarios, test_tabs
 
@@ -20,7 +21,7 @@ test "a correction that was typed before signing in again doesn't overwrite a co
   play(() => {
     lab = marked_lab()
     tab = lab.open_as(signed_in("admin"))
-    for target in ["Correct a place", at_keyway] { tab.click(target) }
+    open_form(tab, lab, :correct_place(1))
     tab.type("From (mm)", "141")
     tab.type("To (mm)", "181")
     while_signed_out("admin", tab, () => lab.correct(1, moved_keyway))
@@ -35,7 +36,7 @@ test "a correction that was typed before signing in again doesn't overwrite a co
 test "a client who is stopped by a correction can see the test's place in their form" {
   play(() => {
     lab = marked_lab()
-    tab = open_form(lab, :give_up)
+    tab = filled_in(lab, :give_up)
     while_signed_out("cy", tab, () => lab.correct(1, moved_keyway))
     tab.click("Give up this test")
     expect tab.has_text(css(".form-error"), "This test's place")
@@ -45,19 +46,20 @@ test "a client who is stopped by a correction can see the test's place in their 
 
 // ## Every form, whenever the change comes
 
-table Form | person: Str | button: Str {
-  correct  | "admin"     | "Save"
-  list     | "admin"     | "List this test"
-  cut      | "admin"     | "Record the cut"
-  run      | "admin"     | "Record the test"
-  keep     | "cy"        | "Keep this test"
-  give_up  | "cy"        | "Give up this test"
-  close    | "admin"     | "Close with this conclusion"
-  delete   | "admin"     | "Delete"
+// Deleting asks a question, and has no Job.
+table Form | job: Job?         | person: Str | button: Str {
+  correct  | :correct_place(1) | "admin"     | "Save"
+  list     | :list_test        | "admin"     | "List this test"
+  cut      | a_cut             | "admin"     | "Record the cut"
+  run      | a_run             | "admin"     | "Record the test"
+  keep     | :keep(0)          | "cy"        | "Keep this test"
+  give_up  | :give_up(0)       | "cy"        | "Give up this test"
+  close    | :close            | "admin"     | "Close with this conclusion"
+  delete   | none              | "admin"     | "Delete"
 }
 
 // Fills in a form that goes by Keyway, or by the whole case.
-fn open_form(lab: Lab, form: Form) -> BrowserTab {
+fn filled_in(lab: Lab, form: Form) -> BrowserTab {
   if form is not (:close | :delete) {
     lab.list(NewTest { name: "Etch", length: 15, needs: [:structure], place: 1 })
     lab.ask(0, "We're short of metal")
@@ -65,25 +67,15 @@ fn open_form(lab: Lab, form: Form) -> BrowserTab {
 
   if form is :close { lab.cut(0, 50) }
   tab = lab.open_as(signed_in(form.person))
+  if form.job is some(job) { open_form(tab, lab, job) } else { ask_to_delete(tab) }
   match form {
-    :correct => {
-      for target in ["Correct a place", at_keyway] { tab.click(target) }
-      tab.type("To (mm)", "181")
-    }
+    :correct => tab.type("To (mm)", "181")
     :list => {
-      tab.click("List a test")
       tab.type("Start from a common test", "Metallography")
       tab.type("Place", at_keyway)
     }
-    :cut => tab.click("Cut a piece")
-    :run => tab.click("Run Etch")
-    :keep => tab.click("Keep Etch")
-    :give_up => tab.click("Give up Etch")
-    :close => {
-      tab.click("Close the case")
-      tab.type("Conclusion: why did the shaft break?", "Fatigue")
-    }
-    :delete => for target in ["More", "Delete the case"] { tab.click(target) }
+    :close => tab.type("Conclusion: why did the shaft break?", "Fatigue")
+    else => {}
   }
 
   tab
@@ -115,9 +107,7 @@ fn presses_to_save(lab: Lab, tab: BrowserTab, form: Form, timing: Timing, change
     expect tab.screen().contains("since you")
 
     // A question isn't left open by a refusal, as a form is.
-    if form is :delete {
-      for target in ["More", "Delete the case"] { tab.click(target) }
-    }
+    if form is :delete { ask_to_delete(tab) }
   }
 
   panic("the form is refused for ever")
@@ -127,7 +117,7 @@ test "a form is refused just once if what it goes by has changed since it was op
   set_time_limit(3m)
   play(() => {
     (lab, form, timing) = (marked_lab(), each(Form.all), each(Timing.all))
-    tab = open_form(lab, form)
+    tab = filled_in(lab, form)
     expect presses_to_save(lab, tab, form, timing, () => lab.correct(1, moved_keyway)) == 2
   })
 }
@@ -135,14 +125,14 @@ test "a form is refused just once if what it goes by has changed since it was op
 test "signing in again doesn't hold up a form if nothing has changed" {
   play(() => {
     (lab, form) = (marked_lab(), each(Form.all))
-    expect presses_to_save(lab, open_form(lab, form), form, :signed_out, () => {}) == 1
+    expect presses_to_save(lab, filled_in(lab, form), form, :signed_out, () => {}) == 1
   })
 }
 
 test "a change that's taken back while the person watches still stops their form once" {
   play(() => {
     (lab, form) = (marked_lab(), each(Form.all))
-    expect presses_to_save(lab, open_form(lab, form), form, :watching, () => {
+    expect presses_to_save(lab, filled_in(lab, form), form, :watching, () => {
       lab.correct(1, moved_keyway)
       wait(15s)
       lab.correct(1, keyway)
@@ -153,7 +143,7 @@ test "a change that's taken back while the person watches still stops their form
 test "a listing isn't held up by the correction of another place" {
   play(() => {
     (lab, timing) = (marked_lab(), each(Timing.all))
-    expect presses_to_save(lab, open_form(lab, :list), :list, timing, () => {
+    expect presses_to_save(lab, filled_in(lab, :list), :list, timing, () => {
       lab.correct(0, Place { ..near_the_break, to: 35 })
     }) == 1
   })
@@ -189,11 +179,7 @@ test "a listing goes by the place that's chosen when it's sent, as that was when
 
 test "a finding that's added under the form for closing ends its warning, and stops it once" {
   play(() => {
-    lab = empty_lab(length: 400)
-    for name in ["Deposit analysis (EDS)", "SEM fractography", "Tensile test"] {
-      lab.list(common_test(name))
-    }
-
+    lab = lab_with([deposits, sem, tensile])
     lab.run(0, 0, "  ")
     lab.run(1, 0, "Beach marks")
     lab.give_up(lab.cy, 2)
@@ -224,7 +210,7 @@ test "a step is refused once after an edit of the usual saw, and not after any o
       Details { ..was, saw: Saw { ..was.saw, destroys: [:shape] } },
     )
 
-    expect presses_to_save(lab, open_form(lab, form), form, timing, () => lab.set_details(edited))
+    expect presses_to_save(lab, filled_in(lab, form), form, timing, () => lab.set_details(edited))
       == if edited.saw == was.saw { 1 } else { 2 }
   })
 }
@@ -253,7 +239,7 @@ test "a cut is refused for a correction, and then again for a later edit of the 
 test "an edit of the saw that's taken back stops a cut once, before its fields are checked" {
   play(() => {
     lab = marked_lab()
-    (tab, usual) = (open_form(lab, :cut), copy lab.file().details.saw)
+    (tab, usual) = (filled_in(lab, :cut), copy lab.file().details.saw)
     for saw in [Saw { waste: 5 }, usual] {
       lab.set_saw(saw)
       wait(15s)
@@ -303,7 +289,7 @@ test "giving up is refused once if the count of tests that have to go changes, a
   play(() => {
     (lab, timing) = (marked_lab(), each(Timing.all))
     lab.correct(1, Place { ..keyway, to: 179 })
-    tab = open_form(lab, :give_up)
+    tab = filled_in(lab, :give_up)
     length = each(Length(19), Length(15))
     bend = NewTest { name: "Bend", length, needs: [:strength], destroys: [:strength], place: 1 }
     presses = presses_to_save(lab, tab, :give_up, timing, () => for _ in 0..2 { lab.list(bend) })

@@ -1,14 +1,12 @@
-import test_tabs { css, BrowserTab }
+import test_tabs { css }
 import server/scenarios
 import ../../share/bench { NewTest }
 import ../../share/evidence { Evidence }
 import ../../src/lab { busy_lab, empty_lab }
 import ../../src/main { play }
+import ./page_helpers { names_in }
 
 with scenarios, test_tabs
-
-// The names of the tests under one heading, such as "safe".
-pub fn names_in(tab: BrowserTab, group: Str) -> List<Text> { tab.texts(css(".is-{group} h3")) }
 
 test "each test is shown as safe or on hold, with the reason" {
   play(() => {

@@ -1,13 +1,13 @@
 // Leaving a form by a click beside it, by Escape and by Cancel.
 import test_tabs { css, wait, BrowserTab }
 import server/scenarios
-import ../../share/bench { NewTest, Run }
-import ../../share/pieces { Cut, Saw }
+import ../../share/bench { NewTest }
+import ../../share/pieces { Saw }
 import ../../share/samples { moved_keyway }
 import ../../src/lab { busy_lab, list_both_tests, marked_lab, png, Lab }
 import ../../src/main { play }
-import ./case_screen { at_keyway }
 import ./dialogs { Job }
+import ./page_helpers { a_cut, a_run, open_form }
 
 with scenarios, test_tabs
 
@@ -43,24 +43,6 @@ test "a conclusion or a finding outlasts a click beside its form, and Escape ask
 
 // ## Every form, and every kind of field
 
-// A form that's added has to be given a row here.
-table way_to(job: Job) -> [Str] {
-  :mark_place       => ["Mark a place"]
-  :correct_place(_) => ["Correct a place", at_keyway]
-  :list_test        => ["List a test"]
-  :cut(_)           => ["Cut a piece"]
-  :run(_)           => ["Run Deposits"]
-  :add_finding(_)   => ["Add a finding to Look"]
-  :ask(_)           => ["Ask to give up Deposits"]
-  :keep(_)          => ["Keep SEM"]
-  :give_up(_)       => ["Give up SEM"]
-  :edit_details     => ["More", "Edit the details and the saw"]
-  :close            => ["Close the case"]
-}
-
-const a_cut = Job.cut(Cut { piece: 0, near_length: 1, saw: Saw { waste: 0 } })
-const a_run = Job.run(Run { test: 0, piece: 0 })
-
 // A form, a field of it, and what to enter there. With nothing to enter, the field is clicked.
 const entries: [(Job, Str, Str)] = [
   (:mark_place, "Name", "Thread"),
@@ -93,20 +75,16 @@ fn tab_for(job: Job) -> (Lab, BrowserTab) {
   (lab, tab)
 }
 
-fn open(tab: BrowserTab, job: Job) {
-  for target in way_to(job) { tab.click(target) }
-}
-
 fn is_closed(tab: BrowserTab) -> Bool { tab.count(css("dialog")) == 0 }
 
 test "an entry in any form is only thrown away by Cancel, or by a yes" {
   set_time_limit(3m)
   play(() => {
     (job, field, text) = each(entries)
-    (_, tab) = tab_for(job)
+    (lab, tab) = tab_for(job)
     tab.add_file("face.png", "image/png", png())
     for is_canceled in [false, true] {
-      open(tab, job)
+      open_form(tab, lab, job)
       if text == "" { tab.click(field) } else { tab.type(field, text) }
       entered = tab.screen()
       click_beside(tab)
@@ -129,11 +107,11 @@ test "a form with no entry closes at once, even if a colleague's change has fill
   play(() => {
     (job, _, _) = each(entries)
     (lab, tab) = tab_for(job)
-    open(tab, job)
+    open_form(tab, lab, job)
     click_beside(tab)
     expect is_closed(tab)
 
-    open(tab, job)
+    open_form(tab, lab, job)
     lab.correct(1, moved_keyway)
     lab.set_saw(Saw { waste: 5 })
     wait(15s)
@@ -145,7 +123,7 @@ test "a form with no entry closes at once, even if a colleague's change has fill
 test "Escape asks nothing while a form is being saved" {
   play(() => {
     (lab, tab) = tab_for(:close)
-    open(tab, :close)
+    open_form(tab, lab, :close)
     tab.type("Conclusion: why did the shaft break?", fatigue)
     tab.set_network(:late_request(3s))
     tab.click("Close with this conclusion")
