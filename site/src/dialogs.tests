@@ -1,150 +1,135 @@
-// Recording cuts and tests through the page.
-import test_tabs { becomes_true, css, wait }
+// Leaving a form by a click beside it, by Escape and by Cancel.
+import test_tabs { css, wait, BrowserTab }
 import server/scenarios
 import ../../share/bench { NewTest }
 import ../../share/pieces { Saw }
-import ../../src/account { signed_in }
-import ../../src/lab { busy_lab, empty_lab }
+import ../../share/samples { moved_keyway }
+import ../../src/lab { busy_lab, list_both_tests, marked_lab, png, Lab }
 import ../../src/main { play }
-import ./page_helpers { names_in }
-import ./sample_labs { deposits, list_destructive }
+import ./page_helpers { a_cut, a_run, open_form }
 
 with scenarios, test_tabs
 
-test "a cut is drawn and judged as it's typed, and recorded as it was drawn" {
+fn click_beside(tab: BrowserTab) {
+  tab.point_at(css("dialog.job"), -5.0, -5.0)
+  tab.pointer_down()
+  tab.pointer_up()
+}
+
+const fatigue = "Fatigue from the keyway corner."
+
+test "a conclusion or a finding outlasts a click beside its form, and Escape asks first" {
   play(() => {
     lab = busy_lab()
+    for test in 0..2 { lab.run(Size(test), 0, "Nothing unusual") }
     tab = lab.open_as(lab.ann)
-    tab.click("Cut a piece")
-    expect tab.texts(css(".preview .length")) == ["50 mm", "48 mm"]
-
-    tab.type("Where to cut", "15.5")
-    expect tab.is_visible("That would leave no suitable piece for “SEM”.")
-    expect tab.is_disabled("Record the cut")
-
-    tab.type("Near part (mm)", "20.25")
-    tab.type("Saw's waste (mm)", "0.35")
-    tab.click("The saw destroys: shape")
-    expect tab.texts(css(".preview .length")) == ["20.25 mm", "79.4 mm"]
-    tab.click("Record the cut")
-    expect tab.is_visible("99.65 mm in 2 pieces + 0.35 mm saw waste = 100 mm")
-    expect lab.bench().pieces.map(it => copy it.lost) == [[], [:stress], [:fracture, :stress]]
-
-    tab.click("Cut a piece")
-    tab.type("Piece to cut", "B, 20.25 mm")
-    expect tab.has_text(css(".outlook"), "Piece B is 20.25 mm long, so")
-  })
-}
-
-test "a test is recorded on the chosen piece, and not on the last one with deposits" {
-  play(() => {
-    lab = busy_lab()
-    wash = NewTest { name: "Wash", length: 5, needs: [:surface], destroys: [:deposits, :fracture] }
-    lab.list(wash)
-    lab.cut(0, 30)
-    tab = lab.open_as(lab.ann)
-    tab.click("Run Wash")
-    expect tab.texts(css(".choices small"))
-      == ["It loses its fracture face and deposits.", "It loses its deposits."]
-    expect tab.is_checked("On piece C")
-
-    tab.click("On piece B")
-    expect tab.is_visible("That would leave no suitable piece for “SEM”.")
-    expect tab.is_disabled("Record the test")
-
-    tab.click("On piece C")
-    tab.type("Finding, if you have it yet", "No cracks")
-    tab.click("Record the test")
-    expect lab.bench().tests[2].status == :done(2)
-    expect lab.file().log.last()?.note == "No cracks"
-    expect names_in(tab, "held") == ["SEM"] and not tab.is_visible("Run SEM")
-  })
-}
-
-test "a test starts on the shortest safe piece, and a cut on the selected or longest one" {
-  play(() => {
-    lab = busy_lab()
-    lab.cut(0, 30)
-    tab = lab.open_as(lab.ann)
-    tab.click("Run Deposits")
-    expect tab.is_checked("On piece B")
-    tab.click("Cancel")
-
-    tab.click("Cut a piece")
-    expect tab.texts(css(".preview .length")) == ["34 mm", "32 mm"]
-    tab.click("Cancel")
-    tab.click("Piece B")
-    tab.click("Cut a piece")
-    expect tab.texts(css(".preview .length")) == ["15 mm", "13 mm"]
-  })
-}
-
-test "a cut that's safe but leads nowhere gets a warning" {
-  play(() => {
-    lab = empty_lab()
-    for name in ["Tensile", "Impact"] { list_destructive(lab, name, 45) }
-    tab = lab.open_as(lab.ann)
-    tab.click("Cut a piece")
-    expect tab.is_visible("Safe, and every test can still be done afterward.")
-    tab.type("Near part (mm)", "30")
-    expect tab.has_text(css(".alert.warning"), "no way to do “Tensile” and “Impact”")
-    expect tab.is_enabled("Record the cut")
-  })
-}
-
-test "a safe cut promises no more than that, when there was no full plan before it" {
-  play(() => {
-    lab = empty_lab()
-    for name in ["Tensile", "Impact"] { list_destructive(lab, name, 60) }
-    tab = lab.open_as(lab.ann)
-    tab.click("Cut a piece")
-    tab.type("Near part (mm)", "10")
-    expect tab.texts(css(".outlook")) == ["Safe: every pending test keeps a suitable piece."]
-  })
-}
-
-test "a cut whose reply is lost is made once" {
-  play(() => {
-    lab = busy_lab()
-    tab = lab.open_as(lab.ann)
-    tab.click("Cut a piece")
-    tab.set_network(:lost_reply(1))
-    tab.click("Record the cut")
-    wait(45s)
-    expect lab.bench().pieces.size == 3 and tab.count(css("dialog")) == 0
-  })
-}
-
-test "of two analysts who cut the same piece, the slower one is told" {
-  play(() => {
-    lab = busy_lab()
-    slower = lab.open_as(signed_in("admin"))
-    slower.click("Cut a piece")
-    slower.set_network(:late_request(2s))
-    slower.click("Record the cut")
-    lab.cut(0, 30)
-    expect becomes_true(15s, () => slower.has_text(css("dialog"), "changed since you saw it"))
-    expect lab.bench().pieces.map(it => it.length) == [100, 30, 68]
-  })
-}
-
-test "a cut isn't recorded with the old saw after a colleague edits the usual one" {
-  play(() => {
-    lab = empty_lab(length: 400)
-    lab.list(deposits)
-    tab = lab.open_as(signed_in("admin"))
-    tab.click("Cut a piece")
-    tab.type("Near part (mm)", "100")
-    lab.set_saw(Saw { waste: 5, destroys: [:deposits, :shape, :stress] })
-    wait(15s)
-
-    expect tab.value("Saw's waste (mm)") == "5.00" and tab.is_checked("The saw destroys: deposits")
-    expect tab.has_text(
-      css("dialog"),
-      "Since you opened this form, the usual saw has been changed.",
+    (open, field, send) = each(
+      ("Close the case", "Conclusion: why did the shaft break?", "Close with this conclusion"),
+      ("Add a finding to SEM", "Finding", "Add this finding"),
     )
-    expect tab.texts(css(".outlook"))
-      == ["That would leave no suitable piece for “Deposit analysis (EDS)”."]
-    expect tab.is_disabled("Record the cut") and lab.bench().pieces.size == 1
+
+    tab.click(open)
+    tab.type(field, fatigue)
+    click_beside(tab)
+    expect tab.count(css("dialog")) == 1 and tab.value(field) == fatigue
+
+    tab.press("escape")
+    tab.click("Keep editing")
+    tab.click(send)
+    expect lab.file().log.last()?.note == fatigue
+  })
+}
+
+// ## Every form, and every kind of field
+
+// A form, a field of it, and what to enter there. With nothing to enter, the field is clicked.
+const entries: [(Job, Str, Str)] = [
+  (:mark_place, "Name", "Thread"),
+  (:correct_place(1), "To (mm)", "181"),
+  (:list_test, "Start from a common test", "Metallography"),
+  (a_cut, "Where to cut", "50"),
+  (a_cut, "The saw destroys: shape", ""),
+  (a_run, "On piece C", ""),
+  (:add_finding(2), "A photo, of up to 10 MB", "face.png"),
+  (:ask(0), "Why you're asking", "We're short of metal"),
+  (:keep(1), "A note for the lab, if you like", "The insurer wants it"),
+  (:give_up(1), "A note for the lab, if you like", "Go ahead"),
+  (:edit_details, "What happened", "It broke at start-up"),
+  (:close, "Conclusion: why did the shaft break?", fatigue),
+]
+
+// A case on which this form can be opened, and a tab of someone who can open it.
+fn tab_for(job: Job) -> (Lab, BrowserTab) {
+  lab = marked_lab()
+  lab.cut(0, 100)
+  if job is not :close {
+    list_both_tests(lab.ann, lab.id)
+    lab.list(NewTest { name: "Look", length: 10, needs: [:surface] })
+    lab.run(2, 1)
+    lab.ask(1, "Is it still needed?")
+  }
+
+  person = if job is :keep(_) | :give_up(_) { copy lab.cy } else { copy lab.ann }
+  tab = lab.open_as(person)
+  (lab, tab)
+}
+
+fn is_closed(tab: BrowserTab) -> Bool { tab.count(css("dialog")) == 0 }
+
+test "an entry in any form is only thrown away by Cancel, or by a yes" {
+  set_time_limit(3m)
+  play(() => {
+    (job, field, text) = each(entries)
+    (lab, tab) = tab_for(job)
+    tab.add_file("face.png", "image/png", png())
+    for is_canceled in [false, true] {
+      open_form(tab, lab, job)
+      if text == "" { tab.click(field) } else { tab.type(field, text) }
+      entered = tab.screen()
+      click_beside(tab)
+      expect tab.screen() == entered
+      for _ in 0..2 {
+        tab.press("escape")
+        if is_canceled { tab.press("escape") } else { tab.click("Keep editing") }
+        expect tab.screen() == entered
+      }
+
+      if not is_canceled { tab.press("escape") }
+      tab.click(if is_canceled { "Cancel" } else { "Discard" })
+      expect is_closed(tab)
+    }
+  })
+}
+
+test "a form with no entry closes at once, even if a colleague's change has filled it in" {
+  set_time_limit(3m)
+  play(() => {
+    (job, _, _) = each(entries)
+    (lab, tab) = tab_for(job)
+    open_form(tab, lab, job)
+    click_beside(tab)
+    expect is_closed(tab)
+
+    open_form(tab, lab, job)
+    lab.correct(1, moved_keyway)
+    lab.set_saw(Saw { waste: 5 })
+    wait(15s)
+    tab.press("escape")
+    expect is_closed(tab)
+  })
+}
+
+test "Escape asks nothing while a form is being saved" {
+  play(() => {
+    (lab, tab) = tab_for(:close)
+    open_form(tab, lab, :close)
+    tab.type("Conclusion: why did the shaft break?", fatigue)
+    tab.set_network(:late_request(3s))
+    tab.click("Close with this conclusion")
+    tab.press("escape")
+    wait(1s)
+    expect not tab.is_visible("Discard")
+    wait(15s)
+    expect is_closed(tab) and lab.file().conclusion == fatigue
   })
 }

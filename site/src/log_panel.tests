@@ -3,31 +3,12 @@ import server/scenarios { kill, start }
 import ../../share/bench { NewTest }
 import ../../share/pieces { Saw }
 import ../../share/samples { moved_keyway }
-import ../../src/lab { busy_lab, empty_lab, marked_lab, png }
+import ../../src/lab { busy_lab, empty_lab, marked_lab }
 import ../../src/main { play }
-import ../../src/old_stores { play_saved_case, store_before_corrections, store_before_detailed_log }
+import ../../src/old_stores { play_saved_case, store_before_corrections }
 import ../../src/state { Details }
 
 with scenarios, test_tabs
-
-test "a finding and its photo are shown to the client under the right test" {
-  play(() => {
-    lab = busy_lab()
-    lab.run(0, 0)
-    lab.run(1, 0)
-    analyst = lab.open_as(lab.ann)
-    analyst.click("Add a finding to SEM")
-    analyst.type("Finding", "Beach marks start at the keyway")
-    analyst.add_file("face.png", "image/png", png())
-    analyst.type("A photo, of up to 10 MB", "face.png")
-    analyst.click("Add this finding")
-
-    client = lab.open_as(lab.cy)
-    expect client.texts(css(".finding p")) == ["Beach marks start at the keyway"]
-    expect client.attribute(css(".test:nth-child(2) img"), "src") == "/photos/{lab.id}/5"
-    expect not client.is_visible("Add a finding to SEM")
-  })
-}
 
 test "the log tells the whole story, newest first" {
   play(() => {
@@ -157,30 +138,6 @@ test "a correction's line names the place, and has just what changed" {
 // The label, the old value and the new value of each detail in a line. The newest line is 1.
 fn changes_in(tab: BrowserTab, line: Int) -> List<Text> {
   tab.texts(css(".log li:nth-child({line}) .change span, .log li:nth-child({line}) .change dd"))
-}
-
-test "a cut that an earlier release saved says what its saw destroyed, and an edit reads as it did" {
-  play_saved_case(store_before_detailed_log, lab => {
-    tab = lab.open_as(lab.cy, query: "show=log")
-    expect tab.texts(css(".saw")) == ["The saw destroyed residual stress."]
-    expect tab.texts(css(".log li:nth-child(4) div > :not(small)")) == ["Edited the case's details"]
-  })
-}
-
-test "a case that was saved before there were corrections has the same places and log" {
-  play_saved_case(store_before_corrections, lab => {
-    tab = lab.open_as(lab.cy, query: "show=log")
-    expect tab.texts(css(".place-label > *"))
-      == ["Near the break", "0 to 30 mm", "Keyway", "140 to 180 mm"]
-    expect tab.texts(css(".log b")) == [
-      "Ran “Deposits” at “Near the break” on piece A",
-      "Listed “Deposits” at “Near the break”",
-      "Listed “Cracks” at “Keyway”",
-      "Marked “Keyway”, 140 to 180 mm from the broken end",
-      "Marked “Near the break”, 0 to 30 mm from the broken end",
-      "Took in a shaft of 400 mm",
-    ]
-  })
 }
 
 test "every line keeps the name and the ends of its own time, even as two places swap names" {

@@ -1,4 +1,4 @@
-// What the forms say that a step would cost, when the tests can't all be done.
+// What the forms say that a step would cost.
 import random
 import test_tabs { css, BrowserTab }
 import server/scenarios
@@ -17,6 +17,30 @@ const safe = "Safe: every pending test keeps a suitable piece."
 
 const one_to_two =
   "This is allowed, but the number of tests that have to go would rise from 1 to 2."
+
+test "a cut that's safe but leads nowhere gets a warning" {
+  play(() => {
+    lab = empty_lab()
+    for name in ["Tensile", "Impact"] { list_destructive(lab, name, 45) }
+    tab = lab.open_as(lab.ann)
+    tab.click("Cut a piece")
+    expect tab.is_visible("Safe, and every test can still be done afterward.")
+    tab.type("Near part (mm)", "30")
+    expect tab.has_text(css(".alert.warning"), "no way to do “Tensile” and “Impact”")
+    expect tab.is_enabled("Record the cut")
+  })
+}
+
+test "a safe cut promises no more than that, when there was no full plan before it" {
+  play(() => {
+    lab = empty_lab()
+    for name in ["Tensile", "Impact"] { list_destructive(lab, name, 60) }
+    tab = lab.open_as(lab.ann)
+    tab.click("Cut a piece")
+    tab.type("Near part (mm)", "10")
+    expect tab.texts(css(".outlook")) == ["Safe: every pending test keeps a suitable piece."]
+  })
+}
 
 test "a cut that costs the client a second test gets a warning, and can still be recorded" {
   play(() => {

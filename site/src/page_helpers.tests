@@ -12,6 +12,11 @@ with scenarios, test_tabs
 // The names of the tests under one heading, such as "safe".
 pub fn names_in(tab: BrowserTab, group: Str) -> List<Text> { tab.texts(css(".is-{group} h3")) }
 
+// The name and the stretch of each place under one piece of a drawing. The first piece is 1.
+pub fn labels_on(tab: BrowserTab, drawing: Str, piece: Int) -> List<Text> {
+  tab.texts(css("{drawing} .piece:nth-child({piece}) .place-label > *"))
+}
+
 // Follows the order, and returns where the report then says that each test was run.
 pub fn report_after_order(tab: BrowserTab) -> List<Text> {
   _ = follow_order(tab)

@@ -5,16 +5,24 @@ import ../../share/lengths { Length, Mm }
 import ../../share/outcomes { as_shown, face_left }
 import ../../share/places { Place }
 import ../../share/samples { keyway, near_the_break }
-import ../../src/lab { empty_lab, Lab }
+import ../../src/lab { empty_lab, marked_lab, Lab }
 import ../../src/main { play }
-import ../../src/old_stores { play_saved_case, store_before_places }
 import ./catalog { common_tests }
-import ./page_helpers { follow_order, names_in }
+import ./page_helpers {
+  at_break, at_keyway, follow_order, list_by_form, mark_by_form, names_in, report_after_order,
+}
 import ./sample_labs {
   charpy, chemistry, deposits, lab_with, list_destructive, metallography, sem, short_lab, tensile,
 }
 
 with scenarios, test_tabs
+
+// Each step of the order, as in "Cut piece A into B (1 mm) and C (120 mm)".
+fn order_shown(lab: Lab) -> List<Text> {
+  tab = lab.open_as(lab.cy)
+  (actions, details) = (tab.texts(css(".plan li span")), tab.texts(css(".plan li small")))
+  List.filled_by(actions.size, i => "{actions[i]} {details[i]}")
+}
 
 test "the order puts what the saw would spoil first, and names the pieces to come" {
   play(() => {
@@ -98,24 +106,151 @@ test "with too many specimens to be sure, the client isn't told to give one up" 
   })
 }
 
+test "an analyst who keeps taking the first step finishes all ten common tests" {
+  set_time_limit(2m)
+  play(() => {
+    lab = lab_with(common_tests, length: 240)
+    tab = lab.open_as(lab.ann)
+    expect follow_order(tab).all(it => it == "Safe, and every test can still be done afterward.")
+    expect names_in(tab, "done").size == 10
+    expect tab.is_visible("No test is pending, so there's nothing to plan.")
+  })
+}
+
+// ## Tests with places
+
+test "the order takes a specimen from the place, and the report says where it lay" {
+  play(() => {
+    lab = marked_lab()
+    tab = lab.open_as(lab.ann)
+    (place, told, with_face) = each(
+      (at_keyway, "“Keyway” (140 to 180 mm), on piece E (165 to 180 mm)", "163.00"),
+      (at_break, "“Near the break” (0 to 30 mm), on piece D (15 to 30 mm)", "13.00"),
+    )
+
+    list_by_form(tab, "Metallography", place: place)
+    expect tab.count(css(".plan li")) == 3 and tab.count(css(".plan .is-cut")) == 2
+    expect report_after_order(tab) == ["Metallography at {told}."]
+    faces = lab.bench().pieces.filter(it => it.is_on_bench() and it.has_face())
+    expect faces.map(it => "{it.length}") == [with_face]
+  })
+}
+
+test "two specimens just fit the keyway, and a hundredth more costs one of them" {
+  play(() => {
+    lab = marked_lab()
+    tab = lab.open_as(lab.ann)
+    second = each("19", "19.01")
+    for length in ["19", second] {
+      list_by_form(tab, "Charpy impact test", place: at_keyway, length: length)
+    }
+
+    (one, other) = ("“Charpy impact test”", "“Charpy impact test (2)”")
+    if second == "19.01" {
+      expect tab.has_text(
+        css(".plan"),
+        "1 test has to go. The rest would fit if the client gave up {one} or {other}.",
+      )
+      return
+    }
+
+    expect tab.is_visible("Every pending test can be done.")
+    tab.click("Cut a piece")
+    tab.type("Near part (mm)", "160")
+    expect tab.has_text(css(".outlook .warning"), "finds no way to do {one} and {other}.")
+    expect tab.is_enabled("Record the cut")
+    tab.click("Cancel")
+    expect report_after_order(tab).map(text => Text(text.cut_last('(').1 else ""))
+      == ["161 to 180 mm).", "140 to 159 mm)."]
+  })
+}
+
+test "other tests are fitted on both sides of a place, if it leaves them room" {
+  play(() => {
+    (lab, from) = (empty_lab(length: 199), each(62, 61))
+    tab = lab.open_as(lab.ann)
+    mark_by_form(tab, "Shoulder", "{from}", "{from + 15}")
+    for common in ["Tensile test", "Charpy impact test"] { list_by_form(tab, common) }
+    list_by_form(
+      tab,
+      "Charpy impact test",
+      place: "Shoulder, {from} to {from + 15} mm",
+      length: "15",
+    )
+    if from == 61 {
+      choice = "“Tensile test”, “Charpy impact test” or “Charpy impact test (2)”"
+      expect tab.has_text(
+        css(".plan"),
+        "1 test has to go. The rest would fit if the client gave up {choice}.",
+      )
+      return
+    }
+
+    expect tab.is_visible("Every pending test can be done.")
+    expect report_after_order(tab).map(text => Text(text.cut_last('(').1 else ""))
+      == ["79 to 199 mm).", "0 to 60 mm).", "62 to 77 mm)."]
+  })
+}
+
+test "with nine tests competing around a place, the page says that it isn't sure" {
+  play(() => {
+    lab = marked_lab()
+    for i in 1..=9 {
+      lab.list(NewTest {
+        name: "Slice {i}",
+        length: 15,
+        needs: [:strength],
+        destroys: [:strength],
+        place: 1,
+      })
+    }
+
+    tab = lab.open_as(lab.cy)
+    expect tab.has_text(
+      css(".plan"),
+      "There may still be a way, since it can't try them all when more than 8 tests compete.",
+    )
+    lab.give_up(lab.cy, 8)
+    tab.reload()
+    expect tab.has_text(css(".plan"), "At the fewest, 6 tests have to go.")
+  })
+}
+
+test "five tests on the marked shaft get three specimens, and leave the face 41 mm" {
+  play(() => {
+    tests = [
+      NewTest { ..deposits, place: 0 },
+      sem,
+      NewTest { ..metallography, place: 1 },
+      tensile,
+      charpy,
+    ]
+
+    lab = lab_with(tests, places: [near_the_break, keyway])
+    expect order_shown(lab) == [
+      "Deposit analysis (EDS) on piece A",
+      "SEM fractography on piece A",
+      "Cut piece A into B (180 mm) and C (218 mm)",
+      "Cut piece B into D (163 mm) and E (15 mm)",
+      "Metallography on piece E",
+      "Cut piece D into F (41 mm) and G (120 mm)",
+      "Tensile test on piece G",
+      "Cut piece C into H (156 mm) and I (60 mm)",
+      "Charpy impact test on piece I",
+    ]
+    _ = follow_order(lab.open_as(lab.ann))
+    expect lab.bench().pending().is_empty() and face_left(lab.bench()) == 41
+  })
+}
+
+// ## The fracture face
+
 test "the order takes a specimen from the spare metal, so the fracture face is kept" {
   play(() => {
     lab = lab_with([metallography], length: 300, cut_at: 25)
     tab = lab.open_as(lab.ann)
     expect tab.texts(css(".plan li span")) == ["Cut piece C", "Metallography"]
     expect tab.texts(css(".plan li small")) == ["into D (256 mm) and E (15 mm)", "on piece E"]
-  })
-}
-
-test "a test's form opens on the spare metal, and the face's piece can still be chosen" {
-  play(() => {
-    lab = lab_with([metallography], length: 300, cut_at: 25)
-    tab = lab.open_as(lab.ann)
-    tab.click("Run Metallography")
-    expect tab.is_checked("On piece C")
-    tab.click("On piece B")
-    tab.click("Record the test")
-    expect lab.bench().tests[0].status == :done(1)
   })
 }
 
@@ -131,37 +266,6 @@ test "the face does go when that's the only way to do every test" {
   })
 }
 
-test "an analyst who keeps taking the first step finishes all ten common tests" {
-  set_time_limit(2m)
-  play(() => {
-    lab = lab_with(common_tests, length: 240)
-    tab = lab.open_as(lab.ann)
-    expect follow_order(tab).all(it => it == "Safe, and every test can still be done afterward.")
-    expect names_in(tab, "done").size == 10
-    expect tab.is_visible("No test is pending, so there's nothing to plan.")
-  })
-}
-
-test "a case that was saved before there were places has the same tests, order and log" {
-  play_saved_case(store_before_places, lab => {
-    tab = lab.open_as(lab.cy)
-    expect tab.texts(css(".verdict")) == ["Safe on piece B.", "Safe on piece C.", "Run on piece C."]
-    expect tab.texts(css(".plan li span")) == ["SEM fractography", "Cut piece C", "Tensile test"]
-    expect tab.texts(css(".plan li small"))
-      == ["on piece B", "into D (226 mm) and E (120 mm)", "on piece E"]
-
-    tab.click("Log")
-    expect tab.texts(css(".log b")) == [
-      "Ran “Deposit analysis (EDS)” on piece C",
-      "Cut piece A into B (50 mm) and C (348 mm), with 2 mm of waste",
-      "Listed “Tensile test”",
-      "Listed “SEM fractography”",
-      "Listed “Deposit analysis (EDS)”",
-      "Took in a shaft of 400 mm",
-    ]
-  })
-}
-
 test "following the order keeps a fracture face that it showed as kept" {
   play(() => {
     coupling = Place { name: "Coupling", from: 310, to: 350 }
@@ -172,6 +276,18 @@ test "following the order keeps a fracture face that it showed as kept" {
     _ = follow_order(lab.open_as(lab.ann))
     bench = lab.bench()
     expect bench.pending().is_empty() and face_left(bench) > 0
+  })
+}
+
+test "a 123 mm shaft is cut to keep the face on 1 mm, and a 122 mm one isn't cut" {
+  play(() => {
+    (length, rest): (Length, List<Text>) = each(
+      (123, ["Cut piece A into B (1 mm) and C (120 mm)", "Tensile test on piece C"]),
+      (122, ["Tensile test on piece A"]),
+    )
+
+    order = order_shown(lab_with([sem, tensile], length: length))
+    expect order[0] == "SEM fractography on piece A" and order[1..] == rest
   })
 }
 
@@ -251,51 +367,5 @@ test "the ten common tests get three specimens from the far end, and leave the f
       "into D (261 mm) and E (120 mm)",
       "into F (199 mm) and G (60 mm)",
     ]
-  })
-}
-
-// Each step of the order, as in "Cut piece A into B (1 mm) and C (120 mm)".
-fn order_shown(lab: Lab) -> List<Text> {
-  tab = lab.open_as(lab.cy)
-  (actions, details) = (tab.texts(css(".plan li span")), tab.texts(css(".plan li small")))
-  List.filled_by(actions.size, i => "{actions[i]} {details[i]}")
-}
-
-test "a 123 mm shaft is cut to keep the face on 1 mm, and a 122 mm one isn't cut" {
-  play(() => {
-    (length, rest): (Length, List<Text>) = each(
-      (123, ["Cut piece A into B (1 mm) and C (120 mm)", "Tensile test on piece C"]),
-      (122, ["Tensile test on piece A"]),
-    )
-
-    order = order_shown(lab_with([sem, tensile], length: length))
-    expect order[0] == "SEM fractography on piece A" and order[1..] == rest
-  })
-}
-
-test "five tests on the marked shaft get three specimens, and leave the face 41 mm" {
-  play(() => {
-    tests = [
-      NewTest { ..deposits, place: 0 },
-      sem,
-      NewTest { ..metallography, place: 1 },
-      tensile,
-      charpy,
-    ]
-
-    lab = lab_with(tests, places: [near_the_break, keyway])
-    expect order_shown(lab) == [
-      "Deposit analysis (EDS) on piece A",
-      "SEM fractography on piece A",
-      "Cut piece A into B (180 mm) and C (218 mm)",
-      "Cut piece B into D (163 mm) and E (15 mm)",
-      "Metallography on piece E",
-      "Cut piece D into F (41 mm) and G (120 mm)",
-      "Tensile test on piece G",
-      "Cut piece C into H (156 mm) and I (60 mm)",
-      "Charpy impact test on piece I",
-    ]
-    _ = follow_order(lab.open_as(lab.ann))
-    expect lab.bench().pending().is_empty() and face_left(lab.bench()) == 41
   })
 }

@@ -43,17 +43,6 @@ test "the client keeps one test, and the lab withdraws its request about another
   })
 }
 
-test "a client who gives up a test that has just been run is told so" {
-  play(() => {
-    lab = busy_lab()
-    client = lab.open_as(lab.cy)
-    client.click("Give up Deposits")
-    lab.run(0, 0)
-    client.click("Give up this test")
-    expect client.is_visible("“Deposits” has already been run.")
-  })
-}
-
 // ## What the form says of having to give up a test
 
 const none_has_to_go = "No test has to go. The lab can do every pending test."

@@ -1,47 +1,11 @@
-// Marking places, and seeing them on the drawings.
+// Places on the drawings.
 import test_tabs { css, BoundingBox, BrowserTab }
 import server/scenarios
 import ../../src/lab { marked_lab, Lab }
 import ../../src/main { play }
-import ./page_helpers { mark_by_form }
+import ./page_helpers { labels_on }
 
 with scenarios, test_tabs
-
-// The name and the stretch of each place under one piece of a drawing. The first piece is 1.
-fn labels_on(tab: BrowserTab, drawing: Str, piece: Int) -> List<Text> {
-  tab.texts(css("{drawing} .piece:nth-child({piece}) .place-label > *"))
-}
-
-test "the client sees each place that the analyst marks, on the drawing and in the log" {
-  play(() => {
-    lab = marked_lab()
-    analyst = lab.open_as(lab.ann)
-    for (name, from, to, reason) in [
-      ("Groove", "200", "200", "has to end further from the broken end"),
-      ("Thread", "390", "400.01", "only 400 mm long"),
-      (" ", "390", "400", "Enter up to 120 characters."),
-      ("keyway", "390", "400", "already has a place called “Keyway”"),
-    ] {
-      mark_by_form(analyst, name, from, to)
-      expect analyst.has_text(css("dialog"), reason)
-    }
-
-    mark_by_form(analyst, "Thread", "390", "400")
-    mark_by_form(analyst, "Shoulder", "170", "190")
-    analyst.click("More")
-    expect analyst.is_visible("Delete the case")
-
-    client = lab.open_as(lab.cy, query: "show=log")
-    expect client.texts(css(".place-name")) == ["Near the break", "Keyway", "Shoulder", "Thread"]
-    expect client.texts(css(".log b"))[..4] == [
-      "Marked “Shoulder”, 170 to 190 mm from the broken end",
-      "Marked “Thread”, 390 to 400 mm from the broken end",
-      "Marked “Keyway”, 140 to 180 mm from the broken end",
-      "Marked “Near the break”, 0 to 30 mm from the broken end",
-    ]
-    expect not client.is_visible("Mark a place")
-  })
-}
 
 test "a place is drawn under just the pieces that have some of it, or else named as gone" {
   play(() => {
@@ -148,38 +112,5 @@ test "places that touch, overlap or have long or wide names don't run into each 
       tab.resize(width, 800)
       for drawing in [".bench", ".preview"] { expect rows_of_places(tab, drawing) > 1 }
     }
-  })
-}
-
-test "the cut's form shows places on both parts, and names those that it would divide or shorten" {
-  play(() => {
-    lab = marked_lab()
-    lab.mark(Place { name: "Shoulder", from: 170, to: 190 })
-    lab.cut(0, 98)
-    tab = lab.open_as(lab.ann)
-    tab.click("Cut a piece")
-
-    // Piece C begins at 100 mm.
-    for (near, waste, told) in [
-      ("38", "2", ""),
-      ("38.01", "2", "shorten “Keyway”"),
-      ("40", "2", "shorten “Keyway”"),
-      ("40", "0", ""),
-      ("40.01", "0", "divide “Keyway”"),
-      ("72", "2", "divide “Keyway” and “Shoulder”"),
-      ("90", "2", ""),
-      ("400", "2", ""),
-      ("78", "2", "divide “Shoulder”, and shorten “Keyway”"),
-    ] {
-      tab.type("Near part (mm)", near)
-      tab.type("Saw's waste (mm)", waste)
-      expect tab.texts(css(".crossed")).join("")
-        == if told == "" { "" } else { "This cut would {told}." }
-    }
-
-    expect labels_on(tab, ".preview", 1) == ["Keyway", "140 to 178 mm", "Shoulder", "170 to 178 mm"]
-    expect labels_on(tab, ".preview", 2) == ["Shoulder", "180 to 190 mm"]
-    tab.click("Record the cut")
-    expect lab.bench().pieces.size == 5
   })
 }

@@ -1,5 +1,5 @@
 // Forms that are open while someone else changes the case.
-import test_tabs { css, wait, BrowserTab }
+import test_tabs { becomes_true, css, wait, BrowserTab }
 import server/scenarios
 import ../../share/bench { NewTest }
 import ../../share/evidence { Evidence }
@@ -8,41 +8,17 @@ import ../../share/pieces { Saw }
 import ../../share/places { Place }
 import ../../share/samples { keyway, moved_keyway, near_the_break }
 import ../../src/account { signed_in, while_signed_out }
-import ../../src/lab { empty_lab, marked_lab, no_finding, Lab }
+import ../../src/lab { busy_lab, empty_lab, marked_lab, no_finding, Lab }
 import ../../src/main { play }
+import ../../src/old_stores { play_saved_case, store_before_corrections }
 import ../../src/state { Details }
 import ./dialogs { Job }
-import ./page_helpers { a_cut, a_run, ask_to_delete, at_keyway, open_form }
+import ./page_helpers {
+  a_cut, a_run, ask_to_delete, at_keyway, correct_keyway, open_form, save_place,
+}
 import ./sample_labs { deposits, lab_with, sem, tensile }
 
 with scenarios, test_tabs
-
-test "a correction that was typed before signing in again doesn't overwrite a colleague's" {
-  play(() => {
-    lab = marked_lab()
-    tab = lab.open_as(signed_in("admin"))
-    open_form(tab, lab, :correct_place(1))
-    tab.type("From (mm)", "141")
-    tab.type("To (mm)", "181")
-    while_signed_out("admin", tab, () => lab.correct(1, moved_keyway))
-
-    tab.click("Save")
-    expect lab.bench().places[1] == moved_keyway
-    tab.click("Save")
-    expect lab.bench().places[1] == Place { name: "Keyway", from: 141, to: 181 }
-  })
-}
-
-test "a client who is stopped by a correction can see the test's place in their form" {
-  play(() => {
-    lab = marked_lab()
-    tab = filled_in(lab, :give_up)
-    while_signed_out("cy", tab, () => lab.correct(1, moved_keyway))
-    tab.click("Give up this test")
-    expect tab.has_text(css(".form-error"), "This test's place")
-    expect tab.is_visible("Its place is “Keyway” (145 to 185 mm).")
-  })
-}
 
 // ## Every form, whenever the change comes
 
@@ -197,7 +173,178 @@ test "a finding that's added under the form for closing ends its warning, and st
   })
 }
 
+// ## A correction's form
+
+test "a correction that was typed before signing in again doesn't overwrite a colleague's" {
+  play(() => {
+    lab = marked_lab()
+    tab = lab.open_as(signed_in("admin"))
+    open_form(tab, lab, :correct_place(1))
+    tab.type("From (mm)", "141")
+    tab.type("To (mm)", "181")
+    while_signed_out("admin", tab, () => lab.correct(1, moved_keyway))
+
+    tab.click("Save")
+    expect lab.bench().places[1] == moved_keyway
+    tab.click("Save")
+    expect lab.bench().places[1] == Place { name: "Keyway", from: 141, to: 181 }
+  })
+}
+
+// When the other analyst's correction reaches the slower one's page.
+type Arrival = before_typing | before_saving | after_saving
+
+test "of two analysts who correct a place of an older case, the slower one is refused once" {
+  play_saved_case(store_before_corrections, lab => {
+    (arrival, lines) = (each(Arrival.all), lab.file().log.size)
+    faster = lab.open_as(lab.ann)
+    slower = lab.open_as(signed_in("admin"))
+    for tab in [faster, slower] { open_form(tab, lab, :correct_place(1)) }
+
+    for moment in Arrival.all {
+      if moment is :before_saving {
+        slower.type("From (mm)", "141")
+        slower.type("To (mm)", "181")
+      }
+
+      if moment is :after_saving {
+        if arrival is :after_saving { slower.set_network(:late_request(5s)) }
+        slower.click("Save")
+      }
+
+      if moment == arrival { save_place(faster, "Keyway", "145", "185") }
+      wait(15s)
+    }
+
+    slower.set_network(:ok)
+    wait(15s)
+    expect slower.has_text(css(".form-error"), "since you")
+    expect slower.has_text(css("dialog .warning"), "corrected to “Keyway” (145 to 185 mm).")
+    expect lab.bench().places[1] == moved_keyway and lab.file().log.size == lines + 1
+
+    slower.click("Save")
+    expect lab.bench().tests[0].place == Place { name: "Keyway", from: 141, to: 181 }
+  })
+}
+
+test "saving again keeps the other analyst's correction of a field that wasn't touched" {
+  play(() => {
+    lab = marked_lab()
+    tab = lab.open_as(signed_in("admin"))
+    open_form(tab, lab, :correct_place(1))
+    tab.type("Name", "Drive keyway")
+    lab.correct(1, moved_keyway)
+    wait(15s)
+    for _ in 0..2 { tab.click("Save") }
+    expect lab.bench().places[1] == Place { ..moved_keyway, name: "Drive keyway" }
+  })
+}
+
+test "a save is only held up by a correction of its own place, even one that was taken back" {
+  play(() => {
+    (lab, other) = (marked_lab(), Size(each(0, 1)))
+    tab = lab.open_as(signed_in("admin"))
+    open_form(tab, lab, :correct_place(1))
+    was = copy lab.bench().places[other]
+    for place in [Place { ..was, to: 190 }, was] { lab.correct(other, place) }
+    wait(15s)
+    save_place(tab, "Keyway", "145", "185")
+    expect (lab.bench().places[1] == moved_keyway) == (other == 0)
+  })
+}
+
+// ## A step or a decision
+
+test "a cut, a test run or giving up is stopped once if the place is corrected under its form" {
+  play(() => {
+    lab = marked_lab()
+    lab.list(NewTest { name: "Etch", length: 10, needs: [:surface], place: 1 })
+    (person, job, send) = each(
+      (copy lab.ann, a_cut, "Record the cut"),
+      (copy lab.ann, a_run, "Record the test"),
+      (copy lab.cy, Job.give_up(0), "Give up this test"),
+    )
+
+    tab = lab.open_as(person)
+    open_form(tab, lab, job)
+    lab.correct(1, moved_keyway)
+    wait(15s)
+    for lines in [5, 6] {
+      tab.click(send)
+      expect lab.file().log.size == lines
+    }
+  })
+}
+
+test "of two analysts who cut the same piece, the slower one is told" {
+  play(() => {
+    lab = busy_lab()
+    slower = lab.open_as(signed_in("admin"))
+    slower.click("Cut a piece")
+    slower.set_network(:late_request(2s))
+    slower.click("Record the cut")
+    lab.cut(0, 30)
+    expect becomes_true(15s, () => slower.has_text(css("dialog"), "changed since you saw it"))
+    expect lab.bench().pieces.map(it => it.length) == [100, 30, 68]
+  })
+}
+
+test "a client who is stopped by a correction can see the test's place in their form" {
+  play(() => {
+    lab = marked_lab()
+    tab = filled_in(lab, :give_up)
+    while_signed_out("cy", tab, () => lab.correct(1, moved_keyway))
+    tab.click("Give up this test")
+    expect tab.has_text(css(".form-error"), "This test's place")
+    expect tab.is_visible("Its place is “Keyway” (145 to 185 mm).")
+  })
+}
+
+test "a client who gives up a test that has just been run is told so" {
+  play(() => {
+    lab = busy_lab()
+    client = lab.open_as(lab.cy)
+    client.click("Give up Deposits")
+    lab.run(0, 0)
+    client.click("Give up this test")
+    expect client.is_visible("“Deposits” has already been run.")
+  })
+}
+
+test "an analyst's own correction doesn't stop her from withdrawing a request" {
+  play(() => {
+    lab = marked_lab()
+    lab.list(NewTest { name: "Etch", length: 10, needs: [:surface], place: 1 })
+    lab.ask(0, "We're short of metal")
+    tab = lab.open_as(lab.ann)
+    correct_keyway(tab, lab, "Keyway", "145", "185")
+    tab.click("Withdraw the request about Etch")
+    expect lab.file().requests.is_empty()
+  })
+}
+
 // ## The usual saw
+
+test "a cut isn't recorded with the old saw after a colleague edits the usual one" {
+  play(() => {
+    lab = empty_lab(length: 400)
+    lab.list(deposits)
+    tab = lab.open_as(signed_in("admin"))
+    tab.click("Cut a piece")
+    tab.type("Near part (mm)", "100")
+    lab.set_saw(Saw { waste: 5, destroys: [:deposits, :shape, :stress] })
+    wait(15s)
+
+    expect tab.value("Saw's waste (mm)") == "5.00" and tab.is_checked("The saw destroys: deposits")
+    expect tab.has_text(
+      css("dialog"),
+      "Since you opened this form, the usual saw has been changed.",
+    )
+    expect tab.texts(css(".outlook"))
+      == ["That would leave no suitable piece for “Deposit analysis (EDS)”."]
+    expect tab.is_disabled("Record the cut") and lab.bench().pieces.size == 1
+  })
+}
 
 test "a step is refused once after an edit of the usual saw, and not after any other edit" {
   set_time_limit(3m)

@@ -2,9 +2,9 @@ import test_tabs { css }
 import server/scenarios
 import ../../share/bench { NewTest }
 import ../../share/evidence { Evidence }
-import ../../src/lab { busy_lab, empty_lab }
+import ../../src/lab { busy_lab, empty_lab, marked_lab }
 import ../../src/main { play }
-import ./page_helpers { names_in }
+import ./page_helpers { at_break, list_by_form, names_in }
 
 with scenarios, test_tabs
 
@@ -62,49 +62,38 @@ test "each test shows its own finding, or the client's reason, and not the lab's
   })
 }
 
-test "an analyst lists a common test, with her own changes" {
+test "deposits on the far piece are no spare for those at the break" {
   play(() => {
-    lab = empty_lab()
+    lab = marked_lab()
     tab = lab.open_as(lab.ann)
-    expect tab.is_visible("No tests yet")
-    tab.click("List a test")
-    tab.type("Start from a common test", "SEM fractography")
-    tab.type("Length required (mm)", "12.5")
-    tab.click("Destroys: surface marks")
-    tab.click("List this test")
-    expect tab.texts(css(".kind-chip")) == ["12.5 mm", "fracture face", "deposits", "surface marks"]
-    expect not lab.open_as(lab.cy).is_visible("List a test")
-  })
-}
+    list_by_form(tab, "Deposit analysis (EDS)", place: at_break)
+    list_by_form(tab, "SEM fractography")
+    lab.cut(0, 50, [:shape, :stress])
+    tab.reload()
+    victim = "“Deposit analysis (EDS)” at “Near the break”"
+    expect tab.texts(css(".test-place")) == ["At “Near the break” (0 to 30 mm)"]
+    expect tab.texts(css(".verdict")) == [
+      "Safe on piece B.",
+      "It would destroy the deposits of piece B, the last piece for {victim}.",
+    ]
+    expect lab.run(1, 1) fails e and e.message == "That would leave no suitable piece for {victim}."
+    expect lab.run(0, 2) fails e
+      and e.message == "Piece C lies outside “Near the break” (0 to 30 mm)."
 
-test "a mistake in a test is explained, and what was typed stays" {
-  play(() => {
-    lab = empty_lab()
-    tab = lab.open_as(lab.ann)
-    tab.click("List a test")
-    tab.type("Name", "Bend test")
-    tab.type("Length required (mm)", "0")
-    tab.click("List this test")
-    expect tab.is_visible("Enter a length from 0.01 to 100,000 mm.")
-    tab.type("Length required (mm)", "101")
-    tab.click("List this test")
-    expect tab.is_visible("Tick at least one kind of evidence.")
-    tab.click("Needs: strength")
-    tab.click("List this test")
-    expect tab.has_text(css("dialog"), "No piece is both long enough")
-    expect tab.value("Name") == "Bend test" and lab.bench().tests.is_empty()
-  })
-}
+    tab.click("Run Deposit analysis (EDS)")
+    expect tab.texts(css(".choices b")) == ["Piece B, 50 mm"]
+    expect tab.is_visible("It has to have 15 mm inside “Near the break” (0 to 30 mm).")
+    is_run = each(true, false)
+    if is_run { tab.click("Record the test") } else { lab.give_up(lab.cy, 0) }
+    lab.run(1, 1)
 
-test "a test is listed once, whatever the network does" {
-  play(() => {
-    lab = empty_lab()
-    tab = lab.open_as(lab.ann)
-    tab.click("List a test")
-    tab.type("Start from a common test", "Metallography")
-    tab.set_network(each(:lost_request(1), :lost_reply(1), :repeat(5s)))
-    tab.click("List this test")
-    test_tabs.wait(45s)
-    expect lab.bench().tests.size == 1 and names_in(tab, "safe") == ["Metallography"]
+    client = lab.open_as(lab.cy)
+    expect client.texts(css(".test-place")) == ["At “Near the break” (0 to 30 mm)"]
+    client.click("Log")
+    expect client.is_visible("Listed {victim}") and client.is_visible("Listed “SEM fractography”")
+    expect client.is_visible("Ran {victim} on piece B") == is_run
+    client.click("Report")
+    expect client.texts(css(".outcome"))[0]
+      .starts_with("Deposit analysis (EDS) at “Near the break” (0 to 30 mm)")
   })
 }
