@@ -17,6 +17,12 @@ pub fn labels_on(tab: BrowserTab, drawing: Str, piece: Int) -> List<Text> {
   tab.texts(css("{drawing} .piece:nth-child({piece}) .place-label > *"))
 }
 
+// Each step of the order, as in "Cut piece A into B (1 mm) and C (120 mm)".
+pub fn order_on(tab: BrowserTab) -> List<Text> {
+  (actions, details) = (tab.texts(css(".plan li span")), tab.texts(css(".plan li small")))
+  List.filled_by(actions.size, i => "{actions[i]} {details[i]}")
+}
+
 // Follows the order, and returns where the report then says that each test was run.
 pub fn report_after_order(tab: BrowserTab) -> List<Text> {
   _ = follow_order(tab)

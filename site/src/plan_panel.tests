@@ -9,20 +9,14 @@ import ../../src/lab { empty_lab, marked_lab, Lab }
 import ../../src/main { play }
 import ./catalog { common_tests }
 import ./page_helpers {
-  at_break, at_keyway, follow_order, list_by_form, mark_by_form, names_in, report_after_order,
+  at_break, at_keyway, follow_order, list_by_form, mark_by_form, names_in, order_on,
+  report_after_order,
 }
 import ./sample_labs {
   charpy, chemistry, deposits, lab_with, list_destructive, metallography, sem, short_lab, tensile,
 }
 
 with scenarios, test_tabs
-
-// Each step of the order, as in "Cut piece A into B (1 mm) and C (120 mm)".
-fn order_shown(lab: Lab) -> List<Text> {
-  tab = lab.open_as(lab.cy)
-  (actions, details) = (tab.texts(css(".plan li span")), tab.texts(css(".plan li small")))
-  List.filled_by(actions.size, i => "{actions[i]} {details[i]}")
-}
 
 test "the order puts what the saw would spoil first, and names the pieces to come" {
   play(() => {
@@ -227,7 +221,7 @@ test "five tests on the marked shaft get three specimens, and leave the face 41 
     ]
 
     lab = lab_with(tests, places: [near_the_break, keyway])
-    expect order_shown(lab) == [
+    expect order_on(lab.open_as(lab.cy)) == [
       "Deposit analysis (EDS) on piece A",
       "SEM fractography on piece A",
       "Cut piece A into B (180 mm) and C (218 mm)",
@@ -286,7 +280,8 @@ test "a 123 mm shaft is cut to keep the face on 1 mm, and a 122 mm one isn't cut
       (122, ["Tensile test on piece A"]),
     )
 
-    order = order_shown(lab_with([sem, tensile], length: length))
+    lab = lab_with([sem, tensile], length: length)
+    order = order_on(lab.open_as(lab.cy))
     expect order[0] == "SEM fractography on piece A" and order[1..] == rest
   })
 }
