@@ -83,7 +83,7 @@ These are proved of share/bench.stet against share/bench_spec.stet, apart from t
 - A step is called safe just when it's physically possible and leaves every pending test a piece. If it would leave some without one, the refusal has exactly those.
 - A step changes nothing but its own pieces and test, and the total length stays the same.
 - Marking a place makes no difference to which steps are safe. Only a test that's tied to one does.
-- The form for running a test starts from the shortest safe piece on which the test wouldn't destroy the fracture face. If there's none, it starts from the face's piece.
+- A test's "Run…" button starts from the shortest safe piece on which the test wouldn't destroy the fracture face. If there's none, it starts from the face's piece.
 
 ### The planner's answers
 
@@ -107,7 +107,7 @@ One rule isn't proved, and is only checked as the server runs: only staff can se
 
 ## What's only tested
 
-**The planner** is compared with a slow model that tries a cut at every millimeter, on up to six tests and three pieces, with places and without. It's also given cases at its limits that have no metal to spare. Those tests check the following.
+**The planner** is compared with a slow model that tries a cut at every millimeter, on up to six tests and three pieces, with places and without. It's also given cases at its limits that have no metal to spare. Within the limits above, those tests check the following.
 
 - It misses no plan, gives the fewest tests that have to go, and offers a test only when one has to go and losing that one would be enough. The forms' warnings and the client's form are compared with the same counts.
 - If the tests with places could all have specimens of their own, and there's no face to keep, none wastes a piece. Where a specimen lies is only tested by examples.
