@@ -1,5 +1,5 @@
 // Turns a complete plan into the order to suggest. Its tests get specimens, then the fracture face
-// is kept, and last the face is left its margin. Each of these may undo some of the one before,
+// is kept, and last the face is left its margin. The last two may cost a test its specimen,
 // which matters less.
 import ./allotment
 import ./bans { no_bans }

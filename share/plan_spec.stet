@@ -1,4 +1,4 @@
-// What it means for steps to be a plan. The claims in planner.stet are worded with these.
+// What it means for steps to be a plan. The planner's claims are worded with these.
 import ./bench { suits, Bench, Status, Step, Test }
 import ./bench_spec { is_outcome, is_safe }
 import ./evidence

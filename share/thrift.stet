@@ -11,7 +11,7 @@ import ./specimens { is_wasteful }
 import ./trimming { trimmed }
 
 // The steps of a complete plan, with specimens. They come from a search that wastes no piece, or
-// from the `fallback` if that runs out of effort. It's none if the fallback has none either.
+// from the `fallback` if that search finds none. It's none if the fallback has none either.
 pub fn thrifty_steps(
   bench: Bench,
   saw: Saw,
@@ -24,12 +24,8 @@ pub fn thrifty_steps(
   }
 
   thrifty = search.depth_first(bench, saw, effort, bans, is_thrifty: true)
-  with_specimens(
-    bench,
-    saw,
-    if thrifty.is_complete() { thrifty.steps } else { try fallback() },
-    bans,
-  )
+  steps = if thrifty.is_complete() { thrifty.steps } else { try fallback() }
+  with_specimens(bench, saw, steps, bans)
 }
 
 // Reworks a complete plan, if places have led it to waste a piece. The search only tries a few
@@ -42,6 +38,7 @@ fn with_specimens(bench: Bench, saw: Saw, steps: [Step], bans: Bans) -> List<Ste
   // A test that's taken to destroy everything is planned last on its piece, which can then be cut
   // down.
   var best: List<Step> = steps, apart = copy bench
+  effort = search.brief_effort(bench)
   for test in bench.pending().sorted_by(it => bench.tests[it].place is none) {
     wanted = bench.tests[test]
     if not bench.pieces_for(wanted).any(piece => could_cut_down(bench, Run { test, piece }, saw)) {
@@ -51,7 +48,7 @@ fn with_specimens(bench: Bench, saw: Saw, steps: [Step], bans: Bans) -> List<Ste
     var trial = copy apart
     trial.tests[test].destroys = Evidence.all
     if is_followed(best, test) {
-      found = search.best_plan(trial, saw, search.brief_effort(bench), bans)
+      found = search.best_plan(trial, saw, effort, bans)
       if not found.is_complete() { continue }
       best = found.steps
     }
