@@ -135,10 +135,12 @@ fn best_by_model(bench: Bench, saw: Saw) -> Outcome {
   if can_all_be_done(bench, saw, face_length: 10) { :face_on_10_mm } else { :face_on_less }
 }
 
+// A slow test is only given 200 inputs, so each of these has several seeds.
 test "the order does as well by the tests and the face as the model, and so does following it" (
-  seed: Int,
+  seeds: [Int; 5],
 ) {
   set_time_limit(2m)
+  seed = each(seeds)
   (bench, saw) = either_way(each(case_with_one_face(seed), case_with_long_face(seed)), seed)
   best = best_by_model(bench, saw)
   expect outcome(as_shown(bench, saw)) == best
